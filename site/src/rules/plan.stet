@@ -1,0 +1,164 @@
+// The whole arrangement for a delivery day. Every change to it goes through this file, and one
+// that's refused changes nothing.
+import ./chain { Chain, Link, StopId }
+import ./stop { Role, Stop }
+import ./subscription { Subscription }
+
+pub const printer: StopId = 0
+
+pub type Refusal =
+  | unknown_stop
+  | wrong_kind
+  | id_in_use
+  | printer_receives
+  | printer_removed
+  | round_supplies(StopId)
+  | has_subscribers(StopId)
+
+pub type Plan {
+  pub readonly stops: Map<StopId, Stop>,
+  pub readonly chain: Chain,
+  pub readonly subscriptions: List<Subscription>,
+}
+  // There's just one printer.
+  claim @stops.has(printer)
+  claim every id, stop in @stops { (stop.kind.role == :source) == (id == printer) }
+  // Links join stops that exist. None leads into the printer, or out of a round.
+  claim every to, from in @chain.suppliers {
+    @stops.has(to) and to != printer and @stops.has(from) and role_of(@stops, from) != :round
+  }
+  // Every subscriber is on a round that exists.
+  claim every subscription in @subscriptions { role_of(@stops, subscription.round) == :round }
+
+fn role_of(stops: Map<StopId, Stop>, id: StopId) -> Role? { stops.get(id)?.kind.role }
+
+pub fn Plan.new(press: Stop) -> Plan {
+  var stops = Map<StopId, Stop>()
+  stops[printer] = Stop { ..press, kind: :printer }
+  Plan { stops, chain: Chain(), subscriptions: [] }
+}
+
+// It's none if there's no such stop.
+pub fn Plan.role(self, id: StopId) -> Role? { role_of(@stops, id) }
+
+pub fn Plan.supplier(self, id: StopId) -> StopId? { @chain.supplier(id) }
+
+// Whether a link runs between the right kinds of stop, whatever other links there are.
+pub fn Plan.fits(self, link: Link) -> Bool {
+  @role(link.from) is some(:source | :carrier) and @role(link.to) is some(:carrier | :round)
+}
+
+fn Plan.check_ends(self, link: Link) {
+  if not @stops.has(link.from) or not @stops.has(link.to) { fail Refusal.unknown_stop }
+  if link.to == printer { fail Refusal.printer_receives }
+  if @role(link.from) == :round { fail Refusal.round_supplies(link.from) }
+}
+
+pub fn Plan.can_relink(self, link: Link) -> Bool {
+  @fits(link) and not @chain.passes_through(link.from, link.to)
+}
+
+pub fn Plan.can_link(self, link: Link) -> Bool { @can_relink(link) and @supplier(link.to) is none }
+
+// Gives a supplier to a stop that has none.
+pub fn Plan.link(edit self, link: Link) {
+  claim succeeds == (old self).can_link(link)
+  claim if fails {
+    identical(self, old self)
+  } else {
+    changes_one_link(old self, self, link.to, link.from)
+  }
+
+  @check_ends(link)
+  @chain.link(link)
+}
+
+// Gives a stop a new supplier, in place of any that it had.
+pub fn Plan.relink(edit self, link: Link) {
+  claim succeeds == (old self).can_relink(link)
+  claim if fails {
+    identical(self, old self)
+  } else {
+    changes_one_link(old self, self, link.to, link.from)
+  }
+
+  @check_ends(link)
+  @chain.relink(link)
+}
+
+pub fn Plan.cut(edit self, to: StopId) {
+  claim changes_one_link(old self, self, to, none)
+
+  @chain.cut(to)
+}
+
+spec fn changes_one_link(before: Plan, after: Plan, to: StopId, from: StopId?) -> Bool {
+  identical(after.stops, before.stops)
+    and after.subscriptions == before.subscriptions
+    and every id: StopId {
+      after.supplier(id) == if id == to { from } else { before.supplier(id) }
+    }
+}
+
+pub fn Plan.add_stop(edit self, id: StopId, stop: Stop) {
+  claim succeeds == (not (old @stops).has(id) and stop.kind != :printer)
+  claim if fails { identical(self, old self) } else { @stops.get(id) == stop }
+  claim identical(@chain, old @chain) and @subscriptions == old @subscriptions
+
+  if @stops.has(id) { fail Refusal.id_in_use }
+  if stop.kind == :printer { fail Refusal.wrong_kind }
+  @stops[id] = stop
+}
+
+// A van may become a ferry, but no stop changes its role.
+pub fn Plan.edit_stop(edit self, id: StopId, stop: Stop) {
+  claim succeeds == ((old self).role(id) == stop.kind.role)
+  claim if fails { identical(self, old self) } else { @stops.get(id) == stop }
+  claim identical(@chain, old @chain) and @subscriptions == old @subscriptions
+
+  role = @role(id) else fail Refusal.unknown_stop
+  if role != stop.kind.role { fail Refusal.wrong_kind }
+  @stops[id] = stop
+}
+
+// Whoever the stop supplied is left with no supplier.
+pub fn Plan.remove_stop(edit self, id: StopId) {
+  claim if (old self).role(id) == :carrier { succeeds }
+  claim if fails { identical(self, old self) } else { not @stops.has(id) }
+
+  // No subscriber is lost, nor any other stop, nor any link between other stops.
+  claim @subscriptions == old @subscriptions
+  claim every other: StopId { other == id or @stops.get(other) == (old @stops).get(other) }
+  claim every other: StopId {
+    was = (old self).supplier(other)
+    other == id or was == id or @supplier(other) == was
+  }
+
+  if id == printer { fail Refusal.printer_removed }
+  if @subscriptions.any(it => it.round == id) { fail Refusal.has_subscribers(id) }
+  @chain.detach(id)
+  @stops.retain((other, _) => other != id)
+}
+
+pub fn Plan.subscribe(edit self, subscription: Subscription) {
+  claim if fails {
+    identical(self, old self)
+  } else {
+    @subscriptions == old @subscriptions + [subscription]
+  }
+
+  if @role(subscription.round) != :round { fail Refusal.wrong_kind }
+  @subscriptions.push(subscription)
+}
+
+pub fn Plan.edit_subscription(edit self, position: Size, subscription: Subscription) {
+  require position < @subscriptions.size
+  claim if fails {
+    identical(self, old self)
+  } else {
+    @subscriptions == (old @subscriptions).with_item_at(position, subscription)
+  }
+
+  if @role(subscription.round) != :round { fail Refusal.wrong_kind }
+  @subscriptions[position] = subscription
+}
