@@ -80,3 +80,6 @@ pub fn Chain.detach(edit self, stop: StopId) {
 
   @suppliers.retain((to, from) => to != stop and from != stop)
 }
+
+// It falls at each step upstream, so other proofs can use it for induction along a path.
+pub spec fn Chain.rank_of(self, id: StopId) -> Int { rank(@ranks, id) }

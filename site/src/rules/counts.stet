@@ -1,0 +1,82 @@
+// How many copies and slips go through each pair of hands. Nothing here is stored, so no count can
+// fall out of date.
+import ./chain { StopId }
+import ./issue { Issue }
+import ./load { Load }
+import ./plan { Plan, printer }
+import ./subscription { Subscription }
+
+part counts_proofs
+
+type Item = magazine | slip
+
+fn gets(subscription: Subscription, item: Item, issue: Issue) -> Bool {
+  if item == :magazine { subscription.gets_copy(issue) } else { subscription.gets_slip(issue) }
+}
+
+fn count_through(plan: Plan, id: StopId, item: Item, issue: Issue) -> Size {
+  plan.subscriptions.count(it => gets(it, item, issue) and plan.chain.passes_through(it.round, id))
+}
+
+// What a stop has to be handed, for all the rounds that depend on it.
+pub fn load_of(plan: Plan, id: StopId, issue: Issue) -> Load {
+  claim result.copies == plan.subscriptions.count(
+    it => it.first <= issue <= it.last and plan.chain.passes_through(it.round, id)
+  )
+  claim result.slips
+    == plan.subscriptions.count(it => it.last == issue and plan.chain.passes_through(it.round, id))
+
+  Load {
+    copies: count_through(plan, id, :magazine, issue),
+    slips: count_through(plan, id, :slip, issue),
+  }
+}
+
+// The stops that have this supplier, in the order that they were added.
+pub fn receivers(plan: Plan, from: StopId?) -> List<StopId> {
+  plan.stops.keys().filter(id => plan.supplier(id) == from)
+}
+
+// The stops that nobody supplies. Each is at the head of a stranded part of the chain.
+pub fn unsupplied(plan: Plan) -> List<StopId> { receivers(plan, none).filter(id => id != printer) }
+
+pub fn is_stranded(plan: Plan, id: StopId) -> Bool { not plan.chain.passes_through(id, printer) }
+
+pub data Totals { paid: Int, on_their_way: Int, stranded: Int, slips: Int }
+
+// The three counts of copies are worked out separately, and the last two are from the loads that
+// the diagram shows.
+pub fn totals(plan: Plan, issue: Issue) -> Totals {
+  claim result.paid == plan.subscriptions.count(it => it.first <= issue <= it.last)
+  claim result.paid == result.on_their_way + result.stranded
+
+  proof heads_add_up(plan, issue)
+  Totals {
+    paid: plan.subscriptions.count(it => it.gets_copy(issue)),
+    on_their_way: load_of(plan, printer, issue).copies,
+    stranded: unsupplied(plan).sum(id => load_of(plan, id, issue).copies),
+    slips: plan.subscriptions.count(it => it.gets_slip(issue)),
+  }
+}
+
+// Each reader's copy starts from just one place: the printer, or a stop that nobody supplies.
+pub proof fn each_copy_is_counted_once(plan: Plan, subscription: Subscription) {
+  require plan.subscriptions.has(subscription)
+  claim receivers(plan, none).count(head => plan.chain.passes_through(subscription.round, head))
+    == 1
+
+  one_way_down(plan, subscription.round, none)
+}
+
+// No carrier runs short, or is left holding anything.
+pub proof fn all_is_handed_on(plan: Plan, id: StopId, issue: Issue) {
+  require plan.role(id) != :round
+  claim load_of(plan, id, issue).copies
+    == receivers(plan, id).sum(to => load_of(plan, to, issue).copies)
+  claim load_of(plan, id, issue).slips
+    == receivers(plan, id).sum(to => load_of(plan, to, issue).slips)
+
+  loads_add_up(plan, id, :magazine, issue)
+  loads_add_up(plan, id, :slip, issue)
+  loads_are_counts(plan, receivers(plan, id), issue)
+}
