@@ -1,0 +1,60 @@
+// What each person was last told, and so who needs a phone call. The log remembers whole plans and
+// not a list of changes, so a change that's taken back needs no call unless it was already phoned
+// through, and the calls can be worked out for any issue.
+import ./chain { StopId }
+import ./counts { receivers }
+import ./duties { duties_of, handover_to }
+import ./issue { Issue }
+import ./plan { Plan }
+
+data Briefing { plan: Plan, told: List<StopId> }
+
+// Everyone knows `agreed`, apart from those who are in a later briefing.
+pub type CallLog { agreed: Plan, briefings: List<Briefing> }
+
+pub fn CallLog.new(agreed: Plan) -> CallLog { CallLog { agreed, briefings: [] } }
+
+pub fn CallLog.known_to(self, id: StopId) -> read Plan {
+  for briefing in @briefings {
+    if briefing.told.has(id) { return briefing.plan }
+  }
+
+  @agreed
+}
+
+pub fn CallLog.tell(edit self, id: StopId, plan: Plan) {
+  for edit briefing in @briefings { briefing.told.retain(other => other != id) }
+  @briefings.retain(briefing => not briefing.told.is_empty())
+
+  // A plan is large, so all who were told the same one share a copy of it.
+  if edit @briefings.first_where(it => it.plan == plan) is some(briefing) {
+    briefing.told.push(id)
+  } else {
+    @briefings.push(Briefing { plan, told: [id] })
+  }
+}
+
+pub fn CallLog.needs_call(self, plan: Plan, id: StopId, issue: Issue) -> Bool {
+  duties_of(@known_to(id), id, issue) != duties_of(plan, id, issue)
+}
+
+// Everyone who needs a call, including those who have been taken off the plan.
+pub fn CallLog.calls_to_make(self, plan: Plan, issue: Issue) -> List<StopId> {
+  claim every id in result { @needs_call(plan, id, issue) }
+  claim every id, _ in plan.stops { result.has(id) == @needs_call(plan, id, issue) }
+
+  everyone =
+    Set.of(plan.stops.keys() + @agreed.stops.keys() + @briefings.flat_map(it => copy it.told))
+  everyone.keys().filter(id => @needs_call(plan, id, issue))
+}
+
+// Nobody who's left off the list turns up expecting another person, or another count.
+pub proof fn nobody_is_surprised(log: CallLog, plan: Plan, from: StopId, to: StopId, issue: Issue) {
+  require plan.supplier(to) == from or log.known_to(from).supplier(to) == from
+  claim log.needs_call(plan, to, issue)
+    or handover_to(log.known_to(to), to, issue) == handover_to(plan, to, issue)
+  claim log.needs_call(plan, from, issue)
+    or handover_to(log.known_to(from), to, issue) == handover_to(plan, to, issue)
+
+  prove receivers(plan, from).has(to) or receivers(log.known_to(from), from).has(to)
+}

@@ -1,0 +1,72 @@
+import ./chain { Link }
+import ./fixtures { Edit, edited_plan, ferry, glen, hill, islet, porch, shore, small_plan, van }
+import ./plan { printer }
+import ./stop { Stop }
+import ./subscription { Subscription }
+
+fn hill_by_van() -> Plan {
+  var plan = small_plan()
+  plan.relink(Link { from: van, to: hill })
+  plan
+}
+
+test "a move needs calls to the three at its ends, and not to the printer above them" {
+  expect CallLog(small_plan()).calls_to_make(hill_by_van(), 49) == [van, porch, hill]
+}
+
+test "those downstream need a call only for as long as they're stranded" {
+  log = CallLog(small_plan())
+  var plan = small_plan()
+  plan.remove_stop(van)
+  expect log.calls_to_make(plan, 49) == [printer, porch, hill, glen, shore, van]
+  plan.link(Link { from: ferry, to: porch })
+  expect log.calls_to_make(plan, 49) == [printer, porch, ferry, shore, van]
+}
+
+test "when a change is taken back, only those who heard of it need a call" {
+  var log = CallLog(small_plan())
+  log.tell(porch, hill_by_van())
+  expect log.calls_to_make(hill_by_van(), 49) == [van, hill]
+  expect log.calls_to_make(small_plan(), 49) == [porch]
+}
+
+test "a new carrier needs a call once it has a link, and another if it's then dropped" {
+  var log = CallLog(small_plan()), plan = small_plan()
+  plan.add_stop(8, Stop { kind: :van, name: "Bus", person: "Bo" })
+  expect log.calls_to_make(plan, 49) == []
+  plan.link(Link { from: ferry, to: 8 })
+  expect log.calls_to_make(plan, 49) == [ferry, 8]
+  log.tell(8, plan)
+  expect log.calls_to_make(small_plan(), 49) == [8]
+}
+
+test "a new driver changes the van's handovers, but a new name or number doesn't" {
+  log = CallLog(small_plan())
+  var plan = small_plan()
+  plan.edit_stop(van, Stop { kind: :van, name: "Red van", person: "Vera" })
+  expect log.calls_to_make(plan, 49) == []
+  plan.edit_stop(van, Stop { kind: :van, name: "Red van", person: "Walt" })
+  expect log.calls_to_make(plan, 49) == [printer, van, porch, shore]
+}
+
+test "a change to the slips alone needs calls, for the issue that it's in" {
+  log = CallLog(small_plan())
+  var plan = small_plan()
+  last = plan.subscriptions.size - 1
+  plan.edit_subscription(last, Subscription { ..plan.subscriptions[last], last: 62 })
+  expect log.calls_to_make(plan, 49) == []
+  expect log.calls_to_make(plan, 50) == [printer, ferry, islet]
+}
+
+type FewIds = Int where 0 <= it <= 3
+
+test "each person knows the last plan that they were told" (calls: List<(FewIds, Edit)>) {
+  var log = CallLog(small_plan()), known = List.filled(4, small_plan())
+  for (id, change) in calls {
+    known[id] = edited_plan([change])
+    log.tell(id, known[id])
+  }
+
+  for id, plan in known { expect log.known_to(id) == plan }
+  expect log.briefings.size <= 4
+}

@@ -1,0 +1,39 @@
+// What a plan asks of one stop, for one issue.
+import ./chain { StopId }
+import ./counts { is_stranded, load_of, receivers }
+import ./issue { Issue }
+import ./load { Load }
+import ./plan { Plan }
+
+// One end of a handover. It names the person, since a van's new driver has to be told too.
+pub data Party { id: StopId, person: Text }
+
+pub data Handover { from: Party, to: Party, load: Load }
+
+pub data Duties { pickup: Handover?, drops: List<Handover>, is_stranded: Bool }
+
+fn party(plan: Plan, id: StopId) -> Party {
+  Party { id, person: plan.stops.get(id)?.person else "" }
+}
+
+pub fn handover_to(plan: Plan, id: StopId, issue: Issue) -> Handover? {
+  claim result?.from.id == plan.supplier(id)
+  claim if result is some(it) { it.to.id == id and it.load == load_of(plan, id, issue) }
+
+  from = try plan.supplier(id)
+  Handover { from: party(plan, from), to: party(plan, id), load: load_of(plan, id, issue) }
+}
+
+// A stop that isn't in the plan has the same duties as one with no links, which is none at all.
+pub fn duties_of(plan: Plan, id: StopId, issue: Issue) -> Duties {
+  claim every drop in result.drops { handover_to(plan, drop.to.id, issue) == drop }
+  claim every to in receivers(plan, id) {
+    any drop in result.drops { handover_to(plan, to, issue) == drop }
+  }
+
+  Duties {
+    pickup: handover_to(plan, id, issue),
+    drops: receivers(plan, id).filter_map(to => handover_to(plan, to, issue)),
+    is_stranded: is_stranded(plan, id),
+  }
+}
