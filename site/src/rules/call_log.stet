@@ -1,16 +1,19 @@
 // What each person was last told, and so who needs a phone call. The log remembers whole plans and
 // not a list of changes, so a change that's taken back needs no call unless it was already phoned
 // through, and the calls can be worked out for any issue.
+import json { Json }
 import ./chain { StopId }
 import ./counts { receivers }
 import ./duties { duties_of, handover_to }
 import ./issue { Issue }
 import ./plan { Plan }
 
-data Briefing { plan: Plan, told: List<StopId> }
+data Briefing is Json { plan: Plan, told: List<StopId> }
 
 // Everyone knows `agreed`, apart from those who are in a later briefing.
 pub type CallLog { agreed: Plan, briefings: List<Briefing> }
+
+pub CallLog is Json
 
 pub fn CallLog.new(agreed: Plan) -> CallLog { CallLog { agreed, briefings: [] } }
 

@@ -1,10 +1,12 @@
 // Who hands to whom. A chain knows stops only by their ids, and can never hold a loop or give a
 // stop two suppliers.
+import json { Json }
+
 part chain_proofs
 
 pub type StopId = Int
 
-pub data Link { from: StopId, to: StopId }
+pub data Link is Json { from: StopId, to: StopId }
 
 pub type BadLink = forms_loop(Link) | second_supplier(Link)
 

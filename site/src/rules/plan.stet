@@ -1,5 +1,6 @@
 // The whole arrangement for a delivery day. Every change to it goes through this file, and one
 // that's refused changes nothing.
+import json { Json }
 import ./chain { Chain, Link, StopId }
 import ./stop { Role, Stop }
 import ./subscription { Subscription }
@@ -161,4 +162,35 @@ pub fn Plan.edit_subscription(edit self, position: Size, subscription: Subscript
 
   if @role(subscription.round) != :round { fail Refusal.wrong_kind }
   @subscriptions[position] = subscription
+}
+
+pub data SavedPlan is Json {
+  stops: Map<StopId, Stop>,
+  links: List<Link>,
+  subscriptions: List<Subscription>,
+}
+
+pub Plan is Json
+
+// A saved plan is rebuilt by the same edits that a person makes, so damaged data can't break a
+// rule.
+pub Plan is StandIn {
+  fn stand_in(self) -> SavedPlan {
+    SavedPlan { stops: @stops, links: @chain.links(), subscriptions: @subscriptions }
+  }
+
+  fn from_stand_in(take saved: SavedPlan) -> Plan? {
+    rebuild(saved) catch _ { return none }
+  }
+}
+
+fn rebuild(saved: SavedPlan) -> Plan {
+  var plan = Plan(saved.stops.get(printer) else fail Refusal.unknown_stop)
+  for id, stop in saved.stops {
+    if id != printer { plan.add_stop(id, stop) }
+  }
+
+  for link in saved.links { plan.link(link) }
+  for subscription in saved.subscriptions { plan.subscribe(subscription) }
+  plan
 }

@@ -1,5 +1,5 @@
 import ./chain { BadLink }
-import ./fixtures { ferry, glen, hill, islet, porch, shore, small_plan, van }
+import ./fixtures { Edit, edited_plan, ferry, glen, hill, islet, porch, shore, small_plan, van }
 
 test "each bad link is refused for its own reason, and changes nothing" {
   var plan = small_plan()
@@ -37,4 +37,16 @@ test "a stop keeps its role, and only a round has subscribers" {
   stray = Subscription { reader: "Ada", round: van, first: 1, last: 2 }
   expect plan.subscribe(stray) fails Refusal.wrong_kind
   expect plan.edit_subscription(0, stray) fails Refusal.wrong_kind
+}
+
+test "a saved plan reads back the same" (edits: List<Edit>) {
+  plan = edited_plan(edits)
+  expect json.try_decode<Plan>(json.encode(plan)) == plan
+}
+
+test "a saved plan that has a loop or a second supplier isn't read" {
+  var saved = json.decode<SavedPlan>(json.encode(edited_plan([:cut(1)])))
+  expect json.try_decode<Plan>(json.encode(saved)) is not none
+  saved.links.push(each(Link { from: porch, to: van }, Link { from: ferry, to: hill }))
+  expect json.try_decode<Plan>(json.encode(saved)) is none
 }

@@ -1,4 +1,5 @@
 // A stop is any pair of hands that copies go through: the printer, a carrier or a round.
+import json { Json }
 
 pub type Role = source | carrier | round
 
@@ -12,4 +13,4 @@ pub table Kind | label: Str  | role: Role {
 }
 
 // `person` is who picks up the phone, and may be blank, as `phone` may.
-pub data Stop { kind: Kind, name: Text, person: Text = "", phone: Text = "" }
+pub data Stop is Json { kind: Kind, name: Text, person: Text = "", phone: Text = "" }

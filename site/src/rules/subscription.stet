@@ -1,7 +1,9 @@
+import json { Json }
 import ./chain { StopId }
 import ./issue { Issue }
 
-pub data Subscription { reader: Text, round: StopId, first: Issue, last: Issue } where first <= last
+pub data Subscription is Json { reader: Text, round: StopId, first: Issue, last: Issue }
+  where first <= last
 
 pub type Standing = not_started | running | last_copy | lapsed
 
