@@ -1,0 +1,29 @@
+// Helpers for the page tests.
+import json
+import test_tabs { BrowserTab, css, open_blank_tab }
+import ./rules/chain { StopId }
+import ./rules/fixtures { small_plan }
+import ./state/book { Book }
+
+// Opens the page on the plan in rules/fixtures.tests, at issue 49, with bundles of 20.
+pub fn open_small_plan(width: Int = 1440) -> BrowserTab {
+  tab = open_blank_tab()
+  tab.resize(width, 900)
+  tab.store(:local, "book", json.encode(Book(small_plan())))
+  tab.visit("/")
+  tab
+}
+
+pub fn labels(tab: BrowserTab) -> List<Text> { tab.texts(css(".label")) }
+
+pub fn label(tab: BrowserTab, id: StopId) -> Text { tab.texts(css("#label-{id}"))[0] }
+
+pub const small_labels: List<Text> = [
+  "Press to Van: 3 bundles + 3 loose 4 slips",
+  "Van to Porch: 2 bundles + 3 loose 3 slips",
+  "Porch to Hill: 1 bundle + 5 loose 3 slips",
+  "Porch to Glen: 0 bundles + 18 loose no slips",
+  "Van to Shore: 1 bundle + 0 loose 1 slip",
+  "Press to Ferry: 0 bundles + 7 loose no slips",
+  "Ferry to Islet: 0 bundles + 7 loose no slips",
+]

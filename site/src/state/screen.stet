@@ -1,0 +1,22 @@
+// How much room there is for the diagram.
+
+const margins = 56
+
+// The sample island fans out fully in this much room.
+const ideal_room = 1000.0
+
+var window_width = Window.size().0
+
+task follow_window {
+  loop {
+    await Window.wait_for(["resize"])
+    @window_width = Window.size().0
+  }
+}
+
+live pixels = F64(@window_width - margins)
+
+// The diagram grows to fill a large screen, but never shrinks enough to be hard to read.
+pub live scale = if @pixels < 0.875 * ideal_room { 1.0 } else { min(@pixels / ideal_room, 1.3) }
+
+pub live room = (@pixels / @scale).to_int_clamped(0, 100_000)

@@ -1,0 +1,40 @@
+import ../layout { Spot, arrange }
+import ../rules/duties { handover_to }
+import ../state/book
+import ../state/delivery
+import ../state/screen
+import ./drawing { arrowhead, ems, shaft }
+import ./label { Label }
+import ./shape { Shape }
+
+pub view Diagram() {
+  live drawn = arrange(book.plan, screen.room)
+
+  <div
+    class="diagram"
+    style.font-size="{screen.scale}rem"
+    style.width="{ems(@drawn.width)}em"
+    style.height="{ems(@drawn.height)}em"
+  >
+    <svg class="arrows" viewBox="0 0 {@drawn.width} {@drawn.height}" aria-hidden="true">
+      for spot in @drawn.spots { <Arrow spot={spot}/> }
+    </svg>
+    for spot in @drawn.spots {
+      <div class="spot" style.left="{ems(spot.corner.x)}em" style.top="{ems(spot.corner.y)}em">
+        if handover_to(book.plan, spot.id, delivery.issue) is some(handover) {
+          <Label handover={handover}/>
+        }
+        <Shape id={spot.id}/>
+      </div>
+    }
+  </div>
+}
+
+view Arrow(spot: Spot) {
+  tip = spot.route.last() else return
+
+  <g id="arrow-{spot.id}">
+    <path class="shaft" d={shaft(spot.route)}/>
+    <path d={arrowhead(tip)}/>
+  </g>
+}

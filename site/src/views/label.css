@@ -1,0 +1,34 @@
+/* The offset and the width are label_reach and label_width in layout.stet. */
+.label {
+  position: absolute;
+  left: -8.375em;
+  width: 7em;
+  height: 100%;
+  display: grid;
+  place-content: center;
+  gap: 0;
+  padding: 0;
+  border: 2px solid var(--ink);
+  border-radius: 0.4em;
+  background: var(--paper);
+  font-size: 1em;
+  font-weight: 700;
+  line-height: 1.05;
+  text-align: center;
+  white-space: nowrap;
+}
+
+.label:hover {
+  box-shadow: 0 0 0 2px var(--ink);
+}
+
+b {
+  font-size: 1.35em;
+  font-weight: 800;
+}
+
+small {
+  margin-top: 0.1em;
+  color: inherit;
+  font-size: 0.95em;
+}

@@ -1,0 +1,21 @@
+// The count that's written on an arrow.
+import ../rules/duties { Handover }
+import ../state/book
+import ../state/delivery
+import ../wording { name_of }
+
+pub view Label(handover: Handover) {
+  id = handover.to.id
+  packing = handover.load.packing(delivery.bundle_size)
+
+  <button id="label-{id}" class="plain label">
+    <span class="sr-only">
+      "{name_of(book.plan, handover.from.id)} to {name_of(book.plan, id)}: "
+    </span>
+    <span>
+      <b>"{packing.bundles}"</b> if packing.bundles == 1 { " bundle " } else { " bundles " }
+    </span>
+    <span>"+ " <b>"{packing.loose}"</b> " loose "</span>
+    <small>{wording.slips(handover.load.slips)}</small>
+  </button>
+}

@@ -1,0 +1,64 @@
+.shape {
+  position: absolute;
+  inset: 0;
+  isolation: isolate;
+  display: flex;
+  flex-direction: column;
+  align-items: center;
+  justify-content: center;
+  gap: 0.1em;
+  padding: 0.1em 0.8em 0;
+  border: 0;
+  background: none;
+  font-size: 1em;
+  line-height: 1.1;
+  text-align: center;
+}
+
+.outline {
+  position: absolute;
+  inset: 0;
+  z-index: -1;
+  width: 100%;
+  height: 100%;
+  overflow: visible;
+  fill: var(--fill);
+  stroke: var(--ink);
+  stroke-width: 3.5;
+  stroke-linejoin: round;
+}
+
+.shape:hover .outline { stroke-width: 6; }
+
+.role-source { --fill: var(--ink); color: var(--paper); }
+.role-carrier { --fill: var(--sea); }
+.role-round { --fill: var(--land); }
+
+strong {
+  display: -webkit-box;
+  -webkit-box-orient: vertical;
+  -webkit-line-clamp: 2;
+  overflow: hidden;
+  overflow-wrap: anywhere;
+  font-size: 1.25em;
+  font-weight: 800;
+  line-height: 1.15;
+  white-space: normal;
+}
+
+strong.long { font-size: 1em; }
+
+.person {
+  display: flex;
+  align-items: center;
+  gap: 0.3em;
+  max-width: 90%;
+  font-weight: 600;
+}
+
+.person span {
+  overflow-x: clip;
+  min-width: 0;
+  text-overflow: ellipsis;
+  white-space: nowrap;
+}
