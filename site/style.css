@@ -14,6 +14,7 @@
   --buoy: #9c1500;
   --buoy-tint: #ffe9e3;
   --line: 3px solid var(--ink);
+  --masthead-height: 5rem;
   --radius: 10px;
   --font-size: 1.0625rem;
   --font-heading: Georgia, "Liberation Serif", serif;

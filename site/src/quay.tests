@@ -18,6 +18,9 @@ pub fn labels(tab: BrowserTab) -> List<Text> { tab.texts(css(".label")) }
 
 pub fn label(tab: BrowserTab, id: StopId) -> Text { tab.texts(css("#label-{id}"))[0] }
 
+// The paid copies, those on their way, those stranded, and the renewal slips.
+pub fn tally(tab: BrowserTab) -> Text { tab.texts(css(".tally dd")).join(" ") }
+
 pub const small_labels: List<Text> = [
   "Press to Van: 3 bundles + 3 loose 4 slips",
   "Van to Porch: 2 bundles + 3 loose 3 slips",

@@ -10,3 +10,7 @@ live saved_bundle_size = storage.slot<BundleSize>("bundle size", 20)
 
 pub live issue: Issue = @saved_issue.value
 pub live bundle_size: BundleSize = @saved_bundle_size.value
+
+pub fn choose_issue(chosen: Issue) { @saved_issue.set(chosen) }
+
+pub fn choose_bundle_size(chosen: BundleSize) { @saved_bundle_size.set(chosen) }
