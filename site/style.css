@@ -11,6 +11,7 @@
   --land: #dcefcf;
   --sand: #faf3e1;
   --oilskin: #ffd83d;
+  --signal: #0b57d0;
   --buoy: #9c1500;
   --buoy-tint: #ffe9e3;
   --line: 3px solid var(--ink);
@@ -48,6 +49,6 @@ button.icon {
 }
 
 :focus-visible {
-  outline: 4px solid #0b57d0;
+  outline: 4px solid var(--signal);
   outline-offset: 2px;
 }

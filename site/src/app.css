@@ -1,6 +1,6 @@
 .page {
   display: grid;
-  grid-template: "masthead" auto "map" 1fr / minmax(0, 1fr);
+  grid-template: "masthead" auto "map" 1fr "dock" auto / minmax(0, 1fr);
   min-height: 100dvh;
 }
 

@@ -1,10 +1,19 @@
+import widgets/shortcuts
+import ./state/commands { commands, perform }
 import ./views/diagram { Diagram }
+import ./views/dock { Dock }
 import ./views/masthead { Masthead }
 
 // The page stays light on a device that's set to dark, since a dark screen is a mirror in the sun.
 view Page() {
-  <div class="light page">
+  var listener = shortcuts.Listener()
+
+  <div
+    class="light page"
+    on.keydown={if @listener.press(event, commands) is some(chosen) { perform(chosen) }}
+  >
     <Masthead/>
     <main><Diagram/></main>
+    <Dock/>
   </div>
 }

@@ -18,6 +18,17 @@ pub fn labels(tab: BrowserTab) -> List<Text> { tab.texts(css(".label")) }
 
 pub fn label(tab: BrowserTab, id: StopId) -> Text { tab.texts(css("#label-{id}"))[0] }
 
+pub fn tap_stop(tab: BrowserTab, id: StopId) { tab.click(css("#stop-{id}")) }
+
+pub fn tap_label(tab: BrowserTab, id: StopId) { tab.click(css("#label-{id}")) }
+
+pub fn relink(tab: BrowserTab, id: StopId, supplier: StopId) {
+  tap_label(tab, id)
+  tap_stop(tab, supplier)
+}
+
+pub fn refusals(tab: BrowserTab) -> List<Text> { tab.texts(css(".refusal")) }
+
 // The paid copies, those on their way, those stranded, and the renewal slips.
 pub fn tally(tab: BrowserTab) -> Text { tab.texts(css(".tally dd")).join(" ") }
 

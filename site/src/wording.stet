@@ -1,7 +1,7 @@
-// How counts and stops are put into words.
-import ./rules/chain { StopId }
+// How counts and refusals are put into words.
+import ./rules/chain { BadLink, StopId }
 import ./rules/load { BundleSize, Load }
-import ./rules/plan { Plan }
+import ./rules/plan { Plan, Refusal }
 
 pub fn name_of(plan: Plan, id: StopId) -> Text { plan.stops[id].name }
 
@@ -26,3 +26,28 @@ expect spoken(Load { copies: 47, slips: 1 }, 20) == "2 bundles + 7 loose with 1 
 expect spoken(Load { copies: 20 }, 20) == "1 bundle"
 expect spoken(Load { copies: 19, slips: 2 }, 20) == "19 loose with 2 slips"
 expect spoken(Load {}, 20) == "no copies"
+
+pub fn explain_bad_link(plan: Plan, bad: BadLink) -> Text {
+  match bad {
+    :forms_loop(link) if link.from == link.to =>
+      "That would be a loop: {name_of(plan, link.to)} can't hand to itself."
+    :forms_loop(link) => {
+      (from, to) = (name_of(plan, link.from), name_of(plan, link.to))
+      "That would be a loop: {from} gets its copies through {to}."
+    }
+    :second_supplier(link) => {
+      first = name_of(plan, plan.chain.suppliers[link.to])
+      "{name_of(plan, link.to)} can't have two suppliers, and {first} already hands to it."
+    }
+  }
+}
+
+pub fn explain_refusal(plan: Plan, refusal: Refusal) -> Text {
+  match refusal {
+    :printer_receives => "Copies start at the printer, so nobody hands to it."
+    :printer_removed => "Copies start at the printer, so it has to stay."
+    :round_supplies(id) => "{name_of(plan, id)} is a round, and hands only to its readers."
+    :has_subscribers(id) => "{name_of(plan, id)} has subscribers. Move them to another round first."
+    :unknown_stop | :wrong_kind | :id_in_use => "The map has changed since you began. Try again."
+  }
+}

@@ -1,6 +1,7 @@
 // The manager's book: her plan and her log of calls, which are kept in the browser.
 import json { Json }
 import storage
+import extra/undo { History }
 import ../island
 import ../rules/call_log { CallLog }
 import ../rules/chain { StopId }
@@ -14,6 +15,47 @@ pub fn Book.new(plan: Plan) -> Book {
   Book { plan, log: CallLog(plan), next_id: 1 + (plan.stops.keys().max() else 0) }
 }
 
-live saved = storage.slot("book", Book(island.orrasay()))
+live saved = storage.slot("book", Book(island.orrasay()), on.outside_change: forget_history())
 
 pub live plan = @saved.value.plan
+
+// Only the plan has a history, since a phone call can't be undone.
+var history = History<Plan>.new(max_steps: 200)
+
+pub live can_undo = @history.can_undo()
+pub live can_redo = @history.can_redo()
+
+// It goes up whenever the plan may have changed.
+pub var revision = 0
+
+// Makes a change as one step of Undo. If any part of it is refused, none of it is made.
+pub fn change<E>(make_change: fn(edit Plan) fails E) fails E {
+  var changed = @plan
+  @history.change(edit changed, make_change)
+  save(changed)
+}
+
+pub fn step_back() -> Bool {
+  var changed = @plan
+  if not @history.undo(edit changed) { return false }
+  save(changed)
+  true
+}
+
+pub fn step_forward() -> Bool {
+  var changed = @plan
+  if not @history.redo(edit changed) { return false }
+  save(changed)
+  true
+}
+
+fn save(take changed: Plan) {
+  @saved.change(it => it.plan = copy changed)
+  @revision += 1
+}
+
+// Undo would otherwise erase what was done in another tab.
+fn forget_history() {
+  @history.clear()
+  @revision += 1
+}

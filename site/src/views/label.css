@@ -22,6 +22,12 @@
   box-shadow: 0 0 0 2px var(--ink);
 }
 
+.label[aria-pressed="true"] {
+  background: var(--ink);
+  color: var(--paper);
+  box-shadow: 0 0 0 0.3em var(--signal);
+}
+
 b {
   font-size: 1.35em;
   font-weight: 800;

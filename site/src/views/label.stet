@@ -2,13 +2,19 @@
 import ../rules/duties { Handover }
 import ../state/book
 import ../state/delivery
+import ../state/linking
 import ../wording { name_of }
 
 pub view Label(handover: Handover) {
   id = handover.to.id
   packing = handover.load.packing(delivery.bundle_size)
 
-  <button id="label-{id}" class="plain label">
+  <button
+    id="label-{id}"
+    class="plain label"
+    aria-pressed={linking.question == :supplier_of(id)}
+    on.click={linking.ask(:supplier_of(id))}
+  >
     <span class="sr-only">
       "{name_of(book.plan, handover.from.id)} to {name_of(book.plan, id)}: "
     </span>

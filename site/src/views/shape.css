@@ -34,6 +34,12 @@
 .role-carrier { --fill: var(--sea); }
 .role-round { --fill: var(--land); }
 
+.offered .outline { stroke: var(--signal); stroke-width: 8; }
+.offered:hover .outline { stroke-width: 11; }
+
+.ruled-out { --fill: var(--paper); color: var(--ink); }
+.shape.ruled-out .outline { stroke-width: 2; }
+
 strong {
   display: -webkit-box;
   -webkit-box-orient: vertical;

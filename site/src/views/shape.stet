@@ -2,6 +2,7 @@
 import ../rules/chain { StopId }
 import ../rules/stop { Kind }
 import ../state/book
+import ../state/linking
 import ./kind_icon { KindIcon }
 
 table outline(kind: Kind) -> Str {
@@ -16,7 +17,13 @@ table outline(kind: Kind) -> Str {
 pub view Shape(id: StopId) {
   stop = book.plan.stops.get(id) else return
 
-  <button id="stop-{id}" class="plain shape role-{stop.kind.role.name}">
+  <button
+    id="stop-{id}"
+    class="plain shape role-{stop.kind.role.name}"
+    class.offered={linking.is_good_answer(id)}
+    class.ruled-out={linking.question is not none and not linking.is_good_answer(id)}
+    on.click={linking.answer(id)}
+  >
     <svg class="outline" viewBox="0 0 160 72" aria-hidden="true">
       <path d={outline(stop.kind)}/>
     </svg>

@@ -1,0 +1,90 @@
+import test_tabs { css, open_tab }
+import ./quay {
+  label, labels, open_small_plan, refusals, relink, small_labels, tap_label, tap_stop,
+}
+import ./rules/fixtures { ferry, glen, hill, porch, van }
+
+with test_tabs
+
+test "two taps move an arrow, and the counts on both paths follow" {
+  tab = open_small_plan()
+  tap_label(tab, hill)
+  expect tab.is_visible("Who hands to Hill? Tap the new supplier.")
+  tap_stop(tab, ferry)
+  expect tab.is_visible("Ferry now hands to Hill.")
+  tab.reload()
+  expect labels(tab) == [
+    "Press to Van: 1 bundle + 18 loose 1 slip",
+    "Van to Porch: 0 bundles + 18 loose no slips",
+    "Porch to Glen: 0 bundles + 18 loose no slips",
+    "Van to Shore: 1 bundle + 0 loose 1 slip",
+    "Press to Ferry: 1 bundle + 12 loose 3 slips",
+    "Ferry to Hill: 1 bundle + 5 loose 3 slips",
+    "Ferry to Islet: 0 bundles + 7 loose no slips",
+  ]
+}
+
+test "only those who could be the supplier are offered" {
+  tab = open_small_plan()
+  tap_label(tab, van)
+  expect tab.texts(css(".offered strong")) == ["Press", "Ferry"]
+}
+
+test "a bad link is refused with its reason, and she can then tap someone else" {
+  tab = open_small_plan()
+  relink(tab, van, porch)
+  expect refusals(tab) == ["That would be a loop: Porch gets its copies through Van."]
+  tap_stop(tab, van)
+  expect refusals(tab) == ["That would be a loop: Van can't hand to itself."]
+  tap_stop(tab, glen)
+  expect refusals(tab) == ["Glen is a round, and hands only to its readers."]
+  expect labels(tab) == small_labels
+  tap_stop(tab, ferry)
+  expect refusals(tab) == [] and label(tab, van) == "Ferry to Van: 3 bundles + 3 loose 4 slips"
+}
+
+test "a first tap is taken back by Cancel, by Escape or by tapping it again" {
+  tab = open_small_plan()
+  tap_label(tab, hill)
+  match each(0..3) {
+    0 => tab.click("Cancel")
+    1 => tab.press("escape")
+    else => tap_label(tab, hill)
+  }
+
+  tap_stop(tab, ferry)
+  expect labels(tab) == small_labels
+}
+
+test "neither a refusal nor choosing the same supplier is a step of Undo" {
+  tab = open_small_plan()
+  relink(tab, hill, glen)
+  tap_stop(tab, porch)
+  expect tab.is_visible("Porch still hands to Hill.") and tab.is_disabled("Undo")
+}
+
+test "Undo and Redo go a step at a time, and drop a half-made link" {
+  tab = open_small_plan()
+  relink(tab, hill, ferry)
+  after_one = labels(tab)
+  relink(tab, glen, van)
+  tab.click("Undo")
+  expect labels(tab) == after_one
+  tap_label(tab, glen)
+  tab.press("ctrl+z")
+  tap_stop(tab, ferry)
+  expect labels(tab) == small_labels and tab.is_disabled("Undo")
+  tab.click("Redo")
+  expect labels(tab) == after_one
+}
+
+test "two tabs can't make a loop between them, or undo each other's work" {
+  first = open_small_plan()
+  second = open_tab("/")
+  relink(first, hill, van)
+  tap_label(first, van)
+  relink(second, ferry, van)
+  tap_stop(first, ferry)
+  expect label(first, van) == "Press to Van: 3 bundles + 10 loose 4 slips"
+  expect labels(first) == labels(second) and first.is_disabled("Undo")
+}

@@ -1,0 +1,45 @@
+// The bar along the bottom, in reach of a thumb. It always says what a tap will do or has done.
+import icons { Icon }
+import ../state/book
+import ../state/commands { perform }
+import ../state/linking { Question }
+import ../state/news
+import ../wording { name_of }
+
+pub view Dock() {
+  <footer class="dock" class.asking={linking.question is not none}>
+    if news.latest is some(latest) and latest.is_refusal {
+      <p class="refusal" role="alert"><Icon name={icons.ban}/>{latest.text}</p>
+    }
+    <p class="prompt" role="status">{prompt()}</p>
+    <div class="buttons">
+      if linking.question is not none {
+        <button on.click={perform(:cancel)}><Icon name={icons.x}/>"Cancel"</button>
+      } else {
+        <Tools/>
+      }
+    </div>
+  </footer>
+}
+
+fn prompt() -> Text {
+  if linking.question is some(question) { return put(question) }
+  if news.latest is some(latest) and not latest.is_refusal { return latest.text }
+  "Tap a count, then its new supplier, to relink. Tap a shape for more."
+}
+
+fn put(question: Question) -> Text {
+  name = name_of(book.plan, question.subject())
+  match question {
+    :supplier_of(_) => "Who hands to {name}? Tap the new supplier."
+  }
+}
+
+view Tools() {
+  <button disabled={not book.can_undo} on.click={perform(:undo)}>
+    <Icon name={icons.undo_2}/>"Undo"
+  </button>
+  <button class="icon" aria-label="Redo" disabled={not book.can_redo} on.click={perform(:redo)}>
+    <Icon name={icons.redo_2}/>
+  </button>
+}
