@@ -1,0 +1,48 @@
+import ./rules/call_log { CallLog }
+import ./rules/chain { Link }
+import ./rules/fixtures { Edit, edited_plan, glen, hill, porch, shore, small_plan, van }
+import ./rules/stop { Stop }
+
+fn script(known: Plan, plan: Plan, id: StopId) -> List<Text> {
+  Comparison { known, plan, issue: 49, bundle_size: 20 }.script(id)
+}
+
+test "each person hears just their own part of a move" {
+  var plan = small_plan()
+  plan.relink(Link { from: van, to: glen })
+  expect script(small_plan(), plan, glen) == ["Collect from Van (Vera), not Porch: 18 loose."]
+  expect script(small_plan(), plan, van) == [
+    "Hand to Porch: 1 bundle + 5 loose with 3 slips (was 2 bundles + 3 loose with 3 slips).",
+    "Hand to Glen: 18 loose.",
+  ]
+
+  expect script(small_plan(), plan, porch) == [
+    "Collect from Van (Vera): 1 bundle + 5 loose with 3 slips (was 2 bundles + 3 loose with 3 slips).",
+    "Nothing for Glen now.",
+  ]
+}
+
+test "people hear that they're stranded, and that they no longer are" {
+  var plan = small_plan()
+  plan.remove_stop(van)
+  stranded = "You're stranded: no copies are coming for now."
+  expect script(small_plan(), plan, porch) == [stranded, "Don't wait for Van (Vera)."]
+  expect script(small_plan(), plan, hill) == [stranded]
+  expect script(plan, small_plan(), hill) == ["You're linked to the printer now."]
+  expect script(small_plan(), plan, van)
+    == ["You're off the map, with nothing to collect or hand on."]
+}
+
+test "a new driver hears everything, and the others hear who to look for" {
+  var plan = small_plan()
+  plan.edit_stop(van, Stop { kind: :van, name: "Van", person: "Walt" })
+  expect script(small_plan(), plan, van).size == 3
+  expect script(small_plan(), plan, shore)
+    == ["Collect from Van (Walt), not Van (Vera): 1 bundle with 1 slip."]
+}
+
+test "there's something to say to just those who are listed" (early: List<Edit>, late: List<Edit>) {
+  (known, plan) = (edited_plan(early), edited_plan(early + late))
+  calls = CallLog(known).calls_to_make(plan, 49)
+  for id in 0..12 { expect script(known, plan, id).is_empty() != calls.has(id) }
+}
