@@ -1,6 +1,6 @@
 .page {
   display: grid;
-  grid-template: "masthead" auto "map" 1fr "dock" auto / minmax(0, 1fr);
+  grid-template: "masthead masthead" auto "map panel" 1fr "dock panel" auto / minmax(0, 1fr) auto;
   min-height: 100dvh;
 }
 

@@ -29,6 +29,8 @@ pub fn relink(tab: BrowserTab, id: StopId, supplier: StopId) {
 
 pub fn refusals(tab: BrowserTab) -> List<Text> { tab.texts(css(".refusal")) }
 
+pub fn to_call(tab: BrowserTab) -> List<Text> { tab.texts(css(".call h3")) }
+
 // The paid copies, those on their way, those stranded, and the renewal slips.
 pub fn tally(tab: BrowserTab) -> Text { tab.texts(css(".tally dd")).join(" ") }
 

@@ -14,3 +14,8 @@ pub table Kind | label: Str  | role: Role {
 
 // `person` is who picks up the phone, and may be blank, as `phone` may.
 pub data Stop is Json { kind: Kind, name: Text, person: Text = "", phone: Text = "" }
+
+pub fn Stop.contact(self) -> Text {
+  number: Str = if @phone.is_empty() { "no phone number" } else { @phone }
+  if @person.is_empty() { number } else { "{@person} · {number}" }
+}

@@ -18,6 +18,7 @@ pub fn Book.new(plan: Plan) -> Book {
 live saved = storage.slot("book", Book(island.orrasay()), on.outside_change: forget_history())
 
 pub live plan = @saved.value.plan
+pub live log = @saved.value.log
 
 // Only the plan has a history, since a phone call can't be undone.
 var history = History<Plan>.new(max_steps: 200)
@@ -48,6 +49,8 @@ pub fn step_forward() -> Bool {
   save(changed)
   true
 }
+
+pub fn record_call(id: StopId, take told: Plan) { @saved.change(it => it.log.tell(id, told)) }
 
 fn save(take changed: Plan) {
   @saved.change(it => it.plan = copy changed)

@@ -48,3 +48,5 @@
   flex: 1 1 auto;
   padding-inline: 0.6rem;
 }
+
+.due { background: var(--oilskin); }

@@ -1,9 +1,12 @@
 // The bar along the bottom, in reach of a thumb. It always says what a tap will do or has done.
 import icons { Icon }
 import ../state/book
+import ../state/calls
 import ../state/commands { perform }
 import ../state/linking { Question }
 import ../state/news
+import ../state/panel
+import ../state/screen
 import ../wording { name_of }
 
 pub view Dock() {
@@ -42,4 +45,9 @@ view Tools() {
   <button class="icon" aria-label="Redo" disabled={not book.can_redo} on.click={perform(:redo)}>
     <Icon name={icons.redo_2}/>
   </button>
+  if not screen.is_wide {
+    <button class.due={not calls.due.is_empty()} on.click={panel.open(:calls)}>
+      <Icon name={icons.phone}/>{calls.due.size.with_noun("call", "calls")}
+    </button>
+  }
 }

@@ -22,6 +22,11 @@
   box-shadow: 0 0 0 2px var(--ink);
 }
 
+.changed {
+  box-shadow: 0 0 0 3px var(--ink);
+  background: var(--oilskin);
+}
+
 .label[aria-pressed="true"] {
   background: var(--ink);
   color: var(--paper);

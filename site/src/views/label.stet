@@ -1,9 +1,9 @@
 // The count that's written on an arrow.
-import ../rules/duties { Handover }
+import ../rules/duties { Handover, handover_to }
 import ../state/book
 import ../state/delivery
 import ../state/linking
-import ../wording { name_of }
+import ../wording { name_of, slips }
 
 pub view Label(handover: Handover) {
   id = handover.to.id
@@ -12,6 +12,7 @@ pub view Label(handover: Handover) {
   <button
     id="label-{id}"
     class="plain label"
+    class.changed={not is_known_at_both_ends(handover)}
     aria-pressed={linking.question == :supplier_of(id)}
     on.click={linking.ask(:supplier_of(id))}
   >
@@ -22,6 +23,11 @@ pub view Label(handover: Handover) {
       <b>"{packing.bundles}"</b> if packing.bundles == 1 { " bundle " } else { " bundles " }
     </span>
     <span>"+ " <b>"{packing.loose}"</b> " loose "</span>
-    <small>{wording.slips(handover.load.slips)}</small>
+    <small>{slips(handover.load.slips)}</small>
   </button>
+}
+
+fn is_known_at_both_ends(handover: Handover) -> Bool {
+  ends = [handover.from.id, handover.to.id]
+  ends.all(id => handover_to(book.log.known_to(id), handover.to.id, delivery.issue) == handover)
 }

@@ -68,3 +68,19 @@ strong.long { font-size: 1em; }
   text-overflow: ellipsis;
   white-space: nowrap;
 }
+
+.flag {
+  position: absolute;
+  top: -0.75em;
+  right: -0.3em;
+  display: flex;
+  align-items: center;
+  gap: 0.2em;
+  padding: 0.1em 0.5em;
+  border: 2px solid var(--ink);
+  border-radius: 1em;
+  background: var(--oilskin);
+  color: var(--ink);
+  font-size: 0.95em;
+  font-weight: 800;
+}

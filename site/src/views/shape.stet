@@ -1,7 +1,9 @@
 // A stop on the diagram. Each kind has its own outline, which still shows when colors wash out.
+import icons { Icon }
 import ../rules/chain { StopId }
 import ../rules/stop { Kind }
 import ../state/book
+import ../state/calls
 import ../state/linking
 import ./kind_icon { KindIcon }
 
@@ -34,5 +36,8 @@ pub view Shape(id: StopId) {
         if stop.person.is_empty() { {stop.kind.label} } else { {stop.person} }
       </span>
     </span>
+    if calls.is_due(id) {
+      <span class="flag"><Icon name={icons.phone}/>" Call"</span>
+    }
   </button>
 }

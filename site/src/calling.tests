@@ -1,0 +1,66 @@
+import test_tabs { css }
+import ./quay { open_small_plan, relink, to_call }
+import ./rules/fixtures { glen, porch, van }
+
+with test_tabs
+
+test "a move lists and flags just those whose handover changed" {
+  tab = open_small_plan()
+  expect tab.is_visible("No calls to make")
+  relink(tab, glen, van)
+  expect tab.is_visible("3 calls to make") and to_call(tab) == ["Van", "Porch", "Glen"]
+  expect tab.texts(css(".shape:has(.flag) strong")) == ["Van", "Porch", "Glen"]
+  expect tab.texts(css(".label.changed .sr-only")) == ["Van to Porch:", "Van to Glen:"]
+  expect tab.texts(css("#call-{glen} li")) == ["Collect from Van (Vera), not Porch: 18 loose."]
+  expect tab.attribute("Ring Van", "href") == "tel:07700900001" and not tab.is_visible("Ring Glen")
+  expect tab.attribute("Text Van", "href") is some(link) and link.contains("Glen%3A%2018%20loose")
+
+  relink(tab, glen, porch)
+  expect to_call(tab) == [] and tab.count(css(".flag, .changed")) == 0
+}
+
+test "an arrow stays marked until both ends are told, even after a reload" {
+  tab = open_small_plan()
+  relink(tab, glen, van)
+  (first, second) = each(("Van", "Glen"), ("Glen", "Van"))
+  tab.click("Told {first}")
+  tab.reload()
+  expect tab.count(css("#label-{glen}.changed")) == 1
+  tab.click("Told {second}")
+  expect tab.count(css("#label-{glen}.changed")) == 0 and to_call(tab) == ["Porch"]
+}
+
+test "Undo can't unsay a call, so whoever was told needs another" {
+  tab = open_small_plan()
+  relink(tab, glen, van)
+  tab.click("Told Glen")
+  tab.click("Undo")
+  expect tab.texts(css(".call li")) == ["Collect from Porch, not Van (Vera): 18 loose."]
+}
+
+test "a call that's ticked off by mistake can be put back" {
+  tab = open_small_plan()
+  relink(tab, glen, van)
+  tab.click("Told Porch")
+  expect to_call(tab) == ["Van", "Glen"]
+  tab.click("Put back")
+  expect to_call(tab) == ["Van", "Porch", "Glen"] and not tab.is_visible("Put back")
+}
+
+test "choosing an issue makes no calls, and those that are due take its counts" {
+  tab = open_small_plan()
+  tab.click("Next issue")
+  expect to_call(tab) == []
+  relink(tab, glen, van)
+  expect tab.texts(css("#call-{glen} li"))
+    == ["Collect from Van (Vera), not Porch: 1 bundle + 2 loose."]
+}
+
+test "on a phone the calls are in a sheet" {
+  tab = open_small_plan(width: 390)
+  relink(tab, glen, van)
+  tab.click("3 calls")
+  tab.click("Told Van")
+  tab.click("Close")
+  expect tab.is_visible("2 calls") and to_call(tab) == []
+}

@@ -1,0 +1,29 @@
+/* The width is panel_width in state/screen.stet. */
+aside {
+  grid-area: panel;
+  position: sticky;
+  top: 0;
+  width: 330px;
+  height: 100%;
+  max-height: 100dvh;
+  overflow-y: auto;
+  padding: 1rem;
+  border-left: var(--line);
+  outline: none;
+  background: var(--sand);
+}
+
+@media (min-width: 1260px) {
+  aside {
+    top: var(--masthead-height);
+    max-height: calc(100dvh - var(--masthead-height));
+  }
+}
+
+.sheet { background: var(--sand); }
+
+.close {
+  position: absolute;
+  top: 0.75rem;
+  right: 0.75rem;
+}

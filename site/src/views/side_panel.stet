@@ -1,0 +1,29 @@
+import icons { Icon }
+import widgets/dialog
+import ../state/panel
+import ../state/screen
+import ./call_list { CallList }
+
+pub view Panel() {
+  if screen.is_wide {
+    <aside tabindex="-1"><Contents/></aside>
+  } else if panel.topic is not none {
+    <dialog.Sheet
+      side={:bottom}
+      class="sheet"
+      aria-labelledby="panel-title"
+      on.close={panel.close()}
+    >
+      <Contents/>
+    </dialog.Sheet>
+  }
+}
+
+view Contents() {
+  if not screen.is_wide {
+    <button class="icon close" aria-label="Close" on.click={panel.close()}>
+      <Icon name={icons.x}/>
+    </button>
+  }
+  <CallList/>
+}
