@@ -8,51 +8,68 @@ import ./wording { name_of, spoken }
 
 pub data Comparison { known: read Plan, plan: read Plan, issue: Issue, bundle_size: BundleSize }
 
-pub fn Comparison.script(self, id: StopId) -> List<Text> {
+// `earlier` is the amount that they were expecting, if it's different.
+pub data Line { instruction: Text, amount: Text? = none, earlier: Text? = none }
+
+pub fn Line.sentence(self) -> Text {
+  amount = @amount else return "{@instruction}."
+  earlier = @earlier else return "{@instruction}: {amount}."
+  "{@instruction}: {amount} (was {earlier})."
+}
+
+fn say(instruction: Str) -> Line { Line { instruction } }
+
+pub fn Comparison.script(self, id: StopId) -> List<Line> {
   (was, now) = (duties_of(@known, id, @issue), duties_of(@plan, id, @issue))
   if was == now { return [] }
   if not @plan.stops.has(id) {
-    return ["You're off the map, with nothing to collect or hand on."]
+    return [say("You're off the map, with nothing to collect or hand on")]
   }
 
-  var lines = List<Text>()
-  if now.is_stranded { lines.push("You're stranded: no copies are coming for now.") }
-  if was.is_stranded and not now.is_stranded { lines.push("You're linked to the printer now.") }
+  var lines = List<Line>()
+  if now.is_stranded {
+    lines.push(say("You're stranded: no copies are coming for now"))
+  }
+
+  if was.is_stranded and not now.is_stranded { lines.push(say("You're linked to the printer now")) }
   if was.pickup != now.pickup { lines.push(@pickup_line(was.pickup, now.pickup)) }
   lines + @drop_lines(was, now)
 }
 
-fn Comparison.pickup_line(self, was: Handover?, now: Handover?) -> Text {
+fn Comparison.pickup_line(self, was: Handover?, now: Handover?) -> Line {
   match (was, now) {
     (some(before), some(after)) if before.from != after.from =>
-      "Collect from {@who(after.from)}, not {@who(before.from)}: {@amount(after, was)}."
-    (_, some(after)) => "Collect from {@who(after.from)}: {@amount(after, was)}."
-    (some(before), none) => "Don't wait for {@who(before.from)}."
+      @with_amount("Collect from {@who(after.from)}, not {@who(before.from)}", after, was)
+    (_, some(after)) => @with_amount("Collect from {@who(after.from)}", after, was)
+    (some(before), none) => say("Don't wait for {@who(before.from)}")
     (none, none) => panic("the pickup has changed")
   }
 }
 
-fn Comparison.drop_lines(self, was: Duties, now: Duties) -> List<Text> {
-  var lines = List<Text>()
+fn Comparison.drop_lines(self, was: Duties, now: Duties) -> List<Line> {
+  var lines = List<Line>()
   for drop in now.drops {
     before = was.drops.first_where(it => it.to.id == drop.to.id)
     if before != drop {
-      lines.push("Hand to {@who(drop.to)}: {@amount(drop, before)}.")
+      lines.push(@with_amount("Hand to {@who(drop.to)}", drop, before))
     }
   }
 
   for drop in was.drops {
     is_kept = now.drops.any(it => it.to.id == drop.to.id)
-    if not is_kept { lines.push("Nothing for {@who(drop.to)} now.") }
+    if not is_kept { lines.push(say("Nothing for {@who(drop.to)} now")) }
   }
 
   lines
 }
 
-fn Comparison.amount(self, now: Handover, was: Handover?) -> Text {
-  load = spoken(now.load, @bundle_size)
-  before = was else return load
-  if before.load == now.load { load } else { "{load} (was {spoken(before.load, @bundle_size)})" }
+fn Comparison.with_amount(self, instruction: Str, now: Handover, was: Handover?) -> Line {
+  var line = Line { instruction, amount: spoken(now.load, @bundle_size) }
+  if was is some(before) and before.load != now.load {
+    line.earlier = spoken(before.load, @bundle_size)
+  }
+
+  line
 }
 
 fn Comparison.who(self, party: Party) -> Text {

@@ -4,7 +4,7 @@ import ./rules/fixtures { Edit, edited_plan, glen, hill, porch, shore, small_pla
 import ./rules/stop { Stop }
 
 fn script(known: Plan, plan: Plan, id: StopId) -> List<Text> {
-  Comparison { known, plan, issue: 49, bundle_size: 20 }.script(id)
+  Comparison { known, plan, issue: 49, bundle_size: 20 }.script(id).map(line => line.sentence())
 }
 
 test "each person hears just their own part of a move" {

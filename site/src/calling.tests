@@ -11,7 +11,9 @@ test "a move lists and flags just those whose handover changed" {
   expect tab.is_visible("3 calls to make") and to_call(tab) == ["Van", "Porch", "Glen"]
   expect tab.texts(css(".shape:has(.flag) strong")) == ["Van", "Porch", "Glen"]
   expect tab.texts(css(".label.changed .sr-only")) == ["Van to Porch:", "Van to Glen:"]
-  expect tab.texts(css("#call-{glen} li")) == ["Collect from Van (Vera), not Porch: 18 loose."]
+  expect tab.texts(css("#call-{glen} li")) == ["Collect from Van (Vera), not Porch 18 loose"]
+  expect tab.texts(css("#call-{porch} b")) == ["1 bundle + 5 loose with 3 slips"]
+  expect tab.texts(css("#call-{porch} small")) == ["was 2 bundles + 3 loose with 3 slips"]
   expect tab.attribute("Ring Van", "href") == "tel:07700900001" and not tab.is_visible("Ring Glen")
   expect tab.attribute("Text Van", "href") is some(link) and link.contains("Glen%3A%2018%20loose")
 
@@ -35,7 +37,7 @@ test "Undo can't unsay a call, so whoever was told needs another" {
   relink(tab, glen, van)
   tab.click("Told Glen")
   tab.click("Undo")
-  expect tab.texts(css(".call li")) == ["Collect from Porch, not Van (Vera): 18 loose."]
+  expect tab.texts(css(".call li")) == ["Collect from Porch, not Van (Vera) 18 loose"]
 }
 
 test "a call that's ticked off by mistake can be put back" {
@@ -53,7 +55,7 @@ test "choosing an issue makes no calls, and those that are due take its counts" 
   expect to_call(tab) == []
   relink(tab, glen, van)
   expect tab.texts(css("#call-{glen} li"))
-    == ["Collect from Van (Vera), not Porch: 1 bundle + 2 loose."]
+    == ["Collect from Van (Vera), not Porch 1 bundle + 2 loose"]
 }
 
 test "on a phone the calls are in a sheet" {

@@ -1,12 +1,12 @@
 // The calls that are still to be made.
-import ../call_script { Comparison }
+import ../call_script { Comparison, Line }
 import ../rules/chain { StopId }
 import ../rules/stop { Stop }
 import ./book
 import ./delivery
 import ../rules/plan { Plan }
 
-pub data Call { key id: StopId, stop: Stop, lines: List<Text> }
+pub data Call { key id: StopId, stop: Stop, lines: List<Line> }
 
 pub live due: List<Call> = book.log.calls_to_make(book.plan, delivery.issue).map(id => call_to(id))
 

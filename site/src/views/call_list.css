@@ -51,7 +51,9 @@ h3 {
 }
 
 ul { margin: 0; padding: 0 0.75rem; list-style: none; }
-li { margin: 0; padding-block: 0.45rem; font-weight: 600; line-height: 1.3; }
+li { margin: 0; padding-block: 0.45rem; line-height: 1.3; }
+li b { display: block; font-weight: 800; }
+li small { display: block; font-size: 0.95rem; font-style: italic; }
 li + li { border-top: 1px solid; }
 
 footer { display: flex; gap: 0.4rem; padding: 0.25rem 0.75rem 0.75rem; }

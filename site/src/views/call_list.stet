@@ -37,7 +37,13 @@ view CallCard(call: Call) {
       <p>{stop.contact()}</p>
     </header>
     <ul>
-      for i, line in call.lines key i { <li>{line}</li> }
+      for i, line in call.lines key i {
+        <li>
+          {line.instruction}
+          if line.amount is some(amount) { <b>" {amount}"</b> }
+          if line.earlier is some(earlier) { <small>" was {earlier}"</small> }
+        </li>
+      }
     </ul>
     <footer>
       if Href.tel(stop.phone) is some(number) {
@@ -53,4 +59,7 @@ view CallCard(call: Call) {
   </article>
 }
 
-fn message(call: Call) -> Text { "The Tern, no. {delivery.issue}. {call.lines.join(" ")}" }
+fn message(call: Call) -> Text {
+  sentences = call.lines.map(line => line.sentence())
+  "The Tern, no. {delivery.issue}. {sentences.join(" ")}"
+}
