@@ -27,6 +27,12 @@ pub fn relink(tab: BrowserTab, id: StopId, supplier: StopId) {
   tap_stop(tab, supplier)
 }
 
+// Opens a stop's details, and presses one of the buttons there.
+pub fn act_on(tab: BrowserTab, id: StopId, button: Str) {
+  tap_stop(tab, id)
+  tab.click(button)
+}
+
 pub fn refusals(tab: BrowserTab) -> List<Text> { tab.texts(css(".refusal")) }
 
 pub fn to_call(tab: BrowserTab) -> List<Text> { tab.texts(css(".call h3")) }

@@ -3,6 +3,7 @@ import widgets/shortcuts { Command }
 import ./book
 import ./linking
 import ./news
+import ./panel
 
 pub type Action = undo | redo | cancel
 
@@ -16,6 +17,9 @@ pub fn perform(chosen: Action) {
   match chosen {
     :undo => if book.step_back() { news.report("The last change is undone.") }
     :redo => if book.step_forward() { news.report("The change is made again.") }
-    :cancel => linking.cancel()
+    :cancel => {
+      linking.cancel()
+      panel.close()
+    }
   }
 }

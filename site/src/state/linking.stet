@@ -4,6 +4,7 @@ import ../rules/plan { Refusal }
 import ../wording { explain_bad_link, explain_refusal, name_of }
 import ./book
 import ./news
+import ./panel
 
 pub type Question = supplier_of(StopId)
 
@@ -28,6 +29,8 @@ pub live question: Question? = if @asked?.revision == book.revision {
 pub fn ask(next: Question) {
   @asked = if @question == next { none } else { Asked { question: next, revision: book.revision } }
   news.clear()
+  panel.close()
+  Window.focus("label-{next.subject()}")
 }
 
 pub fn cancel() {

@@ -1,9 +1,21 @@
 // What the panel shows. It's always beside the diagram on a wide screen, and is a sheet otherwise.
+import ../rules/chain { StopId }
+import ./book
 
-pub type Topic = calls
+pub type Topic = calls | stop(StopId)
 
-pub var topic: Topic? = none
+var chosen: Topic? = none
 
-pub fn open(next: Topic) { @topic = next }
+// A stop may be taken away while it's showing, by Undo or in another tab.
+pub live topic: Topic? = if @chosen is some(:stop(id)) and not book.plan.stops.has(id) {
+  none
+} else {
+  @chosen
+}
 
-pub fn close() { @topic = none }
+pub fn open(next: Topic) {
+  @chosen = next
+  Window.focus("panel-title")
+}
+
+pub fn close() { @chosen = none }

@@ -19,6 +19,29 @@
   stroke-width: 4;
 }
 
+.dry { color: var(--buoy); }
+.dry .shaft { stroke-dasharray: 7 5; }
+
+.band {
+  overflow: hidden;
+  border: 3px solid var(--buoy);
+  border-radius: 0.75em;
+  background: repeating-linear-gradient(135deg, var(--buoy-tint) 0 0.75em, var(--paper) 0 1.5em);
+}
+
+.band h2 {
+  display: flex;
+  align-items: center;
+  gap: 0.4em;
+  margin: 0;
+  padding: 0.3em 0.6em;
+  background: var(--buoy);
+  color: var(--paper);
+  font-size: 1em;
+  line-height: 1.3;
+  white-space: nowrap;
+}
+
 /* These are stop_width and row_height in layout.stet. */
 .spot {
   position: absolute;

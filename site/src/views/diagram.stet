@@ -1,10 +1,13 @@
+import icons { Icon }
 import ../layout { Spot, arrange }
+import ../rules/counts { is_stranded }
 import ../rules/duties { handover_to }
+import ../rules/plan { printer }
 import ../state/book
 import ../state/delivery
 import ../state/screen
 import ./drawing { arrowhead, ems, shaft }
-import ./label { Label }
+import ./label { Label, LooseEnd }
 import ./shape { Shape }
 
 pub view Diagram() {
@@ -16,6 +19,11 @@ pub view Diagram() {
     style.width="{ems(@drawn.width)}em"
     style.height="{ems(@drawn.height)}em"
   >
+    if @drawn.stranded_height > 0 {
+      <div class="band" style.height="{ems(@drawn.stranded_height)}em">
+        <h2><Icon name={icons.life_buoy}/>"Stranded: no path from the printer"</h2>
+      </div>
+    }
     <svg class="arrows" viewBox="0 0 {@drawn.width} {@drawn.height}" aria-hidden="true">
       for spot in @drawn.spots { <Arrow spot={spot}/> }
     </svg>
@@ -23,6 +31,8 @@ pub view Diagram() {
       <div class="spot" style.left="{ems(spot.corner.x)}em" style.top="{ems(spot.corner.y)}em">
         if handover_to(book.plan, spot.id, delivery.issue) is some(handover) {
           <Label handover={handover}/>
+        } else if spot.id != printer {
+          <LooseEnd id={spot.id}/>
         }
         <Shape id={spot.id}/>
       </div>
@@ -33,7 +43,7 @@ pub view Diagram() {
 view Arrow(spot: Spot) {
   tip = spot.route.last() else return
 
-  <g id="arrow-{spot.id}">
+  <g id="arrow-{spot.id}" class.dry={is_stranded(book.plan, spot.id)}>
     <path class="shaft" d={shaft(spot.route)}/>
     <path d={arrowhead(tip)}/>
   </g>

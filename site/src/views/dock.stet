@@ -3,6 +3,7 @@ import icons { Icon }
 import ../state/book
 import ../state/calls
 import ../state/commands { perform }
+import ../state/editing
 import ../state/linking { Question }
 import ../state/news
 import ../state/panel
@@ -16,7 +17,10 @@ pub view Dock() {
     }
     <p class="prompt" role="status">{prompt()}</p>
     <div class="buttons">
-      if linking.question is not none {
+      if linking.question is some(question) {
+        if question is :supplier_of(id) and book.plan.supplier(id) is not none {
+          <button on.click={editing.cut(id)}><Icon name={icons.scissors}/>"Nobody"</button>
+        }
         <button on.click={perform(:cancel)}><Icon name={icons.x}/>"Cancel"</button>
       } else {
         <Tools/>

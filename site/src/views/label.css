@@ -27,6 +27,22 @@
   background: var(--oilskin);
 }
 
+.loose-end {
+  border-color: var(--buoy);
+  background: var(--buoy);
+  color: var(--paper);
+}
+
+.loose-end::after {
+  content: "";
+  position: absolute;
+  top: calc(50% - 0.8em);
+  left: 100%;
+  border: 0.8em solid transparent;
+  border-right: 0;
+  border-left: 1.2em solid var(--buoy);
+}
+
 .label[aria-pressed="true"] {
   background: var(--ink);
   color: var(--paper);

@@ -1,4 +1,6 @@
 // The count that's written on an arrow.
+import ../rules/chain { StopId }
+import ../rules/counts { is_stranded, load_of }
 import ../rules/duties { Handover, handover_to }
 import ../state/book
 import ../state/delivery
@@ -17,6 +19,7 @@ pub view Label(handover: Handover) {
     on.click={linking.ask(:supplier_of(id))}
   >
     <span class="sr-only">
+      if is_stranded(book.plan, id) { "Stranded, " }
       "{name_of(book.plan, handover.from.id)} to {name_of(book.plan, id)}: "
     </span>
     <span>
@@ -30,4 +33,19 @@ pub view Label(handover: Handover) {
 fn is_known_at_both_ends(handover: Handover) -> Bool {
   ends = [handover.from.id, handover.to.id]
   ends.all(id => handover_to(book.log.known_to(id), handover.to.id, delivery.issue) == handover)
+}
+
+// It stands in for the label of a stop that nobody supplies, and is tapped in the same way.
+pub view LooseEnd(id: StopId) {
+  <button
+    id="label-{id}"
+    class="plain label loose-end"
+    aria-pressed={linking.question == :supplier_of(id)}
+    on.click={linking.ask(:supplier_of(id))}
+  >
+    <span class="sr-only">"{name_of(book.plan, id)}: "</span>
+    <b>"{load_of(book.plan, id, delivery.issue).copies}"</b>
+    <span>" stranded "</span>
+    <small>"Tap to link"</small>
+  </button>
 }

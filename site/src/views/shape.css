@@ -34,8 +34,8 @@
 .role-carrier { --fill: var(--sea); }
 .role-round { --fill: var(--land); }
 
-.offered .outline { stroke: var(--signal); stroke-width: 8; }
-.offered:hover .outline { stroke-width: 11; }
+.shape.offered .outline, .shape.open .outline { stroke: var(--signal); stroke-width: 8; }
+.shape.offered:hover .outline { stroke-width: 11; }
 
 .ruled-out { --fill: var(--paper); color: var(--ink); }
 .shape.ruled-out .outline { stroke-width: 2; }

@@ -5,6 +5,7 @@ import ../rules/stop { Kind }
 import ../state/book
 import ../state/calls
 import ../state/linking
+import ../state/panel
 import ./kind_icon { KindIcon }
 
 table outline(kind: Kind) -> Str {
@@ -24,7 +25,8 @@ pub view Shape(id: StopId) {
     class="plain shape role-{stop.kind.role.name}"
     class.offered={linking.is_good_answer(id)}
     class.ruled-out={linking.question is not none and not linking.is_good_answer(id)}
-    on.click={linking.answer(id)}
+    class.open={panel.topic == :stop(id)}
+    on.click={tap(id)}
   >
     <svg class="outline" viewBox="0 0 160 72" aria-hidden="true">
       <path d={outline(stop.kind)}/>
@@ -40,4 +42,9 @@ pub view Shape(id: StopId) {
       <span class="flag"><Icon name={icons.phone}/>" Call"</span>
     }
   </button>
+}
+
+fn tap(id: StopId) {
+  if linking.question is not none { return linking.answer(id) }
+  if panel.topic == :stop(id) { panel.close() } else { panel.open(:stop(id)) }
 }

@@ -3,6 +3,7 @@ import widgets/dialog
 import ../state/panel
 import ../state/screen
 import ./call_list { CallList }
+import ./stop_details { StopDetails }
 
 pub view Panel() {
   if screen.is_wide {
@@ -20,10 +21,10 @@ pub view Panel() {
 }
 
 view Contents() {
-  if not screen.is_wide {
+  if not screen.is_wide or panel.topic is some(:stop(_)) {
     <button class="icon close" aria-label="Close" on.click={panel.close()}>
       <Icon name={icons.x}/>
     </button>
   }
-  <CallList/>
+  if panel.topic is some(:stop(id)) { <StopDetails id={id}/> } else { <CallList/> }
 }

@@ -1,0 +1,91 @@
+// One stop's part in the day, and what can be done with it.
+import icons { Icon }
+import ../rules/chain { StopId }
+import ../rules/counts { load_of }
+import ../rules/duties { Duties, duties_of }
+import ../rules/load { Load }
+import ../rules/stop { Role }
+import ../state/book
+import ../state/delivery
+import ../state/editing
+import ../state/linking
+import ../wording { copies, name_of, spoken }
+import ./kind_icon { KindIcon }
+
+pub view StopDetails(id: StopId) {
+  stop = book.plan.stops.get(id) else return
+  duties = duties_of(book.plan, id, delivery.issue)
+  load = load_of(book.plan, id, delivery.issue)
+
+  <section class="details">
+    <header>
+      <p class="kind"><KindIcon kind={stop.kind}/>{stop.kind.label}</p>
+      <h2 id="panel-title" tabindex="-1">{stop.name}</h2>
+      <a href={Href.tel(stop.phone)}>{stop.contact()}</a>
+    </header>
+    if duties.is_stranded {
+      <p class="cut-off">"Stranded: no path leads here from the printer."</p>
+    }
+    <div class="pickup">
+      <h3>{pickup_title(duties, load)}</h3>
+      <Pile load={load}/>
+      <p>{spoken(load, delivery.bundle_size)}</p>
+    </div>
+    if not duties.drops.is_empty() { <Drops duties={duties} load={load}/> }
+    <Actions id={id} role={stop.kind.role}/>
+  </section>
+}
+
+fn pickup_title(duties: Duties, load: Load) -> Text {
+  if duties.pickup is some(pickup) {
+    return "{copies(load.copies)} from {name_of(book.plan, pickup.from.id)}"
+  }
+
+  if duties.is_stranded {
+    "{copies(load.copies)} needed"
+  } else {
+    "{copies(load.copies)} to send out"
+  }
+}
+
+// A picture of the load, to check the real pile against.
+view Pile(load: Load) {
+  packing = load.packing(delivery.bundle_size)
+
+  <div class="pile" aria-hidden="true">
+    for i in 0..packing.bundles key i { <span class="bundle">"{delivery.bundle_size}"</span> }
+    for i in 0..packing.loose { <span class="loose" class.fifth={i % 5 == 4}></span> }
+  </div>
+}
+
+view Drops(duties: Duties, load: Load) {
+  to_open = load.bundles_to_open(duties.drops.map(drop => drop.load), delivery.bundle_size)
+
+  <div class="drops">
+    <h3>
+      if to_open == 0 {
+        "Hands on"
+      } else {
+        "Opens {to_open.with_noun("bundle", "bundles")}, and hands on"
+      }
+    </h3>
+    <ul>
+      for drop in duties.drops key drop.to.id {
+        <li><b>"{name_of(book.plan, drop.to.id)} "</b>{spoken(drop.load, delivery.bundle_size)}</li>
+      }
+    </ul>
+  </div>
+}
+
+view Actions(id: StopId, role: Role) {
+  <div class="actions">
+    if role != :source {
+      <button on.click={linking.ask(:supplier_of(id))}>
+        <Icon name={icons.arrow_right_to_line}/>"Choose a supplier"
+      </button>
+      <button class="remove" on.click={editing.remove(id)}>
+        <Icon name={icons.user_minus}/>"Remove from the map"
+      </button>
+    }
+  </div>
+}
