@@ -3,6 +3,7 @@ import ./state/commands { commands, perform }
 import ./views/diagram { Diagram }
 import ./views/dock { Dock }
 import ./views/masthead { Masthead }
+import ./views/open_dialog { OpenDialog }
 import ./views/side_panel { Panel }
 
 // The page stays light on a device that's set to dark, since a dark screen is a mirror in the sun.
@@ -17,5 +18,6 @@ view Page() {
     <main><Diagram/></main>
     <Dock/>
     <Panel/>
+    <OpenDialog/>
   </div>
 }

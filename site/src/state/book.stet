@@ -50,6 +50,13 @@ pub fn step_forward() -> Bool {
   true
 }
 
+pub fn fresh_id() -> StopId {
+  @saved.change(it => {
+    it.next_id += 1
+    it.next_id - 1
+  })
+}
+
 pub fn record_call(id: StopId, take told: Plan) { @saved.change(it => it.log.tell(id, told)) }
 
 fn save(take changed: Plan) {

@@ -1,20 +1,39 @@
 // Changes to the stops themselves.
 import ../rules/chain { StopId }
 import ../rules/counts { totals }
+import ../rules/plan { Plan, Refusal }
+import ../rules/stop { Stop }
 import ../wording { copies, explain_refusal, name_of }
 import ./book
 import ./delivery
+import ./linking
 import ./news
 import ./panel
+
+// Returns false if the change is refused, and says why.
+fn attempt(make_change: fn(edit Plan) fails Refusal) -> Bool {
+  book.change(make_change) catch refusal {
+    news.refuse(explain_refusal(book.plan, refusal))
+    return false
+  }
+
+  true
+}
+
+// A new stop is stranded at first, so the next tap is taken as its supplier.
+pub fn add(stop: Stop) {
+  id = book.fresh_id()
+  if attempt(it => it.add_stop(id, stop)) { linking.ask(:supplier_of(id)) }
+}
+
+pub fn update(id: StopId, stop: Stop) {
+  if attempt(it => it.edit_stop(id, stop)) { news.report("{stop.name} is saved.") }
+}
 
 pub fn remove(id: StopId) {
   name = name_of(book.plan, id)
   panel.close()
-  book.change(it => it.remove_stop(id)) catch refusal {
-    return news.refuse(explain_refusal(book.plan, refusal))
-  }
-
-  report_loss("{name} is off the map.")
+  if attempt(it => it.remove_stop(id)) { report_loss("{name} is off the map.") }
 }
 
 pub fn cut(id: StopId) {

@@ -3,6 +3,7 @@ import icons { Icon }
 import ../state/book
 import ../state/calls
 import ../state/commands { perform }
+import ../state/dialogs
 import ../state/editing
 import ../state/linking { Question }
 import ../state/news
@@ -49,6 +50,7 @@ view Tools() {
   <button class="icon" aria-label="Redo" disabled={not book.can_redo} on.click={perform(:redo)}>
     <Icon name={icons.redo_2}/>
   </button>
+  <button class="primary" on.click={dialogs.open(:new_stop)}><Icon name={icons.plus}/>"Add"</button>
   if not screen.is_wide {
     <button class.due={not calls.due.is_empty()} on.click={panel.open(:calls)}>
       <Icon name={icons.phone}/>{calls.due.size.with_noun("call", "calls")}

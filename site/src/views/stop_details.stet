@@ -7,6 +7,7 @@ import ../rules/load { Load }
 import ../rules/stop { Role }
 import ../state/book
 import ../state/delivery
+import ../state/dialogs
 import ../state/editing
 import ../state/linking
 import ../wording { copies, name_of, spoken }
@@ -83,6 +84,11 @@ view Actions(id: StopId, role: Role) {
       <button on.click={linking.ask(:supplier_of(id))}>
         <Icon name={icons.arrow_right_to_line}/>"Choose a supplier"
       </button>
+    }
+    <button on.click={dialogs.open(:edit_stop(id))}>
+      <Icon name={icons.pencil}/>"Edit details"
+    </button>
+    if role != :source {
       <button class="remove" on.click={editing.remove(id)}>
         <Icon name={icons.user_minus}/>"Remove from the map"
       </button>

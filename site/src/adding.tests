@@ -1,0 +1,79 @@
+import test_tabs { css, open_tab }
+import ./quay { act_on, label, labels, open_small_plan, relink, small_labels, tap_stop, to_call }
+import ./rules/fixtures { ferry, hill, van }
+
+with test_tabs
+
+const first_new_id = 8
+
+test "a new carrier is linked by the next tap, and can then take over a round" {
+  tab = open_small_plan(width: each(390, 1440))
+  tab.click("Add")
+  tab.click(css(".kinds button", text: "Van"))
+  tab.type("Name on the map", " Fish van ")
+  tab.type("Who to ring", "Bo")
+  tab.click("Add to the map")
+  expect tab.is_visible("Who hands to Fish van? Tap the new supplier.")
+  tap_stop(tab, ferry)
+  relink(tab, hill, first_new_id)
+  expect label(tab, first_new_id) == "Ferry to Fish van: 1 bundle + 5 loose 3 slips"
+}
+
+test "two taps add a carrier, who gets a name of their own" {
+  tab = open_small_plan()
+  for _ in 0..2 {
+    tab.click("Add")
+    tab.click("Add to the map")
+    tab.click("Cancel")
+  }
+
+  expect labels(tab)[..2]
+    == ["Volunteer 1: 0 stranded Tap to link", "Volunteer 2: 0 stranded Tap to link"]
+}
+
+test "a name that's in use is refused, and a form that's canceled changes nothing" {
+  tab = open_small_plan()
+  tab.click("Add")
+  tab.type("Name on the map", "ferry ")
+  tab.press("enter")
+  expect tab.is_visible("That name is already on the map.")
+  tab.click("Cancel")
+  expect labels(tab) == small_labels and tab.is_disabled("Undo")
+  tab.click("Add")
+  expect tab.value("Name on the map") == ""
+}
+
+test "a carrier who's added after an Undo isn't taken for the one who was called" {
+  tab = open_small_plan()
+  for _ in 0..2 {
+    tab.click("Add")
+    tab.click("Add to the map")
+    tap_stop(tab, ferry)
+    tab.click(css(".call:has(b):not(#call-{ferry}) button"))
+    tab.click("Undo")
+    tab.click("Undo")
+  }
+
+  expect to_call(tab) == ["Volunteer 1", "Volunteer 1"]
+}
+
+test "a new driver needs calls, and turning the screen doesn't lose the form" {
+  tab = open_small_plan()
+  act_on(tab, van, "Edit details")
+  expect tab.texts(css(".kinds button")) == ["Van", "Ferry", "Porch", "Volunteer"]
+  tab.type("Who to ring", "Walt")
+  tab.resize(800, 1200)
+  tab.resize(1440, 900)
+  tab.click("Save")
+  expect tab.is_visible("Walt · 07700 900001")
+  tab.click("Close")
+  expect to_call(tab) == ["Press", "Van", "Porch", "Shore"]
+}
+
+test "a form closes if its stop is removed in another tab" {
+  tab = open_small_plan()
+  act_on(tab, van, "Edit details")
+  expect tab.count(css("form")) == 1
+  act_on(open_tab("/"), van, "Remove from the map")
+  expect tab.count(css("form, .details")) == 0
+}

@@ -1,0 +1,11 @@
+import ../state/dialogs
+import ./stop_form { StopForm }
+
+pub view OpenDialog() {
+  showing = dialogs.showing else return
+
+  match showing {
+    :new_stop => <StopForm id={none}/>
+    :edit_stop(id) => <StopForm key={id} id={id}/>
+  }
+}

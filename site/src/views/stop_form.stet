@@ -1,0 +1,73 @@
+import widgets/dialog
+import ../naming { is_taken, spare_name }
+import ../rules/chain { StopId }
+import ../rules/stop { Kind, Stop }
+import ../state/book
+import ../state/dialogs
+import ../state/editing
+import ./kind_icon { KindIcon }
+
+// Edits the stop that has this id, or else adds one.
+pub view StopForm(id: StopId?) {
+  var draft = first_draft(id)
+
+  live spare = spare_name(book.plan, @draft.kind)
+  live name: Text = if @draft.name.is_blank() { @spare } else { @draft.name.trim() }
+  live is_name_taken = is_taken(book.plan, @name, apart_from: id)
+
+  fn submit() {
+    stop = Stop {
+      kind: @draft.kind,
+      name: @name,
+      person: @draft.person.trim(),
+      phone: @draft.phone.trim(),
+    }
+
+    dialogs.close()
+    if id is some(edited) { editing.update(edited, stop) } else { editing.add(stop) }
+  }
+
+  <dialog.AlertDialog aria-labelledby="form-title" on.close={dialogs.close()}>
+    <form on.submit={submit()}>
+      <h2 id="form-title">
+        if id is none { "Add a carrier or a round" } else { "Edit details" }
+      </h2>
+      if id is none or @draft.kind.role == :carrier {
+        <KindPicker chosen={edit @draft.kind} offers_round={id is none}/>
+      }
+      <label>
+        "Name on the map"
+        <input value={edit @draft.name} maxlength="24" placeholder={@spare} autocomplete="off"/>
+      </label>
+      if @is_name_taken {
+        <p class="problem" role="alert">"That name is already on the map."</p>
+      }
+      <label>
+        "Who to ring" <input value={edit @draft.person} maxlength="24" autocomplete="off"/>
+      </label>
+      <label>
+        "Phone" <input type="tel" value={edit @draft.phone} maxlength="24" autocomplete="off"/>
+      </label>
+      <footer>
+        <button type="button" on.click={dialogs.close()}>"Cancel"</button>
+        <button class="primary" disabled={@is_name_taken}>
+          if id is none { "Add to the map" } else { "Save" }
+        </button>
+      </footer>
+    </form>
+  </dialog.AlertDialog>
+}
+
+fn first_draft(id: StopId?) -> Stop {
+  if id is some(edited) { book.plan.stops[edited] } else { Stop { kind: :volunteer, name: "" } }
+}
+
+view KindPicker(edit chosen: Kind, offers_round: Bool) {
+  <div class="kinds" role="group" aria-label="Kind">
+    for kind in Kind.all.filter(it => it.role == :carrier or (offers_round and it == :round)) {
+      <button type="button" aria-pressed={kind == @chosen} on.click={@chosen = kind}>
+        <KindIcon kind={kind}/>{kind.label}
+      </button>
+    }
+  </div>
+}
