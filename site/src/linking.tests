@@ -1,8 +1,9 @@
 import test_tabs { css, open_tab }
 import ./quay {
-  label, labels, open_small_plan, refusals, relink, small_labels, tap_label, tap_stop,
+  act_on, label, labels, open_small_plan, refusals, relink, small_labels, tap_label, tap_stop,
 }
 import ./rules/fixtures { ferry, glen, hill, porch, van }
+import ./rules/plan { printer }
 
 with test_tabs
 
@@ -87,4 +88,31 @@ test "two tabs can't make a loop between them, or undo each other's work" {
   tap_stop(first, ferry)
   expect label(first, van) == "Press to Van: 3 bundles + 10 loose 4 slips"
   expect labels(first) == labels(second) and first.is_disabled("Undo")
+}
+
+test "a second supplier is refused, and a move is offered in its place" {
+  tab = open_small_plan()
+  act_on(tab, ferry, "Hand to someone")
+  tap_stop(tab, hill)
+  expect refusals(tab) == ["Hill can't have two suppliers, and Porch already hands to it."]
+  tap_stop(tab, printer)
+  expect refusals(tab) == ["Copies start at the printer, so nobody hands to it."]
+  expect labels(tab) == small_labels and not tab.is_visible("Move it instead")
+  tap_stop(tab, glen)
+  tab.click("Move it instead")
+  expect label(tab, glen) == "Ferry to Glen: 0 bundles + 18 loose no slips"
+}
+
+test "a carrier can hand to a stop that has no supplier, unless that makes a loop" {
+  tab = open_small_plan()
+  tap_label(tab, van)
+  tab.click("Nobody")
+  act_on(tab, porch, "Hand to someone")
+  tap_stop(tab, van)
+  expect refusals(tab) == ["That would be a loop: Porch gets its copies through Van."]
+  tab.click("Cancel")
+  act_on(tab, printer, "Hand to someone")
+  expect tab.texts(css(".offered strong")) == ["Van"]
+  tap_stop(tab, van)
+  expect labels(tab) == small_labels
 }

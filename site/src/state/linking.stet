@@ -6,16 +6,16 @@ import ./book
 import ./news
 import ./panel
 
-pub type Question = supplier_of(StopId)
+pub type Question = supplier_of(StopId) | receiver_of(StopId)
 
 pub fn Question.subject(self) -> StopId {
   match self {
-    :supplier_of(id) => id
+    :supplier_of(id) | :receiver_of(id) => id
   }
 }
 
 // A question lapses if the plan changes before it's answered, as it may by Undo or in another tab.
-data Asked { question: Question, revision: Int }
+data Asked { question: Question, revision: Int, possible_move: Link? = none }
 
 var asked: Asked? = none
 
@@ -41,17 +41,24 @@ pub fn cancel() {
 pub fn is_good_answer(id: StopId) -> Bool {
   match @question else return false {
     :supplier_of(to) => book.plan.can_relink(Link { from: id, to })
+    :receiver_of(from) => book.plan.can_link(Link { from, to: id })
   }
 }
 
+pub fn answer(id: StopId) { settle(@question else return, id) }
+
+// A link that was just refused as a second supplier, which she may have meant as a move.
+pub live possible_move: Link? = if @question is none { none } else { @asked?.possible_move }
+
+pub fn make_move(link: Link) { settle(:supplier_of(link.to), link.from) }
+
 // After a refusal the question stands, so that she can tap someone else.
-pub fn answer(id: StopId) {
-  open = @question else return
+fn settle(open: Question, id: StopId) {
   done = carry_out(open, id) catch e {
-    news.refuse(match e {
-      BadLink(bad) => explain_bad_link(book.plan, bad)
-      Refusal(refusal) => explain_refusal(book.plan, refusal)
-    })
+    match e {
+      BadLink(bad) => refuse(explain_bad_link(book.plan, bad), as_move(bad))
+      Refusal(refusal) => refuse(explain_refusal(book.plan, refusal), none)
+    }
 
     return
   }
@@ -60,11 +67,26 @@ pub fn answer(id: StopId) {
   news.report(done)
 }
 
+fn as_move(bad: BadLink) -> Link? {
+  if bad is :second_supplier(link) { link } else { none }
+}
+
+fn refuse(reason: Str, move: Link?) {
+  news.refuse(reason)
+  if edit @asked is some(open) { open.possible_move = move }
+}
+
 // Returns a sentence that says what was done.
 fn carry_out(open: Question, id: StopId) -> Text {
   match open {
     :supplier_of(to) => relink(Link { from: id, to })
+    :receiver_of(from) => add_link(Link { from, to: id })
   }
+}
+
+fn add_link(link: Link) -> Text {
+  book.change(it => it.link(link))
+  describe(link, "now")
 }
 
 fn relink(link: Link) -> Text {

@@ -22,6 +22,9 @@ pub view Dock() {
         if question is :supplier_of(id) and book.plan.supplier(id) is not none {
           <button on.click={editing.cut(id)}><Icon name={icons.scissors}/>"Nobody"</button>
         }
+        if linking.possible_move is some(link) {
+          <button class="primary" on.click={linking.make_move(link)}>"Move it instead"</button>
+        }
         <button on.click={perform(:cancel)}><Icon name={icons.x}/>"Cancel"</button>
       } else {
         <Tools/>
@@ -40,6 +43,7 @@ fn put(question: Question) -> Text {
   name = name_of(book.plan, question.subject())
   match question {
     :supplier_of(_) => "Who hands to {name}? Tap the new supplier."
+    :receiver_of(_) => "Who does {name} hand to? Tap their shape."
   }
 }
 

@@ -85,6 +85,11 @@ view Actions(id: StopId, role: Role) {
         <Icon name={icons.arrow_right_to_line}/>"Choose a supplier"
       </button>
     }
+    if role != :round {
+      <button on.click={linking.ask(:receiver_of(id))}>
+        <Icon name={icons.arrow_right_from_line}/>"Hand to someone"
+      </button>
+    }
     <button on.click={dialogs.open(:edit_stop(id))}>
       <Icon name={icons.pencil}/>"Edit details"
     </button>
