@@ -75,3 +75,16 @@ test "neither the printer nor a round with subscribers can be removed" {
   tap_stop(tab, printer)
   expect tab.is_visible("70 copies to send out") and not tab.is_visible("Remove from the map")
 }
+
+test "a cover takes on all of a carrier's handovers, as one step of Undo" {
+  tab = open_small_plan(width: each(390, 1440))
+  act_on(tab, van, "Dropped out? Find cover")
+  expect tab.texts(css(".offered strong")) == ["Press", "Porch", "Ferry"]
+  tap_stop(tab, van)
+  expect refusals(tab) == ["Van is the one that's dropping out."] and labels(tab) == small_labels
+  tap_stop(tab, ferry)
+  expect tab.is_visible("Van is off the map, and Ferry is covering.")
+  expect label(tab, ferry) == "Press to Ferry: 3 bundles + 10 loose 4 slips"
+  tab.click("Undo")
+  expect labels(tab) == small_labels
+}

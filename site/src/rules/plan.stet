@@ -14,6 +14,7 @@ pub type Refusal =
   | printer_receives
   | printer_removed
   | round_supplies(StopId)
+  | covers_itself(StopId)
   | has_subscribers(StopId)
 
 pub type Plan {

@@ -1,16 +1,17 @@
 // Linking by two taps. The first asks a question about a stop, and the second answers it.
 import ../rules/chain { BadLink, Link, StopId }
+import ../rules/cover { can_cover, covered }
 import ../rules/plan { Refusal }
 import ../wording { explain_bad_link, explain_refusal, name_of }
 import ./book
 import ./news
 import ./panel
 
-pub type Question = supplier_of(StopId) | receiver_of(StopId)
+pub type Question = supplier_of(StopId) | receiver_of(StopId) | cover_for(StopId)
 
 pub fn Question.subject(self) -> StopId {
   match self {
-    :supplier_of(id) | :receiver_of(id) => id
+    :supplier_of(id) | :receiver_of(id) | :cover_for(id) => id
   }
 }
 
@@ -42,6 +43,7 @@ pub fn is_good_answer(id: StopId) -> Bool {
   match @question else return false {
     :supplier_of(to) => book.plan.can_relink(Link { from: id, to })
     :receiver_of(from) => book.plan.can_link(Link { from, to: id })
+    :cover_for(absent) => can_cover(book.plan, absent, id)
   }
 }
 
@@ -81,6 +83,7 @@ fn carry_out(open: Question, id: StopId) -> Text {
   match open {
     :supplier_of(to) => relink(Link { from: id, to })
     :receiver_of(from) => add_link(Link { from, to: id })
+    :cover_for(absent) => arrange_cover(absent, id)
   }
 }
 
@@ -93,6 +96,12 @@ fn relink(link: Link) -> Text {
   was_linked = book.plan.supplier(link.to) == link.from
   book.change(it => it.relink(link))
   describe(link, if was_linked { "still" } else { "now" })
+}
+
+fn arrange_cover(absent: StopId, cover: StopId) -> Text {
+  name = name_of(book.plan, absent)
+  book.change(it => it = covered(it, absent, cover))
+  "{name} is off the map, and {name_of(book.plan, cover)} is covering."
 }
 
 fn describe(link: Link, adverb: Str) -> Text {

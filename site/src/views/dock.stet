@@ -44,6 +44,7 @@ fn put(question: Question) -> Text {
   match question {
     :supplier_of(_) => "Who hands to {name}? Tap the new supplier."
     :receiver_of(_) => "Who does {name} hand to? Tap their shape."
+    :cover_for(_) => "{name} is dropping out. Tap whoever takes on its handovers."
   }
 }
 

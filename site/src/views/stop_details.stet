@@ -80,6 +80,11 @@ view Drops(duties: Duties, load: Load) {
 
 view Actions(id: StopId, role: Role) {
   <div class="actions">
+    if role == :carrier {
+      <button class="primary" on.click={linking.ask(:cover_for(id))}>
+        <Icon name={icons.life_buoy}/>"Dropped out? Find cover"
+      </button>
+    }
     if role != :source {
       <button on.click={linking.ask(:supplier_of(id))}>
         <Icon name={icons.arrow_right_to_line}/>"Choose a supplier"

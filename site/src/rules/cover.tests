@@ -1,0 +1,26 @@
+import ./counts { is_stranded }
+import ./fixtures { Edit, edited_plan, ferry, hill, porch, shore, small_plan, van }
+
+test "a cover who has a supplier of their own keeps it" {
+  plan = covered(small_plan(), porch, ferry)
+  expect plan.supplier(hill) == ferry and plan.supplier(ferry) == printer
+  expect not plan.stops.has(porch)
+}
+
+test "a cover who is new, or was downstream, steps into the absent carrier's place" {
+  expect covered(edited_plan([:add(8)]), porch, 8).supplier(8) == van
+  plan = covered(small_plan(), van, porch)
+  expect plan.supplier(porch) == printer and plan.supplier(shore) == porch
+}
+
+test "any cover that's offered works, and one that has copies strands nobody" (edits: List<Edit>) {
+  plan = edited_plan(edits)
+  for absent in [van, porch] {
+    for cover in plan.stops.keys().filter(id => can_cover(plan, absent, id)) {
+      changed = covered(plan, absent, cover)
+      expect receivers(plan, absent).all(to => to == cover or changed.supplier(to) == cover)
+      if is_stranded(plan, cover) { continue }
+      expect changed.stops.all((id, _) => is_stranded(plan, id) or not is_stranded(changed, id))
+    }
+  }
+}
