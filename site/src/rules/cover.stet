@@ -14,7 +14,7 @@ pub fn covered(plan: Plan, absent: StopId, cover: StopId) -> Plan {
   if plan.role(cover) == :round { fail Refusal.round_supplies(cover) }
   if not can_cover(plan, absent, cover) { fail Refusal.wrong_kind }
 
-  var changed = plan
+  var changed = copy plan
   changed.remove_stop(absent)
   if steps_into_place(plan, absent, cover) {
     changed.cut(cover)

@@ -31,7 +31,7 @@ pub fn ask(next: Question) {
   @asked = if @question == next { none } else { Asked { question: next, revision: book.revision } }
   news.clear()
   panel.close()
-  Window.focus("label-{next.subject()}")
+  Window.focus(if next is :supplier_of(id) { "label-{id}" } else { "stop-{next.subject()}" })
 }
 
 pub fn cancel() {
