@@ -11,6 +11,7 @@ pub type Refusal =
   | unknown_stop
   | wrong_kind
   | id_in_use
+  | out_of_date
   | printer_receives
   | printer_removed
   | round_supplies(StopId)

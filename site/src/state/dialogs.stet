@@ -3,12 +3,12 @@
 import ../rules/chain { StopId }
 import ./book
 
-pub type Dialog = new_stop | edit_stop(StopId)
+pub type Dialog = new_stop | edit_stop(StopId) | subscribers(StopId)
 
 var chosen: Dialog? = none
 
 pub live showing: Dialog? = match @chosen {
-  some(:edit_stop(id)) if not book.plan.stops.has(id) => none
+  some(:edit_stop(id) | :subscribers(id)) if not book.plan.stops.has(id) => none
   else => @chosen
 }
 

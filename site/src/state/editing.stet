@@ -1,19 +1,23 @@
-// Changes to the stops themselves.
+// Changes to the stops and the subscriptions.
 import ../rules/chain { StopId }
 import ../rules/counts { totals }
 import ../rules/plan { Plan, Refusal }
 import ../rules/stop { Stop }
+import ../rules/subscription { Subscription }
 import ../wording { copies, explain_refusal, name_of }
 import ./book
 import ./delivery
+import ./dialogs
 import ./linking
 import ./news
 import ./panel
 
-// Returns false if the change is refused, and says why.
+// Returns false if the change is refused, and closes anything that would hide the reason.
 fn attempt(make_change: fn(edit Plan) fails Refusal) -> Bool {
   book.change(make_change) catch refusal {
     news.refuse(explain_refusal(book.plan, refusal))
+    dialogs.close()
+    panel.close()
     return false
   }
 
@@ -46,4 +50,22 @@ fn report_loss(what_happened: Str) {
   if stranded == 0 { return news.report(what_happened) }
   news.report("{what_happened} That leaves {copies(stranded)} stranded.")
   Window.scroll("html", 0, 0)
+}
+
+pub fn subscribe(subscription: Subscription) {
+  if attempt(it => it.subscribe(subscription)) { report_saved(subscription) }
+}
+
+// Another tab may have changed the subscription since the form was opened on `original`.
+pub fn amend_subscription(position: Size, original: Subscription, amended: Subscription) {
+  is_saved = attempt(it => {
+    if it.subscriptions.get(position) != original { fail Refusal.out_of_date }
+    it.edit_subscription(position, amended)
+  })
+
+  if is_saved { report_saved(amended) }
+}
+
+fn report_saved(subscription: Subscription) {
+  news.report("{subscription.reader}'s subscription is saved.")
 }

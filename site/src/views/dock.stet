@@ -56,7 +56,7 @@ view Tools() {
     <Icon name={icons.redo_2}/>
   </button>
   <button class="primary" on.click={dialogs.open(:new_stop)}><Icon name={icons.plus}/>"Add"</button>
-  if not screen.is_wide {
+  if not screen.is_wide or panel.topic is some(:stop(_)) {
     <button class.due={not calls.due.is_empty()} on.click={panel.open(:calls)}>
       <Icon name={icons.phone}/>{calls.due.size.with_noun("call", "calls")}
     </button>

@@ -80,6 +80,11 @@ view Drops(duties: Duties, load: Load) {
 
 view Actions(id: StopId, role: Role) {
   <div class="actions">
+    if role == :round {
+      <button class="primary" on.click={dialogs.open(:subscribers(id))}>
+        <Icon name={icons.users}/>"See the subscribers"
+      </button>
+    }
     if role == :carrier {
       <button class="primary" on.click={linking.ask(:cover_for(id))}>
         <Icon name={icons.life_buoy}/>"Dropped out? Find cover"

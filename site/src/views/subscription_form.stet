@@ -1,0 +1,86 @@
+import widgets/dialog
+import ../rules/chain { StopId }
+import ../rules/issue { Issue, cover_date, issue_after, issues_a_year }
+import ../rules/subscription { Subscription }
+import ../state/book
+import ../state/delivery
+import ../state/editing
+
+// Edits the subscription that's at this position in the plan, or else adds one to the round.
+pub view SubscriptionForm(round: StopId, position: Size?, on.close) {
+  var original = starting_point(round, position)
+  var reader = @original.reader
+  var chosen_round = round
+  var first: Issue? = @original.first
+  var last: Issue? = @original.last
+
+  live is_backward = @first is some(from) and @last is some(to) and to < from
+  live entered = complete(@reader, @chosen_round, @first, @last)
+
+  fn submit() {
+    subscription = @entered else return
+    match position {
+      some(at) => editing.amend_subscription(at, @original, subscription)
+      none => editing.subscribe(subscription)
+    }
+
+    on.close()
+  }
+
+  <dialog.AlertDialog aria-labelledby="form-title" on.close={on.close()}>
+    <form on.submit={submit()}>
+      <h2 id="form-title">
+        if position is none { "Add a subscription" } else { "Edit a subscription" }
+      </h2>
+      <label>"Reader's name" <input value={edit @reader} maxlength="60" autocomplete="off"/></label>
+      <label>
+        "Round"
+        <select value={edit @chosen_round}>
+          for id, stop in book.plan.stops {
+            if stop.kind == :round { <option value="{id}">{stop.name}</option> }
+          }
+        </select>
+      </label>
+      <div class="issues">
+        <IssueField label="From issue" number={edit @first}/>
+        <IssueField label="To issue" number={edit @last}/>
+      </div>
+      <button
+        type="button"
+        disabled={@last is none}
+        on.click={@last = @last.map(it => issue_after(it, issues_a_year))}
+      >
+        "Add a year"
+      </button>
+      if @is_backward {
+        <p class="problem" role="alert">"The last issue can't come before the first."</p>
+      }
+      <footer>
+        <button type="button" on.click={on.close()}>"Cancel"</button>
+        <button class="primary" disabled={@entered is none}>"Save"</button>
+      </footer>
+    </form>
+  </dialog.AlertDialog>
+}
+
+view IssueField(label: Str, edit number: Issue?) {
+  <label>
+    {label}
+    <input inputmode="numeric" aria-label={label} value={edit @number}/>
+    <small>
+      if @number is some(it) { {cover_date(it)} } else { "Give an issue's number." }
+    </small>
+  </label>
+}
+
+fn starting_point(round: StopId, position: Size?) -> Subscription {
+  if position is some(at) { return book.plan.subscriptions[at] }
+  first = delivery.issue
+  Subscription { reader: "", round, first, last: issue_after(first, issues_a_year - 1) }
+}
+
+fn complete(reader: Str, round: StopId, from: Issue?, to: Issue?) -> Subscription? {
+  (first, last) = (try from, try to)
+  if reader.is_blank() or last < first { return none }
+  Subscription { reader: reader.trim(), round, first, last }
+}
