@@ -19,6 +19,9 @@
   --radius: 10px;
   --font-size: 1.0625rem;
   --font-heading: Georgia, "Liberation Serif", serif;
+
+  /* What gets the focus is kept clear of the masthead and the dock. */
+  scroll-padding-block: 9rem;
 }
 
 body {
@@ -42,6 +45,23 @@ button, .button, input, select {
   font-size: 1rem;
   font-weight: 700;
   touch-action: manipulation;
+}
+
+button:disabled {
+  border-style: dashed;
+  background: none;
+  color: var(--ink);
+  opacity: 0.75;
+}
+
+::placeholder {
+  font-style: italic;
+  font-weight: 400;
+}
+
+.problem {
+  color: var(--buoy);
+  font-weight: 700;
 }
 
 button.icon {

@@ -9,3 +9,8 @@ main {
   overflow-x: auto;
   padding: 1.1rem 0.5rem 0;
 }
+
+@media print {
+  .page { display: block; print-color-adjust: exact; }
+  main { overflow: visible; }
+}

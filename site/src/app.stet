@@ -1,3 +1,4 @@
+import widgets/dialog
 import widgets/shortcuts
 import ./state/commands { commands, perform }
 import ./views/diagram { Diagram }
@@ -19,5 +20,6 @@ view Page() {
     <Dock/>
     <Panel/>
     <OpenDialog/>
+    <dialog.ConfirmDialog/>
   </div>
 }

@@ -1,6 +1,6 @@
-import test_tabs { css, open_tab }
+import test_tabs { css, open_tab, wait }
 import ./quay { label, labels, open_small_plan, small_labels, tally }
-import ./rules/fixtures { van }
+import ./rules/fixtures { shore, van }
 
 with test_tabs
 
@@ -49,4 +49,29 @@ test "another size of bundle repacks the same copies" {
   tab.click("Bundles of 25")
   expect label(tab, van) == "Press to Van: 2 bundles + 13 loose 4 slips"
   expect tab.is_visible("Handoff map · bundles of 25")
+}
+
+test "the island fits any screen, with targets that are big and apart" {
+  set_time_limit(120s)
+  tab = open_tab("/")
+  tab.resize(each(360, 820, 1100, 1280, 1920), 900)
+  wait(1s)
+  expect not tab.overflows_horizontally(css("html")) and not tab.overflows_horizontally(css("main"))
+  boxes = tab.bounding_boxes(css(".shape, .label"))
+  expect boxes.size == 25
+  for i, box in boxes {
+    expect box.height >= 60.0 and not boxes[..i].any(other => other.overlaps(box))
+  }
+}
+
+test "an arrow is drawn from its supplier, through its label, to its receiver" {
+  set_time_limit(120s)
+  tab = open_small_plan()
+  arrow = tab.bounding_box(css("#arrow-{shore}"))
+  (from, to) = (tab.bounding_box(css("#stop-{van}")), tab.bounding_box(css("#stop-{shore}")))
+  expect (arrow.x - (from.x + from.width)).abs() < 4.0
+    and (arrow.x + arrow.width - to.x).abs() < 4.0
+  expect from.y < arrow.y < from.y + from.height
+    and to.y < arrow.y + arrow.height < to.y + to.height
+  expect arrow.overlaps(tab.bounding_box(css("#label-{shore}")))
 }

@@ -19,6 +19,7 @@ live saved = storage.slot("book", Book(island.orrasay()), on.outside_change: for
 
 pub live plan = @saved.value.plan
 pub live log = @saved.value.log
+pub live is_unreadable = @saved.is_unreadable
 
 // Only the plan has a history, since a phone call can't be undone.
 var history = History<Plan>.new(max_steps: 200)
@@ -59,12 +60,17 @@ pub fn fresh_id() -> StopId {
 
 pub fn record_call(id: StopId, take told: Plan) { @saved.change(it => it.log.tell(id, told)) }
 
+pub fn start_over() {
+  @saved.set(Book(island.orrasay()))
+  forget_history()
+}
+
 fn save(take changed: Plan) {
   @saved.change(it => it.plan = copy changed)
   @revision += 1
 }
 
-// Undo would otherwise erase what was done in another tab.
+// Once the plan has been replaced, as by another tab, Undo would erase the new one.
 fn forget_history() {
   @history.clear()
   @revision += 1

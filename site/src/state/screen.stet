@@ -1,7 +1,10 @@
 // How much room there is for the diagram.
 
 const panel_width = 330
-const margins = 56
+const roomy_margins = 56
+const tight_margins = 16
+const least_scale = 0.875
+const most_scale = 1.3
 
 // The sample island fans out fully in this much room.
 const ideal_room = 1000.0
@@ -17,9 +20,20 @@ task follow_window {
 
 pub live is_wide = @window_width >= 1100
 
-live pixels = F64(@window_width - margins - (if @is_wide { panel_width } else { 0 }))
+live map_width = @window_width - (if @is_wide { panel_width } else { 0 })
+live pixels = F64(@map_width - roomy_margins)
 
-// The diagram grows to fill a large screen, but never shrinks enough to be hard to read.
-pub live scale = if @pixels < 0.875 * ideal_room { 1.0 } else { min(@pixels / ideal_room, 1.3) }
+// The diagram grows to fill a large screen. One that's too small to fan it out gets the normal
+// size.
+live scale = if @pixels < least_scale * ideal_room {
+  1.0
+} else {
+  min(@pixels / ideal_room, most_scale)
+}
 
 pub live room = (@pixels / @scale).to_int_clamped(0, 100_000)
+
+// A diagram that's still too wide shrinks a little, and then scrolls, so that it stays readable.
+pub fn scale_for(diagram_width: Int) -> F64 {
+  (F64(@map_width - tight_margins) / F64(diagram_width)).clamp(least_scale, @scale)
+}

@@ -5,7 +5,7 @@ import ./kind_icon { KindIcon }
 
 pub view CallList() {
   <section class="calls" tabindex="-1">
-    <h2 id="panel-title">
+    <h2 id="panel-title" tabindex="-1">
       if calls.due.is_empty() {
         "No calls to make"
       } else {

@@ -15,7 +15,7 @@ pub view Diagram() {
 
   <div
     class="diagram"
-    style.font-size="{screen.scale}rem"
+    style.font-size="{screen.scale_for(@drawn.width)}rem"
     style.width="{ems(@drawn.width)}em"
     style.height="{ems(@drawn.height)}em"
   >

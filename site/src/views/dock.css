@@ -50,3 +50,7 @@
 }
 
 .due { background: var(--oilskin); }
+
+@media print {
+  .dock { display: none; }
+}

@@ -13,6 +13,11 @@ import ../wording { name_of }
 
 pub view Dock() {
   <footer class="dock" class.asking={linking.question is not none}>
+    if book.is_unreadable {
+      <p class="refusal" role="alert">
+        "The saved map couldn't be read, so this is the sample island."
+      </p>
+    }
     if news.latest is some(latest) and latest.is_refusal {
       <p class="refusal" role="alert"><Icon name={icons.ban}/>{latest.text}</p>
     }

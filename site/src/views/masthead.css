@@ -71,3 +71,8 @@ header {
     height: var(--masthead-height);
   }
 }
+
+@media print {
+  header { position: static; }
+  .settings, .issue button { display: none; }
+}

@@ -1,5 +1,7 @@
 import icons { Icon }
+import widgets/dialog
 import widgets/menus
+import ../island
 import ../rules/counts { totals }
 import ../rules/issue { Issue, cover_date, issue_after, last_issue }
 import ../rules/load { BundleSize }
@@ -72,5 +74,19 @@ view Settings() {
         "Bundles of {size}"
       </menus.RadioItem>
     }
+    <hr/>
+    <menus.MenuItem on.click={Window.print()}>"Print the map"</menus.MenuItem>
+    <menus.MenuItem on.click={start_over()}>"Start over…"</menus.MenuItem>
   </menus.Menu>
+}
+
+action start_over() {
+  skip if running
+
+  detail = "Your carriers, subscribers and calls are replaced. This can't be undone."
+  title = "Start over with the sample island?"
+  if await dialog.confirm(title, detail: detail, accept: "Start over", is_destructive: true) {
+    book.start_over()
+    choose_issue(island.current_issue)
+  }
 }

@@ -10,7 +10,7 @@ import ./kind_icon { KindIcon }
 
 table outline(kind: Kind) -> Str {
   :printer   => "M0 0H160V72H0Z"
-  :van       => "M8 0H126q6 0 10 5l21 24q3 4 3 9V58q0 8-8 8H138a12 12 0 0 1-22 0H44a12 12 0 0 1-22 0H8q-8 0-8-8V8q0-8 8-8Z"
+  :van       => "M8 0H126q6 0 10 5l21 24q3 4 3 9V63q0 8-8 8H138a12 12 0 0 1-22 0H44a12 12 0 0 1-22 0H8q-8 0-8-8V8q0-8 8-8Z"
   :ferry     => "M0 5H58l3-10H83v10H160V38q-3 22-22 34H22Q3 60 0 38Z"
   :porch     => "M0 14L80-5L160 14V72H0Z"
   :volunteer => "M20 0H140L160 36L140 72H20L0 36Z"

@@ -22,8 +22,15 @@ aside {
 
 .sheet { background: var(--sand); }
 
-.close {
-  position: absolute;
-  top: 0.75rem;
-  right: 0.75rem;
+/* It has no height, so the button floats in the corner however far the panel is scrolled. */
+.corner {
+  position: sticky;
+  top: 0;
+  z-index: 1;
+  height: 0;
+  text-align: end;
+}
+
+@media print {
+  aside { display: none; }
 }

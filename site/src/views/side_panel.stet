@@ -15,16 +15,18 @@ pub view Panel() {
       aria-labelledby="panel-title"
       on.close={panel.close()}
     >
-      <Contents/>
+      <div><Contents/></div>
     </dialog.Sheet>
   }
 }
 
 view Contents() {
   if not screen.is_wide or panel.topic is some(:stop(_)) {
-    <button class="icon close" aria-label="Close" on.click={panel.close()}>
-      <Icon name={icons.x}/>
-    </button>
+    <div class="corner">
+      <button class="icon" aria-label="Close" on.click={panel.close()}>
+        <Icon name={icons.x}/>
+      </button>
+    </div>
   }
   if panel.topic is some(:stop(id)) { <StopDetails id={id}/> } else { <CallList/> }
 }

@@ -6,7 +6,7 @@
   overflow-wrap: anywhere;
 }
 
-h2 { margin: 0.1rem 0; padding-right: 2.75rem; outline: none; font-size: 1.6rem; }
+h2 { margin: 0.1rem 0; padding-right: 3rem; outline: none; font-size: 1.6rem; }
 h3 { margin: 0; font-family: inherit; font-size: 1.1rem; font-weight: 800; }
 p { margin: 0; }
 a { color: inherit; font-weight: 700; }
@@ -22,7 +22,8 @@ a { color: inherit; font-weight: 700; }
 
 .cut-off { border: 0; background: var(--buoy); color: var(--paper); font-weight: 700; }
 
-.pile { display: flex; flex-wrap: wrap; gap: 0.3rem 3px; margin-block: 0.45rem; }
+.pile, .singles { display: flex; flex-wrap: wrap; gap: 0.4rem 3px; }
+.pile { margin-block: 0.45rem; }
 .pile span { height: 2.1rem; }
 
 .bundle {

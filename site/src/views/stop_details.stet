@@ -55,7 +55,9 @@ view Pile(load: Load) {
 
   <div class="pile" aria-hidden="true">
     for i in 0..packing.bundles key i { <span class="bundle">"{delivery.bundle_size}"</span> }
-    for i in 0..packing.loose { <span class="loose" class.fifth={i % 5 == 4}></span> }
+    <div class="singles">
+      for i in 0..packing.loose { <span class="loose" class.fifth={i % 5 == 4}></span> }
+    </div>
   </div>
 }
 

@@ -1,0 +1,35 @@
+import test_tabs { css }
+import ./quay { label, labels, open_small_plan, refusals, relink, small_labels, to_call }
+import ./rules/fixtures { ferry, hill }
+
+with test_tabs
+
+test "starting over asks first, and then leaves no calls and nothing to undo" {
+  tab = open_small_plan()
+  relink(tab, hill, ferry)
+  for answer in ["Cancel", "Start over"] {
+    expect tab.count(css(".shape")) == 8
+    tab.click("Settings")
+    tab.click("Start over…")
+    tab.click(answer)
+  }
+
+  expect tab.count(css(".shape")) == 13 and to_call(tab) == [] and tab.is_disabled("Undo")
+}
+
+test "she's told if the saved map can't be read" {
+  tab = open_small_plan()
+  tab.store(:local, "book", "seaweed")
+  tab.reload()
+  expect refusals(tab) == ["The saved map couldn't be read, so this is the sample island."]
+}
+
+test "the map can still be changed, and changed back, when storage is full" {
+  tab = open_small_plan()
+  tab.set_storage_full(true)
+  relink(tab, hill, ferry)
+  expect label(tab, hill) == "Ferry to Hill: 1 bundle + 5 loose 3 slips"
+  expect tab.has_text(css("#notices"), "save")
+  tab.click("Undo")
+  expect labels(tab) == small_labels
+}
