@@ -19,9 +19,6 @@
   --radius: 10px;
   --font-size: 1.0625rem;
   --font-heading: Georgia, "Liberation Serif", serif;
-
-  /* What gets the focus is kept clear of the masthead and the dock. */
-  scroll-padding-block: 9rem;
 }
 
 body {
@@ -52,6 +49,10 @@ button:disabled {
   background: none;
   color: var(--ink);
   opacity: 0.75;
+}
+
+[role="menu"] button {
+  border: 0;
 }
 
 ::placeholder {

@@ -31,7 +31,7 @@ pub fn Comparison.script(self, id: StopId) -> List<Line> {
     lines.push(say("You're stranded: no copies are coming for now"))
   }
 
-  if was.is_stranded and not now.is_stranded { lines.push(say("You're linked to the printer now")) }
+  if was.is_stranded and not now.is_stranded { lines.push(say("You're on the delivery route now")) }
   if was.pickup != now.pickup { lines.push(@pickup_line(was.pickup, now.pickup)) }
   lines + @drop_lines(was, now)
 }

@@ -28,7 +28,7 @@ test "people hear that they're stranded, and that they no longer are" {
   stranded = "You're stranded: no copies are coming for now."
   expect script(small_plan(), plan, porch) == [stranded, "Don't wait for Van (Vera)."]
   expect script(small_plan(), plan, hill) == [stranded]
-  expect script(plan, small_plan(), hill) == ["You're linked to the printer now."]
+  expect script(plan, small_plan(), hill) == ["You're on the delivery route now."]
   expect script(small_plan(), plan, van)
     == ["You're off the map, with nothing to collect or hand on."]
 }

@@ -6,7 +6,7 @@
   overflow-wrap: anywhere;
 }
 
-h2 { margin: 0; outline: none; font-size: 1.6rem; }
+h2 { margin: 0; outline: none; font-size: 1.6rem; line-height: 2.75rem; }
 p { margin: 0; }
 
 img {

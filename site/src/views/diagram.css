@@ -49,6 +49,9 @@
   height: 4.5em;
 }
 
+/* What gets the focus is kept clear of the masthead and the dock. */
+.spot :global(button) { scroll-margin-block: 9rem; }
+
 @media (prefers-reduced-motion: no-preference) {
   .spot { transition: left 0.35s, top 0.35s; }
   path { transition: d 0.35s; }

@@ -71,7 +71,7 @@ strong.long { font-size: 1em; }
 
 .flag {
   position: absolute;
-  top: -0.75em;
+  top: -1em;
   right: -0.3em;
   display: flex;
   align-items: center;

@@ -1,6 +1,6 @@
 .subscribers { width: min(44rem, 100vw - 1rem); max-width: none; }
 
-header { display: flex; align-items: start; justify-content: space-between; gap: 1rem; }
+header { display: flex; flex-wrap: nowrap; align-items: start; justify-content: space-between; gap: 1rem; }
 h2, p { margin: 0; }
 p { font-size: 1rem; font-weight: 700; }
 
