@@ -9,8 +9,14 @@ import ./rules/subscription { Subscription }
 
 pub const current_issue: Issue = 49
 
-const given_names = "Ailsa Angus Bea Calum Cora Dev Effie Elspeth Fergus Grace Hamish Iona Isla Jun Lachlan Mairi Murdo Nell Omar Rhona Rory Sorley Una"
-const surnames = "Baikie Beaton Clouston Drever Flett Gunn Halcro Isbister Kaur Laurenson MacAskill Mowat Nicolson Novak Rendall Sinclair Tulloch"
+const given_names = """
+  Ailsa Angus Bea Calum Cora Dev Effie Elspeth Fergus Grace Hamish Iona Isla Jun Lachlan Mairi
+  Murdo Nell Omar Rhona Rory Sorley Una
+  """
+const surnames = """
+  Baikie Beaton Clouston Drever Flett Gunn Halcro Isbister Kaur Laurenson MacAskill Mowat
+  Nicolson Novak Rendall Sinclair Tulloch
+  """
 
 pub fn orrasay() -> Plan {
   build() catch _ { panic("the island keeps the rules") }
@@ -46,7 +52,7 @@ fn add(edit plan: Plan, from: StopId, kind: Kind, name: Str, person: Str) -> Sto
   id
 }
 
-// Some subscriptions have lapsed and some are yet to start, so no two issues count the same.
+// Some subscriptions have lapsed and some are yet to start, so the counts vary by issue.
 fn add_round(edit plan: Plan, from: StopId, name: Str, person: Str, reader_count: Int) {
   round = add(edit plan, from, :round, name, person)
   var dice = random.new(u64(round))
