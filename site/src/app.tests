@@ -1,6 +1,6 @@
 import test_tabs { css, open_tab, wait }
-import ./quay { label, labels, open_small_plan, small_labels, tally }
-import ./rules/fixtures { shore, van }
+import ./quay { act_on, label, labels, open_small_plan, relink, small_labels, tally, tap_stop }
+import ./rules/fixtures { glen, hill, shore, van }
 
 with test_tabs
 
@@ -49,6 +49,27 @@ test "another size of bundle repacks the same copies" {
   tab.click("Bundles of 25")
   expect label(tab, van) == "Press to Van: 2 bundles + 13 loose 4 slips"
   expect tab.is_visible("Handoff map · bundles of 25")
+}
+
+test "the calls, the details and the subscribers follow the issue and the bundle size" {
+  tab = open_small_plan()
+  tab.click("Previous issue")
+  tab.click("Settings")
+  tab.click("Bundles of 10")
+  relink(tab, glen, van)
+  expect tab.texts(css("#call-{glen} b")) == ["1 bundle + 8 loose"]
+
+  tap_stop(tab, van)
+  expect tab.texts(css(".details h3")) == ["45 copies from Press", "Opens 1 bundle, and hands on"]
+  expect tab.texts(css(".pickup p")) == ["4 bundles + 5 loose with 2 slips"]
+  expect tab.texts(css(".drops li"))
+    == ["Porch 2 bundles + 7 loose with 2 slips", "Glen 1 bundle + 8 loose", "Shore no copies"]
+
+  act_on(tab, hill, "See the subscribers")
+  expect tab.is_visible("No. 48 takes 27 copies and 2 slips.")
+  tab.type("Find a reader", "slip")
+  wait(1s)
+  expect tab.texts(css("tbody button")) == ["Reader 26", "Reader 27"]
 }
 
 test "the island fits any screen, with targets that are big and apart" {
