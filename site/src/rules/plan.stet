@@ -105,7 +105,8 @@ spec fn changes_one_link(before: Plan, after: Plan, to: StopId, from: StopId?) -
 
 pub fn Plan.add_stop(edit self, id: StopId, stop: Stop) {
   claim succeeds == (not (old @stops).has(id) and stop.kind != :printer)
-  claim if fails { identical(self, old self) } else { @stops.get(id) == stop }
+  claim if fails { identical(self, old self) } else { changes_one_stop(old self, self, id, stop) }
+  claim if succeeds { @stops.keys() == (old @stops).keys() + [id] }
   claim identical(@chain, old @chain) and @subscriptions == old @subscriptions
 
   if @stops.has(id) { fail Refusal.id_in_use }
@@ -116,7 +117,8 @@ pub fn Plan.add_stop(edit self, id: StopId, stop: Stop) {
 // A van may become a ferry, but no stop changes its role.
 pub fn Plan.edit_stop(edit self, id: StopId, stop: Stop) {
   claim succeeds == ((old self).role(id) == stop.kind.role)
-  claim if fails { identical(self, old self) } else { @stops.get(id) == stop }
+  claim if fails { identical(self, old self) } else { changes_one_stop(old self, self, id, stop) }
+  claim @stops.keys() == (old @stops).keys()
   claim identical(@chain, old @chain) and @subscriptions == old @subscriptions
 
   role = @role(id) else fail Refusal.unknown_stop
@@ -124,9 +126,16 @@ pub fn Plan.edit_stop(edit self, id: StopId, stop: Stop) {
   @stops[id] = stop
 }
 
+spec fn changes_one_stop(before: Plan, after: Plan, id: StopId, stop: Stop) -> Bool {
+  after.stops.get(id) == stop and every other: StopId {
+    other == id or after.stops.get(other) == before.stops.get(other)
+  }
+}
+
 // Whoever the stop supplied is left with no supplier.
 pub fn Plan.remove_stop(edit self, id: StopId) {
   claim if (old self).role(id) == :carrier { succeeds }
+  claim fails == (id == printer or any it in old @subscriptions { it.round == id })
   claim if fails { identical(self, old self) } else { not @stops.has(id) }
 
   // No subscriber is lost, nor any other stop, nor any link between other stops.
@@ -134,7 +143,7 @@ pub fn Plan.remove_stop(edit self, id: StopId) {
   claim every other: StopId { other == id or @stops.get(other) == (old @stops).get(other) }
   claim every other: StopId {
     was = (old self).supplier(other)
-    other == id or was == id or @supplier(other) == was
+    @supplier(other) == if succeeds and (other == id or was == id) { none } else { was }
   }
 
   if id == printer { fail Refusal.printer_removed }
@@ -144,6 +153,8 @@ pub fn Plan.remove_stop(edit self, id: StopId) {
 }
 
 pub fn Plan.subscribe(edit self, subscription: Subscription) {
+  claim succeeds == ((old self).role(subscription.round) == :round)
+  claim identical(@stops, old @stops) and identical(@chain, old @chain)
   claim if fails {
     identical(self, old self)
   } else {
@@ -156,6 +167,8 @@ pub fn Plan.subscribe(edit self, subscription: Subscription) {
 
 pub fn Plan.edit_subscription(edit self, position: Size, subscription: Subscription) {
   require position < @subscriptions.size
+  claim succeeds == ((old self).role(subscription.round) == :round)
+  claim identical(@stops, old @stops) and identical(@chain, old @chain)
   claim if fails {
     identical(self, old self)
   } else {
