@@ -40,6 +40,26 @@ pub proof fn has_no_loop(chain: Chain, id: StopId) {
   if chain.supplier(id) is some(from) { ranks_fall_upstream(chain, from, id) }
 }
 
+// No two stops each get their copies through the other.
+pub proof fn runs_one_way(chain: Chain, a: StopId, b: StopId) {
+  claim if chain.passes_through(a, b) and chain.passes_through(b, a) { a == b }
+
+  ranks_fall_upstream(chain, b, a)
+  if chain.supplier(a) is some(from) { ranks_fall_upstream(chain, from, b) }
+}
+
+// Taking links away makes no new path.
+pub proof fn cuts_add_no_path(before: Chain, after: Chain, id: StopId, via: StopId) {
+  require every to: StopId {
+    after.supplier(to) is none or after.supplier(to) == before.supplier(to)
+  }
+
+  decreases after.rank_of(id)
+  claim if after.passes_through(id, via) { before.passes_through(id, via) }
+
+  if after.supplier(id) is some(from) { cuts_add_no_path(before, after, from, via) }
+}
+
 // Gives a supplier to a stop that has none.
 pub fn Chain.link(edit self, link: Link) {
   claim fails

@@ -34,6 +34,14 @@ pub fn load_of(plan: Plan, id: StopId, issue: Issue) -> Load {
 
 // The stops that have this supplier, in the order that they were added.
 pub fn receivers(plan: Plan, from: StopId?) -> List<StopId> {
+  claim every id: StopId {
+    result.has(id) == (plan.stops.has(id) and plan.supplier(id) == from)
+  }
+
+  claim every later in 0..result.size {
+    every earlier in 0..later { result[earlier] != result[later] }
+  }
+
   plan.stops.keys().filter(id => plan.supplier(id) == from)
 }
 

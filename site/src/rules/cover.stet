@@ -3,26 +3,72 @@ import ./chain { Link, StopId }
 import ./counts { receivers }
 import ./plan { Plan, Refusal, printer }
 
+part cover_proofs
+
 pub fn can_cover(plan: Plan, absent: StopId, cover: StopId) -> Bool {
+  claim result
+    == (cover != absent
+      and plan.role(absent) == :carrier
+      and plan.role(cover) is some(:source | :carrier))
+
   cover != absent and plan.role(absent) == :carrier and plan.fits(Link { from: cover, to: absent })
 }
 
 pub fn covered(plan: Plan, absent: StopId, cover: StopId) -> Plan {
+  claim succeeds == can_cover(plan, absent, cover)
   claim if succeeds { result.subscriptions == plan.subscriptions }
+
+  // The absent carrier leaves the map, and every other stop is as it was.
+  claim if succeeds {
+    every id: StopId {
+      result.stops.get(id) == if id == absent { none } else { plan.stops.get(id) }
+    }
+  }
+
+  // Whoever collected from the absent carrier collects from the cover, and no one else is moved.
+  claim if succeeds {
+    every id: StopId {
+      was = plan.supplier(id)
+      id == absent or id == cover or result.supplier(id) == if was == absent { cover } else { was }
+    }
+  }
+
+  // The cover collects where they did before, or else where the absent carrier did.
+  claim if succeeds {
+    place = if steps_into_place(plan, absent, cover) { absent } else { cover }
+    result.supplier(cover) == plan.supplier(place)
+  }
 
   if cover == absent { fail Refusal.covers_itself(absent) }
   if plan.role(cover) == :round { fail Refusal.round_supplies(cover) }
   if not can_cover(plan, absent, cover) { fail Refusal.wrong_kind }
 
+  proof chain.runs_one_way(plan.chain, absent, cover)
   var changed = copy plan
   changed.remove_stop(absent)
   if steps_into_place(plan, absent, cover) {
     changed.cut(cover)
-    if plan.supplier(absent) is some(from) { changed.link(Link { from, to: cover }) }
+    if plan.supplier(absent) is some(from) {
+      proof chain.cuts_add_no_path(plan.chain, changed.chain, from, cover)
+      changed.link(Link { from, to: cover })
+    }
   }
 
-  for to in receivers(plan, absent) {
-    if to != cover { changed.link(Link { from: cover, to }) }
+  waiting = receivers(plan, absent)
+  for at, to in waiting {
+    invariant changed.subscriptions == plan.subscriptions
+    invariant every id: StopId {
+      changed.stops.get(id) == if id == absent { none } else { plan.stops.get(id) }
+    }
+
+    invariant is_in_place(plan, changed, absent, cover)
+    invariant every i in 0..waiting.size {
+      waiting[i] == cover or changed.supplier(waiting[i]) == if i < at { some(cover) } else { none }
+    }
+
+    if to == cover { continue }
+    proof makes_no_loop(plan, changed, absent, cover, to)
+    changed.link(Link { from: cover, to })
   }
 
   changed

@@ -1,0 +1,49 @@
+// The reasoning behind the claims about cover. None of it runs.
+part of cover
+
+// Whether a stop's copies come by a path that the cover leaves alone.
+spec fn is_undisturbed(plan: Plan, absent: StopId, cover: StopId, id: StopId) -> Bool {
+  not plan.chain.passes_through(id, absent)
+    and not (steps_into_place(plan, absent, cover) and plan.chain.passes_through(id, cover))
+}
+
+// What holds from when the cover has their own supplier, however many handovers they've taken on.
+spec fn is_in_place(plan: Plan, changed: Plan, absent: StopId, cover: StopId) -> Bool {
+  source = if steps_into_place(plan, absent, cover) { absent } else { cover }
+  cover != absent and changed.supplier(cover) == plan.supplier(source) and every id: StopId {
+    id == absent
+      or id == cover
+      or plan.supplier(id) == absent
+      or changed.supplier(id) == plan.supplier(id)
+  }
+}
+
+proof fn path_is_kept(
+  plan: Plan,
+  changed: Plan,
+  absent: StopId,
+  cover: StopId,
+  id: StopId,
+  via: StopId,
+) {
+  require is_in_place(plan, changed, absent, cover) and is_undisturbed(plan, absent, cover, id)
+  decreases plan.chain.rank_of(id)
+  claim changed.chain.passes_through(id, via) == plan.chain.passes_through(id, via)
+  claim if plan.chain.passes_through(id, via) { plan.supplier(via) != absent }
+
+  if plan.supplier(id) is some(from) { path_is_kept(plan, changed, absent, cover, from, via) }
+}
+
+// The cover's copies don't come through anyone that they're about to hand to.
+proof fn makes_no_loop(plan: Plan, changed: Plan, absent: StopId, cover: StopId, to: StopId) {
+  require is_in_place(plan, changed, absent, cover) and plan.supplier(to) == absent and to != cover
+  claim not changed.chain.passes_through(cover, to)
+
+  if not steps_into_place(plan, absent, cover) {
+    chain.runs_one_way(plan.chain, absent, cover)
+    path_is_kept(plan, changed, absent, cover, cover, to)
+  } else if plan.supplier(absent) is some(from) {
+    chain.has_no_loop(plan.chain, absent)
+    path_is_kept(plan, changed, absent, cover, from, to)
+  }
+}
