@@ -26,13 +26,13 @@ A *stop* is the printer, a carrier or a round. These are proved for every plan, 
 - **A count is what the readers downstream have paid for,** from their first issue to their last, with a slip for each last one. A carrier hands on exactly what it gets. Bundles and loose copies add up to the count, with less than a bundle loose.
 - **There's never a loop, and nobody has two suppliers.** A link is refused just when it would make one of those, lead into the printer or out of a round, or name a stop that isn't there. A refused link changes nothing, and an accepted one changes no other link.
 - **Removing a carrier always works, and removes no subscriber,** no other stop and no link between other stops. Every subscriber is on a round that exists.
+- **Cover strands nobody who was getting copies.** The printer or any other carrier is accepted as cover, and takes on every handover of the absent carrier. The subscribers and the other stops stay, and so does every other link but the cover's own supply.
 - **A stop on the map is listed for a call just when its duties differ** from those in the plan that the log says it knows. If it isn't listed, each of its handovers is as it expects.
 
 These are only tested:
 
 - Undo restores every link.
 - The log remembers what each person was told, lists those who've been removed, and notices a new person at a stop.
-- A cover who has copies strands nobody.
 - Saved data reads back the same, and two tabs stay in step.
 - All that's drawn or worded: the labels, totals, stranded marks, calls, bundles to open, forms and layout.
 
@@ -42,6 +42,7 @@ For glare, the page is always light, with dark bold type, thick lines and an out
 
 - A bundle is 20 copies, unless another size is chosen. The renewal slip goes in a reader's last paid copy.
 - Calls are about changes to the plan, as counted for the chosen issue. Choosing another issue or bundle size makes none by itself.
+- A cover keeps their own supplier. They collect where the absent carrier did if they have none, if they were downstream of that carrier, or if they're stranded and that carrier wasn't.
 - Changing who to ring at a stop counts as a new person, so they and their neighbors in the chain need calls.
 - Everyone downstream of a break needs a call, for as long as they're stranded.
 - Undo doesn't unsay a call. Whoever was told of a change that's then undone is listed again.

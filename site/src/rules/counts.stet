@@ -50,6 +50,14 @@ pub fn unsupplied(plan: Plan) -> List<StopId> { receivers(plan, none).filter(id 
 
 pub fn is_stranded(plan: Plan, id: StopId) -> Bool { not plan.chain.passes_through(id, printer) }
 
+// The stops along a path are either all stranded, or all supplied.
+pub proof fn stranded_together(plan: Plan, id: StopId, via: StopId) {
+  decreases plan.chain.rank_of(id)
+  claim if plan.chain.passes_through(id, via) { is_stranded(plan, id) == is_stranded(plan, via) }
+
+  if plan.supplier(id) is some(from) { stranded_together(plan, from, via) }
+}
+
 pub data Totals { paid: Int, on_their_way: Int, stranded: Int, slips: Int }
 
 // The three counts of copies are worked out separately, and the last two are from the loads that

@@ -1,6 +1,6 @@
 // One carrier drops out, and another stop takes on all their handovers.
 import ./chain { Link, StopId }
-import ./counts { receivers }
+import ./counts { is_stranded, receivers }
 import ./plan { Plan, Refusal, printer }
 
 part cover_proofs
@@ -39,6 +39,13 @@ pub fn covered(plan: Plan, absent: StopId, cover: StopId) -> Plan {
     result.supplier(cover) == plan.supplier(place)
   }
 
+  // Nobody who was getting their copies is left without them.
+  claim if succeeds {
+    every id: StopId {
+      id == absent or is_stranded(plan, id) or not is_stranded(result, id)
+    }
+  }
+
   if cover == absent { fail Refusal.covers_itself(absent) }
   if plan.role(cover) == :round { fail Refusal.round_supplies(cover) }
   if not can_cover(plan, absent, cover) { fail Refusal.wrong_kind }
@@ -71,11 +78,22 @@ pub fn covered(plan: Plan, absent: StopId, cover: StopId) -> Plan {
     changed.link(Link { from: cover, to })
   }
 
+  prove every id: StopId {
+    id == absent or is_stranded(plan, id) or not is_stranded(changed, id)
+  } by {
+    keeps_copies(plan, changed, absent, cover, id)
+  }
+
   changed
 }
 
 // Someone who has no other way to get the copies collects them where the absent carrier did.
 fn steps_into_place(plan: Plan, absent: StopId, cover: StopId) -> Bool {
+  claim if not is_stranded(plan, cover) and not plan.chain.passes_through(cover, absent) {
+    not result
+  }
+
   if cover == printer or plan.chain.passes_through(absent, cover) { return false }
+  if is_stranded(plan, cover) and not is_stranded(plan, absent) { return true }
   plan.supplier(cover) is none or plan.chain.passes_through(cover, absent)
 }

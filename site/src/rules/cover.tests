@@ -1,5 +1,5 @@
 import ./counts { is_stranded }
-import ./fixtures { Edit, edited_plan, ferry, hill, porch, shore, small_plan, van }
+import ./fixtures { Edit, edited_plan, ferry, hill, islet, porch, shore, small_plan, van }
 
 test "a cover who has a supplier of their own keeps it" {
   plan = covered(small_plan(), porch, ferry)
@@ -13,14 +13,23 @@ test "a cover who is new, or was downstream, steps into the absent carrier's pla
   expect plan.supplier(porch) == printer and plan.supplier(shore) == porch
 }
 
-test "any cover that's offered works, and one that has copies strands nobody" (edits: List<Edit>) {
+test "any cover that's offered works, and strands nobody" (edits: List<Edit>) {
   plan = edited_plan(edits)
   for absent in [van, porch] {
     for cover in plan.stops.keys().filter(id => can_cover(plan, absent, id)) {
       changed = covered(plan, absent, cover)
       expect receivers(plan, absent).all(to => to == cover or changed.supplier(to) == cover)
-      if is_stranded(plan, cover) { continue }
       expect changed.stops.all((id, _) => is_stranded(plan, id) or not is_stranded(changed, id))
     }
   }
+}
+
+test "a cover whose own supplier is stranded collects where the absent carrier did" {
+  plan = covered(edited_plan([:cut(van)]), ferry, porch)
+  expect not is_stranded(plan, islet) and plan.supplier(porch) == printer
+}
+
+test "a stranded cover keeps their supplier if the absent carrier had no copies either" {
+  plan = covered(edited_plan([:cut(van), :cut(ferry)]), ferry, porch)
+  expect plan.supplier(porch) == van and plan.supplier(islet) == porch
 }

@@ -47,3 +47,36 @@ proof fn makes_no_loop(plan: Plan, changed: Plan, absent: StopId, cover: StopId,
     path_is_kept(plan, changed, absent, cover, from, to)
   }
 }
+
+// If either of the two had copies, then the cover has.
+proof fn cover_has_copies(plan: Plan, changed: Plan, absent: StopId, cover: StopId) {
+  require is_in_place(plan, changed, absent, cover) and absent != printer
+  require not is_stranded(plan, absent) or not is_stranded(plan, cover)
+  claim not is_stranded(changed, cover)
+
+  counts.stranded_together(plan, absent, cover)
+  counts.stranded_together(plan, cover, absent)
+  if not steps_into_place(plan, absent, cover) {
+    chain.runs_one_way(plan.chain, absent, cover)
+    path_is_kept(plan, changed, absent, cover, cover, printer)
+  } else if plan.supplier(absent) is some(from) {
+    chain.has_no_loop(plan.chain, absent)
+    path_is_kept(plan, changed, absent, cover, from, printer)
+  }
+}
+
+// A path to the printer is as it was, up to where it meets the cover.
+proof fn keeps_copies(plan: Plan, changed: Plan, absent: StopId, cover: StopId, id: StopId) {
+  require is_in_place(plan, changed, absent, cover) and absent != printer
+  require every to in receivers(plan, absent) { to == cover or changed.supplier(to) == cover }
+  decreases plan.chain.rank_of(id)
+  claim id == absent or is_stranded(plan, id) or not is_stranded(changed, id)
+
+  if id != absent and not is_stranded(plan, id) and plan.supplier(id) is some(from) {
+    if id == cover or from == absent {
+      cover_has_copies(plan, changed, absent, cover)
+    } else {
+      keeps_copies(plan, changed, absent, cover, from)
+    }
+  }
+}
