@@ -48,7 +48,17 @@ pub fn receivers(plan: Plan, from: StopId?) -> List<StopId> {
 // The stops that nobody supplies. Each is at the head of a stranded part of the chain.
 pub fn unsupplied(plan: Plan) -> List<StopId> { receivers(plan, none).filter(id => id != printer) }
 
-pub fn is_stranded(plan: Plan, id: StopId) -> Bool { not plan.chain.passes_through(id, printer) }
+pub fn is_stranded(plan: Plan, id: StopId) -> Bool {
+  // Copies start only at the printer, and reach a stop just when they reach its supplier.
+  claim result
+    == if plan.supplier(id) is some(from) {
+      not plan.chain.passes_through(from, printer)
+    } else {
+      id != printer
+    }
+
+  not plan.chain.passes_through(id, printer)
+}
 
 // The stops along a path are either all stranded, or all supplied.
 pub proof fn stranded_together(plan: Plan, id: StopId, via: StopId) {
@@ -65,8 +75,17 @@ pub data Totals { paid: Int, on_their_way: Int, stranded: Int, slips: Int }
 pub fn totals(plan: Plan, issue: Issue) -> Totals {
   claim result.paid == plan.subscriptions.count(it => it.first <= issue <= it.last)
   claim result.paid == result.on_their_way + result.stranded
+  claim result.stranded == plan.subscriptions.count(
+    it => it.first <= issue <= it.last and not plan.chain.passes_through(it.round, printer)
+  )
+
+  // There's a slip for each last issue, and each is in just one of the loads that start out.
+  claim result.slips == plan.subscriptions.count(it => it.last == issue)
+  claim result.slips == receivers(plan, none).sum(id => load_of(plan, id, issue).slips)
 
   proof heads_add_up(plan, issue)
+  proof loads_add_up(plan, none, :slip, issue)
+  proof loads_are_counts(plan, receivers(plan, none), issue)
   Totals {
     paid: plan.subscriptions.count(it => it.gets_copy(issue)),
     on_their_way: load_of(plan, printer, issue).copies,

@@ -3,7 +3,7 @@ import ./chain { StopId }
 import ./counts { is_stranded, load_of, receivers }
 import ./issue { Issue }
 import ./load { Load }
-import ./plan { Plan }
+import ./plan { Plan, printer }
 
 // One end of a handover. It names the person, since a van's new driver has to be told too.
 pub data Party { id: StopId, person: Text }
@@ -19,6 +19,10 @@ fn party(plan: Plan, id: StopId) -> Party {
 pub fn handover_to(plan: Plan, id: StopId, issue: Issue) -> Handover? {
   claim result?.from.id == plan.supplier(id)
   claim if result is some(it) { it.to.id == id and it.load == load_of(plan, id, issue) }
+  claim if result is some(it) {
+    it.from.person == plan.stops.get(it.from.id)?.person
+      and it.to.person == plan.stops.get(id)?.person
+  }
 
   from = try plan.supplier(id)
   Handover { from: party(plan, from), to: party(plan, id), load: load_of(plan, id, issue) }
@@ -26,14 +30,27 @@ pub fn handover_to(plan: Plan, id: StopId, issue: Issue) -> Handover? {
 
 // A stop that isn't in the plan has the same duties as one with no links, which is none at all.
 pub fn duties_of(plan: Plan, id: StopId, issue: Issue) -> Duties {
+  claim result.is_stranded == not plan.chain.passes_through(id, printer)
+  claim result.pickup == handover_to(plan, id, issue)
+
+  // There's one drop for each stop that it supplies, and no other.
+  claim result.drops.map(drop => drop.to.id) == receivers(plan, id)
   claim every drop in result.drops { handover_to(plan, drop.to.id, issue) == drop }
   claim every to in receivers(plan, id) {
     any drop in result.drops { handover_to(plan, to, issue) == drop }
   }
 
-  Duties {
-    pickup: handover_to(plan, id, issue),
-    drops: receivers(plan, id).filter_map(to => handover_to(plan, to, issue)),
-    is_stranded: is_stranded(plan, id),
+  // The drops use up its load, as `bundles_to_open` needs them to.
+  claim plan.role(id) == :round
+    or result.drops.sum(drop => drop.load.copies) == load_of(plan, id, issue).copies
+
+  drops = receivers(plan, id).filter_map(to => handover_to(plan, to, issue))
+  prove drops.map(drop => drop.to.id) == receivers(plan, id)
+  prove drops.map(drop => drop.load.copies)
+    == receivers(plan, id).map(to => load_of(plan, to, issue).copies)
+  if plan.role(id) != :round {
+    proof counts.all_is_handed_on(plan, id, issue)
   }
+
+  Duties { pickup: handover_to(plan, id, issue), drops, is_stranded: is_stranded(plan, id) }
 }

@@ -15,7 +15,23 @@ pub fn Load.packing(self, bundle_size: BundleSize) -> Packing {
 
 // How many seals have to be broken to split this load into `parts`.
 pub fn Load.bundles_to_open(self, parts: [Load], bundle_size: BundleSize) -> Int {
+  // What's opened, and what came loose, make up just the loose copies that the parts need.
+  claim if @copies == parts.sum(part => part.copies) {
+    result >= 0
+      and result * bundle_size + @copies % bundle_size
+        == parts.sum(part => part.copies % bundle_size)
+  }
+
+  proof packings_add_up(parts, bundle_size)
   @packing(bundle_size).bundles - parts.sum(part => part.packing(bundle_size).bundles)
+}
+
+proof fn packings_add_up(parts: [Load], bundle_size: BundleSize) {
+  claim parts.sum(part => part.copies)
+    == parts.sum(part => part.packing(bundle_size).bundles) * bundle_size
+      + parts.sum(part => part.copies % bundle_size)
+
+  if parts.size > 0 { packings_add_up(parts[..parts.size - 1], bundle_size) }
 }
 
 expect Load { copies: 43 }.bundles_to_open([Load { copies: 25 }, Load { copies: 18 }], 20) == 1
