@@ -8,6 +8,8 @@ import ./duties { duties_of, handover_to }
 import ./issue { Issue }
 import ./plan { Plan }
 
+part call_log_proofs
+
 data Briefing is Json { plan: Plan, told: List<StopId> }
 
 // Everyone knows `agreed`, apart from those who are in a later briefing.
@@ -15,25 +17,60 @@ pub type CallLog { agreed: Plan, briefings: List<Briefing> }
 
 pub CallLog is Json
 
-pub fn CallLog.new(agreed: Plan) -> CallLog { CallLog { agreed, briefings: [] } }
+pub fn CallLog.new(agreed: Plan) -> CallLog {
+  claim every id: StopId { identical(result.known_to(id), agreed) }
+
+  CallLog { agreed, briefings: [] }
+}
 
 pub fn CallLog.known_to(self, id: StopId) -> read Plan {
-  for briefing in @briefings {
-    if briefing.told.has(id) { return briefing.plan }
+  claim if @briefings.any(it => it.told.has(id)) {
+    any it in @briefings { it.told.has(id) and identical(result, it.plan) }
+  } else {
+    identical(result, @agreed)
+  }
+
+  claim identical(result, heard(@briefings, id) else @agreed)
+
+  for at, briefing in @briefings {
+    if briefing.told.has(id) {
+      proof first_is_heard(@briefings, at, id)
+      return briefing.plan
+    }
   }
 
   @agreed
 }
 
 pub fn CallLog.tell(edit self, id: StopId, plan: Plan) {
+  claim @known_to(id) == plan
+  claim every other: StopId {
+    other == id or identical(@known_to(other), (old self).known_to(other))
+  }
+
   for edit briefing in @briefings { briefing.told.retain(other => other != id) }
+  spec cleared = @briefings
   @briefings.retain(briefing => not briefing.told.is_empty())
+  spec kept = @briefings
+  prove every it in kept { not it.told.has(id) }
+  prove every other: StopId {
+    if other != id { identical(heard(kept, other), heard(old @briefings, other)) }
+  } by {
+    others_are_ignored(old @briefings, cleared, other)
+    empty_ones_are_ignored(cleared, other)
+  }
 
   // A plan is large, so all who were told the same one share a copy of it.
   if edit @briefings.first_where(it => it.plan == plan) is some(briefing) {
     briefing.told.push(id)
   } else {
     @briefings.push(Briefing { plan, told: [id] })
+  }
+
+  prove every other: StopId {
+    if other != id { identical(heard(@briefings, other), heard(kept, other)) }
+  } by {
+    others_are_ignored(kept, @briefings, other)
   }
 }
 
@@ -43,11 +80,26 @@ pub fn CallLog.needs_call(self, plan: Plan, id: StopId, issue: Issue) -> Bool {
 
 // Everyone who needs a call, including those who have been taken off the plan.
 pub fn CallLog.calls_to_make(self, plan: Plan, issue: Issue) -> List<StopId> {
-  claim every id in result { @needs_call(plan, id, issue) }
-  claim every id, _ in plan.stops { result.has(id) == @needs_call(plan, id, issue) }
+  claim every id: StopId {
+    result.has(id) == (duties_of(@known_to(id), id, issue) != duties_of(plan, id, issue))
+  }
+
+  // Nobody is listed twice, and one plan or the other has each one's name and number.
+  claim every id in result { result.count(it => it == id) == 1 }
+  claim every id in result { plan.stops.has(id) or @known_to(id).stops.has(id) }
 
   everyone =
     Set.of(plan.stops.keys() + @agreed.stops.keys() + @briefings.flat_map(it => copy it.told))
+  prove every it in @briefings {
+    every id in it.told { everyone.has(id) }
+  }
+
+  prove every id: StopId {
+    if @needs_call(plan, id, issue) returns true { everyone.has(id) }
+  } by {
+    strangers_need_no_call(self, plan, id, issue)
+  }
+
   everyone.keys().filter(id => @needs_call(plan, id, issue))
 }
 

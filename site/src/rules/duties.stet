@@ -32,6 +32,8 @@ pub fn handover_to(plan: Plan, id: StopId, issue: Issue) -> Handover? {
 pub fn duties_of(plan: Plan, id: StopId, issue: Issue) -> Duties {
   claim result.is_stranded == not plan.chain.passes_through(id, printer)
   claim result.pickup == handover_to(plan, id, issue)
+  claim plan.stops.has(id)
+    or (result.pickup is none and result.drops.is_empty() and result.is_stranded)
 
   // There's one drop for each stop that it supplies, and no other.
   claim result.drops.map(drop => drop.to.id) == receivers(plan, id)
