@@ -6,7 +6,7 @@ import ./chain { StopId }
 import ./counts { receivers }
 import ./duties { duties_of, handover_to }
 import ./issue { Issue }
-import ./plan { Plan }
+import ./plan { Plan, printer }
 
 part call_log_proofs
 
@@ -43,7 +43,7 @@ pub fn CallLog.known_to(self, id: StopId) -> read Plan {
 }
 
 pub fn CallLog.tell(edit self, id: StopId, plan: Plan) {
-  claim @known_to(id) == plan
+  claim is_same(@known_to(id), plan)
   claim every other: StopId {
     other == id or identical(@known_to(other), (old self).known_to(other))
   }
@@ -61,7 +61,7 @@ pub fn CallLog.tell(edit self, id: StopId, plan: Plan) {
   }
 
   // A plan is large, so all who were told the same one share a copy of it.
-  if edit @briefings.first_where(it => it.plan == plan) is some(briefing) {
+  if edit @briefings.first_where(it => is_same(it.plan, plan)) is some(briefing) {
     briefing.told.push(id)
   } else {
     @briefings.push(Briefing { plan, told: [id] })
@@ -72,6 +72,21 @@ pub fn CallLog.tell(edit self, id: StopId, plan: Plan) {
   } by {
     others_are_ignored(kept, @briefings, other)
   }
+}
+
+// `==` ignores the order of the stops, which is the order of a carrier's drops.
+fn is_same(a: Plan, b: Plan) -> Bool {
+  claim if result { a == b }
+
+  a == b and a.stops.keys() == b.stops.keys()
+}
+
+// Once someone is told, they need no call for any issue until the plan changes again.
+pub proof fn one_call_is_enough(log: CallLog, plan: Plan, id: StopId, issue: Issue) {
+  require is_same(log.known_to(id), plan)
+  claim not log.needs_call(plan, id, issue)
+
+  same_duties(log.known_to(id), plan, id, issue)
 }
 
 pub fn CallLog.needs_call(self, plan: Plan, id: StopId, issue: Issue) -> Bool {

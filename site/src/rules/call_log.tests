@@ -1,6 +1,5 @@
 import ./chain { Link }
 import ./fixtures { Edit, edited_plan, ferry, glen, hill, islet, porch, shore, small_plan, van }
-import ./plan { printer }
 import ./stop { Stop }
 import ./subscription { Subscription }
 
@@ -69,4 +68,21 @@ test "each person knows the last plan that they were told" (calls: List<(FewIds,
 
   for id, plan in known { expect log.known_to(id) == plan }
   expect log.briefings.size <= 4
+}
+
+fn ferry_with_helpers(ids: [StopId]) -> Plan {
+  var plan = small_plan()
+  for id in ids {
+    plan.add_stop(id, Stop { kind: :volunteer, name: "Helper {id}" })
+    plan.link(Link { from: ferry, to: id })
+  }
+
+  plan
+}
+
+test "a call is ticked off even if another was told the same stops in a different order" {
+  var log = CallLog(small_plan())
+  log.tell(8, ferry_with_helpers([8, 9]))
+  log.tell(ferry, ferry_with_helpers([9, 8]))
+  expect log.calls_to_make(ferry_with_helpers([9, 8]), 49) == [9]
 }

@@ -42,3 +42,45 @@ proof fn strangers_need_no_call(log: CallLog, plan: Plan, id: StopId, issue: Iss
     plan.stops.has(id) or log.agreed.stops.has(id) or any it in log.briefings { it.told.has(id) }
   }
 }
+
+proof fn same_paths(a: Plan, b: Plan, id: StopId, via: StopId) {
+  require is_same(a, b)
+  decreases a.chain.rank_of(id)
+  claim a.chain.passes_through(id, via) == b.chain.passes_through(id, via)
+
+  if a.supplier(id) is some(from) { same_paths(a, b, from, via) }
+}
+
+proof fn same_handover(a: Plan, b: Plan, id: StopId, issue: Issue) {
+  require is_same(a, b)
+  claim handover_to(a, id, issue) == handover_to(b, id, issue)
+
+  prove every it in a.subscriptions {
+    a.chain.passes_through(it.round, id) == b.chain.passes_through(it.round, id)
+  } by {
+    same_paths(a, b, it.round, id)
+  }
+}
+
+proof fn same_receivers(a: Plan, b: Plan, ids: [StopId], from: StopId) {
+  require is_same(a, b)
+  claim ids.filter(id => a.supplier(id) == from) == ids.filter(id => b.supplier(id) == from)
+
+  if ids.size > 0 {
+    prove a.supplier(ids[0]) == b.supplier(ids[0])
+    same_receivers(a, b, ids[1..], from)
+  }
+}
+
+proof fn same_duties(a: Plan, b: Plan, id: StopId, issue: Issue) {
+  require is_same(a, b)
+  claim duties_of(a, id, issue) == duties_of(b, id, issue)
+
+  same_paths(a, b, id, printer)
+  same_handover(a, b, id, issue)
+  same_receivers(a, b, a.stops.keys(), id)
+  prove receivers(a, id) == receivers(b, id)
+  prove every to in receivers(a, id) { handover_to(a, to, issue) == handover_to(b, to, issue) } by {
+    same_handover(a, b, to, issue)
+  }
+}
