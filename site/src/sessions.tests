@@ -1,10 +1,15 @@
 // Whatever is tapped, in whatever order, the rules hold on the screen.
 import test_tabs { BrowserTab, css }
-import ./quay { labels, open_small_plan, small_labels, to_call }
+import ./quay { act_on, labels, open_small_plan, small_labels, to_call }
+import ./rules/fixtures { hill, islet }
+import ./timeline { Timeline }
 
 with test_tabs
 
-type Place = Int where 0 <= it <= 7
+// These are the small plan's stops, and the first that's added to it.
+type Place = Int where 0 <= it <= 8
+type Round = Int where hill <= it <= islet
+type Presses = Int where 0 <= it <= 2
 
 table Button | title: Str {
   remove     | "Remove from the map"
@@ -15,6 +20,11 @@ table Button | title: Str {
 
 // She opens a stop, presses one of its buttons, and taps a second stop.
 data Attempt { first: Place, button: Button, second: Place }
+
+type Chore = add_stop | change_person(Round) | subscribe(Round) | end_subscription(Round)
+type Sequel = retrace(back: Presses, forward: Presses) | chore(Chore)
+
+data Turn { attempt: Attempt, then: Sequel }
 
 fn tap_if_there(tab: BrowserTab, target: Str) {
   if tab.is_visible(target) { tab.click(target) }
@@ -29,22 +39,76 @@ fn numbers(tab: BrowserTab, selector: Str) -> List<Int> {
   tab.texts(css(selector)).filter_map(text => text.to_int())
 }
 
-test "no copy is ever lost, and Undo leads all the way back" (attempts: [Attempt; 5]) {
+fn make_attempt(tab: BrowserTab, attempt: Attempt) {
+  tap_if_there(tab, css("#stop-{attempt.first}"))
+  tap_if_there(tab, attempt.button.title)
+  before = labels(tab)
+  tap_if_there(tab, css("#stop-{attempt.second}"))
+  if tab.is_visible(css(".refusal")) { expect labels(tab) == before }
+  tab.press("escape")
+}
+
+// The name is new each time, so every chore is a change.
+fn do_chore(tab: BrowserTab, chore: Chore, name: Str) {
+  match chore {
+    :add_stop => {
+      tab.click("Add")
+      tab.click("Add to the map")
+    }
+    :change_person(round) => {
+      act_on(tab, round, "Edit details")
+      tab.type("Who to ring", name)
+      tab.click("Save")
+    }
+    :subscribe(round) | :end_subscription(round) => {
+      act_on(tab, round, "See the subscribers")
+      tab.click(
+        if chore is :subscribe(_) { "New subscriber" } else { css("tbody tr:first-child button") }
+      )
+      tab.type("Reader's name", name)
+      if chore is :end_subscription(_) {
+        for field in ["From issue", "To issue"] { tab.type(field, "9") }
+      }
+
+      tab.click("Save")
+      tab.click("Close the list")
+    }
+  }
+
+  tab.press("escape")
+}
+
+test "no copy is ever lost, and Undo and Redo pass through every map" (turns: [Turn; 5]) {
   set_time_limit(120s)
   tab = open_small_plan()
-  for attempt in attempts {
-    tap_if_there(tab, css("#stop-{attempt.first}"))
-    tap_if_there(tab, attempt.button.title)
-    before = labels(tab)
-    tap_if_there(tab, css("#stop-{attempt.second}"))
-    if tab.is_visible(css(".refusal")) { expect labels(tab) == before }
-    tab.press("escape")
-    expect numbers(tab, ".tally dd")[0] == 70
+  var timeline = Timeline(tab)
+  for number, turn in turns {
+    (before, paid) = (timeline.plan(), numbers(tab, ".tally dd")[0])
+    make_attempt(tab, turn.attempt)
+    _ = timeline.note_change(tab)
+    expect timeline.plan().subscriptions == before.subscriptions
+    expect numbers(tab, ".tally dd")[0] == paid
+    expect_counts_to_add_up(tab)
+
+    match turn.then {
+      :chore(chore) => {
+        do_chore(tab, chore, "Z{number}")
+        expect timeline.note_change(tab)
+      }
+      :retrace(back, forward) => {
+        for _ in 0..back { _ = timeline.undo(tab) }
+        for _ in 0..forward { _ = timeline.redo(tab) }
+      }
+    }
+
+    expect numbers(tab, ".tally dd")[0]
+      == timeline.plan().subscriptions.count(it => it.first <= 49 <= it.last)
     expect_counts_to_add_up(tab)
   }
 
-  while tab.is_enabled("Undo") { tab.click("Undo") }
+  while timeline.undo(tab) {}
   expect labels(tab) == small_labels and to_call(tab) == []
+  while timeline.redo(tab) {}
 }
 
 test "random clicking and typing breaks nothing" {

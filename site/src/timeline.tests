@@ -1,0 +1,53 @@
+// A plain model of Undo and Redo: every map that the page has shown, and which of them it's at.
+import json
+import test_tabs { BrowserTab }
+import ./quay { labels }
+import ./rules/plan { Plan }
+import ./state/book { Book }
+
+data Sight { labels: List<Text>, saved: Plan }
+
+fn look(tab: BrowserTab) -> Sight {
+  text = tab.stored(:local, "book") else panic("the book is saved")
+  Sight { labels: labels(tab), saved: json.decode<Book>(text).plan }
+}
+
+pub type Timeline { sights: List<Sight>, at: Int = 0 }
+
+pub fn Timeline.new(tab: BrowserTab) -> Timeline { Timeline { sights: [look(tab)] } }
+
+pub fn Timeline.plan(self) -> Plan { @sights[@at].saved }
+
+// Returns whether the map has changed. If it has, that's one step, and nothing can be redone.
+pub fn Timeline.note_change(edit self, tab: BrowserTab) -> Bool {
+  sight = look(tab)
+  is_changed = sight != @sights[@at]
+  if is_changed {
+    @at += 1
+    @sights.truncate(@at)
+    @sights.push(sight)
+  }
+
+  @expect_buttons(tab)
+  is_changed
+}
+
+// These two press the button, and expect the map that it should lead to. They return false if
+// there's none.
+pub fn Timeline.undo(edit self, tab: BrowserTab) -> Bool { @go(tab, "Undo", @at - 1) }
+
+pub fn Timeline.redo(edit self, tab: BrowserTab) -> Bool { @go(tab, "Redo", @at + 1) }
+
+fn Timeline.go(edit self, tab: BrowserTab, button: Str, to: Int) -> Bool {
+  if to < 0 or to >= @sights.size { return false }
+  tab.click(button)
+  @at = to
+  expect look(tab) == @sights[to]
+  @expect_buttons(tab)
+  true
+}
+
+fn Timeline.expect_buttons(self, tab: BrowserTab) {
+  expect tab.is_enabled("Undo") == (@at > 0)
+  expect tab.is_enabled("Redo") == (@at < @sights.size - 1)
+}
