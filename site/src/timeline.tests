@@ -5,6 +5,8 @@ import ./quay { labels }
 import ./rules/plan { Plan }
 import ./state/book { Book }
 
+const promised_steps = 200
+
 data Sight { labels: List<Text>, saved: Plan }
 
 fn look(tab: BrowserTab) -> Sight {
@@ -23,9 +25,9 @@ pub fn Timeline.note_change(edit self, tab: BrowserTab) -> Bool {
   sight = look(tab)
   is_changed = sight != @sights[@at]
   if is_changed {
-    @at += 1
-    @sights.truncate(@at)
+    @sights.truncate(@at + 1)
     @sights.push(sight)
+    if @at == promised_steps { @sights.remove(0) } else { @at += 1 }
   }
 
   @expect_buttons(tab)

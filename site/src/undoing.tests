@@ -1,0 +1,59 @@
+import test_tabs
+import ./quay { act_on, labels, open_small_plan, relink, small_labels, tap_label }
+import ./rules/fixtures { ferry, glen, hill, islet, porch, shore, van }
+import ./rules/plan { printer }
+import ./timeline { Timeline }
+
+with test_tabs
+
+test "Undo goes back 200 steps and no further, and Redo makes them all again" {
+  set_time_limit(120s)
+  tab = open_small_plan()
+  var timeline = Timeline(tab)
+  for step in 0..203 {
+    relink(tab, [hill, glen, shore, islet][step % 4], [printer, van, ferry][step / 4 % 3])
+    expect timeline.note_change(tab)
+  }
+
+  for _ in 0..200 { expect timeline.undo(tab) }
+  expect tab.is_disabled("Undo")
+  for _ in 0..200 { expect timeline.redo(tab) }
+  expect tab.is_disabled("Redo")
+}
+
+test "a call or a refusal doesn't cost her a Redo" {
+  tab = open_small_plan()
+  var timeline = Timeline(tab)
+  tap_label(tab, glen)
+  tab.click("Nobody")
+  expect timeline.note_change(tab)
+  relink(tab, hill, ferry)
+  expect timeline.note_change(tab)
+  expect timeline.undo(tab)
+
+  tab.click("Told Glen")
+  relink(tab, van, porch)
+  tab.click("Cancel")
+  expect not timeline.note_change(tab)
+  expect timeline.redo(tab)
+}
+
+test "the keys undo and redo a removal, though the button that had the focus has gone" {
+  tab = open_small_plan(width: each(390, 1440))
+  act_on(tab, van, "Remove from the map")
+  without_van = labels(tab)
+  tab.press("ctrl+z")
+  expect labels(tab) == small_labels
+  tab.press("ctrl+shift+z")
+  expect labels(tab) == without_van and without_van != small_labels
+}
+
+test "a reload keeps the map, and ends its history" {
+  tab = open_small_plan()
+  relink(tab, hill, ferry)
+  moved = labels(tab)
+  relink(tab, glen, van)
+  tab.click("Undo")
+  tab.reload()
+  expect labels(tab) == moved and tab.is_disabled("Undo") and tab.is_disabled("Redo")
+}
