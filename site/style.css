@@ -51,6 +51,11 @@ button:disabled {
   opacity: 0.75;
 }
 
+button.danger {
+  background: var(--buoy);
+  color: var(--paper);
+}
+
 [role="menu"] button {
   border: 0;
 }

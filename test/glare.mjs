@@ -1,0 +1,74 @@
+#!/usr/bin/env node
+// Everything must read in glare: every screen has strong, large type, and stays light.
+import assert from "node:assert/strict"
+import { test } from "node:test"
+import { withTab } from "./support/chromium.mjs"
+import { faultsIn, measureText } from "./support/legibility.mjs"
+
+// The buttons that lead to each screen. On the sample island, the van (1) hands to a porch (2),
+// which hands to a round (3). Stop 6 is the ferry, and 9 is its smallest round.
+const screens = {
+  "the map": [],
+  "a first tap": ["#label-3"],
+  "a changed handover": ["#label-3", "#stop-6"],
+  "a refusal": ["#stop-6", "Hand to someone", "#stop-3"],
+  "stranded copies": ["#stop-1", "Remove from the map"],
+  "a first tap on stranded copies": ["#label-2", "Nobody", "#label-2"],
+  "a stranded stop's details": ["#label-1", "Nobody", "#stop-2"],
+  "no calls": ["#stop-1", "0 calls"],
+  "the calls": ["#label-3", "#stop-1", "#stop-1", "3 calls", "Told High Crofts"],
+  "the form for a stop": ["Add"],
+  "the subscribers": ["#stop-9", "See the subscribers"],
+  "the form for a subscriber": ["#stop-9", "See the subscribers", "New subscriber"],
+  "the settings": ["Settings"],
+  "starting over": ["Settings", "Start over…"],
+}
+
+// The window is tall enough that nothing has to be scrolled to.
+const height = 2400
+
+await withTab(async tab => {
+  for (const width of [360, 1280]) {
+    for (const [screen, buttons] of Object.entries(screens)) {
+      await test(`${screen} can be read at ${width} pixels, on a light device or a dark one`, async () => {
+        await tab.open({ width, height, scheme: "dark" })
+        await tab.press(...buttons)
+        const pieces = await measureText(tab)
+        assert.deepEqual(faultsIn(pieces), [])
+        assert.deepEqual(pieces.filter(it => it.isCutOff || it.spills).map(it => it.text), [])
+
+        // A caret blinks, so it could differ between the two pictures.
+        await tab.run(() => document.activeElement.style.caretColor = "transparent")
+        await tab.settle()
+        const whenDark = await tab.screenshot()
+        await tab.setScheme("light")
+        await tab.settle()
+        assert.ok(await tab.screenshot() === whenDark, "A dark device changes the picture.")
+        const ground = await tab.run(() => getComputedStyle(document.body).backgroundColor)
+        assert.equal(ground, "rgb(255, 255, 255)")
+      })
+    }
+  }
+
+  for (const width of [320, 390, 820, 940, 1100, 1270, 1920]) {
+    await test(`the diagram is bold and its arrows are thick at ${width} pixels`, async () => {
+      await tab.open({ width, height })
+      await tab.press("#label-2", "Nobody")
+      const words = await measureText(tab, ".diagram")
+      assert.deepEqual(faultsIn(words), [])
+      assert.deepEqual(words.filter(it => it.weight < 600), [])
+
+      // The names and figures are at least 20 pixels high, less the eighth that they may shrink by.
+      const large = await measureText(tab, ".shape strong, .label b")
+      assert.deepEqual(large.filter(it => it.size < 17.5), [])
+
+      const arrows = await tab.run(() => [...document.querySelectorAll(".shaft")].map(it => {
+        const { stroke, strokeWidth } = getComputedStyle(it)
+        return { stroke, thickness: parseFloat(strokeWidth) * it.getScreenCTM().a }
+      }))
+      const [ink, buoy] = ["rgb(10, 28, 46)", "rgb(156, 21, 0)"]
+      assert.deepEqual(new Set(arrows.map(it => it.stroke)), new Set([ink, buoy]))
+      assert.deepEqual(arrows.filter(it => it.thickness < 3), [])
+    })
+  }
+})

@@ -1,0 +1,152 @@
+// Opens the built site in Chromium, for what a page test can't ask about: colors, type and paper.
+import { spawn, spawnSync } from "node:child_process"
+import { once } from "node:events"
+import { mkdtemp, readFile, rm } from "node:fs/promises"
+import { createServer } from "node:http"
+import { tmpdir } from "node:os"
+import { extname, join } from "node:path"
+
+const timeLimit = 10 * 60 * 1000
+const types = { ".html": "text/html", ".js": "text/javascript", ".svg": "image/svg+xml" }
+
+// Gives `use` a tab, and stops the browser and the server when it's done.
+export async function withTab(use) {
+  const server = await serve(process.env.SITE)
+  const profile = await mkdtemp(join(tmpdir(), "handoff-"))
+  const browser = launch(profile)
+  const exit = once(browser, "exit")
+  const send = connect(browser)
+  try {
+    const { targetId } = await send("Target.createTarget", { url: "about:blank" })
+    const { sessionId } = await send("Target.attachToTarget", { targetId, flatten: true })
+    const origin = `http://127.0.0.1:${server.address().port}`
+    await use(new Tab(origin, (method, params) => send(method, params, sessionId)))
+  } finally {
+    server.close()
+    send("Browser.close").catch(() => {})
+    await exit
+    await rm(profile, { recursive: true, force: true, maxRetries: 10 })
+  }
+}
+
+async function serve(site) {
+  const server = createServer(async (request, response) => {
+    const path = new URL(request.url, "http://127.0.0.1").pathname.replace(/\/$/, "/index.html")
+    const body = await readFile(join(site, path)).catch(() => null)
+    response.writeHead(body ? 200 : 404, { "content-type": types[extname(path)] ?? "text/plain" })
+    response.end(body)
+  })
+  await once(server.listen(0, "127.0.0.1"), "listening")
+  return server
+}
+
+// Finds and starts Chromium by the same settings as `stet test`.
+function launch(profile) {
+  const names = ["chromium", "chromium-browser", "google-chrome"]
+  const program = process.env.CHROME || process.env.CHROME_PATH
+    || names.find(name => spawnSync(name, ["--version"]).status === 0)
+  if (!program) throw new Error("Chromium isn't on the PATH, so set CHROME_PATH.")
+  const flags = [
+    "--headless", "--remote-debugging-pipe", `--user-data-dir=${profile}`, "--hide-scrollbars",
+    "--disable-background-networking", "--disable-component-update", "--disable-dev-shm-usage",
+    // With these, the same page always gives the same pixels.
+    "--disable-gpu", "--disable-lcd-text", "--disable-partial-raster", "--force-color-profile=srgb",
+  ]
+  if (process.env.STET_NO_BROWSER_SANDBOX) flags.push("--no-sandbox")
+  const stdio = ["ignore", "ignore", "ignore", "pipe", "pipe"]
+  return spawn(program, flags, { stdio, timeout: timeLimit })
+}
+
+// Speaks the DevTools protocol, in which each message is JSON that ends with a zero byte.
+function connect(browser) {
+  const waiting = new Map()
+  let lastId = 0, unread = ""
+  const giveUp = () => waiting.forEach(({ reject }) => reject(new Error("Chromium has stopped.")))
+  browser.on("exit", giveUp)
+  browser.stdio[3].on("error", giveUp)
+  browser.stdio[4].on("error", giveUp).setEncoding("utf8").on("data", text => {
+    const messages = (unread + text).split("\0")
+    unread = messages.pop()
+    for (const { id, result, error } of messages.map(message => JSON.parse(message))) {
+      if (error) waiting.get(id)?.reject(new Error(error.message))
+      else waiting.get(id)?.resolve(result)
+      waiting.delete(id)
+    }
+  })
+
+  return (method, params = {}, sessionId) => new Promise((resolve, reject) => {
+    waiting.set(++lastId, { resolve, reject })
+    browser.stdio[3].write(JSON.stringify({ id: lastId, method, params, sessionId }) + "\0")
+  })
+}
+
+class Tab {
+  constructor(origin, send) {
+    Object.assign(this, { origin, send })
+  }
+
+  // Runs a function in the page, so it can use only its arguments and the page's own globals.
+  async run(code, ...args) {
+    const expression = `(${code})(...${JSON.stringify(args)})`
+    const { result, exceptionDetails } =
+      await this.send("Runtime.evaluate", { expression, awaitPromise: true, returnByValue: true })
+    if (exceptionDetails) throw new Error(exceptionDetails.exception.description)
+    return result.value
+  }
+
+  // Loads the page with nothing in its storage but `saved`.
+  async open({ width, height = 900, scheme = "light", saved = {} }) {
+    const metrics = { width, height, deviceScaleFactor: 1, mobile: false }
+    await this.send("Emulation.setDeviceMetricsOverride", metrics)
+    await this.setScheme(scheme)
+    await this.visit("/tern.svg", "svg:root")
+    await this.run(saved => {
+      localStorage.clear()
+      sessionStorage.clear()
+      for (const key in saved) localStorage.setItem(key, JSON.stringify(saved[key]))
+    }, saved)
+    await this.visit("/", ".shape")
+    await this.settle()
+  }
+
+  async setScheme(value) {
+    const features = [{ name: "prefers-color-scheme", value }]
+    await this.send("Emulation.setEmulatedMedia", { features })
+  }
+
+  async visit(path, awaited) {
+    await this.send("Page.navigate", { url: this.origin + path })
+    while (!await this.run(selector => document.querySelector(selector) !== null, awaited)) {
+      await new Promise(resolve => setTimeout(resolve, 20))
+    }
+  }
+
+  // Presses each button in turn. One is named by its "#id", its label or its whole text.
+  async press(...names) {
+    for (const name of names) {
+      await this.run(name => {
+        const button = [...document.querySelectorAll("button")].findLast(it =>
+          it.checkVisibility() && [`#${it.id}`, it.ariaLabel, it.textContent.trim()].includes(name))
+        if (!button) throw new Error(`There's no button "${name}".`)
+        button.click()
+      }, name)
+      await this.settle()
+    }
+  }
+
+  async settle() {
+    await this.run(async () => {
+      const frame = () => new Promise(requestAnimationFrame)
+      await frame()
+      await frame()
+      await Promise.all([...document.images].map(image => image.decode()))
+      for (const animation of document.getAnimations()) animation.finish()
+      await frame()
+    })
+  }
+
+  // A PNG of the window, in base64.
+  async screenshot() {
+    return (await this.send("Page.captureScreenshot", { optimizeForSpeed: true })).data
+  }
+}
