@@ -52,7 +52,7 @@ strong {
   white-space: normal;
 }
 
-strong.long { font-size: 1em; }
+strong.long { font-size: 1em; line-height: 1.1; }
 
 .person {
   display: flex;
