@@ -18,6 +18,17 @@ task follow_window {
   }
 }
 
+var is_printing = false
+
+task follow_printing {
+  loop {
+    await Window.wait_for(["beforeprint"])
+    @is_printing = true
+    await Window.wait_for(["afterprint"])
+    @is_printing = false
+  }
+}
+
 pub live is_wide = @window_width >= 1100
 
 live map_width = @window_width - (if @is_wide { panel_width } else { 0 })
@@ -31,7 +42,9 @@ live scale = if @pixels < least_scale * ideal_room {
   min(@pixels / ideal_room, most_scale)
 }
 
-pub live room = (@pixels / @scale).to_int_clamped(0, 100_000)
+// A printout is laid out the same way from any screen.
+pub live room =
+  (if @is_printing { ideal_room } else { @pixels / @scale }).to_int_clamped(0, 100_000)
 
 // A diagram that's still too wide shrinks a little, and then scrolls, so that it stays readable.
 pub fn scale_for(diagram_width: Int) -> F64 {

@@ -1,6 +1,9 @@
 .diagram {
   position: relative;
+  width: calc(var(--ems-across) * 1em);
+  height: calc(var(--ems-down) * 1em);
   margin-inline: auto;
+  font-size: calc(var(--scale) * 1rem);
 }
 
 .arrows {
@@ -52,7 +55,17 @@
 /* What gets the focus is kept clear of the masthead and the dock. */
 .spot :global(button) { scroll-margin-block: 9rem; }
 
-@media (prefers-reduced-motion: no-preference) {
+/* Paper can't scroll, so the diagram shrinks to its width. It also shrinks to fit on one sheet
+   below the masthead, but only while its type stays over 6 points. */
+@media print {
+  .diagram {
+    --fits-across: calc((100vw - 2rem) / var(--ems-across));
+    --fits-down: calc((100vh - 14rem) / var(--ems-down));
+    font-size: min(var(--fits-across), clamp(0.55rem, var(--fits-down), 1rem));
+  }
+}
+
+@media screen and (prefers-reduced-motion: no-preference) {
   .spot { transition: left 0.35s, top 0.35s; }
   path { transition: d 0.35s; }
 }

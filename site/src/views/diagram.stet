@@ -15,9 +15,9 @@ pub view Diagram() {
 
   <div
     class="diagram"
-    style.font-size="{screen.scale_for(@drawn.width)}rem"
-    style.width="{ems(@drawn.width)}em"
-    style.height="{ems(@drawn.height)}em"
+    style.--scale="{screen.scale_for(@drawn.width)}"
+    style.--ems-across="{ems(@drawn.width)}"
+    style.--ems-down="{ems(@drawn.height)}"
   >
     if @drawn.stranded_height > 0 {
       <div class="band" style.height="{ems(@drawn.stranded_height)}em">

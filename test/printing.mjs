@@ -1,0 +1,91 @@
+#!/usr/bin/env node
+// Prints the map to a PDF, and reads back what's on the paper.
+import assert from "node:assert/strict"
+import { test } from "node:test"
+import { bookOf } from "./support/books.mjs"
+import { withTab } from "./support/chromium.mjs"
+import { sheetsOf } from "./support/pdf.mjs"
+
+// These are in points.
+const papers = { "A4": [595, 842], "US Letter": [612, 792], "sideways A4": [842, 595] }
+const margin = 28
+const leastSize = 6
+
+const squeezed = text => text.replace(/\s/g, "")
+
+// The text is only what's inside the margins, and has no spaces.
+async function print(tab, [width, height]) {
+  const paper = { paperWidth: width / 72, paperHeight: height / 72 }
+  const sheets = sheetsOf(Buffer.from((await tab.send("Page.printToPDF", paper)).data, "base64"))
+  const letters = sheets.flat().filter(({ x, y, size }) =>
+    x >= margin && x + size / 2 <= width - margin && y >= margin && y <= height - margin)
+  assert.deepEqual(letters.find(it => it.size < leastSize), undefined)
+  return { sheets: sheets.length, text: squeezed(letters.map(it => it.letter).join("")) }
+}
+
+// The totals, and each stop's name with the count that it's handed, as they are on the screen.
+function entriesOf(tab) {
+  return tab.run(() => [...document.querySelectorAll(".tally div, .spot")].map(element => {
+    const copy = element.cloneNode(true)
+    for (const unseen of copy.querySelectorAll(".sr-only")) unseen.remove()
+    // A total is drawn above its caption.
+    copy.prepend(...copy.querySelectorAll("dd"))
+    return copy.textContent
+  }))
+}
+
+const missingFrom = (text, entries) => entries.filter(entry => !text.includes(squeezed(entry)))
+
+await withTab(async tab => {
+  await test("the menu asks the browser to print", async () => {
+    await tab.open({ width: 1440 })
+    await tab.run(() => {
+      window.printouts = 0
+      window.print = () => window.printouts++
+    })
+    await tab.press("Settings", "Print the map")
+    assert.equal(await tab.run(() => window.printouts), 1)
+  })
+
+  for (const width of [390, 1440, 1920]) {
+    for (const [name, paper] of Object.entries(papers)) {
+      await test(`from ${width} pixels, the whole island is on one sheet of ${name}`, async () => {
+        await tab.open({ width })
+        await tab.press("Next issue", "#label-2", "Nobody")
+        const entries = await entriesOf(tab), before = await tab.screenshot()
+        assert.equal(entries.length, 4 + 13)
+
+        const { sheets, text } = await print(tab, paper)
+        const headings = ["No. 50 · February 2027", "bundles of 20", "Stranded: no path"]
+        assert.deepEqual(missingFrom(text, [...headings, ...entries]), [])
+        assert.equal(sheets, 1)
+
+        // The dock is left off the paper, and so is the panel that a wide screen has.
+        const controls = width === 390 ? ["Undo"] : ["Undo", "Told", "calls to make"]
+        const onScreen = squeezed(await tab.run(() => document.body.innerText))
+        assert.deepEqual(missingFrom(onScreen, controls), [])
+        assert.deepEqual(missingFrom(text, controls), controls)
+        await tab.settle()
+        assert.ok(await tab.screenshot() === before, "Printing has changed the screen.")
+      })
+    }
+  }
+
+  // The details are a dialog on a screen as narrow as paper, and would be printed in its place.
+  await test("it's the map that's printed while a stop's details are open", async () => {
+    await tab.open({ width: 1440 })
+    await tab.press("#stop-1")
+    const { text } = await print(tab, papers.A4)
+    assert.deepEqual(missingFrom(text, await entriesOf(tab)), [])
+  })
+
+  await test("a long map runs on to more sheets, and not into tiny type", async () => {
+    const rounds = Array.from({ length: 40 }, (_, i) =>
+      ({ kind: "round", name: `Lane ${i}`, from: 0, readers: i }))
+    const book = bookOf([{ kind: "printer", name: "Press" }, ...rounds])
+    await tab.open({ width: 1440, saved: { book } })
+    const { sheets, text } = await print(tab, papers.A4)
+    assert.deepEqual(missingFrom(text, await entriesOf(tab)), [])
+    assert.equal(sheets, 3)
+  })
+})
