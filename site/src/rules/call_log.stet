@@ -32,11 +32,8 @@ pub fn CallLog.known_to(self, id: StopId) -> read Plan {
 
   claim identical(result, heard(@briefings, id) else @agreed)
 
-  for at, briefing in @briefings {
-    if briefing.told.has(id) {
-      proof first_is_heard(@briefings, at, id)
-      return briefing.plan
-    }
+  for briefing in @briefings {
+    if briefing.told.has(id) { return briefing.plan }
   }
 
   @agreed

@@ -9,14 +9,6 @@ spec fn heard(briefings: [Briefing], id: StopId) -> Plan? {
   if first.told.has(id) { first.plan } else { heard(briefings[1..], id) }
 }
 
-proof fn first_is_heard(briefings: [Briefing], at: Size, id: StopId) {
-  require at < briefings.size and briefings[at].told.has(id)
-  require every i in 0..at { not briefings[i].told.has(id) }
-  claim identical(heard(briefings, id), some(briefings[at].plan))
-
-  if at > 0 { first_is_heard(briefings[1..], at - 1, id) }
-}
-
 // What someone has heard doesn't depend on who else is in a briefing, or on those they aren't in.
 proof fn others_are_ignored(before: [Briefing], after: [Briefing], id: StopId) {
   require before.size <= after.size
@@ -80,7 +72,4 @@ proof fn same_duties(a: Plan, b: Plan, id: StopId, issue: Issue) {
   same_handover(a, b, id, issue)
   same_receivers(a, b, a.stops.keys(), id)
   prove receivers(a, id) == receivers(b, id)
-  prove every to in receivers(a, id) { handover_to(a, to, issue) == handover_to(b, to, issue) } by {
-    same_handover(a, b, to, issue)
-  }
 }

@@ -45,7 +45,6 @@ pub proof fn runs_one_way(chain: Chain, a: StopId, b: StopId) {
   claim if chain.passes_through(a, b) and chain.passes_through(b, a) { a == b }
 
   ranks_fall_upstream(chain, b, a)
-  if chain.supplier(a) is some(from) { ranks_fall_upstream(chain, from, b) }
 }
 
 // Taking links away makes no new path.

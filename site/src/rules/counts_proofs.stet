@@ -19,6 +19,8 @@ proof fn one_way_down(plan: Plan, id: StopId, from: StopId?) {
   if plan.supplier(id) is some(above) {
     one_way_down(plan, above, from)
     chain.has_no_loop(plan.chain, id)
+
+    // The way down is through this stop or one above it, and with no loop it can't be both.
     prove ways.count(via => plan.chain.passes_through(id, via))
       == ways.count(via => via == id) + ways.count(via => plan.chain.passes_through(above, via))
   }

@@ -54,7 +54,6 @@ proof fn cover_has_copies(plan: Plan, changed: Plan, absent: StopId, cover: Stop
   require not is_stranded(plan, absent) or not is_stranded(plan, cover)
   claim not is_stranded(changed, cover)
 
-  counts.stranded_together(plan, absent, cover)
   counts.stranded_together(plan, cover, absent)
   if not steps_into_place(plan, absent, cover) {
     chain.runs_one_way(plan.chain, absent, cover)
