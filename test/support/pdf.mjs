@@ -1,7 +1,8 @@
 // Reads the letters on each sheet of a PDF. It knows only as much of the format as Chromium uses.
 import { inflateSync } from "node:zlib"
 
-// Returns a list of { letter, x, y, size } for each sheet, in points from its bottom left corner.
+// Returns each sheet's letters and fill colors. A letter is { letter, x, y, size }, in points from
+// the bottom left corner.
 export function sheetsOf(pdf) {
   const objects = new Map([...pdf.toString("latin1").matchAll(/(\d+) 0 obj\n(.*?)\nendobj/gs)]
     .map(([, id, body]) => [id, body]))
@@ -13,8 +14,14 @@ export function sheetsOf(pdf) {
   return [...objects.values()].filter(body => body.startsWith("<</Type /Page\n")).map(page => {
     const fonts = new Map([...page.matchAll(/(\/F\d+) (\d+) 0 R/g)]
       .map(([, name, id]) => [name, alphabetOf(streamOf(objects.get(id), "ToUnicode"))]))
-    return lettersIn(streamOf(page, "Contents"), fonts)
+    const contents = streamOf(page, "Contents")
+    return { letters: lettersIn(contents, fonts), fills: fillsIn(contents) }
   })
+}
+
+function fillsIn(contents) {
+  return [...contents.matchAll(/([\d.]+) ([\d.]+) ([\d.]+) rg/g)]
+    .map(([, ...parts]) => "#" + Buffer.from(parts.map(it => Math.round(it * 255))).toString("hex"))
 }
 
 // Each line gives the letter for one glyph's number, or the first letter for a range of them.
