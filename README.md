@@ -4,10 +4,11 @@ A diagram of who hands copies of *The Orrasay Tern* to whom, for the circulation
 
 It has no server, and keeps its data in the browser. It's written in Stet, whose pages are experimental. It has been tried only in Chromium.
 
-    stet run --watch    # serves it on port 8080, and needs Node 22.15 or later
-    stet test           # runs the tests, a few of which need Chromium
-    stet prove          # proves the claims
-    stet release        # writes the site to site/dist
+    stet run --watch      # serves it on port 8080, and needs Node 22.15 or later
+    stet test             # runs the tests, a few of which need Chromium
+    stet test --scripts   # also measures the built page, on the screen and on paper
+    stet prove            # proves the claims
+    stet release          # writes the site to site/dist
 
 ## Using it
 
@@ -22,21 +23,27 @@ It has no server, and keeps its data in the browser. It's written in Stet, whose
 
 A *stop* is the printer, a carrier or a round. These are proved for every plan, of the code in site/src/rules:
 
-- **Each paid copy is counted once.** The paid copies equal those that leave the printer plus those at stops that nobody supplies, and each reader's round hangs from just one of those places.
-- **A count is what the readers downstream have paid for,** from their first issue to their last, with a slip for each last one. A carrier hands on exactly what it gets. Bundles and loose copies add up to the count, with less than a bundle loose.
+- **Each paid copy is counted once.** The paid copies equal those that leave the printer plus those at stops that nobody supplies, and each reader's round hangs from just one of those places. A stop or a copy is stranded just when no path leads to it from the printer.
+- **A count is what the readers downstream have paid for,** from their first issue to their last, with a slip for each last one. The total of slips counts each of those once. A carrier hands on exactly what it gets.
+- **Bundles and loose copies add up to the count,** with less than a bundle loose. The bundles to open, with the copies that came loose, make up exactly the loose copies to hand on.
 - **There's never a loop, and nobody has two suppliers.** A link is refused just when it would make one of those, lead into the printer or out of a round, or name a stop that isn't there. A refused link changes nothing, and an accepted one changes no other link.
 - **Removing a carrier always works, and removes no subscriber,** no other stop and no link between other stops. Every subscriber is on a round that exists.
 - **Cover strands nobody who was getting copies.** The printer or any other carrier is accepted as cover, and takes on every handover of the absent carrier. The subscribers and the other stops stay, and so does every other link but the cover's own supply.
-- **A stop on the map is listed for a call just when its duties differ** from those in the plan that the log says it knows. If it isn't listed, each of its handovers is as it expects.
+- **Adding or editing a stop or a subscription changes just that one.** A subscription is accepted just when it's on a round.
+- **Someone is listed for a call just when their duties differ from those they were last told,** even if they've been removed. Their duties are whether they're stranded, and each handover that they're in, with its count and the person at each end. Nobody is listed twice. Telling someone takes them off the list for every issue, and changes what nobody else knows.
+
+The proofs stop at the edge of rules/. They don't say that a tap calls the right rule, or that a view draws its answer. A path is as `Chain.passes_through` defines it. Whether a cover moves to the absent carrier's supplier is proved only so far: they do if anyone would otherwise lose their copies, and don't if their own come another way.
 
 These are only tested:
 
-- Undo restores every link.
-- The log remembers what each person was told, lists those who've been removed, and notices a new person at a stop.
-- Saved data reads back the same, and two tabs stay in step.
-- All that's drawn or worded: the labels, totals, stranded marks, calls, bundles to open, forms and layout.
+- **Undo restores every link.** In generated sessions of linking, removing, covering, adding and subscribing, each Undo and Redo has to bring back the same labels and saved plan. Another test goes back and forward all 200 steps.
+- Saved data reads back the same, two tabs stay in step, and starting over asks first.
+- All that's drawn or worded: the labels, totals, stranded marks, calls, forms and layout.
+- **It reads in glare** (test/glare.mjs). On 14 screens, at a phone's width and a laptop's, the words have a contrast of at least 7 to 1 and are at least 13 pixels high, and a device that's set to dark changes no pixel. The diagram's type is bold, its arrows are thick and its targets are large. A narrow screen gets a taller diagram, whose words shrink by an eighth at most. Icons aren't measured, and nobody has yet tried it in the sun.
+- **Long names and large counts fit** (test/fitting.mjs), up to the 24 letters that the form takes and 9,999 copies. That's measured only in the font of the machine that runs the tests.
+- **A printout has every stop, count and total,** and none of the buttons around the map (test/printing.mjs).
 
-For glare, the page is always light, with dark bold type, thick lines and an outline for each kind of stop. A narrow screen gets a taller diagram, whose words shrink by an eighth at most. The size of its targets is tested, but nobody has yet tried it in the sun.
+Saved data is also checked at run time. It's rebuilt by the same edits that she makes, and isn't used if one is refused.
 
 ## Where the brief was silent
 
@@ -48,10 +55,12 @@ For glare, the page is always light, with dark bold type, thick lines and an out
 - Undo doesn't unsay a call. Whoever was told of a change that's then undone is listed again.
 - Undo goes back 200 steps. Its history ends at a reload, or when another tab changes the map or its calls.
 - A round can be removed only if it has no subscribers. A subscription is ended by changing its last issue, and is never deleted.
+- A shape has two lines for its name and one for its person. Anything longer ends in an ellipsis, and is whole in the stop's details.
+- A printout is laid out the same way from any screen, and shrinks to fit one sheet. A map that's too tall for that in 6-point type runs on to more, and a row may then be split between two.
 
 ## The code
 
-In site/src, rules/ has the rules and their claims, state/ has the vars, and views/ has the markup and its styles. The layout, the wording, the sample island and the page tests are beside them.
+In site/src, rules/ has the rules and their claims, state/ has the vars, and views/ has the markup and its styles. The layout, the wording, the sample island and the page tests are beside them. The scripts in test/ drive Chromium from Node, since a page test can't ask about colors, type or sheets of paper.
 
 It uses Stet's look, icons, dialogs, menus, shortcuts, data table and undo. These parts might have fitted, and were left:
 
