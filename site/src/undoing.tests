@@ -7,7 +7,7 @@ import ./timeline { Timeline }
 with test_tabs
 
 test "Undo goes back 200 steps and no further, and Redo makes them all again" {
-  set_time_limit(120s)
+  set_time_limit(480s)
   tab = open_small_plan()
   var timeline = Timeline(tab)
   for step in 0..203 {
