@@ -11,16 +11,21 @@ const papers = { "A4": [595, 842], "US Letter": [612, 792], "sideways A4": [842,
 const margin = 28
 const leastSize = 6
 
+const [ink, white] = ["rgb(10, 28, 46)", "rgb(255, 255, 255)"]
+
 const squeezed = text => text.replace(/\s/g, "")
 
 // The text is only what's inside the margins, and has no spaces.
 async function print(tab, [width, height]) {
   const paper = { paperWidth: width / 72, paperHeight: height / 72 }
   const sheets = sheetsOf(Buffer.from((await tab.send("Page.printToPDF", paper)).data, "base64"))
-  const letters = sheets.flatMap(it => it.letters).filter(({ x, y, size }) =>
+  const letters = sheets.flat().filter(({ x, y, size }) =>
     x >= margin && x + size / 2 <= width - margin && y >= margin && y <= height - margin)
   assert.deepEqual(letters.find(it => it.size < leastSize), undefined)
-  return { sheets, text: squeezed(letters.map(it => it.letter).join("")) }
+
+  // A browser that isn't asked to print backgrounds turns the white words on them a pale gray.
+  assert.deepEqual(new Set(letters.map(it => it.color)), new Set([ink, white]))
+  return { sheets: sheets.length, text: squeezed(letters.map(it => it.letter).join("")) }
 }
 
 // The totals, and each stop's name with the count that it's handed, as they are on the screen.
@@ -58,11 +63,7 @@ await withTab(async tab => {
         const { sheets, text } = await print(tab, paper)
         const headings = ["No. 50 · February 2027", "bundles of 20", "Stranded: no path"]
         assert.deepEqual(missingFrom(text, [...headings, ...entries]), [])
-        assert.equal(sheets.length, 1)
-
-        // Browsers leave out backgrounds unless they're asked, and these mark what needs attention.
-        const [oilskin, buoy] = ["#ffd83d", "#9c1500"]
-        assert.ok(sheets[0].fills.includes(oilskin) && sheets[0].fills.includes(buoy))
+        assert.equal(sheets, 1)
 
         // The dock is left off the paper, and so is the panel that a wide screen has.
         const controls = width === 390 ? ["Undo"] : ["Undo", "Told", "calls to make"]
@@ -90,6 +91,6 @@ await withTab(async tab => {
     await tab.open({ width: 1440, saved: { book } })
     const { sheets, text } = await print(tab, papers.A4)
     assert.deepEqual(missingFrom(text, await entriesOf(tab)), [])
-    assert.equal(sheets.length, 3)
+    assert.equal(sheets, 3)
   })
 })

@@ -1,8 +1,7 @@
 // Reads the letters on each sheet of a PDF. It knows only as much of the format as Chromium uses.
 import { inflateSync } from "node:zlib"
 
-// Returns each sheet's letters and fill colors. A letter is { letter, x, y, size }, in points from
-// the bottom left corner.
+// Returns a list of { letter, color, x, y, size } for each sheet, in points from its bottom left.
 export function sheetsOf(pdf) {
   const objects = new Map([...pdf.toString("latin1").matchAll(/(\d+) 0 obj\n(.*?)\nendobj/gs)]
     .map(([, id, body]) => [id, body]))
@@ -14,14 +13,8 @@ export function sheetsOf(pdf) {
   return [...objects.values()].filter(body => body.startsWith("<</Type /Page\n")).map(page => {
     const fonts = new Map([...page.matchAll(/(\/F\d+) (\d+) 0 R/g)]
       .map(([, name, id]) => [name, alphabetOf(streamOf(objects.get(id), "ToUnicode"))]))
-    const contents = streamOf(page, "Contents")
-    return { letters: lettersIn(contents, fonts), fills: fillsIn(contents) }
+    return lettersIn(streamOf(page, "Contents"), fonts)
   })
-}
-
-function fillsIn(contents) {
-  return [...contents.matchAll(/([\d.]+) ([\d.]+) ([\d.]+) rg/g)]
-    .map(([, ...parts]) => "#" + Buffer.from(parts.map(it => Math.round(it * 255))).toString("hex"))
 }
 
 // Each line gives the letter for one glyph's number, or the first letter for a range of them.
@@ -39,8 +32,8 @@ function alphabetOf(table) {
 // Follows the operators that place text, given that none of it is rotated.
 function lettersIn(contents, fonts) {
   const letters = [], frames = []
-  let frame = { x: 0, y: 0, across: 1, up: 1 }, font, size, x, y
-  const operations = /((?:[-\d.]+ |\/F\d+ |<\w+> )*)(?<=\s)(q|Q|cm|Tf|Tm|Td|Tj)(?=\s)/g
+  let frame = { x: 0, y: 0, across: 1, up: 1 }, font, size, color, x, y
+  const operations = /((?:[-\d.]+ |\/F\d+ |<\w+> )*)(?<=\s)(q|Q|cm|rg|Tf|Tm|Td|Tj)(?=\s)/g
   for (const [, operands, operator] of contents.matchAll(operations)) {
     const words = operands.trim().split(" "), numbers = words.map(Number)
     const place = (x, y) => ({ x: frame.x + x * frame.across, y: frame.y + y * frame.up })
@@ -50,13 +43,14 @@ function lettersIn(contents, fonts) {
       const [across, , , up, ...origin] = numbers
       frame = { ...place(...origin), across: frame.across * across, up: frame.up * up }
     }
+    if (operator === "rg") color = `rgb(${numbers.map(it => Math.round(it * 255)).join(", ")})`
     if (operator === "Tf") [font, size] = [fonts.get(words[0]), numbers[1]]
     if (operator === "Tm") [x, y] = numbers.slice(4)
     if (operator === "Td") [x, y] = [x + numbers[0], y - numbers[1]]
     if (operator !== "Tj") continue
     for (const glyph of words[0].match(/\w{4}/g)) {
       const letter = font.get(parseInt(glyph, 16))
-      letters.push({ letter, ...place(x, y), size: size * frame.across })
+      letters.push({ letter, color, ...place(x, y), size: size * frame.across })
     }
   }
   return letters
