@@ -1,4 +1,5 @@
-// Opens the built site in Chromium, for what a page test can't ask about: colors, type and paper.
+// Opens the built site in Chromium, for what a page test can't ask about: colors, type, paper
+// and a browser that's killed.
 import { spawn, spawnSync } from "node:child_process"
 import { once } from "node:events"
 import { mkdtemp, readFile, rm } from "node:fs/promises"
@@ -13,18 +14,13 @@ const types = { ".html": "text/html", ".js": "text/javascript", ".svg": "image/s
 export async function withTab(use) {
   const server = await serve(process.env.SITE)
   const profile = await mkdtemp(join(tmpdir(), "handoff-"))
-  const browser = launch(profile)
-  const exit = once(browser, "exit")
-  const send = connect(browser)
+  const tab = new Tab(`http://127.0.0.1:${server.address().port}`, profile)
   try {
-    const { targetId } = await send("Target.createTarget", { url: "about:blank" })
-    const { sessionId } = await send("Target.attachToTarget", { targetId, flatten: true })
-    const origin = `http://127.0.0.1:${server.address().port}`
-    await use(new Tab(origin, (method, params) => send(method, params, sessionId)))
+    await tab.startBrowser()
+    await use(tab)
   } finally {
     server.close()
-    send("Browser.close").catch(() => {})
-    await exit
+    await tab.closeBrowser()
     await rm(profile, { recursive: true, force: true, maxRetries: 10 })
   }
 }
@@ -81,8 +77,28 @@ function connect(browser) {
 }
 
 class Tab {
-  constructor(origin, send) {
-    Object.assign(this, { origin, send })
+  constructor(origin, profile) {
+    Object.assign(this, { origin, profile })
+  }
+
+  async startBrowser() {
+    this.browser = launch(this.profile)
+    this.exit = once(this.browser, "close")
+    const send = this.sendToBrowser = connect(this.browser)
+    const { targetId } = await send("Target.createTarget", { url: "about:blank" })
+    const { sessionId } = await send("Target.attachToTarget", { targetId, flatten: true })
+    this.send = (method, params) => send(method, params, sessionId)
+  }
+
+  async closeBrowser() {
+    this.sendToBrowser?.("Browser.close").catch(() => {})
+    await this.exit
+  }
+
+  // It gets no chance to write out what it has only in memory.
+  async killBrowser() {
+    this.browser.kill("SIGKILL")
+    await this.exit
   }
 
   // Runs a function in the page, so it can use only its arguments and the page's own globals.
@@ -96,8 +112,7 @@ class Tab {
 
   // Loads the page with nothing in its storage but `saved`.
   async open({ width, height = 900, scheme = "light", saved = {} }) {
-    const metrics = { width, height, deviceScaleFactor: 1, mobile: false }
-    await this.send("Emulation.setDeviceMetricsOverride", metrics)
+    await this.resize(width, height)
     await this.setScheme(scheme)
     await this.visit("/tern.svg", "svg:root")
     await this.run(saved => {
@@ -107,6 +122,11 @@ class Tab {
     }, saved)
     await this.visit("/", ".shape")
     await this.settle()
+  }
+
+  async resize(width, height) {
+    const metrics = { width, height, deviceScaleFactor: 1, mobile: false }
+    await this.send("Emulation.setDeviceMetricsOverride", metrics)
   }
 
   async setScheme(value) {

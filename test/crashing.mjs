@@ -1,0 +1,28 @@
+#!/usr/bin/env node
+// A phone may kill its browser while she's on a call, or run out of battery on the quay.
+import assert from "node:assert/strict"
+import { test } from "node:test"
+import { setTimeout as sleep } from "node:timers/promises"
+import { withTab } from "./support/chromium.mjs"
+
+const sightOf = tab => tab.run(() =>
+  [...document.querySelectorAll(".tally, .spot, .call")].map(it => it.textContent).join("\n"))
+
+await withTab(async tab => {
+  await test("the map, the calls, the issue and the bundle size outlast a killed browser", async () => {
+    await tab.open({ width: 1440 })
+    await tab.press("#label-3", "#stop-6", "Told High Crofts")
+    await tab.press("Next issue", "Settings", "Bundles of 25")
+    const before = await sightOf(tab)
+    await sleep(3000)
+    await tab.killBrowser()
+
+    await tab.startBrowser()
+    await tab.resize(1440, 900)
+    await tab.visit("/", ".shape")
+
+    // What the crash took comes back a moment after the page opens.
+    for (let tries = 0; tries < 100 && await sightOf(tab) !== before; tries++) await sleep(100)
+    assert.equal(await sightOf(tab), before)
+  })
+})
