@@ -1,4 +1,4 @@
-import test_tabs { css }
+import test_tabs { TabStorageArea, css, open_tab }
 import ./quay { label, labels, open_small_plan, refusals, relink, small_labels, to_call }
 import ./rules/fixtures { ferry, hill }
 
@@ -32,4 +32,13 @@ test "the map can still be changed, and changed back, when storage is full" {
   expect tab.has_text(css("#notices"), "save")
   tab.click("Undo")
   expect labels(tab) == small_labels
+}
+
+test "whatever she does is saved only where a crash can't take it" {
+  set_time_limit(180s)
+  tab = open_tab("/")
+  tab.click("Next issue")
+  tab.run_random_steps(60)
+  for area in [TabStorageArea.local, :session, :device, :tab] { expect tab.stored_keys(area) == [] }
+  expect tab.stored_keys(:unsent).has("issue")
 }
