@@ -5,7 +5,8 @@ import ./rules/chain { StopId }
 import ./rules/fixtures { small_plan }
 import ./state/book { Book }
 
-// Opens the page on the plan in rules/fixtures.tests, at issue 49, with bundles of 20.
+// Opens the page on the plan in rules/fixtures.tests, at issue 49, with bundles of 20. A test can't
+// write to `:unsent` before the page opens, so the book is left where an earlier version kept it.
 pub fn open_small_plan(width: Int = 1440) -> BrowserTab {
   tab = open_blank_tab()
   tab.resize(width, 900)

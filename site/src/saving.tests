@@ -1,6 +1,8 @@
-import test_tabs { TabStorageArea, css, open_tab }
+import json
+import test_tabs { TabStorageArea, css, open_blank_tab, open_tab }
 import ./quay { label, labels, open_small_plan, refusals, relink, small_labels, to_call }
-import ./rules/fixtures { ferry, hill }
+import ./rules/fixtures { ferry, hill, small_plan }
+import ./state/book { Book }
 
 with test_tabs
 
@@ -19,9 +21,21 @@ test "starting over asks first, and then leaves no calls and nothing to undo" {
 
 test "she's told if the saved map can't be read" {
   tab = open_small_plan()
-  tab.store(:local, "book", "seaweed")
+  tab.store(each(TabStorageArea.local, :unsent), "book", "seaweed")
   tab.reload()
   expect refusals(tab) == ["The saved map couldn't be read, so this is the sample island."]
+  expect tab.count(css(".shape")) == 13
+}
+
+test "what an earlier version saved is carried over" {
+  tab = open_blank_tab()
+  tab.store(:local, "book", json.encode(Book(small_plan())))
+  tab.store(:local, "issue", "48")
+  tab.store(:local, "bundle size", "10")
+  tab.visit("/")
+  relink(tab, hill, ferry)
+  tab.reload()
+  expect label(tab, hill) == "Ferry to Hill: 2 bundles + 7 loose 2 slips"
 }
 
 test "the map can still be changed, and changed back, when storage is full" {

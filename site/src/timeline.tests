@@ -10,7 +10,7 @@ const promised_steps = 200
 data Sight { labels: List<Text>, saved: Plan }
 
 fn look(tab: BrowserTab) -> Sight {
-  text = tab.stored(:local, "book") else panic("the book is saved")
+  text = tab.stored(:unsent, "book") else tab.stored(:local, "book") else panic("the book is saved")
   Sight { labels: labels(tab), saved: json.decode<Book>(text).plan }
 }
 

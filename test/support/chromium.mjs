@@ -110,11 +110,13 @@ class Tab {
     return result.value
   }
 
-  // Loads the page with nothing in its storage but `saved`.
+  // Loads the page with nothing in its storage but `saved`, which it takes for an earlier
+  // version's data.
   async open({ width, height = 900, scheme = "light", saved = {} }) {
     await this.resize(width, height)
     await this.setScheme(scheme)
     await this.visit("/tern.svg", "svg:root")
+    await this.send("Storage.clearDataForOrigin", { origin: this.origin, storageTypes: "indexeddb" })
     await this.run(saved => {
       localStorage.clear()
       sessionStorage.clear()

@@ -15,11 +15,16 @@ pub fn Book.new(plan: Plan) -> Book {
   Book { plan, log: CallLog(plan), next_id: 1 + (plan.stops.keys().max() else 0) }
 }
 
-live saved = storage.slot("book", Book(island.orrasay()), on.outside_change: forget_history())
+// Only `:unsent` outlasts a killed browser. Until there's a book there, the page uses any that an
+// earlier version left in `:local`.
+var is_inheriting = Storage.get(:unsent, "book") is none
+live inherited = storage.slot("book", Book(island.orrasay()))
+live fallback = if @is_inheriting { @inherited.value } else { Book(island.orrasay()) }
+live saved = storage.slot("book", @fallback, area: :unsent, on.outside_change: forget_history())
 
 pub live plan = @saved.value.plan
 pub live log = @saved.value.log
-pub live is_unreadable = @saved.is_unreadable
+pub live is_unreadable = @saved.is_unreadable or (@saved.found is none and @inherited.is_unreadable)
 
 // Only the plan has a history, since a phone call can't be undone.
 var history = History<Plan>.new(max_steps: 200)

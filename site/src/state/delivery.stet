@@ -5,12 +5,15 @@ import ../island
 import ../rules/issue { Issue }
 import ../rules/load { BundleSize }
 
-live saved_issue = storage.slot<Issue>("issue", island.current_issue)
-live saved_bundle_size = storage.slot<BundleSize>("bundle size", 20)
+// They're kept in the same way as the book.
+live inherited_issue = storage.slot<Issue>("issue", island.current_issue)
+live inherited_size = storage.slot<BundleSize>("bundle size", 20)
+live saved_issue = storage.slot<Issue>("issue", @inherited_issue.value, area: :unsent)
+live saved_size = storage.slot<BundleSize>("bundle size", @inherited_size.value, area: :unsent)
 
 pub live issue: Issue = @saved_issue.value
-pub live bundle_size: BundleSize = @saved_bundle_size.value
+pub live bundle_size: BundleSize = @saved_size.value
 
 pub fn choose_issue(chosen: Issue) { @saved_issue.set(chosen) }
 
-pub fn choose_bundle_size(chosen: BundleSize) { @saved_bundle_size.set(chosen) }
+pub fn choose_bundle_size(chosen: BundleSize) { @saved_size.set(chosen) }
