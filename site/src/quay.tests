@@ -34,6 +34,14 @@ pub fn act_on(tab: BrowserTab, id: StopId, button: Str) {
   tab.click(button)
 }
 
+// Changes one field of a stop's form, and goes back to the list of calls.
+pub fn edit_details(tab: BrowserTab, id: StopId, field: Str, text: Str) {
+  act_on(tab, id, "Edit details")
+  tab.type(field, text)
+  tab.click("Save")
+  tab.click("Close")
+}
+
 pub fn refusals(tab: BrowserTab) -> List<Text> { tab.texts(css(".refusal")) }
 
 pub fn to_call(tab: BrowserTab) -> List<Text> { tab.texts(css(".call h3")) }
