@@ -1,7 +1,10 @@
 import json
-import test_tabs { css, open_tab }
-import ./quay { act_on, edit_details, label, open_small_plan, refusals, relink, tap_stop }
-import ./rules/fixtures { edited_plan, ferry, hill, van }
+import test_tabs { BrowserTab, css, open_tab }
+import ./quay {
+  act_on, edit_details, label, labels, open_small_plan, refusals, relink, tap_label, tap_stop,
+}
+import ./rules/fixtures { edited_plan, ferry, glen, hill, islet, porch, van }
+import ./rules/stop { Stop }
 import ./state/book { Book }
 
 with test_tabs
@@ -28,4 +31,72 @@ test "a tab that slept through another's work doesn't erase it" {
   expect tab.is_visible(css("#stop-8")) and refusals(tab) == [too_late]
   relink(tab, hill, ferry)
   expect label(tab, hill) == "Ferry to Hill: 1 bundle + 5 loose 3 slips"
+}
+
+// Each way to change the book.
+type Job =
+  | relink
+  | link
+  | cut
+  | cover
+  | remove
+  | add
+  | amend
+  | subscribe
+  | renew
+  | tell
+  | undo
+  | redo
+
+// Does all of a job but its last tap, and returns what to tap.
+fn begin(tab: BrowserTab, job: Job) -> Text {
+  match job {
+    :relink | :cut => tap_label(tab, hill)
+    :link => act_on(tab, ferry, "Hand to someone")
+    :cover => act_on(tab, porch, "Dropped out? Find cover")
+    :remove => tap_stop(tab, porch)
+    :add => tab.click("Add")
+    :amend => act_on(tab, van, "Edit details")
+    :subscribe | :renew => {
+      act_on(tab, islet, "See the subscribers")
+      tab.click(if job == :renew { "Edit Reader 70" } else { "New subscriber" })
+      tab.type("Reader's name", "Ada")
+    }
+    :tell | :undo | :redo => {}
+  }
+
+  match job {
+    :relink | :cover => css("#stop-{ferry}")
+    :link => css("#stop-{glen}")
+    :cut => "Nobody"
+    :remove => "Remove from the map"
+    :add => "Add to the map"
+    :amend | :subscribe | :renew => "Save"
+    :tell => "Told Glen"
+    :undo => "Undo"
+    :redo => "Redo"
+  }
+}
+
+fn saved_book(tab: BrowserTab) -> Book {
+  json.decode<Book>(tab.stored(:unsent, "book") else panic("the book is saved"))
+}
+
+test "what another tab saves in the middle of any job outlasts the job, and Undo" {
+  tab = open_small_plan()
+  tap_label(tab, glen)
+  tab.click("Nobody")
+  relink(tab, hill, van)
+  tab.click("Undo")
+  last_tap = begin(tab, Job.all[each(0..Job.all.size)])
+
+  var theirs = saved_book(tab)
+  theirs.plan.edit_stop(van, Stop { kind: :van, name: "Red van" })
+  tab.store(:unsent, "book", json.encode(theirs), is_heard: each(true, false))
+  for target in [last_tap, "Close the list", "Cancel", "Undo", "Undo"] {
+    if tab.is_visible(target) and tab.is_enabled(target) { tab.click(target) }
+    expect saved_book(tab).plan.stops[van].name == "Red van"
+  }
+
+  expect labels(tab) == labels(open_tab("/"))
 }
