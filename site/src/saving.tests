@@ -1,7 +1,7 @@
 import json
 import test_tabs { TabStorageArea, css, open_blank_tab, open_tab }
 import ./quay { label, labels, open_small_plan, refusals, relink, small_labels, to_call }
-import ./rules/fixtures { ferry, hill, small_plan }
+import ./rules/fixtures { ferry, glen, hill, small_plan }
 import ./state/book { Book }
 
 with test_tabs
@@ -42,9 +42,11 @@ test "the map can still be changed, and changed back, when storage is full" {
   tab = open_small_plan()
   tab.set_storage_full(true)
   relink(tab, hill, ferry)
+  relink(tab, glen, ferry)
   expect label(tab, hill) == "Ferry to Hill: 1 bundle + 5 loose 3 slips"
+  expect label(tab, glen) == "Ferry to Glen: 0 bundles + 18 loose no slips"
   expect tab.has_text(css("#notices"), "save")
-  tab.click("Undo")
+  for _ in 0..2 { tab.click("Undo") }
   expect labels(tab) == small_labels
 }
 

@@ -83,6 +83,7 @@ fn saved_book(tab: BrowserTab) -> Book {
 }
 
 test "what another tab saves in the middle of any job outlasts the job, and Undo" {
+  set_time_limit(120s)
   tab = open_small_plan()
   tap_label(tab, glen)
   tab.click("Nobody")

@@ -5,7 +5,7 @@ import extra/undo { History }
 import ../island
 import ../rules/call_log { CallLog }
 import ../rules/chain { StopId }
-import ../rules/plan { Plan }
+import ../rules/plan { Plan, Refusal }
 
 // `next_id` is outside the plan so that Undo can't wind it back. A new stop could otherwise take
 // the id of an old one, and the log would say that it had been called.
@@ -36,13 +36,15 @@ pub live can_redo = @history.can_redo()
 pub var revision = 0
 
 // Makes a change as one step of Undo. If any part of it is refused, none of it is made.
-pub fn change<E>(make_change: fn(edit Plan) fails E) fails E {
+pub fn change<E>(make_change: fn(edit Plan) fails E | Refusal) fails E | Refusal {
+  if catch_up() { fail Refusal.out_of_date }
   var changed = @plan
   @history.change(edit changed, make_change)
   save(changed)
 }
 
 pub fn step_back() -> Bool {
+  if catch_up() { return false }
   var changed = @plan
   if not @history.undo(edit changed) { return false }
   save(changed)
@@ -50,6 +52,7 @@ pub fn step_back() -> Bool {
 }
 
 pub fn step_forward() -> Bool {
+  if catch_up() { return false }
   var changed = @plan
   if not @history.redo(edit changed) { return false }
   save(changed)
@@ -68,6 +71,13 @@ pub fn record_call(id: StopId, take told: Plan) { @saved.change(it => it.log.tel
 pub fn start_over() {
   @saved.set(Book(island.orrasay()))
   forget_history()
+}
+
+// A tab that's asleep can miss another's saves. Returns whether this one was showing an old plan.
+fn catch_up() -> Bool {
+  shown = @plan
+  @saved.read_again()
+  @plan != shown
 }
 
 fn save(take changed: Plan) {

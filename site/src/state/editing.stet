@@ -30,8 +30,14 @@ pub fn add(stop: Stop) {
   if attempt(it => it.add_stop(id, stop)) { linking.ask(:supplier_of(id)) }
 }
 
-pub fn update(id: StopId, stop: Stop) {
-  if attempt(it => it.edit_stop(id, stop)) { news.report("{stop.name} is saved.") }
+// Another tab may have changed the stop since the form was opened on `original`.
+pub fn amend_stop(id: StopId, original: Stop, amended: Stop) {
+  is_saved = attempt(it => {
+    if it.stops.get(id) != original { fail Refusal.out_of_date }
+    it.edit_stop(id, amended)
+  })
+
+  if is_saved { news.report("{amended.name} is saved.") }
 }
 
 pub fn remove(id: StopId) {
@@ -41,8 +47,7 @@ pub fn remove(id: StopId) {
 }
 
 pub fn cut(id: StopId) {
-  book.change(it => it.cut(id))
-  report_loss("Nobody hands to {name_of(book.plan, id)} now.")
+  if attempt(it => it.cut(id)) { report_loss("Nobody hands to {name_of(book.plan, id)} now.") }
 }
 
 fn report_loss(what_happened: Str) {

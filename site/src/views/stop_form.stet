@@ -9,7 +9,8 @@ import ./kind_icon { KindIcon }
 
 // Edits the stop that has this id, or else adds one.
 pub view StopForm(id: StopId?) {
-  var draft = first_draft(id)
+  var original = first_draft(id)
+  var draft = @original
 
   live spare = spare_name(book.plan, @draft.kind)
   live name: Text = if @draft.name.is_blank() { @spare } else { @draft.name.trim() }
@@ -24,7 +25,7 @@ pub view StopForm(id: StopId?) {
     }
 
     dialogs.close()
-    if id is some(edited) { editing.update(edited, stop) } else { editing.add(stop) }
+    if id is some(edited) { editing.amend_stop(edited, @original, stop) } else { editing.add(stop) }
   }
 
   <dialog.AlertDialog aria-labelledby="form-title" on.close={dialogs.close()}>
