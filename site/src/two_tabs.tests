@@ -1,7 +1,8 @@
 import json
 import test_tabs { BrowserTab, css, open_tab }
 import ./quay {
-  act_on, edit_details, label, labels, open_small_plan, refusals, relink, tap_label, tap_stop,
+  act_on, edit_details, label, labels, open_small_plan, refusals, relink, small_labels, tap_label,
+  tap_stop,
 }
 import ./rules/fixtures { edited_plan, ferry, glen, hill, islet, porch, van }
 import ./rules/stop { Stop }
@@ -31,6 +32,15 @@ test "a tab that slept through another's work doesn't erase it" {
   expect tab.is_visible(css("#stop-8")) and refusals(tab) == [too_late]
   relink(tab, hill, ferry)
   expect label(tab, hill) == "Ferry to Hill: 1 bundle + 5 loose 3 slips"
+}
+
+test "a removal can still be undone after a call is ticked off in another tab" {
+  tab = open_small_plan()
+  act_on(tab, van, "Remove from the map")
+  open_tab("/").click("Told Van")
+  expect tab.is_enabled("Undo")
+  tab.click("Undo")
+  expect labels(tab) == small_labels
 }
 
 // Each way to change the book.
