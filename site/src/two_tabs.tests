@@ -7,6 +7,7 @@ import ./quay {
 import ./rules/fixtures { edited_plan, ferry, glen, hill, islet, porch, van }
 import ./rules/stop { Stop }
 import ./state/book { Book }
+import ./timeline { Timeline }
 
 with test_tabs
 
@@ -41,6 +42,31 @@ test "a removal can still be undone after a call is ticked off in another tab" {
   expect tab.is_enabled("Undo")
   tab.click("Undo")
   expect labels(tab) == small_labels
+}
+
+test "Undo and Redo outlast whatever another tab does, if it leaves the map as it was" {
+  set_time_limit(120s)
+  tab = open_small_plan()
+  var timeline = Timeline(tab)
+  for round in [hill, glen] {
+    relink(tab, round, ferry)
+    expect timeline.note_change(tab)
+  }
+
+  expect timeline.undo(tab)
+
+  other = open_tab("/")
+  taps: List<Text> = [
+    "Told Hill", "Put back", css("#label-{van}"), css("#stop-{porch}"), css("#stop-0"),
+    css("#stop-{hill}"), "Edit details", "Save", "Remove from the map", "Settings", "Bundles of 20",
+  ]
+  for target in taps {
+    other.click(target)
+    expect not timeline.note_change(tab)
+  }
+
+  expect timeline.redo(tab)
+  for _ in 0..2 { expect timeline.undo(tab) }
 }
 
 // Each way to change the book.
