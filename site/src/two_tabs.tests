@@ -35,6 +35,14 @@ test "a tab that slept through another's work doesn't erase it" {
   expect label(tab, hill) == "Ferry to Hill: 1 bundle + 5 loose 3 slips"
 }
 
+test "a first tap lapses if another tab removes its stop" {
+  tab = open_small_plan()
+  tap_label(tab, van)
+  expect tab.is_visible("Nobody")
+  act_on(open_tab("/"), van, "Remove from the map")
+  expect not tab.is_visible("Nobody") and tab.is_visible("Add")
+}
+
 test "a removal can still be undone after a call is ticked off in another tab" {
   tab = open_small_plan()
   act_on(tab, van, "Remove from the map")

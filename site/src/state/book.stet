@@ -20,7 +20,7 @@ pub fn Book.new(plan: Plan) -> Book {
 var is_inheriting = Storage.get(:unsent, "book") is none
 live inherited = storage.slot("book", Book(island.orrasay()))
 live fallback = if @is_inheriting { @inherited.value } else { Book(island.orrasay()) }
-live saved = storage.slot("book", @fallback, area: :unsent, on.outside_change: forget_history())
+live saved = storage.slot("book", @fallback, area: :unsent, on.outside_change: notice_change())
 
 pub live plan = @saved.value.plan
 pub live log = @saved.value.log
@@ -28,6 +28,9 @@ pub live is_unreadable = @saved.is_unreadable or (@saved.found is none and @inhe
 
 // Only the plan has a history, since a phone call can't be undone.
 var history = History<Plan>.new(max_steps: 200)
+
+// The plan that the history leads up to.
+var present = @plan
 
 pub live can_undo = @history.can_undo()
 pub live can_redo = @history.can_redo()
@@ -69,7 +72,10 @@ pub fn fresh_id() -> StopId {
 pub fn record_call(id: StopId, take told: Plan) { @saved.change(it => it.log.tell(id, told)) }
 
 pub fn start_over() {
-  @saved.set(Book(island.orrasay()))
+  sample = Book(island.orrasay())
+
+  // Another tab's history may still have stops, so their ids aren't given out again.
+  @saved.change(it => it = Book { ..sample, next_id: max(it.next_id, sample.next_id) })
   forget_history()
 }
 
@@ -82,11 +88,18 @@ fn catch_up() -> Bool {
 
 fn save(take changed: Plan) {
   @saved.change(it => it.plan = copy changed)
+  @present = changed
   @revision += 1
+}
+
+// Another tab may only have ticked off a call, which Undo leaves alone.
+fn notice_change() {
+  if @plan != @present { forget_history() }
 }
 
 // Once the plan has been replaced, as by another tab, Undo would erase the new one.
 fn forget_history() {
   @history.clear()
+  @present = @plan
   @revision += 1
 }
