@@ -40,6 +40,13 @@ test "a removed carrier's copies are marked as stranded until they're linked aga
   expect tally(tab) == "70 70 0 4" and tab.count(css(".band, .dry, .alarm")) == 0
 }
 
+test "the count of stranded copies in the bottom bar follows the issue" {
+  tab = open_small_plan()
+  act_on(tab, van, "Remove from the map")
+  tab.click("Previous issue")
+  expect tab.texts(css(".prompt")) == ["Van is off the map. That leaves 45 copies stranded."]
+}
+
 test "Undo brings back a removed carrier with all its links" {
   tab = open_small_plan()
   act_on(tab, each(van, porch, ferry), "Remove from the map")
