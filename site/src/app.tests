@@ -72,6 +72,25 @@ test "the calls, the details and the subscribers follow the issue and the bundle
   expect tab.texts(css("tbody button")) == ["Reader 26", "Reader 27"]
 }
 
+test "every screen is the same whether the issue and the bundles are chosen first or last" {
+  set_time_limit(120s)
+  taps: List<Text> = [
+    css("#label-{glen}"), css("#stop-{van}"), "Told Glen", css("#label-{hill}"), "Nobody",
+    css("#stop-{van}"), "Remove from the map", css("#label-{hill}"), css("#stop-{shore}"),
+  ]
+  choices: List<Text> = ["Previous issue", "Settings", "Bundles of 12"]
+  made = taps[..each(1..=taps.size)]
+  expect screen_after(made, choices) == screen_after(choices, made)
+}
+
+// Each order gets a browser of its own, so that the two share no storage.
+fn screen_after(first: [Text], then: [Text]) -> Text {
+  tab = open_small_plan(browser: first[0])
+  for target in first { tab.click(target) }
+  for target in then { tab.click(target) }
+  tab.screen()
+}
+
 test "the island fits any screen, with targets that are big and apart" {
   set_time_limit(120s)
   tab = open_tab("/")

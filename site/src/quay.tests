@@ -7,8 +7,8 @@ import ./state/book { Book }
 
 // Opens the page on the plan in rules/fixtures.tests, at issue 49, with bundles of 20. A test can't
 // write to `:unsent` before the page opens, so the book is left where an earlier version kept it.
-pub fn open_small_plan(width: Int = 1440) -> BrowserTab {
-  tab = open_blank_tab()
+pub fn open_small_plan(width: Int = 1440, browser: Str = "tab") -> BrowserTab {
+  tab = open_blank_tab(browser: browser)
   tab.resize(width, 900)
   tab.store(:local, "book", json.encode(Book(small_plan())))
   tab.visit("/")
