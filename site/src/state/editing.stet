@@ -4,7 +4,7 @@ import ../rules/counts { totals }
 import ../rules/plan { Plan, Refusal }
 import ../rules/stop { Stop }
 import ../rules/subscription { Subscription }
-import ../wording { copies, explain_refusal, name_of }
+import ../wording { explain_refusal, name_of }
 import ./book
 import ./delivery
 import ./dialogs
@@ -51,10 +51,8 @@ pub fn cut(id: StopId) {
 }
 
 fn report_loss(what_happened: Str) {
-  stranded = totals(book.plan, delivery.issue).stranded
-  if stranded == 0 { return news.report(what_happened) }
-  news.report("{what_happened} That leaves {copies(stranded)} stranded.")
-  Window.scroll("html", 0, 0)
+  news.report_loss(what_happened)
+  if totals(book.plan, delivery.issue).stranded > 0 { Window.scroll("html", 0, 0) }
 }
 
 pub fn subscribe(subscription: Subscription) {

@@ -1,15 +1,31 @@
 // What came of the last thing that she tried. It stays up until the plan changes again, since she
 // may well be looking at the ferry when it appears.
+import ../rules/counts { totals }
+import ../wording { copies }
 import ./book
+import ./delivery
 
-pub data News { text: Text, is_refusal: Bool, revision: Int }
+pub data News { text: Text, is_refusal: Bool, revision: Int, is_loss: Bool = false }
 
 var last: News? = none
 
-pub live latest: News? = if @last?.revision == book.revision { @last } else { none }
+pub live latest: News? = if @last?.revision == book.revision { @last.map(it => with_count(it)) } else { none }
+
+// The count isn't stored, since she may choose another issue while the news is up.
+fn with_count(news: News) -> News {
+  if not news.is_loss { return news }
+  stranded = totals(book.plan, delivery.issue).stranded
+  if stranded == 0 { return news }
+  News { ..news, text: "{news.text} That leaves {copies(stranded)} stranded." }
+}
 
 pub fn report(text: Str) {
   @last = News { text, is_refusal: false, revision: book.revision }
+}
+
+// It's followed by how many copies are stranded, if any are.
+pub fn report_loss(text: Str) {
+  @last = News { text, is_refusal: false, revision: book.revision, is_loss: true }
 }
 
 pub fn refuse(text: Str) {
