@@ -43,6 +43,30 @@ test "a name that's in use is refused, and a form that's canceled changes nothin
   expect tab.value("Name on the map") == ""
 }
 
+test "a name that only looks like one that's in use is refused too" {
+  tab = open_tab("/")
+  tab.click("Add")
+  for name in ["Post  van", "Post van\u{a0}", "\u{3000}Post van", "Post van \u{200b}"] {
+    tab.type("Name on the map", name)
+    expect tab.is_disabled("Add to the map")
+  }
+}
+
+test "a name that can't be seen counts as none" {
+  tab = open_small_plan()
+  unseen = each("\u{a0}", "\u{200b}")
+  tab.click("Add")
+  for field in ["Name on the map", "Who to ring"] { tab.type(field, unseen) }
+  tab.click("Add to the map")
+  tab.click("Cancel")
+  expect tab.texts(css("#stop-{first_new_id}")) == ["Volunteer 1 Volunteer"]
+
+  act_on(tab, hill, "See the subscribers")
+  tab.click("New subscriber")
+  tab.type("Reader's name", unseen)
+  expect tab.is_disabled("Save")
+}
+
 test "a carrier who's added after an Undo isn't taken for the one who was called" {
   tab = open_small_plan()
   for _ in 0..2 {
