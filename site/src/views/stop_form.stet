@@ -1,5 +1,5 @@
 import widgets/dialog
-import ../naming { is_taken, spare_name }
+import ../naming { is_taken, spare_name, tidy }
 import ../rules/chain { StopId }
 import ../rules/stop { Kind, Stop }
 import ../state/book
@@ -13,15 +13,15 @@ pub view StopForm(id: StopId?) {
   var draft = @original
 
   live spare = spare_name(book.plan, @draft.kind)
-  live name: Text = if @draft.name.is_blank() { @spare } else { @draft.name.trim() }
+  live name: Text = if tidy(@draft.name).is_empty() { @spare } else { tidy(@draft.name) }
   live is_name_taken = is_taken(book.plan, @name, apart_from: id)
 
   fn submit() {
     stop = Stop {
       kind: @draft.kind,
       name: @name,
-      person: @draft.person.trim(),
-      phone: @draft.phone.trim(),
+      person: tidy(@draft.person),
+      phone: tidy(@draft.phone),
     }
 
     dialogs.close()

@@ -1,4 +1,5 @@
 import widgets/dialog
+import ../naming { tidy }
 import ../rules/chain { StopId }
 import ../rules/issue { Issue, cover_date, issue_after, issues_a_year }
 import ../rules/subscription { Subscription }
@@ -15,7 +16,7 @@ pub view SubscriptionForm(round: StopId, position: Size?, on.close) {
   var last: Issue? = @original.last
 
   live is_backward = @first is some(from) and @last is some(to) and to < from
-  live entered = complete(@reader, @chosen_round, @first, @last)
+  live entered = complete(tidy(@reader), @chosen_round, @first, @last)
 
   fn submit() {
     subscription = @entered else return
@@ -81,6 +82,6 @@ fn starting_point(round: StopId, position: Size?) -> Subscription {
 
 fn complete(reader: Str, round: StopId, from: Issue?, to: Issue?) -> Subscription? {
   (first, last) = (try from, try to)
-  if reader.is_blank() or last < first { return none }
-  Subscription { reader: reader.trim(), round, first, last }
+  if reader.is_empty() or last < first { return none }
+  Subscription { reader, round, first, last }
 }
