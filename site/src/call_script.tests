@@ -41,6 +41,19 @@ test "a new driver hears everything, and the others hear who to look for" {
     == ["Collect from Van (Walt), not Van (Vera): 1 bundle with 1 slip."]
 }
 
+test "a stop that's gone isn't confused with one that has taken its name" {
+  known = edited_plan([:add(8), :link(van, 8), :relink(8, shore)])
+  var plan = copy known
+  plan.remove_stop(8)
+  plan.add_stop(9, known.stops[8])
+  plan.link(Link { from: van, to: 9 })
+  plan.link(Link { from: 9, to: shore })
+  expect script(known, plan, shore)
+    == ["Collect from Helper 8, not the old Helper 8: 1 bundle with 1 slip."]
+  expect script(known, plan, van)
+    == ["Hand to Helper 8: 1 bundle with 1 slip.", "Nothing for the old Helper 8 now."]
+}
+
 test "there's something to say to just those who are listed" (early: List<Edit>, late: List<Edit>) {
   (known, plan) = (edited_plan(early), edited_plan(early + late))
   calls = CallLog(known).calls_to_make(plan, 49)
