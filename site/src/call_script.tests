@@ -59,3 +59,25 @@ test "there's something to say to just those who are listed" (early: List<Edit>,
   calls = CallLog(known).calls_to_make(plan, 49)
   for id in 0..12 { expect script(known, plan, id).is_empty() != calls.has(id) }
 }
+
+test "no two stops are spoken of alike, whichever names are used again" (
+  edits: List<Edit>,
+  shift: u8,
+  is_shouted: Bool,
+) {
+  known = small_plan()
+  var plan = edited_plan(edits)
+  names = known.stops.values().map(stop => copy stop.name) + ["A", "B", "C", "D"]
+  for i, id in plan.stops.keys() {
+    name = names[(i + shift) % names.size]
+    plan.edit_stop(id, Stop {
+      ..plan.stops[id],
+      name: if is_shouted { name.upper_ascii() } else { name },
+    })
+  }
+
+  comparison = Comparison { known, plan, issue: 49, bundle_size: 20 }
+  ids = Set.of(known.stops.keys() + plan.stops.keys()).keys()
+  expect Set.of(ids.map(id => comparison.who(Party { id, person: "" }).lower_ascii())).size
+    == ids.size
+}
