@@ -1,4 +1,5 @@
 // What to say on the phone: how a person's duties differ from what they were last told.
+import ./naming { is_taken }
 import ./rules/chain { StopId }
 import ./rules/duties { Duties, Handover, Party, duties_of }
 import ./rules/issue { Issue }
@@ -73,11 +74,13 @@ fn Comparison.with_amount(self, instruction: Str, now: Handover, was: Handover?)
 }
 
 fn Comparison.who(self, party: Party) -> Text {
-  name = if @plan.stops.has(party.id) {
-    name_of(@plan, party.id)
-  } else {
-    name_of(@known, party.id)
-  }
-
+  name = @name_for(party.id)
   if party.person.is_empty() { name } else { "{name} ({party.person})" }
+}
+
+// Once a stop is off the map, another may take its name.
+fn Comparison.name_for(self, id: StopId) -> Text {
+  if @plan.stops.has(id) { return name_of(@plan, id) }
+  name = name_of(@known, id)
+  if is_taken(@plan, name) { "the old {name}" } else { name }
 }
