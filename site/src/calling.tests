@@ -1,5 +1,5 @@
 import test_tabs { css }
-import ./quay { open_small_plan, relink, to_call }
+import ./quay { act_on, open_small_plan, relink, to_call }
 import ./rules/fixtures { glen, porch, van }
 
 with test_tabs
@@ -38,6 +38,30 @@ test "Undo can't unsay a call, so whoever was told needs another" {
   tab.click("Told Glen")
   tab.click("Undo")
   expect tab.texts(css(".call li")) == ["Collect from Porch, not Van (Vera) 18 loose"]
+}
+
+test "a driver who's replaced is called too, and so is the new one if that's undone" {
+  tab = open_small_plan()
+  act_on(tab, van, "Edit details")
+  tab.type("Who to ring", "Walt")
+  tab.type("Phone", "07700 900002")
+  tab.click("Save")
+  tab.click("Close")
+  (vera, walt) = ("Vera · 07700 900001", "Walt · 07700 900002")
+  expect tab.texts(css("#call-{van} header p")) == [walt, vera]
+    and tab.is_visible("5 calls to make")
+  expect tab.texts(css("#call-{van} ul")).last()
+    == "Van (Walt) is taking over, so you have nothing to collect or hand on"
+  expect tab.attribute("Ring Van", "href") == "tel:07700900002"
+  expect tab.attribute("Ring Vera", "href") == "tel:07700900001"
+  expect tab.attribute("Text Vera", "href") is some(link)
+    and link.starts_with("sms:07700900001")
+    and link.contains("taking%20over")
+
+  tab.click("Told Van")
+  expect tab.is_visible("3 calls to make")
+  tab.click("Undo")
+  expect tab.texts(css(".call header p")) == [vera, walt]
 }
 
 test "a call that's ticked off by mistake can be put back" {
