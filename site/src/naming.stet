@@ -10,7 +10,9 @@ pub fn tidy(typed: Str) -> Text {
   unicode.words(typed).filter(word => not visible_part(word).is_empty()).join(" ")
 }
 
-fn visible_part(text: Str) -> Text { unicode.split_where(text, unicode.is_default_ignorable).join("") }
+fn visible_part(text: Str) -> Text {
+  unicode.split_where(text, unicode.is_default_ignorable).join("")
+}
 
 fn key_of(name: Str) -> Text { text_search.fold(visible_part(tidy(name))) }
 

@@ -9,7 +9,9 @@ pub data News { text: Text, is_refusal: Bool, revision: Int, is_loss: Bool = fal
 
 var last: News? = none
 
-pub live latest: News? = if @last?.revision == book.revision { @last.map(it => with_count(it)) } else { none }
+live fresh: News? = if @last?.revision == book.revision { @last } else { none }
+
+pub live latest: News? = @fresh.map(it => with_count(it))
 
 // The count isn't stored, since she may choose another issue while the news is up.
 fn with_count(news: News) -> News {
