@@ -4,9 +4,10 @@
 import json { Json }
 import ./chain { StopId }
 import ./counts { receivers }
-import ./duties { duties_of, handover_to }
+import ./duties { Party, duties_of, handover_to }
 import ./issue { Issue }
 import ./plan { Plan, printer }
+import ./stop { Stop }
 
 part call_log_proofs
 
@@ -113,6 +114,31 @@ pub fn CallLog.calls_to_make(self, plan: Plan, issue: Issue) -> List<StopId> {
   }
 
   everyone.keys().filter(id => @needs_call(plan, id, issue))
+}
+
+// Who has to hear of a change at a stop, with their details.
+pub fn CallLog.people_to_ring(self, plan: Plan, id: StopId) -> List<Stop> {
+  [plan.stops.get(id) else @known_to(id).stops[id]]
+}
+
+// Whoever is named in a handover, as they last heard of it or as it is now, is rung if it changes.
+pub proof fn each_person_is_rung(
+  log: CallLog,
+  plan: Plan,
+  someone: Party,
+  to: StopId,
+  issue: Issue,
+) {
+  spec was = handover_to(log.known_to(someone.id), to, issue)
+  spec now = handover_to(plan, to, issue)
+
+  require was != now and not someone.person.is_empty()
+  require was?.from == someone or was?.to == someone or now?.from == someone or now?.to == someone
+
+  claim log.calls_to_make(plan, issue).has(someone.id)
+  claim log.people_to_ring(plan, someone.id).any(it => it.person == someone.person)
+
+  if someone.id != to { nobody_is_surprised(log, plan, someone.id, to, issue) }
 }
 
 // Nobody who's left off the list turns up expecting another person, or another count.

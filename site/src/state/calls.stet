@@ -16,7 +16,7 @@ fn call_to(id: StopId) -> Call {
   (plan, log) = (book.plan, book.log)
   known = log.known_to(id)
   comparison = Comparison { known, plan, issue: delivery.issue, bundle_size: delivery.bundle_size }
-  Call { id, stop: plan.stops.get(id) else known.stops[id], lines: comparison.script(id) }
+  Call { id, stop: log.people_to_ring(plan, id)[0], lines: comparison.script(id) }
 }
 
 // The last call that was ticked off, with what that person knew before it.
