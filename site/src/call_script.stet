@@ -5,6 +5,7 @@ import ./rules/duties { Duties, Handover, Party, duties_of }
 import ./rules/issue { Issue }
 import ./rules/load { BundleSize }
 import ./rules/plan { Plan }
+import ./rules/stop { Stop }
 import ./wording { name_of, spoken }
 
 pub data Comparison { known: read Plan, plan: read Plan, issue: Issue, bundle_size: BundleSize }
@@ -35,6 +36,12 @@ pub fn Comparison.script(self, id: StopId) -> List<Line> {
   if was.is_stranded and not now.is_stranded { lines.push(say("You're on the delivery route now")) }
   if was.pickup != now.pickup { lines.push(@pickup_line(was.pickup, now.pickup)) }
   lines + @drop_lines(was, now)
+}
+
+// What to say to whoever had this stop before. They may still have another.
+pub fn stand_down(stop: Stop) -> List<Line> {
+  successor: Str = if stop.person.is_empty() { "someone else" } else { stop.person }
+  [say("You're not needed for {stop.name}, since {successor} is taking over")]
 }
 
 fn Comparison.pickup_line(self, was: Handover?, now: Handover?) -> Line {

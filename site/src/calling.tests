@@ -51,7 +51,7 @@ test "a driver who's replaced is called too, and so is the new one if that's und
   expect tab.texts(css("#call-{van} header p")) == [walt, vera]
     and tab.is_visible("5 calls to make")
   expect tab.texts(css("#call-{van} ul")).last()
-    == "Van (Walt) is taking over, so you have nothing to collect or hand on"
+    == "You're not needed for Van, since Walt is taking over"
   expect tab.attribute("Ring Van", "href") == "tel:07700900002"
   expect tab.attribute("Ring Vera", "href") == "tel:07700900001"
   expect tab.attribute("Text Vera", "href") is some(link)

@@ -116,9 +116,24 @@ pub fn CallLog.calls_to_make(self, plan: Plan, issue: Issue) -> List<StopId> {
   everyone.keys().filter(id => @needs_call(plan, id, issue))
 }
 
-// Who has to hear of a change at a stop, with their details.
+// Who has to hear of a change at a stop: whoever is there now, and then anyone who has left it.
 pub fn CallLog.people_to_ring(self, plan: Plan, id: StopId) -> List<Stop> {
-  [plan.stops.get(id) else @known_to(id).stops[id]]
+  spec now = plan.stops.get(id)
+  spec was = @known_to(id).stops.get(id)
+  claim if now is not none { result.first() == now }
+  claim result.is_empty() == (now is none and was is none)
+
+  // Nobody else is rung, and nobody is rung twice.
+  claim every it in result { it.person == now?.person or it.person == was?.person }
+  claim every it in result { result.count(other => other.person == it.person) == 1 }
+
+  match (plan.stops.get(id), @known_to(id).stops.get(id)) {
+    // If the name was blank, she has most likely just filled it in.
+    (some(present), some(former))
+      if former.person != present.person and not former.person.is_empty() => [present, former]
+    (some(only), _) | (none, some(only)) => [only]
+    (none, none) => []
+  }
 }
 
 // Whoever is named in a handover, as they last heard of it or as it is now, is rung if it changes.

@@ -1,14 +1,19 @@
 // The calls that are still to be made.
-import ../call_script { Comparison, Line }
+import ../call_script { Comparison, Line, stand_down }
 import ../rules/chain { StopId }
+import ../rules/plan { Plan }
 import ../rules/stop { Stop }
 import ./book
 import ./delivery
-import ../rules/plan { Plan }
 
-pub data Call { key id: StopId, stop: Stop, lines: List<Line> }
+pub data Message { to: Stop, lines: List<Line> }
+
+// A stop that has changed hands has a message for each of its two people.
+pub data Call { key id: StopId, message: Message, farewell: Message? }
 
 pub live due: List<Call> = book.log.calls_to_make(book.plan, delivery.issue).map(id => call_to(id))
+
+pub live count = @due.size + @due.count(call => call.farewell is not none)
 
 pub fn is_due(id: StopId) -> Bool { @due.any(call => call.id == id) }
 
@@ -16,7 +21,12 @@ fn call_to(id: StopId) -> Call {
   (plan, log) = (book.plan, book.log)
   known = log.known_to(id)
   comparison = Comparison { known, plan, issue: delivery.issue, bundle_size: delivery.bundle_size }
-  Call { id, stop: log.people_to_ring(plan, id)[0], lines: comparison.script(id) }
+  people = log.people_to_ring(plan, id)
+  Call {
+    id,
+    message: Message { to: people[0], lines: comparison.script(id) },
+    farewell: people.get(1).map(to => Message { to, lines: stand_down(people[0]) }),
+  }
 }
 
 // The last call that was ticked off, with what that person knew before it.
@@ -29,7 +39,7 @@ pub live last_ticked: Ticked? = if @ticked?.revision == book.revision { @ticked 
 
 pub fn tick_off(call: Call) {
   knew = book.log.known_to(call.id)
-  @ticked = Ticked { id: call.id, name: call.stop.name, knew, revision: book.revision }
+  @ticked = Ticked { id: call.id, name: call.message.to.name, knew, revision: book.revision }
   book.record_call(call.id, book.plan)
 }
 

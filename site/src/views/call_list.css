@@ -56,5 +56,5 @@ li b { display: block; font-weight: 800; }
 li small { display: block; font-size: 0.95rem; font-style: italic; }
 li + li { border-top: 1px solid; }
 
-footer { display: flex; gap: 0.4rem; padding: 0.25rem 0.75rem 0.75rem; }
+footer { display: flex; flex-wrap: wrap; gap: 0.4rem; padding: 0.25rem 0.75rem 0.75rem; }
 footer > * { flex: 1 1 auto; }

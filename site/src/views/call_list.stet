@@ -1,5 +1,5 @@
 import icons { Icon }
-import ../state/calls { Call }
+import ../state/calls { Call, Message }
 import ../state/delivery
 import ./kind_icon { KindIcon }
 
@@ -9,7 +9,7 @@ pub view CallList() {
       if calls.due.is_empty() {
         "No calls to make"
       } else {
-        "{calls.due.size.with_noun("call", "calls")} to make"
+        "{calls.count.with_noun("call", "calls")} to make"
       }
     </h2>
     if calls.last_ticked is some(ticked) {
@@ -29,37 +29,53 @@ pub view CallList() {
 }
 
 view CallCard(call: Call) {
-  stop = call.stop
+  stop = call.message.to
 
   <article id="call-{call.id}" class="call">
     <header>
       <h3><KindIcon kind={stop.kind}/>{stop.name}</h3>
       <p>{stop.contact()}</p>
     </header>
-    <ul>
-      for i, line in call.lines key i {
-        <li>
-          {line.instruction}
-          if line.amount is some(amount) { <b>" {amount}"</b> }
-          if line.earlier is some(earlier) { <small>" was {earlier}"</small> }
-        </li>
-      }
-    </ul>
-    <footer>
-      if Href.tel(stop.phone) is some(number) {
-        <a class="button" href={number} aria-label="Ring {stop.name}">"Ring"</a>
-        <a class="button" href={Href.sms(stop.phone, message(call))} aria-label="Text {stop.name}">
-          "Text"
-        </a>
-      }
-      <button class="primary" aria-label="Told {stop.name}" on.click={calls.tick_off(call)}>
-        <Icon name={icons.check}/>"Told"
-      </button>
-    </footer>
+    <Script message={call.message} name={stop.name}>
+      if call.farewell is none { <ToldButton call={call}/> }
+    </Script>
+    if call.farewell is some(farewell) {
+      <header><p>{farewell.to.contact()}</p></header>
+      <Script message={farewell} name={farewell.to.person}><ToldButton call={call}/></Script>
+    }
   </article>
 }
 
-fn message(call: Call) -> Text {
-  sentences = call.lines.map(line => line.sentence())
+// What to say to one person, and the ways to reach them.
+view Script(message: Message, name: Str, children: view()) {
+  phone = message.to.phone
+
+  <ul>
+    for i, line in message.lines key i {
+      <li>
+        {line.instruction}
+        if line.amount is some(amount) { <b>" {amount}"</b> }
+        if line.earlier is some(earlier) { <small>" was {earlier}"</small> }
+      </li>
+    }
+  </ul>
+  <footer>
+    if Href.tel(phone) is some(number) {
+      <a class="button" href={number} aria-label="Ring {name}">"Ring"</a>
+      <a class="button" href={Href.sms(phone, text_of(message))} aria-label="Text {name}">"Text"</a>
+    }
+    children()
+  </footer>
+}
+
+view ToldButton(call: Call) {
+  <button class="primary" aria-label="Told {call.message.to.name}" on.click={calls.tick_off(call)}>
+    <Icon name={icons.check}/>
+    if call.farewell is none { "Told" } else { "Told both" }
+  </button>
+}
+
+fn text_of(message: Message) -> Text {
+  sentences = message.lines.map(line => line.sentence())
   "The Tern, no. {delivery.issue}. {sentences.join(" ")}"
 }

@@ -63,7 +63,7 @@ view Tools() {
   <button class="primary" on.click={dialogs.open(:new_stop)}><Icon name={icons.plus}/>"Add"</button>
   if not screen.is_wide or panel.topic is some(:stop(_)) {
     <button class.due={not calls.due.is_empty()} on.click={panel.open(:calls)}>
-      <Icon name={icons.phone}/>{calls.due.size.with_noun("call", "calls")}
+      <Icon name={icons.phone}/>{calls.count.with_noun("call", "calls")}
     </button>
   }
 }
