@@ -1,5 +1,5 @@
 import test_tabs { css }
-import ./quay { act_on, open_small_plan, relink, to_call }
+import ./quay { act_on, edit_details, open_small_plan, relink, to_call }
 import ./rules/fixtures { glen, porch, van }
 
 with test_tabs
@@ -62,6 +62,13 @@ test "a driver who's replaced is called too, and so is the new one if that's und
   expect tab.is_visible("3 calls to make")
   tab.click("Undo")
   expect tab.texts(css(".call header p")) == [vera, walt]
+}
+
+test "a removed carrier is rung on the number that she corrected" {
+  tab = open_small_plan()
+  edit_details(tab, van, "Phone", "07700 900999")
+  act_on(tab, van, "Remove from the map")
+  expect tab.attribute("Ring Van", "href") == "tel:07700900999"
 }
 
 test "a call that's ticked off by mistake can be put back" {
