@@ -1,6 +1,6 @@
 import test_tabs { css }
-import ./quay { act_on, edit_details, open_small_plan, relink, to_call }
-import ./rules/fixtures { glen, porch, van }
+import ./quay { act_on, edit_details, open_small_plan, relink, tap_stop, to_call }
+import ./rules/fixtures { ferry, glen, porch, van }
 
 with test_tabs
 
@@ -69,6 +69,47 @@ test "a removed carrier is rung on the number that she corrected" {
   edit_details(tab, van, "Phone", "07700 900999")
   act_on(tab, van, "Remove from the map")
   expect tab.attribute("Ring Van", "href") == "tel:07700900999"
+}
+
+table Exit | button: Str {
+  removed  | "Remove from the map"
+  covered  | "Dropped out? Find cover"
+  replaced | "Edit details"
+}
+
+test "however someone leaves, their call has the number that the map last had" {
+  set_time_limit(120s)
+  tab = open_small_plan()
+  relink(tab, glen, van)
+  if each(false, true) { tab.click("Told Van") }
+  for phone in ["07700 900998", "07700 900999"] { edit_details(tab, van, "Phone", phone) }
+  if each(false, true) { tab.click("Undo") }
+
+  tap_stop(tab, van)
+  details = tab.texts(css(".details a"))[0]
+  exit = Exit.all[each(0..Exit.all.size)]
+  tab.click(exit.button)
+  match exit {
+    :removed => {}
+    :covered => tap_stop(tab, ferry)
+    :replaced => {
+      tab.type("Who to ring", "Walt")
+      tab.type("Phone", "07700 900002")
+      tab.click("Save")
+    }
+  }
+
+  tab.reload()
+  expect tab.texts(css("#call-{van} header p")).last() == details
+}
+
+test "someone who's taken off by Undo keeps the number that she corrected" {
+  tab = open_small_plan()
+  edit_details(tab, van, "Who to ring", "Walt")
+  edit_details(tab, van, "Phone", "07700 900002")
+  tab.click("Told Van")
+  for _ in 0..2 { tab.click("Undo") }
+  expect tab.attribute("Ring Walt", "href") == "tel:07700900002"
 }
 
 test "a call that's ticked off by mistake can be put back" {
