@@ -13,8 +13,9 @@ part call_log_proofs
 
 data Briefing is Json { plan: Plan, told: List<StopId> }
 
-// Everyone knows `agreed`, apart from those who are in a later briefing.
-pub type CallLog { agreed: Plan, briefings: List<Briefing> }
+// Everyone knows `agreed`, apart from those who are in a later briefing. A new number needs no
+// call, so those in the plans may be out of date, and `phones` has the latest.
+pub type CallLog { agreed: Plan, briefings: List<Briefing>, phones: Map<Party, Text> = Map() }
 
 pub CallLog is Json
 
@@ -116,6 +117,23 @@ pub fn CallLog.calls_to_make(self, plan: Plan, issue: Issue) -> List<StopId> {
   everyone.keys().filter(id => @needs_call(plan, id, issue))
 }
 
+// Keeps everyone's number, for when they've left the map.
+pub fn CallLog.note_phones(edit self, plan: Plan) {
+  claim every id, stop in plan.stops {
+    @phones.get(Party { id, person: stop.person }) == stop.phone
+  }
+
+  claim identical(@agreed, old @agreed) and identical(@briefings, old @briefings)
+
+  for id, stop in plan.stops { @phones[Party { id, person: stop.person }] = stop.phone }
+}
+
+// Whoever was last told a stop's duties, with their latest number.
+fn CallLog.last_told(self, id: StopId) -> Stop? {
+  stop = try @known_to(id).stops.get(id)
+  Stop { ..stop, phone: @phones.get(Party { id, person: stop.person }) else stop.phone }
+}
+
 // Who has to hear of a change at a stop: whoever is there now, and then anyone who has left it.
 pub fn CallLog.people_to_ring(self, plan: Plan, id: StopId) -> List<Stop> {
   spec now = plan.stops.get(id)
@@ -127,7 +145,7 @@ pub fn CallLog.people_to_ring(self, plan: Plan, id: StopId) -> List<Stop> {
   claim every it in result { it.person == now?.person or it.person == was?.person }
   claim every it in result { result.count(other => other.person == it.person) == 1 }
 
-  match (plan.stops.get(id), @known_to(id).stops.get(id)) {
+  match (plan.stops.get(id), @last_told(id)) {
     // If the name was blank, she has most likely just filled it in.
     (some(present), some(former))
       if former.person != present.person and not former.person.is_empty() => [present, former]

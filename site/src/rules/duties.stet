@@ -1,4 +1,5 @@
 // What a plan asks of one stop, for one issue.
+import json { Json }
 import ./chain { StopId }
 import ./counts { is_stranded, load_of, receivers }
 import ./issue { Issue }
@@ -6,7 +7,7 @@ import ./load { Load }
 import ./plan { Plan, printer }
 
 // One end of a handover. It names the person, since a van's new driver has to be told too.
-pub data Party { id: StopId, person: Text }
+pub data Party is Json { id: StopId, person: Text }
 
 pub data Handover { from: Party, to: Party, load: Load }
 

@@ -43,7 +43,7 @@ pub fn change<E>(make_change: fn(edit Plan) fails E | Refusal) fails E | Refusal
   if catch_up() { fail Refusal.out_of_date }
   var changed = @plan
   @history.change(edit changed, make_change)
-  save(changed)
+  save(changed, notes_phones: true)
 }
 
 pub fn step_back() -> Bool {
@@ -86,8 +86,17 @@ fn catch_up() -> Bool {
   @plan != shown
 }
 
-fn save(take changed: Plan) {
-  @saved.change(it => it.plan = copy changed)
+// Undo and Redo note no numbers, since they may pass back through one that she has corrected.
+fn save(take changed: Plan, notes_phones: Bool = false) {
+  before = @plan
+  @saved.change(it => {
+    it.plan = copy changed
+    if notes_phones {
+      it.log.note_phones(before)
+      it.log.note_phones(changed)
+    }
+  })
+
   @present = changed
   @revision += 1
 }
