@@ -1,4 +1,5 @@
 import ./chain { Link }
+import ./cover { covered }
 import ./fixtures { Edit, edited_plan, ferry, glen, hill, islet, porch, shore, small_plan, van }
 import ./stop { Stop }
 import ./subscription { Subscription }
@@ -85,4 +86,20 @@ test "a call is ticked off even if another was told the same stops in a differen
   log.tell(8, ferry_with_helpers([8, 9]))
   log.tell(ferry, ferry_with_helpers([9, 8]))
   expect log.calls_to_make(ferry_with_helpers([9, 8]), 49) == [9]
+}
+
+fn make_all_calls(edit log: CallLog, plan: Plan) {
+  for id in log.calls_to_make(plan, 49) { log.tell(id, plan) }
+}
+
+test "the log doesn't keep a whole map for each carrier who has come and gone" {
+  var log = CallLog(small_plan()), plan = small_plan(), sizes = List<Size>()
+  for id in 10..40 {
+    plan.add_stop(id, Stop { kind: :volunteer, name: "Helper {id}" })
+    plan = covered(plan, if id == 10 { ferry } else { id - 1 }, id)
+    make_all_calls(edit log, plan)
+    sizes.push(json.encode(log).size)
+  }
+
+  expect sizes.last() == sizes[1]
 }
