@@ -103,3 +103,18 @@ test "the log doesn't keep a whole map for each carrier who has come and gone" {
 
   expect sizes.last() == sizes[1]
 }
+
+test "once the calls are made, maps are kept only for the first stops and the present ones" (
+  days: List<List<Edit>>,
+) {
+  var log = CallLog(small_plan()), edits: List<Edit> = [:add(8), :link(van, 8)]
+  for day in days {
+    edits.extend(day)
+    plan = edited_plan(edits)
+    make_all_calls(edit log, plan)
+    expect log.calls_to_make(plan, 49) == []
+    for briefing in log.briefings {
+      expect briefing.told.any(id => plan.stops.has(id) or log.agreed.stops.has(id))
+    }
+  }
+}
