@@ -42,7 +42,7 @@ pub fn CallLog.known_to(self, id: StopId) -> read Plan {
 }
 
 pub fn CallLog.tell(edit self, id: StopId, plan: Plan) {
-  claim is_same(@known_to(id), plan)
+  claim is_same_for(id, @known_to(id), plan)
   claim every other: StopId {
     other == id or identical(@known_to(other), (old self).known_to(other))
   }
@@ -59,7 +59,9 @@ pub fn CallLog.tell(edit self, id: StopId, plan: Plan) {
     empty_ones_are_ignored(cleared, other)
   }
 
-  // A plan is large, so all who were told the same one share a copy of it.
+  // A plan is large. A newcomer who has nothing to do needs none, since `agreed` says as much, and
+  // all who were told the same one share a copy of it.
+  if is_idle(plan, id) and not @agreed.stops.has(id) { return }
   if edit @briefings.first_where(it => is_same(it.plan, plan)) is some(briefing) {
     briefing.told.push(id)
   } else {
@@ -80,12 +82,20 @@ fn is_same(a: Plan, b: Plan) -> Bool {
   a == b and a.stops.keys() == b.stops.keys()
 }
 
+fn is_idle(plan: Plan, id: StopId) -> Bool {
+  plan.supplier(id) is none and receivers(plan, id).is_empty()
+}
+
+spec fn is_same_for(id: StopId, a: Plan, b: Plan) -> Bool {
+  is_same(a, b) or (is_idle(a, id) and is_idle(b, id))
+}
+
 // Once someone is told, they need no call for any issue until the plan changes again.
 pub proof fn one_call_is_enough(log: CallLog, plan: Plan, id: StopId, issue: Issue) {
-  require is_same(log.known_to(id), plan)
+  require is_same_for(id, log.known_to(id), plan)
   claim not log.needs_call(plan, id, issue)
 
-  same_duties(log.known_to(id), plan, id, issue)
+  if is_same(log.known_to(id), plan) { same_duties(log.known_to(id), plan, id, issue) }
 }
 
 pub fn CallLog.needs_call(self, plan: Plan, id: StopId, issue: Issue) -> Bool {
