@@ -39,6 +39,15 @@ pub fn covered(plan: Plan, absent: StopId, cover: StopId) -> Plan {
     result.supplier(cover) == plan.supplier(place)
   }
 
+  // The cover has copies to hand on if the absent carrier had.
+  claim if succeeds and not is_stranded(plan, absent) { not is_stranded(result, cover) }
+
+  // They leave a supplier only if that path is broken by the absence, or the move gets them copies.
+  claim if succeeds and plan.supplier(cover) is some(from) and result.supplier(cover) != from {
+    plan.chain.passes_through(cover, absent)
+      or (is_stranded(plan, cover) and not is_stranded(result, cover))
+  }
+
   // Nobody who was getting their copies is left without them.
   claim if succeeds {
     every id: StopId {
@@ -82,6 +91,10 @@ pub fn covered(plan: Plan, absent: StopId, cover: StopId) -> Plan {
     id == absent or is_stranded(plan, id) or not is_stranded(changed, id)
   } by {
     keeps_copies(plan, changed, absent, cover, id)
+  }
+
+  if not is_stranded(plan, absent) {
+    proof cover_has_copies(plan, changed, absent, cover)
   }
 
   changed
