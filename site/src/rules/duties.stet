@@ -13,9 +13,7 @@ pub data Handover { from: Party, to: Party, load: Load }
 
 pub data Duties { pickup: Handover?, drops: List<Handover>, is_stranded: Bool }
 
-fn party(plan: Plan, id: StopId) -> Party {
-  Party { id, person: plan.stops.get(id)?.person else "" }
-}
+fn party(plan: Plan, id: StopId) -> Party { Party { id, person: plan.stops[id].person } }
 
 pub fn handover_to(plan: Plan, id: StopId, issue: Issue) -> Handover? {
   claim result?.from.id == plan.supplier(id)

@@ -12,7 +12,8 @@ import ../rules/plan { Plan, Refusal }
 pub data Book is Json { plan: Plan, log: CallLog, next_id: StopId }
 
 pub fn Book.new(plan: Plan) -> Book {
-  Book { plan, log: CallLog(plan), next_id: 1 + (plan.stops.keys().max() else 0) }
+  last_id = plan.stops.keys().max() else panic("there's a printer")
+  Book { plan, log: CallLog(plan), next_id: last_id + 1 }
 }
 
 // Only `:unsent` outlasts a killed browser. Until there's a book there, the page uses any that an
