@@ -84,6 +84,13 @@ await withTab(async tab => {
     assert.deepEqual(missingFrom(text, await entriesOf(tab)), [])
   })
 
+  await test("a narrow screen's details aren't printed over the map", async () => {
+    await tab.open({ width: 820 })
+    const map = await print(tab, papers.A4)
+    await tab.press("#stop-1")
+    assert.deepEqual(await print(tab, papers.A4), map)
+  })
+
   await test("a long map runs on to more sheets, and not into tiny type", async () => {
     const rounds = Array.from({ length: 40 }, (_, i) =>
       ({ kind: "round", name: `Lane ${i}`, from: 0, readers: i }))
