@@ -5,6 +5,7 @@ import { test } from "node:test"
 import { bookOf } from "./support/books.mjs"
 import { withTab } from "./support/chromium.mjs"
 import { sheetsOf } from "./support/pdf.mjs"
+import { screens } from "./support/screens.mjs"
 
 // These are in points.
 const papers = { "A4": [595, 842], "US Letter": [612, 792], "sideways A4": [842, 595] }
@@ -16,7 +17,7 @@ const [ink, white] = ["rgb(10, 28, 46)", "rgb(255, 255, 255)"]
 const squeezed = text => text.replace(/\s/g, "")
 
 // The text is only what's inside the margins, and has no spaces.
-async function print(tab, [width, height]) {
+async function print(tab, [width, height], colors = [ink, white]) {
   const paper = { paperWidth: width / 72, paperHeight: height / 72 }
   const sheets = sheetsOf(Buffer.from((await tab.send("Page.printToPDF", paper)).data, "base64"))
   const letters = sheets.flat().filter(({ x, y, size }) =>
@@ -24,7 +25,7 @@ async function print(tab, [width, height]) {
   assert.deepEqual(letters.find(it => it.size < leastSize), undefined)
 
   // A browser that isn't asked to print backgrounds turns the white words on them a pale gray.
-  assert.deepEqual(new Set(letters.map(it => it.color)), new Set([ink, white]))
+  assert.deepEqual(new Set(letters.map(it => it.color)), new Set(colors))
   return { sheets: sheets.length, text: squeezed(letters.map(it => it.letter).join("")) }
 }
 
@@ -90,6 +91,26 @@ await withTab(async tab => {
     await tab.press("#stop-1")
     assert.deepEqual(await print(tab, papers.A4), map)
   })
+
+  for (const width of [390, 1440]) {
+    for (const [screen, buttons] of Object.entries(screens)) {
+      await test(`from ${screen} at ${width} pixels, just the map is printed`, async () => {
+        await tab.open({ width })
+        await tab.press(...buttons)
+        const entries = await entriesOf(tab)
+
+        // In this refusal the printer is ruled out, so its shape isn't dark and no word is white.
+        const { text } = await print(tab, papers.A4, screen === "a refusal" ? [ink] : [ink, white])
+        assert.deepEqual(missingFrom(text, entries), [])
+        const headings = [
+          "The Orrasay Tern", "Handoff map · bundles of 20", "No. 49 · January 2027",
+          "Stranded: no path from the printer", "=", "+",
+        ]
+        const rest = [...entries, ...headings].reduce((it, part) => it.replace(squeezed(part), ""), text)
+        assert.equal(rest, "")
+      })
+    }
+  }
 
   await test("a long map runs on to more sheets, and not into tiny type", async () => {
     const rounds = Array.from({ length: 40 }, (_, i) =>

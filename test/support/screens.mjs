@@ -1,0 +1,18 @@
+// The buttons that lead to each screen. On the sample island, the van (1) hands to a porch (2),
+// which hands to a round (3). Stop 6 is the ferry, and 9 is its smallest round.
+export const screens = {
+  "the map": [],
+  "a first tap": ["#label-3"],
+  "a changed handover": ["#label-3", "#stop-6"],
+  "a refusal": ["#stop-6", "Hand to someone", "#stop-3"],
+  "stranded copies": ["#stop-1", "Remove from the map"],
+  "a first tap on stranded copies": ["#label-2", "Nobody", "#label-2"],
+  "a stranded stop's details": ["#label-1", "Nobody", "#stop-2"],
+  "no calls": ["#stop-1", "0 calls"],
+  "the calls": ["#label-3", "#stop-1", "#stop-1", "3 calls", "Told High Crofts"],
+  "the form for a stop": ["Add"],
+  "the subscribers": ["#stop-9", "See the subscribers"],
+  "the form for a subscriber": ["#stop-9", "See the subscribers", "New subscriber"],
+  "the settings": ["Settings"],
+  "starting over": ["Settings", "Start over…"],
+}
