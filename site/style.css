@@ -78,3 +78,8 @@ button.icon {
   outline: 4px solid var(--signal);
   outline-offset: 2px;
 }
+
+/* A dialog would be printed over the map. */
+@media print {
+  dialog { display: none !important; }
+}
