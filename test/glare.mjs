@@ -32,6 +32,13 @@ await withTab(async tab => {
     }
   }
 
+  await test("the button that removes a stop can be read under the pointer", async () => {
+    await tab.open({ width: 1280, height })
+    await tab.press("#stop-1")
+    await tab.hover(".remove")
+    assert.deepEqual(faultsIn(await measureText(tab, ".remove")), [])
+  })
+
   for (const width of [320, 390, 820, 940, 1100, 1270, 1920]) {
     await test(`the diagram is bold and its arrows are thick at ${width} pixels`, async () => {
       await tab.open({ width, height })

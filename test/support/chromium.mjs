@@ -156,6 +156,17 @@ class Tab {
     }
   }
 
+  // Draws each of these elements as if the pointer were over it.
+  async hover(selector) {
+    const { root } = await this.send("DOM.getDocument")
+    await this.send("CSS.enable")
+    const { nodeIds } = await this.send("DOM.querySelectorAll", { nodeId: root.nodeId, selector })
+    for (const nodeId of nodeIds) {
+      await this.send("CSS.forcePseudoState", { nodeId, forcedPseudoClasses: ["hover"] })
+    }
+    await this.settle()
+  }
+
   async settle() {
     await this.run(async () => {
       const frame = () => new Promise(requestAnimationFrame)
