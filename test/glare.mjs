@@ -28,6 +28,9 @@ await withTab(async tab => {
         assert.ok(await tab.screenshot() === whenDark, "A dark device changes the picture.")
         const ground = await tab.run(() => getComputedStyle(document.body).backgroundColor)
         assert.equal(ground, "rgb(255, 255, 255)")
+
+        await tab.hover("button, a, input, select, tr")
+        assert.deepEqual(faultsIn(await measureText(tab)), [])
       })
     }
   }
