@@ -48,3 +48,4 @@ li b { display: block; }
 .actions { display: grid; gap: 0.4rem; }
 .actions button { justify-content: start; gap: 0.6rem; }
 .actions .remove { border-color: var(--buoy); color: var(--buoy); }
+.actions .remove:hover { background: var(--buoy); color: var(--paper); }
