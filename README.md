@@ -6,9 +6,23 @@ It has no server, and keeps its data in the browser. It's written in Stet, whose
 
     stet run --watch      # serves it on port 8080, and needs Node 22.15 or later
     stet test             # runs the tests, a few of which need Chromium
-    stet test --scripts   # also measures the built page, on the screen and on paper
+    stet test --scripts   # also measures the built page, on the screen, on paper and after a crash
     stet prove            # proves the claims
     stet release          # writes the site to site/dist
+
+## Questions for the owner
+
+The brief doesn't settle these, and each can do harm as it's built.
+
+1. **Should a new issue or bundle size make calls?** It makes none, though most counts change. And *Told* covers every issue, though the message has only the chosen one's counts. So a ferry that's told of a relink in No. 49 isn't listed for a reader who starts in No. 50. The alternative is a round of calls for each issue.
+2. **Should Undo outlast a reload?** It doesn't, and a phone may reload the page while she's on a call. A removed carrier then has to be added and linked again by hand. The alternative is to save the last few steps, at a whole map each.
+3. **Does she need a backup?** The only copy is in one browser. If it can't be read, she gets the sample island, with a warning that goes at her first change. The alternative is a file to save and open.
+4. **How should a subscription be canceled, or renewed late?** None can be deleted, so one that's canceled before it starts has to be moved to a past issue. *Add a year* counts from the old last issue, so a lapsed reader gets fewer than 12 more copies. The alternatives are a Delete button, and a year from the chosen issue.
+5. **Is a change of name a new person, or a new place?** Correcting "Morg" to "Morag" lists calls, one of them to stand Morg down. Renaming "Kirk porch" to "School porch" lists none, and nor does a new number. The form could ask.
+6. **May a long name take the place of its person?** "Upper Woodhamhouse East" and "Upper Woodhamhouse West" are cut to the same two lines.
+7. **Will she print more than 16 rounds?** That takes a second sheet of A4, and the break can fall between a count's bundles and its loose copies. A long map could be printed as a list.
+8. **How large can the magazine get?** A relink took half a second with 50 stops and 2,000 readers, and over two with 120 and 5,000. The log may keep a whole map for each stop, which at the first of those sizes could fill the browser's storage. She's told if a save fails.
+9. **Should she choose where a cover collects?** If the pier bike covers for the ferry, it's sent to the printer, across the water. She can relink it afterward.
 
 ## Using it
 
@@ -28,20 +42,23 @@ A *stop* is the printer, a carrier or a round. These are proved for every plan, 
 - **Bundles and loose copies add up to the count,** with less than a bundle loose. The bundles to open, with the copies that came loose, make up exactly the loose copies to hand on.
 - **There's never a loop, and nobody has two suppliers.** A link is refused just when it would make one of those, lead into the printer or out of a round, or name a stop that isn't there. A refused link changes nothing, and an accepted one changes no other link.
 - **Removing a carrier always works, and removes no subscriber,** no other stop and no link between other stops. Every subscriber is on a round that exists.
-- **Cover strands nobody who was getting copies.** The printer or any other carrier is accepted as cover, and takes on every handover of the absent carrier. The subscribers and the other stops stay, and so does every other link but the cover's own supply.
+- **Cover strands nobody who was getting copies.** The printer or any other carrier is accepted as cover, and takes on every handover of the absent carrier. The subscribers and the other stops stay, and so does every other link but the cover's own supply. The cover has copies if the absent carrier had. They leave a supplier only if that path ran through the absent carrier, or the move gets them copies.
 - **Adding or editing a stop or a subscription changes just that one.** A subscription is accepted just when it's on a round.
-- **Someone is listed for a call just when their duties differ from those they were last told,** even if they've been removed. Their duties are whether they're stranded, and each handover that they're in, with its count and the person at each end. Nobody is listed twice. Telling someone takes them off the list for every issue, and changes what nobody else knows.
+- **A stop is listed for a call just when its duties differ from those in the plan that it was last told of,** even if it's been removed. Both plans are counted for the chosen issue. Its duties are whether it's stranded, and each handover that it's in, with the count and the person at each end. No stop is listed twice. Telling one takes it off the list for every issue, and changes what no other knows.
+- **Each named person in a changed handover is among those to ring,** even if someone else now has their stop. That leaves out someone who's replaced and whose name was blank.
 
-The proofs stop at the edge of rules/. They don't say that a tap calls the right rule, or that a view draws its answer. A path is as `Chain.passes_through` defines it. Whether a cover moves to the absent carrier's supplier is proved only so far: they do if anyone would otherwise lose their copies, and don't if their own come another way.
+The proofs stop at the edge of rules/. They don't say that a tap calls the right rule, or that a view draws its answer. A path is as `Chain.passes_through` defines it. They don't say which reason a refusal gives, or whether a cover with no supplier takes that of a stranded carrier.
 
 These are only tested:
 
 - **Undo restores every link.** In generated sessions of linking, removing, covering, adding and subscribing, each Undo and Redo has to bring back the same labels and saved plan. Another test goes back and forward all 200 steps.
-- Saved data reads back the same, two tabs stay in step, and starting over asks first.
+- Saved data reads back the same, and outlasts a browser that's killed three seconds later (test/crashing.mjs). The log keeps no map for a carrier who was added, removed and told.
+- Two tabs stay in step, and one that has missed a save doesn't erase it. Starting over asks first.
+- Someone who has left the map is rung on their latest number.
 - All that's drawn or worded: the labels, totals, stranded marks, calls, forms and layout.
-- **It reads in glare** (test/glare.mjs). On 14 screens, at a phone's width and a laptop's, the words have a contrast of at least 7 to 1 and are at least 13 pixels high, and a device that's set to dark changes no pixel. The diagram's type is bold, its arrows are thick and its targets are large. A narrow screen gets a taller diagram, whose words shrink by an eighth at most. Icons aren't measured, and nobody has yet tried it in the sun.
-- **Long names and large counts fit** (test/fitting.mjs), up to the 24 letters that the form takes and 9,999 copies. That's measured only in the font of the machine that runs the tests.
-- **A printout has every stop, count and total,** and none of the buttons around the map (test/printing.mjs).
+- **It reads in glare** (test/glare.mjs). On 14 screens, at a phone's width and a laptop's, the words have a contrast of at least 7 to 1 and are at least 13 pixels high, under the pointer too, and a device that's set to dark changes no pixel. The diagram's type is bold, its arrows are thick and its targets are large. A narrow screen gets a taller diagram, whose words shrink by an eighth at most. Icons aren't measured, and nobody has yet tried it in the sun.
+- **Long names and large counts stay inside their shapes** (test/fitting.mjs), up to the 24 letters that the form takes and 9,999 copies. A name may be shortened, and a count never is. That's measured only in the font of the machine that runs the tests.
+- **A printout has every stop, count and total,** and none of the buttons or dialogs around the map (test/printing.mjs).
 
 Saved data is also checked at run time. It's rebuilt by the same edits that she makes, and isn't used if one is refused.
 
@@ -50,8 +67,9 @@ Saved data is also checked at run time. It's rebuilt by the same edits that she 
 - A bundle is 20 copies, unless another size is chosen. The renewal slip goes in a reader's last paid copy.
 - Calls are about changes to the plan, as counted for the chosen issue. Choosing another issue or bundle size makes none by itself.
 - A cover keeps their own supplier. They collect where the absent carrier did if they have none, if they were downstream of that carrier, or if they're stranded and that carrier wasn't.
-- Changing who to ring at a stop counts as a new person, so they and their neighbors in the chain need calls.
-- Everyone downstream of a break needs a call, for as long as they're stranded.
+- Changing who to ring at a stop counts as a new person, so they and their neighbors in the chain need calls. So does the person they replace, who is on the same card.
+- In a call, a removed stop has the name that it had when that person was last told. It's "the old" one if another stop has that name now.
+- Everyone downstream of a break needs a call, and once they've had it, another when the break is mended.
 - Undo doesn't unsay a call. Whoever was told of a change that's then undone is listed again.
 - Undo goes back 200 steps. Its history ends at a reload, or when another tab changes the map.
 - A round can be removed only if it has no subscribers. A subscription is ended by changing its last issue, and is never deleted.
