@@ -10,19 +10,17 @@ It has no server, and keeps its data in the browser. It's written in Stet, whose
     stet prove            # proves the claims
     stet release          # writes the site to site/dist
 
-## Questions for the owner
+## What the owner has decided
 
-The brief doesn't settle these, and each can do harm as it's built.
-
-1. **Should a new issue or bundle size make calls?** It makes none, though most counts change. And *Told* covers every issue, though the message has only the chosen one's counts. So a ferry that's told of a relink in No. 49 isn't listed for a reader who starts in No. 50. The alternative is a round of calls for each issue.
-2. **Should Undo outlast a reload?** It doesn't, and a phone may reload the page while she's on a call. A removed carrier then has to be added and linked again by hand. The alternative is to save the last few steps, at a whole map each.
-3. **Does she need a backup?** The only copy is in one browser. If it can't be read, she gets the sample island, with a warning that goes at her first change. The alternative is a file to save and open.
-4. **How should a subscription be canceled, or renewed late?** None can be deleted, so one that's canceled before it starts has to be moved to a past issue. *Add a year* counts from the old last issue, so a lapsed reader gets fewer than 12 more copies. The alternatives are a Delete button, and a year from the chosen issue.
-5. **Is a change of name a new person, or a new place?** Correcting "Morg" to "Morag" lists calls, one of them to stand Morg down. Renaming "Kirk porch" to "School porch" lists none, and nor does a new number. The form could ask.
-6. **May a long name take the place of its person?** "Upper Woodhamhouse East" and "Upper Woodhamhouse West" are cut to the same two lines.
-7. **Will she print more than 16 rounds?** That takes a second sheet of A4, and the break can fall between a count's bundles and its loose copies. A long map could be printed as a list.
-8. **How large can the magazine get?** A relink took half a second with 50 stops and 2,000 readers, and over two with 120 and 5,000. The log may keep a whole map for each stop, which at the first of those sizes could fill the browser's storage. She's told if a save fails.
-9. **Should she choose where a cover collects?** If the pier bike covers for the ferry, it's sent to the printer, across the water. She can relink it afterward.
+1. **Calls are for one issue.** *Told* records only the chosen issue. A stop expects the duties and counts that it was last told for that issue; failing that, for the nearest earlier issue that it was told of; failing that, the starting map's in No. 49. It needs a call just when its duties differ from those, and the yellow marks and each "was" follow suit. A new bundle size makes no calls. In an older save, what each stop knew counts as told for the issue that was chosen.
+2. **Undo outlasts a reload,** for the nearest ten steps of Undo and ten of Redo. Another tab's change to the map ends them. Undo doesn't unsay a call.
+3. **She can save a file,** of the map, the subscriptions and what everyone was told, and open it in any browser. Opening asks first, replaces all three, and ends Undo. A file that's damaged or breaks a rule is refused, and changes nothing.
+4. **A lapsed reader's year starts at the chosen issue,** and earlier issues keep their counts. A reader whose last issue is the one just before the chosen issue, or later, is extended from there. A subscription can be deleted, as one step of Undo.
+5. **When who to ring changes, the form asks whether it's the same person,** even if the name was blank. If so, no call is added or lost. A new place name or phone number makes no calls.
+6. **Long names may be cut.**
+7. **A map that's too long for one sheet prints as a list of handovers,** so each count is whole, and on the same sheet as its stop.
+8. **It's planned for up to 50 stops and 2,000 readers.** At that size, three years of monthly calls still save.
+9. **The page chooses where a cover collects,** and the bar names their supplier whenever it's a new one.
 
 ## Using it
 
@@ -65,7 +63,6 @@ Saved data is also checked at run time. It's rebuilt by the same edits that she 
 ## Where the brief was silent
 
 - A bundle is 20 copies, unless another size is chosen. The renewal slip goes in a reader's last paid copy.
-- Calls are about changes to the plan, as counted for the chosen issue. Choosing another issue or bundle size makes none by itself.
 - A cover keeps their own supplier. They collect where the absent carrier did if they have none, if they were downstream of that carrier, or if they're stranded and that carrier wasn't.
 - Changing who to ring at a stop counts as a new person, so they and their neighbors in the chain need calls. So does the person they replace, who is on the same card.
 - In a call, a removed stop has the name that it had when that person was last told. It's "the old" one if another stop has that name now.
