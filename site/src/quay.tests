@@ -58,3 +58,15 @@ pub const small_labels: List<Text> = [
   "Press to Ferry: 0 bundles + 7 loose no slips",
   "Ferry to Islet: 0 bundles + 7 loose no slips",
 ]
+
+// The sample island's stops.
+pub const post_van: StopId = 1
+pub const kirk_porch: StopId = 2
+pub const high_crofts: StopId = 3
+pub const mill_glen: StopId = 4
+pub const west_sands: StopId = 5
+pub const noon_ferry: StopId = 6
+pub const pier_bike: StopId = 7
+pub const little_orra: StopId = 8
+pub const the_light: StopId = 9
+pub const shop_porch: StopId = 10
