@@ -23,6 +23,10 @@ pub fn tap_stop(tab: BrowserTab, id: StopId) { tab.click(css("#stop-{id}")) }
 
 pub fn tap_label(tab: BrowserTab, id: StopId) { tab.click(css("#label-{id}")) }
 
+pub fn tap_if_there(tab: BrowserTab, target: Str) {
+  if tab.is_visible(target) { tab.click(target) }
+}
+
 pub fn relink(tab: BrowserTab, id: StopId, supplier: StopId) {
   tap_label(tab, id)
   tap_stop(tab, supplier)

@@ -1,6 +1,6 @@
 // Whatever is tapped, in whatever order, the rules hold on the screen.
 import test_tabs { BrowserTab, css }
-import ./quay { act_on, labels, open_small_plan, small_labels, to_call }
+import ./quay { act_on, labels, open_small_plan, small_labels, tap_if_there, to_call }
 import ./rules/fixtures { hill, islet }
 import ./timeline { Timeline }
 
@@ -25,10 +25,6 @@ type Chore = add_stop | change_person(Round) | subscribe(Round) | end_subscripti
 type Sequel = retrace(back: Presses, forward: Presses) | chore(Chore)
 
 data Turn { attempt: Attempt, then: Sequel }
-
-fn tap_if_there(tab: BrowserTab, target: Str) {
-  if tab.is_visible(target) { tab.click(target) }
-}
 
 fn expect_counts_to_add_up(tab: BrowserTab) {
   [paid, on_their_way, stranded, _] = numbers(tab, ".tally dd") else panic("there are four totals")
