@@ -74,11 +74,18 @@ test "the calls, the details and the subscribers follow the issue and the bundle
 
 test "every screen is the same whether the issue and the bundles are chosen first or last" {
   set_time_limit(120s)
-  taps: List<Text> = [
+  var taps: List<Text> = [
     css("#label-{glen}"), css("#stop-{van}"), "Told Glen", css("#label-{hill}"), "Nobody",
     css("#stop-{van}"), "Remove from the map", css("#label-{hill}"), css("#stop-{shore}"),
   ]
-  choices: List<Text> = ["Previous issue", "Settings", "Bundles of 12"]
+  var choices: List<Text> = ["Settings", "Bundles of 12"]
+
+  // A call is about the issue that was chosen at the time, so those two can't be swapped.
+  if each(false, true) {
+    choices.push("Previous issue")
+    taps.retain(it => it != "Told Glen")
+  }
+
   made = taps[..each(1..=taps.size)]
   expect screen_after(made, choices) == screen_after(choices, made)
 }

@@ -1,5 +1,6 @@
 // What to say on the phone: how a person's duties differ from what they were last told.
 import ./naming { is_taken }
+import ./rules/briefing { Briefing }
 import ./rules/chain { StopId }
 import ./rules/duties { Duties, Handover, Party, duties_of }
 import ./rules/issue { Issue }
@@ -8,7 +9,12 @@ import ./rules/plan { Plan }
 import ./rules/stop { Stop }
 import ./wording { name_of, spoken }
 
-pub data Comparison { known: read Plan, plan: read Plan, issue: Issue, bundle_size: BundleSize }
+pub data Comparison {
+  expected: read Briefing,
+  plan: read Plan,
+  issue: Issue,
+  bundle_size: BundleSize,
+}
 
 // `earlier` is the amount that they were expecting, if it's different.
 pub data Line { instruction: Text, amount: Text? = none, earlier: Text? = none }
@@ -22,7 +28,7 @@ pub fn Line.sentence(self) -> Text {
 fn say(instruction: Str) -> Line { Line { instruction } }
 
 pub fn Comparison.script(self, id: StopId) -> List<Line> {
-  (was, now) = (duties_of(@known, id, @issue), duties_of(@plan, id, @issue))
+  (was, now) = (@expected.duties, duties_of(@plan, id, @issue))
   if was == now { return [] }
   if not @plan.stops.has(id) {
     return [say("You're off the map, with nothing to collect or hand on")]
@@ -88,6 +94,6 @@ fn Comparison.who(self, party: Party) -> Text {
 // Once a stop is off the map, another may take its name.
 fn Comparison.name_for(self, id: StopId) -> Text {
   if @plan.stops.has(id) { return name_of(@plan, id) }
-  name = name_of(@known, id)
+  name = @expected.names[id]
   if is_taken(@plan, name) { "the old {name}" } else { name }
 }

@@ -121,13 +121,15 @@ test "a call that's ticked off by mistake can be put back" {
   expect to_call(tab) == ["Van", "Porch", "Glen"] and not tab.is_visible("Put back")
 }
 
-test "choosing an issue makes no calls, and those that are due take its counts" {
+test "a new bundle size makes no calls, and those that are due take the issue's counts" {
   tab = open_small_plan()
-  tab.click("Next issue")
+  tab.click("Settings")
+  tab.click("Bundles of 12")
   expect to_call(tab) == []
+  tab.click("Next issue")
   relink(tab, glen, van)
   expect tab.texts(css("#call-{glen} li"))
-    == ["Collect from Van (Vera), not Porch 1 bundle + 2 loose"]
+    == ["Collect from Van (Vera), not Porch 1 bundle + 10 loose was 1 bundle + 6 loose"]
 }
 
 test "on a phone the calls are in a sheet" {

@@ -26,6 +26,21 @@ test "a new issue lists everyone whose count differs from the last that they hea
     == ["2 bundles + 10 loose with 3 slips", "was 2 bundles + 10 loose with 2 slips"]
 }
 
+test "a tick is put back in its own issue, which then follows the earlier one again" {
+  tab = open_tab("/")
+  relink(tab, little_orra, shop_porch)
+  tab.click("Next issue")
+  tab.click("Told Little Orra")
+  tab.click("Previous issue")
+  expect not tab.is_visible("Put back")
+  tab.click("Next issue")
+  tab.click("Put back")
+  expect to_call(tab).has("Little Orra")
+
+  for button in ["Previous issue", "Told Little Orra", "Next issue"] { tab.click(button) }
+  expect not to_call(tab).has("Little Orra")
+}
+
 test "a call about one issue doesn't clear an earlier one" {
   tab = open_tab("/")
   relink(tab, west_sands, shop_porch)

@@ -23,6 +23,12 @@ fn is_in(label: Str, name: Str) -> Bool {
   label.contains("{name} to ") or label.contains(" to {name}:")
 }
 
+// A stranded arrow is red, and is yellow only if its people or its count have changed too.
+fn Memory.expects(self, name: Str, label: Str) -> Bool {
+  @labels_expected_by(name)
+    .any(it => it.replace("Stranded, ", "") == label.replace("Stranded, ", ""))
+}
+
 fn Memory.expect_calls(self, tab: BrowserTab) {
   (names, shown) = (small_plan().stops.values().map(stop => copy stop.name), labels(tab))
   misled = names.filter(name => {
@@ -31,8 +37,7 @@ fn Memory.expect_calls(self, tab: BrowserTab) {
 
   expect to_call(tab).sorted() == misled.sorted()
 
-  surprises =
-    shown.filter(it => names.any(name => is_in(it, name) and not @labels_expected_by(name).has(it)))
+  surprises = shown.filter(it => names.any(name => is_in(it, name) and not @expects(name, it)))
   expect tab.texts(css(".label.changed")) == surprises
 }
 

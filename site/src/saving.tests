@@ -1,7 +1,7 @@
 import json
 import test_tabs { TabStorageArea, css, open_blank_tab, open_tab }
 import ./quay { label, labels, open_small_plan, refusals, relink, small_labels, to_call }
-import ./rules/fixtures { ferry, glen, hill, small_plan }
+import ./rules/fixtures { edited_plan, ferry, glen, hill, small_plan, van }
 import ./state/book { Book }
 
 with test_tabs
@@ -36,6 +36,25 @@ test "what an earlier version saved is carried over" {
   relink(tab, hill, ferry)
   tab.reload()
   expect label(tab, hill) == "Ferry to Hill: 2 bundles + 7 loose 2 slips"
+}
+
+test "in an older save, what each stop knew counts as told for the issue that was chosen" {
+  (agreed, plan) = (json.encode(small_plan()), json.encode(edited_plan([:relink(van, glen)])))
+  log = `{"agreed":` + agreed + `,"briefings":[{"plan":` + plan + `,"told":[5]}]}`
+  tab = open_blank_tab()
+  tab.resize(1440, 900)
+  tab.store(:local, "book", `{"plan":` + plan + `,"log":` + log + `,"next_id":8}`)
+  tab.store(:local, "issue", "50")
+  tab.visit("/")
+  expect to_call(tab) == ["Van", "Porch"]
+
+  is_van_told = each(false, true)
+  if is_van_told { tab.click("Told Van") }
+  tab.click("Previous issue")
+  tab.reload()
+  expect to_call(tab) == ["Van", "Porch", "Glen"]
+  tab.click("Next issue")
+  expect to_call(tab) == if is_van_told { ["Porch"] } else { ["Van", "Porch"] }
 }
 
 test "the map can still be changed, and changed back, when storage is full" {

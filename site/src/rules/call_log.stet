@@ -1,130 +1,115 @@
-// What each person was last told, and so who needs a phone call. The log remembers whole plans and
-// not a list of changes, so a change that's taken back needs no call unless it was already phoned
-// through, and the calls can be worked out for any issue.
+// What each stop was last told of each issue, and so who needs a phone call. The log remembers what
+// was said and not a list of changes, so a change that's taken back needs no call unless it was
+// already phoned through.
 import json { Json }
+import ./briefing { Briefing, briefing_of, off_the_map }
 import ./chain { StopId }
 import ./counts { receivers }
 import ./duties { Party, duties_of, handover_to }
 import ./issue { Issue }
-import ./plan { Plan, printer }
+import ./plan { Plan }
 import ./stop { Stop }
 
-part call_log_proofs
+// Until they're told otherwise, everyone expects the starting map's counts for this issue.
+const starting_issue: Issue = 49
 
-data Briefing is Json { plan: Plan, told: List<StopId> }
-
-// Everyone knows `agreed`, apart from those who are in a later briefing. A new number needs no
-// call, so those in the plans may be out of date, and `phones` has the latest.
-pub type CallLog { agreed: Plan, briefings: List<Briefing>, phones: Map<Party, Text> = Map() }
+// A new number needs no call, so those in the briefings may be out of date, and `phones` has the
+// latest.
+pub type CallLog {
+  starting: Map<StopId, Briefing>,
+  briefings: Map<StopId, Map<Issue, Briefing>>,
+  phones: Map<Party, Text>,
+}
 
 pub CallLog is Json
 
-pub fn CallLog.new(agreed: Plan) -> CallLog {
-  claim every id: StopId { identical(result.known_to(id), agreed) }
-
-  CallLog { agreed, briefings: [] }
-}
-
-pub fn CallLog.known_to(self, id: StopId) -> read Plan {
-  claim if @briefings.any(it => it.told.has(id)) {
-    any it in @briefings { it.told.has(id) and identical(result, it.plan) }
-  } else {
-    identical(result, @agreed)
+pub fn CallLog.new(starting_map: Plan, phones: Map<Party, Text> = Map()) -> CallLog {
+  claim result.briefings.is_empty()
+  claim every id: StopId {
+    result.at_start(id).duties == duties_of(starting_map, id, 49)
   }
 
-  claim identical(result, heard(@briefings, id) else @agreed)
-
-  for briefing in @briefings {
-    if briefing.told.has(id) { return briefing.plan }
-  }
-
-  @agreed
+  var starting = Map<StopId, Briefing>()
+  for id, _ in starting_map.stops { starting[id] = briefing_of(starting_map, id, starting_issue) }
+  CallLog { starting, briefings: Map(), phones }
 }
 
-pub fn CallLog.tell(edit self, id: StopId, plan: Plan) {
-  claim is_same_for(id, @known_to(id), plan)
-  claim every other: StopId {
-    other == id or identical(@known_to(other), (old self).known_to(other))
-  }
+fn CallLog.at_start(self, id: StopId) -> read Briefing { @starting.get(id) else off_the_map }
 
-  for edit briefing in @briefings { briefing.told.retain(other => other != id) }
-  spec cleared = @briefings
-  @briefings.retain(briefing => not briefing.told.is_empty())
-  spec kept = @briefings
-  prove every it in kept { not it.told.has(id) }
-  prove every other: StopId {
-    if other != id { identical(heard(kept, other), heard(old @briefings, other)) }
-  } by {
-    others_are_ignored(old @briefings, cleared, other)
-    empty_ones_are_ignored(cleared, other)
-  }
-
-  // A plan is large. A newcomer who has nothing to do needs none, since `agreed` says as much, and
-  // all who were told the same one share a copy of it.
-  if is_idle(plan, id) and not @agreed.stops.has(id) { return }
-  if edit @briefings.first_where(it => is_same(it.plan, plan)) is some(briefing) {
-    briefing.told.push(id)
-  } else {
-    @briefings.push(Briefing { plan, told: [id] })
-  }
-
-  prove every other: StopId {
-    if other != id { identical(heard(@briefings, other), heard(kept, other)) }
-  } by {
-    others_are_ignored(kept, @briefings, other)
-  }
+// What a stop was last told of just this issue.
+pub fn CallLog.told(self, id: StopId, issue: Issue) -> Briefing? {
+  (try @briefings.get(id)).get(issue)
 }
 
-// `==` ignores the order of the stops, which is the order of a carrier's drops.
-fn is_same(a: Plan, b: Plan) -> Bool {
-  claim if result { a == b }
+// The latest issue, up to this one, that a stop has been told of.
+fn CallLog.nearest_told(self, id: StopId, issue: Issue) -> Issue? {
+  claim if result is some(nearest) { nearest <= issue and @told(id, nearest) is not none }
+  claim every other: Issue {
+    if (result else 0) < other <= issue { @told(id, other) is none }
+  }
 
-  a == b and a.stops.keys() == b.stops.keys()
+  (try @briefings.get(id)).keys().filter(it => it <= issue).max()
 }
 
-fn is_idle(plan: Plan, id: StopId) -> Bool {
-  plan.supplier(id) is none and receivers(plan, id).is_empty()
+pub fn CallLog.expected_by(self, id: StopId, issue: Issue) -> read Briefing {
+  claim if @told(id, issue) is some(it) { result.duties == it.duties }
+  claim result.duties
+    == if @nearest_told(id, issue) is some(nearest) {
+      @told(id, nearest)?.duties
+    } else {
+      @at_start(id).duties
+    }
+
+  nearest = @nearest_told(id, issue) else return @at_start(id)
+  @briefings[id][nearest]
 }
 
-spec fn is_same_for(id: StopId, a: Plan, b: Plan) -> Bool {
-  is_same(a, b) or (is_idle(a, id) and is_idle(b, id))
+pub fn CallLog.tell(edit self, id: StopId, plan: Plan, issue: Issue) {
+  claim @told(id, issue)?.duties == duties_of(plan, id, issue)
+  claim not @needs_call(plan, id, issue)
+  claim changes_one_call(old self, self, id, issue)
+
+  @record(id, issue, briefing_of(plan, id, issue))
 }
 
-// Once someone is told, they need no call for any issue until the plan changes again.
-pub proof fn one_call_is_enough(log: CallLog, plan: Plan, id: StopId, issue: Issue) {
-  require is_same_for(id, log.known_to(id), plan)
-  claim not log.needs_call(plan, id, issue)
+// Sets what a stop has been told of an issue, which is how a mistaken tick is taken back.
+pub fn CallLog.record(edit self, id: StopId, issue: Issue, briefing: Briefing?) {
+  claim identical(@told(id, issue), briefing)
+  claim changes_one_call(old self, self, id, issue)
 
-  if is_same(log.known_to(id), plan) { same_duties(log.known_to(id), plan, id, issue) }
+  edit by_issue = @briefings.get_or_insert(id, Map())
+  if briefing is some(it) { by_issue[issue] = it } else { _ = by_issue.swap_remove(issue) }
+}
+
+spec fn changes_one_call(before: CallLog, after: CallLog, id: StopId, issue: Issue) -> Bool {
+  identical(after.starting, before.starting) and every stop: StopId {
+    every number: Issue {
+      (stop == id and number == issue)
+        or identical(after.told(stop, number), before.told(stop, number))
+    }
+  }
 }
 
 pub fn CallLog.needs_call(self, plan: Plan, id: StopId, issue: Issue) -> Bool {
-  duties_of(@known_to(id), id, issue) != duties_of(plan, id, issue)
+  @expected_by(id, issue).duties != duties_of(plan, id, issue)
 }
+
+// Every stop that may be expecting something.
+pub fn CallLog.stops(self) -> List<StopId> { @starting.keys() + @briefings.keys() }
 
 // Everyone who needs a call, including those who have been taken off the plan.
 pub fn CallLog.calls_to_make(self, plan: Plan, issue: Issue) -> List<StopId> {
   claim every id: StopId {
-    result.has(id) == (duties_of(@known_to(id), id, issue) != duties_of(plan, id, issue))
+    result.has(id) == (@expected_by(id, issue).duties != duties_of(plan, id, issue))
   }
 
-  // Nobody is listed twice, and one plan or the other has each one's name and number.
+  // Nobody is listed twice, and the plan or the log has each one's name and number.
   claim every id in result { result.count(it => it == id) == 1 }
-  claim every id in result { plan.stops.has(id) or @known_to(id).stops.has(id) }
-
-  everyone =
-    Set.of(plan.stops.keys() + @agreed.stops.keys() + @briefings.flat_map(it => copy it.told))
-  prove every it in @briefings {
-    every id in it.told { everyone.has(id) }
+  claim every id in result {
+    plan.stops.has(id) or @expected_by(id, issue).stop is not none
   }
 
-  prove every id: StopId {
-    if @needs_call(plan, id, issue) returns true { everyone.has(id) }
-  } by {
-    strangers_need_no_call(self, plan, id, issue)
-  }
-
-  everyone.keys().filter(id => @needs_call(plan, id, issue))
+  Set.of(plan.stops.keys() + @stops()).keys().filter(id => @needs_call(plan, id, issue))
 }
 
 // Keeps everyone's number, for when they've left the map.
@@ -133,21 +118,21 @@ pub fn CallLog.note_phones(edit self, plan: Plan) {
     @phones.get(Party { id, person: stop.person }) == stop.phone
   }
 
-  claim identical(@agreed, old @agreed) and identical(@briefings, old @briefings)
+  claim identical(@starting, old @starting) and identical(@briefings, old @briefings)
 
   for id, stop in plan.stops { @phones[Party { id, person: stop.person }] = stop.phone }
 }
 
 // Whoever was last told a stop's duties, with their latest number.
-fn CallLog.last_told(self, id: StopId) -> Stop? {
-  stop = try @known_to(id).stops.get(id)
+fn CallLog.last_told(self, id: StopId, issue: Issue) -> Stop? {
+  stop = try @expected_by(id, issue).stop
   Stop { ..stop, phone: @phones.get(Party { id, person: stop.person }) else stop.phone }
 }
 
 // Who has to hear of a change at a stop: whoever is there now, and then anyone who has left it.
-pub fn CallLog.people_to_ring(self, plan: Plan, id: StopId) -> List<Stop> {
+pub fn CallLog.people_to_ring(self, plan: Plan, id: StopId, issue: Issue) -> List<Stop> {
   spec now = plan.stops.get(id)
-  spec was = @known_to(id).stops.get(id)
+  spec was = @expected_by(id, issue).stop
   claim if now is not none { result.first() == now }
   claim result.is_empty() == (now is none and was is none)
 
@@ -155,7 +140,7 @@ pub fn CallLog.people_to_ring(self, plan: Plan, id: StopId) -> List<Stop> {
   claim every it in result { it.person == now?.person or it.person == was?.person }
   claim every it in result { result.count(other => other.person == it.person) == 1 }
 
-  match (plan.stops.get(id), @last_told(id)) {
+  match (plan.stops.get(id), @last_told(id, issue)) {
     // If the name was blank, she has most likely just filled it in.
     (some(present), some(former))
       if former.person != present.person and not former.person.is_empty() => [present, former]
@@ -164,33 +149,25 @@ pub fn CallLog.people_to_ring(self, plan: Plan, id: StopId) -> List<Stop> {
   }
 }
 
-// Whoever is named in a handover, as they last heard of it or as it is now, is rung if it changes.
-pub proof fn each_person_is_rung(
-  log: CallLog,
-  plan: Plan,
-  someone: Party,
-  to: StopId,
-  issue: Issue,
-) {
-  spec was = handover_to(log.known_to(someone.id), to, issue)
-  spec now = handover_to(plan, to, issue)
+// Whoever has a stop now, and whoever was told its duties, is rung if those duties have changed.
+pub proof fn each_person_is_rung(log: CallLog, plan: Plan, someone: Party, issue: Issue) {
+  spec expected = log.expected_by(someone.id, issue)
 
-  require was != now and not someone.person.is_empty()
-  require was?.from == someone or was?.to == someone or now?.from == someone or now?.to == someone
+  require expected.duties != duties_of(plan, someone.id, issue) and not someone.person.is_empty()
+  require expected.stop?.person == someone.person
+    or plan.stops.get(someone.id)?.person == someone.person
 
   claim log.calls_to_make(plan, issue).has(someone.id)
-  claim log.people_to_ring(plan, someone.id).any(it => it.person == someone.person)
-
-  if someone.id != to { nobody_is_surprised(log, plan, someone.id, to, issue) }
+  claim log.people_to_ring(plan, someone.id, issue).any(it => it.person == someone.person)
 }
 
 // Nobody who's left off the list turns up expecting another person, or another count.
-pub proof fn nobody_is_surprised(log: CallLog, plan: Plan, from: StopId, to: StopId, issue: Issue) {
-  require plan.supplier(to) == from or log.known_to(from).supplier(to) == from
-  claim log.needs_call(plan, to, issue)
-    or handover_to(log.known_to(to), to, issue) == handover_to(plan, to, issue)
-  claim log.needs_call(plan, from, issue)
-    or handover_to(log.known_to(from), to, issue) == handover_to(plan, to, issue)
+pub proof fn nobody_is_surprised(log: CallLog, plan: Plan, id: StopId, issue: Issue) {
+  spec expected = log.expected_by(id, issue).duties
 
-  prove receivers(plan, from).has(to) or receivers(log.known_to(from), from).has(to)
+  require not log.calls_to_make(plan, issue).has(id)
+
+  claim expected.pickup == handover_to(plan, id, issue)
+  claim expected.drops.map(drop => drop.to.id) == receivers(plan, id)
+  claim every drop in expected.drops { handover_to(plan, drop.to.id, issue) == drop }
 }

@@ -1,6 +1,7 @@
 import ./chain { Link }
 import ./cover { covered }
 import ./fixtures { Edit, edited_plan, ferry, glen, hill, islet, porch, shore, small_plan, van }
+import ./plan { printer }
 import ./stop { Stop }
 import ./subscription { Subscription }
 
@@ -25,7 +26,7 @@ test "those downstream need a call only for as long as they're stranded" {
 
 test "when a change is taken back, only those who heard of it need a call" {
   var log = CallLog(small_plan())
-  log.tell(porch, hill_by_van())
+  log.tell(porch, hill_by_van(), 49)
   expect log.calls_to_make(hill_by_van(), 49) == [van, hill]
   expect log.calls_to_make(small_plan(), 49) == [porch]
 }
@@ -36,7 +37,7 @@ test "a new carrier needs a call once it has a link, and another if it's then dr
   expect log.calls_to_make(plan, 49) == []
   plan.link(Link { from: ferry, to: 8 })
   expect log.calls_to_make(plan, 49) == [ferry, 8]
-  log.tell(8, plan)
+  log.tell(8, plan, 49)
   expect log.calls_to_make(small_plan(), 49) == [8]
 }
 
@@ -50,8 +51,8 @@ test "a new driver changes the van's handovers, but a new name or number doesn't
 }
 
 test "a change to the slips alone needs calls, for the issue that it's in" {
-  log = CallLog(small_plan())
-  var plan = small_plan()
+  var log = CallLog(small_plan()), plan = small_plan()
+  for id, _ in plan.stops { log.tell(id, plan, 50) }
   last = plan.subscriptions.size - 1
   plan.edit_subscription(last, Subscription { ..plan.subscriptions[last], last: 62 })
   expect log.calls_to_make(plan, 49) == []
@@ -64,10 +65,10 @@ test "each person knows the last plan that they were told" (calls: List<(FewIds,
   var log = CallLog(small_plan()), known = List.filled(4, small_plan())
   for (id, change) in calls {
     known[id] = edited_plan([change])
-    log.tell(id, known[id])
+    log.tell(id, known[id], 49)
   }
 
-  for id, plan in known { expect log.known_to(id) == plan }
+  for id, plan in known { expect log.expected_by(id, 49) == briefing_of(plan, id, 49) }
   expect log.briefings.size <= 4
 }
 
@@ -83,13 +84,13 @@ fn ferry_with_helpers(ids: [StopId]) -> Plan {
 
 test "a call is ticked off even if another was told the same stops in a different order" {
   var log = CallLog(small_plan())
-  log.tell(8, ferry_with_helpers([8, 9]))
-  log.tell(ferry, ferry_with_helpers([9, 8]))
+  log.tell(8, ferry_with_helpers([8, 9]), 49)
+  log.tell(ferry, ferry_with_helpers([9, 8]), 49)
   expect log.calls_to_make(ferry_with_helpers([9, 8]), 49) == [9]
 }
 
 fn make_all_calls(edit log: CallLog, plan: Plan) {
-  for id in log.calls_to_make(plan, 49) { log.tell(id, plan) }
+  for id in log.calls_to_make(plan, 49) { log.tell(id, plan, 49) }
 }
 
 test "the log doesn't keep a whole map for each carrier who has come and gone" {
@@ -101,10 +102,11 @@ test "the log doesn't keep a whole map for each carrier who has come and gone" {
     sizes.push(json.encode(log).size)
   }
 
-  expect sizes.last() == sizes[1]
+  // All that's kept of each is that they were told that they're off the map.
+  for i in 2..sizes.size { expect sizes[i] - sizes[i - 1] <= 70 }
 }
 
-test "once the calls are made, maps are kept only for the first stops and the present ones" (
+test "once the calls are made, duties are kept only for the present stops" (
   days: List<List<Edit>>,
 ) {
   var log = CallLog(small_plan()), edits: List<Edit> = [:add(8), :link(van, 8)]
@@ -113,8 +115,8 @@ test "once the calls are made, maps are kept only for the first stops and the pr
     plan = edited_plan(edits)
     make_all_calls(edit log, plan)
     expect log.calls_to_make(plan, 49) == []
-    for briefing in log.briefings {
-      expect briefing.told.any(id => plan.stops.has(id) or log.agreed.stops.has(id))
+    for id, by_issue in log.briefings {
+      expect by_issue.keys() == [49] and (plan.stops.has(id) or by_issue[49].duties.is_idle())
     }
   }
 }

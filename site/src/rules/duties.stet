@@ -9,9 +9,19 @@ import ./plan { Plan, printer }
 // One end of a handover. It names the person, since a van's new driver has to be told too.
 pub data Party is Json { id: StopId, person: Text }
 
-pub data Handover { from: Party, to: Party, load: Load }
+pub data Handover is Json { from: Party, to: Party, load: Load }
 
-pub data Duties { pickup: Handover?, drops: List<Handover>, is_stranded: Bool }
+pub data Duties is Json { pickup: Handover?, drops: List<Handover>, is_stranded: Bool }
+
+// Whether these are the duties of a stop that has no links, or isn't on the map.
+pub fn Duties.is_idle(self) -> Bool { @pickup is none and @drops.is_empty() and @is_stranded }
+
+// The stops at the other ends of these handovers.
+pub fn Duties.neighbors(self) -> List<StopId> {
+  var ids = @drops.map(drop => drop.to.id)
+  if @pickup is some(pickup) { ids.push(pickup.from.id) }
+  ids
+}
 
 fn party(plan: Plan, id: StopId) -> Party { Party { id, person: plan.stops[id].person } }
 

@@ -1,6 +1,7 @@
 // What one person hands to another, and how it's packed.
+import json { Json }
 
-pub data Load { copies: Size = 0, slips: Size = 0 }
+pub data Load is Json { copies: Size = 0, slips: Size = 0 }
 
 pub type BundleSize = Int where 1 <= it <= 100
 

@@ -3,17 +3,42 @@ import json { Json }
 import storage
 import extra/undo { History }
 import ../island
+import ../rules/briefing { Briefing }
 import ../rules/call_log { CallLog }
 import ../rules/chain { StopId }
+import ../rules/issue { Issue }
+import ../rules/older_log { OlderLog }
 import ../rules/plan { Plan, Refusal }
+import ./delivery
 
 // `next_id` is outside the plan so that Undo can't wind it back. A new stop could otherwise take
 // the id of an old one, and the log would say that it had been called.
-pub data Book is Json { plan: Plan, log: CallLog, next_id: StopId }
+//
+// An older save's calls wait in `undated` until she first changes the book or the issue.
+pub data Book { plan: Plan, log: CallLog, next_id: StopId, undated: OlderLog? = none }
+
+pub Book is Json {
+  is_saved = true
+  version = 2
+
+  fn upgrade(take old: OlderBook) -> Book {
+    Book { plan: old.plan, log: CallLog(old.log.agreed), next_id: old.next_id, undated: old.log }
+  }
+}
+
+pub data OlderBook is Json { plan: Plan, log: OlderLog, next_id: StopId }
 
 pub fn Book.new(plan: Plan) -> Book {
   last_id = plan.stops.keys().max() else panic("there's a printer")
   Book { plan, log: CallLog(plan), next_id: last_id + 1 }
+}
+
+fn Book.dated_log(self, issue: Issue) -> CallLog {
+  if @undated is some(older) { older.dated(@plan, issue) } else { @log }
+}
+
+fn Book.date_calls(edit self, issue: Issue) {
+  if @undated.take() is some(older) { @log = older.dated(@plan, issue) }
 }
 
 // Only `:unsent` outlasts a killed browser. Until there's a book there, the page uses any that an
@@ -24,7 +49,7 @@ live fallback = if @is_inheriting { @inherited.value } else { Book(island.orrasa
 live saved = storage.slot("book", @fallback, area: :unsent, on.outside_change: notice_change())
 
 pub live plan = @saved.value.plan
-pub live log = @saved.value.log
+pub live log = @saved.value.dated_log(delivery.issue)
 pub live is_unreadable = @saved.is_unreadable or (@saved.found is none and @inherited.is_unreadable)
 
 // Only the plan has a history, since a phone call can't be undone.
@@ -70,7 +95,22 @@ pub fn fresh_id() -> StopId {
   })
 }
 
-pub fn record_call(id: StopId, take told: Plan) { @saved.change(it => it.log.tell(id, told)) }
+pub fn record_call(id: StopId) {
+  (shown, issue) = (@plan, delivery.issue)
+  date_older_calls()
+  @saved.change(it => it.log.tell(id, shown, issue))
+}
+
+pub fn take_back_call(id: StopId, knew: Briefing?) {
+  issue = delivery.issue
+  @saved.change(it => it.log.record(id, issue, knew))
+}
+
+// This isn't done as the page opens, since a save then could replace one that a crash had taken.
+pub fn date_older_calls() {
+  issue = delivery.issue
+  if @saved.value.undated is not none { @saved.change(it => it.date_calls(issue)) }
+}
 
 pub fn start_over() {
   sample = Book(island.orrasay())
@@ -90,6 +130,7 @@ fn catch_up() -> Bool {
 // Undo and Redo note no numbers, since they may pass back through one that she has corrected.
 fn save(take changed: Plan, notes_phones: Bool = false) {
   before = @plan
+  date_older_calls()
   @saved.change(it => {
     it.plan = copy changed
     if notes_phones {

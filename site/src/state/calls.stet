@@ -1,7 +1,8 @@
 // The calls that are still to be made.
 import ../call_script { Comparison, Line, stand_down }
+import ../rules/briefing { Briefing }
 import ../rules/chain { StopId }
-import ../rules/plan { Plan }
+import ../rules/issue { Issue }
 import ../rules/stop { Stop }
 import ./book
 import ./delivery
@@ -18,10 +19,10 @@ pub live count = @due.size + @due.count(call => call.farewell is not none)
 pub fn is_due(id: StopId) -> Bool { @due.any(call => call.id == id) }
 
 fn call_to(id: StopId) -> Call {
-  (plan, log) = (book.plan, book.log)
-  known = log.known_to(id)
-  comparison = Comparison { known, plan, issue: delivery.issue, bundle_size: delivery.bundle_size }
-  people = log.people_to_ring(plan, id)
+  (plan, log, issue) = (book.plan, book.log, delivery.issue)
+  expected = log.expected_by(id, issue)
+  comparison = Comparison { expected, plan, issue, bundle_size: delivery.bundle_size }
+  people = log.people_to_ring(plan, id, issue)
   Call {
     id,
     message: Message { to: people[0], lines: comparison.script(id) },
@@ -29,22 +30,25 @@ fn call_to(id: StopId) -> Call {
   }
 }
 
-// The last call that was ticked off, with what that person knew before it.
-pub data Ticked { id: StopId, name: Text, knew: Plan, revision: Int }
+// The last call that was ticked off, with what that stop had been told of the issue before it.
+pub data Ticked { id: StopId, name: Text, issue: Issue, knew: Briefing?, revision: Int }
 
 var ticked: Ticked? = none
 
-// A slip of the thumb can be put right, until the plan changes.
-pub live last_ticked: Ticked? = if @ticked?.revision == book.revision { @ticked } else { none }
+live is_tick_current = @ticked?.revision == book.revision and @ticked?.issue == delivery.issue
+
+// A slip of the thumb can be put right in its own issue, until the plan changes.
+pub live last_ticked: Ticked? = if @is_tick_current { @ticked } else { none }
 
 pub fn tick_off(call: Call) {
-  knew = book.log.known_to(call.id)
-  @ticked = Ticked { id: call.id, name: call.message.to.name, knew, revision: book.revision }
-  book.record_call(call.id, book.plan)
+  (id, issue) = (call.id, delivery.issue)
+  knew = book.log.told(id, issue)
+  @ticked = Ticked { id, name: call.message.to.name, issue, knew, revision: book.revision }
+  book.record_call(id)
 }
 
 pub fn put_back() {
   mistake = @last_ticked else return
-  book.record_call(mistake.id, mistake.knew)
+  book.take_back_call(mistake.id, mistake.knew)
   @ticked = none
 }

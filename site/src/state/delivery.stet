@@ -4,6 +4,7 @@ import storage
 import ../island
 import ../rules/issue { Issue }
 import ../rules/load { BundleSize }
+import ./book
 
 // They're kept in the same way as the book.
 live inherited_issue = storage.slot<Issue>("issue", island.current_issue)
@@ -14,6 +15,9 @@ live saved_size = storage.slot<BundleSize>("bundle size", @inherited_size.value,
 pub live issue: Issue = @saved_issue.value
 pub live bundle_size: BundleSize = @saved_size.value
 
-pub fn choose_issue(chosen: Issue) { @saved_issue.set(chosen) }
+pub fn choose_issue(chosen: Issue) {
+  book.date_older_calls()
+  @saved_issue.set(chosen)
+}
 
 pub fn choose_bundle_size(chosen: BundleSize) { @saved_size.set(chosen) }

@@ -1,7 +1,7 @@
 // The count that's written on an arrow.
 import ../rules/chain { StopId }
 import ../rules/counts { is_stranded, load_of }
-import ../rules/duties { Handover, handover_to }
+import ../rules/duties { Handover }
 import ../state/book
 import ../state/delivery
 import ../state/linking
@@ -31,8 +31,9 @@ pub view Label(handover: Handover) {
 }
 
 fn is_known_at_both_ends(handover: Handover) -> Bool {
-  ends = [handover.from.id, handover.to.id]
-  ends.all(id => handover_to(book.log.known_to(id), handover.to.id, delivery.issue) == handover)
+  supplier = book.log.expected_by(handover.from.id, delivery.issue)
+  receiver = book.log.expected_by(handover.to.id, delivery.issue)
+  supplier.duties.drops.has(handover) and receiver.duties.pickup == handover
 }
 
 // It stands in for the label of a stop that nobody supplies, and is tapped in the same way.
