@@ -46,6 +46,15 @@ pub fn edit_details(tab: BrowserTab, id: StopId, field: Str, text: Str) {
   tab.click("Close")
 }
 
+// `answer` says whether it's the same person.
+pub fn change_person(tab: BrowserTab, id: StopId, name: Str, answer: Str) {
+  act_on(tab, id, "Edit details")
+  tab.type("Who to ring", name)
+  tap_if_there(tab, answer)
+  tab.click("Save")
+  tab.click("Close")
+}
+
 pub fn refusals(tab: BrowserTab) -> List<Text> { tab.texts(css(".refusal")) }
 
 pub fn to_call(tab: BrowserTab) -> List<Text> { tab.texts(css(".call h3")) }
