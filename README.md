@@ -64,7 +64,8 @@ Saved data is also checked at run time. It's rebuilt by the same edits that she 
 
 - A bundle is 20 copies, unless another size is chosen. The renewal slip goes in a reader's last paid copy.
 - A cover keeps their own supplier. They collect where the absent carrier did if they have none, if they were downstream of that carrier, or if they're stranded and that carrier wasn't.
-- Changing who to ring at a stop counts as a new person, so they and their neighbors in the chain need calls. So does the person they replace, who is on the same card.
+- A new person at a stop needs a call, and so do their neighbors in the chain. So does the person they replace, who is on the same card. A new person who has the name of one who had that stop before is taken to be them, back again.
+- *Put back* is offered only in the issue that the call was about.
 - In a call, a removed stop has the name that it had when that person was last told. It's "the old" one if another stop has that name now.
 - Everyone downstream of a break needs a call, and once they've had it, another when the break is mended.
 - Undo doesn't unsay a call. Whoever was told of a change that's then undone is listed again.

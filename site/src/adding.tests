@@ -86,6 +86,7 @@ test "a new driver needs calls, and turning the screen doesn't lose the form" {
   act_on(tab, van, "Edit details")
   expect tab.texts(css(".kinds button")) == ["Van", "Ferry", "Porch", "Volunteer"]
   tab.type("Who to ring", "Walt")
+  tab.click("New person")
   tab.resize(800, 1200)
   tab.resize(1440, 900)
   tab.click("Save")

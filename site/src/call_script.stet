@@ -1,6 +1,7 @@
 // What to say on the phone: how a person's duties differ from what they were last told.
 import ./naming { is_taken }
 import ./rules/briefing { Briefing }
+import ./rules/call_log { CallLog }
 import ./rules/chain { StopId }
 import ./rules/duties { Duties, Handover, Party, duties_of }
 import ./rules/issue { Issue }
@@ -12,6 +13,7 @@ import ./wording { name_of, spoken }
 pub data Comparison {
   expected: read Briefing,
   plan: read Plan,
+  log: read CallLog,
   issue: Issue,
   bundle_size: BundleSize,
 }
@@ -87,8 +89,8 @@ fn Comparison.with_amount(self, instruction: Str, now: Handover, was: Handover?)
 }
 
 fn Comparison.who(self, party: Party) -> Text {
-  name = @name_for(party.id)
-  if party.person.is_empty() { name } else { "{name} ({party.person})" }
+  (name, person) = (@name_for(party.id), @log.name_of(@plan, party))
+  if person.is_empty() { name } else { "{name} ({person})" }
 }
 
 // Once a stop is off the map, another may take its name.

@@ -1,12 +1,12 @@
-import ./rules/briefing { briefing_of }
-import ./rules/call_log { CallLog }
 import ./rules/chain { Link }
 import ./rules/fixtures { Edit, edited_plan, glen, hill, porch, shore, small_plan, van }
 import ./rules/stop { Stop }
 
 fn script(known: Plan, plan: Plan, id: StopId) -> List<Text> {
-  expected = briefing_of(known, id, 49)
-  Comparison { expected, plan, issue: 49, bundle_size: 20 }.script(id).map(line => line.sentence())
+  log = CallLog(known)
+  expected = log.expected_by(id, 49)
+  Comparison { expected, plan, log, issue: 49, bundle_size: 20 }.script(id)
+    .map(line => line.sentence())
 }
 
 test "each person hears just their own part of a move" {
@@ -79,8 +79,9 @@ test "no two stops are spoken of alike, whichever names are used again" (
   }
 
   old_names = Map.of(known.stops.keys(), id => (id, name_of(known, id)))
-  expected = Briefing { ..briefing_of(known, van, 49), names: old_names }
-  comparison = Comparison { expected, plan, issue: 49, bundle_size: 20 }
+  log = CallLog(known)
+  expected = Briefing { ..log.expected_by(van, 49), names: old_names }
+  comparison = Comparison { expected, plan, log, issue: 49, bundle_size: 20 }
   ids = Set.of(known.stops.keys() + plan.stops.keys()).keys()
   expect Set.of(ids.map(id => comparison.who(Party { id, person: "" }).lower_ascii())).size
     == ids.size

@@ -1,5 +1,5 @@
 import test_tabs { css }
-import ./quay { act_on, edit_details, open_small_plan, relink, tap_stop, to_call }
+import ./quay { act_on, change_person, edit_details, open_small_plan, relink, tap_stop, to_call }
 import ./rules/fixtures { ferry, glen, porch, van }
 
 with test_tabs
@@ -44,6 +44,7 @@ test "a driver who's replaced is called too, and so is the new one if that's und
   tab = open_small_plan()
   act_on(tab, van, "Edit details")
   tab.type("Who to ring", "Walt")
+  tab.click("New person")
   tab.type("Phone", "07700 900002")
   tab.click("Save")
   tab.click("Close")
@@ -94,6 +95,7 @@ test "however someone leaves, their call has the number that the map last had" {
     :covered => tap_stop(tab, ferry)
     :replaced => {
       tab.type("Who to ring", "Walt")
+      tab.click("New person")
       tab.type("Phone", "07700 900002")
       tab.click("Save")
     }
@@ -105,7 +107,7 @@ test "however someone leaves, their call has the number that the map last had" {
 
 test "someone who's taken off by Undo keeps the number that she corrected" {
   tab = open_small_plan()
-  edit_details(tab, van, "Who to ring", "Walt")
+  change_person(tab, van, "Walt", "New person")
   edit_details(tab, van, "Phone", "07700 900002")
   tab.click("Told Van")
   for _ in 0..2 { tab.click("Undo") }

@@ -50,7 +50,7 @@ pub fn edit_details(tab: BrowserTab, id: StopId, field: Str, text: Str) {
 pub fn change_person(tab: BrowserTab, id: StopId, name: Str, answer: Str) {
   act_on(tab, id, "Edit details")
   tab.type("Who to ring", name)
-  tap_if_there(tab, answer)
+  tab.click(answer)
   tab.click("Save")
   tab.click("Close")
 }

@@ -1,6 +1,6 @@
 import test_tabs { BrowserTab, css, open_tab }
-import ./quay { change_person, open_small_plan, post_van, to_call }
-import ./rules/fixtures { van }
+import ./quay { act_on, change_person, edit_details, open_small_plan, post_van, relink, to_call }
+import ./rules/fixtures { ferry, shore, van }
 
 with test_tabs
 
@@ -20,6 +20,50 @@ test "a corrected name stands nobody down, and a new person does" {
   expect tab.texts(css("#call-{post_van} header p"))
     == ["Walt · 07700 900151", "Morag Flett · 07700 900151"]
   expect tab.is_visible("You're not needed for Post van, since Walt is taking over")
+}
+
+test "the form asks just when who to ring changes, and waits for the answer" {
+  tab = open_small_plan()
+  act_on(tab, each(van, ferry), "Edit details")
+  question = "Is this the same person as before?"
+  for field in ["Name on the map", "Phone"] { tab.type(field, "7") }
+  expect not tab.is_visible(question) and tab.is_enabled("Save")
+
+  person = tab.value("Who to ring")
+  tab.type("Who to ring", "Walt")
+  expect tab.is_visible(question) and tab.is_disabled("Save")
+  tab.click("New person")
+  tab.type("Who to ring", person)
+  tab.click("Save")
+  expect tab.is_visible("0 calls")
+}
+
+test "a call uses the corrected name, even once they're off the map" {
+  tab = open_small_plan()
+  relink(tab, shore, ferry)
+  change_person(tab, van, "Vera Gunn", "Same person")
+  if each(false, true) { act_on(tab, van, "Remove from the map") }
+  tab.reload()
+  expect tab.texts(css("#call-{van} header p")) == ["Vera Gunn · 07700 900001"]
+  expect tab.texts(css("#call-{shore} li"))
+    == ["Collect from Ferry, not Van (Vera Gunn) 1 bundle with 1 slip"]
+}
+
+test "someone who comes back before anyone was told needs no call" {
+  tab = open_small_plan()
+  change_person(tab, van, "Vera Gunn", "Same person")
+  for name in ["Walt", "Vera Gunn"] { change_person(tab, van, name, "New person") }
+  expect to_call(tab) == []
+}
+
+test "someone with no name is stood down if there's a number to ring" {
+  tab = open_small_plan()
+  has_number = each(false, true)
+  if has_number { edit_details(tab, ferry, "Phone", "07700 900003") }
+  change_person(tab, ferry, "Walt", "New person")
+  expect to_call(tab) == ["Press", "Ferry", "Islet"]
+  expect tab.is_visible("{3 + Int(has_number)} calls to make")
+  expect tab.is_visible("Ring 07700 900003") == has_number
 }
 
 // With so few names, they're often used again.

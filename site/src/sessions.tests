@@ -54,6 +54,7 @@ fn do_chore(tab: BrowserTab, chore: Chore, name: Str) {
     :change_person(round) => {
       act_on(tab, round, "Edit details")
       tab.type("Who to ring", name)
+      tab.click("New person")
       tab.click("Save")
     }
     :subscribe(round) | :end_subscription(round) => {

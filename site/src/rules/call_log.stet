@@ -8,17 +8,18 @@ import ./counts { receivers }
 import ./duties { Party, duties_of, handover_to }
 import ./issue { Issue }
 import ./plan { Plan }
-import ./stop { Stop }
+import ./stop { Identity, Stop }
 
 // Until they're told otherwise, everyone expects the starting map's counts for this issue.
 const starting_issue: Issue = 49
 
-// A new number needs no call, so those in the briefings may be out of date, and `phones` has the
-// latest.
+// A new number or a corrected name needs no call, so those in the briefings may be out of date.
+// `phones` and `people` have the latest.
 pub type CallLog {
   starting: Map<StopId, Briefing>,
   briefings: Map<StopId, Map<Issue, Briefing>>,
   phones: Map<Party, Text>,
+  people: Map<Party, Text> = Map(),
 }
 
 pub CallLog is Json
@@ -112,21 +113,51 @@ pub fn CallLog.calls_to_make(self, plan: Plan, issue: Issue) -> List<StopId> {
   Set.of(plan.stops.keys() + @stops()).keys().filter(id => @needs_call(plan, id, issue))
 }
 
-// Keeps everyone's number, for when they've left the map.
-pub fn CallLog.note_phones(edit self, plan: Plan) {
+// Keeps everyone's name and number, for when they've left the map.
+pub fn CallLog.note_people(edit self, plan: Plan) {
   claim every id, stop in plan.stops {
-    @phones.get(Party { id, person: stop.person }) == stop.phone
+    party = Party { id, person: stop.identity() }
+    @phones.get(party) == stop.phone and @people.get(party) == stop.person
   }
 
   claim identical(@starting, old @starting) and identical(@briefings, old @briefings)
 
-  for id, stop in plan.stops { @phones[Party { id, person: stop.person }] = stop.phone }
+  for id, stop in plan.stops {
+    party = Party { id, person: stop.identity() }
+    @phones[party] = stop.phone
+    @people[party] = stop.person
+  }
 }
 
-// Whoever was last told a stop's duties, with their latest number.
+// Someone's latest name, whether or not they still have their stop.
+pub fn CallLog.name_of(self, plan: Plan, party: Party) -> Text {
+  if plan.stops.get(party.id) is some(stop) and stop.identity() == party.person {
+    return stop.person
+  }
+
+  @people.get(party) else party.person
+}
+
+// Who it is that takes over from `leaving`: someone of that name who had the stop before, or else a
+// newcomer.
+pub fn CallLog.successor(self, leaving: Party, name: Str) -> Identity {
+  claim result != leaving.person
+
+  for party, latest in @people {
+    if party.id == leaving.id and party != leaving and latest == name { return party.person }
+  }
+
+  var newcomer = Party { id: leaving.id, person: name }
+  while newcomer == leaving or @people.has(newcomer) { newcomer.person.add("+") }
+  newcomer.person
+}
+
+// Whoever was last told a stop's duties, with their latest name and number.
 fn CallLog.last_told(self, id: StopId, issue: Issue) -> Stop? {
   stop = try @expected_by(id, issue).stop
-  Stop { ..stop, phone: @phones.get(Party { id, person: stop.person }) else stop.phone }
+  party = Party { id, person: stop.identity() }
+  (person, phone) = (@people.get(party) else stop.person, @phones.get(party) else stop.phone)
+  Stop { ..stop, person, phone }.with_identity(party.person)
 }
 
 // Who has to hear of a change at a stop: whoever is there now, and then anyone who has left it.
@@ -137,13 +168,17 @@ pub fn CallLog.people_to_ring(self, plan: Plan, id: StopId, issue: Issue) -> Lis
   claim result.is_empty() == (now is none and was is none)
 
   // Nobody else is rung, and nobody is rung twice.
-  claim every it in result { it.person == now?.person or it.person == was?.person }
-  claim every it in result { result.count(other => other.person == it.person) == 1 }
+  claim every it in result {
+    it.identity() == now?.identity() or it.identity() == was?.identity()
+  }
+
+  claim every it in result {
+    result.count(other => other.identity() == it.identity()) == 1
+  }
 
   match (plan.stops.get(id), @last_told(id, issue)) {
-    // If the name was blank, she has most likely just filled it in.
     (some(present), some(former))
-      if former.person != present.person and not former.person.is_empty() => [present, former]
+      if former.identity() != present.identity() and former.can_be_reached() => [present, former]
     (some(only), _) | (none, some(only)) => [only]
     (none, none) => []
   }
@@ -153,12 +188,14 @@ pub fn CallLog.people_to_ring(self, plan: Plan, id: StopId, issue: Issue) -> Lis
 pub proof fn each_person_is_rung(log: CallLog, plan: Plan, someone: Party, issue: Issue) {
   spec expected = log.expected_by(someone.id, issue)
 
-  require expected.duties != duties_of(plan, someone.id, issue) and not someone.person.is_empty()
-  require expected.stop?.person == someone.person
-    or plan.stops.get(someone.id)?.person == someone.person
+  require expected.duties != duties_of(plan, someone.id, issue)
+  require (expected.stop?.identity() == someone.person
+      and log.last_told(someone.id, issue) is some(it)
+      and (it.person != "" or it.phone != ""))
+    or plan.stops.get(someone.id)?.identity() == someone.person
 
   claim log.calls_to_make(plan, issue).has(someone.id)
-  claim log.people_to_ring(plan, someone.id, issue).any(it => it.person == someone.person)
+  claim log.people_to_ring(plan, someone.id, issue).any(it => it.identity() == someone.person)
 }
 
 // Nobody who's left off the list turns up expecting another person, or another count.

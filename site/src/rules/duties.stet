@@ -5,9 +5,10 @@ import ./counts { is_stranded, load_of, receivers }
 import ./issue { Issue }
 import ./load { Load }
 import ./plan { Plan, printer }
+import ./stop { Identity }
 
-// One end of a handover. It names the person, since a van's new driver has to be told too.
-pub data Party is Json { id: StopId, person: Text }
+// One end of a handover. It has the person, since a van's new driver has to be told too.
+pub data Party is Json { id: StopId, person: Identity }
 
 pub data Handover is Json { from: Party, to: Party, load: Load }
 
@@ -23,14 +24,14 @@ pub fn Duties.neighbors(self) -> List<StopId> {
   ids
 }
 
-fn party(plan: Plan, id: StopId) -> Party { Party { id, person: plan.stops[id].person } }
+fn party(plan: Plan, id: StopId) -> Party { Party { id, person: plan.stops[id].identity() } }
 
 pub fn handover_to(plan: Plan, id: StopId, issue: Issue) -> Handover? {
   claim result?.from.id == plan.supplier(id)
   claim if result is some(it) { it.to.id == id and it.load == load_of(plan, id, issue) }
   claim if result is some(it) {
-    it.from.person == plan.stops.get(it.from.id)?.person
-      and it.to.person == plan.stops.get(id)?.person
+    it.from.person == plan.stops.get(it.from.id)?.identity()
+      and it.to.person == plan.stops.get(id)?.identity()
   }
 
   from = try plan.supplier(id)
@@ -64,4 +65,18 @@ pub fn duties_of(plan: Plan, id: StopId, issue: Issue) -> Duties {
   }
 
   Duties { pickup: handover_to(plan, id, issue), drops, is_stranded: is_stranded(plan, id) }
+}
+
+// So long as the same people have the same stops, no name or number can add or lose a call.
+pub proof fn names_change_no_duties(before: Plan, after: Plan, id: StopId, issue: Issue) {
+  require identical(after.chain, before.chain) and after.subscriptions == before.subscriptions
+  require after.stops.keys() == before.stops.keys()
+  require every it: StopId {
+    after.stops.get(it)?.identity() == before.stops.get(it)?.identity()
+  }
+
+  claim duties_of(after, id, issue) == duties_of(before, id, issue)
+
+  prove receivers(after, id) == receivers(before, id)
+  prove every to: StopId { handover_to(after, to, issue) == handover_to(before, to, issue) }
 }

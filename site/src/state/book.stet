@@ -69,7 +69,7 @@ pub fn change<E>(make_change: fn(edit Plan) fails E | Refusal) fails E | Refusal
   if catch_up() { fail Refusal.out_of_date }
   var changed = @plan
   @history.change(edit changed, make_change)
-  save(changed, notes_phones: true)
+  save(changed, notes_people: true)
 }
 
 pub fn step_back() -> Bool {
@@ -127,15 +127,15 @@ fn catch_up() -> Bool {
   @plan != shown
 }
 
-// Undo and Redo note no numbers, since they may pass back through one that she has corrected.
-fn save(take changed: Plan, notes_phones: Bool = false) {
+// Undo and Redo note nobody, since they may pass back through details that she has corrected.
+fn save(take changed: Plan, notes_people: Bool = false) {
   before = @plan
   date_older_calls()
   @saved.change(it => {
     it.plan = copy changed
-    if notes_phones {
-      it.log.note_phones(before)
-      it.log.note_phones(changed)
+    if notes_people {
+      it.log.note_people(before)
+      it.log.note_people(changed)
     }
   })
 

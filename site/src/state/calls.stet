@@ -21,7 +21,7 @@ pub fn is_due(id: StopId) -> Bool { @due.any(call => call.id == id) }
 fn call_to(id: StopId) -> Call {
   (plan, log, issue) = (book.plan, book.log, delivery.issue)
   expected = log.expected_by(id, issue)
-  comparison = Comparison { expected, plan, issue, bundle_size: delivery.bundle_size }
+  comparison = Comparison { expected, plan, log, issue, bundle_size: delivery.bundle_size }
   people = log.people_to_ring(plan, id, issue)
   Call {
     id,

@@ -1,6 +1,7 @@
 // Changes to the stops and the subscriptions.
 import ../rules/chain { StopId }
 import ../rules/counts { totals }
+import ../rules/duties { Party }
 import ../rules/plan { Plan, Refusal }
 import ../rules/stop { Stop }
 import ../rules/subscription { Subscription }
@@ -31,10 +32,12 @@ pub fn add(stop: Stop) {
 }
 
 // Another tab may have changed the stop since the form was opened on `original`.
-pub fn amend_stop(id: StopId, original: Stop, amended: Stop) {
+pub fn amend_stop(id: StopId, original: Stop, amended: Stop, is_same_person: Bool) {
+  former = Party { id, person: original.identity() }
+  identity = if is_same_person { former.person } else { book.log.successor(former, amended.person) }
   is_saved = attempt(it => {
     if it.stops.get(id) != original { fail Refusal.out_of_date }
-    it.edit_stop(id, amended)
+    it.edit_stop(id, amended.with_identity(identity))
   })
 
   if is_saved { news.report("{amended.name} is saved.") }

@@ -41,7 +41,8 @@ view CallCard(call: Call) {
     </Script>
     if call.farewell is some(farewell) {
       <header><p>{farewell.to.contact()}</p></header>
-      <Script message={farewell} name={farewell.to.person}><ToldButton call={call}/></Script>
+      name = if farewell.to.person.is_empty() { farewell.to.phone } else { farewell.to.person }
+      <Script message={farewell} name={name}><ToldButton call={call}/></Script>
     }
   </article>
 }

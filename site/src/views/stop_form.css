@@ -9,7 +9,11 @@
   font-size: 0.95rem;
 }
 
-.kinds [aria-pressed="true"] {
+.question { display: grid; grid-template-columns: 1fr 1fr; gap: 0.4rem; }
+.question p { grid-column: span 2; margin: 0; font-size: 1rem; font-weight: 700; }
+.question button { padding-inline: 0.3rem; }
+
+.kinds [aria-pressed="true"], .question [aria-pressed="true"] {
   background: var(--ink);
   color: var(--paper);
 }
