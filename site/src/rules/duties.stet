@@ -78,5 +78,7 @@ pub proof fn names_change_no_duties(before: Plan, after: Plan, id: StopId, issue
   claim duties_of(after, id, issue) == duties_of(before, id, issue)
 
   prove receivers(after, id) == receivers(before, id)
-  prove every to: StopId { handover_to(after, to, issue) == handover_to(before, to, issue) }
+  prove every to: StopId {
+    handover_to(after, to, issue) == handover_to(before, to, issue)
+  }
 }

@@ -1,0 +1,55 @@
+import test_tabs { BrowserTab, css, open_tab, wait }
+import ./quay { act_on, high_crofts }
+import ./rules/chain { StopId }
+import ./rules/issue { Issue, cover_date }
+
+with test_tabs
+
+fn open_reader(tab: BrowserTab, round: StopId, reader: Str) {
+  act_on(tab, round, "See the subscribers")
+  tab.type("Find a reader", reader)
+  wait(1s)
+  tab.click("Edit {reader}")
+}
+
+fn finish_with(tab: BrowserTab, button: Str) {
+  for target in [button, "Close the list", "Close"] { tab.click(target) }
+}
+
+fn renew_mairi(tab: BrowserTab) {
+  open_reader(tab, high_crofts, "Mairi Laurenson")
+  tab.click("Add a year")
+  finish_with(tab, "Save")
+}
+
+fn choose(tab: BrowserTab, issue: Issue) { tab.type("Issue", "No. {issue} · {cover_date(issue)}") }
+
+data Count { copies: Int, slips: Int }
+
+fn count_in(tab: BrowserTab, issue: Issue) -> Count {
+  choose(tab, issue)
+  totals = tab.texts(css(".tally dd")).filter_map(text => text.to_int())
+  choose(tab, 49)
+  Count { copies: totals[0], slips: totals[3] }
+}
+
+// Each row is an issue, with the copies and the slips that it has gained.
+fn expect_gains(tab: BrowserTab, gains: [(Issue, Int, Int)]) {
+  sample = open_tab("/", browser: "untouched")
+  for (issue, copies, slips) in gains {
+    was = count_in(sample, issue)
+    expect count_in(tab, issue) == Count { copies: was.copies + copies, slips: was.slips + slips }
+  }
+}
+
+test "a lapsed reader gets twelve issues from the chosen one, and then twelve more" {
+  set_time_limit(120s)
+  tab = open_tab("/")
+  renew_mairi(tab)
+  expect count_in(tab, 49).copies == 267 and count_in(tab, 48).copies == 263
+  expect_gains(tab, [(46, 0, 0), (47, 0, 0), (60, 1, 1), (61, 0, 0)])
+
+  tab.reload()
+  renew_mairi(tab)
+  expect_gains(tab, [(46, 0, 0), (49, 1, 0), (60, 1, 0), (72, 1, 1)])
+}
