@@ -62,7 +62,8 @@ Saved data is also checked at run time. It's rebuilt by the same edits that she 
 
 ## Where the brief was silent
 
-- A bundle is 20 copies, unless another size is chosen. The renewal slip goes in a reader's last paid copy.
+- A bundle is 20 copies, unless another size is chosen. The renewal slip goes in the last copy of a *term*, which is an unbroken run of paid issues.
+- A reader who renews after lapsing is still one row, which shows the term for the chosen issue. The form edits their latest term. Moving its first issue back to where an earlier term began replaces that one, and moving it into the middle of one is refused.
 - A cover keeps their own supplier. They collect where the absent carrier did if they have none, if they were downstream of that carrier, or if they're stranded and that carrier wasn't.
 - A new person at a stop needs a call, and so do their neighbors in the chain. So does the person they replace, who is on the same card. A new person who has the name of one who had that stop before is taken to be them, back again.
 - *Put back* is offered only in the issue that the call was about.

@@ -53,3 +53,20 @@ test "a lapsed reader gets twelve issues from the chosen one, and then twelve mo
   renew_mairi(tab)
   expect_gains(tab, [(46, 0, 0), (49, 1, 0), (60, 1, 0), (72, 1, 1)])
 }
+
+test "the list has the chosen issue's term, and the form keeps the terms apart" {
+  tab = open_tab("/")
+  renew_mairi(tab)
+  choose(tab, 46)
+  open_reader(tab, high_crofts, "Mairi Laurenson")
+  expect tab.texts(css("tbody td")) == ["Mairi Laurenson", "11", "46", "Copy and slip"]
+  expect (tab.value("From issue"), tab.value("To issue")) == ("49", "60")
+
+  tab.type("From issue", "46")
+  expect tab.is_visible("Also had Nos. 11 to 46.") and tab.is_disabled("Save")
+  expect tab.is_visible("The first issue can't be one that they've already had.")
+  tab.type("From issue", "11")
+  expect not tab.is_visible("Also had Nos. 11 to 46.")
+  finish_with(tab, "Save")
+  expect_gains(tab, [(46, 0, -1), (47, 1, 0)])
+}

@@ -21,10 +21,11 @@ fn count_through(plan: Plan, id: StopId, item: Item, issue: Issue) -> Size {
 // What a stop has to be handed, for all the rounds that depend on it.
 pub fn load_of(plan: Plan, id: StopId, issue: Issue) -> Load {
   claim result.copies == plan.subscriptions.count(
-    it => it.first <= issue <= it.last and plan.chain.passes_through(it.round, id)
+    it => it.gets_copy(issue) and plan.chain.passes_through(it.round, id)
   )
-  claim result.slips
-    == plan.subscriptions.count(it => it.last == issue and plan.chain.passes_through(it.round, id))
+  claim result.slips == plan.subscriptions.count(
+    it => it.gets_slip(issue) and plan.chain.passes_through(it.round, id)
+  )
 
   Load {
     copies: count_through(plan, id, :magazine, issue),
@@ -73,14 +74,14 @@ pub data Totals { paid: Int, on_their_way: Int, stranded: Int, slips: Int }
 // The three counts of copies are worked out separately, and the last two are from the loads that
 // the diagram shows.
 pub fn totals(plan: Plan, issue: Issue) -> Totals {
-  claim result.paid == plan.subscriptions.count(it => it.first <= issue <= it.last)
+  claim result.paid == plan.subscriptions.count(it => it.gets_copy(issue))
   claim result.paid == result.on_their_way + result.stranded
   claim result.stranded == plan.subscriptions.count(
-    it => it.first <= issue <= it.last and not plan.chain.passes_through(it.round, printer)
+    it => it.gets_copy(issue) and not plan.chain.passes_through(it.round, printer)
   )
 
   // There's a slip for each last issue, and each is in just one of the loads that start out.
-  claim result.slips == plan.subscriptions.count(it => it.last == issue)
+  claim result.slips == plan.subscriptions.count(it => it.gets_slip(issue))
   claim result.slips == receivers(plan, none).sum(id => load_of(plan, id, issue).slips)
 
   proof heads_add_up(plan, issue)

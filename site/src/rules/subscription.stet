@@ -2,29 +2,46 @@ import json { Json }
 import ./chain { StopId }
 import ./issue { Issue, issue_after, issues_a_year }
 
-pub data Subscription is Json { reader: Text, round: StopId, first: Issue, last: Issue }
-  where first <= last
+// An unbroken run of paid issues.
+pub data Term is Json { first: Issue, last: Issue } where first <= last
+
+// `first` and `last` are the latest term. `earlier` has those that lapsed before it, oldest first.
+pub data Subscription {
+  reader: Text,
+  round: StopId,
+  first: Issue,
+  last: Issue,
+  earlier: List<Term> = [],
+} where first <= last and earlier.all(term => term.last < first)
+
+pub Subscription is Json { omits_defaults = true }
 
 pub type Standing = not_started | running | last_copy | lapsed
 
 pub fn Subscription.standing(self, issue: Issue) -> Standing {
-  if issue < @first { return :not_started }
-  if issue < @last { return :running }
-  if issue == @last { :last_copy } else { :lapsed }
+  if @gets_slip(issue) { return :last_copy }
+  if @gets_copy(issue) { return :running }
+  if issue < @term_for(issue).first { :not_started } else { :lapsed }
+}
+
+// The latest term to have started by this issue, or else the first of all.
+pub fn Subscription.term_for(self, issue: Issue) -> Term {
+  terms = @earlier + [Term { first: @first, last: @last }]
+  terms.last_where(term => term.first <= issue) else terms[0]
 }
 
 pub fn Subscription.gets_copy(self, issue: Issue) -> Bool {
-  claim result == (@first <= issue <= @last)
+  claim result == (@first <= issue <= @last or any it in @earlier { it.first <= issue <= it.last })
 
-  @standing(issue) is :running | :last_copy
+  if issue >= @first { issue <= @last } else { @earlier.any(it => it.first <= issue <= it.last) }
 }
 
-// A renewal slip is tucked into the last copy that a reader has paid for.
+// A renewal slip is tucked into the last copy of each term.
 pub fn Subscription.gets_slip(self, issue: Issue) -> Bool {
-  claim result == (issue == @last)
+  claim result == (issue == @last or any it in @earlier { issue == it.last })
   claim if result { @gets_copy(issue) }
 
-  @standing(issue) == :last_copy
+  if issue >= @first { issue == @last } else { @earlier.any(it => issue == it.last) }
 }
 
 // Adds a year, which is paid for while `issue` is being delivered.
@@ -44,7 +61,16 @@ pub fn Subscription.renewed(self, issue: Issue) -> Subscription {
     if it < issue - 1 { result.gets_slip(it) == @gets_slip(it) }
   }
 
-  Subscription { ..self, last: issue_after(@last, issues_a_year) }
+  if @last >= issue - 1 {
+    return Subscription { ..self, last: issue_after(@last, issues_a_year) }
+  }
+
+  Subscription {
+    ..self,
+    first: issue,
+    last: issue_after(issue, issues_a_year - 1),
+    earlier: @earlier + [Term { first: @first, last: @last }],
+  }
 }
 
 test "the first and last issues are both paid for, and only the last has a slip" {
@@ -52,4 +78,12 @@ test "the first and last issues are both paid for, and only the last has a slip"
   issues: List<Issue> = [2, 3, 4, 5, 6]
   expect issues.filter(issue => subscription.gets_copy(issue)) == [3, 4, 5]
   expect issues.filter(issue => subscription.gets_slip(issue)) == [5]
+}
+
+test "a reader is extended unless they've missed an issue" {
+  ada = Subscription { reader: "Ada", round: 1, first: 3, last: 5 }
+  expect ada.renewed(each(1, 5, 6)) == Subscription { ..ada, last: 17 }
+  issues: List<Issue> = [2, 3, 5, 6, 7, 18, 19]
+  expect issues.map(issue => ada.renewed(7).standing(issue))
+    == [:not_started, :running, :last_copy, :lapsed, :running, :last_copy, :lapsed]
 }

@@ -91,7 +91,8 @@ fn rows_of(round: StopId) -> List<Row> {
   for position, it in book.plan.subscriptions {
     if it.round != round { continue }
     status = describe(it.standing(delivery.issue))
-    rows.push(Row { position, reader: it.reader, first: it.first, last: it.last, status })
+    term = it.term_for(delivery.issue)
+    rows.push(Row { position, reader: it.reader, first: term.first, last: term.last, status })
   }
 
   rows

@@ -1,8 +1,8 @@
 import widgets/dialog
 import ../naming { tidy }
 import ../rules/chain { StopId }
-import ../rules/issue { Issue, cover_date, issue_after, issues_a_year }
-import ../rules/subscription { Subscription }
+import ../rules/issue { Issue, cover_date, issue_after, issues_a_year, last_issue }
+import ../rules/subscription { Subscription, Term }
 import ../state/book
 import ../state/delivery
 import ../state/editing
@@ -14,9 +14,20 @@ pub view SubscriptionForm(round: StopId, position: Size?, on.close) {
   var chosen_round = round
   var first: Issue? = @original.first
   var last: Issue? = @original.last
+  var earlier = @original.earlier
 
   live is_backward = @first is some(from) and @last is some(to) and to < from
-  live entered = complete(tidy(@reader), @chosen_round, @first, @last)
+  live entered = complete(tidy(@reader), @chosen_round, @first, @last, @kept)
+
+  // Moving the first issue back over the whole of an earlier term replaces that term.
+  live kept = @earlier.filter(term => term.first < (@first else last_issue))
+
+  fn add_year() {
+    renewed = (@entered else return).renewed(delivery.issue)
+    @first = renewed.first
+    @last = renewed.last
+    @earlier = renewed.earlier
+  }
 
   fn submit() {
     subscription = @entered else return
@@ -46,19 +57,18 @@ pub view SubscriptionForm(round: StopId, position: Size?, on.close) {
         <IssueField label="From issue" number={edit @first}/>
         <IssueField label="To issue" number={edit @last}/>
       </div>
-      <button
-        type="button"
-        disabled={@last is none}
-        on.click={@last = @last.map(it => issue_after(it, issues_a_year))}
-      >
-        "Add a year"
-      </button>
+      for i, term in @kept key i { <p>"Also had Nos. {term.first} to {term.last}."</p> }
+      <button type="button" disabled={@entered is none} on.click={add_year()}>"Add a year"</button>
       if @is_backward {
         <p class="problem" role="alert">"The last issue can't come before the first."</p>
+      } else if @first is some(from) and overlaps(@kept, from) {
+        <p class="problem" role="alert">"The first issue can't be one that they've already had."</p>
       }
       <footer>
         <button type="button" on.click={on.close()}>"Cancel"</button>
-        <button class="primary" disabled={@entered is none}>"Save"</button>
+        <button class="primary" disabled={@entered is none or tidy(@reader).is_empty()}>
+          "Save"
+        </button>
       </footer>
     </form>
   </dialog.AlertDialog>
@@ -80,8 +90,16 @@ fn starting_point(round: StopId, position: Size?) -> Subscription {
   Subscription { reader: "", round, first, last: issue_after(first, issues_a_year - 1) }
 }
 
-fn complete(reader: Str, round: StopId, from: Issue?, to: Issue?) -> Subscription? {
+fn overlaps(earlier: [Term], first: Issue) -> Bool { earlier.any(term => term.last >= first) }
+
+fn complete(
+  reader: Str,
+  round: StopId,
+  from: Issue?,
+  to: Issue?,
+  earlier: [Term],
+) -> Subscription? {
   (first, last) = (try from, try to)
-  if reader.is_empty() or last < first { return none }
-  Subscription { reader, round, first, last }
+  if last < first or overlaps(earlier, first) { return none }
+  Subscription { reader, round, first, last, earlier }
 }
