@@ -71,7 +71,7 @@ Saved data is also checked at run time. It's rebuilt by the same edits that she 
 - Everyone downstream of a break needs a call, and once they've had it, another when the break is mended.
 - Undo doesn't unsay a call. Whoever was told of a change that's then undone is listed again.
 - Undo goes back 200 steps. Its history ends at a reload, or when another tab changes the map.
-- A round can be removed only if it has no subscribers. A subscription is ended by changing its last issue, and is never deleted.
+- A round can be removed only if it has no subscribers. Deleting a subscription takes it out of past issues too, so to end one, change its last issue.
 - A shape has two lines for its name and one for its person. Anything longer ends in an ellipsis, and is whole in the stop's details.
 - A printout is laid out the same way from any screen, and shrinks to fit one sheet. A map that's too tall for that in 6-point type runs on to more, and a row may then be split between two.
 

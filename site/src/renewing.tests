@@ -1,5 +1,5 @@
 import test_tabs { BrowserTab, css, open_tab, wait }
-import ./quay { act_on, high_crofts }
+import ./quay { act_on, high_crofts, label, tally, the_light }
 import ./rules/chain { StopId }
 import ./rules/issue { Issue, cover_date }
 
@@ -69,4 +69,15 @@ test "the list has the chosen issue's term, and the form keeps the terms apart" 
   expect not tab.is_visible("Also had Nos. 11 to 46.")
   finish_with(tab, "Save")
   expect_gains(tab, [(46, 0, -1), (47, 1, 0)])
+}
+
+test "a subscription is deleted as one step of Undo" {
+  tab = open_tab("/")
+  renew_mairi(tab)
+  open_reader(tab, the_light, "Isla MacAskill")
+  finish_with(tab, "Delete")
+  expect tab.is_visible("Isla MacAskill's subscription is deleted.")
+  expect tally(tab).starts_with("266 ") and label(tab, the_light).contains("0 bundles + 8 loose")
+  tab.click("Undo")
+  expect tally(tab).starts_with("267 ") and label(tab, the_light).contains("0 bundles + 9 loose")
 }

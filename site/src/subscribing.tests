@@ -77,3 +77,15 @@ test "a form doesn't overwrite what another tab has changed" {
   expect refusals(first) == ["The map has changed since you began. Try again."]
   expect tally(first) == "69 69 0 4"
 }
+
+test "deleting a reader in two tabs doesn't delete the next one too" {
+  first = open_islet()
+  second = open_tab("/")
+  act_on(second, islet, "See the subscribers")
+  for target in ["Edit Reader 70", "Delete"] {
+    for tab in [first, second] { tab.click(target) }
+  }
+
+  expect refusals(second) == ["The map has changed since you began. Try again."]
+  expect tally(second) == "69 69 0 4"
+}

@@ -13,6 +13,7 @@ export const screens = {
   "the form for a stop": ["Add"],
   "the subscribers": ["#stop-9", "See the subscribers"],
   "the form for a subscriber": ["#stop-9", "See the subscribers", "New subscriber"],
+  "a subscriber's details": ["#stop-9", "See the subscribers", "Edit Isla MacAskill"],
   "the settings": ["Settings"],
   "starting over": ["Settings", "Start over…"],
 }

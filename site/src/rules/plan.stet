@@ -179,6 +179,14 @@ pub fn Plan.edit_subscription(edit self, position: Size, subscription: Subscript
   @subscriptions[position] = subscription
 }
 
+pub fn Plan.unsubscribe(edit self, position: Size) {
+  require position < @subscriptions.size
+  claim identical(@stops, old @stops) and identical(@chain, old @chain)
+  claim @subscriptions == (old @subscriptions)[..position] + (old @subscriptions)[position + 1..]
+
+  _ = @subscriptions.remove(position)
+}
+
 pub data SavedPlan is Json {
   stops: Map<StopId, Stop>,
   links: List<Link>,

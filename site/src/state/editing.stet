@@ -72,6 +72,15 @@ pub fn amend_subscription(position: Size, original: Subscription, amended: Subsc
   if is_saved { report_saved(amended) }
 }
 
+pub fn unsubscribe(position: Size, original: Subscription) {
+  is_deleted = attempt(it => {
+    if it.subscriptions.get(position) != original { fail Refusal.out_of_date }
+    it.unsubscribe(position)
+  })
+
+  if is_deleted { news.report("{original.reader}'s subscription is deleted.") }
+}
+
 fn report_saved(subscription: Subscription) {
   news.report("{subscription.reader}'s subscription is saved.")
 }

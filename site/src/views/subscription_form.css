@@ -4,3 +4,5 @@
   align-items: start;
   gap: 0.75rem;
 }
+
+.danger { margin-inline-end: auto; }

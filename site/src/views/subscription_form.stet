@@ -39,6 +39,11 @@ pub view SubscriptionForm(round: StopId, position: Size?, on.close) {
     on.close()
   }
 
+  fn delete(at: Size) {
+    editing.unsubscribe(at, @original)
+    on.close()
+  }
+
   <dialog.AlertDialog aria-labelledby="form-title" on.close={on.close()}>
     <form on.submit={submit()}>
       <h2 id="form-title">
@@ -65,6 +70,9 @@ pub view SubscriptionForm(round: StopId, position: Size?, on.close) {
         <p class="problem" role="alert">"The first issue can't be one that they've already had."</p>
       }
       <footer>
+        if position is some(at) {
+          <button type="button" class="danger" on.click={delete(at)}>"Delete"</button>
+        }
         <button type="button" on.click={on.close()}>"Cancel"</button>
         <button class="primary" disabled={@entered is none or tidy(@reader).is_empty()}>
           "Save"
