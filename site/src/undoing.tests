@@ -1,5 +1,8 @@
-import test_tabs
-import ./quay { act_on, labels, open_small_plan, relink, small_labels, tap_label }
+import test_tabs { open_tab }
+import ./quay {
+  act_on, label, labels, mill_glen, open_small_plan, post_van, relink, shop_porch, small_labels,
+  tally, tap_label, to_call,
+}
 import ./rules/fixtures { ferry, glen, hill, islet, porch, shore, van }
 import ./rules/plan { printer }
 import ./timeline { Timeline }
@@ -48,12 +51,20 @@ test "the keys undo and redo a removal, though the button that had the focus has
   expect labels(tab) == without_van and without_van != small_labels
 }
 
-test "a reload keeps the map, and ends its history" {
-  tab = open_small_plan()
-  relink(tab, hill, ferry)
+test "a reload keeps the map, and its history" {
+  tab = open_tab("/")
+  sample = labels(tab)
+  relink(tab, mill_glen, shop_porch)
   moved = labels(tab)
-  relink(tab, glen, van)
-  tab.click("Undo")
+  act_on(tab, post_van, "Remove from the map")
   tab.reload()
-  expect labels(tab) == moved and tab.is_disabled("Undo") and tab.is_disabled("Redo")
+  expect tally(tab).starts_with("266 178 88 ") and tab.is_enabled("Undo")
+  tab.click("Undo")
+  expect tally(tab).starts_with("266 266 0 ")
+  expect label(tab, post_van).starts_with("Quay Press to Post van: 4 bundles + 8 loose")
+  tab.click("Undo")
+  expect labels(tab) == sample and to_call(tab) == []
+  tab.reload()
+  tab.click("Redo")
+  expect labels(tab) == moved and label(tab, mill_glen).starts_with("Shop porch to")
 }
