@@ -22,7 +22,7 @@ table Button | title: Str {
 data Attempt { first: Place, button: Button, second: Place }
 
 type Chore = add_stop | change_person(Round) | subscribe(Round) | end_subscription(Round)
-type Sequel = retrace(back: Presses, forward: Presses) | chore(Chore)
+type Sequel = retrace(back: Presses, reloads: Bool, forward: Presses) | chore(Chore)
 
 data Turn { attempt: Attempt, then: Sequel }
 
@@ -92,8 +92,9 @@ test "no copy is ever lost, and Undo and Redo pass through every map" (turns: [T
         do_chore(tab, chore, "Z{number}")
         expect timeline.note_change(tab)
       }
-      :retrace(back, forward) => {
+      :retrace(back, reloads, forward) => {
         for _ in 0..back { _ = timeline.undo(tab) }
+        if reloads { timeline.reload(tab) }
         for _ in 0..forward { _ = timeline.redo(tab) }
       }
     }

@@ -6,6 +6,7 @@ import ./rules/plan { Plan }
 import ./state/book { Book }
 
 const promised_steps = 200
+const steps_after_reload = 10
 
 data Sight { labels: List<Text>, saved: Plan }
 
@@ -39,6 +40,15 @@ pub fn Timeline.note_change(edit self, tab: BrowserTab) -> Bool {
 pub fn Timeline.undo(edit self, tab: BrowserTab) -> Bool { @go(tab, "Undo", @at - 1) }
 
 pub fn Timeline.redo(edit self, tab: BrowserTab) -> Bool { @go(tab, "Redo", @at + 1) }
+
+pub fn Timeline.reload(edit self, tab: BrowserTab) {
+  tab.reload()
+  @sights.truncate(min(@sights.size, @at + 1 + steps_after_reload))
+  forgotten = max(@at - steps_after_reload, 0)
+  @sights.remove_range(0, forgotten)
+  @at -= forgotten
+  expect not @note_change(tab)
+}
 
 fn Timeline.go(edit self, tab: BrowserTab, button: Str, to: Int) -> Bool {
   if to < 0 or to >= @sights.size { return false }

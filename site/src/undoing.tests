@@ -1,4 +1,4 @@
-import test_tabs { open_tab }
+import test_tabs { BrowserTab, open_tab }
 import ./quay {
   act_on, label, labels, mill_glen, open_small_plan, post_van, relink, shop_porch, small_labels,
   tally, tap_label, to_call,
@@ -9,15 +9,30 @@ import ./timeline { Timeline }
 
 with test_tabs
 
-test "Undo goes back 200 steps and no further, and Redo makes them all again" {
-  set_time_limit(480s)
-  tab = open_small_plan()
+fn relink_often(tab: BrowserTab, count: Int) -> Timeline {
   var timeline = Timeline(tab)
-  for step in 0..203 {
+  for step in 0..count {
     relink(tab, [hill, glen, shore, islet][step % 4], [printer, van, ferry][step / 4 % 3])
     expect timeline.note_change(tab)
   }
 
+  timeline
+}
+
+test "the nearest ten steps each way outlast a reload" {
+  set_time_limit(120s)
+  tab = open_small_plan()
+  var timeline = relink_often(tab, 23)
+  for _ in 0..11 { expect timeline.undo(tab) }
+  timeline.reload(tab)
+  for _ in 0..10 { expect timeline.undo(tab) }
+  for _ in 0..20 { expect timeline.redo(tab) }
+}
+
+test "Undo goes back 200 steps and no further, and Redo makes them all again" {
+  set_time_limit(480s)
+  tab = open_small_plan()
+  var timeline = relink_often(tab, 203)
   for _ in 0..200 { expect timeline.undo(tab) }
   expect tab.is_disabled("Undo")
   for _ in 0..200 { expect timeline.redo(tab) }
