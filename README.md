@@ -70,7 +70,7 @@ Saved data is also checked at run time. It's rebuilt by the same edits that she 
 - In a call, a removed stop has the name that it had when that person was last told. It's "the old" one if another stop has that name now.
 - Everyone downstream of a break needs a call, and once they've had it, another when the break is mended.
 - Undo doesn't unsay a call. Whoever was told of a change that's then undone is listed again.
-- Undo goes back 200 steps. Its history ends at a reload, or when another tab changes the map.
+- Undo goes back 200 steps. A newly opened tab carries on from the saved steps, as after a reload.
 - A round can be removed only if it has no subscribers. Deleting a subscription takes it out of past issues too, so to end one, change its last issue.
 - A shape has two lines for its name and one for its person. Anything longer ends in an ellipsis, and is whole in the stop's details.
 - A printout is laid out the same way from any screen, and shrinks to fit one sheet. A map that's too tall for that in 6-point type runs on to more, and a row may then be split between two.
@@ -79,8 +79,9 @@ Saved data is also checked at run time. It's rebuilt by the same edits that she 
 
 In site/src, rules/ has the rules and their claims, state/ has the vars, and views/ has the markup and its styles. The layout, the wording, the sample island and the page tests are beside them. The scripts in test/ drive Chromium from Node, since a page test can't ask about colors, type or sheets of paper.
 
-It uses Stet's look, icons, dialogs, menus, shortcuts, data table and undo. These parts might have fitted, and were left:
+It uses Stet's look, icons, dialogs, menus, shortcuts and data table. These parts might have fitted, and were left:
 
+- **undo** keeps a whole copy for each step, and can't save them.
 - **zoomable** fits a picture by shrinking it, which is hard to read in glare, and its double tap would compete with linking.
 - **tree_view** and **sortable** draw rows that are dragged, with no labeled arrows.
 - **toasts** go away while she's looking at the ferry, so messages stay in the bottom bar. **tooltips** need a pointer that hovers.

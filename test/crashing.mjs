@@ -9,7 +9,7 @@ const sightOf = tab => tab.run(() =>
   [...document.querySelectorAll(".tally, .spot, .call")].map(it => it.textContent).join("\n"))
 
 await withTab(async tab => {
-  await test("the map, the calls, the issue and the bundle size outlast a killed browser", async () => {
+  await test("the map, the calls, the choices and Undo outlast a killed browser", async () => {
     await tab.open({ width: 1440 })
     await tab.press("#label-3", "#stop-6", "Told High Crofts")
     await tab.press("Next issue", "Settings", "Bundles of 25")
@@ -24,5 +24,8 @@ await withTab(async tab => {
     // What the crash took comes back a moment after the page opens.
     for (let tries = 0; tries < 100 && await sightOf(tab) !== before; tries++) await sleep(100)
     assert.equal(await sightOf(tab), before)
+    assert.doesNotMatch(before, /Kirk porch to High Crofts/)
+    await tab.press("Undo")
+    assert.match(await sightOf(tab), /Kirk porch to High Crofts/)
   })
 })

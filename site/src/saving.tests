@@ -74,6 +74,7 @@ test "whatever she does is saved only where a crash can't take it" {
   tab = open_tab("/")
   tab.click("Next issue")
   tab.run_random_steps(60)
-  for area in [TabStorageArea.local, :session, :device, :tab] { expect tab.stored_keys(area) == [] }
+  for area in [TabStorageArea.local, :device] { expect tab.stored_keys(area) == [] }
+  for area in [TabStorageArea.session, :tab] { expect tab.stored_keys(area) == ["history mark"] }
   expect tab.stored_keys(:unsent).has("issue")
 }

@@ -73,8 +73,34 @@ test "Undo and Redo outlast whatever another tab does, if it leaves the map as i
     expect not timeline.note_change(tab)
   }
 
+  if each(false, true) { timeline.reload(tab) }
   expect timeline.redo(tab)
   for _ in 0..2 { expect timeline.undo(tab) }
+}
+
+test "another tab's change ends Undo and Redo, and a reload doesn't bring them back" {
+  tab = open_small_plan()
+  for round in [hill, glen] { relink(tab, round, ferry) }
+  tab.click("Undo")
+  if each(false, true) { tab.reload() }
+  other = open_tab("/")
+  relink(other, islet, van)
+  for _ in 0..2 {
+    expect tab.is_disabled("Undo") and tab.is_disabled("Redo")
+    tab.reload()
+  }
+
+  other.reload()
+  expect other.is_enabled("Undo")
+}
+
+test "a tab that's closed and opened again can still undo" {
+  tab = open_small_plan()
+  act_on(tab, van, "Remove from the map")
+  tab.close()
+  again = open_tab("/")
+  again.click("Undo")
+  expect labels(again) == small_labels
 }
 
 // Each way to change the book.

@@ -187,6 +187,12 @@ pub fn Plan.unsubscribe(edit self, position: Size) {
   _ = @subscriptions.remove(position)
 }
 
+// The same stops and links. It's none unless each of these subscriptions is on one of its rounds.
+pub fn Plan.with_subscriptions(self, take subscriptions: List<Subscription>) -> Plan? {
+  if subscriptions.any(it => @role(it.round) != :round) { return none }
+  Plan { stops: @stops, chain: @chain, subscriptions }
+}
+
 pub data SavedPlan is Json {
   stops: Map<StopId, Stop>,
   links: List<Link>,

@@ -1,21 +1,34 @@
-// The manager's book: her plan and her log of calls, which are kept in the browser.
+// The manager's book: her plan, her latest steps and her log of calls, which are kept in the
+// browser.
 import json { Json }
 import storage
-import extra/undo { History }
 import ../island
 import ../rules/briefing { Briefing }
 import ../rules/call_log { CallLog }
 import ../rules/chain { StopId }
+import ../rules/history { History }
 import ../rules/issue { Issue }
 import ../rules/older_log { OlderLog }
 import ../rules/plan { Plan, Refusal }
 import ./delivery
 
-// `next_id` is outside the plan so that Undo can't wind it back. A new stop could otherwise take
-// the id of an old one, and the log would say that it had been called.
-//
-// An older save's calls wait in `undated` until she first changes the book or the issue.
-pub data Book { plan: Plan, log: CallLog, next_id: StopId, undated: OlderLog? = none }
+pub data Book {
+  plan: Plan,
+  log: CallLog,
+
+  // This is outside the plan so that Undo can't wind it back. A new stop could otherwise take the
+  // id of an old one, and the log would say that it had been called.
+  next_id: StopId,
+
+  // The steps of Undo and Redo that outlast a reload.
+  recent: History = History(),
+
+  // When the plan last changed, in milliseconds. It rises each time, whatever the clock does.
+  changed_at: Int = 0,
+
+  // An older save's calls wait here until she first changes the book or the issue.
+  undated: OlderLog? = none,
+}
 
 pub Book is Json {
   is_saved = true
@@ -31,6 +44,12 @@ pub data OlderBook is Json { plan: Plan, log: OlderLog, next_id: StopId }
 pub fn Book.new(plan: Plan) -> Book {
   last_id = plan.stops.keys().max() else panic("there's a printer")
   Book { plan, log: CallLog(plan), next_id: last_id + 1 }
+}
+
+fn Book.set_plan(edit self, plan: Plan, recent: History, now: Moment) {
+  @plan = plan
+  @recent = recent
+  @changed_at = max(now.ms(), @changed_at + 1)
 }
 
 fn Book.dated_log(self, issue: Issue) -> CallLog {
@@ -52,11 +71,29 @@ pub live plan = @saved.value.plan
 pub live log = @saved.value.dated_log(delivery.issue)
 pub live is_unreadable = @saved.is_unreadable or (@saved.found is none and @inherited.is_unreadable)
 
+const saved_steps = 10
+
+var opened_at = Clock.now().ms()
+
 // Only the plan has a history, since a phone call can't be undone.
-var history = History<Plan>.new(max_steps: 200)
+var history = if was_changed_elsewhere() { History() } else { @saved.value.recent }
 
 // The plan that the history leads up to.
 var present = @plan
+
+// Each tab marks the change that its history leads up to, so that a reload can tell whether another
+// has made one since. A new tab has no mark, and carries on from the saved steps.
+fn was_changed_elsewhere() -> Bool {
+  Storage.get(:session, "history mark")?.to_int() is some(mark) and mark < @saved.value.changed_at
+}
+
+fn mark_history() {
+  _ = Storage.set(:session, "history mark", "{@saved.value.changed_at}")
+}
+
+task mark_new_tab {
+  if not was_changed_elsewhere() { mark_history() }
+}
 
 pub live can_undo = @history.can_undo()
 pub live can_redo = @history.can_redo()
@@ -68,23 +105,25 @@ pub var revision = 0
 pub fn change<E>(make_change: fn(edit Plan) fails E | Refusal) fails E | Refusal {
   if catch_up() { fail Refusal.out_of_date }
   var changed = @plan
-  @history.change(edit changed, make_change)
+  make_change(edit changed)
+  if changed == @plan {
+    @revision += 1
+    return
+  }
+
+  @history.record(@plan, changed)
   save(changed, notes_people: true)
 }
 
 pub fn step_back() -> Bool {
   if catch_up() { return false }
-  var changed = @plan
-  if not @history.undo(edit changed) { return false }
-  save(changed)
+  save(@history.undo(@plan) else return false)
   true
 }
 
 pub fn step_forward() -> Bool {
   if catch_up() { return false }
-  var changed = @plan
-  if not @history.redo(edit changed) { return false }
-  save(changed)
+  save(@history.redo(@plan) else return false)
   true
 }
 
@@ -113,10 +152,13 @@ pub fn date_older_calls() {
 }
 
 pub fn start_over() {
-  sample = Book(island.orrasay())
+  (sample, now) = (Book(island.orrasay()), Clock.now())
+  @saved.change(it => {
+    // Another tab's history may still have stops, so their ids aren't given out again.
+    it = Book { ..it, log: sample.log, next_id: max(it.next_id, sample.next_id), undated: none }
+    it.set_plan(sample.plan, History(), now)
+  })
 
-  // Another tab's history may still have stops, so their ids aren't given out again.
-  @saved.change(it => it = Book { ..sample, next_id: max(it.next_id, sample.next_id) })
   forget_history()
 }
 
@@ -129,28 +171,36 @@ fn catch_up() -> Bool {
 
 // Undo and Redo note nobody, since they may pass back through details that she has corrected.
 fn save(take changed: Plan, notes_people: Bool = false) {
-  before = @plan
+  (before, recent, now) = (@plan, @history.nearest(saved_steps), Clock.now())
   date_older_calls()
   @saved.change(it => {
-    it.plan = copy changed
+    it.set_plan(changed, recent, now)
     if notes_people {
       it.log.note_people(before)
       it.log.note_people(changed)
     }
   })
 
+  mark_history()
   @present = changed
   @revision += 1
 }
 
 // Another tab may only have ticked off a call, which Undo leaves alone.
 fn notice_change() {
-  if @plan != @present { forget_history() }
+  if @plan == @present { return }
+  forget_history()
+
+  // A change from before the page opened isn't another tab's, but one that a crash had taken.
+  if @saved.value.changed_at < @opened_at {
+    @history = @saved.value.recent
+    mark_history()
+  }
 }
 
 // Once the plan has been replaced, as by another tab, Undo would erase the new one.
 fn forget_history() {
-  @history.clear()
+  @history = History()
   @present = @plan
   @revision += 1
 }
