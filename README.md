@@ -29,7 +29,7 @@ It has no server, and keeps its data in the browser. It's written in Stet, whose
 - **Add** a carrier or a round, and then tap its supplier.
 - **Make the calls.** Changed counts turn yellow, and the people affected are flagged. Ring or text each from the list, and press *Told*.
 - **Choose an issue** at the top, and every count follows. Tap a round to add, renew or move its subscribers.
-- **Undo** is also Ctrl+Z, and Escape takes back a first tap. The settings have the bundle size, printing and starting over.
+- **Undo** is also Ctrl+Z, and Escape takes back a first tap. The settings have the bundle size, printing, saving and opening a file, and starting over.
 
 ## The rules that it keeps
 
@@ -72,6 +72,7 @@ Saved data is also checked at run time. It's rebuilt by the same edits that she 
 - Undo doesn't unsay a call. Whoever was told of a change that's then undone is listed again.
 - Undo goes back 200 steps. A newly opened tab carries on from the saved steps, as after a reload.
 - A round can be removed only if it has no subscribers. Deleting a subscription takes it out of past issues too, so to end one, change its last issue.
+- Opening a file leaves the chosen issue and the bundle size as they were. A file is refused if a stop or a reader has no name, or two stops have the same one. It has no checksum, so an edited file opens if it keeps the rules.
 - A shape has two lines for its name and one for its person. Anything longer ends in an ellipsis, and is whole in the stop's details.
 - A printout is laid out the same way from any screen, and shrinks to fit one sheet. A map that's too tall for that in 6-point type runs on to more, and a row may then be split between two.
 

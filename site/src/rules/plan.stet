@@ -214,7 +214,9 @@ pub Plan is StandIn {
 }
 
 fn rebuild(saved: SavedPlan) -> Plan {
-  var plan = Plan(saved.stops.get(printer) else fail Refusal.unknown_stop)
+  press = saved.stops.get(printer) else fail Refusal.unknown_stop
+  if press.kind != :printer { fail Refusal.wrong_kind }
+  var plan = Plan(press)
   for id, stop in saved.stops {
     if id != printer { plan.add_stop(id, stop) }
   }

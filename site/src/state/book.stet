@@ -2,6 +2,7 @@
 // browser.
 import json { Json }
 import storage
+import ../backup { Backup }
 import ../island
 import ../rules/briefing { Briefing }
 import ../rules/call_log { CallLog }
@@ -151,15 +152,25 @@ pub fn date_older_calls() {
   if @saved.value.undated is not none { @saved.change(it => it.date_calls(issue)) }
 }
 
-pub fn start_over() {
-  (sample, now) = (Book(island.orrasay()), Clock.now())
+pub fn back_up() -> Backup {
+  _ = catch_up()
+  Backup { plan: @plan, log: @log, next_id: @saved.value.next_id }
+}
+
+pub fn restore(backup: Backup) {
+  now = Clock.now()
   @saved.change(it => {
     // Another tab's history may still have stops, so their ids aren't given out again.
-    it = Book { ..it, log: sample.log, next_id: max(it.next_id, sample.next_id), undated: none }
-    it.set_plan(sample.plan, History(), now)
+    it = Book { ..it, log: backup.log, next_id: max(it.next_id, backup.next_id), undated: none }
+    it.set_plan(backup.plan, History(), now)
   })
 
   forget_history()
+}
+
+pub fn start_over() {
+  sample = Book(island.orrasay())
+  restore(Backup { plan: sample.plan, log: sample.log, next_id: sample.next_id })
 }
 
 // A tab that's asleep can miss another's saves. Returns whether this one was showing an old plan.

@@ -7,6 +7,7 @@ import ../rules/issue { Issue, cover_date, issue_after, last_issue }
 import ../rules/load { BundleSize }
 import ../state/book
 import ../state/delivery { choose_bundle_size, choose_issue }
+import ../state/files
 
 const bundle_sizes: List<BundleSize> = [10, 12, 20, 25, 50]
 
@@ -22,6 +23,7 @@ pub view Masthead() {
     <IssuePicker/>
     <Tally/>
     <Settings/>
+    <FileChooser/>
   </header>
 }
 
@@ -76,8 +78,31 @@ view Settings() {
     }
     <hr/>
     <menus.MenuItem on.click={Window.print()}>"Print the map"</menus.MenuItem>
+    <menus.MenuItem on.click={files.save_file()}>"Save to a file"</menus.MenuItem>
+    <menus.MenuItem on.click={Window.click_match("#file-to-open", 0)}>
+      "Open a file…"
+    </menus.MenuItem>
     <menus.MenuItem on.click={start_over()}>"Start over…"</menus.MenuItem>
   </menus.Menu>
+}
+
+view FileChooser() {
+  // A new key replaces the field, so that the same file can be chosen again.
+  var times_used = 0
+
+  fn choose(chosen: [File]) {
+    for file in chosen { files.open_file(file) }
+    @times_used += 1
+  }
+
+  <input
+    type="file"
+    id="file-to-open"
+    aria-label="File to open"
+    hidden
+    key={@times_used}
+    on.change={choose(event.files)}
+  />
 }
 
 action start_over() {

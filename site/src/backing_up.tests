@@ -1,0 +1,96 @@
+import test_tabs { BrowserTab, css, open_tab }
+import ./quay {
+  act_on, change_person, label, labels, open_small_plan, refusals, relink, shop_porch, to_call,
+  west_sands,
+}
+import ./rules/fixtures { ferry, hill, van }
+
+with test_tabs
+
+fn save_file(tab: BrowserTab) -> Text {
+  for target in ["Settings", "Save to a file"] { tab.click(target) }
+  (tab.downloads().last() else panic("a file is saved")).text()
+}
+
+fn choose_file(tab: BrowserTab, contents: [u8]) {
+  tab.add_file("map.json", "application/json", contents)
+  for target in ["Settings", "Open a file…"] { tab.click(target) }
+  tab.type(css("#file-to-open"), "map.json")
+}
+
+fn map_and_calls(tab: BrowserTab) -> List<Text> { tab.texts(css(".tally, .spot, .call")) }
+
+fn file_after_one_call() -> Text {
+  tab = open_tab("/", browser: "laptop")
+  relink(tab, west_sands, shop_porch)
+  tab.click("Told Quay Press")
+  save_file(tab)
+}
+
+test "a saved file opens in a fresh browser, and a bad one then changes nothing" {
+  set_time_limit(120s)
+  file = file_after_one_call()
+  tab = open_tab("/")
+  choose_file(tab, file)
+  tab.click("Open")
+  expect label(tab, shop_porch) == "Quay Press to Shop porch: 8 bundles + 3 loose 7 slips"
+  expect to_call(tab) == ["Post van", "West Sands", "Shop porch"]
+
+  opened = map_and_calls(tab)
+  looped = file.replace(`{"from":0,"to":1}`, `{"from":2,"to":1}`)
+  bad_files: List<List<u8>> = [file.bytes[..file.size / 2], looped.bytes, [0xff], []]
+  for bad in bad_files {
+    tab.reload()
+    choose_file(tab, bad)
+    expect refusals(tab)
+      == ["That file is damaged or breaks one of the map's rules, so nothing has changed."]
+    expect map_and_calls(tab) == opened and not tab.is_visible("Open")
+  }
+
+  expect save_file(tab) == file
+}
+
+test "opening asks first, and only then ends Undo and Redo" {
+  set_time_limit(120s)
+  file = file_after_one_call()
+  tab = open_small_plan()
+  for supplier in [ferry, van] { relink(tab, hill, supplier) }
+  tab.click("Undo")
+  before = map_and_calls(tab)
+  choose_file(tab, "seaweed")
+  choose_file(tab, file)
+  tab.click("Cancel")
+  expect map_and_calls(tab) == before and tab.is_enabled("Undo") and tab.is_enabled("Redo")
+
+  choose_file(tab, file)
+  tab.click("Open")
+  for _ in 0..2 {
+    expect tab.count(css(".shape")) == 13 and tab.is_disabled("Undo") and tab.is_disabled("Redo")
+    tab.reload()
+  }
+}
+
+test "a file has each issue's calls, and those to people who have left the map" {
+  set_time_limit(120s)
+  tab = open_small_plan()
+  for target in ["Add", "Add to the map", css("#stop-{ferry}"), "Next issue", "Told Volunteer 1"] {
+    tab.click(target)
+  }
+
+  act_on(tab, 8, "Remove from the map")
+  change_person(tab, van, "Vera Gunn", "Same person")
+  change_person(tab, van, "Walt", "New person")
+
+  other = open_small_plan(browser: "phone")
+  choose_file(other, save_file(tab))
+  other.click("Open")
+  for target in ["Add", "Add to the map", css("#stop-{ferry}"), "Previous issue"] {
+    tab.click(target)
+  }
+
+  for target in ["Add", "Add to the map", css("#stop-{ferry}")] { other.click(target) }
+  for _ in 49..=51 {
+    expect map_and_calls(other) == map_and_calls(tab)
+    for it in [tab, other] { it.click("Next issue") }
+  }
+}
