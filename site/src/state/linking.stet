@@ -99,9 +99,15 @@ fn relink(link: Link) -> Text {
 }
 
 fn arrange_cover(absent: StopId, cover: StopId) -> Text {
-  name = name_of(book.plan, absent)
+  (name, former_supplier) = (name_of(book.plan, absent), book.plan.supplier(cover))
   book.change(it => it = covered(it, absent, cover))
-  "{name} is off the map, and {name_of(book.plan, cover)} is covering."
+  cover_name = name_of(book.plan, cover)
+  var said = "{name} is off the map, and {cover_name} is covering."
+  if book.plan.supplier(cover) is some(from) and from != former_supplier {
+    said.add(" {cover_name} collects from {name_of(book.plan, from)} now.")
+  }
+
+  said
 }
 
 fn describe(link: Link, adverb: Str) -> Text {
