@@ -40,12 +40,12 @@ A *stop* is the printer, a carrier or a round. These are proved for every plan, 
 - **Bundles and loose copies add up to the count,** with less than a bundle loose. The bundles to open, with the copies that came loose, make up exactly the loose copies to hand on.
 - **There's never a loop, and nobody has two suppliers.** A link is refused just when it would make one of those, lead into the printer or out of a round, or name a stop that isn't there. A refused link changes nothing, and an accepted one changes no other link.
 - **Removing a carrier always works, and removes no subscriber,** no other stop and no link between other stops. Every subscriber is on a round that exists.
-- **Cover strands nobody who was getting copies.** The printer or any other carrier is accepted as cover, and takes on every handover of the absent carrier. The subscribers and the other stops stay, and so does every other link but the cover's own supply. The cover has copies if the absent carrier had. They leave a supplier only if that path ran through the absent carrier, or the move gets them copies.
+- **Cover strands nobody who was getting copies.** The printer or any other carrier is accepted as cover, and takes on every handover of the absent carrier. The subscribers and the other stops stay, and so does every other link but the cover's own supply. A carrier with no supplier collects where the absent one did, even if that one was stranded, unless they were upstream of it. The cover has copies if the absent carrier had. They leave a supplier only if that path ran through the absent carrier, or the move gets them copies.
 - **Adding or editing a stop or a subscription changes just that one.** A subscription is accepted just when it's on a round.
 - **A stop is listed for a call just when its duties differ from those in the plan that it was last told of,** even if it's been removed. Both plans are counted for the chosen issue. Its duties are whether it's stranded, and each handover that it's in, with the count and the person at each end. No stop is listed twice. Telling one takes it off the list for every issue, and changes what no other knows.
 - **Each named person in a changed handover is among those to ring,** even if someone else now has their stop. That leaves out someone who's replaced and whose name was blank.
 
-The proofs stop at the edge of rules/. They don't say that a tap calls the right rule, or that a view draws its answer. A path is as `Chain.passes_through` defines it. They don't say which reason a refusal gives, or whether a cover with no supplier takes that of a stranded carrier.
+The proofs stop at the edge of rules/. They don't say that a tap calls the right rule, or that a view draws its answer. A path is as `Chain.passes_through` defines it. They don't say which reason a refusal gives.
 
 These are only tested:
 

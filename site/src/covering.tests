@@ -1,5 +1,8 @@
 import test_tabs { BrowserTab, css, open_tab }
-import ./quay { act_on, noon_ferry, open_small_plan, pier_bike, tap_label, tap_stop }
+import ./quay {
+  act_on, kirk_porch, label, noon_ferry, open_small_plan, pier_bike, post_van, shop_porch, tally,
+  tap_label, tap_stop,
+}
 import ./rules/chain { StopId }
 import ./rules/fixtures { ferry, porch, van }
 
@@ -20,6 +23,15 @@ test "the bar says that the pier bike now has to cross the water" {
 fn cut(tab: BrowserTab, id: StopId) {
   tap_label(tab, id)
   tab.click("Nobody")
+}
+
+test "a cover with no supplier collects where a stranded carrier did" {
+  tab = open_tab("/")
+  for id in [post_van, shop_porch] { cut(tab, id) }
+  expect find_cover(tab, kirk_porch, shop_porch).ends_with("Shop porch collects from Post van now.")
+  expect label(tab, shop_porch) == "Stranded, Post van to Shop porch: 8 bundles + 14 loose 8 slips"
+  expect tab.texts(css(".loose-end")) == ["Post van: 225 stranded Tap to link"]
+  expect tally(tab).starts_with("266 41 225 ")
 }
 
 fn supplier_on_arrow(tab: BrowserTab, id: StopId) -> Text? {

@@ -39,6 +39,13 @@ pub fn covered(plan: Plan, absent: StopId, cover: StopId) -> Plan {
     result.supplier(cover) == plan.supplier(place)
   }
 
+  // One with no supplier collects where the absent carrier did, even if that carrier was stranded.
+  // Nobody supplies the printer, and someone upstream of the absent carrier would make a loop.
+  claim if succeeds and plan.supplier(cover) is none {
+    stays = cover == printer or plan.chain.passes_through(absent, cover)
+    result.supplier(cover) == if stays { none } else { plan.supplier(absent) }
+  }
+
   // The cover has copies to hand on if the absent carrier had.
   claim if succeeds and not is_stranded(plan, absent) { not is_stranded(result, cover) }
 
