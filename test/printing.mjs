@@ -20,13 +20,15 @@ const squeezed = text => text.replace(/\s/g, "")
 async function print(tab, [width, height], colors = [ink, white]) {
   const paper = { paperWidth: width / 72, paperHeight: height / 72 }
   const sheets = sheetsOf(Buffer.from((await tab.send("Page.printToPDF", paper)).data, "base64"))
-  const letters = sheets.flat().filter(({ x, y, size }) =>
-    x >= margin && x + size / 2 <= width - margin && y >= margin && y <= height - margin)
+  const inside = sheets.map(sheet => sheet.filter(({ x, y, size }) =>
+    x >= margin && x + size / 2 <= width - margin && y >= margin && y <= height - margin))
+  const letters = inside.flat()
   assert.deepEqual(letters.find(it => it.size < leastSize), undefined)
 
   // A browser that isn't asked to print backgrounds turns the white words on them a pale gray.
   assert.deepEqual(new Set(letters.map(it => it.color)), new Set(colors))
-  return { sheets: sheets.length, text: squeezed(letters.map(it => it.letter).join("")) }
+  const texts = inside.map(sheet => squeezed(sheet.map(it => it.letter).join("")))
+  return { sheets: sheets.length, texts, text: texts.join("") }
 }
 
 // The totals, and each stop's name with the count that it's handed, as they are on the screen.
@@ -41,6 +43,23 @@ function entriesOf(tab) {
 }
 
 const missingFrom = (text, entries) => entries.filter(entry => !text.includes(squeezed(entry)))
+
+// The two ways to print each stop with its count: as on the map, or as a row that names its supplier.
+function handoversOf(tab) {
+  return tab.run(() => [...document.querySelectorAll(".spot")].map(spot => {
+    const [ends, label, stop] = [".sr-only", ".label", ".shape"]
+      .map(part => spot.querySelector(part)?.textContent ?? "")
+    const count = label.replace(ends, "")
+    const [, stranded, supplier] = ends.match(/^(Stranded, )?(.*) to /) ?? []
+    const row = supplier ? `from ${supplier} ${stranded ? "Stranded" : ""} ${count}`
+      : count && `from nobody ${count.replace("Tap to link", "")}`
+    return [count + stop, stop + row]
+  }))
+}
+
+// The stops that aren't on any one sheet together with their whole count.
+const partedIn = (texts, handovers) => handovers
+  .filter(ways => !ways.some(way => texts.some(text => text.includes(squeezed(way)))))
 
 await withTab(async tab => {
   await test("the menu asks the browser to print", async () => {
@@ -111,6 +130,16 @@ await withTab(async tab => {
       })
     }
   }
+
+  await test("with 30 rounds, no count is parted from its stop", async () => {
+    await tab.open({ width: 1440 })
+    for (let rounds = 7; rounds < 30; rounds++) {
+      await tab.press("Add", "Round", "Add to the map", `#stop-${[1, 2, 7, 10][rounds % 4]}`)
+    }
+
+    const { texts } = await print(tab, papers.A4)
+    assert.deepEqual(partedIn(texts, await handoversOf(tab)), [])
+  })
 
   await test("a long map runs on to more sheets, and not into tiny type", async () => {
     const rounds = Array.from({ length: 40 }, (_, i) =>
