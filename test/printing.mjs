@@ -141,6 +141,22 @@ await withTab(async tab => {
     assert.deepEqual(partedIn(texts, await handoversOf(tab)), [])
   })
 
+  // These lengths are on both sides of what each paper holds. The first two stops may be stranded.
+  for (const length of [7, 8, 9, 10, 11, 14, 15, 16, 17, 18, 30, 48]) {
+    for (const from of [0, undefined]) {
+      await test(`${length} rounds print whole, ${from === 0 ? "none" : "one"} stranded`, async () => {
+        const rounds = Array.from({ length }, (_, i) =>
+          ({ kind: "round", name: `Lane ${i}`, person: "Ada", from: i ? 0 : 1, readers: 20 + i }))
+        const stops = [{ kind: "printer", name: "Press" }, { kind: "van", name: "Van", from }, ...rounds]
+        await tab.open({ width: 390, saved: { book: bookOf(stops, { allNeedCalls: true }) } })
+        const handovers = await handoversOf(tab)
+        for (const paper of Object.values(papers)) {
+          assert.deepEqual(partedIn((await print(tab, paper)).texts, handovers), [])
+        }
+      })
+    }
+  }
+
   await test("a long map runs on to more sheets, and not into tiny type", async () => {
     const rounds = Array.from({ length: 40 }, (_, i) =>
       ({ kind: "round", name: `Lane ${i}`, from: 0, readers: i }))
