@@ -74,7 +74,7 @@ Saved data is also checked at run time. It's rebuilt by the same edits that she 
 - A round can be removed only if it has no subscribers. Deleting a subscription takes it out of past issues too, so to end one, change its last issue.
 - Opening a file leaves the chosen issue and the bundle size as they were. A file is refused if a stop or a reader has no name, or two stops have the same one. It has no checksum, so an edited file opens if it keeps the rules.
 - A shape has two lines for its name and one for its person. Anything longer ends in an ellipsis, and is whole in the stop's details.
-- A printout is laid out the same way from any screen, and shrinks to fit one sheet. A map that's too tall for that in 6-point type runs on to more, and a row may then be split between two.
+- A printout is laid out the same way from any screen, and shrinks to fit one sheet. A map that's too tall for that in 6-point type prints as the list, which on upright A4 is past 16 rounds.
 
 ## The code
 

@@ -162,8 +162,10 @@ await withTab(async tab => {
       ({ kind: "round", name: `Lane ${i}`, from: 0, readers: i }))
     const book = bookOf([{ kind: "printer", name: "Press" }, ...rounds])
     await tab.open({ width: 1440, saved: { book } })
-    const { sheets, text } = await print(tab, papers.A4)
-    assert.deepEqual(missingFrom(text, await entriesOf(tab)), [])
-    assert.equal(sheets, 3)
+    const { sheets, texts, text } = await print(tab, papers.A4)
+    const totals = (await entriesOf(tab)).slice(0, 4)
+    assert.deepEqual(missingFrom(text, totals), [])
+    assert.deepEqual(partedIn(texts, await handoversOf(tab)), [])
+    assert.equal(sheets, 2)
   })
 })

@@ -18,7 +18,7 @@ task follow_window {
   }
 }
 
-var is_printing = false
+pub var is_printing = false
 
 task follow_printing {
   loop {

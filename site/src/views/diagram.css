@@ -55,13 +55,33 @@
 /* What gets the focus is kept clear of the masthead and the dock. */
 .spot :global(button) { scroll-margin-block: 9rem; }
 
+.handovers { display: none; font-size: 0.95rem; }
+
 /* Paper can't scroll, so the diagram shrinks to its width. It also shrinks to fit on one sheet
-   below the masthead, but only while its type stays over 6 points. */
+   below the masthead, but only while its type stays over 6 points. Past that, the list is printed.
+
+   Only CSS knows the paper's size, and a query can't use a var. But it can use its container's em,
+   so that's set to the container's width plus however far the diagram would run over the sheet. */
 @media print {
+  .paper {
+    --least-type: 0.55rem;
+    --room-across: calc(100vw - 2rem);
+    --room-down: calc(100vh - 14rem);
+    container-type: inline-size;
+    width: var(--room-across);
+    margin-inline: auto;
+    font-size: calc(var(--room-across) + var(--ems-down) * var(--least-type) - var(--room-down));
+  }
+
   .diagram {
-    --fits-across: calc((100vw - 2rem) / var(--ems-across));
-    --fits-down: calc((100vh - 14rem) / var(--ems-down));
-    font-size: min(var(--fits-across), clamp(0.55rem, var(--fits-down), 1rem));
+    --fits-across: calc(var(--room-across) / var(--ems-across));
+    --fits-down: calc(var(--room-down) / var(--ems-down));
+    font-size: min(var(--fits-across), clamp(var(--least-type), var(--fits-down), 1rem));
+  }
+
+  @container (width < 1em) {
+    .diagram:has(+ .handovers) { display: none; }
+    .handovers { display: block; }
   }
 }
 

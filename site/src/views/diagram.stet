@@ -1,5 +1,5 @@
 import icons { Icon }
-import ../layout { Spot, arrange }
+import ../layout { Layout, Spot, arrange }
 import ../rules/counts { is_stranded }
 import ../rules/duties { handover_to }
 import ../rules/plan { printer }
@@ -7,27 +7,36 @@ import ../state/book
 import ../state/delivery
 import ../state/screen
 import ./drawing { arrowhead, ems, shaft }
+import ./handover_list { HandoverList }
 import ./label { Label, LooseEnd }
 import ./shape { Shape }
 
 pub view Diagram() {
   live drawn = arrange(book.plan, screen.room)
 
+  <div class="paper" style.--ems-down="{ems(@drawn.height)}">
+    <Picture drawn={@drawn}/>
+    if screen.is_printing {
+      <div class="handovers"><HandoverList ids={@drawn.spots.map(spot => spot.id)}/></div>
+    }
+  </div>
+}
+
+view Picture(drawn: Layout) {
   <div
     class="diagram"
-    style.--scale="{screen.scale_for(@drawn.width)}"
-    style.--ems-across="{ems(@drawn.width)}"
-    style.--ems-down="{ems(@drawn.height)}"
+    style.--scale="{screen.scale_for(drawn.width)}"
+    style.--ems-across="{ems(drawn.width)}"
   >
-    if @drawn.stranded_height > 0 {
-      <div class="band" style.height="{ems(@drawn.stranded_height)}em">
+    if drawn.stranded_height > 0 {
+      <div class="band" style.height="{ems(drawn.stranded_height)}em">
         <h2><Icon name={icons.life_buoy}/>"Stranded: no path from the printer"</h2>
       </div>
     }
-    <svg class="arrows" viewBox="0 0 {@drawn.width} {@drawn.height}" aria-hidden="true">
-      for spot in @drawn.spots { <Arrow spot={spot}/> }
+    <svg class="arrows" viewBox="0 0 {drawn.width} {drawn.height}" aria-hidden="true">
+      for spot in drawn.spots { <Arrow spot={spot}/> }
     </svg>
-    for spot in @drawn.spots {
+    for spot in drawn.spots {
       <div class="spot" style.left="{ems(spot.corner.x)}em" style.top="{ems(spot.corner.y)}em">
         if handover_to(book.plan, spot.id, delivery.issue) is some(handover) {
           <Label handover={handover}/>
