@@ -5,4 +5,5 @@
   gap: 0.75rem;
 }
 
+p { margin: 0; }
 .danger { margin-inline-end: auto; }
