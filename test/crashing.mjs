@@ -4,9 +4,7 @@ import assert from "node:assert/strict"
 import { test } from "node:test"
 import { setTimeout as sleep } from "node:timers/promises"
 import { withTab } from "./support/chromium.mjs"
-
-const sightOf = tab => tab.run(() =>
-  [...document.querySelectorAll(".tally, .spot, .call")].map(it => it.textContent).join("\n"))
+import { sightOf } from "./support/screens.mjs"
 
 await withTab(async tab => {
   await test("the map, the calls, the choices and Undo outlast a killed browser", async () => {

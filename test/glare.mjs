@@ -42,6 +42,18 @@ await withTab(async tab => {
     assert.deepEqual(faultsIn(await measureText(tab, ".remove")), [])
   })
 
+  await test("the question about a changed name can be read, with an answer chosen", async () => {
+    await tab.open({ width: 360, height })
+    await tab.press("#stop-1", "Edit details")
+    await tab.run(() => document.querySelectorAll("form input")[1].focus())
+    await tab.send("Input.insertText", { text: " Flett" })
+    await tab.settle()
+    await tab.press("Same person")
+    assert.deepEqual(faultsIn(await measureText(tab, ".question")), [])
+    await tab.hover(".question button")
+    assert.deepEqual(faultsIn(await measureText(tab, ".question")), [])
+  })
+
   for (const width of [320, 390, 820, 940, 1100, 1270, 1920]) {
     await test(`the diagram is bold and its arrows are thick at ${width} pixels`, async () => {
       await tab.open({ width, height })

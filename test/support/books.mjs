@@ -13,3 +13,18 @@ export function bookOf(stops, { allNeedCalls = false } = {}) {
   const agreed = allNeedCalls ? { ...plan, links: [], subscriptions: [] } : plan
   return { plan, log: { agreed, briefings: [] }, next_id: stops.length }
 }
+
+// It has 50 stops and 2,000 readers, with the longest names that the forms take. A reader on each
+// round lapses every month, so every stop needs a call for every issue.
+export function largestBook() {
+  const book = bookOf(Array.from({ length: 50 }, (_, id) => ({
+    kind: id === 0 ? "printer" : id < 10 ? "volunteer" : "round",
+    name: `Stop ${id} `.padEnd(24, "x"),
+    person: `Person ${id} `.padEnd(24, "x"),
+    from: id === 0 ? undefined : id < 10 ? Math.floor((id - 1) / 3) : 1 + id % 9,
+  })))
+  for (const [, stop] of book.plan.stops) stop.phone = "7".repeat(24)
+  book.plan.subscriptions = Array.from({ length: 2000 }, (_, i) =>
+    ({ reader: `Reader ${i} `.padEnd(60, "x"), round: 10 + i % 40, first: 40, last: 49 + Math.floor(i / 40) }))
+  return book
+}

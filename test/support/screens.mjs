@@ -17,3 +17,11 @@ export const screens = {
   "the settings": ["Settings"],
   "starting over": ["Settings", "Start over…"],
 }
+
+// The totals, the map and the calls, as text.
+export const sightOf = tab => tab.run(() =>
+  [...document.querySelectorAll(".tally, .spot, .call")].map(it => it.textContent).join("\n"))
+
+// The name of each button that ticks off a call.
+export const callsIn = tab => tab.run(() =>
+  [...document.querySelectorAll(".call button")].map(it => it.ariaLabel))

@@ -1,0 +1,53 @@
+#!/usr/bin/env node
+// A month's calls and a backup, at the planned size. slow/three_years.mjs makes all 36 months'.
+import assert from "node:assert/strict"
+import { existsSync } from "node:fs"
+import { join } from "node:path"
+import { test } from "node:test"
+import { setTimeout as sleep } from "node:timers/promises"
+import { largestBook } from "./support/books.mjs"
+import { withTab } from "./support/chromium.mjs"
+import { callsIn, sightOf } from "./support/screens.mjs"
+
+// In characters. This is half of what Chromium allows.
+const room = 2_500_000
+
+const storedIn = tab => tab.run(() => Object.values(localStorage).join("").length)
+
+async function until(condition) {
+  for (let tries = 0; tries < 300 && !await condition(); tries++) await sleep(100)
+}
+
+await withTab(async tab => {
+  await tab.open({ width: 1440, saved: { book: largestBook() } })
+
+  await test("there's room for ten steps each way, and 36 months of calls", async () => {
+    for (let round = 10; round < 30; round++) await tab.press(`#label-${round}`, "#stop-0")
+    await tab.press(...Array(10).fill("Undo"), "Next issue")
+    const [before, calls] = [await storedIn(tab), await callsIn(tab)]
+    assert.equal(calls.length, 50)
+    await tab.press(...calls)
+    const monthly = await storedIn(tab) - before
+    assert.ok(monthly > 0 && before + 36 * monthly < room, `It takes ${before} + 36 × ${monthly}.`)
+  })
+
+  await test("the menu saves a file, and opens it in a browser that has nothing saved", async () => {
+    await tab.press("#stop-1", "Remove from the map")
+    const [saved, file] = [await sightOf(tab), join(tab.profile, "orrasay-tern-50.json")]
+    const downloads = { behavior: "allow", downloadPath: tab.profile }
+    await tab.sendToBrowser("Browser.setDownloadBehavior", downloads)
+    await tab.press("Settings", "Save to a file")
+    await until(() => existsSync(file))
+
+    await tab.open({ width: 1440 })
+    await tab.run(() => addEventListener("click", ({ target }) => {
+      if (target.type === "file") window.chooser = target
+    }))
+    await tab.press("Settings", "Open a file…")
+    const { result } = await tab.send("Runtime.evaluate", { expression: "window.chooser" })
+    await tab.send("DOM.setFileInputFiles", { objectId: result.objectId, files: [file] })
+    await until(() => tab.run(() => document.querySelector("dialog[open]") !== null))
+    await tab.press("Open", "Next issue")
+    assert.equal(await sightOf(tab), saved)
+  })
+})
