@@ -30,6 +30,8 @@ pub fn CallLog.new(starting_map: Plan, phones: Map<Party, Text> = Map()) -> Call
     result.at_start(id).duties == duties_of(starting_map, id, 49)
   }
 
+  claim every id: StopId { result.at_start(id).stop == starting_map.stops.get(id) }
+
   var starting = Map<StopId, Briefing>()
   for id, _ in starting_map.stops { starting[id] = briefing_of(starting_map, id, starting_issue) }
   CallLog { starting, briefings: Map(), phones }
@@ -53,13 +55,12 @@ fn CallLog.nearest_told(self, id: StopId, issue: Issue) -> Issue? {
 }
 
 pub fn CallLog.expected_by(self, id: StopId, issue: Issue) -> read Briefing {
-  claim if @told(id, issue) is some(it) { result.duties == it.duties }
-  claim result.duties
-    == if @nearest_told(id, issue) is some(nearest) {
-      @told(id, nearest)?.duties
-    } else {
-      @at_start(id).duties
-    }
+  claim if @told(id, issue) is some(it) { identical(result, it) }
+  claim if @nearest_told(id, issue) is some(nearest) {
+    @told(id, nearest) is some(it) and identical(result, it)
+  } else {
+    identical(result, @at_start(id))
+  }
 
   nearest = @nearest_told(id, issue) else return @at_start(id)
   @briefings[id][nearest]
@@ -67,6 +68,7 @@ pub fn CallLog.expected_by(self, id: StopId, issue: Issue) -> read Briefing {
 
 pub fn CallLog.tell(edit self, id: StopId, plan: Plan, issue: Issue) {
   claim @told(id, issue)?.duties == duties_of(plan, id, issue)
+  claim @told(id, issue)?.stop == plan.stops.get(id)
   claim not @needs_call(plan, id, issue)
   claim changes_one_call(old self, self, id, issue)
 
@@ -187,12 +189,13 @@ pub fn CallLog.people_to_ring(self, plan: Plan, id: StopId, issue: Issue) -> Lis
 // Whoever has a stop now, and whoever was told its duties, is rung if those duties have changed.
 pub proof fn each_person_is_rung(log: CallLog, plan: Plan, someone: Party, issue: Issue) {
   spec expected = log.expected_by(someone.id, issue)
+  spec was_told = expected.stop?.identity() == someone.person
+  spec has_name = (log.people.get(someone) else expected.stop?.person else "") != ""
+  spec has_number = (log.phones.get(someone) else expected.stop?.phone else "") != ""
 
   require expected.duties != duties_of(plan, someone.id, issue)
-  require (expected.stop?.identity() == someone.person
-      and log.last_told(someone.id, issue) is some(it)
-      and (it.person != "" or it.phone != ""))
-    or plan.stops.get(someone.id)?.identity() == someone.person
+  require plan.stops.get(someone.id)?.identity() == someone.person
+    or (was_told and (has_name or has_number))
 
   claim log.calls_to_make(plan, issue).has(someone.id)
   claim log.people_to_ring(plan, someone.id, issue).any(it => it.identity() == someone.person)
