@@ -10,6 +10,11 @@ It has no server, and keeps its data in the browser. It's written in Stet, whose
     stet prove            # proves the claims
     stet release          # writes the site to site/dist
 
+## Open questions
+
+1. **Should a replaced person with no name be stood down?** They are if they have a number, since they'd otherwise turn up. With neither, there's nobody to ring, so they aren't listed.
+2. **Should a file also hold the chosen issue and the bundle size?** It doesn't, so in another browser she chooses the issue again to see its calls.
+
 ## What the owner has decided
 
 1. **Calls are for one issue.** *Told* records only the chosen issue. A stop expects the duties and counts that it was last told for that issue; failing that, for the nearest earlier issue that it was told of; failing that, the starting map's in No. 49. It needs a call just when its duties differ from those, and the yellow marks and each "was" follow suit. A new bundle size makes no calls. In an older save, what each stop knew counts as told for the issue that was chosen.
@@ -28,7 +33,7 @@ It has no server, and keeps its data in the browser. It's written in Stet, whose
 - **When someone drops out,** tap their shape. *Find cover* gives all their handovers to one other stop. *Remove* leaves their copies in the red band, marked as stranded, to link one by one.
 - **Add** a carrier or a round, and then tap its supplier.
 - **Make the calls.** Changed counts turn yellow, and the people affected are flagged. Ring or text each from the list, and press *Told*.
-- **Choose an issue** at the top, and every count follows. Tap a round to add, renew or move its subscribers.
+- **Choose an issue** at the top, and every count follows. Tap a round to add, renew, move or delete its subscribers.
 - **Undo** is also Ctrl+Z, and Escape takes back a first tap. The settings have the bundle size, printing, saving and opening a file, and starting over.
 
 ## The rules that it keeps
@@ -36,33 +41,38 @@ It has no server, and keeps its data in the browser. It's written in Stet, whose
 A *stop* is the printer, a carrier or a round. These are proved for every plan, of the code in site/src/rules:
 
 - **Each paid copy is counted once.** The paid copies equal those that leave the printer plus those at stops that nobody supplies, and each reader's round hangs from just one of those places. A stop or a copy is stranded just when no path leads to it from the printer.
-- **A count is what the readers downstream have paid for,** from their first issue to their last, with a slip for each last one. The total of slips counts each of those once. A carrier hands on exactly what it gets.
+- **A count is what the readers downstream have paid for,** from the first issue to the last of each *term*, which is an unbroken run of paid issues, with a slip for each last one. The total of slips counts each of those once. A carrier hands on exactly what it gets.
 - **Bundles and loose copies add up to the count,** with less than a bundle loose. The bundles to open, with the copies that came loose, make up exactly the loose copies to hand on.
 - **There's never a loop, and nobody has two suppliers.** A link is refused just when it would make one of those, lead into the printer or out of a round, or name a stop that isn't there. A refused link changes nothing, and an accepted one changes no other link.
 - **Removing a carrier always works, and removes no subscriber,** no other stop and no link between other stops. Every subscriber is on a round that exists.
 - **Cover strands nobody who was getting copies.** The printer or any other carrier is accepted as cover, and takes on every handover of the absent carrier. The subscribers and the other stops stay, and so does every other link but the cover's own supply. A carrier with no supplier collects where the absent one did, even if that one was stranded, unless they were upstream of it. The cover has copies if the absent carrier had. They leave a supplier only if that path ran through the absent carrier, or the move gets them copies.
-- **Adding or editing a stop or a subscription changes just that one.** A subscription is accepted just when it's on a round.
-- **A stop is listed for a call just when its duties differ from those in the plan that it was last told of,** even if it's been removed. Both plans are counted for the chosen issue. Its duties are whether it's stranded, and each handover that it's in, with the count and the person at each end. No stop is listed twice. Telling one takes it off the list for every issue, and changes what no other knows.
-- **Each named person in a changed handover is among those to ring,** even if someone else now has their stop. That leaves out someone who's replaced and whose name was blank.
+- **Adding or editing a stop or a subscription changes just that one,** and so does deleting a subscription. A subscription is accepted just when it's on a round.
+- **Add a year gives the next twelve issues,** up to No. 9999, from the chosen one or from after the reader's last, whichever is later. No earlier issue gains or loses a copy, and only the one just before can lose a slip.
+- **A stop is listed for a call just when its duties differ from those that it expects,** by the owner's first rule, even if it's been removed. Its duties are whether it's stranded, and each handover that it's in, with the count and the person at each end. So no stop that's off the list expects another person or count. No stop is listed twice. Telling one takes it off that issue's list, and records nothing for another stop or issue.
+- **At a listed stop, whoever has it now is rung, and so is whoever was told its duties.** That leaves out someone who's replaced and has neither a name nor a number.
+- **No name or number adds or loses a call,** so long as the same people have the same stops. That the form's answer keeps them the same is only tested.
+- **Undo brings back the stops, links and subscriptions from before the latest change,** and an Undo and a Redo each reverse the other. Longer runs of them, and reloads, are only tested.
 
 The proofs stop at the edge of rules/. They don't say that a tap calls the right rule, or that a view draws its answer. A path is as `Chain.passes_through` defines it. They don't say which reason a refusal gives.
 
 These are only tested:
 
-- **Undo restores every link.** In generated sessions of linking, removing, covering, adding and subscribing, each Undo and Redo has to bring back the same labels and saved plan. Another test goes back and forward all 200 steps.
-- Saved data reads back the same, and outlasts a browser that's killed three seconds later (test/crashing.mjs). The log keeps no map for a carrier who was added, removed and told.
-- Two tabs stay in step, and one that has missed a save doesn't erase it. Starting over asks first.
-- Someone who has left the map is rung on their latest number.
+- **Undo restores every link.** In generated sessions of linking, removing, covering, adding, subscribing and reloading, each Undo and Redo has to bring back the same labels and saved plan. Another test goes back and forward all 200 steps, and a third goes ten each way after a reload.
+- Saved data reads back the same, and outlasts a browser that's killed three seconds later (test/crashing.mjs). An older save's calls carry over.
+- **A file brings back exactly what was saved,** and one that's cut short or breaks a rule changes nothing.
+- **Three years of monthly calls save** at 50 stops and 2,000 readers. With the longest names, that takes about 1.5 MB of the browser's 5. test/largest.mjs measures one month, and slow/three_years.mjs, which is run by hand, makes all 36.
+- Two tabs stay in step, and one that has missed a save doesn't erase it. Starting over and opening a file ask first.
+- Someone who has left the map is rung by their latest name and number.
 - All that's drawn or worded: the labels, totals, stranded marks, calls, forms and layout.
-- **It reads in glare** (test/glare.mjs). On 14 screens, at a phone's width and a laptop's, the words have a contrast of at least 7 to 1 and are at least 13 pixels high, under the pointer too, and a device that's set to dark changes no pixel. The diagram's type is bold, its arrows are thick and its targets are large. A narrow screen gets a taller diagram, whose words shrink by an eighth at most. Icons aren't measured, and nobody has yet tried it in the sun.
+- **It reads in glare** (test/glare.mjs). On 15 screens, at a phone's width and a laptop's, the words have a contrast of at least 7 to 1 and are at least 13 pixels high, under the pointer too, and a device that's set to dark changes no pixel. The diagram's type is bold, its arrows are thick and its targets are large. A narrow screen gets a taller diagram, whose words shrink by an eighth at most. Icons aren't measured, and nobody has yet tried it in the sun.
 - **Long names and large counts stay inside their shapes** (test/fitting.mjs), up to the 24 letters that the form takes and 9,999 copies. A name may be shortened, and a count never is. That's measured only in the font of the machine that runs the tests.
-- **A printout has every stop, count and total,** and none of the buttons or dialogs around the map (test/printing.mjs).
+- **A printout has every stop, count and total,** and none of the buttons or dialogs around the map (test/printing.mjs). No count is split or parted from its stop, on A4 either way up or on US Letter.
 
-Saved data is also checked at run time. It's rebuilt by the same edits that she makes, and isn't used if one is refused.
+A saved map or a file is also checked at run time. It's rebuilt by the same edits that she makes, and isn't used if one is refused.
 
 ## Where the brief was silent
 
-- A bundle is 20 copies, unless another size is chosen. The renewal slip goes in the last copy of a *term*, which is an unbroken run of paid issues.
+- A bundle is 20 copies, unless another size is chosen. The renewal slip goes in the last copy of each term.
 - A reader who renews after lapsing is still one row, which shows the term for the chosen issue. The form edits their latest term. Moving its first issue back to where an earlier term began replaces that one, and moving it into the middle of one is refused.
 - A cover keeps their own supplier. They collect where the absent carrier did if they have none, if they were downstream of that carrier, or if they're stranded and that carrier wasn't.
 - A new person at a stop needs a call, and so do their neighbors in the chain. So does the person they replace, who is on the same card. A new person who has the name of one who had that stop before is taken to be them, back again.
@@ -72,13 +82,13 @@ Saved data is also checked at run time. It's rebuilt by the same edits that she 
 - Undo doesn't unsay a call. Whoever was told of a change that's then undone is listed again.
 - Undo goes back 200 steps. A newly opened tab carries on from the saved steps, as after a reload.
 - A round can be removed only if it has no subscribers. Deleting a subscription takes it out of past issues too, so to end one, change its last issue.
-- Opening a file leaves the chosen issue and the bundle size as they were. A file is refused if a stop or a reader has no name, or two stops have the same one. It has no checksum, so an edited file opens if it keeps the rules.
+- A file is refused if a stop or a reader has no name, or two stops have the same one. It has no checksum, so an edited file opens if it keeps the rules.
 - A shape has two lines for its name and one for its person. Anything longer ends in an ellipsis, and is whole in the stop's details.
-- A printout is laid out the same way from any screen, and shrinks to fit one sheet. A map that's too tall for that in 6-point type prints as the list, which on upright A4 is past 16 rounds.
+- A printout is laid out the same way from any screen, and shrinks to fit one sheet. A map that's too tall for that in 6-point type prints as the list, which on upright A4 is past about 16 rounds.
 
 ## The code
 
-In site/src, rules/ has the rules and their claims, state/ has the vars, and views/ has the markup and its styles. The layout, the wording, the sample island and the page tests are beside them. The scripts in test/ drive Chromium from Node, since a page test can't ask about colors, type or sheets of paper.
+In site/src, rules/ has the rules and their claims, state/ has the vars, and views/ has the markup and its styles. The layout, the wording, the sample island, the backup file and the page tests are beside them. The scripts in test/ drive Chromium from Node, since a page test can't ask about colors, type or sheets of paper.
 
 It uses Stet's look, icons, dialogs, menus, shortcuts and data table. These parts might have fitted, and were left:
 
