@@ -12,20 +12,33 @@ It has no server, and keeps its data in the browser. It's written in Stet, whose
 
 ## Open questions
 
-1. **Should a replaced person with no name be stood down?** They are if they have a number, since they'd otherwise turn up. With neither, there's nobody to ring, so they aren't listed.
-2. **Should a file also hold the chosen issue and the bundle size?** It doesn't, so in another browser she chooses the issue again to see its calls.
+1. **Should a carrier who's told that they aren't needed, and is then removed for good, get another call?** They don't, since they have no duties either way and calls keep their rule. But they may think that they're back next month.
+2. **Should the link that follows *Add* also offer *No. 49 only*?** It's always made on the usual map, and the bar then offers that as for any other link.
 
 ## What the owner has decided
 
 1. **Calls are for one issue.** *Told* records only the chosen issue. A stop expects the duties and counts that it was last told for that issue; failing that, for the nearest earlier issue that it was told of; failing that, the starting map's in No. 49. It needs a call just when its duties differ from those, and the yellow marks and each "was" follow suit. A new bundle size makes no calls. In an older save, what each stop knew counts as told for the issue that was chosen.
 2. **Undo outlasts a reload,** for the nearest ten steps of Undo and ten of Redo. Another tab's change to the map ends them. Undo doesn't unsay a call.
-3. **She can save a file,** of the map, the subscriptions and what everyone was told, and open it in any browser. Opening asks first, replaces all three, and ends Undo. A file that's damaged or breaks a rule is refused, and changes nothing.
+3. **She can save a file,** of the map, its one-offs, the subscriptions and what everyone was told, and open it in any browser. Opening asks first, replaces them all, and ends Undo. It also restores the chosen issue and the bundle size, unless the file is an older one. A file that's damaged or breaks a rule is refused, and changes nothing.
 4. **A lapsed reader's year starts at the chosen issue,** and earlier issues keep their counts. A reader whose last issue is the one just before the chosen issue, or later, is extended from there. A subscription can be deleted, as one step of Undo.
-5. **When who to ring changes, the form asks whether it's the same person,** even if the name was blank. If so, no call is added or lost. A new place name or phone number makes no calls.
+5. **When who to ring changes, the form asks whether it's the same person,** even if the name was blank. If so, no call is added or lost. A replaced person with no name is stood down if they have a number. A new place name or phone number makes no calls.
 6. **Long names may be cut.**
 7. **A map that's too long for one sheet prints as a list of handovers,** so each count is whole, and on the same sheet as its stop.
-8. **It's planned for up to 50 stops and 2,000 readers.** At that size, three years of monthly calls still save.
+8. **It's planned for up to 50 stops and 2,000 readers.** At that size, three years of monthly calls, with five one-offs a month, still save.
 9. **The page chooses where a cover collects,** and the bar names their supplier whenever it's a new one.
+
+### One-offs
+
+Besides the *usual map*, each issue may have *one-offs*, which are absences and links. **An issue's map is the usual map with its one-offs applied, oldest first.** Counts, stranded marks, calls and printouts follow the chosen issue's map.
+
+1. **Away** runs from the chosen issue to a last one, for twelve issues at most. Each gets an absence, which acts there as *Find cover* or *Remove* does. It's wholly refused if the carrier or the cover is already away in one, and the first such issue is named.
+2. **An away carrier** stays in sight, marked "Away", without arrows or red. They can be edited or removed, but not linked or chosen as cover. A carrier with no links who isn't away is marked "Spare", and can be linked or cover.
+3. **A link or a cut** is judged on the chosen issue's map. It's a one-off if that issue already has one, and otherwise changes the usual map, as the link that follows *Add* always does. The bar says which, and offers the other within the same step of Undo. *Every issue* also ends that stop's one-off links in the chosen issue, and is refused if the usual map would have a loop.
+4. **Each arrow that isn't on the usual map says so,** on paper too. The chosen issue's one-offs are listed in words, each with a *Cancel* for that issue alone.
+5. **Find cover and Remove are for good.** They act on the usual map, and end that carrier's own absences and one-off supply. *Find cover* also takes over their place as cover or supplier in other one-offs.
+6. **A one-off is broken** while its cover or supplier is gone, is the stop itself, is away by an earlier one-off, or would make a looped link. It then counts as *Nobody*, and is listed as broken. That never blocks a change, but the bar names the first issue, from the chosen one on, where the change broke one.
+7. **An away or spare carrier has no duties,** and their call says that they aren't needed for that issue.
+8. **Each action is one step of Undo,** however many issues it spans. One-offs outlast a reload.
 
 ## Using it
 
