@@ -47,7 +47,7 @@ await withTab(async tab => {
     const { result } = await tab.send("Runtime.evaluate", { expression: "window.chooser" })
     await tab.send("DOM.setFileInputFiles", { objectId: result.objectId, files: [file] })
     await until(() => tab.run(() => document.querySelector("dialog[open]") !== null))
-    await tab.press("Open", "Next issue")
+    await tab.press("Open")
     assert.equal(await sightOf(tab), saved)
   })
 })

@@ -85,12 +85,31 @@ test "a file has each issue's calls, and those to people who have left the map" 
   choose_file(other, save_file(tab))
   other.click("Open")
   for target in ["Add", "Add to the map", css("#stop-{ferry}"), "Previous issue"] {
-    tab.click(target)
+    for it in [tab, other] { it.click(target) }
   }
 
-  for target in ["Add", "Add to the map", css("#stop-{ferry}")] { other.click(target) }
   for _ in 49..=51 {
     expect map_and_calls(other) == map_and_calls(tab)
     for it in [tab, other] { it.click("Next issue") }
   }
+}
+
+test "a file restores the chosen issue and the bundle size, unless it's an older one" {
+  set_time_limit(120s)
+  first = open_small_plan(browser: "laptop")
+  for target in ["Next issue", "Settings", "Bundles of 25"] { first.click(target) }
+  file = save_file(first)
+  is_older = each(false, true)
+
+  tab = open_tab("/")
+  for target in ["Previous issue", "Settings", "Bundles of 10"] { tab.click(target) }
+  choose_file(tab, if is_older { file.replace(`,"issue":50,"bundle_size":25`, "") } else { file })
+  tab.click("Open")
+  tab.reload()
+  expect label(tab, van)
+    == if is_older {
+      "Press to Van: 4 bundles + 5 loose 2 slips"
+    } else {
+      "Press to Van: 2 bundles + 13 loose no slips"
+    }
 }

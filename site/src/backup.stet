@@ -2,9 +2,18 @@
 import json { Json }
 import ./rules/call_log { CallLog }
 import ./rules/chain { StopId }
+import ./rules/issue { Issue }
+import ./rules/load { BundleSize }
 import ./rules/plan { Plan }
 
-pub data Backup { plan: Plan, log: CallLog, next_id: StopId }
+// An older file has no issue or bundle size.
+pub data Backup {
+  plan: Plan,
+  log: CallLog,
+  next_id: StopId,
+  issue: Issue? = none,
+  bundle_size: BundleSize? = none,
+}
 
 pub Backup is Json { is_saved = true }
 

@@ -154,7 +154,8 @@ pub fn date_older_calls() {
 
 pub fn back_up() -> Backup {
   _ = catch_up()
-  Backup { plan: @plan, log: @log, next_id: @saved.value.next_id }
+  (issue, bundle_size) = (delivery.issue, delivery.bundle_size)
+  Backup { plan: @plan, log: @log, next_id: @saved.value.next_id, issue, bundle_size }
 }
 
 pub fn restore(backup: Backup) {
@@ -166,6 +167,8 @@ pub fn restore(backup: Backup) {
   })
 
   forget_history()
+  if backup.issue is some(issue) { delivery.choose_issue(issue) }
+  if backup.bundle_size is some(size) { delivery.choose_bundle_size(size) }
 }
 
 pub fn start_over() {
