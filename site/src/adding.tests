@@ -27,8 +27,21 @@ test "two taps add a carrier, who gets a name of their own" {
     tab.click("Cancel")
   }
 
-  expect labels(tab)[..2]
-    == ["Volunteer 1: 0 stranded Tap to link", "Volunteer 2: 0 stranded Tap to link"]
+  expect labels(tab)[..2] == ["Volunteer 1: Spare Tap to link", "Volunteer 2: Spare Tap to link"]
+}
+
+test "a carrier with no links is spare, but a round with none is stranded" {
+  tab = open_small_plan()
+  for target in ["Add", "Add to the map", "Cancel"] { tab.click(target) }
+  expect tab.count(css(".band, .loose-end")) == 0 and to_call(tab) == []
+  tap_stop(tab, first_new_id)
+  expect tab.is_visible("Spare, with nothing to collect or hand on.")
+  expect tab.count(css(".cut-off")) == 0
+
+  relink(tab, hill, first_new_id)
+  expect label(tab, first_new_id) == "Volunteer 1: 25 stranded Tap to link"
+  for target in ["Add", css(".kinds button", text: "Round"), "Add to the map"] { tab.click(target) }
+  expect label(tab, first_new_id + 1) == "Round 1: 0 stranded Tap to link"
 }
 
 test "a name that's in use is refused, and a form that's canceled changes nothing" {

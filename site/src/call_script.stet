@@ -3,6 +3,7 @@ import ./naming { is_taken }
 import ./rules/briefing { Briefing }
 import ./rules/call_log { CallLog }
 import ./rules/chain { StopId }
+import ./rules/counts { is_idle }
 import ./rules/duties { Duties, Handover, Party, duties_of }
 import ./rules/issue { Issue }
 import ./rules/load { BundleSize }
@@ -35,6 +36,8 @@ pub fn Comparison.script(self, id: StopId) -> List<Line> {
   if not @plan.stops.has(id) {
     return [say("You're off the map, with nothing to collect or hand on")]
   }
+
+  if is_idle(@plan, id) { return [say("You're not needed for No. {@issue}")] }
 
   var lines = List<Line>()
   if now.is_stranded {

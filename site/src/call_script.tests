@@ -35,6 +35,11 @@ test "people hear that they're stranded, and that they no longer are" {
     == ["You're off the map, with nothing to collect or hand on."]
 }
 
+test "a carrier who's left with no links hears that they aren't needed" {
+  plan = edited_plan([:relink(van, hill), :relink(van, glen), :cut(porch)])
+  expect script(small_plan(), plan, porch) == ["You're not needed for No. 49."]
+}
+
 test "a new driver hears everything, and the others hear who to look for" {
   var plan = small_plan()
   plan.edit_stop(van, Stop { kind: :van, name: "Van", person: "Walt" })

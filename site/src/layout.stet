@@ -2,7 +2,7 @@
 // and are otherwise tucked in beneath it. So a narrow screen gets a taller diagram, and not smaller
 // words. Sizes are in pixels, at the normal size of text.
 import ./rules/chain { StopId }
-import ./rules/counts { receivers, unsupplied }
+import ./rules/counts { is_idle, receivers, unsupplied }
 import ./rules/plan { Plan, printer }
 
 pub const stop_width = 160
@@ -23,7 +23,8 @@ pub data Point { x: Int, y: Int }
 // `corner` is the top left one. `route` is the path of the arrow that leads here, if there is one.
 pub data Spot { key id: StopId, corner: Point, route: List<Point> = [] }
 
-// The spots are in reading order. The stranded ones come first, in a band along the top.
+// The spots are in reading order. The stranded ones come first, in a band along the top, and
+// then the carriers who have no links.
 pub data Layout { spots: List<Spot>, width: Int, height: Int, stranded_height: Int }
 
 type Sheet { room: Int, spots: List<Spot> = [], next_y: Int = 0 }
@@ -31,6 +32,7 @@ type Sheet { room: Int, spots: List<Spot> = [], next_y: Int = 0 }
 pub fn arrange(plan: Plan, room: Int) -> Layout {
   var sheet = Sheet { room }
   stranded_height = sheet.place_stranded(plan)
+  sheet.place_idle(plan)
   sheet.place_printer(plan)
   width = stop_width + fork_width / 2 + (sheet.spots.map(spot => spot.corner.x).max() else 0)
   Layout { spots: sheet.spots, width, height: sheet.next_y, stranded_height }
@@ -38,12 +40,24 @@ pub fn arrange(plan: Plan, room: Int) -> Layout {
 
 // Returns the height of the band.
 fn Sheet.place_stranded(edit self, plan: Plan) -> Int {
-  heads = unsupplied(plan)
+  heads = unsupplied(plan).filter(id => not is_idle(plan, id))
   if heads.is_empty() { return 0 }
   @next_y = stranded_heading_height
   for id in heads { _ = @place(plan, id, fork_width + label_reach) }
   @next_y += row_gap * 2
   @next_y - row_gap * 2
+}
+
+// They have no arrows, so they stand side by side, as many to a row as fit.
+fn Sheet.place_idle(edit self, plan: Plan) {
+  pitch = fork_width + label_reach + stop_width
+  for row in plan.stops.keys().filter(id => is_idle(plan, id)).chunks(max(@room / pitch, 1)) {
+    for column, id in row {
+      @spots.push(Spot { id, corner: Point { x: (column + 1) * pitch - stop_width, y: @next_y } })
+    }
+
+    @next_y += row_height + row_gap
+  }
 }
 
 // The printer has no label beside it, so its arrows can drop straight down.

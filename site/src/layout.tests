@@ -20,7 +20,9 @@ test "each stop is drawn once, and only the stranded are in the band" (
   layout = arrange(plan, room)
   expect layout.spots.map(spot => spot.id).sorted() == plan.stops.keys().sorted()
   for spot in layout.spots {
-    expect (spot.corner.y < layout.stranded_height) == is_stranded(plan, spot.id)
+    has_links = plan.chain.links().any(link => link.from == spot.id or link.to == spot.id)
+    expect (spot.corner.y < layout.stranded_height)
+      == (is_stranded(plan, spot.id) and (has_links or plan.role(spot.id) == :round))
     expect spot.corner.x + stop_width <= layout.width
       and spot.corner.y + row_height <= layout.height
   }
@@ -54,4 +56,10 @@ test "the diagram grows taller to fit a phone" {
   (wide, narrow) = (arrange(small_plan(), 1000), arrange(small_plan(), 400))
   expect 900 < wide.width <= 1000 and narrow.width <= 400
   expect narrow.height > wide.height
+}
+
+test "carriers who have no links share a row if there's room" {
+  plan = edited_plan([:add(8), :add(9), :add(10), :add(11)])
+  expect arrange(plan, 1000).spots[..5].map(spot => spot.corner.y) == [0, 0, 0, 88, 176]
+  expect arrange(plan, 400).spots[..5].map(spot => spot.corner.y) == [0, 88, 176, 264, 352]
 }

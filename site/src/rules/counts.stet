@@ -61,6 +61,11 @@ pub fn is_stranded(plan: Plan, id: StopId) -> Bool {
   not plan.chain.passes_through(id, printer)
 }
 
+// A carrier who has no links has nothing to collect or hand on, and isn't shown as stranded.
+pub fn is_idle(plan: Plan, id: StopId) -> Bool {
+  plan.role(id) == :carrier and plan.supplier(id) is none and receivers(plan, id).is_empty()
+}
+
 // The stops along a path are either all stranded, or all supplied.
 pub proof fn stranded_together(plan: Plan, id: StopId, via: StopId) {
   decreases plan.chain.rank_of(id)

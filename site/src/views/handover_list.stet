@@ -1,6 +1,6 @@
 // What's printed in place of a map that's too long for one sheet.
 import ../rules/chain { StopId }
-import ../rules/counts { is_stranded, load_of }
+import ../rules/counts { is_idle, is_stranded, load_of }
 import ../rules/plan { printer }
 import ../state/book
 import ../state/calls
@@ -33,6 +33,8 @@ view Entry(id: StopId) {
         <b>"{packing.bundles.with_noun("bundle", "bundles")} + {packing.loose} loose "</b>
         {slips(load.slips)}
       </p>
+    } else if is_idle(book.plan, id) {
+      <p><b>"Spare"</b></p>
     } else if id != printer {
       <p>"from nobody"</p>
       <p><strong class="dry">"{load.copies} stranded"</strong></p>

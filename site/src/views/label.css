@@ -27,6 +27,10 @@
   background: var(--oilskin);
 }
 
+.idle {
+  border-style: dashed;
+}
+
 .loose-end {
   border-color: var(--buoy);
   background: var(--buoy);

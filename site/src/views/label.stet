@@ -1,6 +1,6 @@
 // The count that's written on an arrow.
 import ../rules/chain { StopId }
-import ../rules/counts { is_stranded, load_of }
+import ../rules/counts { is_idle, is_stranded, load_of }
 import ../rules/duties { Handover }
 import ../state/book
 import ../state/delivery
@@ -38,15 +38,23 @@ fn is_known_at_both_ends(handover: Handover) -> Bool {
 
 // It stands in for the label of a stop that nobody supplies, and is tapped in the same way.
 pub view LooseEnd(id: StopId) {
+  is_spare = is_idle(book.plan, id)
+
   <button
     id="label-{id}"
-    class="plain label loose-end"
+    class="plain label"
+    class.loose-end={not is_spare}
+    class.idle={is_spare}
     aria-pressed={linking.question == :supplier_of(id)}
     on.click={linking.ask(:supplier_of(id))}
   >
     <span class="sr-only">"{name_of(book.plan, id)}: "</span>
-    <b>"{load_of(book.plan, id, delivery.issue).copies}"</b>
-    <span>" stranded "</span>
+    if is_spare {
+      <b>"Spare "</b>
+    } else {
+      <b>"{load_of(book.plan, id, delivery.issue).copies}"</b>
+      <span>" stranded "</span>
+    }
     <small>"Tap to link"</small>
   </button>
 }

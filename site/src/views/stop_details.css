@@ -13,7 +13,7 @@ a { color: inherit; font-weight: 700; }
 
 .kind { display: flex; align-items: center; gap: 0.35rem; font-weight: 700; }
 
-.pickup, .drops, .cut-off {
+.pickup, .drops, .cut-off, .idle {
   padding: 0.6rem 0.75rem;
   border: 2px solid var(--ink);
   border-radius: var(--radius);
@@ -21,6 +21,7 @@ a { color: inherit; font-weight: 700; }
 }
 
 .cut-off { border: 0; background: var(--buoy); color: var(--paper); font-weight: 700; }
+.idle { border-style: dashed; font-weight: 700; }
 
 .pile, .singles { display: flex; flex-wrap: wrap; gap: 0.4rem 3px; }
 .pile { margin-block: 0.45rem; }

@@ -1,7 +1,7 @@
 // One stop's part in the day, and what can be done with it.
 import icons { Icon }
 import ../rules/chain { StopId }
-import ../rules/counts { load_of }
+import ../rules/counts { is_idle, load_of }
 import ../rules/duties { Duties, duties_of }
 import ../rules/load { Load }
 import ../rules/stop { Role }
@@ -15,8 +15,6 @@ import ./kind_icon { KindIcon }
 
 pub view StopDetails(id: StopId) {
   stop = book.plan.stops.get(id) else return
-  duties = duties_of(book.plan, id, delivery.issue)
-  load = load_of(book.plan, id, delivery.issue)
 
   <section class="details">
     <header>
@@ -24,17 +22,28 @@ pub view StopDetails(id: StopId) {
       <h2 id="panel-title" tabindex="-1">{stop.name}</h2>
       <a href={Href.tel(stop.phone)}>{stop.contact()}</a>
     </header>
-    if duties.is_stranded {
-      <p class="cut-off">"Stranded: no path leads here from the printer."</p>
+    if is_idle(book.plan, id) {
+      <p class="idle">"Spare, with nothing to collect or hand on."</p>
+    } else {
+      <Handovers id={id}/>
     }
-    <div class="pickup">
-      <h3>{pickup_title(duties, load)}</h3>
-      <Pile load={load}/>
-      <p>{spoken(load, delivery.bundle_size)}</p>
-    </div>
-    if not duties.drops.is_empty() { <Drops duties={duties} load={load}/> }
     <Actions id={id} role={stop.kind.role}/>
   </section>
+}
+
+view Handovers(id: StopId) {
+  duties = duties_of(book.plan, id, delivery.issue)
+  load = load_of(book.plan, id, delivery.issue)
+
+  if duties.is_stranded {
+    <p class="cut-off">"Stranded: no path leads here from the printer."</p>
+  }
+  <div class="pickup">
+    <h3>{pickup_title(duties, load)}</h3>
+    <Pile load={load}/>
+    <p>{spoken(load, delivery.bundle_size)}</p>
+  </div>
+  if not duties.drops.is_empty() { <Drops duties={duties} load={load}/> }
 }
 
 fn pickup_title(duties: Duties, load: Load) -> Text {
