@@ -23,8 +23,11 @@ pub fn Backup.file_text(self) -> Text { json.encode(self) }
 // they're read.
 pub fn read_backup(text: Str) -> Backup? {
   backup = json.decode_strict<Backup>(text) catch _ { return none }
-  ids = backup.plan.stops.keys() + backup.log.stops()
-  if ids.all(id => id < backup.next_id) and is_well_named(backup.plan) { backup } else { none }
+  helpers = backup.plan.one_offs.filter_map(it => it.helper)
+  ids = backup.plan.stops.keys() + backup.log.stops() + helpers
+  is_sound =
+    ids.all(id => id < backup.next_id) and helpers.all(id => backup.plan.role(id) != :round)
+  if is_sound and is_well_named(backup.plan) { backup } else { none }
 }
 
 // The forms also refuse names that only look blank or alike, but earlier versions let those in.

@@ -1,4 +1,4 @@
-import ./rules/fixtures { Edit, edited_plan, hill, small_plan, van }
+import ./rules/fixtures { Edit, edited_plan, ferry, hill, next_one_off, small_plan, van }
 import ./rules/issue { Issue }
 import ./rules/stop { Stop }
 import ./rules/subscription { Subscription }
@@ -47,4 +47,22 @@ test "a file that has been edited to break a rule isn't read" {
     (`"next_id":8`, `"next_id":7`),
   )
   expect read_backup(text) is not none and read_backup(text.replace(good, bad)) is none
+}
+
+test "a file whose one-offs have been edited to break a rule isn't read" {
+  var plan = small_plan()
+  plan.add_one_off(next_one_off(plan, 50, :absence, van, ferry))
+  plan.add_one_off(next_one_off(plan, 50, :link, hill, none))
+  text = Backup { plan, log: CallLog(small_plan()), next_id: 8 }.file_text()
+  (good, bad) = each(
+    (`"stop":1,`, `"stop":0,`),
+    (`"stop":1,`, `"stop":5,`),
+    (`"stop":4}`, `"stop":99}`),
+    (`"stop":4}`, `"stop":1}`),
+    (`"helper":3`, `"helper":5`),
+    (`"helper":3`, `"helper":8`),
+    (`"number":2`, `"number":1`),
+    (`"issue":50`, `"issue":0`),
+  )
+  expect read_backup(text)?.plan == plan and read_backup(text.replace(good, bad)) is none
 }

@@ -49,6 +49,7 @@ pub fn explain_refusal(plan: Plan, refusal: Refusal) -> Text {
     :round_supplies(id) => "{name_of(plan, id)} is a round, and hands only to its readers."
     :covers_itself(id) => "{name_of(plan, id)} is the one that's dropping out."
     :has_subscribers(id) => "{name_of(plan, id)} has subscribers. Move them to another round first."
+    :away(id, issue) => "{name_of(plan, id)} is already away for No. {issue}."
     :unknown_stop | :wrong_kind | :id_in_use | :out_of_date =>
       "The map has changed since you began. Try again."
   }

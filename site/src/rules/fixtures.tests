@@ -6,6 +6,7 @@
 //           → Ferry → Islet
 import ./chain { Link, StopId }
 import ./issue { Issue }
+import ./one_off { Change, OneOff }
 import ./plan { Plan, printer }
 import ./stop { Stop }
 import ./subscription { Subscription }
@@ -63,6 +64,16 @@ fn subscribe(edit plan: Plan, round: StopId, count: Int, first: Issue, last: Iss
       last,
     })
   }
+}
+
+pub fn next_one_off(
+  plan: Plan,
+  issue: Issue,
+  change: Change,
+  stop: StopId,
+  helper: StopId?,
+) -> OneOff {
+  OneOff { number: plan.next_number(), issue, change, stop, helper }
 }
 
 type FewIds = Int where 0 <= it <= 11

@@ -1,5 +1,5 @@
-// The plans that Undo and Redo lead to. A step has all the stops and links, but only the
-// subscriptions that differ, so that steps are small enough to save.
+// The plans that Undo and Redo lead to. A step has all the stops, links and one-offs, but only
+// the subscriptions that differ, so that steps are small enough to save.
 import json { Json }
 import ./plan { Plan }
 import ./subscription { Subscription }

@@ -1,7 +1,9 @@
-// The whole arrangement for a delivery day. Every change to it goes through this file, and one
-// that's refused changes nothing.
+// The whole arrangement: the usual map, its subscribers and each issue's one-offs. Every change to
+// it goes through this file, and one that's refused changes nothing.
 import json { Json }
 import ./chain { Chain, Link, StopId }
+import ./issue { Issue }
+import ./one_off { OneOff }
 import ./stop { Role, Stop }
 import ./subscription { Subscription }
 
@@ -17,11 +19,13 @@ pub type Refusal =
   | round_supplies(StopId)
   | covers_itself(StopId)
   | has_subscribers(StopId)
+  | away(StopId, Issue)
 
 pub type Plan {
   pub readonly stops: Map<StopId, Stop>,
   pub readonly chain: Chain,
   pub readonly subscriptions: List<Subscription>,
+  pub readonly one_offs: List<OneOff>,
 }
   // There's just one printer.
   claim @stops.has(printer)
@@ -32,13 +36,21 @@ pub type Plan {
   }
   // Every subscriber is on a round that exists.
   claim every subscription in @subscriptions { role_of(@stops, subscription.round) == :round }
+  // Every one-off is about a stop that exists. Only a carrier is away, and nobody supplies the
+  // printer.
+  claim every one_off in @one_offs { suits(@stops, one_off) }
 
 fn role_of(stops: Map<StopId, Stop>, id: StopId) -> Role? { stops.get(id)?.kind.role }
+
+fn suits(stops: Map<StopId, Stop>, one_off: OneOff) -> Bool {
+  role = role_of(stops, one_off.stop)
+  role == :carrier or (role == :round and one_off.change == :link)
+}
 
 pub fn Plan.new(press: Stop) -> Plan {
   var stops = Map<StopId, Stop>()
   stops[printer] = Stop { ..press, kind: :printer }
-  Plan { stops, chain: Chain(), subscriptions: [] }
+  Plan { stops, chain: Chain(), subscriptions: [], one_offs: [] }
 }
 
 // It's none if there's no such stop.
@@ -132,7 +144,7 @@ spec fn changes_one_stop(before: Plan, after: Plan, id: StopId, stop: Stop) -> B
   }
 }
 
-// Whoever the stop supplied is left with no supplier.
+// Whoever the stop supplied is left with no supplier. Its own one-offs end, and the others stay.
 pub fn Plan.remove_stop(edit self, id: StopId) {
   claim if (old self).role(id) == :carrier { succeeds }
   claim fails == (id == printer or any it in old @subscriptions { it.round == id })
@@ -150,6 +162,7 @@ pub fn Plan.remove_stop(edit self, id: StopId) {
   if @subscriptions.any(it => it.round == id) { fail Refusal.has_subscribers(id) }
   @chain.detach(id)
   @stops.retain((other, _) => other != id)
+  @one_offs.retain(it => it.stop != id)
 }
 
 pub fn Plan.subscribe(edit self, subscription: Subscription) {
@@ -187,16 +200,50 @@ pub fn Plan.unsubscribe(edit self, position: Size) {
   _ = @subscriptions.remove(position)
 }
 
-// The same stops and links. It's none unless each of these subscriptions is on one of its rounds.
+// They're oldest first.
+pub fn Plan.one_offs_in(self, issue: Issue) -> List<OneOff> {
+  @one_offs.filter(it => it.issue == issue)
+}
+
+pub fn Plan.is_away(self, id: StopId, issue: Issue) -> Bool {
+  @one_offs.any(it => it.issue == issue and it.is_absence_of(id))
+}
+
+fn Plan.last_number(self) -> Int { @one_offs.last()?.number else 0 }
+
+pub fn Plan.next_number(self) -> Int { @last_number() + 1 }
+
+pub fn Plan.add_one_off(edit self, one_off: OneOff) {
+  if not suits(@stops, one_off) { fail Refusal.wrong_kind }
+  if one_off.number <= @last_number() { fail Refusal.id_in_use }
+  if @is_away(one_off.stop, one_off.issue) { fail Refusal.away(one_off.stop, one_off.issue) }
+  @one_offs.push(one_off)
+}
+
+// Just the stops and their usual links.
+pub fn Plan.bare(self) -> Plan {
+  Plan { stops: @stops, chain: @chain, subscriptions: [], one_offs: [] }
+}
+
+// The same stops and subscriptions, with the links of a plan that has some of these stops.
+pub fn Plan.with_links_of(self, other: Plan) -> Plan {
+  require other.stops.all((id, _) => other.role(id) == @role(id))
+
+  Plan { stops: @stops, chain: other.chain, subscriptions: @subscriptions, one_offs: [] }
+}
+
+// The same stops, links and one-offs. It's none unless each of these subscriptions is on one of its
+// rounds.
 pub fn Plan.with_subscriptions(self, take subscriptions: List<Subscription>) -> Plan? {
   if subscriptions.any(it => @role(it.round) != :round) { return none }
-  Plan { stops: @stops, chain: @chain, subscriptions }
+  Plan { stops: @stops, chain: @chain, subscriptions, one_offs: @one_offs }
 }
 
 pub data SavedPlan is Json {
   stops: Map<StopId, Stop>,
   links: List<Link>,
   subscriptions: List<Subscription>,
+  one_offs: List<OneOff> = [],
 }
 
 pub Plan is Json
@@ -205,7 +252,12 @@ pub Plan is Json
 // rule.
 pub Plan is StandIn {
   fn stand_in(self) -> SavedPlan {
-    SavedPlan { stops: @stops, links: @chain.links(), subscriptions: @subscriptions }
+    SavedPlan {
+      stops: @stops,
+      links: @chain.links(),
+      subscriptions: @subscriptions,
+      one_offs: @one_offs,
+    }
   }
 
   fn from_stand_in(take saved: SavedPlan) -> Plan? {
@@ -223,5 +275,6 @@ fn rebuild(saved: SavedPlan) -> Plan {
 
   for link in saved.links { plan.link(link) }
   for subscription in saved.subscriptions { plan.subscribe(subscription) }
+  for one_off in saved.one_offs { plan.add_one_off(one_off) }
   plan
 }

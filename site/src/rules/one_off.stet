@@ -1,0 +1,18 @@
+// A change to the usual map that's for one issue only.
+import json { Json }
+import ./chain { StopId }
+import ./issue { Issue }
+
+pub type Change = absence | link
+
+// `helper` is the cover for an absence, or the supplier for a link, and is none for Nobody. They
+// may since have left the map. `number` tells one-offs apart, and is lower for an older one.
+pub data OneOff is Json {
+  key number: Int,
+  issue: Issue,
+  change: Change,
+  stop: StopId,
+  helper: StopId?,
+}
+
+pub fn OneOff.is_absence_of(self, id: StopId) -> Bool { @change == :absence and @stop == id }
