@@ -55,6 +55,16 @@ pub fn change_person(tab: BrowserTab, id: StopId, name: Str, answer: Str) {
   tab.click("Close")
 }
 
+// `until` is the last issue, as its menu has it.
+pub fn send_away(tab: BrowserTab, id: StopId, cover: StopId?, until: Str? = none) {
+  tap_stop(tab, id)
+  if until is some(last) { tab.type("Last issue away", last) }
+  tab.click("Away")
+  if cover is some(other) { tap_stop(tab, other) } else { tab.click("Nobody") }
+}
+
+pub fn bar(tab: BrowserTab) -> Text { tab.texts(css(".prompt"))[0] }
+
 pub fn refusals(tab: BrowserTab) -> List<Text> { tab.texts(css(".refusal")) }
 
 pub fn to_call(tab: BrowserTab) -> List<Text> { tab.texts(css(".call h3")) }

@@ -1,4 +1,5 @@
 // How counts and refusals are put into words.
+import ./rules/away { Span }
 import ./rules/chain { BadLink, StopId }
 import ./rules/load { BundleSize, Load }
 import ./rules/plan { Plan, Refusal }
@@ -9,6 +10,10 @@ pub fn copies(count: Int) -> Text { count.with_noun("copy", "copies") }
 
 pub fn slips(count: Int) -> Text {
   if count == 0 { "no slips" } else { count.with_noun("slip", "slips") }
+}
+
+pub fn issues(span: Span) -> Text {
+  if span.first == span.last { "No. {span.first}" } else { "Nos. {span.first} to {span.last}" }
 }
 
 // A load as it would be said aloud, with no "0 bundles" or "0 loose".
@@ -49,7 +54,7 @@ pub fn explain_refusal(plan: Plan, refusal: Refusal) -> Text {
     :round_supplies(id) => "{name_of(plan, id)} is a round, and hands only to its readers."
     :covers_itself(id) => "{name_of(plan, id)} is the one that's dropping out."
     :has_subscribers(id) => "{name_of(plan, id)} has subscribers. Move them to another round first."
-    :away(id, issue) => "{name_of(plan, id)} is already away for No. {issue}."
+    :away(id, issue) => "{name_of(plan, id)} is away for No. {issue}."
     :unknown_stop | :wrong_kind | :id_in_use | :out_of_date =>
       "The map has changed since you began. Try again."
   }

@@ -14,6 +14,12 @@ pub fn can_cover(plan: Plan, absent: StopId, cover: StopId) -> Bool {
   cover != absent and plan.role(absent) == :carrier and plan.fits(Link { from: cover, to: absent })
 }
 
+pub fn check_cover(plan: Plan, absent: StopId, cover: StopId) {
+  if cover == absent { fail Refusal.covers_itself(absent) }
+  if plan.role(cover) == :round { fail Refusal.round_supplies(cover) }
+  if not can_cover(plan, absent, cover) { fail Refusal.wrong_kind }
+}
+
 pub fn covered(plan: Plan, absent: StopId, cover: StopId) -> Plan {
   claim succeeds == can_cover(plan, absent, cover)
   claim if succeeds { result.subscriptions == plan.subscriptions }
@@ -62,9 +68,7 @@ pub fn covered(plan: Plan, absent: StopId, cover: StopId) -> Plan {
     }
   }
 
-  if cover == absent { fail Refusal.covers_itself(absent) }
-  if plan.role(cover) == :round { fail Refusal.round_supplies(cover) }
-  if not can_cover(plan, absent, cover) { fail Refusal.wrong_kind }
+  check_cover(plan, absent, cover)
 
   proof chain.runs_one_way(plan.chain, absent, cover)
   var changed = copy plan

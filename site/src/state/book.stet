@@ -9,6 +9,7 @@ import ../rules/call_log { CallLog }
 import ../rules/chain { StopId }
 import ../rules/history { History }
 import ../rules/issue { Issue }
+import ../rules/issue_map { map_of }
 import ../rules/older_log { OlderLog }
 import ../rules/plan { Plan, Refusal }
 import ./delivery
@@ -69,6 +70,10 @@ live fallback = if @is_inheriting { @inherited.value } else { Book(island.orrasa
 live saved = storage.slot("book", @fallback, area: :unsent, on.outside_change: notice_change())
 
 pub live plan = @saved.value.plan
+
+// The chosen issue's map, which is what's drawn, counted and phoned through.
+pub live map = map_of(@plan, delivery.issue)
+
 pub live log = @saved.value.dated_log(delivery.issue)
 pub live is_unreadable = @saved.is_unreadable or (@saved.found is none and @inherited.is_unreadable)
 
@@ -98,6 +103,8 @@ task mark_new_tab {
 
 pub live can_undo = @history.can_undo()
 pub live can_redo = @history.can_redo()
+
+pub fn is_away(id: StopId) -> Bool { @plan.is_away(id, delivery.issue) }
 
 // It goes up whenever the plan may have changed.
 pub var revision = 0
@@ -136,7 +143,7 @@ pub fn fresh_id() -> StopId {
 }
 
 pub fn record_call(id: StopId) {
-  (shown, issue) = (@plan, delivery.issue)
+  (shown, issue) = (@map, delivery.issue)
   date_older_calls()
   @saved.change(it => it.log.tell(id, shown, issue))
 }

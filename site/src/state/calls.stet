@@ -12,14 +12,14 @@ pub data Message { to: Stop, lines: List<Line> }
 // A stop that has changed hands has a message for each of its two people.
 pub data Call { key id: StopId, message: Message, farewell: Message? }
 
-pub live due: List<Call> = book.log.calls_to_make(book.plan, delivery.issue).map(id => call_to(id))
+pub live due: List<Call> = book.log.calls_to_make(book.map, delivery.issue).map(id => call_to(id))
 
 pub live count = @due.size + @due.count(call => call.farewell is not none)
 
 pub fn is_due(id: StopId) -> Bool { @due.any(call => call.id == id) }
 
 fn call_to(id: StopId) -> Call {
-  (plan, log, issue) = (book.plan, book.log, delivery.issue)
+  (plan, log, issue) = (book.map, book.log, delivery.issue)
   expected = log.expected_by(id, issue)
   comparison = Comparison { expected, plan, log, issue, bundle_size: delivery.bundle_size }
   people = log.people_to_ring(plan, id, issue)

@@ -1,13 +1,12 @@
 // Changes to the stops and the subscriptions.
+import ../rules/away { Span, sent_away }
 import ../rules/chain { StopId }
-import ../rules/counts { totals }
 import ../rules/duties { Party }
 import ../rules/plan { Plan, Refusal }
 import ../rules/stop { Stop }
 import ../rules/subscription { Subscription }
-import ../wording { explain_refusal, name_of }
+import ../wording { explain_refusal, issues, name_of }
 import ./book
-import ./delivery
 import ./dialogs
 import ./linking
 import ./news
@@ -46,16 +45,20 @@ pub fn amend_stop(id: StopId, original: Stop, amended: Stop, is_same_person: Boo
 pub fn remove(id: StopId) {
   name = name_of(book.plan, id)
   panel.close()
-  if attempt(it => it.remove_stop(id)) { report_loss("{name} is off the map.") }
+  if attempt(it => it.remove_stop(id)) { news.report_loss("{name} is off the map.") }
 }
 
 pub fn cut(id: StopId) {
-  if attempt(it => it.cut(id)) { report_loss("Nobody hands to {name_of(book.plan, id)} now.") }
+  if attempt(it => it.cut(id)) {
+    news.report_loss("Nobody hands to {name_of(book.plan, id)} now.")
+  }
 }
 
-fn report_loss(what_happened: Str) {
-  news.report_loss(what_happened)
-  if totals(book.plan, delivery.issue).stranded > 0 { Window.scroll("html", 0, 0) }
+pub fn leave_uncovered(id: StopId, span: Span) {
+  if attempt(it => it = sent_away(it, span, id, none)) {
+    said = "{name_of(book.plan, id)} is away for {issues(span)}, with no cover."
+    news.report_loss(said, only_in: span.first)
+  }
 }
 
 pub fn subscribe(subscription: Subscription) {

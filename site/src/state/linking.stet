@@ -1,17 +1,23 @@
 // Linking by two taps. The first asks a question about a stop, and the second answers it.
+import ../rules/away { Span, first_clash, sent_away }
 import ../rules/chain { BadLink, Link, StopId }
 import ../rules/cover { can_cover, covered }
 import ../rules/plan { Refusal }
-import ../wording { explain_bad_link, explain_refusal, name_of }
+import ../wording { explain_bad_link, explain_refusal, issues, name_of }
 import ./book
+import ./delivery
 import ./news
 import ./panel
 
-pub type Question = supplier_of(StopId) | receiver_of(StopId) | cover_for(StopId)
+pub type Question =
+  | supplier_of(StopId)
+  | receiver_of(StopId)
+  | cover_for(StopId)
+  | cover_while_away(StopId, Span)
 
 pub fn Question.subject(self) -> StopId {
   match self {
-    :supplier_of(id) | :receiver_of(id) | :cover_for(id) => id
+    :supplier_of(id) | :receiver_of(id) | :cover_for(id) | :cover_while_away(id, _) => id
   }
 }
 
@@ -20,10 +26,12 @@ data Asked { question: Question, revision: Int, possible_move: Link? = none }
 
 var asked: Asked? = none
 
-pub live question: Question? = if @asked?.revision == book.revision {
-  @asked?.question
-} else {
-  none
+live standing: Question? = if @asked?.revision == book.revision { @asked?.question } else { none }
+
+// An absence starts in the chosen issue, so its question isn't put in another.
+pub live question: Question? = match @standing {
+  some(:cover_while_away(_, span)) if span.first != delivery.issue => none
+  else => @standing
 }
 
 // Asking the same question again takes it back.
@@ -44,6 +52,8 @@ pub fn is_good_answer(id: StopId) -> Bool {
     :supplier_of(to) => book.plan.can_relink(Link { from: id, to })
     :receiver_of(from) => book.plan.can_link(Link { from, to: id })
     :cover_for(absent) => can_cover(book.plan, absent, id)
+    :cover_while_away(absent, span) =>
+      can_cover(book.plan, absent, id) and first_clash(book.plan, span, absent, id) is none
   }
 }
 
@@ -84,6 +94,7 @@ fn carry_out(open: Question, id: StopId) -> Text {
     :supplier_of(to) => relink(Link { from: id, to })
     :receiver_of(from) => add_link(Link { from, to: id })
     :cover_for(absent) => arrange_cover(absent, id)
+    :cover_while_away(absent, span) => arrange_absence(absent, id, span)
   }
 }
 
@@ -105,6 +116,18 @@ fn arrange_cover(absent: StopId, cover: StopId) -> Text {
   var said = "{name} is off the map, and {cover_name} is covering."
   if book.plan.supplier(cover) is some(from) and from != former_supplier {
     said.add(" {cover_name} collects from {name_of(book.plan, from)} now.")
+  }
+
+  said
+}
+
+fn arrange_absence(absent: StopId, cover: StopId, span: Span) -> Text {
+  former_supplier = book.map.supplier(cover)
+  book.change(it => it = sent_away(it, span, absent, cover))
+  (name, cover_name) = (name_of(book.plan, absent), name_of(book.plan, cover))
+  var said = "{name} is away for {issues(span)}, and {cover_name} is covering."
+  if book.map.supplier(cover) is some(from) and from != former_supplier {
+    said.add(" {cover_name} collects from {name_of(book.plan, from)} in No. {span.first}.")
   }
 
   said

@@ -1,11 +1,19 @@
 // What came of the last thing that she tried. It stays up until the plan changes again, since she
 // may well be looking at the ferry when it appears.
 import ../rules/counts { totals }
+import ../rules/issue { Issue }
 import ../wording { copies }
 import ./book
 import ./delivery
 
-pub data News { text: Text, is_refusal: Bool, revision: Int, is_loss: Bool = false }
+// `only_in` is the issue that a one-off was made in, since it strands nothing in another.
+pub data News {
+  text: Text,
+  is_refusal: Bool,
+  revision: Int,
+  is_loss: Bool = false,
+  only_in: Issue? = none,
+}
 
 var last: News? = none
 
@@ -15,8 +23,8 @@ pub live latest: News? = @fresh.map(it => with_count(it))
 
 // The count isn't stored, since she may choose another issue while the news is up.
 fn with_count(news: News) -> News {
-  if not news.is_loss { return news }
-  stranded = totals(book.plan, delivery.issue).stranded
+  if not news.is_loss or (news.only_in is some(issue) and issue != delivery.issue) { return news }
+  stranded = totals(book.map, delivery.issue).stranded
   if stranded == 0 { return news }
   News { ..news, text: "{news.text} That leaves {copies(stranded)} stranded." }
 }
@@ -25,9 +33,10 @@ pub fn report(text: Str) {
   @last = News { text, is_refusal: false, revision: book.revision }
 }
 
-// It's followed by how many copies are stranded, if any are.
-pub fn report_loss(text: Str) {
-  @last = News { text, is_refusal: false, revision: book.revision, is_loss: true }
+// It's followed by how many copies are stranded, if any are, and they're brought into view.
+pub fn report_loss(text: Str, only_in: Issue? = none) {
+  @last = News { text, is_refusal: false, revision: book.revision, is_loss: true, only_in }
+  if totals(book.map, delivery.issue).stranded > 0 { Window.scroll("html", 0, 0) }
 }
 
 pub fn refuse(text: Str) {

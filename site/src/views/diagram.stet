@@ -8,11 +8,11 @@ import ../state/delivery
 import ../state/screen
 import ./drawing { arrowhead, ems, shaft }
 import ./handover_list { HandoverList }
-import ./label { Label, LooseEnd }
+import ./label { AwayMark, Label, LooseEnd }
 import ./shape { Shape }
 
 pub view Diagram() {
-  live drawn = arrange(book.plan, screen.room)
+  live drawn = arrange(book.map, screen.room)
 
   <div class="paper" style.--ems-down="{ems(@drawn.height)}">
     <Picture drawn={@drawn}/>
@@ -38,8 +38,10 @@ view Picture(drawn: Layout) {
     </svg>
     for spot in drawn.spots {
       <div class="spot" style.left="{ems(spot.corner.x)}em" style.top="{ems(spot.corner.y)}em">
-        if handover_to(book.plan, spot.id, delivery.issue) is some(handover) {
+        if handover_to(book.map, spot.id, delivery.issue) is some(handover) {
           <Label handover={handover}/>
+        } else if book.is_away(spot.id) {
+          <AwayMark id={spot.id}/>
         } else if spot.id != printer {
           <LooseEnd id={spot.id}/>
         }
@@ -52,7 +54,7 @@ view Picture(drawn: Layout) {
 view Arrow(spot: Spot) {
   tip = spot.route.last() else return
 
-  <g id="arrow-{spot.id}" class.dry={is_stranded(book.plan, spot.id)}>
+  <g id="arrow-{spot.id}" class.dry={is_stranded(book.map, spot.id)}>
     <path class="shaft" d={shaft(spot.route)}/>
     <path d={arrowhead(tip)}/>
   </g>

@@ -9,7 +9,7 @@ import ../state/linking { Question }
 import ../state/news
 import ../state/panel
 import ../state/screen
-import ../wording { name_of }
+import ../wording { issues, name_of }
 
 pub view Dock() {
   <footer class="dock" class.asking={linking.question is not none}>
@@ -24,8 +24,13 @@ pub view Dock() {
     <p class="prompt" role="status">{prompt()}</p>
     <div class="buttons">
       if linking.question is some(question) {
-        if question is :supplier_of(id) and book.plan.supplier(id) is not none {
+        if question is :supplier_of(id) and book.map.supplier(id) is not none {
           <button on.click={editing.cut(id)}><Icon name={icons.scissors}/>"Nobody"</button>
+        }
+        if question is :cover_while_away(id, span) {
+          <button on.click={editing.leave_uncovered(id, span)}>
+            <Icon name={icons.scissors}/>"Nobody"
+          </button>
         }
         if linking.possible_move is some(link) {
           <button class="primary" on.click={linking.make_move(link)}>"Move it instead"</button>
@@ -50,6 +55,8 @@ fn put(question: Question) -> Text {
     :supplier_of(_) => "Who hands to {name}? Tap the new supplier."
     :receiver_of(_) => "Who does {name} hand to? Tap their shape."
     :cover_for(_) => "{name} is dropping out. Tap whoever takes on its handovers."
+    :cover_while_away(_, span) =>
+      "{name} is away for {issues(span)}. Tap whoever covers, or Nobody."
   }
 }
 

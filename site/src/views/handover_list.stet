@@ -14,8 +14,8 @@ pub view HandoverList(ids: [StopId]) {
 }
 
 view Entry(id: StopId) {
-  stop = book.plan.stops.get(id) else return
-  load = load_of(book.plan, id, delivery.issue)
+  stop = book.map.stops.get(id) else return
+  load = load_of(book.map, id, delivery.issue)
   packing = load.packing(delivery.bundle_size)
 
   <li class.source={id == printer}>
@@ -24,17 +24,21 @@ view Entry(id: StopId) {
       if stop.person.is_empty() { {stop.kind.label} } else { {stop.person} }
       if calls.is_due(id) { " " <strong>"Call"</strong> }
     </p>
-    if book.plan.supplier(id) is some(from) {
+    if book.map.supplier(id) is some(from) {
       <p>
-        "from {name_of(book.plan, from)} "
-        if is_stranded(book.plan, id) { <strong class="dry">"Stranded"</strong> }
+        "from {name_of(book.map, from)} "
+        if is_stranded(book.map, id) { <strong class="dry">"Stranded"</strong> }
       </p>
       <p>
         <b>"{packing.bundles.with_noun("bundle", "bundles")} + {packing.loose} loose "</b>
         {slips(load.slips)}
       </p>
-    } else if is_idle(book.plan, id) {
-      <p><b>"Spare"</b></p>
+    } else if is_idle(book.map, id) {
+      <p>
+        <b>
+          if book.is_away(id) { "Away" } else { "Spare" }
+        </b>
+      </p>
     } else if id != printer {
       <p>"from nobody"</p>
       <p><strong class="dry">"{load.copies} stranded"</strong></p>

@@ -18,7 +18,7 @@
   white-space: nowrap;
 }
 
-.label:hover {
+button:where(.label):hover {
   box-shadow: 0 0 0 2px var(--ink);
 }
 

@@ -19,8 +19,8 @@ pub view Label(handover: Handover) {
     on.click={linking.ask(:supplier_of(id))}
   >
     <span class="sr-only">
-      if is_stranded(book.plan, id) { "Stranded, " }
-      "{name_of(book.plan, handover.from.id)} to {name_of(book.plan, id)}: "
+      if is_stranded(book.map, id) { "Stranded, " }
+      "{name_of(book.map, handover.from.id)} to {name_of(book.map, id)}: "
     </span>
     <span>
       <b>"{packing.bundles}"</b> if packing.bundles == 1 { " bundle " } else { " bundles " }
@@ -38,7 +38,7 @@ fn is_known_at_both_ends(handover: Handover) -> Bool {
 
 // It stands in for the label of a stop that nobody supplies, and is tapped in the same way.
 pub view LooseEnd(id: StopId) {
-  is_spare = is_idle(book.plan, id)
+  is_spare = is_idle(book.map, id)
 
   <button
     id="label-{id}"
@@ -48,13 +48,21 @@ pub view LooseEnd(id: StopId) {
     aria-pressed={linking.question == :supplier_of(id)}
     on.click={linking.ask(:supplier_of(id))}
   >
-    <span class="sr-only">"{name_of(book.plan, id)}: "</span>
+    <span class="sr-only">"{name_of(book.map, id)}: "</span>
     if is_spare {
       <b>"Spare "</b>
     } else {
-      <b>"{load_of(book.plan, id, delivery.issue).copies}"</b>
+      <b>"{load_of(book.map, id, delivery.issue).copies}"</b>
       <span>" stranded "</span>
     }
     <small>"Tap to link"</small>
   </button>
+}
+
+// It isn't a button, since someone who's away can't be linked.
+pub view AwayMark(id: StopId) {
+  <div id="label-{id}" class="label idle">
+    <span class="sr-only">"{name_of(book.map, id)}: "</span>
+    <b>"Away"</b>
+  </div>
 }

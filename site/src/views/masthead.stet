@@ -56,7 +56,7 @@ view IssuePicker() {
 }
 
 view Tally() {
-  live sums = totals(book.plan, delivery.issue)
+  live sums = totals(book.map, delivery.issue)
 
   <dl class="tally">
     <div><dt>"Paid copies"</dt><dd>"{@sums.paid}"</dd></div>

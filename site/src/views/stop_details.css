@@ -13,7 +13,7 @@ a { color: inherit; font-weight: 700; }
 
 .kind { display: flex; align-items: center; gap: 0.35rem; font-weight: 700; }
 
-.pickup, .drops, .cut-off, .idle {
+.pickup, .drops, .cut-off, .idle, .absence {
   padding: 0.6rem 0.75rem;
   border: 2px solid var(--ink);
   border-radius: var(--radius);
@@ -45,6 +45,9 @@ a { color: inherit; font-weight: 700; }
 ul { margin: 0; padding: 0; list-style: none; }
 li { margin: 0.35rem 0 0; padding-top: 0.35rem; border-top: 1px solid; }
 li b { display: block; }
+
+.absence { display: grid; gap: 0.4rem; }
+.absence label { gap: 0.2rem; font-size: 1rem; font-weight: 700; }
 
 .actions { display: grid; gap: 0.4rem; }
 .actions button { justify-content: start; gap: 0.6rem; }

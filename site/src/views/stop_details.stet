@@ -1,8 +1,10 @@
 // One stop's part in the day, and what can be done with it.
 import icons { Icon }
+import ../rules/away { Span }
 import ../rules/chain { StopId }
 import ../rules/counts { is_idle, load_of }
 import ../rules/duties { Duties, duties_of }
+import ../rules/issue { Issue, cover_date, issue_after, issues_a_year }
 import ../rules/load { Load }
 import ../rules/stop { Role }
 import ../state/book
@@ -14,7 +16,7 @@ import ../wording { copies, name_of, spoken }
 import ./kind_icon { KindIcon }
 
 pub view StopDetails(id: StopId) {
-  stop = book.plan.stops.get(id) else return
+  stop = book.map.stops.get(id) else return
 
   <section class="details">
     <header>
@@ -22,7 +24,9 @@ pub view StopDetails(id: StopId) {
       <h2 id="panel-title" tabindex="-1">{stop.name}</h2>
       <a href={Href.tel(stop.phone)}>{stop.contact()}</a>
     </header>
-    if is_idle(book.plan, id) {
+    if book.is_away(id) {
+      <p class="idle">"Away for No. {delivery.issue}, with nothing to collect or hand on."</p>
+    } else if is_idle(book.map, id) {
       <p class="idle">"Spare, with nothing to collect or hand on."</p>
     } else {
       <Handovers id={id}/>
@@ -32,8 +36,8 @@ pub view StopDetails(id: StopId) {
 }
 
 view Handovers(id: StopId) {
-  duties = duties_of(book.plan, id, delivery.issue)
-  load = load_of(book.plan, id, delivery.issue)
+  duties = duties_of(book.map, id, delivery.issue)
+  load = load_of(book.map, id, delivery.issue)
 
   if duties.is_stranded {
     <p class="cut-off">"Stranded: no path leads here from the printer."</p>
@@ -48,7 +52,7 @@ view Handovers(id: StopId) {
 
 fn pickup_title(duties: Duties, load: Load) -> Text {
   if duties.pickup is some(pickup) {
-    return "{copies(load.copies)} from {name_of(book.plan, pickup.from.id)}"
+    return "{copies(load.copies)} from {name_of(book.map, pickup.from.id)}"
   }
 
   if duties.is_stranded {
@@ -83,30 +87,35 @@ view Drops(duties: Duties, load: Load) {
     </h3>
     <ul>
       for drop in duties.drops key drop.to.id {
-        <li><b>"{name_of(book.plan, drop.to.id)} "</b>{spoken(drop.load, delivery.bundle_size)}</li>
+        <li><b>"{name_of(book.map, drop.to.id)} "</b>{spoken(drop.load, delivery.bundle_size)}</li>
       }
     </ul>
   </div>
 }
 
 view Actions(id: StopId, role: Role) {
+  is_here = not book.is_away(id)
+
   <div class="actions">
     if role == :round {
       <button class="primary" on.click={dialogs.open(:subscribers(id))}>
         <Icon name={icons.users}/>"See the subscribers"
       </button>
     }
+    if role == :carrier and is_here {
+      <Absence key={(id, delivery.issue)} id={id} first={delivery.issue}/>
+    }
     if role == :carrier {
-      <button class="primary" on.click={linking.ask(:cover_for(id))}>
+      <button on.click={linking.ask(:cover_for(id))}>
         <Icon name={icons.life_buoy}/>"Dropped out? Find cover"
       </button>
     }
-    if role != :source {
+    if role != :source and is_here {
       <button on.click={linking.ask(:supplier_of(id))}>
         <Icon name={icons.arrow_right_to_line}/>"Choose a supplier"
       </button>
     }
-    if role != :round {
+    if role != :round and is_here {
       <button on.click={linking.ask(:receiver_of(id))}>
         <Icon name={icons.arrow_right_from_line}/>"Hand to someone"
       </button>
@@ -119,5 +128,26 @@ view Actions(id: StopId, role: Role) {
         <Icon name={icons.user_minus}/>"Remove from the map"
       </button>
     }
+  </div>
+}
+
+view Absence(id: StopId, first: Issue) {
+  var last = first
+
+  <div class="absence">
+    <label>
+      "From No. {first} to"
+      <select aria-label="Last issue away" value={edit @last}>
+        for number in first..=issue_after(first, issues_a_year - 1) {
+          <option value="{number}">"No. {number} · {cover_date(number)}"</option>
+        }
+      </select>
+    </label>
+    <button
+      class="primary"
+      on.click={linking.ask(:cover_while_away(id, Span { first, last: @last }))}
+    >
+      <Icon name={icons.calendar_off}/>"Away"
+    </button>
   </div>
 }
