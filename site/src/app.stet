@@ -4,6 +4,7 @@ import ./state/commands { commands, perform }
 import ./views/diagram { Diagram }
 import ./views/dock { Dock }
 import ./views/masthead { Masthead }
+import ./views/one_off_list { OneOffList }
 import ./views/open_dialog { OpenDialog }
 import ./views/side_panel { Panel }
 
@@ -16,7 +17,7 @@ view Page() {
     on.keydown={if @listener.press(event, commands) is some(chosen) { perform(chosen) }}
   >
     <Masthead/>
-    <main><Diagram/></main>
+    <main><OneOffList/><Diagram/></main>
     <Dock/>
     <Panel/>
     <OpenDialog/>

@@ -1,7 +1,7 @@
 import test_tabs { BrowserTab, css, open_tab }
 import ./quay {
-  act_on, change_person, label, labels, open_small_plan, refusals, relink, shop_porch, to_call,
-  west_sands,
+  act_on, change_person, post_van, send_away, unusual, label, labels, open_small_plan, refusals,
+  relink, shop_porch, to_call, west_sands,
 }
 import ./rules/fixtures { ferry, hill, van }
 
@@ -112,4 +112,23 @@ test "a file restores the chosen issue and the bundle size, unless it's an older
     } else {
       "Press to Van: 2 bundles + 13 loose no slips"
     }
+}
+
+test "a file has the one-offs, and the first browser can still undo them" {
+  set_time_limit(120s)
+  first = open_tab("/", browser: "laptop")
+  for target in ["Settings", "Bundles of 25", "Next issue"] { first.click(target) }
+  send_away(first, post_van, shop_porch)
+  first.click("Told Quay Press")
+
+  tab = open_tab("/")
+  choose_file(tab, save_file(first))
+  tab.click("Open")
+  expect tab.is_visible("One-offs in No. 50") and tab.is_visible("11 calls to make")
+  expect label(tab, post_van) == "Post van: Away" and unusual(tab) == ["Kirk porch", "West Sands"]
+  expect label(tab, shop_porch) == "Quay Press to Shop porch: 8 bundles + 22 loose 10 slips"
+
+  first.reload()
+  first.click("Undo")
+  expect label(first, post_van).starts_with("Quay Press to Post van: ") and unusual(first) == []
 }

@@ -1,7 +1,7 @@
 import test_tabs { css, open_tab }
 import ./quay {
-  bar, kirk_porch, label, labels, noon_ferry, open_small_plan, pier_bike, post_van, refusals,
-  send_away, shop_porch, tally, tap_stop, to_call,
+  bar, cancel_oldest, one_offs, unusual, kirk_porch, label, labels, noon_ferry, open_small_plan,
+  pier_bike, post_van, refusals, send_away, shop_porch, tally, tap_stop, to_call,
 }
 import ./rules/fixtures { van }
 
@@ -14,12 +14,15 @@ test "a cover takes on the van for one issue, and the return to usual makes call
   expect label(tab, shop_porch) == "Quay Press to Shop porch: 11 bundles + 5 loose 10 slips"
   expect label(tab, post_van) == "Post van: Away" and tally(tab).starts_with("266 266 0 ")
   expect tab.count(css(".band, .dry, .loose-end, #arrow-{post_van}")) == 0
+  expect unusual(tab) == ["Kirk porch", "West Sands"]
+  expect one_offs(tab) == ["Post van is away, and Shop porch covers."]
   expect to_call(tab) == ["Quay Press", "Post van", "Kirk porch", "West Sands", "Shop porch"]
   expect tab.texts(css("#call-{post_van} li")) == ["You're not needed for No. 49"]
   for name in to_call(tab) { tab.click("Told {name}") }
   expect to_call(tab) == [] and tab.count(css(".changed")) == 0
 
   tab.click("Next issue")
+  expect tab.count(css(".unusual, .one-offs")) == 0
   expect tab.texts(css("#call-{post_van} li"))
     .has("Collect from Quay Press (Alec) 5 bundles + 10 loose with 4 slips")
   expect tab.texts(css("#call-{kirk_porch} li"))[0]
@@ -48,6 +51,33 @@ test "an absence of three issues is one step of Undo, and outlasts a reload" {
 
     tab.type("Issue", "No. 49 · January 2027")
   }
+}
+
+test "an absence is cancelled for one issue alone, and the others still block a cover" {
+  tab = open_tab("/")
+  send_away(tab, noon_ferry, pier_bike, until: "No. 51 · March 2027")
+  tab.click("Next issue")
+  tab.click("Cancel: Noon ferry is away, and Pier bike covers.")
+  expect bar(tab) == "Noon ferry's absence is cancelled for No. 50."
+  send_away(tab, shop_porch, noon_ferry, until: "No. 52 · April 2027")
+  expect refusals(tab) == ["Noon ferry is away for No. 51."] and one_offs(tab) == []
+  for issue in ["No. 49 · January 2027", "No. 51 · March 2027"] {
+    tab.type("Issue", issue)
+    expect one_offs(tab) == ["Noon ferry is away, and Pier bike covers."]
+  }
+}
+
+test "a cover can be away too, and the first absence can then be cancelled" {
+  tab = open_tab("/")
+  send_away(tab, post_van, shop_porch)
+  send_away(tab, shop_porch, noon_ferry)
+  expect label(tab, noon_ferry) == "Quay Press to Noon ferry: 13 bundles + 6 loose 11 slips"
+  expect tally(tab).starts_with("266 266 0 ")
+    and one_offs(tab)
+      == ["Post van is away, and Shop porch covers.", "Shop porch is away, and Noon ferry covers."]
+  cancel_oldest(tab)
+  expect label(tab, post_van).starts_with("Quay Press to Post van: 5 bundles + 13 loose ")
+  expect label(tab, noon_ferry) == "Quay Press to Noon ferry: 7 bundles + 13 loose 6 slips"
 }
 
 test "a spare van covers for one issue, and then hears that it isn't needed" {

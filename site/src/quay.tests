@@ -65,6 +65,13 @@ pub fn send_away(tab: BrowserTab, id: StopId, cover: StopId?, until: Str? = none
 
 pub fn bar(tab: BrowserTab) -> Text { tab.texts(css(".prompt"))[0] }
 
+pub fn one_offs(tab: BrowserTab) -> List<Text> { tab.texts(css(".one-offs p")) }
+
+pub fn cancel_oldest(tab: BrowserTab) { tab.click(css(".one-offs li:first-child button")) }
+
+// The stops whose arrows are marked as unusual.
+pub fn unusual(tab: BrowserTab) -> List<Text> { tab.texts(css(".spot:has(.unusual) strong")) }
+
 pub fn refusals(tab: BrowserTab) -> List<Text> { tab.texts(css(".refusal")) }
 
 pub fn to_call(tab: BrowserTab) -> List<Text> { tab.texts(css(".call h3")) }

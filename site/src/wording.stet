@@ -2,6 +2,7 @@
 import ./rules/away { Span }
 import ./rules/chain { BadLink, StopId }
 import ./rules/load { BundleSize, Load }
+import ./rules/one_off { OneOff }
 import ./rules/plan { Plan, Refusal }
 
 pub fn name_of(plan: Plan, id: StopId) -> Text { plan.stops[id].name }
@@ -31,6 +32,35 @@ expect spoken(Load { copies: 47, slips: 1 }, 20) == "2 bundles + 7 loose with 1 
 expect spoken(Load { copies: 20 }, 20) == "1 bundle"
 expect spoken(Load { copies: 19, slips: 2 }, 20) == "19 loose with 2 slips"
 expect spoken(Load {}, 20) == "no copies"
+
+pub fn describe_one_off(plan: Plan, one_off: OneOff) -> Text {
+  name = name_of(plan, one_off.stop)
+  match (
+    one_off.change,
+    one_off.helper.map(id => plan.stops.get(id)?.name else "a former carrier"),
+  ) {
+    (:absence, some(cover)) => "{name} is away, and {cover} covers."
+    (:absence, none) => "{name} is away, and nobody covers."
+    (:link, some(supplier)) => "{name} collects from {supplier}."
+    (:link, none) => "Nobody hands to {name}."
+  }
+}
+
+pub fn explain_broken(plan: Plan, one_off: OneOff) -> Text {
+  helper = one_off.helper else panic("Nobody can't be broken")
+  earlier = plan.one_offs_in(one_off.issue).filter(it => it.number < one_off.number)
+  reason: Text = if not plan.stops.has(helper) {
+    "they're off the map"
+  } else if helper == one_off.stop {
+    "that's the same stop"
+  } else if earlier.any(it => it.is_absence_of(helper)) {
+    "{name_of(plan, helper)} is away"
+  } else {
+    "that would be a loop"
+  }
+
+  "Broken: {reason}, so it counts as Nobody."
+}
 
 pub fn explain_bad_link(plan: Plan, bad: BadLink) -> Text {
   match bad {

@@ -220,6 +220,8 @@ pub fn Plan.add_one_off(edit self, one_off: OneOff) {
   @one_offs.push(one_off)
 }
 
+pub fn Plan.cancel_one_off(edit self, one_off: OneOff) { @one_offs.retain(it => it != one_off) }
+
 // Just the stops and their usual links.
 pub fn Plan.bare(self) -> Plan {
   Plan { stops: @stops, chain: @chain, subscriptions: [], one_offs: [] }

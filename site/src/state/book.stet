@@ -106,6 +106,11 @@ pub live can_redo = @history.can_redo()
 
 pub fn is_away(id: StopId) -> Bool { @plan.is_away(id, delivery.issue) }
 
+// Whether the arrow that leads to a stop isn't on the usual map.
+pub fn is_unusual(id: StopId) -> Bool {
+  @map.supplier(id) is some(from) and @plan.supplier(id) != from
+}
+
 // It goes up whenever the plan may have changed.
 pub var revision = 0
 

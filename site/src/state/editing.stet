@@ -2,6 +2,7 @@
 import ../rules/away { Span, sent_away }
 import ../rules/chain { StopId }
 import ../rules/duties { Party }
+import ../rules/one_off { OneOff }
 import ../rules/plan { Plan, Refusal }
 import ../rules/stop { Stop }
 import ../rules/subscription { Subscription }
@@ -58,6 +59,19 @@ pub fn leave_uncovered(id: StopId, span: Span) {
   if attempt(it => it = sent_away(it, span, id, none)) {
     said = "{name_of(book.plan, id)} is away for {issues(span)}, with no cover."
     news.report_loss(said, only_in: span.first)
+  }
+}
+
+pub fn cancel_one_off(one_off: OneOff) {
+  name = name_of(book.plan, one_off.stop)
+  if attempt(it => it.cancel_one_off(one_off)) {
+    what: Text = if one_off.change == :absence {
+      "{name}'s absence"
+    } else {
+      "{name}'s one-off link"
+    }
+
+    news.report_loss("{what} is cancelled for No. {one_off.issue}.", only_in: one_off.issue)
   }
 }
 

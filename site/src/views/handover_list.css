@@ -26,3 +26,4 @@ strong {
 
 .source { padding-inline: 0.5rem; background: var(--ink); color: var(--paper); }
 .dry { border-color: var(--buoy); background: var(--buoy); color: var(--paper); }
+.unusual { background: var(--ink); color: var(--paper); }

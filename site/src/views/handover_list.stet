@@ -28,6 +28,7 @@ view Entry(id: StopId) {
       <p>
         "from {name_of(book.map, from)} "
         if is_stranded(book.map, id) { <strong class="dry">"Stranded"</strong> }
+        if book.is_unusual(id) { " " <strong class="unusual">"Unusual"</strong> }
       </p>
       <p>
         <b>"{packing.bundles.with_noun("bundle", "bundles")} + {packing.loose} loose "</b>

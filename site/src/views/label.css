@@ -27,7 +27,24 @@ button:where(.label):hover {
   background: var(--oilskin);
 }
 
+/* It sits on top of the label, in the gap between two rows. */
+.unusual {
+  position: absolute;
+  bottom: calc(100% - 0.15em);
+  left: -7.625em;
+  width: 5.5em;
+  border-radius: 0.4em 0.4em 0 0;
+  background: var(--ink);
+  color: var(--paper);
+  font-weight: 800;
+  line-height: 1.15;
+  text-align: center;
+  pointer-events: none;
+}
+
+/* With no arrow to lead the eye, it has to stand right beside its shape. */
 .idle {
+  left: -7.25em;
   border-style: dashed;
 }
 

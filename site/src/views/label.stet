@@ -16,6 +16,7 @@ pub view Label(handover: Handover) {
     class="plain label"
     class.changed={not is_known_at_both_ends(handover)}
     aria-pressed={linking.question == :supplier_of(id)}
+    aria-describedby={if book.is_unusual(id) { "unusual-{id}" } else { none }}
     on.click={linking.ask(:supplier_of(id))}
   >
     <span class="sr-only">
@@ -28,6 +29,7 @@ pub view Label(handover: Handover) {
     <span>"+ " <b>"{packing.loose}"</b> " loose "</span>
     <small>{slips(handover.load.slips)}</small>
   </button>
+  if book.is_unusual(id) { <span id="unusual-{id}" class="unusual">"Unusual "</span> }
 }
 
 fn is_known_at_both_ends(handover: Handover) -> Bool {
