@@ -95,7 +95,9 @@ fn screen_after(first: [Text], then: [Text]) -> Text {
   tab = open_small_plan(browser: first[0])
   for target in first { tab.click(target) }
   for target in then { tab.click(target) }
-  tab.screen()
+
+  // The offer to make a link a one-off is only in the issue where it was made.
+  tab.screen().replace("[No. 48 only]\n", "")
 }
 
 test "the island fits any screen, with targets that are big and apart" {

@@ -12,7 +12,7 @@ test "two taps move an arrow, and the counts on both paths follow" {
   tap_label(tab, hill)
   expect tab.is_visible("Who hands to Hill? Tap the new supplier.")
   tap_stop(tab, ferry)
-  expect tab.is_visible("Ferry now hands to Hill.")
+  expect tab.is_visible("Ferry now hands to Hill, for every issue.")
   tab.reload()
   expect labels(tab) == [
     "Press to Van: 1 bundle + 18 loose 1 slip",

@@ -59,6 +59,9 @@ pub fn History.can_redo(self) -> Bool { not @forward.is_empty() }
 
 fn follow(steps: [Step], present: Plan) -> Plan? { (try steps.last()).taken_from(present) }
 
+// Where Undo would lead.
+pub fn History.previous(self, present: Plan) -> Plan? { follow(@back, present) }
+
 pub fn History.record(edit self, before: Plan, after: Plan) {
   claim follow(@back, after) is some(plan) and is_restored(plan, before)
   claim not @can_redo()

@@ -222,6 +222,10 @@ pub fn Plan.add_one_off(edit self, one_off: OneOff) {
 
 pub fn Plan.cancel_one_off(edit self, one_off: OneOff) { @one_offs.retain(it => it != one_off) }
 
+pub fn Plan.end_one_off_links(edit self, to: StopId, issue: Issue) {
+  @one_offs.retain(it => it.issue != issue or it.change != :link or it.stop != to)
+}
+
 // Just the stops and their usual links.
 pub fn Plan.bare(self) -> Plan {
   Plan { stops: @stops, chain: @chain, subscriptions: [], one_offs: [] }

@@ -128,6 +128,17 @@ pub fn change<E>(make_change: fn(edit Plan) fails E | Refusal) fails E | Refusal
   save(changed, notes_people: true)
 }
 
+// Makes another change in place of the latest, within the same step of Undo.
+pub fn change_instead<E>(make_change: fn(edit Plan) fails E | Refusal) fails E | Refusal {
+  if catch_up() { fail Refusal.out_of_date }
+  before = @history.previous(@plan) else fail Refusal.out_of_date
+  var changed = copy before
+  make_change(edit changed)
+  _ = @history.undo(@plan)
+  @history.record(before, changed)
+  save(changed, notes_people: true)
+}
+
 pub fn step_back() -> Bool {
   if catch_up() { return false }
   save(@history.undo(@plan) else return false)

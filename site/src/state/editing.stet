@@ -28,7 +28,7 @@ fn attempt(make_change: fn(edit Plan) fails Refusal) -> Bool {
 // A new stop is stranded at first, so the next tap is taken as its supplier.
 pub fn add(stop: Stop) {
   id = book.fresh_id()
-  if attempt(it => it.add_stop(id, stop)) { linking.ask(:supplier_of(id)) }
+  if attempt(it => it.add_stop(id, stop)) { linking.ask(:supplier_of(id), follows_add: true) }
 }
 
 // Another tab may have changed the stop since the form was opened on `original`.
@@ -47,12 +47,6 @@ pub fn remove(id: StopId) {
   name = name_of(book.plan, id)
   panel.close()
   if attempt(it => it.remove_stop(id)) { news.report_loss("{name} is off the map.") }
-}
-
-pub fn cut(id: StopId) {
-  if attempt(it => it.cut(id)) {
-    news.report_loss("Nobody hands to {name_of(book.plan, id)} now.")
-  }
 }
 
 pub fn leave_uncovered(id: StopId, span: Span) {

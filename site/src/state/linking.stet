@@ -2,11 +2,12 @@
 import ../rules/away { Span, first_clash, sent_away }
 import ../rules/chain { BadLink, Link, StopId }
 import ../rules/cover { can_cover, covered }
+import ../rules/moves { Move, Scope, likely_scope, moved }
 import ../rules/plan { Refusal }
 import ../wording { explain_bad_link, explain_refusal, issues, name_of }
 import ./book
 import ./delivery
-import ./news
+import ./news { Made }
 import ./panel
 
 pub type Question =
@@ -22,7 +23,7 @@ pub fn Question.subject(self) -> StopId {
 }
 
 // A question lapses if the plan changes before it's answered, as it may by Undo or in another tab.
-data Asked { question: Question, revision: Int, possible_move: Link? = none }
+data Asked { question: Question, revision: Int, follows_add: Bool, possible_move: Link? = none }
 
 var asked: Asked? = none
 
@@ -35,8 +36,13 @@ pub live question: Question? = match @standing {
 }
 
 // Asking the same question again takes it back.
-pub fn ask(next: Question) {
-  @asked = if @question == next { none } else { Asked { question: next, revision: book.revision } }
+pub fn ask(next: Question, follows_add: Bool = false) {
+  @asked = if @question == next {
+    none
+  } else {
+    Asked { question: next, revision: book.revision, follows_add }
+  }
+
   news.clear()
   panel.close()
   Window.focus(if next is :supplier_of(id) { "label-{id}" } else { "stop-{next.subject()}" })
@@ -49,26 +55,33 @@ pub fn cancel() {
 
 pub fn is_good_answer(id: StopId) -> Bool {
   match @question else return false {
-    :supplier_of(to) => book.plan.can_relink(Link { from: id, to })
-    :receiver_of(from) => book.plan.can_link(Link { from, to: id })
+    :supplier_of(to) => book.map.can_relink(Link { from: id, to }) and are_here(id, to)
+    :receiver_of(from) => book.map.can_link(Link { from, to: id }) and are_here(from, id)
     :cover_for(absent) => can_cover(book.plan, absent, id)
     :cover_while_away(absent, span) =>
       can_cover(book.plan, absent, id) and first_clash(book.plan, span, absent, id) is none
   }
 }
 
-pub fn answer(id: StopId) { settle(@question else return, id) }
+fn are_here(from: StopId, to: StopId) -> Bool { not book.is_away(from) and not book.is_away(to) }
+
+pub fn answer(id: StopId) {
+  open = @question else return
+  settle(() => carry_out(open, id))
+}
 
 // A link that was just refused as a second supplier, which she may have meant as a move.
 pub live possible_move: Link? = if @question is none { none } else { @asked?.possible_move }
 
-pub fn make_move(link: Link) { settle(:supplier_of(link.to), link.from) }
+pub fn make_move(link: Link) { settle(() => relink(link.from, link.to)) }
+
+pub fn cut(id: StopId) { settle(() => relink(none, id)) }
 
 // After a refusal the question stands, so that she can tap someone else.
-fn settle(open: Question, id: StopId) {
-  done = carry_out(open, id) catch e {
+fn settle(work: fn() fails BadLink | Refusal) {
+  work() catch e {
     match e {
-      BadLink(bad) => refuse(explain_bad_link(book.plan, bad), as_move(bad))
+      BadLink(bad) => refuse(explain_bad_link(book.map, bad), as_move(bad))
       Refusal(refusal) => refuse(explain_refusal(book.plan, refusal), none)
     }
 
@@ -76,7 +89,6 @@ fn settle(open: Question, id: StopId) {
   }
 
   @asked = none
-  news.report(done)
 }
 
 fn as_move(bad: BadLink) -> Link? {
@@ -88,25 +100,67 @@ fn refuse(reason: Str, move: Link?) {
   if edit @asked is some(open) { open.possible_move = move }
 }
 
-// Returns a sentence that says what was done.
-fn carry_out(open: Question, id: StopId) -> Text {
+fn carry_out(open: Question, id: StopId) {
   match open {
-    :supplier_of(to) => relink(Link { from: id, to })
+    :supplier_of(to) => relink(id, to)
     :receiver_of(from) => add_link(Link { from, to: id })
-    :cover_for(absent) => arrange_cover(absent, id)
-    :cover_while_away(absent, span) => arrange_absence(absent, id, span)
+    :cover_for(absent) => news.report(arrange_cover(absent, id))
+    :cover_while_away(absent, span) => news.report(arrange_absence(absent, id, span))
   }
 }
 
-fn add_link(link: Link) -> Text {
-  book.change(it => it.link(link))
-  describe(link, "now")
+// It's a move, but one that's refused if the stop has a supplier in this issue.
+fn add_link(link: Link) {
+  var trial = copy book.map
+  trial.link(link)
+  relink(link.from, link.to)
 }
 
-fn relink(link: Link) -> Text {
-  was_linked = book.plan.supplier(link.to) == link.from
-  book.change(it => it.relink(link))
-  describe(link, if was_linked { "still" } else { "now" })
+fn relink(from: StopId?, to: StopId) {
+  move = Move { from, to, issue: delivery.issue }
+  scope = if @asked?.follows_add == true {
+    Scope.every_issue
+  } else {
+    likely_scope(book.plan, move.issue)
+  }
+
+  was_linked = book.map.supplier(to) == from
+  book.change(it => it = moved(it, move, scope))
+  if was_linked { news.report("{describe(move, "still")}.") } else { report_move(move, scope) }
+}
+
+// Gives the move that she has just made another scope.
+pub fn switch_scope(move: Move, scope: Scope) {
+  book.change_instead(it => it = moved(it, move, scope)) catch e {
+    return news.refuse(match e {
+      BadLink(bad) => "{explain_bad_link(book.plan, bad)} That's on the usual map, so the link stays for No. {move.issue} only."
+      Refusal(refusal) => explain_refusal(book.plan, refusal)
+    })
+  }
+
+  report_move(move, scope)
+}
+
+fn report_move(move: Move, scope: Scope) {
+  only_in = if scope == :one_issue { some(move.issue) } else { none }
+  when: Text = if only_in is none { "every issue" } else { "No. {move.issue} only" }
+  var said = "{describe(move, "now")}, for {when}."
+  if book.map.supplier(move.to) != move.from {
+    said.add(" A one-off overrides that in No. {move.issue}.")
+  }
+
+  made = Made { move, scope }
+  if move.from is none {
+    news.report_loss(said, only_in: only_in, made: made)
+  } else {
+    news.report(said, made: made)
+  }
+}
+
+fn describe(move: Move, adverb: Str) -> Text {
+  name = name_of(book.plan, move.to)
+  from = move.from else return "Nobody hands to {name} now"
+  "{name_of(book.plan, from)} {adverb} hands to {name}"
 }
 
 fn arrange_cover(absent: StopId, cover: StopId) -> Text {
@@ -131,8 +185,4 @@ fn arrange_absence(absent: StopId, cover: StopId, span: Span) -> Text {
   }
 
   said
-}
-
-fn describe(link: Link, adverb: Str) -> Text {
-  "{name_of(book.plan, link.from)} {adverb} hands to {name_of(book.plan, link.to)}."
 }

@@ -2,9 +2,13 @@
 // may well be looking at the ferry when it appears.
 import ../rules/counts { totals }
 import ../rules/issue { Issue }
+import ../rules/moves { Move, Scope }
 import ../wording { copies }
 import ./book
 import ./delivery
+
+// The link or cut that she has just made, which can still be given the other scope.
+pub data Made { move: Move, scope: Scope }
 
 // `only_in` is the issue that a one-off was made in, since it strands nothing in another.
 pub data News {
@@ -13,6 +17,7 @@ pub data News {
   revision: Int,
   is_loss: Bool = false,
   only_in: Issue? = none,
+  made: Made? = none,
 }
 
 var last: News? = none
@@ -20,6 +25,13 @@ var last: News? = none
 live fresh: News? = if @last?.revision == book.revision { @last } else { none }
 
 pub live latest: News? = @fresh.map(it => with_count(it))
+
+// A move was judged on one issue's map, so it can be switched only there.
+pub live switchable: Made? = if @fresh?.made?.move.issue == delivery.issue {
+  @fresh?.made
+} else {
+  none
+}
 
 // The count isn't stored, since she may choose another issue while the news is up.
 fn with_count(news: News) -> News {
@@ -29,13 +41,13 @@ fn with_count(news: News) -> News {
   News { ..news, text: "{news.text} That leaves {copies(stranded)} stranded." }
 }
 
-pub fn report(text: Str) {
-  @last = News { text, is_refusal: false, revision: book.revision }
+pub fn report(text: Str, made: Made? = none) {
+  @last = News { text, is_refusal: false, revision: book.revision, made }
 }
 
 // It's followed by how many copies are stranded, if any are, and they're brought into view.
-pub fn report_loss(text: Str, only_in: Issue? = none) {
-  @last = News { text, is_refusal: false, revision: book.revision, is_loss: true, only_in }
+pub fn report_loss(text: Str, only_in: Issue? = none, made: Made? = none) {
+  @last = News { text, is_refusal: false, revision: book.revision, is_loss: true, only_in, made }
   if totals(book.map, delivery.issue).stranded > 0 { Window.scroll("html", 0, 0) }
 }
 

@@ -23,6 +23,10 @@
 
 .asking .prompt { font-size: 1.2rem; }
 
+/* The offer stays beside the words that it's about, so that Undo doesn't move from under her thumb. */
+.prompt:has(+ .other-scope) { flex-basis: 10rem; }
+.other-scope { flex: none; padding-inline: 0.6rem; background: var(--sea); }
+
 .refusal {
   flex: 1 1 100%;
   display: flex;

@@ -6,7 +6,7 @@ import ../state/commands { perform }
 import ../state/dialogs
 import ../state/editing
 import ../state/linking { Question }
-import ../state/news
+import ../state/news { Made }
 import ../state/panel
 import ../state/screen
 import ../wording { issues, name_of }
@@ -22,10 +22,11 @@ pub view Dock() {
       <p class="refusal" role="alert"><Icon name={icons.ban}/>{latest.text}</p>
     }
     <p class="prompt" role="status">{prompt()}</p>
+    if news.switchable is some(made) { <OtherScope made={made}/> }
     <div class="buttons">
       if linking.question is some(question) {
         if question is :supplier_of(id) and book.map.supplier(id) is not none {
-          <button on.click={editing.cut(id)}><Icon name={icons.scissors}/>"Nobody"</button>
+          <button on.click={linking.cut(id)}><Icon name={icons.scissors}/>"Nobody"</button>
         }
         if question is :cover_while_away(id, span) {
           <button on.click={editing.leave_uncovered(id, span)}>
@@ -58,6 +59,17 @@ fn put(question: Question) -> Text {
     :cover_while_away(_, span) =>
       "{name} is away for {issues(span)}. Tap whoever covers, or Nobody."
   }
+}
+
+view OtherScope(made: Made) {
+  is_usual = made.scope == :every_issue
+
+  <button
+    class="other-scope"
+    on.click={linking.switch_scope(made.move, if is_usual { :one_issue } else { :every_issue })}
+  >
+    if is_usual { "No. {made.move.issue} only" } else { "Every issue" }
+  </button>
 }
 
 view Tools() {
