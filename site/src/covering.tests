@@ -1,23 +1,16 @@
 import test_tabs { BrowserTab, css, open_tab }
 import ./quay {
-  act_on, kirk_porch, label, noon_ferry, open_small_plan, pier_bike, post_van, shop_porch, tally,
-  tap_label, tap_stop,
+  find_cover, kirk_porch, label, noon_ferry, open_small_plan, pier_bike, post_van, shop_porch,
+  tally, tap_label,
 }
 import ./rules/chain { StopId }
 import ./rules/fixtures { ferry, porch, van }
 
 with test_tabs
 
-// Returns what the bottom bar then says.
-fn find_cover(tab: BrowserTab, absent: StopId, cover: StopId) -> Text {
-  act_on(tab, absent, "Dropped out? Find cover")
-  tap_stop(tab, cover)
-  tab.texts(css(".prompt"))[0]
-}
-
 test "the bar says that the pier bike now has to cross the water" {
   expect find_cover(open_tab("/"), noon_ferry, pier_bike)
-    == "Noon ferry is off the map, and Pier bike is covering. Pier bike collects from Quay Press now."
+    == "Noon ferry is off the map for good, and Pier bike is covering. Pier bike collects from Quay Press now."
 }
 
 fn cut(tab: BrowserTab, id: StopId) {

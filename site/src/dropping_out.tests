@@ -22,7 +22,7 @@ test "a stop's details say what it collects, opens and hands on" {
 test "a removed carrier's copies are marked as stranded until they're linked again" {
   tab = open_small_plan(width: each(390, 1440))
   act_on(tab, van, "Remove from the map")
-  expect tab.is_visible("Van is off the map. That leaves 63 copies stranded.")
+  expect tab.is_visible("Van is off the map for good. That leaves 63 copies stranded.")
   expect tally(tab) == "70 7 63 4" and tab.is_visible("Stranded: no path from the printer")
   expect tab.count(css(".dry")) == 2 and tab.count(css(".tally .alarm")) == 1
   expect labels(tab) == [
@@ -44,7 +44,8 @@ test "the count of stranded copies in the bottom bar follows the issue" {
   tab = open_small_plan()
   act_on(tab, van, "Remove from the map")
   tab.click("Previous issue")
-  expect tab.texts(css(".prompt")) == ["Van is off the map. That leaves 45 copies stranded."]
+  expect tab.texts(css(".prompt"))
+    == ["Van is off the map for good. That leaves 45 copies stranded."]
 }
 
 test "Undo brings back a removed carrier with all its links" {
@@ -90,7 +91,7 @@ test "a cover takes on all of a carrier's handovers, as one step of Undo" {
   tap_stop(tab, van)
   expect refusals(tab) == ["Van is the one that's dropping out."] and labels(tab) == small_labels
   tap_stop(tab, ferry)
-  expect tab.is_visible("Van is off the map, and Ferry is covering.")
+  expect tab.is_visible("Van is off the map for good, and Ferry is covering.")
   expect label(tab, ferry) == "Press to Ferry: 3 bundles + 10 loose 4 slips"
   tab.click("Undo")
   expect labels(tab) == small_labels

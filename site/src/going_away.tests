@@ -107,7 +107,7 @@ test "with Nobody the copies are stranded, but the carrier isn't" {
   expect tab.texts(css(".details .idle"))
     == ["Away for No. 49, with nothing to collect or hand on."]
   expect tab.texts(css(".actions button"))
-    == ["Dropped out? Find cover", "Edit details", "Remove from the map"]
+    == ["Edit details", "Dropped out? Find cover", "Remove from the map"]
 }
 
 test "someone who's away in any of the issues can't cover" {

@@ -65,6 +65,13 @@ pub fn send_away(tab: BrowserTab, id: StopId, cover: StopId?, until: Str? = none
 
 pub fn bar(tab: BrowserTab) -> Text { tab.texts(css(".prompt"))[0] }
 
+// Returns what the bottom bar then says.
+pub fn find_cover(tab: BrowserTab, absent: StopId, cover: StopId) -> Text {
+  act_on(tab, absent, "Dropped out? Find cover")
+  tap_stop(tab, cover)
+  bar(tab)
+}
+
 pub fn one_offs(tab: BrowserTab) -> List<Text> { tab.texts(css(".one-offs p")) }
 
 pub fn cancel_oldest(tab: BrowserTab) { tab.click(css(".one-offs li:first-child button")) }

@@ -1,4 +1,5 @@
-// One carrier drops out, and another stop takes on all their handovers.
+// One carrier drops out, and another stop takes on all their handovers, and their place in
+// one-offs.
 import ./chain { Link, StopId }
 import ./counts { is_stranded, receivers }
 import ./plan { Plan, Refusal, printer }
@@ -73,6 +74,7 @@ pub fn covered(plan: Plan, absent: StopId, cover: StopId) -> Plan {
   proof chain.runs_one_way(plan.chain, absent, cover)
   var changed = copy plan
   changed.remove_stop(absent)
+  changed.replace_helper(absent, cover)
   if steps_into_place(plan, absent, cover) {
     changed.cut(cover)
     if plan.supplier(absent) is some(from) {

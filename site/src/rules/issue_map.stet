@@ -41,3 +41,14 @@ fn outcome_of(plan: Plan, issue: Issue) -> Outcome { applied(plan.bare(), plan.o
 pub fn map_of(plan: Plan, issue: Issue) -> Plan { plan.with_links_of(outcome_of(plan, issue).map) }
 
 pub fn broken_in(plan: Plan, issue: Issue) -> List<OneOff> { outcome_of(plan, issue).broken }
+
+// The first issue, from this one on, with a one-off that's broken after a change but wasn't before.
+pub fn first_newly_broken(before: Plan, after: Plan, from: Issue) -> Issue? {
+  issues = Set.of(after.one_offs.map(it => it.issue)).keys()
+  issues.filter(it => it >= from and is_newly_broken(before, after, it)).min()
+}
+
+fn is_newly_broken(before: Plan, after: Plan, issue: Issue) -> Bool {
+  broken_in(after, issue)
+    .any(it => not broken_in(before, issue).any(was => was.number == it.number))
+}

@@ -226,6 +226,11 @@ pub fn Plan.end_one_off_links(edit self, to: StopId, issue: Issue) {
   @one_offs.retain(it => it.issue != issue or it.change != :link or it.stop != to)
 }
 
+// Gives `heir` a carrier's place as cover or supplier, in every one-off.
+pub fn Plan.replace_helper(edit self, leaving: StopId, heir: StopId) {
+  @one_offs = @one_offs.map(it => it.with_heir(leaving, heir))
+}
+
 // Just the stops and their usual links.
 pub fn Plan.bare(self) -> Plan {
   Plan { stops: @stops, chain: @chain, subscriptions: [], one_offs: [] }

@@ -9,7 +9,7 @@ import ../rules/call_log { CallLog }
 import ../rules/chain { StopId }
 import ../rules/history { History }
 import ../rules/issue { Issue }
-import ../rules/issue_map { map_of }
+import ../rules/issue_map { first_newly_broken, map_of }
 import ../rules/older_log { OlderLog }
 import ../rules/plan { Plan, Refusal }
 import ./delivery
@@ -113,6 +113,17 @@ pub fn is_unusual(id: StopId) -> Bool {
 
 // It goes up whenever the plan may have changed.
 pub var revision = 0
+
+data Breakage { issue: Issue?, revision: Int }
+
+var breakage: Breakage? = none
+
+// The first issue in which the latest change broke a one-off, from the one that was chosen then.
+pub live broken_issue: Issue? = if @breakage?.revision == @revision {
+  @breakage?.issue
+} else {
+  none
+}
 
 // Makes a change as one step of Undo. If any part of it is refused, none of it is made.
 pub fn change<E>(make_change: fn(edit Plan) fails E | Refusal) fails E | Refusal {
@@ -221,6 +232,10 @@ fn save(take changed: Plan, notes_people: Bool = false) {
   mark_history()
   @present = changed
   @revision += 1
+  @breakage = Breakage {
+    issue: first_newly_broken(before, changed, delivery.issue),
+    revision: @revision,
+  }
 }
 
 // Another tab may only have ticked off a call, which Undo leaves alone.

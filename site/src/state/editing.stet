@@ -46,7 +46,7 @@ pub fn amend_stop(id: StopId, original: Stop, amended: Stop, is_same_person: Boo
 pub fn remove(id: StopId) {
   name = name_of(book.plan, id)
   panel.close()
-  if attempt(it => it.remove_stop(id)) { news.report_loss("{name} is off the map.") }
+  if attempt(it => it.remove_stop(id)) { news.report_loss("{name} is off the map for good.") }
 }
 
 pub fn leave_uncovered(id: StopId, span: Span) {

@@ -57,7 +57,7 @@ pub fn is_good_answer(id: StopId) -> Bool {
   match @question else return false {
     :supplier_of(to) => book.map.can_relink(Link { from: id, to }) and are_here(id, to)
     :receiver_of(from) => book.map.can_link(Link { from, to: id }) and are_here(from, id)
-    :cover_for(absent) => can_cover(book.plan, absent, id)
+    :cover_for(absent) => can_cover(book.plan, absent, id) and not book.is_away(id)
     :cover_while_away(absent, span) =>
       can_cover(book.plan, absent, id) and first_clash(book.plan, span, absent, id) is none
   }
@@ -164,25 +164,31 @@ fn describe(move: Move, adverb: Str) -> Text {
 }
 
 fn arrange_cover(absent: StopId, cover: StopId) -> Text {
-  (name, former_supplier) = (name_of(book.plan, absent), book.plan.supplier(cover))
+  if book.is_away(cover) { fail Refusal.away(cover, delivery.issue) }
+  (name, was_usual, was_shown) =
+    (name_of(book.plan, absent), book.plan.supplier(cover), book.map.supplier(cover))
   book.change(it => it = covered(it, absent, cover))
   cover_name = name_of(book.plan, cover)
-  var said = "{name} is off the map, and {cover_name} is covering."
-  if book.plan.supplier(cover) is some(from) and from != former_supplier {
-    said.add(" {cover_name} collects from {name_of(book.plan, from)} now.")
+  var said = "{name} is off the map for good, and {cover_name} is covering."
+  if book.plan.supplier(cover) is some(from) and from != was_usual {
+    verb: Str = if book.map.supplier(cover) == from { "collects" } else { "usually collects" }
+    said.add(" {cover_name} {verb} from {name_of(book.plan, from)} now.")
+    if book.map.supplier(cover) == from { return said }
   }
 
-  said
+  said + new_pickup(cover, was_shown)
 }
 
 fn arrange_absence(absent: StopId, cover: StopId, span: Span) -> Text {
-  former_supplier = book.map.supplier(cover)
+  was_shown = book.map.supplier(cover)
   book.change(it => it = sent_away(it, span, absent, cover))
   (name, cover_name) = (name_of(book.plan, absent), name_of(book.plan, cover))
-  var said = "{name} is away for {issues(span)}, and {cover_name} is covering."
-  if book.map.supplier(cover) is some(from) and from != former_supplier {
-    said.add(" {cover_name} collects from {name_of(book.plan, from)} in No. {span.first}.")
-  }
+  "{name} is away for {issues(span)}, and {cover_name} is covering.{new_pickup(cover, was_shown)}"
+}
 
-  said
+// A further sentence that names a cover's supplier in the chosen issue, if that's a new one.
+fn new_pickup(cover: StopId, former: StopId?) -> Text {
+  from = book.map.supplier(cover) else return ""
+  if from == former { return "" }
+  " {name_of(book.plan, cover)} collects from {name_of(book.plan, from)} in No. {delivery.issue}."
 }

@@ -24,7 +24,7 @@ var last: News? = none
 
 live fresh: News? = if @last?.revision == book.revision { @last } else { none }
 
-pub live latest: News? = @fresh.map(it => with_count(it))
+pub live latest: News? = @fresh.map(it => with_warning(with_count(it)))
 
 // A move was judged on one issue's map, so it can be switched only there.
 pub live switchable: Made? = if @fresh?.made?.move.issue == delivery.issue {
@@ -39,6 +39,12 @@ fn with_count(news: News) -> News {
   stranded = totals(book.map, delivery.issue).stranded
   if stranded == 0 { return news }
   News { ..news, text: "{news.text} That leaves {copies(stranded)} stranded." }
+}
+
+fn with_warning(news: News) -> News {
+  issue = book.broken_issue else return news
+  if news.is_refusal { return news }
+  News { ..news, text: "{news.text} That breaks a one-off in No. {issue}." }
 }
 
 pub fn report(text: Str, made: Made? = none) {

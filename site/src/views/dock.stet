@@ -55,7 +55,7 @@ fn put(question: Question) -> Text {
   match question {
     :supplier_of(_) => "Who hands to {name}? Tap the new supplier."
     :receiver_of(_) => "Who does {name} hand to? Tap their shape."
-    :cover_for(_) => "{name} is dropping out. Tap whoever takes on its handovers."
+    :cover_for(_) => "{name} is dropping out for good. Tap whoever takes on its handovers."
     :cover_while_away(_, span) =>
       "{name} is away for {issues(span)}. Tap whoever covers, or Nobody."
   }

@@ -105,11 +105,6 @@ view Actions(id: StopId, role: Role) {
     if role == :carrier and is_here {
       <Absence key={(id, delivery.issue)} id={id} first={delivery.issue}/>
     }
-    if role == :carrier {
-      <button on.click={linking.ask(:cover_for(id))}>
-        <Icon name={icons.life_buoy}/>"Dropped out? Find cover"
-      </button>
-    }
     if role != :source and is_here {
       <button on.click={linking.ask(:supplier_of(id))}>
         <Icon name={icons.arrow_right_to_line}/>"Choose a supplier"
@@ -123,11 +118,21 @@ view Actions(id: StopId, role: Role) {
     <button on.click={dialogs.open(:edit_stop(id))}>
       <Icon name={icons.pencil}/>"Edit details"
     </button>
-    if role != :source {
-      <button class="remove" on.click={editing.remove(id)}>
-        <Icon name={icons.user_minus}/>"Remove from the map"
+    if role != :source { <ForGood id={id} role={role}/> }
+  </div>
+}
+
+view ForGood(id: StopId, role: Role) {
+  <div class="for-good" role="group" aria-labelledby="for-good">
+    <p id="for-good">"For good, in every issue"</p>
+    if role == :carrier {
+      <button on.click={linking.ask(:cover_for(id))}>
+        <Icon name={icons.life_buoy}/>"Dropped out? Find cover"
       </button>
     }
+    <button class="remove" on.click={editing.remove(id)}>
+      <Icon name={icons.user_minus}/>"Remove from the map"
+    </button>
   </div>
 }
 
