@@ -15,16 +15,18 @@ async function restart(tab) {
   await tab.visit("/", ".shape")
 }
 
-await withTab(tab => test("three years of calls, and ten steps each way, are saved", async () => {
+await withTab(tab => test("three years of calls and one-offs, and ten steps each way, are saved", async () => {
   await tab.open({ width: 1440, saved: { book: largestBook() } })
   for (let month = 0; month < 36; month++) {
     await tab.press("Next issue")
+    assert.equal(await tab.run(() => document.querySelectorAll(".one-offs li").length), 5)
     const calls = await callsIn(tab)
     assert.equal(calls.length, 50)
     await tab.press(...calls)
     await restart(tab)
   }
 
+  await tab.press("Next issue")
   const sights = [await sightOf(tab)]
   for (let round = 10; round < 30; round++) {
     await tab.press(`#label-${round}`, "#stop-0")
@@ -40,7 +42,7 @@ await withTab(tab => test("three years of calls, and ten steps each way, are sav
   assert.equal(await sightOf(tab), sights[0])
 
   for (let month = 0; month < 36; month++) {
-    assert.deepEqual(await callsIn(tab), [])
     await tab.press("Previous issue")
+    assert.deepEqual(await callsIn(tab), [])
   }
 }))

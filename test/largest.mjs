@@ -21,7 +21,7 @@ async function until(condition) {
 await withTab(async tab => {
   await tab.open({ width: 1440, saved: { book: largestBook() } })
 
-  await test("there's room for ten steps each way, and 36 months of calls", async () => {
+  await test("there's room for ten steps each way, and 36 months of calls and one-offs", async () => {
     for (let round = 10; round < 30; round++) await tab.press(`#label-${round}`, "#stop-0")
     await tab.press(...Array(10).fill("Undo"), "Next issue")
     const [before, calls] = [await storedIn(tab), await callsIn(tab)]

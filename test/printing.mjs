@@ -47,13 +47,13 @@ const missingFrom = (text, entries) => entries.filter(entry => !text.includes(sq
 // The two ways to print each stop with its count: as on the map, or as a row that names its supplier.
 function handoversOf(tab) {
   return tab.run(() => [...document.querySelectorAll(".spot")].map(spot => {
-    const [ends, label, stop] = [".sr-only", ".label", ".shape"]
+    const [ends, label, unusual, stop] = [".sr-only", ".label", ".unusual", ".shape"]
       .map(part => spot.querySelector(part)?.textContent ?? "")
     const count = label.replace(ends, "")
     const [, stranded, supplier] = ends.match(/^(Stranded, )?(.*) to /) ?? []
-    const row = supplier ? `from ${supplier} ${stranded ? "Stranded" : ""} ${count}`
-      : count && `from nobody ${count.replace("Tap to link", "")}`
-    return [count + stop, stop + row]
+    const row = supplier ? `from ${supplier} ${stranded ? "Stranded" : ""} ${unusual} ${count}`
+      : count.replace(/^\d/, "from nobody $&").replace("Tap to link", "")
+    return [count + unusual + stop, stop + row]
   }))
 }
 
@@ -140,6 +140,20 @@ await withTab(async tab => {
     const { texts } = await print(tab, papers.A4)
     assert.deepEqual(partedIn(texts, await handoversOf(tab)), [])
   })
+
+  for (const [form, extraRounds] of [["map", 0], ["list", 20]]) {
+    await test(`a printed ${form} says who's away or spare, and what's unusual`, async () => {
+      await tab.open({ width: 1440 })
+      for (let i = 0; i < extraRounds; i++) await tab.press("Add", "Round", "Add to the map", "#stop-7")
+      await tab.press("Add", "Add to the map", "Cancel", "Next issue", "#stop-1", "Away", "#stop-10")
+      const { texts, text } = await print(tab, papers.A4)
+      assert.deepEqual(partedIn(texts, await handoversOf(tab)), [])
+      assert.deepEqual(text.match(/Away|Spare|Unusual/g), ["Away", "Spare", "Unusual", "Unusual"])
+      assert.deepEqual(missingFrom(text, form === "map"
+        ? ["Away Post van", "Unusual Kirk porch", "Unusual West Sands"]
+        : ["Post van Morag Call Away", "West Sands Callum Call from Shop porch Unusual"]), [])
+    })
+  }
 
   // These lengths are on both sides of what each paper holds. The first two stops may be stranded.
   for (const length of [7, 8, 9, 10, 11, 14, 15, 16, 17, 18, 30, 48]) {

@@ -15,7 +15,8 @@ export function bookOf(stops, { allNeedCalls = false } = {}) {
 }
 
 // It has 50 stops and 2,000 readers, with the longest names that the forms take. A reader on each
-// round lapses every month, so every stop needs a call for every issue.
+// round lapses every month, so every stop needs a call for every issue. Each of the 36 issues from
+// No. 50 has five one-offs.
 export function largestBook() {
   const book = bookOf(Array.from({ length: 50 }, (_, id) => ({
     kind: id === 0 ? "printer" : id < 10 ? "volunteer" : "round",
@@ -26,5 +27,12 @@ export function largestBook() {
   for (const [, stop] of book.plan.stops) stop.phone = "7".repeat(24)
   book.plan.subscriptions = Array.from({ length: 2000 }, (_, i) =>
     ({ reader: `Reader ${i} `.padEnd(60, "x"), round: 10 + i % 40, first: 40, last: 49 + Math.floor(i / 40) }))
+  book.plan.one_offs = Array.from({ length: 36 * 5 }, (_, i) => ({
+    number: i + 1,
+    issue: 50 + Math.floor(i / 5),
+    ...i % 5 < 2
+      ? { change: "absence", stop: 1 + i % 9, helper: 1 + (i + 4) % 9 }
+      : { change: "link", stop: 10 + i % 40, helper: 0 },
+  }))
   return book
 }

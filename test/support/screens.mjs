@@ -8,6 +8,11 @@ export const screens = {
   "stranded copies": ["#stop-1", "Remove from the map"],
   "a first tap on stranded copies": ["#label-2", "Nobody", "#label-2"],
   "a stranded stop's details": ["#label-1", "Nobody", "#stop-2"],
+  "a spare carrier": ["Add", "Add to the map", "Cancel", "#stop-13"],
+  "a question about an absence": ["#stop-1", "Away"],
+  "an absence and a one-off link": ["#stop-1", "Away", "#stop-10", "#label-3", "#stop-6"],
+  "an away carrier's details": ["#stop-1", "Away", "Nobody", "#stop-1"],
+  "a broken one-off": ["#stop-1", "Away", "#stop-10", "#stop-10", "Remove from the map"],
   "no calls": ["#stop-1", "0 calls"],
   "the calls": ["#label-3", "#stop-1", "#stop-1", "3 calls", "Told High Crofts"],
   "the form for a stop": ["Add"],
