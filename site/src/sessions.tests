@@ -1,6 +1,8 @@
 // Whatever is tapped, in whatever order, the rules hold on the screen.
 import test_tabs { BrowserTab, css }
-import ./quay { act_on, labels, open_small_plan, small_labels, tap_if_there, to_call }
+import ./quay {
+  act_on, cancel_oldest, labels, one_offs, open_small_plan, small_labels, tap_if_there, to_call,
+}
 import ./rules/fixtures { hill, islet }
 import ./timeline { Timeline }
 
@@ -16,13 +18,19 @@ table Button | title: Str {
   cover      | "Dropped out? Find cover"
   hand       | "Hand to someone"
   supplier   | "Choose a supplier"
+  away       | css(".absence button")
 }
 
-// She opens a stop, presses one of its buttons, and taps a second stop.
-data Attempt { first: Place, button: Button, second: Place }
+// She opens a stop, presses one of its buttons, and taps a second stop. If the bar then offers
+// another scope, she may take it.
+data Attempt { first: Place, button: Button, second: Place, switches: Bool }
 
 type Chore = add_stop | change_person(Round) | subscribe(Round) | end_subscription(Round)
-type Sequel = retrace(back: Presses, reloads: Bool, forward: Presses) | chore(Chore)
+
+type Sequel =
+  | retrace(back: Presses, reloads: Bool, forward: Presses)
+  | chore(Chore)
+  | cancel_one_off
 
 data Turn { attempt: Attempt, then: Sequel }
 
@@ -35,12 +43,18 @@ fn numbers(tab: BrowserTab, selector: Str) -> List<Int> {
   tab.texts(css(selector)).filter_map(text => text.to_int())
 }
 
-fn make_attempt(tab: BrowserTab, attempt: Attempt) {
+fn make_attempt(tab: BrowserTab, attempt: Attempt, edit timeline: Timeline) {
   tap_if_there(tab, css("#stop-{attempt.first}"))
   tap_if_there(tab, attempt.button.title)
   before = labels(tab)
   tap_if_there(tab, css("#stop-{attempt.second}"))
   if tab.is_visible(css(".refusal")) { expect labels(tab) == before }
+  if attempt.switches and tab.is_visible(css(".other-scope")) {
+    expect timeline.note_change(tab)
+    tab.click(css(".other-scope"))
+    timeline.note_switch(tab)
+  }
+
   tab.press("escape")
 }
 
@@ -81,7 +95,7 @@ test "no copy is ever lost, and Undo and Redo pass through every map" (turns: [T
   var timeline = Timeline(tab)
   for number, turn in turns {
     (before, paid) = (timeline.plan(), numbers(tab, ".tally dd")[0])
-    make_attempt(tab, turn.attempt)
+    make_attempt(tab, turn.attempt, edit timeline)
     _ = timeline.note_change(tab)
     expect timeline.plan().subscriptions == before.subscriptions
     expect numbers(tab, ".tally dd")[0] == paid
@@ -90,6 +104,10 @@ test "no copy is ever lost, and Undo and Redo pass through every map" (turns: [T
     match turn.then {
       :chore(chore) => {
         do_chore(tab, chore, "Z{number}")
+        expect timeline.note_change(tab)
+      }
+      :cancel_one_off => if not one_offs(tab).is_empty() {
+        cancel_oldest(tab)
         expect timeline.note_change(tab)
       }
       :retrace(back, reloads, forward) => {

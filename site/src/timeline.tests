@@ -35,6 +35,12 @@ pub fn Timeline.note_change(edit self, tab: BrowserTab) -> Bool {
   is_changed
 }
 
+// The latest change has been given another scope, which takes its place and adds no step.
+pub fn Timeline.note_switch(edit self, tab: BrowserTab) {
+  @sights[@at] = look(tab)
+  @expect_buttons(tab)
+}
+
 // These two press the button, and expect the map that it should lead to. They return false if
 // there's none.
 pub fn Timeline.undo(edit self, tab: BrowserTab) -> Bool { @go(tab, "Undo", @at - 1) }

@@ -1,8 +1,8 @@
 import json
 import test_tabs { BrowserTab, css, open_tab }
 import ./quay {
-  act_on, edit_details, label, labels, open_small_plan, refusals, relink, small_labels, tap_label,
-  tap_stop,
+  act_on, edit_details, label, labels, open_small_plan, refusals, relink, send_away, small_labels,
+  tap_label, tap_stop,
 }
 import ./rules/fixtures { edited_plan, ferry, glen, hill, islet, porch, van }
 import ./rules/stop { Stop }
@@ -109,6 +109,10 @@ type Job =
   | link
   | cut
   | cover
+  | away
+  | uncovered
+  | switch_scope
+  | cancel_one_off
   | remove
   | add
   | amend
@@ -124,6 +128,9 @@ fn begin(tab: BrowserTab, job: Job) -> Text {
     :relink | :cut => tap_label(tab, hill)
     :link => act_on(tab, ferry, "Hand to someone")
     :cover => act_on(tab, porch, "Dropped out? Find cover")
+    :away | :uncovered => act_on(tab, porch, "Away")
+    :switch_scope => relink(tab, hill, ferry)
+    :cancel_one_off => send_away(tab, porch, ferry)
     :remove => tap_stop(tab, porch)
     :add => tab.click("Add")
     :amend => act_on(tab, van, "Edit details")
@@ -136,9 +143,11 @@ fn begin(tab: BrowserTab, job: Job) -> Text {
   }
 
   match job {
-    :relink | :cover => css("#stop-{ferry}")
+    :relink | :cover | :away => css("#stop-{ferry}")
     :link => css("#stop-{glen}")
-    :cut => "Nobody"
+    :cut | :uncovered => "Nobody"
+    :switch_scope => "No. 49 only"
+    :cancel_one_off => css(".one-offs button")
     :remove => "Remove from the map"
     :add => "Add to the map"
     :amend | :subscribe | :renew => "Save"
@@ -164,7 +173,7 @@ test "what another tab saves in the middle of any job outlasts the job, and Undo
   var theirs = saved_book(tab)
   theirs.plan.edit_stop(van, Stop { kind: :van, name: "Red van" })
   tab.store(:unsent, "book", json.encode(theirs), is_heard: each(true, false))
-  for target in [last_tap, "Close the list", "Cancel", "Undo", "Undo"] {
+  for target in [last_tap, "Close the list", css(".dock button", text: "Cancel"), "Undo", "Undo"] {
     if tab.is_visible(target) and tab.is_enabled(target) { tab.click(target) }
     expect saved_book(tab).plan.stops[van].name == "Red van"
   }
