@@ -66,6 +66,14 @@ pub fn is_idle(plan: Plan, id: StopId) -> Bool {
   plan.role(id) == :carrier and plan.supplier(id) is none and receivers(plan, id).is_empty()
 }
 
+// No copy is hidden by that, since no reader's round hangs from them.
+pub proof fn idle_carriers_hold_nothing(plan: Plan, id: StopId, issue: Issue) {
+  require is_idle(plan, id)
+  claim load_of(plan, id, issue) == Load { copies: 0, slips: 0 }
+
+  all_is_handed_on(plan, id, issue)
+}
+
 // The stops along a path are either all stranded, or all supplied.
 pub proof fn stranded_together(plan: Plan, id: StopId, via: StopId) {
   decreases plan.chain.rank_of(id)

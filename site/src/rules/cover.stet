@@ -25,6 +25,12 @@ pub fn covered(plan: Plan, absent: StopId, cover: StopId) -> Plan {
   claim succeeds == can_cover(plan, absent, cover)
   claim if succeeds { result.subscriptions == plan.subscriptions }
 
+  // The absent carrier's own one-offs end, and the cover takes their place in the others.
+  claim if succeeds {
+    result.one_offs
+      == plan.one_offs.filter(it => it.stop != absent).map(it => it.with_heir(absent, cover))
+  }
+
   // The absent carrier leaves the map, and every other stop is as it was.
   claim if succeeds {
     every id: StopId {
@@ -83,9 +89,10 @@ pub fn covered(plan: Plan, absent: StopId, cover: StopId) -> Plan {
     }
   }
 
+  spec inherited = changed.one_offs
   waiting = receivers(plan, absent)
   for at, to in waiting {
-    invariant changed.subscriptions == plan.subscriptions
+    invariant changed.subscriptions == plan.subscriptions and changed.one_offs == inherited
     invariant every id: StopId {
       changed.stops.get(id) == if id == absent { none } else { plan.stops.get(id) }
     }

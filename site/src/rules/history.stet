@@ -42,6 +42,7 @@ spec fn is_restored(plan: Plan, original: Plan) -> Bool {
   identical(plan.stops, original.stops)
     and identical(plan.chain, original.chain)
     and plan.subscriptions == original.subscriptions
+    and plan.one_offs == original.one_offs
 }
 
 // In each list, the nearest step is last.

@@ -2,14 +2,24 @@
 // like any other, so the rules about loops, suppliers and counts hold for it too.
 import ./chain { Link, StopId }
 import ./cover { can_cover, covered }
+import ./counts { is_idle, is_stranded, totals }
 import ./issue { Issue }
 import ./one_off { OneOff }
-import ./plan { Plan }
+import ./plan { Plan, has_same_usual_map, printer }
 
 // Whoever is away has been taken off `map`, just as if it were for good.
 data Outcome { map: Plan, broken: List<OneOff> }
 
 fn is_broken(map: Plan, one_off: OneOff) -> Bool {
+  spec role = map.role(one_off.stop)
+  claim if role == :carrier or (role == :round and one_off.change == :link) {
+    result
+      == (one_off.helper is some(id)
+        and (map.role(id) is not some(:source | :carrier)
+          or id == one_off.stop
+          or (one_off.change == :link and map.chain.passes_through(id, one_off.stop))))
+  }
+
   helper = one_off.helper else return false
   match one_off.change {
     :absence => not can_cover(map, one_off.stop, helper)
@@ -18,6 +28,39 @@ fn is_broken(map: Plan, one_off: OneOff) -> Bool {
 }
 
 fn apply(edit map: Plan, one_off: OneOff) {
+  spec stand_in = if is_broken(old map, one_off) { none } else { one_off.helper }
+
+  // Nothing that has happened to its cover or supplier can block it.
+  claim if (old map).subscriptions.is_empty() and one_off.stop != printer { succeeds }
+  claim if succeeds {
+    every id: StopId {
+      map.stops.get(id) == if one_off.is_absence_of(id) { none } else { (old map).stops.get(id) }
+    }
+  }
+
+  // A link changes no other, and whoever collected from someone who's away goes to their cover.
+  claim if succeeds and one_off.change == :link {
+    every id: StopId {
+      map.supplier(id) == if id == one_off.stop { stand_in } else { (old map).supplier(id) }
+    }
+  }
+
+  claim if succeeds and one_off.change == :absence {
+    every id: StopId {
+      was = (old map).supplier(id)
+      id == one_off.stop
+        or id == stand_in
+        or map.supplier(id) == if was == one_off.stop { stand_in } else { was }
+    }
+  }
+
+  // An absence that's covered strands nobody who was getting their copies.
+  claim if succeeds and one_off.change == :absence and stand_in is not none {
+    every id: StopId {
+      id == one_off.stop or is_stranded(old map, id) or not is_stranded(map, id)
+    }
+  }
+
   helper = if is_broken(map, one_off) { none } else { one_off.helper }
   match (one_off.change, helper) {
     (:absence, some(cover)) => map = covered(map, one_off.stop, cover)
@@ -28,6 +71,18 @@ fn apply(edit map: Plan, one_off: OneOff) {
 }
 
 fn applied(take usual: Plan, one_offs: [OneOff]) -> Outcome {
+  proved require usual.subscriptions.is_empty() and every it in one_offs { it.stop != printer }
+  decreases one_offs.size
+  claim never panics except ["deep recursion"]
+  claim terminates
+  claim result.map.subscriptions.is_empty()
+  claim every id: StopId {
+    result.map.stops.get(id)
+      == if one_offs.any(it => it.is_absence_of(id)) { none } else { usual.stops.get(id) }
+  }
+
+  claim if one_offs.is_empty() { identical(result.map, usual) }
+
   newest = one_offs.last() else return Outcome { map: usual, broken: [] }
   var outcome = applied(usual, one_offs[..one_offs.size - 1])
   if is_broken(outcome.map, newest) { outcome.broken.push(newest) }
@@ -38,12 +93,72 @@ fn applied(take usual: Plan, one_offs: [OneOff]) -> Outcome {
 fn outcome_of(plan: Plan, issue: Issue) -> Outcome { applied(plan.bare(), plan.one_offs_in(issue)) }
 
 // It has every stop, even one who's away, and no one-offs of its own.
-pub fn map_of(plan: Plan, issue: Issue) -> Plan { plan.with_links_of(outcome_of(plan, issue).map) }
+pub fn map_of(plan: Plan, issue: Issue) -> Plan {
+  claim never panics except ["deep recursion"]
+  claim identical(result.stops, plan.stops) and result.subscriptions == plan.subscriptions
+  claim if plan.one_offs_in(issue).is_empty() { identical(result.chain, plan.chain) }
+
+  // Nothing passes through someone who's away.
+  claim every to, from in result.chain.suppliers {
+    not plan.is_away(to, issue) and not plan.is_away(from, issue)
+  }
+
+  plan.with_links_of(outcome_of(plan, issue).map)
+}
+
+// So making or cancelling a one-off can't change another issue's map.
+pub proof fn depends_on_no_other_issue(before: Plan, after: Plan, issue: Issue) {
+  require has_same_usual_map(before, after)
+    and before.one_offs_in(issue) == after.one_offs_in(issue)
+  claim identical(map_of(before, issue), map_of(after, issue))
+}
+
+// A new one-off link that suits the issue's map changes just that link there.
+pub proof fn newest_link_holds(before: Plan, after: Plan, newest: OneOff) {
+  spec issue = newest.issue
+
+  require has_same_usual_map(before, after) and newest.change == :link
+  require after.one_offs_in(issue) == before.one_offs_in(issue) + [newest]
+  require not before.is_away(newest.stop, issue)
+  require if newest.helper is some(from) {
+    not before.is_away(from, issue)
+      and map_of(before, issue).can_relink(Link { from, to: newest.stop })
+  }
+
+  claim if map_of(before, issue) returns was and map_of(after, issue) returns now {
+    every id: StopId {
+      now.supplier(id) == if id == newest.stop { newest.helper } else { was.supplier(id) }
+    }
+  }
+
+  prove identical(before.bare(), after.bare())
+  prove after.one_offs_in(issue)[..before.one_offs_in(issue).size] == before.one_offs_in(issue)
+  prove if outcome_of(before, issue) returns was { not is_broken(was.map, newest) }
+  prove if outcome_of(before, issue) returns was and outcome_of(after, issue) returns now {
+    every id: StopId {
+      now.map.supplier(id) == if id == newest.stop { newest.helper } else { was.map.supplier(id) }
+    }
+  }
+}
+
+// Whatever the one-offs are, no paid copy goes missing, and none is left with someone who's away.
+pub proof fn no_copy_goes_missing(plan: Plan, issue: Issue, id: StopId) {
+  spec sums = totals(map_of(plan, issue), issue)
+  claim sums.on_their_way + sums.stranded == plan.subscriptions.count(it => it.gets_copy(issue))
+  claim if plan.is_away(id, issue) { is_idle(map_of(plan, issue), id) }
+}
 
 pub fn broken_in(plan: Plan, issue: Issue) -> List<OneOff> { outcome_of(plan, issue).broken }
 
 // The first issue, from this one on, with a one-off that's broken after a change but wasn't before.
 pub fn first_newly_broken(before: Plan, after: Plan, from: Issue) -> Issue? {
+  claim if result is some(first) { first >= from and is_newly_broken(before, after, first) }
+  claim every it in after.one_offs {
+    if it.issue >= from and is_newly_broken(before, after, it.issue) {
+      result is some(first) and first <= it.issue
+    }
+  }
+
   issues = Set.of(after.one_offs.map(it => it.issue)).keys()
   issues.filter(it => it >= from and is_newly_broken(before, after, it)).min()
 }

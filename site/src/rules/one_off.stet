@@ -18,5 +18,7 @@ pub data OneOff is Json {
 pub fn OneOff.is_absence_of(self, id: StopId) -> Bool { @change == :absence and @stop == id }
 
 pub fn OneOff.with_heir(self, leaving: StopId, heir: StopId) -> OneOff {
+  claim result == if @helper == leaving { OneOff { ..self, helper: heir } } else { self }
+
   OneOff { ..self, helper: if @helper == leaving { heir } else { @helper } }
 }

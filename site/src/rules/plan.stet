@@ -110,6 +110,7 @@ pub fn Plan.cut(edit self, to: StopId) {
 spec fn changes_one_link(before: Plan, after: Plan, to: StopId, from: StopId?) -> Bool {
   identical(after.stops, before.stops)
     and after.subscriptions == before.subscriptions
+    and after.one_offs == before.one_offs
     and every id: StopId {
       after.supplier(id) == if id == to { from } else { before.supplier(id) }
     }
@@ -120,6 +121,7 @@ pub fn Plan.add_stop(edit self, id: StopId, stop: Stop) {
   claim if fails { identical(self, old self) } else { changes_one_stop(old self, self, id, stop) }
   claim if succeeds { @stops.keys() == (old @stops).keys() + [id] }
   claim identical(@chain, old @chain) and @subscriptions == old @subscriptions
+  claim @one_offs == old @one_offs
 
   if @stops.has(id) { fail Refusal.id_in_use }
   if stop.kind == :printer { fail Refusal.wrong_kind }
@@ -132,6 +134,7 @@ pub fn Plan.edit_stop(edit self, id: StopId, stop: Stop) {
   claim if fails { identical(self, old self) } else { changes_one_stop(old self, self, id, stop) }
   claim @stops.keys() == (old @stops).keys()
   claim identical(@chain, old @chain) and @subscriptions == old @subscriptions
+  claim @one_offs == old @one_offs
 
   role = @role(id) else fail Refusal.unknown_stop
   if role != stop.kind.role { fail Refusal.wrong_kind }
@@ -149,6 +152,7 @@ pub fn Plan.remove_stop(edit self, id: StopId) {
   claim if (old self).role(id) == :carrier { succeeds }
   claim fails == (id == printer or any it in old @subscriptions { it.round == id })
   claim if fails { identical(self, old self) } else { not @stops.has(id) }
+  claim if succeeds { @one_offs == (old @one_offs).filter(it => it.stop != id) }
 
   // No subscriber is lost, nor any other stop, nor any link between other stops.
   claim @subscriptions == old @subscriptions
@@ -160,14 +164,20 @@ pub fn Plan.remove_stop(edit self, id: StopId) {
 
   if id == printer { fail Refusal.printer_removed }
   if @subscriptions.any(it => it.round == id) { fail Refusal.has_subscribers(id) }
-  @chain.detach(id)
-  @stops.retain((other, _) => other != id)
   @one_offs.retain(it => it.stop != id)
+  @chain.detach(id)
+  prove every to, from in @chain.suppliers {
+    to != id and from != id and (old self).supplier(to) == from
+  }
+
+  @stops.retain((other, _) => other != id)
 }
 
 pub fn Plan.subscribe(edit self, subscription: Subscription) {
   claim succeeds == ((old self).role(subscription.round) == :round)
-  claim identical(@stops, old @stops) and identical(@chain, old @chain)
+  claim identical(@stops, old @stops)
+    and identical(@chain, old @chain)
+    and @one_offs == old @one_offs
   claim if fails {
     identical(self, old self)
   } else {
@@ -181,7 +191,9 @@ pub fn Plan.subscribe(edit self, subscription: Subscription) {
 pub fn Plan.edit_subscription(edit self, position: Size, subscription: Subscription) {
   require position < @subscriptions.size
   claim succeeds == ((old self).role(subscription.round) == :round)
-  claim identical(@stops, old @stops) and identical(@chain, old @chain)
+  claim identical(@stops, old @stops)
+    and identical(@chain, old @chain)
+    and @one_offs == old @one_offs
   claim if fails {
     identical(self, old self)
   } else {
@@ -194,7 +206,9 @@ pub fn Plan.edit_subscription(edit self, position: Size, subscription: Subscript
 
 pub fn Plan.unsubscribe(edit self, position: Size) {
   require position < @subscriptions.size
-  claim identical(@stops, old @stops) and identical(@chain, old @chain)
+  claim identical(@stops, old @stops)
+    and identical(@chain, old @chain)
+    and @one_offs == old @one_offs
   claim @subscriptions == (old @subscriptions)[..position] + (old @subscriptions)[position + 1..]
 
   _ = @subscriptions.remove(position)
@@ -213,21 +227,66 @@ fn Plan.last_number(self) -> Int { @one_offs.last()?.number else 0 }
 
 pub fn Plan.next_number(self) -> Int { @last_number() + 1 }
 
+pub spec fn has_same_usual_map(a: Plan, b: Plan) -> Bool {
+  identical(a.stops, b.stops) and identical(a.chain, b.chain) and a.subscriptions == b.subscriptions
+}
+
 pub fn Plan.add_one_off(edit self, one_off: OneOff) {
+  claim succeeds
+    == (suits(old @stops, one_off)
+      and one_off.number > (old self).last_number()
+      and not (old self).is_away(one_off.stop, one_off.issue))
+  claim has_same_usual_map(self, old self)
+  claim @one_offs == if fails { old @one_offs } else { old @one_offs + [one_off] }
+  claim every issue: Issue {
+    was = (old self).one_offs_in(issue)
+    @one_offs_in(issue) == if succeeds and issue == one_off.issue { was + [one_off] } else { was }
+  }
+
   if not suits(@stops, one_off) { fail Refusal.wrong_kind }
   if one_off.number <= @last_number() { fail Refusal.id_in_use }
   if @is_away(one_off.stop, one_off.issue) { fail Refusal.away(one_off.stop, one_off.issue) }
   @one_offs.push(one_off)
 }
 
-pub fn Plan.cancel_one_off(edit self, one_off: OneOff) { @one_offs.retain(it => it != one_off) }
+pub fn Plan.cancel_one_off(edit self, one_off: OneOff) {
+  claim has_same_usual_map(self, old self)
+  claim @one_offs == (old @one_offs).filter(it => it != one_off)
+  claim every issue: Issue {
+    issue == one_off.issue or @one_offs_in(issue) == (old self).one_offs_in(issue)
+  }
+
+  prove every issue: Issue {
+    issue == one_off.issue
+      or @one_offs.filter(it => it != one_off).filter(it => it.issue == issue)
+        == @one_offs.filter(it => it.issue == issue)
+  } by {
+    is_not_missed(@one_offs, one_off, issue)
+  }
+
+  @one_offs.retain(it => it != one_off)
+}
+
+proof fn is_not_missed(one_offs: [OneOff], cancelled: OneOff, issue: Issue) {
+  claim issue == cancelled.issue
+    or one_offs.filter(it => it != cancelled).filter(it => it.issue == issue)
+      == one_offs.filter(it => it.issue == issue)
+
+  if one_offs.size > 0 {
+    is_not_missed(one_offs[..one_offs.size - 1], cancelled, issue)
+  }
+}
 
 pub fn Plan.end_one_off_links(edit self, to: StopId, issue: Issue) {
+  claim has_same_usual_map(self, old self)
+
   @one_offs.retain(it => it.issue != issue or it.change != :link or it.stop != to)
 }
 
 // Gives `heir` a carrier's place as cover or supplier, in every one-off.
 pub fn Plan.replace_helper(edit self, leaving: StopId, heir: StopId) {
+  claim has_same_usual_map(self, old self)
+
   @one_offs = @one_offs.map(it => it.with_heir(leaving, heir))
 }
 
