@@ -64,7 +64,6 @@ pub fn sent_away(plan: Plan, span: Span, carrier: StopId, cover: StopId?) -> Pla
 
   var changed = copy plan
   for issue in span.first..=span.last {
-    invariant has_same_usual_map(changed, plan)
     invariant issue == span.first or plan.role(carrier) == :carrier
     invariant every other: Issue {
       if span.first <= other < issue {
