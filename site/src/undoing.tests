@@ -1,7 +1,7 @@
 import test_tabs { BrowserTab, open_tab }
 import ./quay {
-  act_on, label, labels, mill_glen, open_small_plan, post_van, relink, shop_porch, small_labels,
-  tally, tap_label, to_call,
+  act_on, cancel_oldest, one_offs, send_away, label, labels, mill_glen, open_small_plan, post_van,
+  relink, shop_porch, small_labels, tally, tap_label, to_call,
 }
 import ./rules/fixtures { ferry, glen, hill, islet, porch, shore, van }
 import ./rules/plan { printer }
@@ -64,6 +64,15 @@ test "the keys undo and redo a removal, though the button that had the focus has
   expect labels(tab) == small_labels
   tab.press("ctrl+shift+z")
   expect labels(tab) == without_van and without_van != small_labels
+}
+
+test "the keys undo a Cancel, though the list of one-offs has gone" {
+  tab = open_small_plan(width: each(390, 1440))
+  send_away(tab, van, ferry)
+  cancel_oldest(tab)
+  expect labels(tab) == small_labels
+  tab.press("ctrl+z")
+  expect one_offs(tab) == ["Van is away, and Ferry covers."]
 }
 
 test "a reload keeps the map, and its history" {
