@@ -42,8 +42,9 @@ Besides the *usual map*, each issue may have *one-offs*, which are absences and 
 
 ## Using it
 
-- **Relink with two taps:** the count on an arrow, and then the new supplier.
-- **When someone drops out,** tap their shape. *Find cover* gives all their handovers to one other stop. *Remove* leaves their copies in the red band, marked as stranded, to link one by one.
+- **Relink with two taps:** the count on an arrow, and then the new supplier. The bar then offers *No. 49 only* or *Every issue*.
+- **When someone is away,** tap their shape, choose the last issue and press *Away*. Then tap their cover, or *Nobody*. The issue's one-offs are listed above the map, and arrows that differ from the usual map say "Unusual".
+- **When someone drops out for good,** *Find cover* gives all their handovers to one other stop. *Remove* leaves their copies in the red band, marked as stranded, to link one by one.
 - **Add** a carrier or a round, and then tap its supplier.
 - **Make the calls.** Changed counts turn yellow, and the people affected are flagged. Ring or text each from the list, and press *Told*.
 - **Choose an issue** at the top, and every count follows. Tap a round to add, renew, move or delete its subscribers.
@@ -51,35 +52,42 @@ Besides the *usual map*, each issue may have *one-offs*, which are absences and 
 
 ## The rules that it keeps
 
-A *stop* is the printer, a carrier or a round. These are proved for every plan, of the code in site/src/rules:
+A *stop* is the printer, a carrier or a round. These are proved of the code in site/src/rules. Those about counts and calls, and that there's no loop or second supplier, hold for the usual map and for every issue's. Those about linking, removing and cover are about the map that's changed.
 
-- **Each paid copy is counted once.** The paid copies equal those that leave the printer plus those at stops that nobody supplies, and each reader's round hangs from just one of those places. A stop or a copy is stranded just when no path leads to it from the printer.
+- **Each paid copy is counted once.** The paid copies equal those that leave the printer plus those at stops that nobody supplies, and each reader's round hangs from just one of those places. A stop or a copy is stranded just when no path leads to it from the printer. An away or spare carrier isn't marked so, and no copy depends on one.
 - **A count is what the readers downstream have paid for,** from the first issue to the last of each *term*, which is an unbroken run of paid issues, with a slip for each last one. The total of slips counts each of those once. A carrier hands on exactly what it gets.
 - **Bundles and loose copies add up to the count,** with less than a bundle loose. The bundles to open, with the copies that came loose, make up exactly the loose copies to hand on.
 - **There's never a loop, and nobody has two suppliers.** A link is refused just when it would make one of those, lead into the printer or out of a round, or name a stop that isn't there. A refused link changes nothing, and an accepted one changes no other link.
 - **Removing a carrier always works, and removes no subscriber,** no other stop and no link between other stops. Every subscriber is on a round that exists.
 - **Cover strands nobody who was getting copies.** The printer or any other carrier is accepted as cover, and takes on every handover of the absent carrier. The subscribers and the other stops stay, and so does every other link but the cover's own supply. A carrier with no supplier collects where the absent one did, even if that one was stranded, unless they were upstream of it. The cover has copies if the absent carrier had. They leave a supplier only if that path ran through the absent carrier, or the move gets them copies.
+- **Making or cancelling a one-off never changes the usual map, or another issue's.** An issue with none has exactly the usual links. Every issue's map has all the stops and subscribers.
+- **Nothing passes through someone who's away.**
+- **Away gives each of its issues one absence, as its newest one-off.** It's refused just when the carrier or the cover is already away in one, or isn't a stop that can be. As an absence is applied, whoever collected from the carrier goes to the cover, nobody else but the cover is moved, and a cover strands nobody who was getting copies.
+- **A one-off link or cut changes just that link of its issue's map.** A link is refused just when either end is away, or that map refuses it, or it's for every issue and the usual map refuses it. One for every issue changes just that usual link, and ends just that stop's one-off links in the issue.
+- **Removing a stop ends just its own one-offs,** and a cover for good also takes its place in the others. No other edit of a stop or a subscription touches them.
+- **A one-off counts as Nobody** just when its cover or supplier is missing by its turn, is the stop itself or a round, or would make a looped link. No one-off can stop an issue's map from being worked out, short of so many in one issue that the stack runs out.
 - **Adding or editing a stop or a subscription changes just that one,** and so does deleting a subscription. A subscription is accepted just when it's on a round.
 - **Add a year gives the next twelve issues,** up to No. 9999, from the chosen one or from after the reader's last, whichever is later. No earlier issue gains or loses a copy, and only the one just before can lose a slip.
 - **A stop is listed for a call just when its duties differ from those that it expects,** by the owner's first rule, even if it's been removed. Its duties are whether it's stranded, and each handover that it's in, with the count and the person at each end. So no stop that's off the list expects another person or count. No stop is listed twice. Telling one takes it off that issue's list, and records nothing for another stop or issue.
 - **At a listed stop, whoever has it now is rung, and so is whoever was told its duties.** That leaves out someone who's replaced and has neither a name nor a number.
 - **No name or number adds or loses a call,** so long as the same people have the same stops. That the form's answer keeps them the same is only tested.
-- **Undo brings back the stops, links and subscriptions from before the latest change,** and an Undo and a Redo each reverse the other. Longer runs of them, and reloads, are only tested.
+- **Undo brings back the stops, links, one-offs and subscriptions from before the latest change,** and an Undo and a Redo each reverse the other. Longer runs of them, and reloads, are only tested.
 
 The proofs stop at the edge of rules/. They don't say that a tap calls the right rule, or that a view draws its answer. A path is as `Chain.passes_through` defines it. They don't say which reason a refusal gives.
 
 These are only tested:
 
-- **Undo restores every link.** In generated sessions of linking, removing, covering, adding, subscribing and reloading, each Undo and Redo has to bring back the same labels and saved plan. Another test goes back and forward all 200 steps, and a third goes ten each way after a reload.
+- **Undo restores every link.** In generated sessions of linking, switching a link's scope, removing, covering, being away, cancelling, adding, subscribing and reloading, each Undo and Redo has to bring back the same labels and saved plan. Another test goes back and forward all 200 steps, and a third goes ten each way after a reload.
+- **One-offs are applied oldest first,** and the right ones are listed as broken. Both are compared with a plain model, as is where an absent carrier's cover collects. The issue that the bar or a refusal names, which scope a link gets at first, and that someone who's away can't cover for good are tested by examples.
 - Saved data reads back the same, and outlasts a browser that's killed three seconds later (test/crashing.mjs). An older save's calls carry over.
 - **A file brings back exactly what was saved,** and one that's cut short or breaks a rule changes nothing.
-- **Three years of monthly calls save** at 50 stops and 2,000 readers. With the longest names, that takes about 1.5 MB of the browser's 5. test/largest.mjs measures one month, and slow/three_years.mjs, which is run by hand, makes all 36.
+- **Three years of monthly calls save,** with five one-offs a month, at 50 stops and 2,000 readers. With the longest names, that takes about 2 MB of the browser's 5. test/largest.mjs measures one month, and slow/three_years.mjs, which is run by hand, makes all 36.
 - Two tabs stay in step, and one that has missed a save doesn't erase it. Starting over and opening a file ask first.
 - Someone who has left the map is rung by their latest name and number.
 - All that's drawn or worded: the labels, totals, stranded marks, calls, forms and layout.
-- **It reads in glare** (test/glare.mjs). On 15 screens, at a phone's width and a laptop's, the words have a contrast of at least 7 to 1 and are at least 13 pixels high, under the pointer too, and a device that's set to dark changes no pixel. The diagram's type is bold, its arrows are thick and its targets are large. A narrow screen gets a taller diagram, whose words shrink by an eighth at most. Icons aren't measured, and nobody has yet tried it in the sun.
+- **It reads in glare** (test/glare.mjs). On 20 screens, at a phone's width and a laptop's, the words have a contrast of at least 7 to 1 and are at least 13 pixels high, under the pointer too, and a device that's set to dark changes no pixel. The diagram's type is bold, its arrows are thick and its targets are large. A narrow screen gets a taller diagram, whose words shrink by an eighth at most. Icons aren't measured, and nobody has yet tried it in the sun.
 - **Long names and large counts stay inside their shapes** (test/fitting.mjs), up to the 24 letters that the form takes and 9,999 copies. A name may be shortened, and a count never is. That's measured only in the font of the machine that runs the tests.
-- **A printout has every stop, count and total,** and none of the buttons or dialogs around the map (test/printing.mjs). No count is split or parted from its stop, on A4 either way up or on US Letter.
+- **A printout has every stop, count and total,** says who's away or spare and which handovers are unusual, and has none of the buttons or dialogs around the map (test/printing.mjs). No count is split or parted from its stop, on A4 either way up or on US Letter.
 
 A saved map or a file is also checked at run time. It's rebuilt by the same edits that she makes, and isn't used if one is refused.
 
@@ -88,6 +96,11 @@ A saved map or a file is also checked at run time. It's rebuilt by the same edit
 - A bundle is 20 copies, unless another size is chosen. The renewal slip goes in the last copy of each term.
 - A reader who renews after lapsing is still one row, which shows the term for the chosen issue. The form edits their latest term. Moving its first issue back to where an earlier term began replaces that one, and moving it into the middle of one is refused.
 - A cover keeps their own supplier. They collect where the absent carrier did if they have none, if they were downstream of that carrier, or if they're stranded and that carrier wasn't.
+- The bar offers a link's other scope only in the issue where it was made, until its message goes. She can switch back and forth. If a one-off still overrides a link that she has made usual, the bar says so.
+- Choosing the supplier that a stop already has in that issue makes no one-off. Otherwise a new one-off link is added after that stop's earlier ones, which stay listed.
+- An away carrier can be replaced by *Find cover*. The cover for good mustn't be away in the chosen issue, but may be in another.
+- Undo, Redo and *Cancel* also name the first issue where they break a one-off. A cover or supplier who's gone is listed as "a former carrier".
+- The list of one-offs isn't printed, so that the map keeps its sheet. A round with no supplier is stranded, and never spare.
 - A new person at a stop needs a call, and so do their neighbors in the chain. So does the person they replace, who is on the same card. A new person who has the name of one who had that stop before is taken to be them, back again.
 - *Put back* is offered only in the issue that the call was about.
 - In a call, a removed stop has the name that it had when that person was last told. It's "the old" one if another stop has that name now.
@@ -95,7 +108,7 @@ A saved map or a file is also checked at run time. It's rebuilt by the same edit
 - Undo doesn't unsay a call. Whoever was told of a change that's then undone is listed again.
 - Undo goes back 200 steps. A newly opened tab carries on from the saved steps, as after a reload.
 - A round can be removed only if it has no subscribers. Deleting a subscription takes it out of past issues too, so to end one, change its last issue.
-- A file is refused if a stop or a reader has no name, or two stops have the same one. It has no checksum, so an edited file opens if it keeps the rules.
+- A file is refused if a stop or a reader has no name, or two stops have the same one, or a one-off is about a stop that's missing, already away or of the wrong kind. It has no checksum, so an edited file opens if it keeps the rules.
 - A shape has two lines for its name and one for its person. Anything longer ends in an ellipsis, and is whole in the stop's details.
 - A printout is laid out the same way from any screen, and shrinks to fit one sheet. A map that's too tall for that in 6-point type prints as the list, which on upright A4 is past about 16 rounds.
 
