@@ -85,9 +85,9 @@ These are only tested:
 - Two tabs stay in step, and one that has missed a save doesn't erase it. Starting over and opening a file ask first.
 - Someone who has left the map is rung by their latest name and number.
 - All that's drawn or worded: the labels, totals, stranded marks, calls, forms and layout.
-- **It reads in glare** (test/glare.mjs). On 20 screens, at a phone's width and a laptop's, the words have a contrast of at least 7 to 1 and are at least 13 pixels high, under the pointer too, and a device that's set to dark changes no pixel. The diagram's type is bold, its arrows are thick and its targets are large. A narrow screen gets a taller diagram, whose words shrink by an eighth at most. Icons aren't measured, and nobody has yet tried it in the sun.
+- **It reads in glare** (test/glare.mjs and glare_on_a_phone.mjs). On 20 screens, at a phone's width and a laptop's, the words have a contrast of at least 7 to 1 and are at least 13 pixels high, under the pointer too, and a device that's set to dark changes no pixel. The diagram's type is bold, its arrows are thick and its targets are large. A narrow screen gets a taller diagram, whose words shrink by an eighth at most. Icons aren't measured, and nobody has yet tried it in the sun.
 - **Long names and large counts stay inside their shapes** (test/fitting.mjs), up to the 24 letters that the form takes and 9,999 copies. A name may be shortened, and a count never is. That's measured only in the font of the machine that runs the tests.
-- **A printout has every stop, count and total,** says who's away or spare and which handovers are unusual, and has none of the buttons or dialogs around the map (test/printing.mjs). No count is split or parted from its stop, on A4 either way up or on US Letter.
+- **A printout has every stop, count and total,** says who's away or spare and which handovers are unusual, and has none of the buttons or dialogs around the map (test/printing.mjs and printing_long_maps.mjs). No count is split or parted from its stop, on A4 either way up or on US Letter.
 
 A saved map or a file is also checked at run time. It's rebuilt by the same edits that she makes, and isn't used if one is refused.
 
