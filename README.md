@@ -12,8 +12,8 @@ It has no server, and keeps its data in the browser. It's written in Stet, whose
 
 ## Open questions
 
-1. **Should a carrier who's told that they aren't needed, and is then removed for good, get another call?** They don't, since they have no duties either way and calls keep their rule. But they may think that they're back next month.
-2. **Should the link that follows *Add* also offer *No. 49 only*?** It's always made on the usual map, and the bar then offers that as for any other link.
+1. **What should *Same as No. 49* do about a stop that the chosen issue has already dealt with?** The ticket doesn't say, and it happens after an absence of several issues, or on a second press. That stop's one-offs are left out, and the bar says how many, if it's already away, or if its newest one-off is the same in both issues. So a carrier who's away keeps the cover that they have, and a second press changes nothing. The rest are still repeated.
+2. **Should it repeat a one-off that will be broken?** It does, as when the cover is away in the chosen issue or has left the map. That one counts as *Nobody*, and the bar says so. It can strand a stop that was getting its copies, until she cancels it or undoes the press.
 
 ## What the owner has decided
 
@@ -26,6 +26,8 @@ It has no server, and keeps its data in the browser. It's written in Stet, whose
 7. **A map that's too long for one sheet prints as a list of handovers,** so each count is whole, and on the same sheet as its stop.
 8. **It's planned for up to 50 stops and 2,000 readers.** At that size, three years of monthly calls, with five one-offs a month, still save.
 9. **The page chooses where a cover collects,** and the bar names their supplier whenever it's a new one.
+10. **A carrier who's been told that they aren't needed gets no second call on being removed.**
+11. **The link that follows *Add* may offer *No. 49 only*,** as any other link does.
 
 ### One-offs
 
@@ -34,11 +36,12 @@ Besides the *usual map*, each issue may have *one-offs*, which are absences and 
 1. **Away** runs from the chosen issue to a last one, for twelve issues at most. Each gets an absence, which acts there as *Find cover* or *Remove* does. It's wholly refused if the carrier or the cover is already away in one, and the first such issue is named.
 2. **An away carrier** stays in sight, marked "Away", without arrows or red. They can be edited or removed, but not linked or chosen as cover. A carrier with no links who isn't away is marked "Spare", and can be linked or cover.
 3. **A link or a cut** is judged on the chosen issue's map. It's a one-off if that issue already has one, and otherwise changes the usual map, as the link that follows *Add* always does. The bar says which, and offers the other within the same step of Undo. *Every issue* also ends that stop's one-off links in the chosen issue, and is refused if the usual map would have a loop.
-4. **Each arrow that isn't on the usual map says so,** on paper too. The chosen issue's one-offs are listed in words, each with a *Cancel* for that issue alone.
+4. **Each arrow that isn't on the usual map says so,** on paper too, in a tab that has clear room around it. The chosen issue's one-offs are listed in words, each with a *Cancel* for that issue alone.
 5. **Find cover and Remove are for good.** They act on the usual map, and end that carrier's own absences and one-off supply. *Find cover* also takes over their place as cover or supplier in other one-offs.
 6. **A one-off is broken** while its cover or supplier is gone, is the stop itself, is away by an earlier one-off, or would make a looped link. It then counts as *Nobody*, and is listed as broken. That never blocks a change, but the bar names the first issue, from the chosen one on, where the change broke one.
 7. **An away or spare carrier has no duties,** and their call says that they aren't needed for that issue.
 8. **Each action is one step of Undo,** however many issues it spans. One-offs outlast a reload.
+9. ***Same as No. 49* repeats the one-offs of the issue just before,** in their order, after any that the chosen issue has. It's offered whenever that issue has some, and isn't printed. Each keeps its cover or supplier, or *Nobody*, and is then an ordinary one-off. The bar says how many were repeated, and how many copies are stranded. Nobody counts as told. It never changes the usual map or another issue, and an issue that had no one-offs ends up with exactly the links of the one before.
 
 ## Using it
 
