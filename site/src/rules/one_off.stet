@@ -17,6 +17,11 @@ pub data OneOff is Json {
 
 pub fn OneOff.is_absence_of(self, id: StopId) -> Bool { @change == :absence and @stop == id }
 
+// Whether the two make the same change, whichever issues they're in.
+pub fn OneOff.is_like(self, other: OneOff) -> Bool {
+  @change == other.change and @stop == other.stop and @helper == other.helper
+}
+
 pub fn OneOff.with_heir(self, leaving: StopId, heir: StopId) -> OneOff {
   claim result == if @helper == leaving { OneOff { ..self, helper: heir } } else { self }
 

@@ -1,0 +1,84 @@
+import json
+import ./fixtures { Edit, edited_plan, ferry, glen, hill, next_one_off, porch, small_plan, van }
+import ./issue_map { broken_in, map_of }
+import ./one_off { Change }
+import ./plan { printer }
+
+type Place = Int where 0 <= it <= 9
+type FewIssues = Int where 49 <= it <= 51
+
+// Any that are refused are skipped.
+fn with_one_offs(take plan: Plan, wishes: [(Issue, Change, StopId, StopId?)]) -> Plan {
+  for (issue, change, stop, helper) in wishes {
+    plan.add_one_off(next_one_off(plan, issue, change, stop, helper)) catch _ { continue }
+  }
+
+  plan
+}
+
+fn listed(plan: Plan, issue: Issue) -> List<(Change, StopId, StopId?)> {
+  plan.one_offs_in(issue).map(it => (it.change, it.stop, it.helper))
+}
+
+test "the repeats come in their order, after the issue's own, and so override them" {
+  plan = with_one_offs(small_plan(), [
+    (49, :link, hill, ferry), (50, :link, hill, ferry), (50, :link, hill, printer),
+    (49, :absence, van, none), (49, :link, glen, none), (48, :absence, ferry, van),
+  ])
+  expect listed(repeated(plan, 50), 50) == [
+    (:link, hill, ferry),
+    (:link, hill, printer),
+    (:link, hill, ferry),
+    (:absence, van, none),
+    (:link, glen, none),
+  ]
+  expect map_of(repeated(plan, 50), 50).supplier(hill) == ferry
+}
+
+test "someone who's already away keeps their cover, and the rest are repeated" {
+  plan = with_one_offs(small_plan(), [
+    (49, :link, van, ferry),
+    (49, :absence, van, porch),
+    (49, :link, hill, ferry),
+    (50, :absence, van, printer),
+  ])
+  expect listed(repeated(plan, 50), 50) == [(:absence, van, printer), (:link, hill, ferry)]
+}
+
+test "a second press doesn't link a stop again to a supplier who has since gone away" {
+  plan = with_one_offs(small_plan(), [(49, :link, hill, van), (49, :absence, van, ferry)])
+  twice = repeated(repeated(plan, 50), 50)
+  expect twice.one_offs.size == 4 and broken_in(twice, 50) == []
+  expect map_of(twice, 50).supplier(hill) == ferry
+}
+
+test "the first issue has nothing to repeat, and the last can repeat" {
+  plan = with_one_offs(small_plan(), [(1, :link, hill, van), (9998, :link, glen, van)])
+  expect one_offs_before(plan, 1) == [] and repeated(plan, 1) == plan
+  expect listed(repeated(plan, 2), 2) == [(:link, hill, van)]
+  expect listed(repeated(plan, 9999), 9999) == [(:link, glen, van)]
+}
+
+test "a repeat is as a plain model has it, reads back, and changes nothing a second time" (
+  edits: List<Edit>,
+  wishes: [(FewIssues, Change, Place, Place?); 12],
+) {
+  plan = with_one_offs(
+    edited_plan([:add(8), :add(9)] + edits),
+    wishes.map(it => (Issue(it.0), it.1, StopId(it.2), it.3.map(id => StopId(id)))),
+  )
+  for issue in 49..=52 {
+    (earlier, own) = (listed(plan, issue - 1), listed(plan, issue))
+    var expected = copy own
+    for it in earlier {
+      (theirs, ours) = (earlier.filter(x => x.1 == it.1), own.filter(x => x.1 == it.1))
+      if ours.all(x => x.0 == :link) and ours.last() != theirs.last() { expected.push(it) }
+    }
+
+    after = repeated(plan, issue)
+    expect listed(after, issue) == expected
+    if own.is_empty() { expect map_of(after, issue) == map_of(plan, issue - 1) }
+    expect repeated(after, issue) == after
+    expect json.try_decode<Plan>(json.encode(after)) == after
+  }
+}
