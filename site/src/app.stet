@@ -6,6 +6,7 @@ import ./views/dock { Dock }
 import ./views/masthead { Masthead }
 import ./views/one_off_list { OneOffList }
 import ./views/open_dialog { OpenDialog }
+import ./views/repeat_button { RepeatButton }
 import ./views/side_panel { Panel }
 
 // The page stays light on a device that's set to dark, since a dark screen is a mirror in the sun.
@@ -17,7 +18,7 @@ view Page() {
     on.keydown={if @listener.press(event, commands) is some(chosen) { perform(chosen) }}
   >
     <Masthead/>
-    <main><OneOffList/><Diagram/></main>
+    <main><RepeatButton/><OneOffList/><Diagram/></main>
     <Dock/>
     <Panel/>
     <OpenDialog/>

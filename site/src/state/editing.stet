@@ -4,10 +4,12 @@ import ../rules/chain { StopId }
 import ../rules/duties { Party }
 import ../rules/one_off { OneOff }
 import ../rules/plan { Plan, Refusal }
+import ../rules/repeat { one_offs_before, repeated, to_repeat }
 import ../rules/stop { Stop }
 import ../rules/subscription { Subscription }
 import ../wording { explain_refusal, issues, name_of }
 import ./book
+import ./delivery
 import ./dialogs
 import ./linking
 import ./news
@@ -67,6 +69,17 @@ pub fn cancel_one_off(one_off: OneOff) {
 
     news.report_loss("{what} is cancelled for No. {one_off.issue}.", only_in: one_off.issue)
   }
+}
+
+pub fn repeat_one_offs() {
+  issue = delivery.issue
+  count = to_repeat(book.plan, issue).size
+  left_out = one_offs_before(book.plan, issue).size - count
+  if not attempt(it => it = repeated(it, issue)) { return }
+
+  var said = "Repeated {count.with_noun("one-off", "one-offs")} from No. {issue - 1} in No. {issue}."
+  if left_out > 0 { said.add(" Left out {left_out} that No. {issue} has already dealt with.") }
+  news.report_loss(said, only_in: issue)
 }
 
 pub fn subscribe(subscription: Subscription) {

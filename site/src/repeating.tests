@@ -1,0 +1,167 @@
+// The button that repeats the one-offs of the issue before.
+import test_tabs { BrowserTab, css, open_tab }
+import ./quay {
+  act_on, bar, cancel_oldest, kirk_porch, label, labels, noon_ferry, one_offs, open_small_plan,
+  post_van, relink, send_away, shop_porch, tally, tap_label, the_light, to_call, unusual,
+  west_sands,
+}
+import ./rules/fixtures { ferry, glen, hill, porch, van }
+
+with test_tabs
+
+const van_is_covered = "Post van is away, and Shop porch covers."
+
+fn offers(tab: BrowserTab) -> List<Text> { tab.texts(css(".repeat button")) }
+
+test "only the next issue offers an absence again, and a repeat can be repeated" {
+  tab = open_tab("/")
+  for step in ["Previous issue", "Next issue", "Next issue", "Previous issue"] {
+    tab.click(step)
+    expect offers(tab) == []
+  }
+
+  send_away(tab, post_van, shop_porch)
+  expect offers(tab) == []
+  tab.type("Issue", "No. 51 · March 2027")
+  expect offers(tab) == []
+  for target in ["Previous issue", "Same as No. 49"] { tab.click(target) }
+  expect bar(tab) == "Repeated 1 one-off from No. 49 in No. 50."
+  expect label(tab, post_van) == "Post van: Away"
+  expect label(tab, shop_porch) == "Quay Press to Shop porch: 11 bundles + 2 loose 10 slips"
+
+  tab.click("Next issue")
+  expect label(tab, post_van) == "Quay Press to Post van: 5 bundles + 11 loose 6 slips"
+  tab.click("Same as No. 50")
+  expect label(tab, shop_porch) == "Quay Press to Shop porch: 11 bundles + 2 loose 11 slips"
+}
+
+test "three one-offs are repeated in their order, as one step of Undo" {
+  tab = open_tab("/")
+  send_away(tab, post_van, none)
+  relink(tab, west_sands, shop_porch)
+  relink(tab, kirk_porch, noon_ferry)
+  all_three = one_offs(tab)
+  for target in ["Next issue", "Same as No. 49"] { tab.click(target) }
+  expect bar(tab) == "Repeated 3 one-offs from No. 49 in No. 50."
+  expect one_offs(tab) == all_three
+    and all_three == [
+      "Post van is away, and nobody covers.",
+      "West Sands collects from Shop porch.",
+      "Kirk porch collects from Noon ferry.",
+    ]
+  expect tally(tab).starts_with("263 263 0 ")
+  expect label(tab, noon_ferry) == "Quay Press to Noon ferry: 5 bundles + 1 loose 5 slips"
+
+  tab.click("Undo")
+  expect one_offs(tab) == []
+  expect label(tab, post_van) == "Quay Press to Post van: 5 bundles + 10 loose 4 slips"
+  tab.click("Redo")
+  expect one_offs(tab) == all_three
+}
+
+test "the repeats come after the issue's own one-offs" {
+  tab = open_tab("/")
+  send_away(tab, post_van, shop_porch)
+  tab.click("Next issue")
+  relink(tab, the_light, noon_ferry)
+  for target in ["No. 50 only", "Same as No. 49"] { tab.click(target) }
+  expect one_offs(tab) == ["The Light collects from Noon ferry.", van_is_covered]
+  expect unusual(tab).sorted() == ["Kirk porch", "The Light", "West Sands"]
+  tab.click("Previous issue")
+  expect label(tab, the_light).starts_with("Pier bike to The Light: ")
+}
+
+test "a repeat outlasts its original, and a reload" {
+  tab = open_tab("/")
+  send_away(tab, post_van, shop_porch)
+  for target in ["Next issue", "Same as No. 49", "Previous issue"] { tab.click(target) }
+  cancel_oldest(tab)
+  expect label(tab, post_van).starts_with("Quay Press to Post van: 5 bundles + 13 loose ")
+  tab.reload()
+  tab.click("Next issue")
+  expect label(tab, post_van) == "Post van: Away" and offers(tab) == []
+}
+
+test "cancelling a repeat leaves its original alone" {
+  tab = open_tab("/")
+  send_away(tab, post_van, shop_porch)
+  for target in ["Next issue", "Same as No. 49", "Cancel: {van_is_covered}"] { tab.click(target) }
+  expect one_offs(tab) == [] and offers(tab) == ["Same as No. 49"]
+  tab.click("Previous issue")
+  expect one_offs(tab) == [van_is_covered]
+}
+
+test "calls follow the repeated map, and nobody counts as told" {
+  tab = open_tab("/")
+  send_away(tab, post_van, shop_porch)
+  expect to_call(tab).size == 5
+  for name in to_call(tab) { tab.click("Told {name}") }
+  tab.click("Next issue")
+  expect to_call(tab).size == 12
+  tab.click("Same as No. 49")
+  expect to_call(tab).size == 11 and not to_call(tab).has("Post van")
+  expect tab.texts(css("#call-{kirk_porch} li"))[0]
+    .starts_with("Collect from Shop porch (Nadia) 3 bundles with 2 slips")
+  expect not tab.texts(css("#call-{kirk_porch}"))[0].contains("Post van")
+}
+
+test "Nobody stays Nobody, and the bar says what that strands" {
+  tab = open_tab("/")
+  send_away(tab, post_van, none)
+  for target in ["Next issue", "Same as No. 49"] { tab.click(target) }
+  expect bar(tab) == "Repeated 1 one-off from No. 49 in No. 50. That leaves 110 copies stranded."
+
+  // What's stranded in another issue isn't the press's doing.
+  tab.click("Previous issue")
+  expect bar(tab) == "Repeated 1 one-off from No. 49 in No. 50."
+}
+
+test "a longer absence isn't entered twice, and a second press changes nothing" {
+  tab = open_small_plan()
+  send_away(tab, van, ferry, until: "No. 50 · February 2027")
+  relink(tab, hill, ferry)
+  for target in ["Next issue", "Same as No. 49"] { tab.click(target) }
+  expect bar(tab)
+    == "Repeated 1 one-off from No. 49 in No. 50. Left out 1 that No. 50 has already dealt with."
+  tab.click("Same as No. 49")
+  expect bar(tab)
+    == "Repeated 0 one-offs from No. 49 in No. 50. Left out 2 that No. 50 has already dealt with."
+  tab.reload()
+  expect one_offs(tab) == ["Van is away, and Ferry covers.", "Hill collects from Ferry."]
+  tab.click("Undo")
+  expect one_offs(tab) == ["Van is away, and Ferry covers."]
+}
+
+test "a repeat is broken if its cover is away or gone, and the bar says so" {
+  tab = open_small_plan()
+  send_away(tab, porch, ferry)
+  tab.click("Next issue")
+  if each(false, true) {
+    send_away(tab, ferry, none)
+  } else {
+    act_on(tab, ferry, "Remove from the map")
+  }
+
+  tab.click("Same as No. 49")
+  expect bar(tab)
+    == "Repeated 1 one-off from No. 49 in No. 50. That leaves 51 copies stranded. That breaks a one-off in No. 50."
+  expect label(tab, porch) == "Porch: Away" and tab.count(css(".broken")) == 1
+}
+
+test "a press takes back a first tap" {
+  tab = open_small_plan()
+  send_away(tab, porch, ferry)
+  tab.click("Next issue")
+  tap_label(tab, glen)
+  tab.click("Same as No. 49")
+  expect bar(tab) == "Repeated 1 one-off from No. 49 in No. 50." and not tab.is_visible("Nobody")
+}
+
+test "two tabs that each press the button repeat a one-off once" {
+  tab = open_small_plan()
+  relink(tab, hill, ferry)
+  for target in ["No. 49 only", "Next issue"] { tab.click(target) }
+  other = open_tab("/")
+  for it in [tab, other] { it.click("Same as No. 49") }
+  expect one_offs(tab) == ["Hill collects from Ferry."] and labels(other) == labels(tab)
+}
