@@ -132,3 +132,16 @@ test "a file has the one-offs, and the first browser can still undo them" {
   first.click("Undo")
   expect label(first, post_van).starts_with("Quay Press to Post van: ") and unusual(first) == []
 }
+
+test "a file has the one-offs that were repeated" {
+  set_time_limit(120s)
+  first = open_tab("/", browser: "laptop")
+  send_away(first, post_van, shop_porch)
+  for target in ["Next issue", "Same as No. 49"] { first.click(target) }
+
+  tab = open_tab("/")
+  choose_file(tab, save_file(first))
+  tab.click("Open")
+  expect tab.is_visible("One-offs in No. 50") and label(tab, post_van) == "Post van: Away"
+  expect map_and_calls(tab) == map_and_calls(first)
+}

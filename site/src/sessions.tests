@@ -31,6 +31,7 @@ type Sequel =
   | retrace(back: Presses, reloads: Bool, forward: Presses)
   | chore(Chore)
   | cancel_one_off
+  | repeat_one_offs
 
 data Turn { attempt: Attempt, then: Sequel }
 
@@ -109,6 +110,16 @@ test "no copy is ever lost, and Undo and Redo pass through every map" (turns: [T
       :cancel_one_off => if not one_offs(tab).is_empty() {
         cancel_oldest(tab)
         expect timeline.note_change(tab)
+      }
+      :repeat_one_offs => {
+        shown = labels(tab)
+        tab.click("Next issue")
+        expect tab.is_visible("Same as No. 49") == not timeline.plan().one_offs_in(49).is_empty()
+        tap_if_there(tab, "Same as No. 49")
+        expect_counts_to_add_up(tab)
+        tab.click("Previous issue")
+        expect labels(tab) == shown
+        _ = timeline.note_change(tab)
       }
       :retrace(back, reloads, forward) => {
         for _ in 0..back { _ = timeline.undo(tab) }

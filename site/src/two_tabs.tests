@@ -113,6 +113,7 @@ type Job =
   | uncovered
   | switch_scope
   | cancel_one_off
+  | repeat_one_offs
   | remove
   | add
   | amend
@@ -131,6 +132,10 @@ fn begin(tab: BrowserTab, job: Job) -> Text {
     :away | :uncovered => act_on(tab, porch, "Away")
     :switch_scope => relink(tab, hill, ferry)
     :cancel_one_off => send_away(tab, porch, ferry)
+    :repeat_one_offs => {
+      send_away(tab, porch, ferry)
+      tab.click("Next issue")
+    }
     :remove => tap_stop(tab, porch)
     :add => tab.click("Add")
     :amend => act_on(tab, van, "Edit details")
@@ -148,6 +153,7 @@ fn begin(tab: BrowserTab, job: Job) -> Text {
     :cut | :uncovered => "Nobody"
     :switch_scope => "No. 49 only"
     :cancel_one_off => css(".one-offs button")
+    :repeat_one_offs => "Same as No. 49"
     :remove => "Remove from the map"
     :add => "Add to the map"
     :amend | :subscribe | :renew => "Save"
