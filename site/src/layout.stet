@@ -13,6 +13,7 @@ pub const row_height = 72
 pub const label_reach = label_width + 22
 
 const row_gap = 16
+const tab_height = 16
 const fork_width = 32
 const indent = 20
 const elbow_height = 14
@@ -27,10 +28,11 @@ pub data Spot { key id: StopId, corner: Point, route: List<Point> = [] }
 // then the carriers who have no links.
 pub data Layout { spots: List<Spot>, width: Int, height: Int, stranded_height: Int }
 
-type Sheet { room: Int, spots: List<Spot> = [], next_y: Int = 0 }
+type Sheet { room: Int, tabbed: [StopId], spots: List<Spot> = [], next_y: Int = 0 }
 
-pub fn arrange(plan: Plan, room: Int) -> Layout {
-  var sheet = Sheet { room }
+// `tabbed` has the stops with a tab on top of their label, which gets room of its own.
+pub fn arrange(plan: Plan, room: Int, tabbed: [StopId] = []) -> Layout {
+  var sheet = Sheet { room, tabbed }
   stranded_height = sheet.place_stranded(plan)
   sheet.place_idle(plan)
   sheet.place_printer(plan)
@@ -70,6 +72,7 @@ fn Sheet.place_printer(edit self, plan: Plan) {
 
 // Places a stop and all that's downstream of it, and returns its position in `spots`.
 fn Sheet.place(edit self, plan: Plan, id: StopId, x: Int) -> Size {
+  if @tabbed.has(id) { @next_y += tab_height }
   position = @spots.size
   @spots.push(Spot { id, corner: Point { x, y: @next_y } })
   if receivers(plan, id).is_empty() {

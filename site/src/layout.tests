@@ -40,6 +40,31 @@ test "no stop or label is covered by another, or by an arrow" (edits: List<Edit>
   }
 }
 
+test "a tab has clear room around it, with no other stop, label or arrow there" (
+  edits: List<Edit>,
+  room: Room,
+  wanted: [Bool; 12],
+) {
+  plan = edited_plan(edits)
+  tabbed = plan.stops.keys().filter(id => wanted[id] and plan.supplier(id) is not none)
+  layout = arrange(plan, room, tabbed: tabbed)
+  for spot in layout.spots.filter(it => tabbed.has(it.id)) {
+    // This is the label's whole width, from its top to 12 pixels above the tab.
+    near = Point { x: spot.corner.x - label_reach, y: spot.corner.y - 28 }
+    far = Point { x: near.x + label_width, y: spot.corner.y }
+    for other in layout.spots {
+      expect not meets(other, near, far)
+      for i in 1..other.route.size {
+        (a, b) = (other.route[i - 1], other.route[i])
+        expect max(a.x, b.x) < near.x
+          or far.x < min(a.x, b.x)
+          or max(a.y, b.y) < near.y
+          or far.y < min(a.y, b.y)
+      }
+    }
+  }
+}
+
 test "each arrow runs from the supplier to the receiver" (edits: List<Edit>, room: Room) {
   plan = edited_plan(edits)
   spots = Map.of(arrange(plan, room).spots, spot => (spot.id, spot))

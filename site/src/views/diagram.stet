@@ -12,7 +12,8 @@ import ./label { AwayMark, Label, LooseEnd }
 import ./shape { Shape }
 
 pub view Diagram() {
-  live drawn = arrange(book.map, screen.room)
+  live unusual = book.map.stops.keys().filter(id => book.is_unusual(id))
+  live drawn = arrange(book.map, screen.room, tabbed: @unusual)
 
   <div class="paper" style.--ems-down="{ems(@drawn.height)}">
     <Picture drawn={@drawn}/>

@@ -27,7 +27,7 @@ button:where(.label):hover {
   background: var(--oilskin);
 }
 
-/* It sits on top of the label, in the gap between two rows. */
+/* It sits on top of the label, and stands tab_height in layout.stet above it. */
 .unusual {
   position: absolute;
   bottom: calc(100% - 0.15em);
