@@ -31,6 +31,18 @@ await withTab(async tab => {
     assert.ok(monthly > 0 && before + 36 * monthly < room, `It takes ${before} + 36 × ${monthly}.`)
   })
 
+  await test("a month's one-offs are repeated after the next month's own", async () => {
+    const listed = () => tab.run(() => [...document.querySelectorAll(".one-offs p")].map(it => it.textContent))
+    const earlier = await listed()
+    await tab.press("Next issue")
+    const own = await listed()
+    await tab.press("Same as No. 50")
+    const subjects = lines => lines.map(line => line.match(/^Stop \d+ x+ \w+/)[0])
+    assert.deepEqual(subjects(await listed()), subjects([...own, ...earlier]))
+    assert.equal((await listed()).length, 10)
+    await tab.press("Previous issue")
+  })
+
   await test("the menu saves a file, and opens it in a browser that has nothing saved", async () => {
     await tab.press("#stop-1", "Remove from the map")
     const [saved, file] = [await sightOf(tab), join(tab.profile, "orrasay-tern-50.json")]

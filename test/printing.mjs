@@ -41,6 +41,24 @@ await withTab(async tab => {
     }
   }
 
+  await test("the button that repeats one-offs isn't printed", async () => {
+    await tab.open({ width: 1440 })
+    await tab.press("#stop-1", "Away", "Nobody", "Next issue")
+    assert.match(await tab.run(() => document.body.innerText), /Same as No\. 49/)
+    const { text } = await print(tab, papers.A4)
+    assert.deepEqual(missingFrom(text, ["No. 50", "Same as"]), ["Same as"])
+  })
+
+  await test("with room for its tabs, the island still prints as a map on one sheet", async () => {
+    await tab.open({ width: 390 })
+    await tab.press("#stop-1", "Away", "#stop-10", "#label-9", "#stop-6")
+    for (const paper of Object.values(papers)) {
+      const { sheets, text } = await print(tab, paper)
+      assert.deepEqual(missingFrom(text, await entriesOf(tab)), [])
+      assert.equal(sheets, 1)
+    }
+  })
+
   // The details are a dialog on a screen as narrow as paper, and would be printed in its place.
   await test("it's the map that's printed while a stop's details are open", async () => {
     await tab.open({ width: 1440 })
