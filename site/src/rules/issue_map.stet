@@ -4,7 +4,7 @@ import ./chain { Link, StopId }
 import ./cover { can_cover, covered }
 import ./counts { is_idle, is_stranded, totals }
 import ./issue { Issue }
-import ./one_off { OneOff }
+import ./one_off { OneOff, are_alike }
 import ./plan { Plan, has_same_usual_map, printer }
 
 // Whoever is away has been taken off `map`, just as if it were for good.
@@ -111,6 +111,30 @@ pub proof fn depends_on_no_other_issue(before: Plan, after: Plan, issue: Issue) 
   require has_same_usual_map(before, after)
     and before.one_offs_in(issue) == after.one_offs_in(issue)
   claim identical(map_of(before, issue), map_of(after, issue))
+}
+
+// Issues with the same one-offs have the same links, even if some are broken.
+pub proof fn alike_issues_match(plan: Plan, issue: Issue, other_plan: Plan, other: Issue) {
+  require has_same_usual_map(plan, other_plan)
+    and are_alike(plan.one_offs_in(issue), other_plan.one_offs_in(other))
+  claim if map_of(plan, issue) returns one and map_of(other_plan, other) returns another {
+    identical(one.chain, another.chain)
+  }
+
+  prove identical(plan.bare(), other_plan.bare())
+
+  apply_alike(plan.bare(), plan.one_offs_in(issue), other_plan.one_offs_in(other))
+}
+
+proof fn apply_alike(usual: Plan, a: [OneOff], b: [OneOff]) {
+  require usual.subscriptions.is_empty() and are_alike(a, b)
+  require every it in a { it.stop != printer }
+  require every it in b { it.stop != printer }
+  claim if applied(usual, a) returns one and applied(usual, b) returns another {
+    identical(one.map, another.map)
+  }
+
+  if a.size > 0 { apply_alike(usual, a[..a.size - 1], b[..b.size - 1]) }
 }
 
 // A new one-off link that suits the issue's map changes just that link there.

@@ -22,6 +22,13 @@ pub fn OneOff.is_like(self, other: OneOff) -> Bool {
   @change == other.change and @stop == other.stop and @helper == other.helper
 }
 
+// The two lists make the same changes in the same order.
+pub spec fn are_alike(a: [OneOff], b: [OneOff]) -> Bool {
+  a.size == b.size and every i in 0..a.size {
+    a[i].change == b[i].change and a[i].stop == b[i].stop and a[i].helper == b[i].helper
+  }
+}
+
 pub fn OneOff.with_heir(self, leaving: StopId, heir: StopId) -> OneOff {
   claim result == if @helper == leaving { OneOff { ..self, helper: heir } } else { self }
 

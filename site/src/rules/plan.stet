@@ -39,6 +39,17 @@ pub type Plan {
   // Every one-off is about a stop that exists. Only a carrier is away, and nobody supplies the
   // printer.
   claim every one_off in @one_offs { suits(@stops, one_off) }
+  claim absences_are_final(@one_offs)
+
+// Once a carrier is away, that issue has no later one-off about them.
+pub spec fn absences_are_final(one_offs: [OneOff]) -> Bool {
+  every later in 0..one_offs.size {
+    every earlier in 0..later {
+      one_offs[earlier].issue != one_offs[later].issue
+        or not one_offs[earlier].is_absence_of(one_offs[later].stop)
+    }
+  }
+}
 
 fn role_of(stops: Map<StopId, Stop>, id: StopId) -> Role? { stops.get(id)?.kind.role }
 

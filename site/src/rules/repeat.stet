@@ -1,11 +1,14 @@
 // An issue takes on the one-offs of the issue just before it, as ordinary one-offs of its own.
 import ./chain { StopId }
 import ./issue { Issue }
-import ./one_off { OneOff }
-import ./plan { Plan }
+import ./issue_map { map_of }
+import ./one_off { OneOff, are_alike }
+import ./plan { Plan, absences_are_final, has_same_usual_map }
 
 // The first issue has none before it.
 pub fn one_offs_before(plan: Plan, issue: Issue) -> List<OneOff> {
+  claim result == plan.one_offs.filter(it => it.issue + 1 == issue)
+
   plan.one_offs_in(Issue.of(issue - 1) else return [])
 }
 
@@ -22,14 +25,67 @@ fn is_dealt_with(plan: Plan, issue: Issue, stop: StopId) -> Bool {
 }
 
 pub fn to_repeat(plan: Plan, issue: Issue) -> List<OneOff> {
+  // Only a stop that has one-offs of its own in this issue is ever left out.
+  claim every it in one_offs_before(plan, issue) {
+    result.has(it) or any own in plan.one_offs_in(issue) { own.stop == it.stop }
+  }
+
+  // So each can be added in its turn.
+  claim absences_are_final(result)
+  claim every it in result { it.issue + 1 == issue and not plan.is_away(it.stop, issue) }
+
   one_offs_before(plan, issue).filter(it => not is_dealt_with(plan, issue, it.stop))
 }
 
 pub fn repeated(plan: Plan, issue: Issue) -> Plan {
+  spec own = plan.one_offs_in(issue)
+
+  // It never changes the usual map, or any issue but this one.
+  claim succeeds and has_same_usual_map(result, plan)
+  claim succeeds and every other: Issue {
+    other == issue or result.one_offs_in(other) == plan.one_offs_in(other)
+  }
+
+  // The repeats come in their order, after the issue's own, each with its cover or supplier.
+  claim succeeds and is_followed_by(own, to_repeat(plan, issue), result.one_offs_in(issue))
+
+  // An issue that had no one-offs ends up with exactly the links of the issue before.
+  claim if succeeds and own.is_empty() and Issue.of(issue - 1) is some(before) {
+    are_alike(result.one_offs_in(issue), plan.one_offs_in(before))
+      and if map_of(result, issue) returns now and map_of(plan, before) returns earlier {
+        identical(now.chain, earlier.chain)
+      }
+  }
+
   var changed = copy plan
-  for original in to_repeat(plan, issue) {
+  originals = to_repeat(plan, issue)
+  for at, original in originals {
+    invariant has_same_usual_map(changed, plan)
+    invariant every other: Issue {
+      other == issue or changed.one_offs_in(other) == plan.one_offs_in(other)
+    }
+
+    invariant is_followed_by(own, originals[..at], changed.one_offs_in(issue))
+    invariant every later in at..originals.size {
+      not changed.is_away(originals[later].stop, issue)
+    }
+
+    prove every later in at + 1..originals.size {
+      not original.is_absence_of(originals[later].stop)
+    }
+
     changed.add_one_off(OneOff { ..original, number: changed.next_number(), issue })
   }
 
+  proof {
+    if own.is_empty() and Issue.of(issue - 1) is some(before) {
+      issue_map.alike_issues_match(changed, issue, plan, before)
+    }
+  }
+
   changed
+}
+
+spec fn is_followed_by(own: [OneOff], originals: [OneOff], all: [OneOff]) -> Bool {
+  all.size >= own.size and all[..own.size] == own and are_alike(all[own.size..], originals)
 }

@@ -77,8 +77,12 @@ pub fn repeat_one_offs() {
   left_out = one_offs_before(book.plan, issue).size - count
   if not attempt(it => it = repeated(it, issue)) { return }
 
-  var said = "Repeated {count.with_noun("one-off", "one-offs")} from No. {issue - 1} in No. {issue}."
-  if left_out > 0 { said.add(" Left out {left_out} that No. {issue} has already dealt with.") }
+  var said =
+    "Repeated {count.with_noun("one-off", "one-offs")} from No. {issue - 1} in No. {issue}."
+  if left_out > 0 {
+    said.add(" Left out {left_out} that No. {issue} has already dealt with.")
+  }
+
   news.report_loss(said, only_in: issue)
 }
 
