@@ -47,6 +47,7 @@ Besides the *usual map*, each issue may have *one-offs*, which are absences and 
 
 - **Relink with two taps:** the count on an arrow, and then the new supplier. The bar then offers *No. 49 only* or *Every issue*.
 - **When someone is away,** tap their shape, choose the last issue and press *Away*. Then tap their cover, or *Nobody*. The issue's one-offs are listed above the map, and arrows that differ from the usual map say "Unusual".
+- **When it lasts another month,** choose the next issue and press *Same as No. 49*, above the map.
 - **When someone drops out for good,** *Find cover* gives all their handovers to one other stop. *Remove* leaves their copies in the red band, marked as stranded, to link one by one.
 - **Add** a carrier or a round, and then tap its supplier.
 - **Make the calls.** Changed counts turn yellow, and the people affected are flagged. Ring or text each from the list, and press *Told*.
@@ -67,6 +68,7 @@ A *stop* is the printer, a carrier or a round. These are proved of the code in s
 - **Nothing passes through someone who's away.**
 - **Away gives each of its issues one absence, as its newest one-off.** It's refused just when the carrier or the cover is already away in one, or isn't a stop that can be. As an absence is applied, whoever collected from the carrier goes to the cover, nobody else but the cover is moved, and a cover strands nobody who was getting copies.
 - **A one-off link or cut changes just that link of its issue's map.** A link is refused just when either end is away, or that map refuses it, or it's for every issue and the usual map refuses it. One for every issue changes just that usual link, and ends just that stop's one-off links in the issue.
+- **Repeating the issue before never changes the usual map, or another issue's one-offs,** and is never refused. The repeats follow the issue's own one-offs, in their order, each with its cover or supplier. Only a stop that has one-offs of its own there is ever left out. **An issue that had none ends up with exactly the links of the issue before.**
 - **Removing a stop ends just its own one-offs,** and a cover for good also takes its place in the others. No other edit of a stop or a subscription touches them.
 - **A one-off counts as Nobody** just when its cover or supplier is missing by its turn, is the stop itself or a round, or would make a looped link. No one-off can stop an issue's map from being worked out, short of so many in one issue that the stack runs out.
 - **Adding or editing a stop or a subscription changes just that one,** and so does deleting a subscription. A subscription is accepted just when it's on a round.
@@ -80,15 +82,17 @@ The proofs stop at the edge of rules/. They don't say that a tap calls the right
 
 These are only tested:
 
-- **Undo restores every link.** In generated sessions of linking, switching a link's scope, removing, covering, being away, cancelling, adding, subscribing and reloading, each Undo and Redo has to bring back the same labels and saved plan. Another test goes back and forward all 200 steps, and a third goes ten each way after a reload.
+- **Undo restores every link.** In generated sessions of linking, switching a link's scope, removing, covering, being away, cancelling, repeating, adding, subscribing and reloading, each Undo and Redo has to bring back the same labels and saved plan. Another test goes back and forward all 200 steps, and a third goes ten each way after a reload.
 - **One-offs are applied oldest first,** and the right ones are listed as broken. Both are compared with a plain model, as is where an absent carrier's cover collects. The issue that the bar or a refusal names, which scope a link gets at first, and that someone who's away can't cover for good are tested by examples.
+- **A repeat is one step of Undo, and a second press changes nothing.** Just which stops it leaves out is compared with a plain model. When the button is offered, what the bar says, and that nobody counts as told are tested by examples.
 - Saved data reads back the same, and outlasts a browser that's killed three seconds later (test/crashing.mjs). An older save's calls carry over.
 - **A file brings back exactly what was saved,** and one that's cut short or breaks a rule changes nothing.
 - **Three years of monthly calls save,** with five one-offs a month, at 50 stops and 2,000 readers. With the longest names, that takes about 2 MB of the browser's 5. test/largest.mjs measures one month, and slow/three_years.mjs, which is run by hand, makes all 36.
 - Two tabs stay in step, and one that has missed a save doesn't erase it. Starting over and opening a file ask first.
 - Someone who has left the map is rung by their latest name and number.
 - All that's drawn or worded: the labels, totals, stranded marks, calls, forms and layout.
-- **It reads in glare** (test/glare.mjs and glare_on_a_phone.mjs). On 20 screens, at a phone's width and a laptop's, the words have a contrast of at least 7 to 1 and are at least 13 pixels high, under the pointer too, and a device that's set to dark changes no pixel. The diagram's type is bold, its arrows are thick and its targets are large. A narrow screen gets a taller diagram, whose words shrink by an eighth at most. Icons aren't measured, and nobody has yet tried it in the sun.
+- **It reads in glare** (test/glare.mjs and glare_on_a_phone.mjs). On 21 screens, at a phone's width and a laptop's, the words have a contrast of at least 7 to 1 and are at least 13 pixels high, under the pointer too, and a device that's set to dark changes no pixel. The diagram's type is bold, its arrows are thick and its targets are large. A narrow screen gets a taller diagram, whose words shrink by an eighth at most. Icons aren't measured, and nobody has yet tried it in the sun.
+- **An "Unusual" tab is joined to its own count,** and at least 10 pixels from any other count, shape or arrow (test/unusual_tabs.mjs, on four maps at four widths). The layout's room for it is also tested on generated maps.
 - **Long names and large counts stay inside their shapes** (test/fitting.mjs), up to the 24 letters that the form takes and 9,999 copies. A name may be shortened, and a count never is. That's measured only in the font of the machine that runs the tests.
 - **A printout has every stop, count and total,** says who's away or spare and which handovers are unusual, and has none of the buttons or dialogs around the map (test/printing.mjs and printing_long_maps.mjs). No count is split or parted from its stop, on A4 either way up or on US Letter.
 
@@ -101,6 +105,7 @@ A saved map or a file is also checked at run time. It's rebuilt by the same edit
 - A cover keeps their own supplier. They collect where the absent carrier did if they have none, if they were downstream of that carrier, or if they're stranded and that carrier wasn't.
 - The bar offers a link's other scope only in the issue where it was made, until its message goes. She can switch back and forth. If a one-off still overrides a link that she has made usual, the bar says so.
 - Choosing the supplier that a stop already has in that issue makes no one-off. Otherwise a new one-off link is added after that stop's earlier ones, which stay listed.
+- *Same as No. 49* stays on offer after a press. A press that repeats nothing isn't a step of Undo.
 - An away carrier can be replaced by *Find cover*. The cover for good mustn't be away in the chosen issue, but may be in another.
 - Undo, Redo and *Cancel* also name the first issue where they break a one-off. A cover or supplier who's gone is listed as "a former carrier".
 - The list of one-offs isn't printed, so that the map keeps its sheet. A round with no supplier is stranded, and never spare.
@@ -113,7 +118,7 @@ A saved map or a file is also checked at run time. It's rebuilt by the same edit
 - A round can be removed only if it has no subscribers. Deleting a subscription takes it out of past issues too, so to end one, change its last issue.
 - A file is refused if a stop or a reader has no name, or two stops have the same one, or a one-off is about a stop that's missing, already away or of the wrong kind. It has no checksum, so an edited file opens if it keeps the rules.
 - A shape has two lines for its name and one for its person. Anything longer ends in an ellipsis, and is whole in the stop's details.
-- A printout is laid out the same way from any screen, and shrinks to fit one sheet. A map that's too tall for that in 6-point type prints as the list, which on upright A4 is past about 16 rounds.
+- A printout is laid out the same way from any screen, and shrinks to fit one sheet. A map that's too tall for that in 6-point type prints as the list, which on upright A4 is past about 16 rounds. Each "Unusual" tab adds about a fifth of a round's height.
 
 ## The code
 
