@@ -56,35 +56,48 @@ Besides the *usual map*, each issue may have *one-offs*, which are absences and 
 
 ## The rules that it keeps
 
-A *stop* is the printer, a carrier or a round. These are proved of the code in site/src/rules. Those about counts and calls, and that there's no loop or second supplier, hold for the usual map and for every issue's. Those about linking, removing and cover are about the map that's changed.
+A *stop* is the printer, a carrier or a round. A stop's *duties* are whether it's stranded, and each handover that it's in, with the count and the person at each end.
 
-- **Each paid copy is counted once.** The paid copies equal those that leave the printer plus those at stops that nobody supplies, and each reader's round hangs from just one of those places. A stop or a copy is stranded just when no path leads to it from the printer. An away or spare carrier isn't marked so, and no copy depends on one.
-- **A count is what the readers downstream have paid for,** from the first issue to the last of each *term*, which is an unbroken run of paid issues, with a slip for each last one. The total of slips counts each of those once. A carrier hands on exactly what it gets.
+The rules below are proved of the code in site/src/rules. The proofs don't say that a tap calls the right rule, that the page draws its answer, or which reason a refusal gives.
+
+**Counts,** on the usual map and on every issue's:
+
+- **Each paid copy is counted once.** It either leaves the printer or is stranded, and it's stranded just when no path leads to its round from the printer. No copy depends on an away or spare carrier.
+- **A count is what the readers downstream have paid for.** A reader gets a copy from the first issue to the last of each *term* that they've paid for, and a slip with the last. The total counts each slip once. A carrier hands on exactly what it gets.
 - **Bundles and loose copies add up to the count,** with less than a bundle loose. The bundles to open, with the copies that came loose, make up exactly the loose copies to hand on.
-- **There's never a loop, and nobody has two suppliers.** A link is refused just when it would make one of those, lead into the printer or out of a round, or name a stop that isn't there. A refused link changes nothing, and an accepted one changes no other link.
+
+**Changes to the map.** No map ever has a loop, or a stop with two suppliers. The rest of this group is proved of the one map that's changed. So a change for good, even *Find cover*, can still strand copies in an issue that has one-offs.
+
+- **A link is refused just when** it would make a loop or a second supplier, lead into the printer or out of a round, or name a stop that isn't there. A refused link changes nothing, and an accepted one changes no other link.
 - **Removing a carrier always works, and removes no subscriber,** no other stop and no link between other stops. Every subscriber is on a round that exists.
-- **Cover strands nobody who was getting copies.** The printer or any other carrier is accepted as cover, and takes on every handover of the absent carrier. The subscribers and the other stops stay, and so does every other link but the cover's own supply. A carrier with no supplier collects where the absent one did, even if that one was stranded, unless they were upstream of it. The cover has copies if the absent carrier had. They leave a supplier only if that path ran through the absent carrier, or the move gets them copies.
+- ***Find cover* strands nobody who was getting copies on the usual map.** The printer or any other carrier can cover, and takes on all the absent carrier's handovers. The subscribers and the other stops stay, and nobody else but the cover is moved.
+- **A cover has copies if the absent carrier had.** They leave their own supplier only if their copies came through the absent carrier, or if they were stranded and the move gets them copies. A carrier with no supplier collects where the absent one did, unless they were upstream of it.
+- **Adding or editing a stop or a subscription changes just that one,** and so does deleting a subscription. A subscription is accepted just when it's on a round.
+- ***Add a year* gives twelve more issues,** up to No. 9999. They start at the chosen issue or after the reader's last, whichever is later. No issue before the chosen one gains or loses a copy, and of those only the one just before can lose a slip.
+
+**One-offs.** What each does in its turn is proved. That an issue's map applies them all, oldest first, is only tested.
+
 - **Making or cancelling a one-off never changes the usual map, or another issue's.** An issue with none has exactly the usual links. Every issue's map has all the stops and subscribers.
 - **Nothing passes through someone who's away.**
-- **Away gives each of its issues one absence, as its newest one-off.** It's refused just when the carrier or the cover is already away in one, or isn't a stop that can be. As an absence is applied, whoever collected from the carrier goes to the cover, nobody else but the cover is moved, and a cover strands nobody who was getting copies.
-- **A one-off link or cut changes just that link of its issue's map.** A link is refused just when either end is away, or that map refuses it, or it's for every issue and the usual map refuses it. One for every issue changes just that usual link, and ends just that stop's one-off links in the issue.
-- **Repeating the issue before never changes the usual map, or another issue's one-offs,** and is never refused. The repeats follow the issue's own one-offs, in their order, each with its cover or supplier. Only a stop that has one-offs of its own there is ever left out. **An issue that had none ends up with exactly the links of the issue before.**
-- **Removing a stop ends just its own one-offs,** and a cover for good also takes its place in the others. No other edit of a stop or a subscription touches them.
-- **A one-off counts as Nobody** just when its cover or supplier is missing by its turn, is the stop itself or a round, or would make a looped link. No one-off can stop an issue's map from being worked out, short of so many in one issue that the stack runs out.
-- **Adding or editing a stop or a subscription changes just that one,** and so does deleting a subscription. A subscription is accepted just when it's on a round.
-- **Add a year gives the next twelve issues,** up to No. 9999, from the chosen one or from after the reader's last, whichever is later. No earlier issue gains or loses a copy, and only the one just before can lose a slip.
-- **A stop is listed for a call just when its duties differ from those that it expects,** by the owner's first rule, even if it's been removed. Its duties are whether it's stranded, and each handover that it's in, with the count and the person at each end. So no stop that's off the list expects another person or count. No stop is listed twice. Telling one takes it off that issue's list, and records nothing for another stop or issue.
-- **At a listed stop, whoever has it now is rung, and so is whoever was told its duties.** That leaves out someone who's replaced and has neither a name nor a number.
-- **No name or number adds or loses a call,** so long as the same people have the same stops. That the form's answer keeps them the same is only tested.
-- **Undo brings back the stops, links, one-offs and subscriptions from before the latest change,** and an Undo and a Redo each reverse the other. Longer runs of them, and reloads, are only tested.
+- ***Away* adds one absence to each of its issues,** as the newest one-off. It's refused just when the carrier or the cover is already away in one, or is the wrong stop for that part. Whoever collected from the carrier goes to the cover, and nobody else but the cover is moved. Unless the absence is broken, a cover strands nobody who was getting copies.
+- **A one-off link or cut changes just that link, in that issue.** One for every issue changes just that usual link, and ends just that stop's one-off links in the chosen issue. A link is refused just when either end is away, or the issue's map refuses it, or it's for every issue and the usual map refuses it.
+- ***Same as No. 49* never changes the usual map or another issue,** and is never refused. **An issue that had no one-offs ends up with exactly the links of the one before.** An issue that had some keeps them, and the repeats come after them. Only a stop that already has one-offs there can be left out. Which of those are left out, and the order of the repeats in such an issue, are only tested.
+- **Removing a stop ends just its own one-offs.** *Find cover* also gives the cover its place in the others. No other edit of a stop or a subscription touches them.
+- **A one-off is broken, and counts as *Nobody*,** just when its cover or supplier is gone, is away by an earlier one-off, is the stop itself or a round, or would make a looped link. No one-off can stop an issue's map from being worked out, short of so many in one issue that the stack runs out.
 
-The proofs stop at the edge of rules/. They don't say that a tap calls the right rule, or that a view draws its answer. A path is as `Chain.passes_through` defines it. They don't say which reason a refusal gives.
+**Calls,** in any issue. Away, spare and removed carriers all have the same duties, which is none. So a carrier who's been told that they aren't needed gets no further call until they are, even if the absence goes on or someone new takes over.
+
+- **A stop is listed just when its duties differ from those that it expects,** even if it's been removed. What it expects is set by "Calls are for one issue", above. So no stop that's off the list expects another person or count. No stop is listed twice. *Told* takes it off that issue's list, and records nothing for another stop or issue.
+- **At a listed stop, whoever has it now is rung, and so is whoever was told its duties,** unless that person has been replaced and has neither a name nor a number.
+- **Changing a name or a number never adds or loses a call,** so long as the same people have the same stops. That the form's *Same person* keeps them the same is only tested.
+
+**Undo** brings back the stops, links, one-offs and subscriptions from before the latest change, and an Undo and a Redo each reverse the other. Longer runs of them, and reloads, are only tested.
 
 These are only tested:
 
 - **Undo restores every link.** In generated sessions of linking, switching a link's scope, removing, covering, being away, cancelling, repeating, adding, subscribing and reloading, each Undo and Redo has to bring back the same labels and saved plan. Another test goes back and forward all 200 steps, and a third goes ten each way after a reload.
 - **One-offs are applied oldest first,** and the right ones are listed as broken. Both are compared with a plain model, as is where an absent carrier's cover collects. The issue that the bar or a refusal names, which scope a link gets at first, and that someone who's away can't cover for good are tested by examples.
-- **A repeat is one step of Undo, and a second press changes nothing.** Just which stops it leaves out is compared with a plain model. When the button is offered, what the bar says, and that nobody counts as told are tested by examples.
+- **A repeat is one step of Undo, and a second press changes nothing.** Just which stops it leaves out, and the order of the rest, are compared with a plain model. When the button is offered, what the bar says, and that nobody counts as told are tested by examples.
 - Saved data reads back the same, and outlasts a browser that's killed three seconds later (test/crashing.mjs). An older save's calls carry over.
 - **A file brings back exactly what was saved,** and one that's cut short or breaks a rule changes nothing.
 - **Three years of monthly calls save,** with five one-offs a month, at 50 stops and 2,000 readers. With the longest names, that takes about 2 MB of the browser's 5. test/largest.mjs measures one month, and slow/three_years.mjs, which is run by hand, makes all 36.
