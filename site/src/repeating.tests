@@ -2,10 +2,11 @@
 import test_tabs { BrowserTab, css, open_tab }
 import ./quay {
   act_on, bar, cancel_oldest, kirk_porch, label, labels, noon_ferry, one_offs, open_small_plan,
-  post_van, relink, send_away, shop_porch, tally, tap_label, the_light, to_call, unusual,
+  post_van, refusals, relink, send_away, shop_porch, tally, tap_label, the_light, to_call, unusual,
   west_sands,
 }
 import ./rules/fixtures { ferry, glen, hill, porch, van }
+import ./rules/plan { printer }
 
 with test_tabs
 
@@ -146,6 +147,66 @@ test "a repeat is broken if its cover is away or gone, and the bar says so" {
   expect bar(tab)
     == "Repeated 1 one-off from No. 49 in No. 50. That leaves 51 copies stranded. That breaks a one-off in No. 50."
   expect label(tab, porch) == "Porch: Away" and tab.count(css(".broken")) == 1
+}
+
+test "a press that would make a loop is refused, and is no step of Undo" {
+  tab = open_tab("/")
+  relink(tab, kirk_porch, shop_porch)
+  for target in ["No. 49 only", "Next issue"] { tab.click(target) }
+  relink(tab, shop_porch, kirk_porch)
+  for target in ["No. 50 only", "Same as No. 49"] { tab.click(target) }
+  expect tally(tab).starts_with("263 263 0 ")
+  expect refusals(tab) == [
+    "Nothing is repeated. “Kirk porch collects from Shop porch” would be broken in No. 50: that would be a loop.",
+  ]
+  expect one_offs(tab) == ["Shop porch collects from Kirk porch."]
+  expect label(tab, kirk_porch) == "Post van to Kirk porch: 8 bundles + 12 loose 8 slips"
+
+  tab.click("Undo")
+  expect one_offs(tab) == []
+  tab.click("Same as No. 49")
+  expect label(tab, kirk_porch) == "Shop porch to Kirk porch: 3 bundles + 0 loose 2 slips"
+}
+
+test "a press is refused if a cover is away" {
+  tab = open_tab("/")
+  send_away(tab, post_van, shop_porch)
+  tab.click("Next issue")
+  send_away(tab, shop_porch, noon_ferry)
+  tab.click("Same as No. 49")
+  expect tally(tab).starts_with("263 263 0 ")
+  expect refusals(tab) == [
+    "Nothing is repeated. “Post van is away, and Shop porch covers” would be broken in No. 50: Shop porch is away.",
+  ]
+  expect label(tab, post_van) == "Quay Press to Post van: 5 bundles + 10 loose 4 slips"
+}
+
+test "a link that has since been broken is repeated again" {
+  tab = open_tab("/")
+  relink(tab, kirk_porch, printer)
+  tab.click("No. 49 only")
+  relink(tab, post_van, kirk_porch)
+  for target in ["Next issue", "Same as No. 49"] { tab.click(target) }
+  tab.click("Cancel: Kirk porch collects from Quay Press.")
+  tab.click("Same as No. 49")
+  expect bar(tab) == "Repeated 2 one-offs from No. 49 in No. 50."
+  expect label(tab, post_van) == "Kirk porch to Post van: 2 bundles + 10 loose 2 slips"
+  expect tally(tab).starts_with("263 263 0 ")
+
+  (shown, listed) = (labels(tab), one_offs(tab))
+  tab.click("Same as No. 49")
+  expect labels(tab) == shown and one_offs(tab) == listed and refusals(tab) == []
+}
+
+test "a one-off that's broken in the issue before is repeated as it is" {
+  tab = open_tab("/")
+  send_away(tab, post_van, shop_porch)
+  act_on(tab, shop_porch, "Remove from the map")
+  for target in ["Next issue", "Same as No. 49"] { tab.click(target) }
+  expect refusals(tab) == [] and tally(tab).starts_with("263 41 222 ")
+  expect one_offs(tab) == [
+    "Post van is away, and a former carrier covers. Broken: they're off the map, so it counts as Nobody.",
+  ]
 }
 
 test "a press takes back a first tap" {
