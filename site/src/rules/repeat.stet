@@ -1,7 +1,7 @@
 // An issue takes on the one-offs of the issue just before it, as ordinary one-offs of its own.
 import ./chain { StopId }
 import ./issue { Issue }
-import ./issue_map { map_of }
+import ./issue_map { broken_in, map_of }
 import ./one_off { OneOff, are_alike }
 import ./plan { Plan, absences_are_final, has_same_usual_map }
 
@@ -55,6 +55,13 @@ pub fn repeated(plan: Plan, issue: Issue) -> Plan {
       and if map_of(result, issue) returns now and map_of(plan, before) returns earlier {
         identical(now.chain, earlier.chain)
       }
+  }
+
+  // Nothing is broken by a press that wasn't already, either here or in the issue before.
+  claim if succeeds and Issue.of(issue - 1) is some(before) {
+    every it in broken_in(result, issue) {
+      broken_in(plan, issue).has(it) or any was in broken_in(plan, before) { was.is_like(it) }
+    }
   }
 
   var changed = copy plan

@@ -82,3 +82,30 @@ test "a repeat is as a plain model has it, reads back, and changes nothing a sec
     expect json.try_decode<Plan>(json.encode(after)) == after
   }
 }
+
+// There are few carriers to choose from, so that their one-offs often get in each other's way.
+type Carrier = Int where van <= it <= ferry
+data Wish { change: Change, stop: Carrier, helper: Carrier?, is_in_both: Bool }
+
+fn Wish.made_in(self, issue: Issue) -> (Issue, Change, StopId, StopId?) {
+  (issue, @change, @stop, @helper.map(id => StopId(id)))
+}
+
+test "after a press, whatever worked for a stop in the issue before works here too" (
+  wishes: [Wish; 4],
+  own: List<Wish>,
+) {
+  plan = with_one_offs(
+    small_plan(),
+    wishes.map(it => it.made_in(49))
+      + (wishes.filter(it => it.is_in_both) + own).map(it => it.made_in(50)),
+  )
+  after = repeated(plan, 50) catch _ { return }
+  for stop in van..=ferry {
+    earlier = newest_about(plan.one_offs_in(49), stop) else continue
+    if plan.is_away(stop, 50) or broken_in(plan, 49).has(earlier) { continue }
+    expect newest_about(after.one_offs_in(50), stop) is some(now)
+      and now.is_like(earlier)
+      and not broken_in(after, 50).has(now)
+  }
+}
