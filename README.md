@@ -10,11 +10,6 @@ It has no server, and keeps its data in the browser. It's written in Stet, whose
     stet prove            # proves the claims
     stet release          # writes the site to site/dist
 
-## Open questions
-
-1. **What should *Same as No. 49* do about a stop that the chosen issue has already dealt with?** The ticket doesn't say, and it happens after an absence of several issues, or on a second press. That stop's one-offs are left out, and the bar says how many, if it's already away, or if its newest one-off is the same in both issues. So a carrier who's away keeps the cover that they have, and a second press changes nothing. The rest are still repeated.
-2. **Should it repeat a one-off that will be broken?** It does, as when the cover is away in the chosen issue or has left the map. That one counts as *Nobody*, and the bar says so. It can strand a stop that was getting its copies, until she cancels it or undoes the press.
-
 ## What the owner has decided
 
 1. **Calls are for one issue.** *Told* records only the chosen issue. A stop expects the duties and counts that it was last told for that issue; failing that, for the nearest earlier issue that it was told of; failing that, the starting map's in No. 49. It needs a call just when its duties differ from those, and the yellow marks and each "was" follow suit. A new bundle size makes no calls. In an older save, what each stop knew counts as told for the issue that was chosen.
@@ -42,6 +37,8 @@ Besides the *usual map*, each issue may have *one-offs*, which are absences and 
 7. **An away or spare carrier has no duties,** and their call says that they aren't needed for that issue.
 8. **Each action is one step of Undo,** however many issues it spans. One-offs outlast a reload.
 9. ***Same as No. 49* repeats the one-offs of the issue just before,** in their order, after any that the chosen issue has. It's offered whenever that issue has some, and isn't printed. Each keeps its cover or supplier, or *Nobody*, and is then an ordinary one-off. The bar says how many were repeated, and how many copies are stranded. Nobody counts as told. It never changes the usual map or another issue, and an issue that had no one-offs ends up with exactly the links of the one before.
+10. **A press leaves out each stop that the issue has already dealt with,** and the bar says how many one-offs that was. That's a stop that's already away, or whose newest one-off is the same in both issues, unless that link is broken here and not in the issue before. So a second press changes nothing.
+11. **A press is wholly refused if a repeat would be broken, and isn't broken in the issue before.** Nothing changes, and it's no step of Undo. The bar names the first such one-off, and says why. An issue that had no one-offs is never refused.
 
 ## Using it
 
@@ -118,7 +115,7 @@ A saved map or a file is also checked at run time. It's rebuilt by the same edit
 - A cover keeps their own supplier. They collect where the absent carrier did if they have none, if they were downstream of that carrier, or if they're stranded and that carrier wasn't.
 - The bar offers a link's other scope only in the issue where it was made, until its message goes. She can switch back and forth. If a one-off still overrides a link that she has made usual, the bar says so.
 - Choosing the supplier that a stop already has in that issue makes no one-off. Otherwise a new one-off link is added after that stop's earlier ones, which stay listed.
-- *Same as No. 49* stays on offer after a press. A press that repeats nothing isn't a step of Undo.
+- *Same as No. 49* stays on offer after a press. A press that repeats nothing isn't a step of Undo. A broken link stays listed after a press has repeated it, until she cancels it.
 - An away carrier can be replaced by *Find cover*. The cover for good mustn't be away in the chosen issue, but may be in another.
 - Undo, Redo and *Cancel* also name the first issue where they break a one-off. A cover or supplier who's gone is listed as "a former carrier".
 - The list of one-offs isn't printed, so that the map keeps its sheet. A round with no supplier is stranded, and never spare.

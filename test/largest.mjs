@@ -35,11 +35,19 @@ await withTab(async tab => {
     const listed = () => tab.run(() => [...document.querySelectorAll(".one-offs p")].map(it => it.textContent))
     const earlier = await listed()
     await tab.press("Next issue")
+
+    // Stop 6 covered in No. 50, and is away in No. 51 until that's cancelled.
+    const refused = await listed()
+    await tab.press("Same as No. 50")
+    assert.match(await tab.run(() => document.querySelector(".refusal").textContent), /Stop 6 x+ is away\.$/)
+    assert.deepEqual(await listed(), refused)
+    await tab.press(`Cancel: ${refused[0]}`)
+
     const own = await listed()
     await tab.press("Same as No. 50")
     const subjects = lines => lines.map(line => line.match(/^Stop \d+ x+ \w+/)[0])
     assert.deepEqual(subjects(await listed()), subjects([...own, ...earlier]))
-    assert.equal((await listed()).length, 10)
+    assert.equal((await listed()).length, 9)
     await tab.press("Previous issue")
   })
 

@@ -133,16 +133,11 @@ test "a longer absence isn't entered twice, and a second press changes nothing" 
   expect one_offs(tab) == ["Van is away, and Ferry covers."]
 }
 
-test "a repeat is broken if its cover is away or gone, and the bar says so" {
+test "a repeat is broken if its cover is gone, and the bar says so" {
   tab = open_small_plan()
   send_away(tab, porch, ferry)
   tab.click("Next issue")
-  if each(false, true) {
-    send_away(tab, ferry, none)
-  } else {
-    act_on(tab, ferry, "Remove from the map")
-  }
-
+  act_on(tab, ferry, "Remove from the map")
   tab.click("Same as No. 49")
   expect bar(tab)
     == "Repeated 1 one-off from No. 49 in No. 50. That leaves 51 copies stranded. That breaks a one-off in No. 50."
@@ -207,6 +202,25 @@ test "a one-off that's broken in the issue before is repeated as it is" {
   expect one_offs(tab) == [
     "Post van is away, and a former carrier covers. Broken: they're off the map, so it counts as Nobody.",
   ]
+}
+
+test "a refusal names the first repeat that would break, and leaves the rest, and Redo, alone" {
+  tab = open_small_plan()
+  relink(tab, glen, van)
+  tab.click("No. 49 only")
+  relink(tab, hill, ferry)
+  send_away(tab, porch, ferry)
+  tab.click("Next issue")
+  send_away(tab, ferry, none)
+  relink(tab, hill, van)
+  tab.click("Undo")
+  (shown, saved) = (labels(tab), tab.stored(:unsent, "book"))
+  tab.click("Same as No. 49")
+  expect refusals(tab)
+    == ["Nothing is repeated. “Hill collects from Ferry” would be broken in No. 50: Ferry is away."]
+  expect labels(tab) == shown and tab.stored(:unsent, "book") == saved
+  tab.click("Redo")
+  expect one_offs(tab) == ["Ferry is away, and nobody covers.", "Hill collects from Van."]
 }
 
 test "a press takes back a first tap" {

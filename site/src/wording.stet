@@ -47,9 +47,19 @@ pub fn describe_one_off(plan: Plan, one_off: OneOff) -> Text {
 }
 
 pub fn explain_broken(plan: Plan, one_off: OneOff) -> Text {
+  "Broken: {why_broken(plan, one_off)}, so it counts as Nobody."
+}
+
+pub fn explain_refused_repeat(plan: Plan, repeat: OneOff) -> Text {
+  what = describe_one_off(plan, repeat).strip_suffix(".") else panic("it's a sentence")
+  why = why_broken(plan, repeat)
+  "Nothing is repeated. “{what}” would be broken in No. {repeat.issue}: {why}."
+}
+
+fn why_broken(plan: Plan, one_off: OneOff) -> Text {
   helper = one_off.helper else panic("Nobody can't be broken")
   earlier = plan.one_offs_in(one_off.issue).filter(it => it.number < one_off.number)
-  reason: Text = if not plan.stops.has(helper) {
+  if not plan.stops.has(helper) {
     "they're off the map"
   } else if helper == one_off.stop {
     "that's the same stop"
@@ -58,8 +68,6 @@ pub fn explain_broken(plan: Plan, one_off: OneOff) -> Text {
   } else {
     "that would be a loop"
   }
-
-  "Broken: {reason}, so it counts as Nobody."
 }
 
 pub fn explain_bad_link(plan: Plan, bad: BadLink) -> Text {

@@ -5,6 +5,9 @@ import ./issue_map { broken_in, map_of }
 import ./one_off { OneOff, are_alike }
 import ./plan { Plan, absences_are_final, has_same_usual_map }
 
+// A press is refused because this repeat would be broken.
+pub data WouldBreak { repeat: OneOff }
+
 // The first issue has none before it.
 pub fn one_offs_before(plan: Plan, issue: Issue) -> List<OneOff> {
   claim result == plan.one_offs.filter(it => it.issue + 1 == issue)
@@ -12,16 +15,23 @@ pub fn one_offs_before(plan: Plan, issue: Issue) -> List<OneOff> {
   plan.one_offs_in(Issue.of(issue - 1) else return [])
 }
 
+fn broken_before(plan: Plan, issue: Issue) -> List<OneOff> {
+  broken_in(plan, Issue.of(issue - 1) else return [])
+}
+
 fn newest_about(one_offs: [OneOff], stop: StopId) -> OneOff? {
   one_offs.last_where(it => it.stop == stop)
 }
 
 // Nothing more can happen to someone who's away. And a link that's made a second time would be
-// broken if its supplier had gone away in between, as they may have by the first press.
+// broken if its supplier had gone away in between, as they may have by the first press. But a link
+// that worked in the issue before, and is broken in this one, has dealt with nothing.
 fn is_dealt_with(plan: Plan, issue: Issue, stop: StopId) -> Bool {
   if plan.is_away(stop, issue) { return true }
   own = newest_about(plan.one_offs_in(issue), stop) else return false
-  newest_about(one_offs_before(plan, issue), stop) is some(earlier) and own.is_like(earlier)
+  earlier = newest_about(one_offs_before(plan, issue), stop) else return false
+  own.is_like(earlier)
+    and (not broken_in(plan, issue).has(own) or broken_before(plan, issue).has(earlier))
 }
 
 pub fn to_repeat(plan: Plan, issue: Issue) -> List<OneOff> {
@@ -37,7 +47,8 @@ pub fn to_repeat(plan: Plan, issue: Issue) -> List<OneOff> {
   one_offs_before(plan, issue).filter(it => not is_dealt_with(plan, issue, it.stop))
 }
 
-pub fn repeated(plan: Plan, issue: Issue) -> Plan {
+// The plan as it would be if the press weren't refused.
+fn with_repeats(plan: Plan, issue: Issue) -> Plan {
   spec own = plan.one_offs_in(issue)
 
   // It never changes the usual map, or any issue but this one.
@@ -48,21 +59,6 @@ pub fn repeated(plan: Plan, issue: Issue) -> Plan {
 
   // The repeats come in their order, after the issue's own, each with its cover or supplier.
   claim succeeds and is_followed_by(own, to_repeat(plan, issue), result.one_offs_in(issue))
-
-  // An issue that had no one-offs ends up with exactly the links of the issue before.
-  claim if succeeds and own.is_empty() and Issue.of(issue - 1) is some(before) {
-    are_alike(result.one_offs_in(issue), plan.one_offs_in(before))
-      and if map_of(result, issue) returns now and map_of(plan, before) returns earlier {
-        identical(now.chain, earlier.chain)
-      }
-  }
-
-  // Nothing is broken by a press that wasn't already, either here or in the issue before.
-  claim if succeeds and Issue.of(issue - 1) is some(before) {
-    every it in broken_in(result, issue) {
-      broken_in(plan, issue).has(it) or any was in broken_in(plan, before) { was.is_like(it) }
-    }
-  }
 
   var changed = copy plan
   originals = to_repeat(plan, issue)
@@ -84,9 +80,43 @@ pub fn repeated(plan: Plan, issue: Issue) -> Plan {
     changed.add_one_off(OneOff { ..original, number: changed.next_number(), issue })
   }
 
+  changed
+}
+
+// It's refused if a repeat would be broken and its original isn't, and the first is named.
+pub fn repeated(plan: Plan, issue: Issue) -> Plan {
+  spec own = plan.one_offs_in(issue)
+
+  claim if succeeds { identical(result, with_repeats(plan, issue)) }
+
+  // Nothing is broken by a press that wasn't already, either here or in the issue before.
+  claim if succeeds and Issue.of(issue - 1) is some(before) {
+    every it in broken_in(result, issue) {
+      broken_in(plan, issue).has(it) or any was in broken_in(plan, before) { was.is_like(it) }
+    }
+  }
+
+  // An issue that had no one-offs is never refused, and gets exactly the links of the one before.
+  claim if own.is_empty() { succeeds }
+  claim if succeeds and own.is_empty() and Issue.of(issue - 1) is some(before) {
+    are_alike(result.one_offs_in(issue), plan.one_offs_in(before))
+      and if map_of(result, issue) returns now and map_of(plan, before) returns earlier {
+        identical(now.chain, earlier.chain)
+      }
+  }
+
+  changed = with_repeats(plan, issue)
+  repeats = changed.one_offs_in(issue)[plan.one_offs_in(issue).size..]
+  (broken, broken_earlier) = (broken_in(changed, issue), broken_before(plan, issue))
   proof {
     if own.is_empty() and Issue.of(issue - 1) is some(before) {
       issue_map.alike_issues_match(changed, issue, plan, before)
+    }
+  }
+
+  for at, original in to_repeat(plan, issue) {
+    if broken.has(repeats[at]) and not broken_earlier.has(original) {
+      fail WouldBreak { repeat: repeats[at] }
     }
   }
 

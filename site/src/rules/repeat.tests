@@ -67,20 +67,36 @@ test "a repeat is as a plain model has it, reads back, and changes nothing a sec
     edited_plan([:add(8), :add(9)] + edits),
     wishes.map(it => (Issue(it.0), it.1, StopId(it.2), it.3.map(id => StopId(id)))),
   )
-  for issue in 49..=52 {
-    (earlier, own) = (listed(plan, issue - 1), listed(plan, issue))
-    var expected = copy own
-    for it in earlier {
-      (theirs, ours) = (earlier.filter(x => x.1 == it.1), own.filter(x => x.1 == it.1))
-      if ours.all(x => x.0 == :link) and ours.last() != theirs.last() { expected.push(it) }
+  for issue in 49..=52 { expect_to_match_model(plan, issue) }
+}
+
+// The model adds the repeats one at a time, and looks at each before it goes on.
+fn expect_to_match_model(plan: Plan, issue: Issue) {
+  (earlier, own) = (plan.one_offs_in(issue - 1), plan.one_offs_in(issue))
+  works = (plan.one_offs.filter(it => not broken_in(plan, it.issue).has(it))).map(it => it.number)
+  var expected = copy plan
+  for it in earlier {
+    (theirs, ours) = (earlier.filter(x => x.stop == it.stop), own.filter(x => x.stop == it.stop))
+    if ours.any(x => x.change == :absence) { continue }
+    if ours.last() is some(now) and theirs.last() is some(was) {
+      has_stopped_working = works.has(was.number) and not works.has(now.number)
+      if was.change == :link and was.helper == now.helper and not has_stopped_working { continue }
     }
 
-    after = repeated(plan, issue)
-    expect listed(after, issue) == expected
-    if own.is_empty() { expect map_of(after, issue) == map_of(plan, issue - 1) }
-    expect repeated(after, issue) == after
-    expect json.try_decode<Plan>(json.encode(after)) == after
+    repeat = next_one_off(expected, issue, it.change, it.stop, it.helper)
+    expected.add_one_off(repeat)
+    if works.has(it.number) and broken_in(expected, issue).has(repeat) {
+      expect repeated(plan, issue) fails WouldBreak { repeat: named } and named == repeat
+      expect not own.is_empty()
+      return
+    }
   }
+
+  after = repeated(plan, issue)
+  expect after == expected
+  if own.is_empty() { expect map_of(after, issue) == map_of(plan, issue - 1) }
+  expect repeated(after, issue) == after
+  expect json.try_decode<Plan>(json.encode(after)) == after
 }
 
 // There are few carriers to choose from, so that their one-offs often get in each other's way.
@@ -100,6 +116,7 @@ test "after a press, whatever worked for a stop in the issue before works here t
     wishes.map(it => it.made_in(49))
       + (wishes.filter(it => it.is_in_both) + own).map(it => it.made_in(50)),
   )
+  expect_to_match_model(plan, 50)
   after = repeated(plan, 50) catch _ { return }
   for stop in van..=ferry {
     earlier = newest_about(plan.one_offs_in(49), stop) else continue

@@ -4,10 +4,10 @@ import ../rules/chain { StopId }
 import ../rules/duties { Party }
 import ../rules/one_off { OneOff }
 import ../rules/plan { Plan, Refusal }
-import ../rules/repeat { one_offs_before, repeated, to_repeat }
+import ../rules/repeat { WouldBreak, one_offs_before, repeated, to_repeat }
 import ../rules/stop { Stop }
 import ../rules/subscription { Subscription }
-import ../wording { explain_refusal, issues, name_of }
+import ../wording { explain_refusal, explain_refused_repeat, issues, name_of }
 import ./book
 import ./delivery
 import ./dialogs
@@ -16,9 +16,13 @@ import ./news
 import ./panel
 
 // Returns false if the change is refused, and closes anything that would hide the reason.
-fn attempt(make_change: fn(edit Plan) fails Refusal) -> Bool {
-  book.change(make_change) catch refusal {
-    news.refuse(explain_refusal(book.plan, refusal))
+fn attempt(make_change: fn(edit Plan) fails Refusal | WouldBreak) -> Bool {
+  book.change(make_change) catch failure {
+    news.refuse(match failure {
+      Refusal(refusal) => explain_refusal(book.plan, refusal)
+      WouldBreak(it) => explain_refused_repeat(book.plan, it.repeat)
+    })
+
     dialogs.close()
     panel.close()
     return false
