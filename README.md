@@ -78,7 +78,9 @@ The rules below are proved of the code in site/src/rules. The proofs don't say t
 - **Nothing passes through someone who's away.**
 - ***Away* adds one absence to each of its issues,** as the newest one-off. It's refused just when the carrier or the cover is already away in one, or is the wrong stop for that part. Whoever collected from the carrier goes to the cover, and nobody else but the cover is moved. Unless the absence is broken, a cover strands nobody who was getting copies.
 - **A one-off link or cut changes just that link, in that issue.** One for every issue changes just that usual link, and ends just that stop's one-off links in the chosen issue. A link is refused just when either end is away, or the issue's map refuses it, or it's for every issue and the usual map refuses it.
-- ***Same as No. 49* never changes the usual map or another issue,** and is never refused. **An issue that had no one-offs ends up with exactly the links of the one before.** An issue that had some keeps them, and the repeats come after them. Only a stop that already has one-offs there can be left out. Which of those are left out, and the order of the repeats in such an issue, are only tested.
+- ***Same as No. 49* never changes the usual map or another issue.** An issue that had one-offs keeps them, and the repeats come after them. Only a stop that already has one-offs there can be left out. Which of those are left out, and the order of the repeats in such an issue, are only tested.
+- **A press breaks no one-off that wasn't broken already,** in that issue or the one before. That's checked on every press, which is refused just when a repeat would be broken and its original isn't. **A second press finds nothing to repeat.**
+- **An issue that had no one-offs is never refused, and ends up with exactly the links of the one before.**
 - **Removing a stop ends just its own one-offs.** *Find cover* also gives the cover its place in the others. No other edit of a stop or a subscription touches them.
 - **A one-off is broken, and counts as *Nobody*,** just when its cover or supplier is gone, is away by an earlier one-off, is the stop itself or a round, or would make a looped link. No one-off can stop an issue's map from being worked out, short of so many in one issue that the stack runs out.
 
@@ -94,7 +96,7 @@ These are only tested:
 
 - **Undo restores every link.** In generated sessions of linking, switching a link's scope, removing, covering, being away, cancelling, repeating, adding, subscribing and reloading, each Undo and Redo has to bring back the same labels and saved plan. Another test goes back and forward all 200 steps, and a third goes ten each way after a reload.
 - **One-offs are applied oldest first,** and the right ones are listed as broken. Both are compared with a plain model, as is where an absent carrier's cover collects. The issue that the bar or a refusal names, which scope a link gets at first, and that someone who's away can't cover for good are tested by examples.
-- **A repeat is one step of Undo, and a second press changes nothing.** Just which stops it leaves out, and the order of the rest, are compared with a plain model. When the button is offered, what the bar says, and that nobody counts as told are tested by examples.
+- **A repeat is one step of Undo, and a refused press changes nothing.** Just which stops it leaves out, the order of the rest, and which one-off a refusal names are compared with a plain model. When the button is offered, what the bar says, and that nobody counts as told are tested by examples.
 - Saved data reads back the same, and outlasts a browser that's killed three seconds later (test/crashing.mjs). An older save's calls carry over.
 - **A file brings back exactly what was saved,** and one that's cut short or breaks a rule changes nothing.
 - **Three years of monthly calls save,** with five one-offs a month, at 50 stops and 2,000 readers. With the longest names, that takes about 2 MB of the browser's 5. test/largest.mjs measures one month, and slow/three_years.mjs, which is run by hand, makes all 36.

@@ -4,7 +4,7 @@ import ./chain { Link, StopId }
 import ./cover { can_cover, covered }
 import ./counts { is_idle, is_stranded, totals }
 import ./issue { Issue }
-import ./one_off { OneOff, are_alike }
+import ./one_off { OneOff, are_alike, are_distinct }
 import ./plan { Plan, has_same_usual_map, printer }
 
 // Whoever is away has been taken off `map`, just as if it were for good.
@@ -82,6 +82,7 @@ fn applied(take usual: Plan, one_offs: [OneOff]) -> Outcome {
   }
 
   claim if one_offs.is_empty() { identical(result.map, usual) }
+  claim every it in result.broken { one_offs.has(it) }
 
   newest = one_offs.last() else return Outcome { map: usual, broken: [] }
   var outcome = applied(usual, one_offs[..one_offs.size - 1])
@@ -173,6 +174,64 @@ pub proof fn no_copy_goes_missing(plan: Plan, issue: Issue, id: StopId) {
 }
 
 pub fn broken_in(plan: Plan, issue: Issue) -> List<OneOff> { outcome_of(plan, issue).broken }
+
+// Newer one-offs break no older one.
+pub proof fn older_ones_keep_working(before: Plan, after: Plan, issue: Issue) {
+  spec (older, all) = (before.one_offs_in(issue), after.one_offs_in(issue))
+
+  require has_same_usual_map(before, after)
+  require all.size >= older.size and all[..older.size] == older
+
+  claim if broken_in(before, issue) returns was and broken_in(after, issue) returns now {
+    every it in now { was.has(it) or all[older.size..].has(it) }
+  }
+
+  prove identical(before.bare(), after.bare())
+
+  apply_older(after.bare(), all, older.size)
+}
+
+proof fn apply_older(usual: Plan, all: [OneOff], count: Size) {
+  require usual.subscriptions.is_empty() and count <= all.size
+  require every it in all { it.stop != printer }
+  claim if applied(usual, all[..count]) returns was and applied(usual, all) returns now {
+    every it in now.broken { was.broken.has(it) or all[count..].has(it) }
+  }
+
+  if all.size > count {
+    prove all[..all.size - 1][..count] == all[..count]
+    apply_older(usual, all[..all.size - 1], count)
+  }
+}
+
+// In issues with the same one-offs, none is broken in just the first.
+pub proof fn alike_issues_break_alike(plan: Plan, issue: Issue, other_plan: Plan, other: Issue) {
+  spec (a, b) = (plan.one_offs_in(issue), other_plan.one_offs_in(other))
+
+  require has_same_usual_map(plan, other_plan) and are_alike(a, b) and are_distinct(a)
+
+  claim if broken_in(plan, issue) returns one and broken_in(other_plan, other) returns another {
+    every i in 0..a.size { not one.has(a[i]) or another.has(b[i]) }
+  }
+
+  prove identical(plan.bare(), other_plan.bare())
+
+  break_alike(plan.bare(), a, b)
+}
+
+proof fn break_alike(usual: Plan, a: [OneOff], b: [OneOff]) {
+  require usual.subscriptions.is_empty() and are_alike(a, b) and are_distinct(a)
+  require every it in a { it.stop != printer }
+  require every it in b { it.stop != printer }
+  claim if applied(usual, a) returns one and applied(usual, b) returns another {
+    every i in 0..a.size { not one.broken.has(a[i]) or another.broken.has(b[i]) }
+  }
+
+  if a.size > 0 {
+    apply_alike(usual, a[..a.size - 1], b[..b.size - 1])
+    break_alike(usual, a[..a.size - 1], b[..b.size - 1])
+  }
+}
 
 // The first issue, from this one on, with a one-off that's broken after a change but wasn't before.
 pub fn first_newly_broken(before: Plan, after: Plan, from: Issue) -> Issue? {

@@ -29,6 +29,12 @@ pub spec fn are_alike(a: [OneOff], b: [OneOff]) -> Bool {
   }
 }
 
+pub spec fn are_distinct(one_offs: [OneOff]) -> Bool {
+  every later in 0..one_offs.size {
+    every earlier in 0..later { one_offs[earlier].number != one_offs[later].number }
+  }
+}
+
 pub fn OneOff.with_heir(self, leaving: StopId, heir: StopId) -> OneOff {
   claim result == if @helper == leaving { OneOff { ..self, helper: heir } } else { self }
 
