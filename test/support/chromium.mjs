@@ -2,7 +2,7 @@
 // and a browser that's killed.
 import { spawn, spawnSync } from "node:child_process"
 import { once } from "node:events"
-import { mkdtemp, readFile, rm } from "node:fs/promises"
+import { mkdir, mkdtemp, readFile, rm, writeFile } from "node:fs/promises"
 import { createServer } from "node:http"
 import { tmpdir } from "node:os"
 import { extname, join } from "node:path"
@@ -10,12 +10,15 @@ import { extname, join } from "node:path"
 const timeLimit = 10 * 60 * 1000
 const types = { ".html": "text/html", ".js": "text/javascript", ".svg": "image/svg+xml" }
 
-// Gives `use` a tab, and stops the browser and the server when it's done.
-export async function withTab(use) {
+// Gives `use` a tab, and stops the browser and the server when it's done. `flags` are for Chromium,
+// and `preferences` gives its settings for a profile's folder.
+export async function withTab(use, { flags = ["--headless"], preferences = () => ({}) } = {}) {
   const server = await serve(process.env.SITE)
   const profile = await mkdtemp(join(tmpdir(), "handoff-"))
-  const tab = new Tab(`http://127.0.0.1:${server.address().port}`, profile)
+  const tab = new Tab(`http://127.0.0.1:${server.address().port}`, profile, flags)
   try {
+    await mkdir(join(profile, "Default"))
+    await writeFile(join(profile, "Default", "Preferences"), JSON.stringify(preferences(profile)))
     await tab.startBrowser()
     await use(tab)
   } finally {
@@ -37,13 +40,13 @@ async function serve(site) {
 }
 
 // Finds and starts Chromium by the same settings as `stet test`.
-function launch(profile) {
+function launch(profile, ownFlags) {
   const names = ["chromium", "chromium-browser", "google-chrome"]
   const program = process.env.CHROME || process.env.CHROME_PATH
     || names.find(name => spawnSync(name, ["--version"]).status === 0)
   if (!program) throw new Error("Chromium isn't on the PATH, so set CHROME_PATH.")
   const flags = [
-    "--headless", "--remote-debugging-pipe", `--user-data-dir=${profile}`, "--hide-scrollbars",
+    ...ownFlags, "--remote-debugging-pipe", `--user-data-dir=${profile}`, "--hide-scrollbars",
     "--disable-background-networking", "--disable-component-update", "--disable-dev-shm-usage",
     // With these, the same page always gives the same pixels.
     "--disable-gpu", "--disable-lcd-text", "--disable-partial-raster", "--force-color-profile=srgb",
@@ -77,12 +80,12 @@ function connect(browser) {
 }
 
 class Tab {
-  constructor(origin, profile) {
-    Object.assign(this, { origin, profile })
+  constructor(origin, profile, flags) {
+    Object.assign(this, { origin, profile, flags })
   }
 
   async startBrowser() {
-    this.browser = launch(this.profile)
+    this.browser = launch(this.profile, this.flags)
     this.exit = once(this.browser, "close")
     const send = this.sendToBrowser = connect(this.browser)
     const { targetId } = await send("Target.createTarget", { url: "about:blank" })

@@ -11,10 +11,16 @@ export const [ink, white] = ["rgb(10, 28, 46)", "rgb(255, 255, 255)"]
 
 export const squeezed = text => text.replace(/\s/g, "")
 
-// The text is only what's inside the margins, and has no spaces.
-export async function print(tab, [width, height], colors = [ink, white]) {
+// The browser starts this printing, as it does for its own Print.
+export async function print(tab, [width, height], colors) {
   const paper = { paperWidth: width / 72, paperHeight: height / 72 }
-  const sheets = sheetsOf(Buffer.from((await tab.send("Page.printToPDF", paper)).data, "base64"))
+  const { data } = await tab.send("Page.printToPDF", paper)
+  return readBack(Buffer.from(data, "base64"), [width, height], colors)
+}
+
+// The text is only what's inside the margins, and has no spaces.
+export function readBack(pdf, [width, height], colors = [ink, white]) {
+  const sheets = sheetsOf(pdf)
   const inside = sheets.map(sheet => sheet.filter(({ x, y, size }) =>
     x >= margin && x + size / 2 <= width - margin && y >= margin && y <= height - margin))
   const letters = inside.flat()
