@@ -26,6 +26,8 @@ const preferences = profile => ({
 // With this option for `withTab`, the dialog saves a PDF on US Letter at once.
 export const dialogThatPrints = { flags: [...flags, "--kiosk-printing"], preferences }
 
+export const dialogThatWaits = { flags, preferences }
+
 async function eventually(find) {
   for (let tries = 0; tries < 600; tries++) {
     const found = await find()
@@ -46,4 +48,38 @@ export async function printByButton(tab) {
   })
   await tab.settle()
   return readBack(pdf, papers["US Letter"])
+}
+
+function pressCancel() {
+  const all = root => [...root.querySelectorAll("*")]
+    .flatMap(it => it.shadowRoot ? [it, ...all(it.shadowRoot)] : [it])
+  all(document).find(it => it.matches(".cancel-button") && it.checkVisibility())?.click()
+}
+
+// The page can't answer while the dialog is open, so the press is awaited last.
+export async function cancelPrinting(tab) {
+  const press = tab.press("Settings", "Print the map")
+  const findDialog = async () => (await tab.sendToBrowser("Target.getTargets")).targetInfos
+    .find(it => it.url.startsWith("chrome://print"))
+  const { targetId } = await eventually(findDialog)
+  const { sessionId } = await tab.sendToBrowser("Target.attachToTarget", { targetId, flatten: true })
+
+  // The dialog may not be drawn yet, and doesn't always answer once it has begun to close.
+  await eventually(async () => {
+    tab.sendToBrowser("Runtime.evaluate", { expression: `(${pressCancel})()` }, sessionId).catch(() => {})
+    return !await findDialog()
+  })
+  await press
+  await tab.settle()
+}
+
+// Opens a map and scrolls it, so that a printing which loses her place changes the picture that's
+// returned. The menu is used first, so that the focus is where printing leaves it.
+export async function openScrolled(tab, options, buttons) {
+  await tab.open(options)
+  await tab.press(...buttons, "Settings", "Bundles of 20")
+  await tab.run(() => document.querySelector("main").scrollTo(1e4, 0))
+  if (options.width >= 1260) await tab.run(() => scrollTo(0, 1e4))
+  await tab.settle()
+  return tab.screenshot()
 }
