@@ -107,6 +107,7 @@ These are only tested:
 - **An "Unusual" tab is joined to its own count,** and at least 10 pixels from any other count, shape or arrow (test/unusual_tabs.mjs, on four maps at four widths). The layout's room for it is also tested on generated maps.
 - **Long names and large counts stay inside their shapes** (test/fitting.mjs), up to the 24 letters that the form takes and 9,999 copies. A name may be shortened, and a count never is. That's measured only in the font of the machine that runs the tests.
 - **A printout has every stop, count and total,** says who's away or spare and which handovers are unusual, and has none of the buttons or dialogs around the map (test/printing.mjs and printing_long_maps.mjs). No count is split or parted from its stop, on A4 either way up or on US Letter.
+- ***Print the map* gives the same printout as the browser's own Print,** and the screen is as it was after printing or cancelling. That's tested through Chromium's real dialog, on US Letter (test/printing_by_button.mjs and printing_either_way.mjs).
 
 A saved map or a file is also checked at run time. It's rebuilt by the same edits that she makes, and isn't used if one is refused.
 

@@ -7,7 +7,7 @@ const least_scale = 0.875
 const most_scale = 1.3
 
 // The sample island fans out fully in this much room.
-const ideal_room = 1000.0
+pub const ideal_room = 1000
 
 var window_width = Window.size().0
 
@@ -18,15 +18,31 @@ task follow_window {
   }
 }
 
+// Whether the printout is drawn. It's never seen on the screen.
 pub var is_printing = false
 
-task follow_printing {
+// Both events can come before either task wakes, so each has a task that's always waiting for it.
+task notice_printing {
   loop {
     await Window.wait_for(["beforeprint"])
     @is_printing = true
+  }
+}
+
+task notice_end_of_printing {
+  loop {
     await Window.wait_for(["afterprint"])
     @is_printing = false
   }
+}
+
+// Nothing can be drawn during `Window.print`, so the printout has to be there first.
+pub action print() {
+  skip if running
+
+  @is_printing = true
+  _ = await Window.next_frame()
+  Window.print()
 }
 
 pub live is_wide = @window_width >= 1100
@@ -36,15 +52,13 @@ live pixels = F64(@map_width - roomy_margins)
 
 // The diagram grows to fill a large screen. One that's too small to fan it out gets the normal
 // size.
-live scale = if @pixels < least_scale * ideal_room {
+live scale = if @pixels < least_scale * F64(ideal_room) {
   1.0
 } else {
-  min(@pixels / ideal_room, most_scale)
+  min(@pixels / F64(ideal_room), most_scale)
 }
 
-// A printout is laid out the same way from any screen.
-pub live room =
-  (if @is_printing { ideal_room } else { @pixels / @scale }).to_int_clamped(0, 100_000)
+pub live room = (@pixels / @scale).to_int_clamped(0, 100_000)
 
 // A diagram that's still too wide shrinks a little, and then scrolls, so that it stays readable.
 pub fn scale_for(diagram_width: Int) -> F64 {

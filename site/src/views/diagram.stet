@@ -11,13 +11,19 @@ import ./handover_list { HandoverList }
 import ./label { AwayMark, Label, LooseEnd }
 import ./shape { Shape }
 
+// A printout has a drawing of its own, so it's the same from any screen, and can't disturb that.
 pub view Diagram() {
-  live unusual = book.map.stops.keys().filter(id => book.is_unusual(id))
-  live drawn = arrange(book.map, screen.room, tabbed: @unusual)
+  <Drawing room={screen.room} is_printout={false}/>
+  if screen.is_printing { <Drawing room={screen.ideal_room} is_printout={true}/> }
+}
 
-  <div class="paper" style.--ems-down="{ems(@drawn.height)}">
+view Drawing(room: Int, is_printout: Bool) {
+  live unusual = book.map.stops.keys().filter(id => book.is_unusual(id))
+  live drawn = arrange(book.map, room, tabbed: @unusual)
+
+  <div class="paper" class.printout={is_printout} style.--ems-down="{ems(@drawn.height)}">
     <Picture drawn={@drawn}/>
-    if screen.is_printing {
+    if is_printout {
       <div class="handovers"><HandoverList ids={@drawn.spots.map(spot => spot.id)}/></div>
     }
   </div>

@@ -8,6 +8,7 @@ import ../rules/load { BundleSize }
 import ../state/book
 import ../state/delivery { choose_bundle_size, choose_issue }
 import ../state/files
+import ../state/screen
 
 const bundle_sizes: List<BundleSize> = [10, 12, 20, 25, 50]
 
@@ -77,7 +78,7 @@ view Settings() {
       </menus.RadioItem>
     }
     <hr/>
-    <menus.MenuItem on.click={Window.print()}>"Print the map"</menus.MenuItem>
+    <menus.MenuItem on.click={screen.print()}>"Print the map"</menus.MenuItem>
     <menus.MenuItem on.click={files.save_file()}>"Save to a file"</menus.MenuItem>
     <menus.MenuItem on.click={Window.click_match("#file-to-open", 0)}>
       "Open a file…"
