@@ -139,6 +139,12 @@ class Tab {
     await this.send("Emulation.setEmulatedMedia", { features })
   }
 
+  // This is the browser's automatic dark mode, which recolors pages that have no dark colors.
+  async setDarkening(enabled) {
+    await this.send("Emulation.setAutoDarkModeOverride", { enabled })
+    await this.settle()
+  }
+
   async visit(path, awaited) {
     await this.send("Page.navigate", { url: this.origin + path })
     while (!await this.run(selector => document.querySelector(selector) !== null, awaited)) {
