@@ -2,7 +2,7 @@
 // that runs through a word counts as poor contrast, just as a pale color does.
 
 // This is WCAG's stricter level, and is asked of large text too.
-const leastContrast = 7
+export const leastContrast = 7
 const leastSize = 13
 
 // Returns a sentence for each piece that would be hard to read in the sun.
@@ -29,6 +29,23 @@ export async function measureText(tab, selector = null) {
   const pieces = await tab.run(measureInPage, ground, selector)
   if (pieces.length === 0) throw new Error("There's no text to measure.")
   return pieces
+}
+
+// The contrast between the lightest and darkest pixels well inside each match. It takes no color
+// from the styles, so it sees what a browser has recolored.
+export async function drawnContrasts(tab, selector) {
+  return tab.run(async (png, selector) => {
+    const picture = await createImageBitmap(new Blob([Uint8Array.from(atob(png), it => it.charCodeAt(0))]))
+    const pen = new OffscreenCanvas(picture.width, picture.height).getContext("2d")
+    pen.filter = "grayscale(1)"
+    pen.drawImage(picture, 0, 0)
+    return [...document.querySelectorAll(selector)].map(element => {
+      const { left, top, width, height } = element.getBoundingClientRect()
+      const grays = pen.getImageData(left + 4, top + 4, width - 8, height - 8).data.filter((_, i) => i % 4 === 0)
+      const [dark, light] = [Math.min(...grays), Math.max(...grays)].map(it => (it / 255) ** 2.2)
+      return (light + 0.05) / (dark + 0.05)
+    })
+  }, await tab.screenshot(), selector)
 }
 
 async function measureInPage(png, selector) {
