@@ -10,6 +10,10 @@ It has no server, and keeps its data in the browser. It's written in Stet, whose
     stet prove            # proves the claims
     stet release          # writes the site to site/dist
 
+## Open questions
+
+1. **Is a dark but readable map enough, where Chromium won't let the page stay light?** If automatic dark mode is forced on while the device itself is set to light, Chromium darkens every page, whatever the page asks. There the shapes are drawn dark and the arrows white, so that the map can still be read. On a device that's set to dark, the page stays light.
+
 ## What the owner has decided
 
 1. **Calls are for one issue.** *Told* records only the chosen issue. A stop expects the duties and counts that it was last told for that issue; failing that, for the nearest earlier issue that it was told of; failing that, the starting map's in No. 49. It needs a call just when its duties differ from those, and the yellow marks and each "was" follow suit. A new bundle size makes no calls. In an older save, what each stop knew counts as told for the issue that was chosen.
@@ -104,6 +108,7 @@ These are only tested:
 - Someone who has left the map is rung by their latest name and number.
 - All that's drawn or worded: the labels, totals, stranded marks, calls, forms and layout.
 - **It reads in glare** (test/glare.mjs and glare_on_a_phone.mjs). On 21 screens, at a phone's width and a laptop's, the words have a contrast of at least 7 to 1 and are at least 13 pixels high, under the pointer too, and a device that's set to dark changes no pixel. The diagram's type is bold, its arrows are thick and its targets are large. A narrow screen gets a taller diagram, whose words shrink by an eighth at most. Icons aren't measured, and nobody has yet tried it in the sun.
+- **Automatic dark mode changes no pixel of those screens,** on a device that's set to dark. On a light one, the names, counts and arrows keep their contrast (test/darkening.mjs).
 - **An "Unusual" tab is joined to its own count,** and at least 10 pixels from any other count, shape or arrow (test/unusual_tabs.mjs, on four maps at four widths). The layout's room for it is also tested on generated maps.
 - **Long names and large counts stay inside their shapes** (test/fitting.mjs), up to the 24 letters that the form takes and 9,999 copies. A name may be shortened, and a count never is. That's measured only in the font of the machine that runs the tests.
 - **A printout has every stop, count and total,** says who's away or spare and which handovers are unusual, and has none of the buttons or dialogs around the map (test/printing.mjs and printing_long_maps.mjs). No count is split or parted from its stop, on A4 either way up or on US Letter.

@@ -21,6 +21,11 @@
   --font-heading: Georgia, "Liberation Serif", serif;
 }
 
+/* With "only", a browser that darkens pages leaves this one alone. */
+:root, .light {
+  color-scheme: only light;
+}
+
 body {
   --foreground: var(--ink);
   --muted-foreground: var(--ink);

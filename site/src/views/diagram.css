@@ -25,6 +25,12 @@
 .dry { color: var(--buoy); }
 .dry .shaft { stroke-dasharray: 7 5; }
 
+/* As in shape.css, these are for a browser that darkens the page regardless. */
+@supports (color: light-dark(red, red)) {
+  .arrows { color: light-dark(var(--ink), var(--paper)); }
+  .dry { color: light-dark(var(--buoy), var(--buoy-tint)); }
+}
+
 .band {
   overflow: hidden;
   border: 3px solid var(--buoy);

@@ -28,6 +28,11 @@
   stroke-linejoin: round;
 }
 
+/* A browser that darkens the page regardless turns its words white, but doesn't recolor an SVG. */
+@supports (color: light-dark(red, red)) {
+  .outline { fill: light-dark(var(--fill), var(--ink)); stroke: light-dark(var(--ink), var(--paper)); }
+}
+
 .shape:hover .outline { stroke-width: 6; }
 
 .role-source { --fill: var(--ink); color: var(--paper); }
