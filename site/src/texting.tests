@@ -1,6 +1,8 @@
 // One person may have several stops, so a text has to say which it's about.
-import test_tabs { BrowserTab, open_tab }
-import ./quay { find_cover, post_van }
+import test_tabs { BrowserTab, css, open_tab }
+import ./quay {
+  act_on, change_person, find_cover, post_van, send_away, shop_porch, tap_stop, to_call,
+}
 
 with test_tabs
 
@@ -31,4 +33,38 @@ test "someone who covers for herself can tell her two texts apart" {
   expect text_of(tab, "Text Morag's car").starts_with("No. 49, Morag's car (The Tern). ")
   expect text_of(tab, "Text Morag's car")
     .contains("Collect from Quay Press (Alec): 5 bundles + 13 loose with 5 slips.")
+}
+
+type Event = removed | covered | away | replaced | name_reused
+
+test "every text begins with its issue and its own stop, whatever it has to say" {
+  set_time_limit(120s)
+  tab = open_tab("/")
+  tab.click("Next issue")
+  event = Event.all[each(0..Event.all.size)]
+  match event {
+    :removed => act_on(tab, post_van, "Remove from the map")
+    :covered => _ = find_cover(tab, post_van, shop_porch)
+    :away => send_away(tab, post_van, none)
+    :replaced => change_person(tab, post_van, "Walt", "New person")
+    :name_reused => {
+      act_on(tab, post_van, "Remove from the map")
+      add_for_morag(tab, "Post van")
+      tap_stop(tab, shop_porch)
+    }
+  }
+
+  var names = List<Text>()
+  for id in 0..=new_stop {
+    card = tab.texts(css("#call-{id} h3")).first() else continue
+    name = if id == post_van and event == :name_reused { "the old {card}" } else { card }
+    names.push(name)
+    for place in 1..=tab.count(css("#call-{id} footer")) {
+      link = css("#call-{id} footer:nth-of-type({place}) a:last-of-type")
+      expect text_of(tab, link).starts_with("No. 50, {name} (The Tern). ")
+    }
+  }
+
+  expect names.size >= 12 and Set.of(names).size == to_call(tab).size
+  expect tab.count(css(".call footer")) == names.size + if event == :replaced { 1 } else { 0 }
 }
