@@ -27,6 +27,7 @@ It has no server, and keeps its data in the browser. It's written in Stet, whose
 9. **The page chooses where a cover collects,** and the bar names their supplier whenever it's a new one.
 10. **A carrier who's been told that they aren't needed gets no second call on being removed.**
 11. **The link that follows *Add* may offer *No. 49 only*,** as any other link does.
+12. **Every text begins with the issue and the stop that it's about,** as in "No. 49, Post van (The Tern)."
 
 ### One-offs
 
@@ -129,7 +130,7 @@ A saved map or a file is also checked at run time. It's rebuilt by the same edit
 - The list of one-offs isn't printed, so that the map keeps its sheet. A round with no supplier is stranded, and never spare.
 - A new person at a stop needs a call, and so do their neighbors in the chain. So does the person they replace, who is on the same card. A new person who has the name of one who had that stop before is taken to be them, back again.
 - *Put back* is offered only in the issue that the call was about.
-- In a call, a removed stop has the name that it had when that person was last told. It's "the old" one if another stop has that name now.
+- In a call or a text, a removed stop has the name that it had when that person was last told. It's "the old" one if another stop has that name now.
 - Everyone downstream of a break needs a call, and once they've had it, another when the break is mended.
 - Undo doesn't unsay a call. Whoever was told of a change that's then undone is listed again.
 - Undo goes back 200 steps. A newly opened tab carries on from the saved steps, as after a reload.

@@ -30,6 +30,13 @@ pub fn Line.sentence(self) -> Text {
 
 fn say(instruction: Str) -> Line { Line { instruction } }
 
+// How each text about a stop begins, since one person may have several stops.
+pub fn Comparison.heading(self, id: StopId) -> Text {
+  name = @plan.stops.get(id)?.name
+    else @former(@expected.stop?.name else panic("a stop that's gone was told something"))
+  "No. {@issue}, {name} (The Tern)."
+}
+
 pub fn Comparison.script(self, id: StopId) -> List<Line> {
   (was, now) = (@expected.duties, duties_of(@plan, id, @issue))
   if was == now { return [] }
@@ -96,9 +103,11 @@ fn Comparison.who(self, party: Party) -> Text {
   if person.is_empty() { name } else { "{name} ({person})" }
 }
 
-// Once a stop is off the map, another may take its name.
 fn Comparison.name_for(self, id: StopId) -> Text {
-  if @plan.stops.has(id) { return name_of(@plan, id) }
-  name = @expected.names[id]
+  if @plan.stops.has(id) { name_of(@plan, id) } else { @former(@expected.names[id]) }
+}
+
+// Once a stop is off the map, another may take its name.
+fn Comparison.former(self, name: Str) -> Text {
   if is_taken(@plan, name) { "the old {name}" } else { name }
 }

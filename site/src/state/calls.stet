@@ -7,7 +7,7 @@ import ../rules/stop { Stop }
 import ./book
 import ./delivery
 
-pub data Message { to: Stop, lines: List<Line> }
+pub data Message { to: Stop, heading: Text, lines: List<Line> }
 
 // A stop that has changed hands has a message for each of its two people.
 pub data Call { key id: StopId, message: Message, farewell: Message? }
@@ -22,11 +22,11 @@ fn call_to(id: StopId) -> Call {
   (plan, log, issue) = (book.map, book.log, delivery.issue)
   expected = log.expected_by(id, issue)
   comparison = Comparison { expected, plan, log, issue, bundle_size: delivery.bundle_size }
-  people = log.people_to_ring(plan, id, issue)
+  (people, heading) = (log.people_to_ring(plan, id, issue), comparison.heading(id))
   Call {
     id,
-    message: Message { to: people[0], lines: comparison.script(id) },
-    farewell: people.get(1).map(to => Message { to, lines: stand_down(people[0]) }),
+    message: Message { to: people[0], heading, lines: comparison.script(id) },
+    farewell: people.get(1).map(to => Message { to, heading, lines: stand_down(people[0]) }),
   }
 }
 

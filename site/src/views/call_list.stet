@@ -1,6 +1,5 @@
 import icons { Icon }
 import ../state/calls { Call, Message }
-import ../state/delivery
 import ./kind_icon { KindIcon }
 
 pub view CallList() {
@@ -78,5 +77,5 @@ view ToldButton(call: Call) {
 
 fn text_of(message: Message) -> Text {
   sentences = message.lines.map(line => line.sentence())
-  "The Tern, no. {delivery.issue}. {sentences.join(" ")}"
+  "{message.heading} {sentences.join(" ")}"
 }
