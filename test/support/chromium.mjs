@@ -115,7 +115,8 @@ class Tab {
 
   // Loads the page with nothing in its storage but `saved`, which it takes for an earlier
   // version's data.
-  async open({ width, height = 900, scheme = "light", saved = {} }) {
+  async open({ width, height = 900, scheme = "light", typeSize = 16, saved = {} }) {
+    await this.setTypeSize(typeSize)
     await this.resize(width, height)
     await this.setScheme(scheme)
     await this.visit("/tern.svg", "svg:root")
@@ -132,6 +133,11 @@ class Tab {
   async resize(width, height) {
     const metrics = { width, height, deviceScaleFactor: 1, mobile: false }
     await this.send("Emulation.setDeviceMetricsOverride", metrics)
+  }
+
+  // This is the font size in the browser's settings.
+  async setTypeSize(standard) {
+    await this.send("Page.setFontSizes", { fontSizes: { standard } })
   }
 
   async setScheme(value) {
@@ -163,6 +169,20 @@ class Tab {
       }, name)
       await this.settle()
     }
+  }
+
+  // Scrolls to an element and clicks the point where it is, so whatever lies over it gets the click.
+  async tap(selector) {
+    const point = await this.run(selector => {
+      const element = document.querySelector(selector)
+      element.scrollIntoView({ block: "center", inline: "nearest" })
+      const { left, top, width, height } = element.getBoundingClientRect()
+      return { x: left + width / 2, y: top + height / 2 }
+    }, selector)
+    for (const type of ["mousePressed", "mouseReleased"]) {
+      await this.send("Input.dispatchMouseEvent", { type, ...point, button: "left", clickCount: 1 })
+    }
+    await this.settle()
   }
 
   // Draws each of these elements as if the pointer were over it.
