@@ -4,6 +4,7 @@ import assert from "node:assert/strict"
 import { test } from "node:test"
 import { withTab } from "./support/chromium.mjs"
 import { faultsIn, measureText } from "./support/legibility.mjs"
+import { entriesOf, handoversOf, missingFrom, papers, partedIn, print } from "./support/paper.mjs"
 
 await withTab(async tab => {
   for (const window of [{ width: 390, height: 800, typeSize: 24 }, { width: 260, height: 560, typeSize: 16 }]) {
@@ -33,4 +34,15 @@ await withTab(async tab => {
     })
     assert.deepEqual(tops.map(top => top >= bottom), [true, true])
   })
+
+  for (const [name, paper] of Object.entries(papers)) {
+    await test(`at size 24, every total and count is whole on ${name}`, async () => {
+      await tab.open({ width: 390, typeSize: 24 })
+      await tab.press("#label-2", "Nobody")
+      const [totals, handovers] = [(await entriesOf(tab)).slice(0, 4), await handoversOf(tab)]
+      const { texts } = await print(tab, paper)
+      assert.deepEqual(missingFrom(texts[0], totals), [])
+      assert.deepEqual(partedIn(texts, handovers), [])
+    })
+  }
 })
