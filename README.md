@@ -4,6 +4,8 @@ A diagram of who hands copies of *The Orrasay Tern* to whom, for the circulation
 
 It has no server, and keeps its data in the browser. It's written in Stet, whose pages are experimental. It has been tried only in Chromium.
 
+**The narrowest window that's supported is 260 pixels, and the largest type is the browser's font size 24.** Larger type needs a wider window in proportion, so size 24 needs 390 pixels. In a window that narrow, the map scrolls sideways to show the ends of the shapes.
+
     stet run --watch      # serves it on port 8080, and needs Node 22.15 or later
     stet test             # runs the tests, a few of which need Chromium
     stet test --scripts   # also measures the built page, on the screen, on paper and after a crash
@@ -108,8 +110,9 @@ These are only tested:
 - Two tabs stay in step, and one that has missed a save doesn't erase it. Starting over and opening a file ask first.
 - Someone who has left the map is rung by their latest name and number.
 - All that's drawn or worded: the labels, totals, stranded marks, calls, forms and layout.
-- **It reads in glare** (test/glare.mjs and glare_on_a_phone.mjs). On 21 screens, at a phone's width and a laptop's, the words have a contrast of at least 7 to 1 and are at least 13 pixels high, under the pointer too, and a device that's set to dark changes no pixel. The diagram's type is bold, its arrows are thick and its targets are large. A narrow screen gets a taller diagram, whose words shrink by an eighth at most. Icons aren't measured, and nobody has yet tried it in the sun.
+- **It reads in glare** (test/glare.mjs and glare_on_a_phone.mjs). On 22 screens, at a phone's width and a laptop's, the words have a contrast of at least 7 to 1 and are at least 13 pixels high, under the pointer too, and a device that's set to dark changes no pixel. The diagram's type is bold, its arrows are thick and its targets are large. A narrow screen gets a taller diagram, whose words shrink by an eighth at most. Icons aren't measured, and nobody has yet tried it in the sun.
 - **Automatic dark mode changes no pixel of those screens,** on a device that's set to dark. On a light one, the names, counts and arrows keep their contrast (test/darkening.mjs).
+- **Large type and narrow windows cut off no total, and nothing overlaps** (test/large_type.mjs and crowding.mjs). Those screens are measured at both limits, and the map at widths up from there, with totals of up to four figures. The sample island's counts are all in view. A much longer chain has to be scrolled sideways.
 - **An "Unusual" tab is joined to its own count,** and at least 10 pixels from any other count, shape or arrow (test/unusual_tabs.mjs, on four maps at four widths). The layout's room for it is also tested on generated maps.
 - **Long names and large counts stay inside their shapes** (test/fitting.mjs), up to the 24 letters that the form takes and 9,999 copies. A name may be shortened, and a count never is. That's measured only in the font of the machine that runs the tests.
 - **A printout has every stop, count and total,** says who's away or spare and which handovers are unusual, and has none of the buttons or dialogs around the map (test/printing.mjs and printing_long_maps.mjs). No count is split or parted from its stop, on A4 either way up or on US Letter.

@@ -18,7 +18,7 @@ const book = bookOf([
 ])
 
 // These are on both sides of each width at which the page is rearranged, at the normal size of type.
-const widths = [260, 300, 351, 352, 390, 560, 759, 760, 960, 1099, 1100, 1259, 1260, 1440]
+const widths = [260, 320, 351, 352, 390, 560, 759, 760, 960, 1099, 1100, 1259, 1260, 1440]
 
 await withTab(async tab => {
   // The side panel leaves the least room at 1100 pixels.

@@ -3,6 +3,7 @@
 import assert from "node:assert/strict"
 import { test } from "node:test"
 import { withTab } from "./support/chromium.mjs"
+import { crowdedIn } from "./support/crowding.mjs"
 import { faultsIn, measureText } from "./support/legibility.mjs"
 import { entriesOf, handoversOf, missingFrom, papers, partedIn, print } from "./support/paper.mjs"
 
@@ -33,6 +34,14 @@ await withTab(async tab => {
       return [lowest, ...boxes(".one-offs, .calls").map(it => it.top)]
     })
     assert.deepEqual(tops.map(top => top >= bottom), [true, true])
+  })
+
+  await test("the map is laid out again when she comes back from choosing larger type", async () => {
+    await tab.open({ width: 1440, height: 4000 })
+    await tab.setTypeSize(24)
+    await tab.run(() => dispatchEvent(new Event("focus")))
+    await tab.settle()
+    assert.deepEqual(await crowdedIn(tab), [])
   })
 
   for (const [name, paper] of Object.entries(papers)) {

@@ -14,6 +14,8 @@ export const screens = {
   "an away carrier's details": ["#stop-1", "Away", "Nobody", "#stop-1"],
   "a broken one-off": ["#stop-1", "Away", "#stop-10", "#stop-10", "Remove from the map"],
   "a repeat": ["Previous issue", "#stop-1", "Away", "Nobody", "Next issue", "Same as No. 48"],
+  "a refused repeat": ["Previous issue", "#stop-1", "Away", "#stop-10", "Next issue", "#stop-10", "Away", "#stop-6",
+    "Same as No. 48"],
   "no calls": ["#stop-1", "0 calls"],
   "the calls": ["#label-3", "#stop-1", "#stop-1", "3 calls", "Told High Crofts"],
   "the form for a stop": ["Add"],

@@ -6,7 +6,8 @@
   overflow-wrap: anywhere;
 }
 
-h2 { margin: 0; outline: none; font-size: 1.6rem; line-height: 2.75rem; }
+/* The padding keeps it clear of the sheet's Close button. */
+h2 { margin: 0; padding: 0.4rem 3rem 0.4rem 0; outline: none; font-size: 1.6rem; line-height: 1.95rem; }
 p { margin: 0; }
 
 img {

@@ -21,13 +21,17 @@ header {
 .tally {
   grid-area: tally;
   display: flex;
+  flex-wrap: wrap;
   justify-content: center;
-  gap: 1rem;
+  gap: 0.2rem 1rem;
   margin: 0;
 }
 
+/* The captions wrap first, and then the totals do, so that none is ever cut. */
 .tally div {
   position: relative;
+  flex: 1 0 min-content;
+  max-width: max-content;
   display: flex;
   flex-direction: column-reverse;
   justify-content: flex-end;
@@ -54,14 +58,31 @@ header {
 .after-equals::before { content: "="; }
 .after-plus::before { content: "+"; }
 
-@media (min-width: 760px) {
+/* These widths are in ems, so that larger type gets the arrangement of a narrower window. */
+@media (width < 22em) {
+  .title img { display: none; }
+  .title h1 { font-size: 1.25rem; }
+
+  .tally .slips {
+    flex-basis: 100%;
+    flex-direction: row-reverse;
+    justify-content: center;
+    align-items: baseline;
+    gap: 0.4rem;
+    max-width: none;
+    padding: 0;
+    border: 0;
+  }
+}
+
+@media (min-width: 47.5em) {
   header {
     grid-template: "title issue settings" "tally tally tally" / 1fr 21rem auto;
     padding-inline: 1.25rem;
   }
 }
 
-@media (min-width: 1260px) {
+@media (min-width: 78.75em) {
   header {
     position: sticky;
     top: 0;

@@ -3,7 +3,7 @@ aside {
   grid-area: panel;
   position: sticky;
   top: 0;
-  width: 330px;
+  width: 20.625rem;
   height: 100%;
   max-height: 100dvh;
   overflow-y: auto;
@@ -13,7 +13,7 @@ aside {
   background: var(--sand);
 }
 
-@media (min-width: 1260px) {
+@media (min-width: 78.75em) {
   aside {
     top: var(--masthead-height);
     max-height: calc(100dvh - var(--masthead-height));

@@ -46,11 +46,11 @@ ul { margin: 0; padding: 0; list-style: none; }
 li { margin: 0.35rem 0 0; padding-top: 0.35rem; border-top: 1px solid; }
 li b { display: block; }
 
-.absence, .for-good { display: grid; gap: 0.4rem; }
+.absence, .for-good { display: grid; grid-template-columns: minmax(0, 1fr); gap: 0.4rem; }
 .for-good { margin-top: 0.35rem; font-weight: 800; }
 .absence label { gap: 0.2rem; font-size: 1rem; font-weight: 700; }
 
 .actions { display: grid; gap: 0.4rem; }
-.actions button { justify-content: start; gap: 0.6rem; }
+.actions button { justify-content: start; gap: 0.6rem; height: auto; text-align: start; white-space: normal; }
 .actions .remove { border-color: var(--buoy); color: var(--buoy); }
 .actions .remove:hover { background: var(--buoy); color: var(--paper); }
