@@ -142,6 +142,17 @@ A saved map or a file is also checked at run time. It's rebuilt by the same edit
 - A shape has two lines for its name and one for its person. Anything longer ends in an ellipsis, and is whole in the stop's details.
 - A printout is laid out the same way from any screen, and shrinks to fit one sheet. A map that's too tall for that in 6-point type prints as the list, which on upright A4 is past about 16 rounds. Each "Unusual" tab adds about a fifth of a round's height.
 
+## Limits that stay as they are
+
+- *Find cover* ends the leaving carrier's one-off link, which can strand copies in the chosen issue. The totals show that, but the bar doesn't say so.
+- A change for good can strand copies in another issue without a word. The bar warns only of a one-off that breaks, from the chosen issue on.
+- A carrier who's away for several issues is told only of the first, since a call names just its own issue.
+- At an away carrier, neither a new person nor the one they replace is rung until an issue in which that carrier has duties.
+- A wrong phone number that was saved and then undone can still be the one that's rung, once that person is off the map.
+- Moving a reader to another round moves them in past issues too, which changes those issues' counts and calls.
+- Undo doesn't say what it undid, even when that's in another issue.
+- A stranded round's keeper who's been told that no copies are coming gets no call when the round is removed.
+
 ## The code
 
 In site/src, rules/ has the rules and their claims, state/ has the vars, and views/ has the markup and its styles. The layout, the wording, the sample island, the backup file and the page tests are beside them. The scripts in test/ drive Chromium from Node, since a page test can't ask about colors, type or sheets of paper.
