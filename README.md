@@ -86,7 +86,7 @@ The rules below are proved of the code in site/src/rules. The proofs don't say t
 - ***Away* adds one absence to each of its issues,** as the newest one-off. It's refused just when the carrier or the cover is already away in one, or is the wrong stop for that part. Whoever collected from the carrier goes to the cover, and nobody else but the cover is moved. Unless the absence is broken, a cover strands nobody who was getting copies.
 - **A one-off link or cut changes just that link, in that issue.** One for every issue changes just that usual link, and ends just that stop's one-off links in the chosen issue. A link is refused just when either end is away, or the issue's map refuses it, or it's for every issue and the usual map refuses it.
 - ***Same as No. 49* never changes the usual map or another issue.** An issue that had one-offs keeps them, and the repeats come after them. Only a stop that already has one-offs there can be left out. Which of those are left out, and the order of the repeats in such an issue, are only tested.
-- **A press breaks no one-off that wasn't broken already,** in that issue or the one before. That's checked on every press, which is refused just when a repeat would be broken and its original isn't. **A second press finds nothing to repeat.**
+- **A press breaks no one-off that wasn't broken already,** in that issue or the one before. That's checked on every press, which is refused just when a repeat would be broken and its original isn't. It goes by the list of broken one-offs, which is only tested. **A second press finds nothing to repeat.**
 - **An issue that had no one-offs is never refused, and ends up with exactly the links of the one before.**
 - **Removing a stop ends just its own one-offs.** *Find cover* also gives the cover its place in the others. No other edit of a stop or a subscription touches them.
 - **A one-off is broken, and counts as *Nobody*,** just when its cover or supplier is gone, is away by an earlier one-off, is the stop itself or a round, or would make a looped link. No one-off can stop an issue's map from being worked out, short of so many in one issue that the stack runs out.

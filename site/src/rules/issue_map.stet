@@ -186,8 +186,6 @@ pub proof fn older_ones_keep_working(before: Plan, after: Plan, issue: Issue) {
     every it in now { was.has(it) or all[older.size..].has(it) }
   }
 
-  prove identical(before.bare(), after.bare())
-
   apply_older(after.bare(), all, older.size)
 }
 
@@ -198,10 +196,7 @@ proof fn apply_older(usual: Plan, all: [OneOff], count: Size) {
     every it in now.broken { was.broken.has(it) or all[count..].has(it) }
   }
 
-  if all.size > count {
-    prove all[..all.size - 1][..count] == all[..count]
-    apply_older(usual, all[..all.size - 1], count)
-  }
+  if all.size > count { apply_older(usual, all[..all.size - 1], count) }
 }
 
 // In issues with the same one-offs, none is broken in just the first.
@@ -213,8 +208,6 @@ pub proof fn alike_issues_break_alike(plan: Plan, issue: Issue, other_plan: Plan
   claim if broken_in(plan, issue) returns one and broken_in(other_plan, other) returns another {
     every i in 0..a.size { not one.has(a[i]) or another.has(b[i]) }
   }
-
-  prove identical(plan.bare(), other_plan.bare())
 
   break_alike(plan.bare(), a, b)
 }

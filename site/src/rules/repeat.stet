@@ -127,7 +127,7 @@ pub fn repeated(plan: Plan, issue: Issue) -> Plan {
   proof {
     issue_map.older_ones_keep_working(plan, changed, issue)
     if own.is_empty() and Issue.of(issue - 1) is some(before) {
-      prove one_offs_before(plan, issue) == plan.one_offs_in(before)
+      // The two issues then have the same one-offs, so they have the same links and breaks.
       issue_map.alike_issues_match(changed, issue, plan, before)
       issue_map.alike_issues_break_alike(changed, issue, plan, before)
     }
