@@ -12,10 +12,6 @@ It has no server, and keeps its data in the browser. It's written in Stet, whose
     stet prove            # proves the claims
     stet release          # writes the site to site/dist
 
-## Open questions
-
-1. **Is a dark but readable map enough, where Chromium won't let the page stay light?** If automatic dark mode is forced on while the device itself is set to light, Chromium darkens every page, whatever the page asks. There the shapes are drawn dark and the arrows white, so that the map can still be read. On a device that's set to dark, the page stays light.
-
 ## What the owner has decided
 
 1. **Calls are for one issue.** *Told* records only the chosen issue. A stop expects the duties and counts that it was last told for that issue; failing that, for the nearest earlier issue that it was told of; failing that, the starting map's in No. 49. It needs a call just when its duties differ from those, and the yellow marks and each "was" follow suit. A new bundle size makes no calls. In an older save, what each stop knew counts as told for the issue that was chosen.
@@ -144,6 +140,7 @@ A saved map or a file is also checked at run time. It's rebuilt by the same edit
 
 ## Limits that stay as they are
 
+- If Chromium's automatic dark mode is forced on while the device is set to light, the page can't stay light. The map is then dark, but readable.
 - *Find cover* ends the leaving carrier's one-off link, which can strand copies in the chosen issue. The totals show that, but the bar doesn't say so.
 - A change for good can strand copies in another issue without a word. The bar warns only of a one-off that breaks, from the chosen issue on.
 - A carrier who's away for several issues is told only of the first, since a call names just its own issue.
