@@ -48,7 +48,7 @@ test "only a carrier can be away, and nothing more happens to them in that issue
   ) fails Refusal.away(_, 49)
 }
 
-// A plain model of an issue's links, from the ticket's words and the README's rule for a cover.
+// A plain model of an issue's links, from README.md's rules for one-offs and covers.
 type Model { suppliers: Map<StopId, StopId>, away: List<StopId> = [], broken: List<OneOff> = [] }
 
 fn Model.path(self, id: StopId) -> List<StopId> {
