@@ -1,8 +1,8 @@
 // One person may have several stops, so a text has to say which it's about.
 import test_tabs { BrowserTab, css, open_tab }
-import ./quay {
-  act_on, change_person, find_cover, post_van, send_away, shop_porch, tap_stop, to_call,
-}
+import ../helpers/actions { act_on, change_person, find_cover, send_away, tap_stop }
+import ../helpers/maps { post_van, shop_porch }
+import ../helpers/readings { to_call }
 
 with test_tabs
 

@@ -1,11 +1,10 @@
-// What a change for good does to the one-offs.
+// What a later change does to the one-offs, and how it may break one.
 import test_tabs { BrowserTab, css, open_tab }
-import ./quay {
-  act_on, bar, cancel_oldest, find_cover, kirk_porch, label, noon_ferry, one_offs, open_small_plan,
-  post_van, refusals, relink, send_away, shop_porch, tally, tap_stop, the_light,
-}
-import ./rules/fixtures { ferry, glen, hill, porch, van }
-import ./rules/plan { printer }
+import ../../rules/fixtures { ferry, glen, hill, porch, van }
+import ../../rules/plan { printer }
+import ../helpers/actions { act_on, cancel_oldest, find_cover, relink, send_away, tap_stop }
+import ../helpers/maps { kirk_porch, noon_ferry, open_small_plan, post_van, shop_porch, the_light }
+import ../helpers/readings { bar, label, one_offs, refusals, tally }
 
 with test_tabs
 

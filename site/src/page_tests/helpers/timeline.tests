@@ -1,9 +1,9 @@
 // A plain model of Undo and Redo: every map that the page has shown, and which of them it's at.
 import json
 import test_tabs { BrowserTab }
-import ./quay { labels }
-import ./rules/plan { Plan }
-import ./state/book { Book }
+import ../../rules/plan { Plan }
+import ../../state/book { Book }
+import ./readings { labels }
 
 const promised_steps = 200
 const steps_after_reload = 10

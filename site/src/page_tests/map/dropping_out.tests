@@ -1,23 +1,15 @@
-import test_tabs { css }
-import ./quay {
-  act_on, label, labels, open_small_plan, refusals, relink, small_labels, tally, tap_label,
-  tap_stop, to_call,
+// A stop leaves for good, by Remove or by Find cover.
+import test_tabs { BrowserTab, css, open_tab }
+import ../../rules/chain { StopId }
+import ../../rules/fixtures { ferry, hill, porch, shore, van }
+import ../../rules/plan { printer }
+import ../helpers/actions { act_on, find_cover, relink, tap_label, tap_stop }
+import ../helpers/maps {
+  kirk_porch, noon_ferry, open_small_plan, pier_bike, post_van, shop_porch, small_labels,
 }
-import ./rules/fixtures { ferry, hill, porch, shore, van }
-import ./rules/plan { printer }
+import ../helpers/readings { label, labels, refusals, tally }
 
 with test_tabs
-
-test "a stop's details say what it collects, opens and hands on" {
-  tab = open_small_plan(width: each(390, 1440))
-  tap_stop(tab, porch)
-  expect tab.texts(css(".details h3")) == ["43 copies from Van", "Opens 1 bundle, and hands on"]
-  expect tab.texts(css(".pickup p")) == ["2 bundles + 3 loose with 3 slips"]
-  expect tab.count(css(".pile .bundle")) == 2 and tab.count(css(".pile .loose")) == 3
-  expect tab.texts(css(".drops li")) == ["Hill 1 bundle + 5 loose with 3 slips", "Glen 18 loose"]
-  tab.click("Close")
-  expect tab.count(css(".details")) == 0
-}
 
 test "a removed carrier's copies are marked as stranded until they're linked again" {
   tab = open_small_plan(width: each(390, 1440))
@@ -48,33 +40,6 @@ test "the count of stranded copies in the bottom bar follows the issue" {
     == ["Van is off the map for good. That leaves 45 copies stranded."]
 }
 
-test "Undo brings back a removed carrier with all its links" {
-  tab = open_small_plan()
-  act_on(tab, each(van, porch, ferry), "Remove from the map")
-  expect labels(tab) != small_labels
-  tab.click("Undo")
-  expect labels(tab) == small_labels and tally(tab) == "70 70 0 4" and to_call(tab) == []
-}
-
-test "a removed carrier is still on the list of calls, with their number" {
-  tab = open_small_plan()
-  act_on(tab, van, "Remove from the map")
-  tab.reload()
-  expect tab.texts(css("#call-{van} header p")) == ["Vera · 07700 900001"]
-  tab.click("Told Van")
-  expect to_call(tab) == ["Press", "Porch", "Hill", "Glen", "Shore"]
-}
-
-test "a link can be cut, which strands what it carried" {
-  tab = open_small_plan()
-  tap_label(tab, hill)
-  tab.click("Nobody")
-  expect tally(tab) == "70 45 25 4" and label(tab, hill) == "Hill: 25 stranded Tap to link"
-  tap_stop(tab, hill)
-  expect tab.is_visible("Stranded: no path leads here from the printer.")
-  expect tab.texts(css(".details h3")) == ["25 copies needed"]
-}
-
 test "neither the printer nor a round with subscribers can be removed" {
   tab = open_small_plan()
   act_on(tab, hill, "Remove from the map")
@@ -95,4 +60,46 @@ test "a cover takes on all of a carrier's handovers, as one step of Undo" {
   expect label(tab, ferry) == "Press to Ferry: 3 bundles + 10 loose 4 slips"
   tab.click("Undo")
   expect labels(tab) == small_labels
+}
+
+test "the bar says that the pier bike now has to cross the water" {
+  expect find_cover(open_tab("/"), noon_ferry, pier_bike)
+    == "Noon ferry is off the map for good, and Pier bike is covering. Pier bike collects from Quay Press now."
+}
+
+fn cut(tab: BrowserTab, id: StopId) {
+  tap_label(tab, id)
+  tab.click("Nobody")
+}
+
+test "a cover with no supplier collects where a stranded carrier did" {
+  tab = open_tab("/")
+  for id in [post_van, shop_porch] { cut(tab, id) }
+  expect find_cover(tab, kirk_porch, shop_porch).ends_with("Shop porch collects from Post van now.")
+  expect label(tab, shop_porch) == "Stranded, Post van to Shop porch: 8 bundles + 14 loose 8 slips"
+  expect tab.texts(css(".loose-end")) == ["Post van: 225 stranded Tap to link"]
+  expect tally(tab).starts_with("266 41 225 ")
+}
+
+fn supplier_on_arrow(tab: BrowserTab, id: StopId) -> Text? {
+  (from, to) = tab.texts(css("#label-{id} .sr-only"))[0].replace("Stranded, ", "").cut_text(" to ")
+  if to is none { none } else { from }
+}
+
+test "the bar names a cover's supplier just when it's a new one" {
+  set_time_limit(120s)
+  (absent, cover) = (each(van, porch, ferry), each(van, porch, ferry))
+  if absent == cover { return }
+  tab = open_small_plan()
+  for id in [van, porch, ferry] {
+    if each(false, true) { cut(tab, id) }
+  }
+
+  before = supplier_on_arrow(tab, cover)
+  said = find_cover(tab, absent, cover)
+  if supplier_on_arrow(tab, cover) is some(now) and now != before {
+    expect said.ends_with(" collects from {now} now.")
+  } else {
+    expect said.ends_with(" is covering.")
+  }
 }

@@ -1,10 +1,10 @@
 // Whatever is tapped, in whatever order, the rules hold on the screen.
 import test_tabs { BrowserTab, css }
-import ./quay {
-  act_on, cancel_oldest, labels, one_offs, open_small_plan, small_labels, tap_if_there, to_call,
-}
-import ./rules/fixtures { hill, islet }
-import ./timeline { Timeline }
+import ../rules/fixtures { hill, islet }
+import ./helpers/actions { act_on, cancel_oldest, change_person, tap_if_there }
+import ./helpers/maps { open_small_plan, small_labels }
+import ./helpers/readings { labels, one_offs, to_call }
+import ./helpers/timeline { Timeline }
 
 with test_tabs
 

@@ -1,13 +1,13 @@
+// Two tabs share one book, and neither erases the other's work.
 import json
 import test_tabs { BrowserTab, css, open_tab }
-import ./quay {
-  act_on, edit_details, label, labels, open_small_plan, refusals, relink, send_away, small_labels,
-  tap_label, tap_stop,
-}
-import ./rules/fixtures { edited_plan, ferry, glen, hill, islet, porch, van }
-import ./rules/stop { Stop }
-import ./state/book { Book }
-import ./timeline { Timeline }
+import ../../rules/fixtures { edited_plan, ferry, glen, hill, islet, porch, van }
+import ../../rules/stop { Stop }
+import ../../state/book { Book }
+import ../helpers/actions { act_on, edit_details, relink, send_away, tap_label, tap_stop }
+import ../helpers/maps { open_small_plan, small_labels }
+import ../helpers/readings { label, labels, one_offs, refusals, tally }
+import ../helpers/timeline { Timeline }
 
 with test_tabs
 
@@ -41,6 +41,61 @@ test "a first tap lapses if another tab removes its stop" {
   expect tab.is_visible("Nobody")
   act_on(open_tab("/"), van, "Remove from the map")
   expect not tab.is_visible("Nobody") and tab.is_visible("Add")
+}
+
+test "two tabs can't make a loop between them, or undo each other's work" {
+  first = open_small_plan()
+  second = open_tab("/")
+  relink(first, hill, van)
+  tap_label(first, van)
+  relink(second, ferry, van)
+  tap_stop(first, ferry)
+  expect label(first, van) == "Press to Van: 3 bundles + 10 loose 4 slips"
+  expect labels(first) == labels(second) and first.is_disabled("Undo")
+}
+
+test "a form closes if its stop is removed in another tab" {
+  tab = open_small_plan()
+  act_on(tab, van, "Edit details")
+  expect tab.count(css("form")) == 1
+  act_on(open_tab("/"), van, "Remove from the map")
+  expect tab.count(css("form, .details")) == 0
+}
+
+test "a form doesn't overwrite what another tab has changed" {
+  first = open_small_plan()
+  act_on(first, islet, "See the subscribers")
+  first.click("Edit Reader 70")
+  second = open_tab("/")
+  act_on(second, islet, "See the subscribers")
+  second.click("Edit Reader 70")
+  second.type("To issue", "48")
+  second.click("Save")
+  first.click("Save")
+  expect refusals(first) == ["The map has changed since you began. Try again."]
+  expect tally(first) == "69 69 0 4"
+}
+
+test "deleting a reader in two tabs doesn't delete the next one too" {
+  first = open_small_plan()
+  act_on(first, islet, "See the subscribers")
+  second = open_tab("/")
+  act_on(second, islet, "See the subscribers")
+  for target in ["Edit Reader 70", "Delete"] {
+    for tab in [first, second] { tab.click(target) }
+  }
+
+  expect refusals(second) == ["The map has changed since you began. Try again."]
+  expect tally(second) == "69 69 0 4"
+}
+
+test "two tabs that each press the button repeat a one-off once" {
+  tab = open_small_plan()
+  relink(tab, hill, ferry)
+  for target in ["No. 49 only", "Next issue"] { tab.click(target) }
+  other = open_tab("/")
+  for it in [tab, other] { it.click("Same as No. 49") }
+  expect one_offs(tab) == ["Hill collects from Ferry."] and labels(other) == labels(tab)
 }
 
 test "a removal can still be undone after a call is ticked off in another tab" {

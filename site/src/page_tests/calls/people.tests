@@ -1,6 +1,9 @@
+// Who is rung, by what name and on what number, when people are renamed, replaced or removed.
 import test_tabs { BrowserTab, css, open_tab }
-import ./quay { act_on, change_person, edit_details, open_small_plan, post_van, relink, to_call }
-import ./rules/fixtures { ferry, shore, van }
+import ../../rules/fixtures { ferry, glen, shore, van }
+import ../helpers/actions { act_on, change_person, edit_details, relink, tap_stop }
+import ../helpers/maps { open_small_plan, post_van }
+import ../helpers/readings { to_call }
 
 with test_tabs
 
@@ -64,6 +67,89 @@ test "someone with no name is stood down if there's a number to ring" {
   expect to_call(tab) == ["Press", "Ferry", "Islet"]
   expect tab.is_visible("{3 + Int(has_number)} calls to make")
   expect tab.is_visible("Ring 07700 900003") == has_number
+}
+
+test "a removed carrier is still on the list of calls, with their number" {
+  tab = open_small_plan()
+  act_on(tab, van, "Remove from the map")
+  tab.reload()
+  expect tab.texts(css("#call-{van} header p")) == ["Vera · 07700 900001"]
+  tab.click("Told Van")
+  expect to_call(tab) == ["Press", "Porch", "Hill", "Glen", "Shore"]
+}
+
+test "a driver who's replaced is called too, and so is the new one if that's undone" {
+  tab = open_small_plan()
+  act_on(tab, van, "Edit details")
+  tab.type("Who to ring", "Walt")
+  tab.click("New person")
+  tab.type("Phone", "07700 900002")
+  tab.click("Save")
+  tab.click("Close")
+  (vera, walt) = ("Vera · 07700 900001", "Walt · 07700 900002")
+  expect tab.texts(css("#call-{van} header p")) == [walt, vera]
+    and tab.is_visible("5 calls to make")
+  expect tab.texts(css("#call-{van} ul")).last()
+    == "You're not needed for Van, since Walt is taking over"
+  expect tab.attribute("Ring Van", "href") == "tel:07700900002"
+  expect tab.attribute("Ring Vera", "href") == "tel:07700900001"
+  expect tab.attribute("Text Vera", "href") is some(link)
+    and link.starts_with("sms:07700900001")
+    and link.contains("taking%20over")
+
+  tab.click("Told Van")
+  expect tab.is_visible("3 calls to make")
+  tab.click("Undo")
+  expect tab.texts(css(".call header p")) == [vera, walt]
+}
+
+test "a removed carrier is rung on the number that she corrected" {
+  tab = open_small_plan()
+  edit_details(tab, van, "Phone", "07700 900999")
+  act_on(tab, van, "Remove from the map")
+  expect tab.attribute("Ring Van", "href") == "tel:07700900999"
+}
+
+table Exit | button: Str {
+  removed  | "Remove from the map"
+  covered  | "Dropped out? Find cover"
+  replaced | "Edit details"
+}
+
+test "however someone leaves, their call has the number that the map last had" {
+  set_time_limit(120s)
+  tab = open_small_plan()
+  relink(tab, glen, van)
+  if each(false, true) { tab.click("Told Van") }
+  for phone in ["07700 900998", "07700 900999"] { edit_details(tab, van, "Phone", phone) }
+  if each(false, true) { tab.click("Undo") }
+
+  tap_stop(tab, van)
+  details = tab.texts(css(".details a"))[0]
+  exit = Exit.all[each(0..Exit.all.size)]
+  tab.click(exit.button)
+  match exit {
+    :removed => {}
+    :covered => tap_stop(tab, ferry)
+    :replaced => {
+      tab.type("Who to ring", "Walt")
+      tab.click("New person")
+      tab.type("Phone", "07700 900002")
+      tab.click("Save")
+    }
+  }
+
+  tab.reload()
+  expect tab.texts(css("#call-{van} header p")).last() == details
+}
+
+test "someone who's taken off by Undo keeps the number that she corrected" {
+  tab = open_small_plan()
+  change_person(tab, van, "Walt", "New person")
+  edit_details(tab, van, "Phone", "07700 900002")
+  tab.click("Told Van")
+  for _ in 0..2 { tab.click("Undo") }
+  expect tab.attribute("Ring Walt", "href") == "tel:07700900002"
 }
 
 // With so few names, they're often used again.

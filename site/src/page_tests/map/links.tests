@@ -1,9 +1,10 @@
-import test_tabs { css, open_tab }
-import ./quay {
-  act_on, label, labels, open_small_plan, refusals, relink, small_labels, tap_label, tap_stop,
-}
-import ./rules/fixtures { ferry, glen, hill, porch, van }
-import ./rules/plan { printer }
+// Linking and cutting on the usual map, and the links that are refused.
+import test_tabs { css }
+import ../../rules/fixtures { ferry, glen, hill, porch, van }
+import ../../rules/plan { printer }
+import ../helpers/actions { act_on, relink, tap_label, tap_stop }
+import ../helpers/maps { open_small_plan, small_labels }
+import ../helpers/readings { label, labels, refusals, tally }
 
 with test_tabs
 
@@ -64,32 +65,6 @@ test "neither a refusal nor choosing the same supplier is a step of Undo" {
   expect tab.is_visible("Porch still hands to Hill.") and tab.is_disabled("Undo")
 }
 
-test "Undo and Redo go a step at a time, and drop a half-made link" {
-  tab = open_small_plan()
-  relink(tab, hill, ferry)
-  after_one = labels(tab)
-  relink(tab, glen, van)
-  tab.click("Undo")
-  expect labels(tab) == after_one
-  tap_label(tab, glen)
-  tab.press("ctrl+z")
-  tap_stop(tab, ferry)
-  expect labels(tab) == small_labels and tab.is_disabled("Undo")
-  tab.click("Redo")
-  expect labels(tab) == after_one
-}
-
-test "two tabs can't make a loop between them, or undo each other's work" {
-  first = open_small_plan()
-  second = open_tab("/")
-  relink(first, hill, van)
-  tap_label(first, van)
-  relink(second, ferry, van)
-  tap_stop(first, ferry)
-  expect label(first, van) == "Press to Van: 3 bundles + 10 loose 4 slips"
-  expect labels(first) == labels(second) and first.is_disabled("Undo")
-}
-
 test "a second supplier is refused, and a move is offered in its place" {
   tab = open_small_plan()
   act_on(tab, ferry, "Hand to someone")
@@ -115,4 +90,14 @@ test "a carrier can hand to a stop that has no supplier, unless that makes a loo
   expect tab.texts(css(".offered strong")) == ["Van"]
   tap_stop(tab, van)
   expect labels(tab) == small_labels
+}
+
+test "a link can be cut, which strands what it carried" {
+  tab = open_small_plan()
+  tap_label(tab, hill)
+  tab.click("Nobody")
+  expect tally(tab) == "70 45 25 4" and label(tab, hill) == "Hill: 25 stranded Tap to link"
+  tap_stop(tab, hill)
+  expect tab.is_visible("Stranded: no path leads here from the printer.")
+  expect tab.texts(css(".details h3")) == ["25 copies needed"]
 }

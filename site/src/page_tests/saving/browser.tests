@@ -1,23 +1,13 @@
+// What's kept in the browser, including what an earlier version left there.
 import json
 import test_tabs { TabStorageArea, css, open_blank_tab, open_tab }
-import ./quay { label, labels, open_small_plan, refusals, relink, small_labels, to_call }
-import ./rules/fixtures { edited_plan, ferry, glen, hill, small_plan, van }
-import ./state/book { Book }
+import ../../rules/fixtures { edited_plan, ferry, glen, hill, small_plan, van }
+import ../../state/book { Book }
+import ../helpers/actions { relink }
+import ../helpers/maps { open_small_plan, small_labels }
+import ../helpers/readings { label, labels, refusals, to_call }
 
 with test_tabs
-
-test "starting over asks first, and then leaves no calls and nothing to undo" {
-  tab = open_small_plan()
-  relink(tab, hill, ferry)
-  for answer in ["Cancel", "Start over"] {
-    expect tab.count(css(".shape")) == 8
-    tab.click("Settings")
-    tab.click("Start over…")
-    tab.click(answer)
-  }
-
-  expect tab.count(css(".shape")) == 13 and to_call(tab) == [] and tab.is_disabled("Undo")
-}
 
 test "she's told if the saved map can't be read" {
   tab = open_small_plan()

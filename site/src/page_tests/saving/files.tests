@@ -1,9 +1,9 @@
+// Saving a file, opening one, and starting over.
 import test_tabs { BrowserTab, css, open_tab }
-import ./quay {
-  act_on, change_person, post_van, send_away, unusual, label, labels, open_small_plan, refusals,
-  relink, shop_porch, to_call, west_sands,
-}
-import ./rules/fixtures { ferry, hill, van }
+import ../../rules/fixtures { ferry, hill, van }
+import ../helpers/actions { act_on, change_person, relink, send_away }
+import ../helpers/maps { open_small_plan, post_van, shop_porch, west_sands }
+import ../helpers/readings { label, refusals, to_call, unusual }
 
 with test_tabs
 
@@ -144,4 +144,17 @@ test "a file has the one-offs that were repeated" {
   tab.click("Open")
   expect tab.is_visible("One-offs in No. 50") and label(tab, post_van) == "Post van: Away"
   expect map_and_calls(tab) == map_and_calls(first)
+}
+
+test "starting over asks first, and then leaves no calls and nothing to undo" {
+  tab = open_small_plan()
+  relink(tab, hill, ferry)
+  for answer in ["Cancel", "Start over"] {
+    expect tab.count(css(".shape")) == 8
+    tab.click("Settings")
+    tab.click("Start over…")
+    tab.click(answer)
+  }
+
+  expect tab.count(css(".shape")) == 13 and to_call(tab) == [] and tab.is_disabled("Undo")
 }

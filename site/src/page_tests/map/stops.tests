@@ -1,6 +1,9 @@
+// Adding a stop, and the form for a stop's details.
 import test_tabs { css, open_tab }
-import ./quay { act_on, label, labels, open_small_plan, relink, small_labels, tap_stop, to_call }
-import ./rules/fixtures { ferry, hill, van }
+import ../../rules/fixtures { ferry, hill, van }
+import ../helpers/actions { act_on, relink, tap_stop }
+import ../helpers/maps { open_small_plan, small_labels }
+import ../helpers/readings { label, labels, to_call }
 
 with test_tabs
 
@@ -80,20 +83,6 @@ test "a name that can't be seen counts as none" {
   expect tab.is_disabled("Save")
 }
 
-test "a carrier who's added after an Undo isn't taken for the one who was called" {
-  tab = open_small_plan()
-  for _ in 0..2 {
-    tab.click("Add")
-    tab.click("Add to the map")
-    tap_stop(tab, ferry)
-    tab.click(css(".call:has(b):not(#call-{ferry}) button"))
-    tab.click("Undo")
-    tab.click("Undo")
-  }
-
-  expect to_call(tab) == ["Volunteer 1", "Volunteer 1"]
-}
-
 test "a new driver needs calls, and turning the screen doesn't lose the form" {
   tab = open_small_plan()
   act_on(tab, van, "Edit details")
@@ -106,12 +95,4 @@ test "a new driver needs calls, and turning the screen doesn't lose the form" {
   expect tab.is_visible("Walt · 07700 900001")
   tab.click("Close")
   expect to_call(tab) == ["Press", "Van", "Porch", "Shore"]
-}
-
-test "a form closes if its stop is removed in another tab" {
-  tab = open_small_plan()
-  act_on(tab, van, "Edit details")
-  expect tab.count(css("form")) == 1
-  act_on(open_tab("/"), van, "Remove from the map")
-  expect tab.count(css("form, .details")) == 0
 }

@@ -1,11 +1,12 @@
+// A link or a cut is for one issue, or for every issue.
 import test_tabs { css, open_tab }
-import ./quay {
-  act_on, bar, cancel_oldest, kirk_porch, label, labels, noon_ferry, one_offs, open_small_plan,
-  post_van, refusals, relink, send_away, shop_porch, small_labels, tally, tap_label, tap_stop,
-  to_call, unusual, west_sands,
+import ../../rules/fixtures { ferry, glen, hill, porch, shore, van }
+import ../../rules/plan { printer }
+import ../helpers/actions { act_on, cancel_oldest, relink, send_away, tap_label, tap_stop }
+import ../helpers/maps {
+  kirk_porch, noon_ferry, open_small_plan, post_van, shop_porch, small_labels, west_sands,
 }
-import ./rules/fixtures { ferry, glen, hill, porch, shore, van }
-import ./rules/plan { printer }
+import ../helpers/readings { bar, label, labels, one_offs, refusals, tally, to_call, unusual }
 
 with test_tabs
 

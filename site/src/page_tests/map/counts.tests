@@ -1,14 +1,11 @@
-import test_tabs { css, open_tab, wait }
-import ./quay { act_on, label, labels, open_small_plan, relink, small_labels, tally, tap_stop }
-import ./rules/fixtures { glen, hill, shore, van }
+// The counts on the arrows, in the totals and in a stop's details, for any issue and bundle size.
+import test_tabs { css, wait }
+import ../../rules/fixtures { glen, hill, porch, shore, van }
+import ../helpers/actions { act_on, relink, tap_stop }
+import ../helpers/maps { open_small_plan, small_labels }
+import ../helpers/readings { label, labels, tally }
 
 with test_tabs
-
-test "the page starts with the sample island" {
-  tab = open_tab("/")
-  expect tab.count(css(".shape")) == 13 and tab.count(css(".shaft")) == 12
-  expect tab.texts(css("#stop-0")) == ["Quay Press Alec"]
-}
 
 test "every arrow is labeled with its bundles, loose copies and slips" {
   expect labels(open_small_plan()) == small_labels
@@ -100,27 +97,13 @@ fn screen_after(first: [Text], then: [Text]) -> Text {
   tab.screen().replace("[No. 48 only]\n", "")
 }
 
-test "the island fits any screen, with targets that are big and apart" {
-  set_time_limit(120s)
-  tab = open_tab("/")
-  tab.resize(each(360, 820, 1100, 1280, 1920), 900)
-  wait(1s)
-  expect not tab.overflows_horizontally(css("html")) and not tab.overflows_horizontally(css("main"))
-  boxes = tab.bounding_boxes(css(".shape, .label"))
-  expect boxes.size == 25
-  for i, box in boxes {
-    expect box.height >= 60.0 and not boxes[..i].any(other => other.overlaps(box))
-  }
-}
-
-test "an arrow is drawn from its supplier, through its label, to its receiver" {
-  set_time_limit(120s)
-  tab = open_small_plan()
-  arrow = tab.bounding_box(css("#arrow-{shore}"))
-  (from, to) = (tab.bounding_box(css("#stop-{van}")), tab.bounding_box(css("#stop-{shore}")))
-  expect (arrow.x - (from.x + from.width)).abs() < 4.0
-    and (arrow.x + arrow.width - to.x).abs() < 4.0
-  expect from.y < arrow.y < from.y + from.height
-    and to.y < arrow.y + arrow.height < to.y + to.height
-  expect arrow.overlaps(tab.bounding_box(css("#label-{shore}")))
+test "a stop's details say what it collects, opens and hands on" {
+  tab = open_small_plan(width: each(390, 1440))
+  tap_stop(tab, porch)
+  expect tab.texts(css(".details h3")) == ["43 copies from Van", "Opens 1 bundle, and hands on"]
+  expect tab.texts(css(".pickup p")) == ["2 bundles + 3 loose with 3 slips"]
+  expect tab.count(css(".pile .bundle")) == 2 and tab.count(css(".pile .loose")) == 3
+  expect tab.texts(css(".drops li")) == ["Hill 1 bundle + 5 loose with 3 slips", "Glen 18 loose"]
+  tab.click("Close")
+  expect tab.count(css(".details")) == 0
 }

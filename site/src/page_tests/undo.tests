@@ -1,13 +1,36 @@
+// Undo and Redo, before and after a reload.
 import test_tabs { BrowserTab, open_tab }
-import ./quay {
-  act_on, cancel_oldest, one_offs, send_away, label, labels, mill_glen, open_small_plan, post_van,
-  relink, shop_porch, small_labels, tally, tap_label, to_call,
-}
-import ./rules/fixtures { ferry, glen, hill, islet, porch, shore, van }
-import ./rules/plan { printer }
-import ./timeline { Timeline }
+import ../rules/fixtures { ferry, glen, hill, islet, porch, shore, van }
+import ../rules/plan { printer }
+import ./helpers/actions { act_on, cancel_oldest, relink, send_away, tap_label, tap_stop }
+import ./helpers/maps { mill_glen, open_small_plan, post_van, shop_porch, small_labels }
+import ./helpers/readings { label, labels, one_offs, tally, to_call }
+import ./helpers/timeline { Timeline }
 
 with test_tabs
+
+test "Undo and Redo go a step at a time, and drop a half-made link" {
+  tab = open_small_plan()
+  relink(tab, hill, ferry)
+  after_one = labels(tab)
+  relink(tab, glen, van)
+  tab.click("Undo")
+  expect labels(tab) == after_one
+  tap_label(tab, glen)
+  tab.press("ctrl+z")
+  tap_stop(tab, ferry)
+  expect labels(tab) == small_labels and tab.is_disabled("Undo")
+  tab.click("Redo")
+  expect labels(tab) == after_one
+}
+
+test "Undo brings back a removed carrier with all its links" {
+  tab = open_small_plan()
+  act_on(tab, each(van, porch, ferry), "Remove from the map")
+  expect labels(tab) != small_labels
+  tab.click("Undo")
+  expect labels(tab) == small_labels and tally(tab) == "70 70 0 4" and to_call(tab) == []
+}
 
 fn relink_often(tab: BrowserTab, count: Int) -> Timeline {
   var timeline = Timeline(tab)

@@ -1,7 +1,10 @@
-// A plain model of what each stop expects, which knows only what the arrows said when it was told.
+// Checks the list of calls against a plain model of what each stop expects, which knows only what
+// the arrows said when it was told.
 import test_tabs { BrowserTab, css }
-import ./quay { labels, open_small_plan, small_labels, tap_if_there, to_call }
-import ./rules/fixtures { ferry, islet, small_plan, van }
+import ../../rules/fixtures { ferry, islet, small_plan, van }
+import ../helpers/actions { relink, tap_if_there }
+import ../helpers/maps { open_small_plan, small_labels }
+import ../helpers/readings { labels, to_call }
 
 with test_tabs
 

@@ -1,9 +1,9 @@
+// A carrier is away for some issues.
 import test_tabs { css, open_tab }
-import ./quay {
-  bar, cancel_oldest, one_offs, unusual, kirk_porch, label, labels, noon_ferry, open_small_plan,
-  pier_bike, post_van, refusals, send_away, shop_porch, tally, tap_stop, to_call,
-}
-import ./rules/fixtures { van }
+import ../../rules/fixtures { van }
+import ../helpers/actions { cancel_oldest, send_away, tap_stop }
+import ../helpers/maps { kirk_porch, noon_ferry, open_small_plan, pier_bike, post_van, shop_porch }
+import ../helpers/readings { bar, label, labels, one_offs, refusals, tally, to_call, unusual }
 
 with test_tabs
 

@@ -1,12 +1,12 @@
 // The button that repeats the one-offs of the issue before.
 import test_tabs { BrowserTab, css, open_tab }
-import ./quay {
-  act_on, bar, cancel_oldest, kirk_porch, label, labels, noon_ferry, one_offs, open_small_plan,
-  post_van, refusals, relink, send_away, shop_porch, tally, tap_label, the_light, to_call, unusual,
-  west_sands,
+import ../../rules/fixtures { ferry, glen, hill, porch, van }
+import ../../rules/plan { printer }
+import ../helpers/actions { act_on, cancel_oldest, relink, send_away, tap_label }
+import ../helpers/maps {
+  kirk_porch, noon_ferry, open_small_plan, post_van, shop_porch, the_light, west_sands,
 }
-import ./rules/fixtures { ferry, glen, hill, porch, van }
-import ./rules/plan { printer }
+import ../helpers/readings { bar, label, labels, one_offs, refusals, tally, to_call, unusual }
 
 with test_tabs
 
@@ -230,13 +230,4 @@ test "a press takes back a first tap" {
   tap_label(tab, glen)
   tab.click("Same as No. 49")
   expect bar(tab) == "Repeated 1 one-off from No. 49 in No. 50." and not tab.is_visible("Nobody")
-}
-
-test "two tabs that each press the button repeat a one-off once" {
-  tab = open_small_plan()
-  relink(tab, hill, ferry)
-  for target in ["No. 49 only", "Next issue"] { tab.click(target) }
-  other = open_tab("/")
-  for it in [tab, other] { it.click("Same as No. 49") }
-  expect one_offs(tab) == ["Hill collects from Ferry."] and labels(other) == labels(tab)
 }
