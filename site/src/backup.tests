@@ -1,9 +1,7 @@
-import ./rules/fixtures { Edit, edited_plan, ferry, hill, next_one_off, small_plan, van }
+import ./rules/fixtures { Edit, FewIds, edited_plan, ferry, hill, next_one_off, small_plan, van }
 import ./rules/issue { Issue }
 import ./rules/stop { Stop }
 import ./rules/subscription { Subscription }
-
-type FewIds = Int where 0 <= it <= 11
 
 test "a file reads back as it was saved" (
   days: List<(Edit, FewIds, Issue)>,

@@ -1,5 +1,5 @@
 import ./rules/chain { Link }
-import ./rules/fixtures { Edit, edited_plan, glen, hill, porch, shore, small_plan, van }
+import ./rules/fixtures { Edit, edited_plan, glen, hill, newcomer, porch, shore, small_plan, van }
 import ./rules/stop { Stop }
 
 fn script(known: Plan, plan: Plan, id: StopId) -> List<Text> {
@@ -49,12 +49,13 @@ test "a new driver hears everything, and the others hear who to look for" {
 }
 
 test "a stop that's gone isn't confused with one that has taken its name" {
-  known = edited_plan([:add(8), :link(van, 8), :relink(8, shore)])
+  known = edited_plan([:add(newcomer), :link(van, newcomer), :relink(newcomer, shore)])
   var plan = copy known
-  plan.remove_stop(8)
-  plan.add_stop(9, known.stops[8])
-  plan.link(Link { from: van, to: 9 })
-  plan.link(Link { from: 9, to: shore })
+  plan.remove_stop(newcomer)
+  namesake = newcomer + 1
+  plan.add_stop(namesake, known.stops[newcomer])
+  plan.link(Link { from: van, to: namesake })
+  plan.link(Link { from: namesake, to: shore })
   expect script(known, plan, shore)
     == ["Collect from Helper 8, not the old Helper 8: 1 bundle with 1 slip."]
   expect script(known, plan, van)

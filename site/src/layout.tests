@@ -1,5 +1,5 @@
 import ./rules/counts { is_stranded }
-import ./rules/fixtures { Edit, edited_plan, small_plan }
+import ./rules/fixtures { Edit, edited_plan, newcomer, small_plan }
 
 type Room = Int where 300 <= it <= 2000
 
@@ -84,7 +84,7 @@ test "the diagram grows taller to fit a phone" {
 }
 
 test "carriers who have no links share a row if there's room" {
-  plan = edited_plan([:add(8), :add(9), :add(10), :add(11)])
+  plan = edited_plan([:add(newcomer), :add(newcomer + 1), :add(newcomer + 2), :add(newcomer + 3)])
   expect arrange(plan, 1000).spots[..5].map(spot => spot.corner.y) == [0, 0, 0, 88, 176]
   expect arrange(plan, 400).spots[..5].map(spot => spot.corner.y) == [0, 88, 176, 264, 352]
 }

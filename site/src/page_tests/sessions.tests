@@ -1,15 +1,15 @@
 // Whatever is tapped, in whatever order, the rules hold on the screen.
 import test_tabs { BrowserTab, css }
-import ../rules/fixtures { hill, islet }
+import ../rules/fixtures { hill, islet, newcomer }
+import ../rules/plan { printer }
 import ./helpers/actions { act_on, cancel_oldest, change_person, tap_if_there }
 import ./helpers/maps { open_small_plan, small_labels }
-import ./helpers/readings { labels, one_offs, to_call }
+import ./helpers/readings { labels, loose_ends, one_offs, tally, to_call }
 import ./helpers/timeline { Timeline }
 
 with test_tabs
 
-// These are the small plan's stops, and the first that's added to it.
-type Place = Int where 0 <= it <= 8
+type StopOrNewcomer = Int where printer <= it <= newcomer
 type Round = Int where hill <= it <= islet
 type Presses = Int where 0 <= it <= 2
 
@@ -23,7 +23,7 @@ table Button | title: Str {
 
 // She opens a stop, presses one of its buttons, and taps a second stop. If the bar then offers
 // another scope, she may take it.
-data Attempt { first: Place, button: Button, second: Place, switches: Bool }
+data Attempt { first: StopOrNewcomer, button: Button, second: StopOrNewcomer, switches: Bool }
 
 type Chore = add_stop | change_person(Round) | subscribe(Round) | end_subscription(Round)
 
@@ -36,12 +36,8 @@ type Sequel =
 data Turn { attempt: Attempt, then: Sequel }
 
 fn expect_counts_to_add_up(tab: BrowserTab) {
-  [paid, on_their_way, stranded, _] = numbers(tab, ".tally dd") else panic("there are four totals")
-  expect paid == on_their_way + stranded and stranded == numbers(tab, ".loose-end b").sum()
-}
-
-fn numbers(tab: BrowserTab, selector: Str) -> List<Int> {
-  tab.texts(css(selector)).filter_map(text => text.to_int())
+  (paid, on_their_way, stranded) = tally(tab).copies()
+  expect paid == on_their_way + stranded and stranded == loose_ends(tab).sum()
 }
 
 fn make_attempt(tab: BrowserTab, attempt: Attempt, edit timeline: Timeline) {
@@ -95,11 +91,11 @@ test "no copy is ever lost, and Undo and Redo pass through every map" (turns: [T
   tab = open_small_plan()
   var timeline = Timeline(tab)
   for number, turn in turns {
-    (before, paid) = (timeline.plan(), numbers(tab, ".tally dd")[0])
+    (before, paid) = (timeline.plan(), tally(tab).paid)
     make_attempt(tab, turn.attempt, edit timeline)
     _ = timeline.note_change(tab)
     expect timeline.plan().subscriptions == before.subscriptions
-    expect numbers(tab, ".tally dd")[0] == paid
+    expect tally(tab).paid == paid
     expect_counts_to_add_up(tab)
 
     match turn.then {
@@ -128,8 +124,7 @@ test "no copy is ever lost, and Undo and Redo pass through every map" (turns: [T
       }
     }
 
-    expect numbers(tab, ".tally dd")[0]
-      == timeline.plan().subscriptions.count(it => it.first <= 49 <= it.last)
+    expect tally(tab).paid == timeline.plan().subscriptions.count(it => it.first <= 49 <= it.last)
     expect_counts_to_add_up(tab)
   }
 

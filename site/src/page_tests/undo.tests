@@ -2,9 +2,9 @@
 import test_tabs { BrowserTab, open_tab }
 import ../rules/fixtures { ferry, glen, hill, islet, porch, shore, van }
 import ../rules/plan { printer }
-import ./helpers/actions { act_on, cancel_oldest, relink, send_away, tap_label, tap_stop }
+import ./helpers/actions { act_on, cancel_oldest, cut, relink, send_away, tap_label, tap_stop }
 import ./helpers/maps { mill_glen, open_small_plan, post_van, shop_porch, small_labels }
-import ./helpers/readings { label, labels, one_offs, tally, to_call }
+import ./helpers/readings { Tally, label, labels, one_offs, tally, to_call }
 import ./helpers/timeline { Timeline }
 
 with test_tabs
@@ -29,7 +29,7 @@ test "Undo brings back a removed carrier with all its links" {
   act_on(tab, each(van, porch, ferry), "Remove from the map")
   expect labels(tab) != small_labels
   tab.click("Undo")
-  expect labels(tab) == small_labels and tally(tab) == "70 70 0 4" and to_call(tab) == []
+  expect labels(tab) == small_labels and tally(tab) == Tally(70, 70, 0, 4) and to_call(tab) == []
 }
 
 fn relink_often(tab: BrowserTab, count: Int) -> Timeline {
@@ -65,8 +65,7 @@ test "Undo goes back 200 steps and no further, and Redo makes them all again" {
 test "a call or a refusal doesn't cost her a Redo" {
   tab = open_small_plan()
   var timeline = Timeline(tab)
-  tap_label(tab, glen)
-  tab.click("Nobody")
+  cut(tab, glen)
   expect timeline.note_change(tab)
   relink(tab, hill, ferry)
   expect timeline.note_change(tab)
@@ -105,9 +104,9 @@ test "a reload keeps the map, and its history" {
   moved = labels(tab)
   act_on(tab, post_van, "Remove from the map")
   tab.reload()
-  expect tally(tab).starts_with("266 178 88 ") and tab.is_enabled("Undo")
+  expect tally(tab).copies() == (266, 178, 88) and tab.is_enabled("Undo")
   tab.click("Undo")
-  expect tally(tab).starts_with("266 266 0 ")
+  expect tally(tab).copies() == (266, 266, 0)
   expect label(tab, post_van).starts_with("Quay Press to Post van: 4 bundles + 8 loose")
   tab.click("Undo")
   expect labels(tab) == sample and to_call(tab) == []

@@ -1,6 +1,8 @@
 import ./chain { Link }
 import ./cover { covered }
-import ./fixtures { Edit, edited_plan, ferry, glen, hill, islet, porch, shore, small_plan, van }
+import ./fixtures {
+  Edit, Supplier, edited_plan, ferry, glen, hill, islet, newcomer, porch, shore, small_plan, van,
+}
 import ./plan { printer }
 import ./stop { Stop }
 import ./subscription { Subscription }
@@ -33,12 +35,12 @@ test "when a change is taken back, only those who heard of it need a call" {
 
 test "a new carrier needs a call once it has a link, and another if it's then dropped" {
   var log = CallLog(small_plan()), plan = small_plan()
-  plan.add_stop(8, Stop { kind: :van, name: "Bus", person: "Bo" })
+  plan.add_stop(newcomer, Stop { kind: :van, name: "Bus", person: "Bo" })
   expect log.calls_to_make(plan, 49) == []
-  plan.link(Link { from: ferry, to: 8 })
-  expect log.calls_to_make(plan, 49) == [ferry, 8]
-  log.tell(8, plan, 49)
-  expect log.calls_to_make(small_plan(), 49) == [8]
+  plan.link(Link { from: ferry, to: newcomer })
+  expect log.calls_to_make(plan, 49) == [ferry, newcomer]
+  log.tell(newcomer, plan, 49)
+  expect log.calls_to_make(small_plan(), 49) == [newcomer]
 }
 
 test "a new driver changes the van's handovers, but a new name or number doesn't" {
@@ -59,9 +61,7 @@ test "a change to the slips alone needs calls, for the issue that it's in" {
   expect log.calls_to_make(plan, 50) == [printer, ferry, islet]
 }
 
-type FewIds = Int where 0 <= it <= 3
-
-test "each person knows the last plan that they were told" (calls: List<(FewIds, Edit)>) {
+test "each person knows the last plan that they were told" (calls: List<(Supplier, Edit)>) {
   var log = CallLog(small_plan()), known = List.filled(4, small_plan())
   for (id, change) in calls {
     known[id] = edited_plan([change])
@@ -83,10 +83,11 @@ fn ferry_with_helpers(ids: [StopId]) -> Plan {
 }
 
 test "a call is ticked off even if another was told the same stops in a different order" {
+  (first, second) = (newcomer, newcomer + 1)
   var log = CallLog(small_plan())
-  log.tell(8, ferry_with_helpers([8, 9]), 49)
-  log.tell(ferry, ferry_with_helpers([9, 8]), 49)
-  expect log.calls_to_make(ferry_with_helpers([9, 8]), 49) == [9]
+  log.tell(first, ferry_with_helpers([first, second]), 49)
+  log.tell(ferry, ferry_with_helpers([second, first]), 49)
+  expect log.calls_to_make(ferry_with_helpers([second, first]), 49) == [second]
 }
 
 fn make_all_calls(edit log: CallLog, plan: Plan) {
@@ -109,7 +110,7 @@ test "the log doesn't keep a whole map for each carrier who has come and gone" {
 test "once the calls are made, duties are kept only for the present stops" (
   days: List<List<Edit>>,
 ) {
-  var log = CallLog(small_plan()), edits: List<Edit> = [:add(8), :link(van, 8)]
+  var log = CallLog(small_plan()), edits: List<Edit> = [:add(newcomer), :link(van, newcomer)]
   for day in days {
     edits.extend(day)
     plan = edited_plan(edits)

@@ -1,5 +1,5 @@
 import ./counts { is_stranded }
-import ./fixtures { Edit, edited_plan, ferry, hill, islet, porch, shore, small_plan, van }
+import ./fixtures { Edit, edited_plan, ferry, hill, islet, newcomer, porch, shore, small_plan, van }
 
 test "a cover who has a supplier of their own keeps it" {
   plan = covered(small_plan(), porch, ferry)
@@ -8,7 +8,7 @@ test "a cover who has a supplier of their own keeps it" {
 }
 
 test "a cover who is new, or was downstream, steps into the absent carrier's place" {
-  expect covered(edited_plan([:add(8)]), porch, 8).supplier(8) == van
+  expect covered(edited_plan([:add(newcomer)]), porch, newcomer).supplier(newcomer) == van
   plan = covered(small_plan(), van, porch)
   expect plan.supplier(porch) == printer and plan.supplier(shore) == porch
 }

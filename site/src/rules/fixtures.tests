@@ -19,6 +19,20 @@ pub const glen: StopId = 5
 pub const shore: StopId = 6
 pub const islet: StopId = 7
 
+// The first stop that's added to it.
+pub const newcomer: StopId = 8
+
+// The ranges that generated ids are drawn from. They're small, so that two often name the same
+// stop.
+pub type Supplier = Int where printer <= it <= ferry
+pub type Carrier = Int where van <= it <= ferry
+
+// The small plan's stops and two newcomers.
+pub type Place = Int where printer <= it <= newcomer + 1
+
+// These leave room for four newcomers, so some usually name no stop.
+pub type FewIds = Int where printer <= it <= newcomer + 3
+
 // Copies, with slips in parentheses:
 //
 //     issue   Hill     Glen   Shore     Islet
@@ -75,8 +89,6 @@ pub fn next_one_off(
 ) -> OneOff {
   OneOff { number: plan.next_number(), issue, change, stop, helper }
 }
-
-type FewIds = Int where 0 <= it <= 11
 
 pub type Edit =
   | link(FewIds, FewIds)

@@ -1,7 +1,8 @@
 import json
 import ./counts { totals }
 import ./fixtures {
-  Edit, edited_plan, ferry, glen, hill, next_one_off, porch, shore, small_plan, van,
+  Edit, Place, edited_plan, ferry, glen, hill, newcomer, next_one_off, porch, shore, small_plan,
+  van,
 }
 import ./one_off { Change }
 import ./plan { Refusal, printer }
@@ -19,9 +20,9 @@ test "one-offs are applied oldest first, and only in their own issue" {
 }
 
 test "a broken one-off counts as Nobody" {
-  var plan = edited_plan([:add(8)])
-  plan.add_one_off(next_one_off(plan, 49, :absence, 8, none))
-  (gone, away) = (99, 8)
+  var plan = edited_plan([:add(newcomer)])
+  plan.add_one_off(next_one_off(plan, 49, :absence, newcomer, none))
+  (gone, away) = (99, newcomer)
   (change, helper) = each(
     (Change.absence, gone),
     (Change.absence, van),
@@ -83,14 +84,13 @@ fn Model.follow(edit self, it: OneOff, stops: [StopId]) {
   @away.push(it.stop)
 }
 
-type Place = Int where 0 <= it <= 9
-type FewIssues = Int where 49 <= it <= 50
+type TwoIssues = Int where 49 <= it <= 50
 
 test "an issue's map is as the model has it, and reads back the same" (
   edits: List<Edit>,
-  wishes: [(FewIssues, Change, Place, Place?); 10],
+  wishes: [(TwoIssues, Change, Place, Place?); 10],
 ) {
-  var plan = edited_plan([:add(8), :add(9)] + edits)
+  var plan = edited_plan([:add(newcomer), :add(newcomer + 1)] + edits)
   for (issue, change, stop, helper) in wishes {
     if helper is some(id) and plan.role(id) == :round { continue }
     plan.add_one_off(next_one_off(plan, issue, change, stop, helper)) catch _ { continue }

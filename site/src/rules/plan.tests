@@ -1,5 +1,7 @@
 import ./chain { BadLink }
-import ./fixtures { Edit, edited_plan, ferry, glen, hill, islet, porch, shore, small_plan, van }
+import ./fixtures {
+  Edit, edited_plan, ferry, glen, hill, islet, newcomer, porch, shore, small_plan, van,
+}
 
 test "each bad link is refused for its own reason, and changes nothing" {
   var plan = small_plan()
@@ -24,8 +26,8 @@ test "the printer stays, and so does a round until it's empty" {
   var plan = small_plan()
   expect plan.remove_stop(printer) fails Refusal.printer_removed
   expect plan.remove_stop(islet) fails Refusal.has_subscribers(_)
-  plan.add_stop(8, Stop { kind: :round, name: "Moor" })
-  plan.remove_stop(8)
+  plan.add_stop(newcomer, Stop { kind: :round, name: "Moor" })
+  plan.remove_stop(newcomer)
   expect plan == small_plan()
 }
 

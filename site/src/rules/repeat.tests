@@ -1,11 +1,13 @@
 import json
-import ./fixtures { Edit, edited_plan, ferry, glen, hill, next_one_off, porch, small_plan, van }
+import ./fixtures {
+  Carrier, Edit, Place, edited_plan, ferry, glen, hill, newcomer, next_one_off, porch, small_plan,
+  van,
+}
 import ./issue_map { broken_in, map_of }
 import ./one_off { Change }
 import ./plan { printer }
 
-type Place = Int where 0 <= it <= 9
-type FewIssues = Int where 49 <= it <= 51
+type ThreeIssues = Int where 49 <= it <= 51
 
 // Any that are refused are skipped.
 fn with_one_offs(take plan: Plan, wishes: [(Issue, Change, StopId, StopId?)]) -> Plan {
@@ -61,10 +63,10 @@ test "the first issue has nothing to repeat, and the last can repeat" {
 
 test "a repeat is as a plain model has it, reads back, and changes nothing a second time" (
   edits: List<Edit>,
-  wishes: [(FewIssues, Change, Place, Place?); 12],
+  wishes: [(ThreeIssues, Change, Place, Place?); 12],
 ) {
   plan = with_one_offs(
-    edited_plan([:add(8), :add(9)] + edits),
+    edited_plan([:add(newcomer), :add(newcomer + 1)] + edits),
     wishes.map(it => (Issue(it.0), it.1, StopId(it.2), it.3.map(id => StopId(id)))),
   )
   for issue in 49..=52 { expect_to_match_model(plan, issue) }
@@ -100,7 +102,6 @@ fn expect_to_match_model(plan: Plan, issue: Issue) {
 }
 
 // There are few carriers to choose from, so that their one-offs often get in each other's way.
-type Carrier = Int where van <= it <= ferry
 data Wish { change: Change, stop: Carrier, helper: Carrier?, is_in_both: Bool }
 
 fn Wish.made_in(self, issue: Issue) -> (Issue, Change, StopId, StopId?) {

@@ -1,7 +1,7 @@
 // Which stops are listed for a call in each issue, and ticking them off.
 import test_tabs { css, open_tab }
 import ../../rules/fixtures { ferry, glen, porch, van }
-import ../helpers/actions { relink, tap_stop }
+import ../helpers/actions { click_all, relink, tap_stop, tell_everyone }
 import ../helpers/maps { little_orra, open_small_plan, shop_porch, west_sands }
 import ../helpers/readings { to_call }
 
@@ -98,7 +98,7 @@ test "a new issue lists everyone whose count differs from the last that they hea
   expect to_call(tab) == []
 
   tab.click("Next issue")
-  for name in to_call(tab) { tab.click("Told {name}") }
+  tell_everyone(tab)
   for button in ["Previous issue", "Next issue"] {
     tab.click(button)
     expect to_call(tab) == [] and tab.count(css(".flag, .changed")) == 0
@@ -120,7 +120,7 @@ test "a tick is put back in its own issue, which then follows the earlier one ag
   tab.click("Put back")
   expect to_call(tab).has("Little Orra")
 
-  for button in ["Previous issue", "Told Little Orra", "Next issue"] { tab.click(button) }
+  click_all(tab, ["Previous issue", "Told Little Orra", "Next issue"])
   expect not to_call(tab).has("Little Orra")
 }
 

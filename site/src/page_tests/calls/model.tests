@@ -1,7 +1,7 @@
 // Checks the list of calls against a plain model of what each stop expects, which knows only what
 // the arrows said when it was told.
 import test_tabs { BrowserTab, css }
-import ../../rules/fixtures { ferry, islet, small_plan, van }
+import ../../rules/fixtures { Carrier, Supplier, islet, small_plan, van }
 import ../helpers/actions { relink, tap_if_there }
 import ../helpers/maps { open_small_plan, small_labels }
 import ../helpers/readings { labels, to_call }
@@ -44,8 +44,6 @@ fn Memory.expect_calls(self, tab: BrowserTab) {
   expect tab.texts(css(".label.changed")) == surprises
 }
 
-type Supplier = Int where 0 <= it <= ferry
-type Carrier = Int where van <= it <= ferry
 type Receiver = Int where van <= it <= islet
 
 type Move =

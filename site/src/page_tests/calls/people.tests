@@ -1,7 +1,9 @@
 // Who is rung, by what name and on what number, when people are renamed, replaced or removed.
 import test_tabs { BrowserTab, css, open_tab }
 import ../../rules/fixtures { ferry, glen, shore, van }
-import ../helpers/actions { act_on, change_person, edit_details, relink, tap_stop }
+import ../helpers/actions {
+  act_on, change_person, click_all, edit_details, relink, tap_stop, tell_everyone,
+}
 import ../helpers/maps { open_small_plan, post_van }
 import ../helpers/readings { to_call }
 
@@ -148,7 +150,7 @@ test "someone who's taken off by Undo keeps the number that she corrected" {
   change_person(tab, van, "Walt", "New person")
   edit_details(tab, van, "Phone", "07700 900002")
   tab.click("Told Van")
-  for _ in 0..2 { tab.click("Undo") }
+  click_all(tab, ["Undo", "Undo"])
   expect tab.attribute("Ring Walt", "href") == "tel:07700900002"
 }
 
@@ -184,10 +186,7 @@ test "the same person adds and loses no call, and a new one is always news" (ste
       expect to_call(tab) == ["Press", "Van", "Porch", "Shore"]
     }
 
-    if step.is_told {
-      for name in to_call(tab) { tab.click("Told {name}") }
-    }
-
+    if step.is_told { tell_everyone(tab) }
     if not step.is_same_person { continue }
     after = calls(tab)
     for button in ["Undo", "Redo"] {

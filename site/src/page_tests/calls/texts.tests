@@ -1,12 +1,10 @@
 // One person may have several stops, so a text has to say which it's about.
 import test_tabs { BrowserTab, css, open_tab }
 import ../helpers/actions { act_on, change_person, find_cover, send_away, tap_stop }
-import ../helpers/maps { post_van, shop_porch }
+import ../helpers/maps { island_newcomer, post_van, shop_porch }
 import ../helpers/readings { to_call }
 
 with test_tabs
-
-const new_stop = 13
 
 // `target` is the link that sends it.
 fn text_of(tab: BrowserTab, target: Str) -> Text {
@@ -27,7 +25,7 @@ test "someone who covers for herself can tell her two texts apart" {
   tab = open_tab("/")
   add_for_morag(tab, "Morag's car")
   tab.click("Cancel")
-  _ = find_cover(tab, post_van, new_stop)
+  _ = find_cover(tab, post_van, island_newcomer)
   expect text_of(tab, "Text Post van")
     == "No. 49, Post van (The Tern). You're off the map, with nothing to collect or hand on."
   expect text_of(tab, "Text Morag's car").starts_with("No. 49, Morag's car (The Tern). ")
@@ -55,7 +53,7 @@ test "every text begins with its issue and its own stop, whatever it has to say"
   }
 
   var names = List<Text>()
-  for id in 0..=new_stop {
+  for id in 0..=island_newcomer {
     card = tab.texts(css("#call-{id} h3")).first() else continue
     name = if id == post_van and event == :name_reused { "the old {card}" } else { card }
     names.push(name)

@@ -1,7 +1,16 @@
 // What a page test does to the page.
 import test_tabs { BrowserTab, css }
 import ../../rules/chain { StopId }
-import ./readings { bar }
+import ../../rules/issue { Issue, cover_date }
+import ./readings { bar, to_call }
+
+pub fn click_all(tab: BrowserTab, targets: [Text]) {
+  for target in targets { tab.click(target) }
+}
+
+pub fn choose_issue(tab: BrowserTab, issue: Issue) {
+  tab.type("Issue", "No. {issue} · {cover_date(issue)}")
+}
 
 pub fn tap_stop(tab: BrowserTab, id: StopId) { tab.click(css("#stop-{id}")) }
 
@@ -14,6 +23,11 @@ pub fn tap_if_there(tab: BrowserTab, target: Str) {
 pub fn relink(tab: BrowserTab, id: StopId, supplier: StopId) {
   tap_label(tab, id)
   tap_stop(tab, supplier)
+}
+
+pub fn cut(tab: BrowserTab, id: StopId) {
+  tap_label(tab, id)
+  tab.click("Nobody")
 }
 
 // Opens a stop's details, and presses one of the buttons there.
@@ -55,3 +69,5 @@ pub fn find_cover(tab: BrowserTab, absent: StopId, cover: StopId) -> Text {
 }
 
 pub fn cancel_oldest(tab: BrowserTab) { tab.click(css(".one-offs li:first-child button")) }
+
+pub fn tell_everyone(tab: BrowserTab) { click_all(tab, to_call(tab).map(name => "Told {name}")) }

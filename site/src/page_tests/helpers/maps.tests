@@ -36,3 +36,6 @@ pub const pier_bike: StopId = 7
 pub const little_orra: StopId = 8
 pub const the_light: StopId = 9
 pub const shop_porch: StopId = 10
+
+// The first stop that's added to the sample island. The small plan's is `newcomer`.
+pub const island_newcomer: StopId = 13

@@ -17,5 +17,23 @@ pub fn refusals(tab: BrowserTab) -> List<Text> { tab.texts(css(".refusal")) }
 
 pub fn to_call(tab: BrowserTab) -> List<Text> { tab.texts(css(".call h3")) }
 
-// The paid copies, those on their way, those stranded, and the renewal slips.
-pub fn tally(tab: BrowserTab) -> Text { tab.texts(css(".tally dd")).join(" ") }
+// The totals in the masthead.
+pub data Tally { paid: Int, on_their_way: Int, stranded: Int, slips: Int }
+
+pub fn Tally.new(paid: Int, on_their_way: Int, stranded: Int, slips: Int) -> Tally {
+  Tally { paid, on_their_way, stranded, slips }
+}
+
+pub fn Tally.copies(self) -> (Int, Int, Int) { (@paid, @on_their_way, @stranded) }
+
+pub fn tally(tab: BrowserTab) -> Tally {
+  [paid, on_their_way, stranded, slips] = numbers(tab, ".tally dd") else panic("there are four")
+  Tally { paid, on_their_way, stranded, slips }
+}
+
+// The count beside each stop that nobody supplies.
+pub fn loose_ends(tab: BrowserTab) -> List<Int> { numbers(tab, ".loose-end b") }
+
+fn numbers(tab: BrowserTab, selector: Str) -> List<Int> {
+  tab.texts(css(selector)).map(text => text.to_int() else panic("it's a number"))
+}

@@ -1,9 +1,9 @@
 // The counts on the arrows, in the totals and in a stop's details, for any issue and bundle size.
 import test_tabs { css, wait }
 import ../../rules/fixtures { glen, hill, porch, shore, van }
-import ../helpers/actions { act_on, relink, tap_stop }
+import ../helpers/actions { act_on, click_all, relink, tap_stop }
 import ../helpers/maps { open_small_plan, small_labels }
-import ../helpers/readings { label, labels, tally }
+import ../helpers/readings { Tally, label, labels, tally }
 
 with test_tabs
 
@@ -13,9 +13,9 @@ test "every arrow is labeled with its bundles, loose copies and slips" {
 
 test "another issue changes every count upstream" {
   tab = open_small_plan()
-  expect tally(tab) == "70 70 0 4"
+  expect tally(tab) == Tally(70, 70, 0, 4)
   tab.click("Next issue")
-  expect tally(tab) == "70 70 0 7"
+  expect tally(tab) == Tally(70, 70, 0, 7)
   expect labels(tab) == [
     "Press to Van: 3 bundles + 3 loose no slips",
     "Van to Porch: 2 bundles + 4 loose no slips",
@@ -28,7 +28,7 @@ test "another issue changes every count upstream" {
 
   tab.type("Issue", "No. 48 · December 2026")
   tab.reload()
-  expect tally(tab) == "52 52 0 2"
+  expect tally(tab) == Tally(52, 52, 0, 2)
     and label(tab, van) == "Press to Van: 2 bundles + 5 loose 2 slips"
 }
 
@@ -37,7 +37,7 @@ test "there's no issue before the first" {
   tab.type("Issue", "No. 25 · January 2025")
   tab.type("Issue", "No. 2 · February 2023")
   tab.click("Previous issue")
-  expect tab.is_disabled("Previous issue") and tally(tab) == "0 0 0 0"
+  expect tab.is_disabled("Previous issue") and tally(tab) == Tally(0, 0, 0, 0)
 }
 
 test "another size of bundle repacks the same copies" {
@@ -90,8 +90,8 @@ test "every screen is the same whether the issue and the bundles are chosen firs
 // Each order gets a browser of its own, so that the two share no storage.
 fn screen_after(first: [Text], then: [Text]) -> Text {
   tab = open_small_plan(browser: first[0])
-  for target in first { tab.click(target) }
-  for target in then { tab.click(target) }
+  click_all(tab, first)
+  click_all(tab, then)
 
   // The offer to make a link a one-off is only in the issue where it was made.
   tab.screen().replace("[No. 48 only]\n", "")

@@ -3,11 +3,11 @@ import test_tabs { BrowserTab, css, open_tab }
 import ../../rules/chain { StopId }
 import ../../rules/fixtures { ferry, hill, porch, shore, van }
 import ../../rules/plan { printer }
-import ../helpers/actions { act_on, find_cover, relink, tap_label, tap_stop }
+import ../helpers/actions { act_on, cut, find_cover, relink, tap_stop }
 import ../helpers/maps {
   kirk_porch, noon_ferry, open_small_plan, pier_bike, post_van, shop_porch, small_labels,
 }
-import ../helpers/readings { label, labels, refusals, tally }
+import ../helpers/readings { Tally, label, labels, refusals, tally }
 
 with test_tabs
 
@@ -15,7 +15,7 @@ test "a removed carrier's copies are marked as stranded until they're linked aga
   tab = open_small_plan(width: each(390, 1440))
   act_on(tab, van, "Remove from the map")
   expect tab.is_visible("Van is off the map for good. That leaves 63 copies stranded.")
-  expect tally(tab) == "70 7 63 4" and tab.is_visible("Stranded: no path from the printer")
+  expect tally(tab) == Tally(70, 7, 63, 4) and tab.is_visible("Stranded: no path from the printer")
   expect tab.count(css(".dry")) == 2 and tab.count(css(".tally .alarm")) == 1
   expect labels(tab) == [
     "Porch: 43 stranded Tap to link",
@@ -27,9 +27,9 @@ test "a removed carrier's copies are marked as stranded until they're linked aga
   ]
 
   relink(tab, porch, ferry)
-  expect tally(tab) == "70 50 20 4"
+  expect tally(tab) == Tally(70, 50, 20, 4)
   relink(tab, shore, printer)
-  expect tally(tab) == "70 70 0 4" and tab.count(css(".band, .dry, .alarm")) == 0
+  expect tally(tab) == Tally(70, 70, 0, 4) and tab.count(css(".band, .dry, .alarm")) == 0
 }
 
 test "the count of stranded copies in the bottom bar follows the issue" {
@@ -67,18 +67,13 @@ test "the bar says that the pier bike now has to cross the water" {
     == "Noon ferry is off the map for good, and Pier bike is covering. Pier bike collects from Quay Press now."
 }
 
-fn cut(tab: BrowserTab, id: StopId) {
-  tap_label(tab, id)
-  tab.click("Nobody")
-}
-
 test "a cover with no supplier collects where a stranded carrier did" {
   tab = open_tab("/")
   for id in [post_van, shop_porch] { cut(tab, id) }
   expect find_cover(tab, kirk_porch, shop_porch).ends_with("Shop porch collects from Post van now.")
   expect label(tab, shop_porch) == "Stranded, Post van to Shop porch: 8 bundles + 14 loose 8 slips"
   expect tab.texts(css(".loose-end")) == ["Post van: 225 stranded Tap to link"]
-  expect tally(tab).starts_with("266 41 225 ")
+  expect tally(tab).copies() == (266, 41, 225)
 }
 
 fn supplier_on_arrow(tab: BrowserTab, id: StopId) -> Text? {

@@ -2,9 +2,9 @@
 import test_tabs { css }
 import ../../rules/fixtures { ferry, glen, hill, porch, van }
 import ../../rules/plan { printer }
-import ../helpers/actions { act_on, relink, tap_label, tap_stop }
+import ../helpers/actions { act_on, cut, relink, tap_label, tap_stop }
 import ../helpers/maps { open_small_plan, small_labels }
-import ../helpers/readings { label, labels, refusals, tally }
+import ../helpers/readings { Tally, label, labels, refusals, tally }
 
 with test_tabs
 
@@ -80,8 +80,7 @@ test "a second supplier is refused, and a move is offered in its place" {
 
 test "a carrier can hand to a stop that has no supplier, unless that makes a loop" {
   tab = open_small_plan()
-  tap_label(tab, van)
-  tab.click("Nobody")
+  cut(tab, van)
   act_on(tab, porch, "Hand to someone")
   tap_stop(tab, van)
   expect refusals(tab) == ["That would be a loop: Porch gets its copies through Van."]
@@ -94,9 +93,8 @@ test "a carrier can hand to a stop that has no supplier, unless that makes a loo
 
 test "a link can be cut, which strands what it carried" {
   tab = open_small_plan()
-  tap_label(tab, hill)
-  tab.click("Nobody")
-  expect tally(tab) == "70 45 25 4" and label(tab, hill) == "Hill: 25 stranded Tap to link"
+  cut(tab, hill)
+  expect tally(tab) == Tally(70, 45, 25, 4) and label(tab, hill) == "Hill: 25 stranded Tap to link"
   tap_stop(tab, hill)
   expect tab.is_visible("Stranded: no path leads here from the printer.")
   expect tab.texts(css(".details h3")) == ["25 copies needed"]

@@ -1,13 +1,11 @@
 // Adding a stop, and the form for a stop's details.
 import test_tabs { css, open_tab }
-import ../../rules/fixtures { ferry, hill, van }
-import ../helpers/actions { act_on, relink, tap_stop }
+import ../../rules/fixtures { ferry, hill, newcomer, van }
+import ../helpers/actions { act_on, click_all, relink, tap_stop }
 import ../helpers/maps { open_small_plan, small_labels }
 import ../helpers/readings { label, labels, to_call }
 
 with test_tabs
-
-const first_new_id = 8
 
 test "a new carrier is linked by the next tap, and can then take over a round" {
   tab = open_small_plan(width: each(390, 1440))
@@ -18,8 +16,8 @@ test "a new carrier is linked by the next tap, and can then take over a round" {
   tab.click("Add to the map")
   expect tab.is_visible("Who hands to Fish van? Tap the new supplier.")
   tap_stop(tab, ferry)
-  relink(tab, hill, first_new_id)
-  expect label(tab, first_new_id) == "Ferry to Fish van: 1 bundle + 5 loose 3 slips"
+  relink(tab, hill, newcomer)
+  expect label(tab, newcomer) == "Ferry to Fish van: 1 bundle + 5 loose 3 slips"
 }
 
 test "two taps add a carrier, who gets a name of their own" {
@@ -35,16 +33,16 @@ test "two taps add a carrier, who gets a name of their own" {
 
 test "a carrier with no links is spare, but a round with none is stranded" {
   tab = open_small_plan()
-  for target in ["Add", "Add to the map", "Cancel"] { tab.click(target) }
+  click_all(tab, ["Add", "Add to the map", "Cancel"])
   expect tab.count(css(".band, .loose-end")) == 0 and to_call(tab) == []
-  tap_stop(tab, first_new_id)
+  tap_stop(tab, newcomer)
   expect tab.is_visible("Spare, with nothing to collect or hand on.")
   expect tab.count(css(".cut-off")) == 0
 
-  relink(tab, hill, first_new_id)
-  expect label(tab, first_new_id) == "Volunteer 1: 25 stranded Tap to link"
-  for target in ["Add", css(".kinds button", text: "Round"), "Add to the map"] { tab.click(target) }
-  expect label(tab, first_new_id + 1) == "Round 1: 0 stranded Tap to link"
+  relink(tab, hill, newcomer)
+  expect label(tab, newcomer) == "Volunteer 1: 25 stranded Tap to link"
+  click_all(tab, ["Add", css(".kinds button", text: "Round"), "Add to the map"])
+  expect label(tab, newcomer + 1) == "Round 1: 0 stranded Tap to link"
 }
 
 test "a name that's in use is refused, and a form that's canceled changes nothing" {
@@ -75,7 +73,7 @@ test "a name that can't be seen counts as none" {
   for field in ["Name on the map", "Who to ring"] { tab.type(field, unseen) }
   tab.click("Add to the map")
   tab.click("Cancel")
-  expect tab.texts(css("#stop-{first_new_id}")) == ["Volunteer 1 Volunteer"]
+  expect tab.texts(css("#stop-{newcomer}")) == ["Volunteer 1 Volunteer"]
 
   act_on(tab, hill, "See the subscribers")
   tab.click("New subscriber")

@@ -2,10 +2,10 @@
 import test_tabs { BrowserTab, css, open_tab, wait }
 import ../../rules/chain { StopId }
 import ../../rules/fixtures { ferry, hill, islet }
-import ../../rules/issue { Issue, cover_date }
-import ../helpers/actions { act_on }
+import ../../rules/issue { Issue }
+import ../helpers/actions { act_on, choose_issue, click_all }
 import ../helpers/maps { high_crofts, open_small_plan, the_light }
-import ../helpers/readings { label, tally, to_call }
+import ../helpers/readings { Tally, label, tally, to_call }
 
 with test_tabs
 
@@ -36,7 +36,7 @@ test "a new subscriber adds a copy all the way back to the printer" {
   tab.click("Save")
   tab.click("Close the list")
   tab.click("3 calls")
-  expect tally(tab) == "71 71 0 4" and to_call(tab) == ["Press", "Ferry", "Islet"]
+  expect tally(tab) == Tally(71, 71, 0, 4) and to_call(tab) == ["Press", "Ferry", "Islet"]
 }
 
 test "a renewal takes away the slip" {
@@ -57,7 +57,7 @@ test "a reader who moves house is still counted once" {
   tab.type("Round", "Hill")
   tab.click("Save")
   tab.click("Close the list")
-  expect tally(tab) == "70 70 0 4"
+  expect tally(tab) == Tally(70, 70, 0, 4)
     and label(tab, hill) == "Porch to Hill: 1 bundle + 6 loose 3 slips"
 }
 
@@ -77,9 +77,7 @@ fn open_reader(tab: BrowserTab, round: StopId, reader: Str) {
   tab.click("Edit {reader}")
 }
 
-fn finish_with(tab: BrowserTab, button: Str) {
-  for target in [button, "Close the list", "Close"] { tab.click(target) }
-}
+fn finish_with(tab: BrowserTab, button: Str) { click_all(tab, [button, "Close the list", "Close"]) }
 
 fn renew_mairi(tab: BrowserTab) {
   open_reader(tab, high_crofts, "Mairi Laurenson")
@@ -87,23 +85,19 @@ fn renew_mairi(tab: BrowserTab) {
   finish_with(tab, "Save")
 }
 
-fn choose(tab: BrowserTab, issue: Issue) { tab.type("Issue", "No. {issue} · {cover_date(issue)}") }
-
-data Count { copies: Int, slips: Int }
-
-fn count_in(tab: BrowserTab, issue: Issue) -> Count {
-  choose(tab, issue)
-  totals = tab.texts(css(".tally dd")).filter_map(text => text.to_int())
-  choose(tab, 49)
-  Count { copies: totals[0], slips: totals[3] }
+fn tally_in(tab: BrowserTab, issue: Issue) -> Tally {
+  choose_issue(tab, issue)
+  found = tally(tab)
+  choose_issue(tab, 49)
+  found
 }
 
 // Each row is an issue, with the copies and the slips that it has gained.
 fn expect_gains(tab: BrowserTab, gains: [(Issue, Int, Int)]) {
   sample = open_tab("/", browser: "untouched")
   for (issue, copies, slips) in gains {
-    was = count_in(sample, issue)
-    expect count_in(tab, issue) == Count { copies: was.copies + copies, slips: was.slips + slips }
+    (was, now) = (tally_in(sample, issue), tally_in(tab, issue))
+    expect (now.paid, now.slips) == (was.paid + copies, was.slips + slips)
   }
 }
 
@@ -111,7 +105,7 @@ test "a lapsed reader gets twelve issues from the chosen one, and then twelve mo
   set_time_limit(120s)
   tab = open_tab("/")
   renew_mairi(tab)
-  expect count_in(tab, 49).copies == 267 and count_in(tab, 48).copies == 263
+  expect tally_in(tab, 49).paid == 267 and tally_in(tab, 48).paid == 263
   expect_gains(tab, [(46, 0, 0), (47, 0, 0), (60, 1, 1), (61, 0, 0)])
 
   tab.reload()
@@ -122,7 +116,7 @@ test "a lapsed reader gets twelve issues from the chosen one, and then twelve mo
 test "the list has the chosen issue's term, and the form keeps the terms apart" {
   tab = open_tab("/")
   renew_mairi(tab)
-  choose(tab, 46)
+  choose_issue(tab, 46)
   open_reader(tab, high_crofts, "Mairi Laurenson")
   expect tab.texts(css("tbody td")) == ["Mairi Laurenson", "11", "46", "Copy and slip"]
   expect (tab.value("From issue"), tab.value("To issue")) == ("49", "60")
@@ -142,7 +136,7 @@ test "a subscription is deleted as one step of Undo" {
   open_reader(tab, the_light, "Isla MacAskill")
   finish_with(tab, "Delete")
   expect tab.is_visible("Isla MacAskill's subscription is deleted.")
-  expect tally(tab).starts_with("266 ") and label(tab, the_light).contains("0 bundles + 8 loose")
+  expect tally(tab).paid == 266 and label(tab, the_light).contains("0 bundles + 8 loose")
   tab.click("Undo")
-  expect tally(tab).starts_with("267 ") and label(tab, the_light).contains("0 bundles + 9 loose")
+  expect tally(tab).paid == 267 and label(tab, the_light).contains("0 bundles + 9 loose")
 }

@@ -1,8 +1,10 @@
 // A carrier is away for some issues.
 import test_tabs { css, open_tab }
 import ../../rules/fixtures { van }
-import ../helpers/actions { cancel_oldest, send_away, tap_stop }
-import ../helpers/maps { kirk_porch, noon_ferry, open_small_plan, pier_bike, post_van, shop_porch }
+import ../helpers/actions { cancel_oldest, click_all, send_away, tap_stop, tell_everyone }
+import ../helpers/maps {
+  island_newcomer, kirk_porch, noon_ferry, open_small_plan, pier_bike, post_van, shop_porch,
+}
 import ../helpers/readings { bar, label, labels, one_offs, refusals, tally, to_call, unusual }
 
 with test_tabs
@@ -12,13 +14,13 @@ test "a cover takes on the van for one issue, and the return to usual makes call
   send_away(tab, post_van, shop_porch)
   expect bar(tab) == "Post van is away for No. 49, and Shop porch is covering."
   expect label(tab, shop_porch) == "Quay Press to Shop porch: 11 bundles + 5 loose 10 slips"
-  expect label(tab, post_van) == "Post van: Away" and tally(tab).starts_with("266 266 0 ")
+  expect label(tab, post_van) == "Post van: Away" and tally(tab).copies() == (266, 266, 0)
   expect tab.count(css(".band, .dry, .loose-end, #arrow-{post_van}")) == 0
   expect unusual(tab) == ["Kirk porch", "West Sands"]
   expect one_offs(tab) == ["Post van is away, and Shop porch covers."]
   expect to_call(tab) == ["Quay Press", "Post van", "Kirk porch", "West Sands", "Shop porch"]
   expect tab.texts(css("#call-{post_van} li")) == ["You're not needed for No. 49"]
-  for name in to_call(tab) { tab.click("Told {name}") }
+  tell_everyone(tab)
   expect to_call(tab) == [] and tab.count(css(".changed")) == 0
 
   tab.click("Next issue")
@@ -27,7 +29,7 @@ test "a cover takes on the van for one issue, and the return to usual makes call
     .has("Collect from Quay Press (Alec) 5 bundles + 10 loose with 4 slips")
   expect tab.texts(css("#call-{kirk_porch} li"))[0]
     .starts_with("Collect from Post van (Morag), not Shop porch (Nadia) ")
-  for _ in 0..2 { tab.click("Previous issue") }
+  click_all(tab, ["Previous issue", "Previous issue"])
   expect label(tab, post_van) == "Quay Press to Post van: 5 bundles + 14 loose 5 slips"
 }
 
@@ -72,7 +74,7 @@ test "a cover can be away too, and the first absence can then be cancelled" {
   send_away(tab, post_van, shop_porch)
   send_away(tab, shop_porch, noon_ferry)
   expect label(tab, noon_ferry) == "Quay Press to Noon ferry: 13 bundles + 6 loose 11 slips"
-  expect tally(tab).starts_with("266 266 0 ")
+  expect tally(tab).copies() == (266, 266, 0)
     and one_offs(tab)
       == ["Post van is away, and Shop porch covers.", "Shop porch is away, and Noon ferry covers."]
   cancel_oldest(tab)
@@ -82,17 +84,17 @@ test "a cover can be away too, and the first absence can then be cancelled" {
 
 test "a spare van covers for one issue, and then hears that it isn't needed" {
   tab = open_tab("/")
-  red_car = 13
-  for target in ["Add", css(".kinds button", text: "Van")] { tab.click(target) }
+  red_car = island_newcomer
+  click_all(tab, ["Add", css(".kinds button", text: "Van")])
   tab.type("Name on the map", "Red car")
   tab.type("Who to ring", "Walt")
-  for target in ["Add to the map", "Cancel"] { tab.click(target) }
+  click_all(tab, ["Add to the map", "Cancel"])
   expect label(tab, red_car) == "Red car: Spare Tap to link"
   expect tab.count(css(".band")) == 0 and to_call(tab) == []
 
   send_away(tab, post_van, red_car)
   expect label(tab, red_car) == "Quay Press to Red car: 5 bundles + 13 loose 5 slips"
-  for name in to_call(tab) { tab.click("Told {name}") }
+  tell_everyone(tab)
   tab.click("Next issue")
   expect label(tab, red_car) == "Red car: Spare Tap to link"
   expect tab.texts(css("#call-{red_car} li")) == ["You're not needed for No. 50"]
@@ -102,7 +104,7 @@ test "with Nobody the copies are stranded, but the carrier isn't" {
   tab = open_tab("/")
   send_away(tab, post_van, none)
   expect bar(tab) == "Post van is away for No. 49, with no cover. That leaves 113 copies stranded."
-  expect tally(tab).starts_with("266 153 113 ") and tab.count(css(".loose-end")) == 2
+  expect tally(tab).copies() == (266, 153, 113) and tab.count(css(".loose-end")) == 2
   tap_stop(tab, post_van)
   expect tab.texts(css(".details .idle"))
     == ["Away for No. 49, with nothing to collect or hand on."]

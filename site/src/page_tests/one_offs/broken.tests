@@ -1,20 +1,20 @@
 // What a later change does to the one-offs, and how it may break one.
-import test_tabs { BrowserTab, css, open_tab }
-import ../../rules/fixtures { ferry, glen, hill, porch, van }
+import test_tabs { css, open_tab }
+import ../../rules/fixtures { ferry, glen, hill, newcomer, porch, van }
 import ../../rules/plan { printer }
-import ../helpers/actions { act_on, cancel_oldest, find_cover, relink, send_away, tap_stop }
+import ../helpers/actions {
+  act_on, cancel_oldest, click_all, find_cover, relink, send_away, tap_stop,
+}
 import ../helpers/maps { kirk_porch, noon_ferry, open_small_plan, post_van, shop_porch, the_light }
 import ../helpers/readings { bar, label, one_offs, refusals, tally }
 
 with test_tabs
 
-fn stranded(tab: BrowserTab) -> Text { tab.texts(css(".after-plus dd"))[0] }
-
 test "a usual link is accepted though it makes a later one-off a loop" {
   tab = open_tab("/")
   tab.click("Next issue")
   relink(tab, shop_porch, kirk_porch)
-  for target in ["No. 50 only", "Previous issue"] { tab.click(target) }
+  click_all(tab, ["No. 50 only", "Previous issue"])
   relink(tab, post_van, shop_porch)
   expect bar(tab)
     == "Shop porch now hands to Post van, for every issue. That breaks a one-off in No. 50."
@@ -24,7 +24,7 @@ test "a usual link is accepted though it makes a later one-off a loop" {
   ]
   expect label(tab, shop_porch) == "Shop porch: 222 stranded Tap to link"
   tab.click("Undo")
-  expect stranded(tab) == "0" and tab.count(css(".broken")) == 0
+  expect tally(tab).stranded == 0 and tab.count(css(".broken")) == 0
   expect bar(tab) == "The last change is undone."
   tab.click("Redo")
   expect bar(tab) == "The change is made again. That breaks a one-off in No. 50."
@@ -44,15 +44,15 @@ test "a planned absence follows the usual map, and whoever takes over from its c
   expect find_cover(tab, shop_porch, noon_ferry)
     == "Shop porch is off the map for good, and Noon ferry is covering."
   tab.click("Next issue")
-  expect tally(tab).starts_with("263 263 0 ")
+  expect tally(tab).copies() == (263, 263, 0)
   expect label(tab, noon_ferry).starts_with("Quay Press to Noon ferry: 13 bundles + 3 loose ")
 
-  for target in ["Undo", "Previous issue"] { tab.click(target) }
+  click_all(tab, ["Undo", "Previous issue"])
   act_on(tab, shop_porch, "Remove from the map")
   expect bar(tab)
     == "Shop porch is off the map for good. That leaves 112 copies stranded. That breaks a one-off in No. 50."
   tab.click("Next issue")
-  expect stranded(tab) == "231"
+  expect tally(tab).stranded == 231
     and one_offs(tab) == [
       "Post van is away, and a former carrier covers. Broken: they're off the map, so it counts as Nobody.",
     ]
@@ -96,26 +96,22 @@ test "taking over a cover's place breaks a one-off if the new cover is away ther
   send_away(tab, porch, van)
   tab.click("Previous issue")
   (cover, listed, copies) = each(
-    (
-      ferry,
-      "Porch is away, and Ferry covers. Broken: Ferry is away, so it counts as Nobody.",
-      "44",
-    ),
+    (ferry, "Porch is away, and Ferry covers. Broken: Ferry is away, so it counts as Nobody.", 44),
     (
       porch,
       "Porch is away, and Porch covers. Broken: that's the same stop, so it counts as Nobody.",
-      "63",
+      63,
     ),
   )
   expect find_cover(tab, van, cover).ends_with(" That breaks a one-off in No. 50.")
   tab.click("Next issue")
-  expect one_offs(tab)[1] == listed and stranded(tab) == copies
+  expect one_offs(tab)[1] == listed and tally(tab).stranded == copies
 }
 
 test "the bar names neither an earlier issue nor a one-off that was broken already" {
   tab = open_small_plan()
   send_away(tab, porch, ferry, until: "No. 50 · February 2027")
-  for _ in 0..2 { tab.click("Next issue") }
+  click_all(tab, ["Next issue", "Next issue"])
   act_on(tab, ferry, "Remove from the map")
   expect bar(tab) == "Ferry is off the map for good."
   tab.click("Previous issue")
@@ -136,7 +132,7 @@ test "cancelling one one-off can break another" {
 test "the bar names a cover's new supplier on both maps, where they differ" {
   tab = open_small_plan()
   send_away(tab, van, ferry)
-  for target in ["Add", "Add to the map", "Cancel"] { tab.click(target) }
-  expect find_cover(tab, porch, 8)
+  click_all(tab, ["Add", "Add to the map", "Cancel"])
+  expect find_cover(tab, porch, newcomer)
     == "Porch is off the map for good, and Volunteer 1 is covering. Volunteer 1 usually collects from Van now. Volunteer 1 collects from Ferry in No. 49."
 }

@@ -1,8 +1,10 @@
 // A link or a cut is for one issue, or for every issue.
 import test_tabs { css, open_tab }
-import ../../rules/fixtures { ferry, glen, hill, porch, shore, van }
+import ../../rules/fixtures { ferry, glen, hill, newcomer, porch, shore, van }
 import ../../rules/plan { printer }
-import ../helpers/actions { act_on, cancel_oldest, relink, send_away, tap_label, tap_stop }
+import ../helpers/actions {
+  act_on, cancel_oldest, click_all, relink, send_away, tap_label, tap_stop,
+}
 import ../helpers/maps {
   kirk_porch, noon_ferry, open_small_plan, post_van, shop_porch, small_labels, west_sands,
 }
@@ -16,9 +18,9 @@ test "stranded copies are linked for one issue, and those links outlast the abse
   send_away(tab, post_van, none)
   relink(tab, west_sands, shop_porch)
   expect bar(tab) == "Shop porch now hands to West Sands, for No. 49 only."
-  expect tally(tab).starts_with("266 204 62 ")
+  expect tally(tab).copies() == (266, 204, 62)
   relink(tab, kirk_porch, noon_ferry)
-  expect tally(tab).starts_with("266 266 0 ")
+  expect tally(tab).copies() == (266, 266, 0)
   expect label(tab, noon_ferry) == "Quay Press to Noon ferry: 5 bundles + 3 loose 4 slips"
   tab.click("Next issue")
   for id in [kirk_porch, west_sands] { expect label(tab, id).starts_with("Post van to ") }
@@ -46,7 +48,7 @@ test "Every issue is refused if the usual map would have a loop" {
     "That would be a loop: Kirk porch gets its copies through Post van. That's on the usual map, so the link stays for No. 49 only.",
   ]
   expect labels(tab) == before and one_offs(tab).size == 2
-  for _ in 0..2 { tab.click("Undo") }
+  click_all(tab, ["Undo", "Undo"])
   expect labels(tab) == sample and one_offs(tab) == [] and tab.is_disabled("Undo")
 }
 
@@ -109,11 +111,11 @@ test "the bar says so if a one-off overrides what she has just made usual" {
 test "the link that follows Add is usual, even in an issue that has one-offs" {
   tab = open_small_plan()
   send_away(tab, van, ferry)
-  for target in ["Add", "Add to the map", css("#stop-{van}")] { tab.click(target) }
+  click_all(tab, ["Add", "Add to the map", css("#stop-{van}")])
   expect refusals(tab) == ["Van is away for No. 49."]
   tap_stop(tab, ferry)
   expect bar(tab) == "Ferry now hands to Volunteer 1, for every issue." and one_offs(tab).size == 1
-  relink(tab, 8, printer)
+  relink(tab, newcomer, printer)
   expect bar(tab) == "Press now hands to Volunteer 1, for No. 49 only."
 }
 

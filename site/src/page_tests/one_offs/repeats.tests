@@ -2,7 +2,9 @@
 import test_tabs { BrowserTab, css, open_tab }
 import ../../rules/fixtures { ferry, glen, hill, porch, van }
 import ../../rules/plan { printer }
-import ../helpers/actions { act_on, cancel_oldest, relink, send_away, tap_label }
+import ../helpers/actions {
+  act_on, cancel_oldest, click_all, relink, send_away, tap_label, tell_everyone,
+}
 import ../helpers/maps {
   kirk_porch, noon_ferry, open_small_plan, post_van, shop_porch, the_light, west_sands,
 }
@@ -25,7 +27,7 @@ test "only the next issue offers an absence again, and a repeat can be repeated"
   expect offers(tab) == []
   tab.type("Issue", "No. 51 · March 2027")
   expect offers(tab) == []
-  for target in ["Previous issue", "Same as No. 49"] { tab.click(target) }
+  click_all(tab, ["Previous issue", "Same as No. 49"])
   expect bar(tab) == "Repeated 1 one-off from No. 49 in No. 50."
   expect label(tab, post_van) == "Post van: Away"
   expect label(tab, shop_porch) == "Quay Press to Shop porch: 11 bundles + 2 loose 10 slips"
@@ -42,7 +44,7 @@ test "three one-offs are repeated in their order, as one step of Undo" {
   relink(tab, west_sands, shop_porch)
   relink(tab, kirk_porch, noon_ferry)
   all_three = one_offs(tab)
-  for target in ["Next issue", "Same as No. 49"] { tab.click(target) }
+  click_all(tab, ["Next issue", "Same as No. 49"])
   expect bar(tab) == "Repeated 3 one-offs from No. 49 in No. 50."
   expect one_offs(tab) == all_three
     and all_three == [
@@ -50,7 +52,7 @@ test "three one-offs are repeated in their order, as one step of Undo" {
       "West Sands collects from Shop porch.",
       "Kirk porch collects from Noon ferry.",
     ]
-  expect tally(tab).starts_with("263 263 0 ")
+  expect tally(tab).copies() == (263, 263, 0)
   expect label(tab, noon_ferry) == "Quay Press to Noon ferry: 5 bundles + 1 loose 5 slips"
 
   tab.click("Undo")
@@ -65,7 +67,7 @@ test "the repeats come after the issue's own one-offs" {
   send_away(tab, post_van, shop_porch)
   tab.click("Next issue")
   relink(tab, the_light, noon_ferry)
-  for target in ["No. 50 only", "Same as No. 49"] { tab.click(target) }
+  click_all(tab, ["No. 50 only", "Same as No. 49"])
   expect one_offs(tab) == ["The Light collects from Noon ferry.", van_is_covered]
   expect unusual(tab).sorted() == ["Kirk porch", "The Light", "West Sands"]
   tab.click("Previous issue")
@@ -75,7 +77,7 @@ test "the repeats come after the issue's own one-offs" {
 test "a repeat outlasts its original, and a reload" {
   tab = open_tab("/")
   send_away(tab, post_van, shop_porch)
-  for target in ["Next issue", "Same as No. 49", "Previous issue"] { tab.click(target) }
+  click_all(tab, ["Next issue", "Same as No. 49", "Previous issue"])
   cancel_oldest(tab)
   expect label(tab, post_van).starts_with("Quay Press to Post van: 5 bundles + 13 loose ")
   tab.reload()
@@ -86,7 +88,7 @@ test "a repeat outlasts its original, and a reload" {
 test "cancelling a repeat leaves its original alone" {
   tab = open_tab("/")
   send_away(tab, post_van, shop_porch)
-  for target in ["Next issue", "Same as No. 49", "Cancel: {van_is_covered}"] { tab.click(target) }
+  click_all(tab, ["Next issue", "Same as No. 49", "Cancel: {van_is_covered}"])
   expect one_offs(tab) == [] and offers(tab) == ["Same as No. 49"]
   tab.click("Previous issue")
   expect one_offs(tab) == [van_is_covered]
@@ -96,7 +98,7 @@ test "calls follow the repeated map, and nobody counts as told" {
   tab = open_tab("/")
   send_away(tab, post_van, shop_porch)
   expect to_call(tab).size == 5
-  for name in to_call(tab) { tab.click("Told {name}") }
+  tell_everyone(tab)
   tab.click("Next issue")
   expect to_call(tab).size == 12
   tab.click("Same as No. 49")
@@ -109,7 +111,7 @@ test "calls follow the repeated map, and nobody counts as told" {
 test "Nobody stays Nobody, and the bar says what that strands" {
   tab = open_tab("/")
   send_away(tab, post_van, none)
-  for target in ["Next issue", "Same as No. 49"] { tab.click(target) }
+  click_all(tab, ["Next issue", "Same as No. 49"])
   expect bar(tab) == "Repeated 1 one-off from No. 49 in No. 50. That leaves 110 copies stranded."
 
   // What's stranded in another issue isn't the press's doing.
@@ -121,7 +123,7 @@ test "a longer absence isn't entered twice, and a second press changes nothing" 
   tab = open_small_plan()
   send_away(tab, van, ferry, until: "No. 50 · February 2027")
   relink(tab, hill, ferry)
-  for target in ["Next issue", "Same as No. 49"] { tab.click(target) }
+  click_all(tab, ["Next issue", "Same as No. 49"])
   expect bar(tab)
     == "Repeated 1 one-off from No. 49 in No. 50. Left out 1 that No. 50 has already dealt with."
   tab.click("Same as No. 49")
@@ -147,10 +149,10 @@ test "a repeat is broken if its cover is gone, and the bar says so" {
 test "a press that would make a loop is refused, and is no step of Undo" {
   tab = open_tab("/")
   relink(tab, kirk_porch, shop_porch)
-  for target in ["No. 49 only", "Next issue"] { tab.click(target) }
+  click_all(tab, ["No. 49 only", "Next issue"])
   relink(tab, shop_porch, kirk_porch)
-  for target in ["No. 50 only", "Same as No. 49"] { tab.click(target) }
-  expect tally(tab).starts_with("263 263 0 ")
+  click_all(tab, ["No. 50 only", "Same as No. 49"])
+  expect tally(tab).copies() == (263, 263, 0)
   expect refusals(tab) == [
     "Nothing is repeated. “Kirk porch collects from Shop porch” would be broken in No. 50: that would be a loop.",
   ]
@@ -169,7 +171,7 @@ test "a press is refused if a cover is away" {
   tab.click("Next issue")
   send_away(tab, shop_porch, noon_ferry)
   tab.click("Same as No. 49")
-  expect tally(tab).starts_with("263 263 0 ")
+  expect tally(tab).copies() == (263, 263, 0)
   expect refusals(tab) == [
     "Nothing is repeated. “Post van is away, and Shop porch covers” would be broken in No. 50: Shop porch is away.",
   ]
@@ -181,12 +183,12 @@ test "a link that has since been broken is repeated again" {
   relink(tab, kirk_porch, printer)
   tab.click("No. 49 only")
   relink(tab, post_van, kirk_porch)
-  for target in ["Next issue", "Same as No. 49"] { tab.click(target) }
+  click_all(tab, ["Next issue", "Same as No. 49"])
   tab.click("Cancel: Kirk porch collects from Quay Press.")
   tab.click("Same as No. 49")
   expect bar(tab) == "Repeated 2 one-offs from No. 49 in No. 50."
   expect label(tab, post_van) == "Kirk porch to Post van: 2 bundles + 10 loose 2 slips"
-  expect tally(tab).starts_with("263 263 0 ")
+  expect tally(tab).copies() == (263, 263, 0)
 
   (shown, listed) = (labels(tab), one_offs(tab))
   tab.click("Same as No. 49")
@@ -197,8 +199,8 @@ test "a one-off that's broken in the issue before is repeated as it is" {
   tab = open_tab("/")
   send_away(tab, post_van, shop_porch)
   act_on(tab, shop_porch, "Remove from the map")
-  for target in ["Next issue", "Same as No. 49"] { tab.click(target) }
-  expect refusals(tab) == [] and tally(tab).starts_with("263 41 222 ")
+  click_all(tab, ["Next issue", "Same as No. 49"])
+  expect refusals(tab) == [] and tally(tab).copies() == (263, 41, 222)
   expect one_offs(tab) == [
     "Post van is away, and a former carrier covers. Broken: they're off the map, so it counts as Nobody.",
   ]

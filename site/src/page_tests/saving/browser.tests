@@ -3,7 +3,7 @@ import json
 import test_tabs { TabStorageArea, css, open_blank_tab, open_tab }
 import ../../rules/fixtures { edited_plan, ferry, glen, hill, small_plan, van }
 import ../../state/book { Book }
-import ../helpers/actions { relink }
+import ../helpers/actions { click_all, relink }
 import ../helpers/maps { open_small_plan, small_labels }
 import ../helpers/readings { label, labels, refusals, to_call }
 
@@ -55,7 +55,7 @@ test "the map can still be changed, and changed back, when storage is full" {
   expect label(tab, hill) == "Ferry to Hill: 1 bundle + 5 loose 3 slips"
   expect label(tab, glen) == "Ferry to Glen: 0 bundles + 18 loose no slips"
   expect tab.has_text(css("#notices"), "save")
-  for _ in 0..2 { tab.click("Undo") }
+  click_all(tab, ["Undo", "Undo"])
   expect labels(tab) == small_labels
 }
 

@@ -1,20 +1,20 @@
 // Saving a file, opening one, and starting over.
 import test_tabs { BrowserTab, css, open_tab }
-import ../../rules/fixtures { ferry, hill, van }
-import ../helpers/actions { act_on, change_person, relink, send_away }
+import ../../rules/fixtures { ferry, hill, newcomer, van }
+import ../helpers/actions { act_on, change_person, click_all, relink, send_away }
 import ../helpers/maps { open_small_plan, post_van, shop_porch, west_sands }
 import ../helpers/readings { label, refusals, to_call, unusual }
 
 with test_tabs
 
 fn save_file(tab: BrowserTab) -> Text {
-  for target in ["Settings", "Save to a file"] { tab.click(target) }
+  click_all(tab, ["Settings", "Save to a file"])
   (tab.downloads().last() else panic("a file is saved")).text()
 }
 
 fn choose_file(tab: BrowserTab, contents: [u8]) {
   tab.add_file("map.json", "application/json", contents)
-  for target in ["Settings", "Open a file…"] { tab.click(target) }
+  click_all(tab, ["Settings", "Open a file…"])
   tab.type(css("#file-to-open"), "map.json")
 }
 
@@ -73,11 +73,8 @@ test "opening asks first, and only then ends Undo and Redo" {
 test "a file has each issue's calls, and those to people who have left the map" {
   set_time_limit(120s)
   tab = open_small_plan()
-  for target in ["Add", "Add to the map", css("#stop-{ferry}"), "Next issue", "Told Volunteer 1"] {
-    tab.click(target)
-  }
-
-  act_on(tab, 8, "Remove from the map")
+  click_all(tab, ["Add", "Add to the map", css("#stop-{ferry}"), "Next issue", "Told Volunteer 1"])
+  act_on(tab, newcomer, "Remove from the map")
   change_person(tab, van, "Vera Gunn", "Same person")
   change_person(tab, van, "Walt", "New person")
 
@@ -97,12 +94,12 @@ test "a file has each issue's calls, and those to people who have left the map" 
 test "a file restores the chosen issue and the bundle size, unless it's an older one" {
   set_time_limit(120s)
   first = open_small_plan(browser: "laptop")
-  for target in ["Next issue", "Settings", "Bundles of 25"] { first.click(target) }
+  click_all(first, ["Next issue", "Settings", "Bundles of 25"])
   file = save_file(first)
   is_older = each(false, true)
 
   tab = open_tab("/")
-  for target in ["Previous issue", "Settings", "Bundles of 10"] { tab.click(target) }
+  click_all(tab, ["Previous issue", "Settings", "Bundles of 10"])
   choose_file(tab, if is_older { file.replace(`,"issue":50,"bundle_size":25`, "") } else { file })
   tab.click("Open")
   tab.reload()
@@ -117,7 +114,7 @@ test "a file restores the chosen issue and the bundle size, unless it's an older
 test "a file has the one-offs, and the first browser can still undo them" {
   set_time_limit(120s)
   first = open_tab("/", browser: "laptop")
-  for target in ["Settings", "Bundles of 25", "Next issue"] { first.click(target) }
+  click_all(first, ["Settings", "Bundles of 25", "Next issue"])
   send_away(first, post_van, shop_porch)
   first.click("Told Quay Press")
 
@@ -137,7 +134,7 @@ test "a file has the one-offs that were repeated" {
   set_time_limit(120s)
   first = open_tab("/", browser: "laptop")
   send_away(first, post_van, shop_porch)
-  for target in ["Next issue", "Same as No. 49"] { first.click(target) }
+  click_all(first, ["Next issue", "Same as No. 49"])
 
   tab = open_tab("/")
   choose_file(tab, save_file(first))

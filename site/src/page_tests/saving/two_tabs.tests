@@ -1,12 +1,14 @@
 // Two tabs share one book, and neither erases the other's work.
 import json
 import test_tabs { BrowserTab, css, open_tab }
-import ../../rules/fixtures { edited_plan, ferry, glen, hill, islet, porch, van }
+import ../../rules/fixtures { edited_plan, ferry, glen, hill, islet, newcomer, porch, van }
 import ../../rules/stop { Stop }
 import ../../state/book { Book }
-import ../helpers/actions { act_on, edit_details, relink, send_away, tap_label, tap_stop }
+import ../helpers/actions {
+  act_on, click_all, cut, edit_details, relink, send_away, tap_label, tap_stop,
+}
 import ../helpers/maps { open_small_plan, small_labels }
-import ../helpers/readings { label, labels, one_offs, refusals, tally }
+import ../helpers/readings { Tally, label, labels, one_offs, refusals, tally }
 import ../helpers/timeline { Timeline }
 
 with test_tabs
@@ -27,10 +29,10 @@ test "a stop's form doesn't overwrite what another tab has changed" {
 test "a tab that slept through another's work doesn't erase it" {
   tab = open_small_plan()
   tab.hide()
-  tab.store(:unsent, "book", json.encode(Book(edited_plan([:add(8)]))), is_heard: false)
+  tab.store(:unsent, "book", json.encode(Book(edited_plan([:add(newcomer)]))), is_heard: false)
   tab.show()
   relink(tab, hill, ferry)
-  expect tab.is_visible(css("#stop-8")) and refusals(tab) == [too_late]
+  expect tab.is_visible(css("#stop-{newcomer}")) and refusals(tab) == [too_late]
   relink(tab, hill, ferry)
   expect label(tab, hill) == "Ferry to Hill: 1 bundle + 5 loose 3 slips"
 }
@@ -73,7 +75,7 @@ test "a form doesn't overwrite what another tab has changed" {
   second.click("Save")
   first.click("Save")
   expect refusals(first) == ["The map has changed since you began. Try again."]
-  expect tally(first) == "69 69 0 4"
+  expect tally(first) == Tally(69, 69, 0, 4)
 }
 
 test "deleting a reader in two tabs doesn't delete the next one too" {
@@ -86,13 +88,13 @@ test "deleting a reader in two tabs doesn't delete the next one too" {
   }
 
   expect refusals(second) == ["The map has changed since you began. Try again."]
-  expect tally(second) == "69 69 0 4"
+  expect tally(second) == Tally(69, 69, 0, 4)
 }
 
 test "two tabs that each press the button repeat a one-off once" {
   tab = open_small_plan()
   relink(tab, hill, ferry)
-  for target in ["No. 49 only", "Next issue"] { tab.click(target) }
+  click_all(tab, ["No. 49 only", "Next issue"])
   other = open_tab("/")
   for it in [tab, other] { it.click("Same as No. 49") }
   expect one_offs(tab) == ["Hill collects from Ferry."] and labels(other) == labels(tab)
@@ -225,8 +227,7 @@ fn saved_book(tab: BrowserTab) -> Book {
 test "what another tab saves in the middle of any job outlasts the job, and Undo" {
   set_time_limit(120s)
   tab = open_small_plan()
-  tap_label(tab, glen)
-  tab.click("Nobody")
+  cut(tab, glen)
   relink(tab, hill, van)
   tab.click("Undo")
   last_tap = begin(tab, Job.all[each(0..Job.all.size)])
