@@ -2,8 +2,10 @@
 import test_tabs { css, open_tab }
 import ../../rules/fixtures { ferry, glen, porch, van }
 import ../helpers/actions { click_all, relink, tap_stop, tell_everyone }
-import ../helpers/maps { little_orra, open_small_plan, shop_porch, west_sands }
-import ../helpers/readings { to_call }
+import ../helpers/maps {
+  high_crofts, little_orra, mill_glen, noon_ferry, open_small_plan, shop_porch, west_sands,
+}
+import ../helpers/readings { label, to_call }
 
 with test_tabs
 
@@ -50,6 +52,19 @@ test "a call that's ticked off by mistake can be put back" {
   expect to_call(tab) == ["Van", "Glen"]
   tab.click("Put back")
   expect to_call(tab) == ["Van", "Porch", "Glen"] and not tab.is_visible("Put back")
+}
+
+test "Put back outlasts a new bundle size, but not a change to the map, even one that's undone" {
+  tab = open_tab("/")
+  relink(tab, high_crofts, noon_ferry)
+  click_all(tab, ["Told High Crofts", "Settings", "Bundles of 50"])
+  expect label(tab, noon_ferry) == "Quay Press to Noon ferry: 1 bundle + 28 loose 3 slips"
+  expect tab.is_visible("Put back")
+  relink(tab, mill_glen, noon_ferry)
+  expect not tab.is_visible("Put back")
+  tab.click("Undo")
+  expect not tab.is_visible("Put back")
+  expect to_call(tab) == ["Quay Press", "Post van", "Kirk porch", "Noon ferry"]
 }
 
 test "a new bundle size makes no calls, and those that are due take the issue's counts" {

@@ -71,6 +71,18 @@ test "someone with no name is stood down if there's a number to ring" {
   expect tab.is_visible("Ring 07700 900003") == has_number
 }
 
+test "someone who's replaced by a person with no name hears that someone else is taking over" {
+  tab = open_tab("/")
+  change_person(tab, post_van, "", "New person")
+  expect tab.is_visible("5 calls to make") and to_call(tab).size == 4
+  expect tab.texts(css("#call-{post_van} header p")).last() == "Morag · 07700 900151"
+  expect tab.texts(css("#call-{post_van} ul")).last()
+    == "You're not needed for Post van, since someone else is taking over"
+  expect tab.texts(css("#call-{post_van} button")) == ["Told both"]
+  tab.click("Told Post van")
+  expect tab.is_visible("3 calls to make")
+}
+
 test "a removed carrier is still on the list of calls, with their number" {
   tab = open_small_plan()
   act_on(tab, van, "Remove from the map")

@@ -2,7 +2,7 @@
 import test_tabs { css, open_tab }
 import ../../rules/fixtures { ferry, hill, newcomer, van }
 import ../helpers/actions { act_on, click_all, relink, tap_stop }
-import ../helpers/maps { open_small_plan, small_labels }
+import ../helpers/maps { island_newcomer, open_small_plan, post_van, small_labels }
 import ../helpers/readings { label, labels, to_call }
 
 with test_tabs
@@ -29,6 +29,18 @@ test "two taps add a carrier, who gets a name of their own" {
   }
 
   expect labels(tab)[..2] == ["Volunteer 1: Spare Tap to link", "Volunteer 2: Spare Tap to link"]
+}
+
+test "a round that's added with nothing typed has no copies, no phone number and no readers" {
+  tab = open_tab("/")
+  click_all(tab, ["Add", css(".kinds button", text: "Round"), "Add to the map"])
+  tap_stop(tab, post_van)
+  expect label(tab, island_newcomer) == "Post van to Round 1: 0 bundles + 0 loose no slips"
+  expect to_call(tab) == ["Post van", "Round 1"]
+  expect tab.texts(css("#call-{island_newcomer} header p")) == ["no phone number"]
+  expect tab.texts(css("#call-{island_newcomer} footer > *")) == ["Told"]
+  act_on(tab, island_newcomer, "See the subscribers")
+  expect tab.is_visible("Nobody on this round subscribes yet.")
 }
 
 test "a carrier with no links is spare, but a round with none is stranded" {

@@ -39,6 +39,23 @@ test "a new subscriber adds a copy all the way back to the printer" {
   expect tally(tab) == Tally(71, 71, 0, 4) and to_call(tab) == ["Press", "Ferry", "Islet"]
 }
 
+test "a subscription for one later issue has a copy and a slip in just that issue" {
+  set_time_limit(120s)
+  tab = open_tab("/")
+  act_on(tab, the_light, "See the subscribers")
+  tab.click("New subscriber")
+  tab.type("Reader's name", "Ada")
+  for field in ["From issue", "To issue"] { tab.type(field, "51") }
+  finish_with(tab, "Save")
+  for status in ["Not started", "Not started", "Copy and slip", "Lapsed"] {
+    act_on(tab, the_light, "See the subscribers")
+    expect tab.texts(css("tbody td"))[..4] == ["Ada", "51", "51", status]
+    click_all(tab, ["Close the list", "Close", "Next issue"])
+  }
+
+  expect tally_in(tab, 49).paid == 266 and tally_in(tab, 51).paid == 262
+}
+
 test "a renewal takes away the slip" {
   tab = open_islet()
   tab.click("Edit Reader 71")

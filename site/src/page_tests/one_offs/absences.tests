@@ -1,9 +1,10 @@
 // A carrier is away for some issues.
 import test_tabs { css, open_tab }
 import ../../rules/fixtures { van }
-import ../helpers/actions { cancel_oldest, click_all, send_away, tap_stop, tell_everyone }
+import ../helpers/actions { act_on, cancel_oldest, click_all, send_away, tap_stop, tell_everyone }
 import ../helpers/maps {
-  island_newcomer, kirk_porch, noon_ferry, open_small_plan, pier_bike, post_van, shop_porch,
+  high_crofts, island_newcomer, kirk_porch, noon_ferry, open_small_plan, pier_bike, post_van,
+  shop_porch,
 }
 import ../helpers/readings { bar, label, labels, one_offs, refusals, tally, to_call, unusual }
 
@@ -136,4 +137,19 @@ test "the last issue is the chosen one at first, and twelve are offered" {
   // The question is about the issue that it was asked in.
   tab.click("Next issue")
   expect not tab.is_visible("Nobody")
+}
+
+test "the question of who covers waits in its own issue, and outlasts a refusal" {
+  tab = open_tab("/")
+  question = "Post van is away for No. 49. Tap whoever covers, or Nobody."
+  act_on(tab, post_van, "Away")
+  tab.click("Next issue")
+  expect bar(tab) == "Tap a count, then its new supplier, to relink. Tap a shape for more."
+  tab.click("Previous issue")
+  expect bar(tab) == question
+  tap_stop(tab, high_crofts)
+  expect refusals(tab) == ["High Crofts is a round, and hands only to its readers."]
+  expect bar(tab) == question
+  tab.click("Nobody")
+  expect refusals(tab) == [] and tally(tab).stranded == 113
 }

@@ -129,6 +129,21 @@ test "cancelling one one-off can break another" {
     == "Porch's one-off link is cancelled for No. 49. That leaves 63 copies stranded. That breaks a one-off in No. 49."
 }
 
+test "a looped link is still said to be a loop once its supplier has gone away" {
+  tab = open_tab("/")
+  relink(tab, kirk_porch, printer)
+  tab.click("No. 49 only")
+  relink(tab, post_van, kirk_porch)
+  cancel_oldest(tab)
+  looped =
+    "Post van collects from Kirk porch. Broken: that would be a loop, so it counts as Nobody."
+  expect one_offs(tab) == [looped]
+  send_away(tab, kirk_porch, shop_porch)
+  expect one_offs(tab) == [looped, "Kirk porch is away, and Shop porch covers."]
+  expect label(tab, shop_porch) == "Quay Press to Shop porch: 8 bundles + 14 loose 8 slips"
+  expect tally(tab).stranded == 51
+}
+
 test "the bar names a cover's new supplier on both maps, where they differ" {
   tab = open_small_plan()
   send_away(tab, van, ferry)

@@ -4,8 +4,8 @@ import test_tabs { TabStorageArea, css, open_blank_tab, open_tab }
 import ../../rules/fixtures { edited_plan, ferry, glen, hill, small_plan, van }
 import ../../state/book { Book }
 import ../helpers/actions { click_all, relink }
-import ../helpers/maps { open_small_plan, small_labels }
-import ../helpers/readings { label, labels, refusals, to_call }
+import ../helpers/maps { open_small_plan, shop_porch, small_labels }
+import ../helpers/readings { label, labels, one_offs, refusals, to_call }
 
 with test_tabs
 
@@ -45,6 +45,25 @@ test "in an older save, what each stop knew counts as told for the issue that wa
   expect to_call(tab) == ["Van", "Porch", "Glen"]
   tab.click("Next issue")
   expect to_call(tab) == if is_van_told { ["Porch"] } else { ["Van", "Porch"] }
+}
+
+// The page saved this after Post van was sent away for Nos. 49 to 50, with Shop porch as cover, and
+// Quay Press was told. Don't make it again, since it stands for what's already in her browser.
+const book_version_2: [u8] = embed "book_version_2.json"
+
+test "a book in the format's second version opens with its one-offs, its calls and its Undo" {
+  tab = open_tab("/")
+  tab.store(:unsent, "book", book_version_2.utf8() else panic("it's text"))
+  tab.close()
+  again = open_tab("/")
+  expect label(again, shop_porch) == "Quay Press to Shop porch: 11 bundles + 5 loose 10 slips"
+  expect again.is_visible("4 calls to make") and refusals(again) == []
+  again.click("Next issue")
+  expect one_offs(again) == ["Post van is away, and Shop porch covers."]
+  again.click("Undo")
+  expect one_offs(again) == []
+  again.click("Previous issue")
+  expect one_offs(again) == [] and to_call(again) == ["Quay Press"]
 }
 
 test "the map can still be changed, and changed back, when storage is full" {

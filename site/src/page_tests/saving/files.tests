@@ -1,7 +1,7 @@
 // Saving a file, opening one, and starting over.
 import test_tabs { BrowserTab, css, open_tab }
 import ../../rules/fixtures { ferry, hill, newcomer, van }
-import ../helpers/actions { act_on, change_person, click_all, relink, send_away }
+import ../helpers/actions { act_on, change_person, choose_issue, click_all, relink, send_away }
 import ../helpers/maps { open_small_plan, post_van, shop_porch, west_sands }
 import ../helpers/readings { label, refusals, to_call, unusual }
 
@@ -154,4 +154,15 @@ test "starting over asks first, and then leaves no calls and nothing to undo" {
   }
 
   expect tab.count(css(".shape")) == 13 and to_call(tab) == [] and tab.is_disabled("Undo")
+}
+
+test "starting over goes back to No. 49, and keeps the bundle size" {
+  tab = open_tab("/")
+  choose_issue(tab, 51)
+  click_all(tab, ["Settings", "Bundles of 25"])
+  act_on(tab, post_van, "Remove from the map")
+  click_all(tab, ["Settings", "Start over…", "Start over"])
+  expect tab.value("Issue") == "49" and tab.is_visible("Handoff map · bundles of 25")
+  expect label(tab, post_van) == "Quay Press to Post van: 4 bundles + 13 loose 5 slips"
+  expect tab.is_visible("No calls to make") and tab.is_disabled("Undo")
 }
