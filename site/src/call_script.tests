@@ -89,6 +89,6 @@ test "no two stops are spoken of alike, whichever names are used again" (
   expected = Briefing { ..log.expected_by(van, 49), names: old_names }
   comparison = Comparison { expected, plan, log, issue: 49, bundle_size: 20 }
   ids = Set.of(known.stops.keys() + plan.stops.keys()).keys()
-  expect Set.of(ids.map(id => comparison.who(Party { id, person: "" }).lower_ascii())).size
+  expect Set.of(ids.map(id => comparison.who(Party { id, identity: "" }).lower_ascii())).size
     == ids.size
 }

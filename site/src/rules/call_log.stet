@@ -118,14 +118,14 @@ pub fn CallLog.calls_to_make(self, plan: Plan, issue: Issue) -> List<StopId> {
 // Keeps everyone's name and number, for when they've left the map.
 pub fn CallLog.note_people(edit self, plan: Plan) {
   claim every id, stop in plan.stops {
-    party = Party { id, person: stop.identity() }
+    party = Party { id, identity: stop.identity() }
     @phones.get(party) == stop.phone and @people.get(party) == stop.person
   }
 
   claim identical(@starting, old @starting) and identical(@briefings, old @briefings)
 
   for id, stop in plan.stops {
-    party = Party { id, person: stop.identity() }
+    party = Party { id, identity: stop.identity() }
     @phones[party] = stop.phone
     @people[party] = stop.person
   }
@@ -133,33 +133,35 @@ pub fn CallLog.note_people(edit self, plan: Plan) {
 
 // Someone's latest name, whether or not they still have their stop.
 pub fn CallLog.name_of(self, plan: Plan, party: Party) -> Text {
-  if plan.stops.get(party.id) is some(stop) and stop.identity() == party.person {
+  if plan.stops.get(party.id) is some(stop) and stop.identity() == party.identity {
     return stop.person
   }
 
-  @people.get(party) else party.person
+  @people.get(party) else party.identity
 }
 
 // Who it is that takes over from `leaving`: someone of that name who had the stop before, or else a
 // newcomer.
 pub fn CallLog.successor(self, leaving: Party, name: Str) -> Identity {
-  claim result != leaving.person
+  claim result != leaving.identity
 
   for party, latest in @people {
-    if party.id == leaving.id and party != leaving and latest == name { return party.person }
+    if party.id == leaving.id and party != leaving and latest == name { return party.identity }
   }
 
-  var newcomer = Party { id: leaving.id, person: name }
-  while newcomer == leaving or @people.has(newcomer) { newcomer.person.add("+") }
-  newcomer.person
+  // A newcomer's identity is their name, unless that's taken, as it is by someone who began with
+  // the same name. Then it gains a "+", which is never shown, so that the two can be told apart.
+  var newcomer = Party { id: leaving.id, identity: name }
+  while newcomer == leaving or @people.has(newcomer) { newcomer.identity.add("+") }
+  newcomer.identity
 }
 
 // Whoever was last told a stop's duties, with their latest name and number.
 fn CallLog.last_told(self, id: StopId, issue: Issue) -> Stop? {
   stop = try @expected_by(id, issue).stop
-  party = Party { id, person: stop.identity() }
+  party = Party { id, identity: stop.identity() }
   (person, phone) = (@people.get(party) else stop.person, @phones.get(party) else stop.phone)
-  Stop { ..stop, person, phone }.with_identity(party.person)
+  Stop { ..stop, person, phone }.with_identity(party.identity)
 }
 
 // Who has to hear of a change at a stop: whoever is there now, and then anyone who has left it.
@@ -189,16 +191,16 @@ pub fn CallLog.people_to_ring(self, plan: Plan, id: StopId, issue: Issue) -> Lis
 // Whoever has a stop now, and whoever was told its duties, is rung if those duties have changed.
 pub proof fn each_person_is_rung(log: CallLog, plan: Plan, someone: Party, issue: Issue) {
   spec expected = log.expected_by(someone.id, issue)
-  spec was_told = expected.stop?.identity() == someone.person
+  spec was_told = expected.stop?.identity() == someone.identity
   spec has_name = (log.people.get(someone) else expected.stop?.person else "") != ""
   spec has_number = (log.phones.get(someone) else expected.stop?.phone else "") != ""
 
   require expected.duties != duties_of(plan, someone.id, issue)
-  require plan.stops.get(someone.id)?.identity() == someone.person
+  require plan.stops.get(someone.id)?.identity() == someone.identity
     or (was_told and (has_name or has_number))
 
   claim log.calls_to_make(plan, issue).has(someone.id)
-  claim log.people_to_ring(plan, someone.id, issue).any(it => it.identity() == someone.person)
+  claim log.people_to_ring(plan, someone.id, issue).any(it => it.identity() == someone.identity)
 }
 
 // Nobody who's left off the list turns up expecting another person, or another count.

@@ -7,8 +7,9 @@ import ./load { Load }
 import ./plan { Plan, printer }
 import ./stop { Identity }
 
-// One end of a handover. It has the person, since a van's new driver has to be told too.
-pub data Party is Json { id: StopId, person: Identity }
+// One end of a handover. It says who has the stop, since a van's new driver has to be told too.
+pub data Party { id: StopId, identity: Identity }
+pub Party is Json { identity as "person" }
 
 pub data Handover is Json { from: Party, to: Party, load: Load }
 
@@ -24,14 +25,14 @@ pub fn Duties.neighbors(self) -> List<StopId> {
   ids
 }
 
-fn party(plan: Plan, id: StopId) -> Party { Party { id, person: plan.stops[id].identity() } }
+fn party(plan: Plan, id: StopId) -> Party { Party { id, identity: plan.stops[id].identity() } }
 
 pub fn handover_to(plan: Plan, id: StopId, issue: Issue) -> Handover? {
   claim result?.from.id == plan.supplier(id)
   claim if result is some(it) { it.to.id == id and it.load == load_of(plan, id, issue) }
   claim if result is some(it) {
-    it.from.person == plan.stops.get(it.from.id)?.identity()
-      and it.to.person == plan.stops.get(id)?.identity()
+    it.from.identity == plan.stops.get(it.from.id)?.identity()
+      and it.to.identity == plan.stops.get(id)?.identity()
   }
 
   from = try plan.supplier(id)

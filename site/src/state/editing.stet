@@ -39,8 +39,13 @@ pub fn add(stop: Stop) {
 
 // Another tab may have changed the stop since the form was opened on `original`.
 pub fn amend_stop(id: StopId, original: Stop, amended: Stop, is_same_person: Bool) {
-  former = Party { id, person: original.identity() }
-  identity = if is_same_person { former.person } else { book.log.successor(former, amended.person) }
+  former = Party { id, identity: original.identity() }
+  identity = if is_same_person {
+    former.identity
+  } else {
+    book.log.successor(former, amended.person)
+  }
+
   is_saved = attempt(it => {
     if it.stops.get(id) != original { fail Refusal.out_of_date }
     it.edit_stop(id, amended.with_identity(identity))

@@ -62,8 +62,8 @@ pub fn send_away(tab: BrowserTab, id: StopId, cover: StopId?, until: Str? = none
 }
 
 // Returns what the bottom bar then says.
-pub fn find_cover(tab: BrowserTab, absent: StopId, cover: StopId) -> Text {
-  act_on(tab, absent, "Dropped out? Find cover")
+pub fn find_cover(tab: BrowserTab, leaving: StopId, cover: StopId) -> Text {
+  act_on(tab, leaving, "Dropped out? Find cover")
   tap_stop(tab, cover)
   bar(tab)
 }

@@ -83,15 +83,15 @@ fn supplier_on_arrow(tab: BrowserTab, id: StopId) -> Text? {
 
 test "the bar names a cover's supplier just when it's a new one" {
   set_time_limit(120s)
-  (absent, cover) = (each(van, porch, ferry), each(van, porch, ferry))
-  if absent == cover { return }
+  (leaving, cover) = (each(van, porch, ferry), each(van, porch, ferry))
+  if leaving == cover { return }
   tab = open_small_plan()
   for id in [van, porch, ferry] {
     if each(false, true) { cut(tab, id) }
   }
 
   before = supplier_on_arrow(tab, cover)
-  said = find_cover(tab, absent, cover)
+  said = find_cover(tab, leaving, cover)
   if supplier_on_arrow(tab, cover) is some(now) and now != before {
     expect said.ends_with(" collects from {now} now.")
   } else {
