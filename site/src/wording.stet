@@ -1,9 +1,11 @@
 // How counts and refusals are put into words.
 import ./rules/away { Span }
 import ./rules/chain { BadLink, StopId }
+import ./rules/issue_map { Fault }
 import ./rules/load { BundleSize, Load }
 import ./rules/one_off { OneOff }
 import ./rules/plan { Plan, Refusal }
+import ./rules/repeat { WouldBreak }
 
 pub fn name_of(plan: Plan, id: StopId) -> Text { plan.stops[id].name }
 
@@ -33,40 +35,40 @@ expect spoken(Load { copies: 20 }, 20) == "1 bundle"
 expect spoken(Load { copies: 19, slips: 2 }, 20) == "19 loose with 2 slips"
 expect spoken(Load {}, 20) == "no copies"
 
-pub fn describe_one_off(plan: Plan, one_off: OneOff) -> Text {
+pub fn describe_one_off(plan: Plan, one_off: OneOff) -> Text { "{one_off_clause(plan, one_off)}." }
+
+fn one_off_clause(plan: Plan, one_off: OneOff) -> Text {
   name = name_of(plan, one_off.stop)
-  match (
-    one_off.change,
-    one_off.helper.map(id => plan.stops.get(id)?.name else "a former carrier"),
-  ) {
-    (:absence, some(cover)) => "{name} is away, and {cover} covers."
-    (:absence, none) => "{name} is away, and nobody covers."
-    (:link, some(supplier)) => "{name} collects from {supplier}."
-    (:link, none) => "Nobody hands to {name}."
+  match (one_off.change, helper_name(plan, one_off)) {
+    (:absence, some(cover)) => "{name} is away, and {cover} covers"
+    (:absence, none) => "{name} is away, and nobody covers"
+    (:link, some(supplier)) => "{name} collects from {supplier}"
+    (:link, none) => "Nobody hands to {name}"
   }
 }
 
-pub fn explain_broken(plan: Plan, one_off: OneOff) -> Text {
-  "Broken: {why_broken(plan, one_off)}, so it counts as Nobody."
+fn helper_name(plan: Plan, one_off: OneOff) -> Text? {
+  plan.stops.get(try one_off.helper)?.name else "a former carrier"
 }
 
-pub fn explain_refused_repeat(plan: Plan, repeat: OneOff) -> Text {
-  what = describe_one_off(plan, repeat).strip_suffix(".") else panic("it's a sentence")
-  why = why_broken(plan, repeat)
+pub fn explain_broken(plan: Plan, one_off: OneOff, fault: Fault) -> Text {
+  "Broken: {fault_clause(plan, one_off, fault)}, so it counts as Nobody."
+}
+
+pub fn explain_refused_repeat(plan: Plan, refusal: WouldBreak) -> Text {
+  WouldBreak { repeat, fault } = refusal
+  (what, why) = (one_off_clause(plan, repeat), fault_clause(plan, repeat, fault))
   "Nothing is repeated. “{what}” would be broken in No. {repeat.issue}: {why}."
 }
 
-fn why_broken(plan: Plan, one_off: OneOff) -> Text {
-  helper = one_off.helper else panic("Nobody can't be broken")
-  earlier = plan.one_offs_in(one_off.issue).filter(it => it.number < one_off.number)
-  if not plan.stops.has(helper) {
-    "they're off the map"
-  } else if helper == one_off.stop {
-    "that's the same stop"
-  } else if earlier.any(it => it.is_absence_of(helper)) {
-    "{name_of(plan, helper)} is away"
-  } else {
-    "that would be a loop"
+fn fault_clause(plan: Plan, one_off: OneOff, fault: Fault) -> Text {
+  helper = helper_name(plan, one_off) else panic("Nobody can't be broken")
+  match fault {
+    :gone => "they're off the map"
+    :away => "{helper} is away"
+    :same_stop => "that's the same stop"
+    :wrong_kind => "{helper} is the wrong kind of stop"
+    :forms_loop => "that would be a loop"
   }
 }
 

@@ -7,28 +7,42 @@ import ./issue { Issue }
 import ./one_off { OneOff, are_alike, are_distinct }
 import ./plan { Plan, has_same_usual_map, printer }
 
-// Whoever is away has been taken off `map`, just as if it were for good.
-data Outcome { map: Plan, broken: List<OneOff> }
+// What's wrong with the cover or supplier of a one-off that's broken.
+pub type Fault = gone | away | same_stop | wrong_kind | forms_loop
 
-fn is_broken(map: Plan, one_off: OneOff) -> Bool {
+// Whoever is away has been taken off `map`, just as if it were for good.
+data Outcome { map: Plan, broken: Map<OneOff, Fault> }
+
+// `map` is what the `older` one-offs have left. It's none if this one works there.
+fn fault_of(map: Plan, one_off: OneOff, older: [OneOff]) -> Fault? {
   spec role = map.role(one_off.stop)
   claim if role == :carrier or (role == :round and one_off.change == :link) {
-    result
+    (result is not none)
       == (one_off.helper is some(id)
         and (map.role(id) is not some(:source | :carrier)
           or id == one_off.stop
           or (one_off.change == :link and map.chain.passes_through(id, one_off.stop))))
   }
 
-  helper = one_off.helper else return false
+  (stop, helper) = (one_off.stop, try one_off.helper)
+  if not map.stops.has(helper) {
+    return if older.any(it => it.is_absence_of(helper)) { :away } else { :gone }
+  }
+
+  if helper == stop { return :same_stop }
   match one_off.change {
-    :absence => not can_cover(map, one_off.stop, helper)
-    :link => not map.can_relink(Link { from: helper, to: one_off.stop })
+    :absence if not can_cover(map, stop, helper) => :wrong_kind
+    :link if not map.fits(Link { from: helper, to: stop }) => :wrong_kind
+    :link if map.chain.passes_through(helper, stop) => :forms_loop
+    else => none
   }
 }
 
-fn apply(edit map: Plan, one_off: OneOff) {
-  spec stand_in = if is_broken(old map, one_off) { none } else { one_off.helper }
+// A broken one-off is applied with Nobody as its cover or supplier, and its fault is returned.
+fn apply(edit map: Plan, one_off: OneOff, older: [OneOff]) -> Fault? {
+  spec stand_in = if fault_of(old map, one_off, older) is none { one_off.helper } else { none }
+
+  claim if succeeds { result == fault_of(old map, one_off, older) }
 
   // Nothing that has happened to its cover or supplier can block it.
   claim if (old map).subscriptions.is_empty() and one_off.stop != printer { succeeds }
@@ -61,13 +75,16 @@ fn apply(edit map: Plan, one_off: OneOff) {
     }
   }
 
-  helper = if is_broken(map, one_off) { none } else { one_off.helper }
+  fault = fault_of(map, one_off, older)
+  helper = if fault is none { one_off.helper } else { none }
   match (one_off.change, helper) {
     (:absence, some(cover)) => map = covered(map, one_off.stop, cover)
     (:absence, none) => map.remove_stop(one_off.stop)
     (:link, some(from)) => map.relink(Link { from, to: one_off.stop })
     (:link, none) => map.cut(one_off.stop)
   }
+
+  fault
 }
 
 fn applied(take usual: Plan, one_offs: [OneOff]) -> Outcome {
@@ -82,12 +99,16 @@ fn applied(take usual: Plan, one_offs: [OneOff]) -> Outcome {
   }
 
   claim if one_offs.is_empty() { identical(result.map, usual) }
-  claim every it in result.broken { one_offs.has(it) }
+  claim every it, _ in result.broken { one_offs.has(it) }
 
-  newest = one_offs.last() else return Outcome { map: usual, broken: [] }
-  var outcome = applied(usual, one_offs[..one_offs.size - 1])
-  if is_broken(outcome.map, newest) { outcome.broken.push(newest) }
-  apply(edit outcome.map, newest) catch _ { panic("one that can't be applied counts as Nobody") }
+  newest = one_offs.last() else return Outcome { map: usual, broken: Map() }
+  older = one_offs[..one_offs.size - 1]
+  var outcome = applied(usual, older)
+  fault = apply(edit outcome.map, newest, older) catch _ {
+    panic("one that can't be applied counts as Nobody")
+  }
+
+  if fault is some(it) { outcome.broken[newest] = it }
   outcome
 }
 
@@ -158,7 +179,10 @@ pub proof fn newest_link_holds(before: Plan, after: Plan, newest: OneOff) {
 
   prove identical(before.bare(), after.bare())
   prove after.one_offs_in(issue)[..before.one_offs_in(issue).size] == before.one_offs_in(issue)
-  prove if outcome_of(before, issue) returns was { not is_broken(was.map, newest) }
+  prove if outcome_of(before, issue) returns was {
+    fault_of(was.map, newest, before.one_offs_in(issue)) is none
+  }
+
   prove if outcome_of(before, issue) returns was and outcome_of(after, issue) returns now {
     every id: StopId {
       now.map.supplier(id) == if id == newest.stop { newest.helper } else { was.map.supplier(id) }
@@ -173,7 +197,8 @@ pub proof fn no_copy_goes_missing(plan: Plan, issue: Issue, id: StopId) {
   claim if plan.is_away(id, issue) { is_idle(map_of(plan, issue), id) }
 }
 
-pub fn broken_in(plan: Plan, issue: Issue) -> List<OneOff> { outcome_of(plan, issue).broken }
+// An issue's broken one-offs, oldest first, each with its fault.
+pub fn broken_in(plan: Plan, issue: Issue) -> Map<OneOff, Fault> { outcome_of(plan, issue).broken }
 
 // Newer one-offs break no older one.
 pub proof fn older_ones_keep_working(before: Plan, after: Plan, issue: Issue) {
@@ -183,7 +208,7 @@ pub proof fn older_ones_keep_working(before: Plan, after: Plan, issue: Issue) {
   require all.size >= older.size and all[..older.size] == older
 
   claim if broken_in(before, issue) returns was and broken_in(after, issue) returns now {
-    every it in now { was.has(it) or all[older.size..].has(it) }
+    every it, _ in now { was.has(it) or all[older.size..].has(it) }
   }
 
   apply_older(after.bare(), all, older.size)
@@ -193,7 +218,7 @@ proof fn apply_older(usual: Plan, all: [OneOff], count: Size) {
   require usual.subscriptions.is_empty() and count <= all.size
   require every it in all { it.stop != printer }
   claim if applied(usual, all[..count]) returns was and applied(usual, all) returns now {
-    every it in now.broken { was.broken.has(it) or all[count..].has(it) }
+    every it, _ in now.broken { was.broken.has(it) or all[count..].has(it) }
   }
 
   if all.size > count { apply_older(usual, all[..all.size - 1], count) }
@@ -241,5 +266,5 @@ pub fn first_newly_broken(before: Plan, after: Plan, from: Issue) -> Issue? {
 
 fn is_newly_broken(before: Plan, after: Plan, issue: Issue) -> Bool {
   broken_in(after, issue)
-    .any(it => not broken_in(before, issue).any(was => was.number == it.number))
+    .any((it, _) => not broken_in(before, issue).any((was, _) => was.number == it.number))
 }

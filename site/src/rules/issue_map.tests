@@ -15,26 +15,29 @@ test "one-offs are applied oldest first, and only in their own issue" {
   map = map_of(plan, 49)
   expect [van, porch, hill, glen, shore].map(id => map.supplier(id))
     == [none, none, printer, printer, printer]
-  expect map.stops.keys() == plan.stops.keys() and broken_in(plan, 49) == []
+  expect map.stops.keys() == plan.stops.keys() and broken_in(plan, 49).is_empty()
   expect map_of(plan, each(48, 50)) == small_plan()
 }
 
-test "a broken one-off counts as Nobody" {
+test "a broken one-off counts as Nobody, and is listed with its fault" {
   var plan = edited_plan([:add(newcomer)])
   plan.add_one_off(next_one_off(plan, 49, :absence, newcomer, none))
   (gone, away) = (99, newcomer)
-  (change, helper) = each(
-    (Change.absence, gone),
-    (Change.absence, van),
-    (Change.absence, away),
-    (Change.link, gone),
-    (Change.link, van),
-    (Change.link, away),
-    (Change.link, porch),
+  (change, helper, fault) = each(
+    (Change.absence, gone, Fault.gone),
+    (Change.absence, van, Fault.same_stop),
+    (Change.absence, away, Fault.away),
+    (Change.absence, hill, Fault.wrong_kind),
+    (Change.link, gone, Fault.gone),
+    (Change.link, van, Fault.same_stop),
+    (Change.link, away, Fault.away),
+    (Change.link, hill, Fault.wrong_kind),
+    (Change.link, porch, Fault.forms_loop),
   )
   broken = next_one_off(plan, 49, change, van, helper)
   plan.add_one_off(broken)
-  expect broken_in(plan, 49) == [broken] and totals(map_of(plan, 49), 49).stranded == 63
+  expect broken_in(plan, 49).map((it, why) => (it, why)) == [(broken, fault)]
+  expect totals(map_of(plan, 49), 49).stranded == 63
   expect map_of(plan, 49).supplier(porch) == if change == :link { some(van) } else { none }
 }
 
@@ -50,7 +53,11 @@ test "only a carrier can be away, and nothing more happens to them in that issue
 }
 
 // A plain model of an issue's links, from README.md's rules for one-offs and covers.
-type Model { suppliers: Map<StopId, StopId>, away: List<StopId> = [], broken: List<OneOff> = [] }
+type Model {
+  suppliers: Map<StopId, StopId>,
+  away: List<StopId> = [],
+  broken: List<(OneOff, Fault)> = [],
+}
 
 fn Model.path(self, id: StopId) -> List<StopId> {
   var path: List<StopId> = [id]
@@ -62,14 +69,18 @@ fn Model.set(edit self, id: StopId, supplier: StopId?) {
   if supplier is some(from) { @suppliers[id] = from } else { _ = @suppliers.swap_remove(id) }
 }
 
+fn Model.fault(self, it: OneOff, stops: [StopId]) -> Fault? {
+  id = try it.helper
+  if not stops.has(id) { return :gone }
+  if id == it.stop { return :same_stop }
+  if @away.has(id) { return :away }
+  if it.change == :link and @path(id).has(it.stop) { :forms_loop } else { none }
+}
+
 fn Model.follow(edit self, it: OneOff, stops: [StopId]) {
-  is_void = it.helper is some(id)
-    and (not stops.has(id)
-      or id == it.stop
-      or @away.has(id)
-      or (it.change == :link and @path(id).has(it.stop)))
-  if is_void { @broken.push(it) }
-  helper = if is_void { none } else { it.helper }
+  fault = @fault(it, stops)
+  if fault is some(why) { @broken.push((it, why)) }
+  helper = if fault is none { it.helper } else { none }
   if it.change == :link { return @set(it.stop, helper) }
 
   if helper is some(cover) and cover != printer and not @path(it.stop).has(cover) {
@@ -103,7 +114,8 @@ test "an issue's map is as the model has it, and reads back the same" (
     }
 
     map = map_of(plan, issue)
-    expect map.chain.suppliers == model.suppliers and broken_in(plan, issue) == model.broken
+    expect map.chain.suppliers == model.suppliers
+    expect broken_in(plan, issue).map((it, why) => (it, why)) == model.broken
     expect plan.stops.all((id, _) => plan.is_away(id, issue) == model.away.has(id))
   }
 

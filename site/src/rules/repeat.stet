@@ -1,12 +1,12 @@
 // An issue takes on the one-offs of the issue just before it, as ordinary one-offs of its own.
 import ./chain { StopId }
 import ./issue { Issue }
-import ./issue_map { broken_in, map_of }
+import ./issue_map { Fault, broken_in, map_of }
 import ./one_off { OneOff, are_alike, are_distinct }
 import ./plan { Plan, absences_are_final, has_same_usual_map }
 
 // A press is refused because this repeat would be broken.
-pub data WouldBreak { repeat: OneOff }
+pub data WouldBreak { repeat: OneOff, fault: Fault }
 
 // The first issue has none before it.
 pub fn one_offs_before(plan: Plan, issue: Issue) -> List<OneOff> {
@@ -15,12 +15,12 @@ pub fn one_offs_before(plan: Plan, issue: Issue) -> List<OneOff> {
   plan.one_offs_in(Issue.of(issue - 1) else return [])
 }
 
-fn broken_before(plan: Plan, issue: Issue) -> List<OneOff> {
-  broken_in(plan, Issue.of(issue - 1) else return [])
+fn broken_before(plan: Plan, issue: Issue) -> Map<OneOff, Fault> {
+  broken_in(plan, Issue.of(issue - 1) else return Map())
 }
 
 // The one-offs that are broken in an issue, and in the one before it.
-data Broken { here: List<OneOff>, before: List<OneOff> }
+data Broken { here: Map<OneOff, Fault>, before: Map<OneOff, Fault> }
 
 fn Broken.new(plan: Plan, issue: Issue) -> Broken {
   Broken { here: broken_in(plan, issue), before: broken_before(plan, issue) }
@@ -107,8 +107,8 @@ pub fn repeated(plan: Plan, issue: Issue) -> Plan {
 
   // Nothing is broken by a press that wasn't already, either here or in the issue before.
   claim if succeeds and Issue.of(issue - 1) is some(before) {
-    every it in broken_in(result, issue) {
-      broken_in(plan, issue).has(it) or any was in broken_in(plan, before) { was.is_like(it) }
+    every it, _ in broken_in(result, issue) {
+      broken_in(plan, issue).has(it) or any was, _ in broken_in(plan, before) { was.is_like(it) }
     }
   }
 
@@ -136,7 +136,8 @@ pub fn repeated(plan: Plan, issue: Issue) -> Plan {
   for at, original in originals {
     invariant every i in 0..at { not broken.is_worse(repeats[i], originals[i]) }
 
-    if broken.is_worse(repeats[at], original) { fail WouldBreak { repeat: repeats[at] } }
+    repeat = repeats[at]
+    if broken.is_worse(repeat, original) { fail WouldBreak { repeat, fault: broken.here[repeat] } }
   }
 
   prove every at in 0..repeats.size {
@@ -144,7 +145,7 @@ pub fn repeated(plan: Plan, issue: Issue) -> Plan {
   }
 
   prove every it in repeats {
-    not broken.here.has(it) or any was in broken.before { was.is_like(it) }
+    not broken.here.has(it) or any was, _ in broken.before { was.is_like(it) }
   }
 
   changed
@@ -192,7 +193,7 @@ pub proof fn one_press_is_enough(plan: Plan, issue: Issue) {
         one_offs_before(plan, issue).filter(it => not is_dealt_with(plan, issue, it.stop, was))
       prove originals == to_repeat(plan, issue)
       prove is_followed_by(own, originals, all)
-      prove every it in now.here { was.here.has(it) or all[own.size..].has(it) }
+      prove every it, _ in now.here { was.here.has(it) or all[own.size..].has(it) }
       prove every at, original in originals { not now.is_worse(all[own.size + at], original) }
       prove every it in one_offs_before(plan, issue) {
         is_dealt_with(after, issue, it.stop, now)
@@ -217,7 +218,7 @@ proof fn press_deals_with(
 
   require one_offs_before(after, issue) == earlier and earlier.any(it => it.stop == stop)
   require is_followed_by(own, originals, all) and now.before == was.before
-  require every it in now.here { was.here.has(it) or all[own.size..].has(it) }
+  require every it, _ in now.here { was.here.has(it) or all[own.size..].has(it) }
   require every at, original in originals { not now.is_worse(all[own.size + at], original) }
 
   claim is_dealt_with(after, issue, stop, now)

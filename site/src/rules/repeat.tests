@@ -50,7 +50,7 @@ test "someone who's already away keeps their cover, and the rest are repeated" {
 test "a second press doesn't link a stop again to a supplier who has since gone away" {
   plan = with_one_offs(small_plan(), [(49, :link, hill, van), (49, :absence, van, ferry)])
   twice = repeated(repeated(plan, 50), 50)
-  expect twice.one_offs.size == 4 and broken_in(twice, 50) == []
+  expect twice.one_offs.size == 4 and broken_in(twice, 50).is_empty()
   expect map_of(twice, 50).supplier(hill) == ferry
 }
 
@@ -87,8 +87,9 @@ fn expect_to_match_model(plan: Plan, issue: Issue) {
 
     repeat = next_one_off(expected, issue, it.change, it.stop, it.helper)
     expected.add_one_off(repeat)
-    if works.has(it.number) and broken_in(expected, issue).has(repeat) {
-      expect repeated(plan, issue) fails WouldBreak { repeat: named } and named == repeat
+    if works.has(it.number) and broken_in(expected, issue).get(repeat) is some(why) {
+      expect repeated(plan, issue) fails WouldBreak { repeat: named, fault }
+        and (named, fault) == (repeat, why)
       expect not own.is_empty()
       return
     }

@@ -20,7 +20,7 @@ fn attempt(make_change: fn(edit Plan) fails Refusal | WouldBreak) -> Bool {
   book.change(make_change) catch failure {
     news.refuse(match failure {
       Refusal(refusal) => explain_refusal(book.plan, refusal)
-      WouldBreak(it) => explain_refused_repeat(book.plan, it.repeat)
+      WouldBreak(it) => explain_refused_repeat(book.plan, it)
     })
 
     dialogs.close()

@@ -20,7 +20,9 @@ pub view OneOffList() {
         <li class.broken={@broken.has(one_off)}>
           <p>
             {said}
-            if @broken.has(one_off) { " " <b>{explain_broken(book.plan, one_off)}</b> }
+            if @broken.get(one_off) is some(fault) {
+              " " <b>{explain_broken(book.plan, one_off, fault)}</b>
+            }
           </p>
           <button aria-label="Cancel: {said}" on.click={editing.cancel_one_off(one_off)}>
             <Icon name={icons.x}/>"Cancel"
