@@ -1,81 +1,26 @@
 // The manager's book: her plan, her latest steps and her log of calls, which are kept in the
 // browser.
-import json { Json }
-import storage
 import ../backup { Backup }
 import ../island
 import ../rules/briefing { Briefing }
-import ../rules/call_log { CallLog }
 import ../rules/chain { StopId }
 import ../rules/history { History }
 import ../rules/issue { Issue }
 import ../rules/issue_map { first_newly_broken, map_of }
-import ../rules/older_log { OlderLog }
 import ../rules/plan { Plan, Refusal }
+import ../saved_book { Book }
 import ./delivery
+import ./storing { kept_book }
 
-pub data Book {
-  plan: Plan,
-  log: CallLog,
-
-  // This is outside the plan so that Undo can't wind it back. A new stop could otherwise take the
-  // id of an old one, and the log would say that it had been called.
-  next_id: StopId,
-
-  // The steps of Undo and Redo that outlast a reload.
-  recent: History = History(),
-
-  // When the plan last changed, in milliseconds. It rises each time, whatever the clock does.
-  changed_at: Int = 0,
-
-  // An older save's calls wait here until she first changes the book or the issue.
-  undated: OlderLog? = none,
-}
-
-pub Book is Json {
-  is_saved = true
-  version = 2
-
-  fn upgrade(take old: OlderBook) -> Book {
-    Book { plan: old.plan, log: CallLog(old.log.agreed), next_id: old.next_id, undated: old.log }
-  }
-}
-
-pub data OlderBook is Json { plan: Plan, log: OlderLog, next_id: StopId }
-
-pub fn Book.new(plan: Plan) -> Book {
-  last_id = plan.stops.keys().max() else panic("there's a printer")
-  Book { plan, log: CallLog(plan), next_id: last_id + 1 }
-}
-
-fn Book.set_plan(edit self, plan: Plan, recent: History, now: Moment) {
-  @plan = plan
-  @recent = recent
-  @changed_at = max(now.ms(), @changed_at + 1)
-}
-
-fn Book.dated_log(self, issue: Issue) -> CallLog {
-  if @undated is some(older) { older.dated(@plan, issue) } else { @log }
-}
-
-fn Book.date_calls(edit self, issue: Issue) {
-  if @undated.take() is some(older) { @log = older.dated(@plan, issue) }
-}
-
-// Only `:unsent` outlasts a killed browser. Until there's a book there, the page uses any that an
-// earlier version left in `:local`.
-var is_inheriting = Storage.get(:unsent, "book") is none
-live inherited = storage.slot("book", Book(island.orrasay()))
-live fallback = if @is_inheriting { @inherited.value } else { Book(island.orrasay()) }
-live saved = storage.slot("book", @fallback, area: :unsent, on.outside_change: notice_change())
+live saved = kept_book(on.outside_change: notice_change())
 
 pub live plan = @saved.value.plan
 
 // The chosen issue's map, which is what's drawn, counted and phoned through.
 pub live map = map_of(@plan, delivery.issue)
 
-pub live log = @saved.value.dated_log(delivery.issue)
-pub live is_unreadable = @saved.is_unreadable or (@saved.found is none and @inherited.is_unreadable)
+pub live log = @saved.log
+pub live is_unreadable = @saved.is_unreadable
 
 const saved_steps = 10
 
@@ -171,7 +116,6 @@ pub fn fresh_id() -> StopId {
 
 pub fn record_call(id: StopId) {
   (shown, issue) = (@map, delivery.issue)
-  date_older_calls()
   @saved.change(it => it.log.tell(id, shown, issue))
 }
 
@@ -180,11 +124,7 @@ pub fn take_back_call(id: StopId, knew: Briefing?) {
   @saved.change(it => it.log.record(id, issue, knew))
 }
 
-// This isn't done as the page opens, since a save then could replace one that a crash had taken.
-pub fn date_older_calls() {
-  issue = delivery.issue
-  if @saved.value.undated is not none { @saved.change(it => it.date_calls(issue)) }
-}
+pub fn choose_issue(chosen: Issue) { @saved.choose_issue(chosen) }
 
 pub fn back_up() -> Backup {
   _ = catch_up()
@@ -196,12 +136,12 @@ pub fn restore(backup: Backup) {
   now = Clock.now()
   @saved.change(it => {
     // Another tab's history may still have stops, so their ids aren't given out again.
-    it = Book { ..it, log: backup.log, next_id: max(it.next_id, backup.next_id), undated: none }
+    it = Book { ..it, log: backup.log, next_id: max(it.next_id, backup.next_id) }
     it.set_plan(backup.plan, History(), now)
   })
 
   forget_history()
-  if backup.issue is some(issue) { delivery.choose_issue(issue) }
+  if backup.issue is some(issue) { choose_issue(issue) }
   if backup.bundle_size is some(size) { delivery.choose_bundle_size(size) }
 }
 
@@ -220,7 +160,6 @@ fn catch_up() -> Bool {
 // Undo and Redo note nobody, since they may pass back through details that she has corrected.
 fn save(take changed: Plan, notes_people: Bool = false) {
   (before, recent, now) = (@plan, @history.nearest(saved_steps), Clock.now())
-  date_older_calls()
   @saved.change(it => {
     it.set_plan(changed, recent, now)
     if notes_people {

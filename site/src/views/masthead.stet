@@ -5,8 +5,8 @@ import ../island
 import ../rules/counts { totals }
 import ../rules/issue { Issue, cover_date, issue_after, last_issue }
 import ../rules/load { BundleSize }
-import ../state/book
-import ../state/delivery { choose_bundle_size, choose_issue }
+import ../state/book { choose_issue }
+import ../state/delivery { choose_bundle_size }
 import ../state/files
 import ../state/screen
 

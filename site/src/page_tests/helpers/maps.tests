@@ -3,7 +3,7 @@ import json
 import test_tabs { BrowserTab, open_blank_tab }
 import ../../rules/chain { StopId }
 import ../../rules/fixtures { small_plan }
-import ../../state/book { Book }
+import ../../saved_book { Book }
 
 // Opens the page on the plan in rules/fixtures.tests, at issue 49, with bundles of 20. A test can't
 // write to `:unsent` before the page opens, so the book is left where an earlier version kept it.

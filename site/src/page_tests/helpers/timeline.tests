@@ -2,7 +2,7 @@
 import json
 import test_tabs { BrowserTab }
 import ../../rules/plan { Plan }
-import ../../state/book { Book }
+import ../../saved_book { Book }
 import ./readings { labels }
 
 const promised_steps = 200

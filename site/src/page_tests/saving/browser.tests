@@ -2,7 +2,7 @@
 import json
 import test_tabs { TabStorageArea, css, open_blank_tab, open_tab }
 import ../../rules/fixtures { edited_plan, ferry, glen, hill, small_plan, van }
-import ../../state/book { Book }
+import ../../saved_book { Book }
 import ../helpers/actions { click_all, relink }
 import ../helpers/maps { open_small_plan, shop_porch, small_labels }
 import ../helpers/readings { label, labels, one_offs, refusals, to_call }
@@ -31,11 +31,14 @@ test "what an earlier version saved is carried over" {
 test "in an older save, what each stop knew counts as told for the issue that was chosen" {
   (agreed, plan) = (json.encode(small_plan()), json.encode(edited_plan([:relink(van, glen)])))
   log = `{"agreed":` + agreed + `,"briefings":[{"plan":` + plan + `,"told":[5]}]}`
-  tab = open_blank_tab()
+  tab = open_tab("/")
   tab.resize(1440, 900)
-  tab.store(:local, "book", `{"plan":` + plan + `,"log":` + log + `,"next_id":8}`)
-  tab.store(:local, "issue", "50")
-  tab.visit("/")
+
+  // Books in this format have been kept in both places.
+  area = each(TabStorageArea.local, :unsent)
+  tab.store(area, "book", `{"plan":` + plan + `,"log":` + log + `,"next_id":8}`)
+  tab.store(area, "issue", "50")
+  tab.reload()
   expect to_call(tab) == ["Van", "Porch"]
 
   is_van_told = each(false, true)

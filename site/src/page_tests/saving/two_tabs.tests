@@ -3,7 +3,7 @@ import json
 import test_tabs { BrowserTab, css, open_tab }
 import ../../rules/fixtures { edited_plan, ferry, glen, hill, islet, newcomer, porch, van }
 import ../../rules/stop { Stop }
-import ../../state/book { Book }
+import ../../saved_book { Book }
 import ../helpers/actions {
   act_on, click_all, cut, edit_details, relink, send_away, tap_label, tap_stop,
 }
@@ -220,7 +220,7 @@ fn begin(tab: BrowserTab, job: Job) -> Text {
   }
 }
 
-fn saved_book(tab: BrowserTab) -> Book {
+fn stored_book(tab: BrowserTab) -> Book {
   json.decode<Book>(tab.stored(:unsent, "book") else panic("the book is saved"))
 }
 
@@ -232,12 +232,12 @@ test "what another tab saves in the middle of any job outlasts the job, and Undo
   tab.click("Undo")
   last_tap = begin(tab, Job.all[each(0..Job.all.size)])
 
-  var theirs = saved_book(tab)
+  var theirs = stored_book(tab)
   theirs.plan.edit_stop(van, Stop { kind: :van, name: "Red van" })
   tab.store(:unsent, "book", json.encode(theirs), is_heard: each(true, false))
   for target in [last_tap, "Close the list", css(".dock button", text: "Cancel"), "Undo", "Undo"] {
     if tab.is_visible(target) and tab.is_enabled(target) { tab.click(target) }
-    expect saved_book(tab).plan.stops[van].name == "Red van"
+    expect stored_book(tab).plan.stops[van].name == "Red van"
   }
 
   expect labels(tab) == labels(open_tab("/"))
