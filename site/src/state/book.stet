@@ -1,8 +1,5 @@
-// The manager's book: her plan, her latest steps and her log of calls, which are kept in the
-// browser.
-import ../backup { Backup }
-import ../island
-import ../rules/briefing { Briefing }
+// The manager's book as it is now, and the ways in which it can change.
+import ../rules/call_log { CallLog }
 import ../rules/chain { StopId }
 import ../rules/history { History }
 import ../rules/issue { Issue }
@@ -11,8 +8,10 @@ import ../rules/plan { Plan, Refusal }
 import ../saved_book { Book }
 import ./delivery
 import ./storing { kept_book }
+import ./undo { undo_steps }
 
 live saved = kept_book(on.outside_change: notice_change())
+live steps = undo_steps(@saved)
 
 pub live plan = @saved.value.plan
 
@@ -20,34 +19,11 @@ pub live plan = @saved.value.plan
 pub live map = map_of(@plan, delivery.issue)
 
 pub live log = @saved.log
+pub live next_id = @saved.value.next_id
 pub live is_unreadable = @saved.is_unreadable
 
-const saved_steps = 10
-
-var opened_at = Clock.now().ms()
-
-// Only the plan has a history, since a phone call can't be undone.
-var history = if was_changed_elsewhere() { History() } else { @saved.value.recent }
-
-// The plan that the history leads up to.
-var present = @plan
-
-// Each tab marks the change that its history leads up to, so that a reload can tell whether another
-// has made one since. A new tab has no mark, and carries on from the saved steps.
-fn was_changed_elsewhere() -> Bool {
-  Storage.get(:session, "history mark")?.to_int() is some(mark) and mark < @saved.value.changed_at
-}
-
-fn mark_history() {
-  _ = Storage.set(:session, "history mark", "{@saved.value.changed_at}")
-}
-
-task mark_new_tab {
-  if not was_changed_elsewhere() { mark_history() }
-}
-
-pub live can_undo = @history.can_undo()
-pub live can_redo = @history.can_redo()
+pub live can_undo = @steps.can_undo
+pub live can_redo = @steps.can_redo
 
 pub fn is_away(id: StopId) -> Bool { @plan.is_away(id, delivery.issue) }
 
@@ -58,6 +34,9 @@ pub fn is_unusual(id: StopId) -> Bool {
 
 // It goes up whenever the plan may have changed.
 pub var revision = 0
+
+// The plan that this tab last knew of.
+var present = @plan
 
 data Breakage { issue: Issue?, revision: Int }
 
@@ -80,30 +59,30 @@ pub fn change<E>(make_change: fn(edit Plan) fails E | Refusal) fails E | Refusal
     return
   }
 
-  @history.record(@plan, changed)
+  @steps.record(@plan, changed)
   save(changed, notes_people: true)
 }
 
 // Makes another change in place of the latest, within the same step of Undo.
 pub fn change_instead<E>(make_change: fn(edit Plan) fails E | Refusal) fails E | Refusal {
   if catch_up() { fail Refusal.out_of_date }
-  before = @history.previous(@plan) else fail Refusal.out_of_date
+  before = @steps.previous() else fail Refusal.out_of_date
   var changed = copy before
   make_change(edit changed)
-  _ = @history.undo(@plan)
-  @history.record(before, changed)
+  _ = @steps.undo()
+  @steps.record(before, changed)
   save(changed, notes_people: true)
 }
 
 pub fn step_back() -> Bool {
   if catch_up() { return false }
-  save(@history.undo(@plan) else return false)
+  save(@steps.undo() else return false)
   true
 }
 
 pub fn step_forward() -> Bool {
   if catch_up() { return false }
-  save(@history.redo(@plan) else return false)
+  save(@steps.redo() else return false)
   true
 }
 
@@ -114,44 +93,30 @@ pub fn fresh_id() -> StopId {
   })
 }
 
-pub fn record_call(id: StopId) {
-  (shown, issue) = (@map, delivery.issue)
-  @saved.change(it => it.log.tell(id, shown, issue))
-}
-
-pub fn take_back_call(id: StopId, knew: Briefing?) {
-  issue = delivery.issue
-  @saved.change(it => it.log.record(id, issue, knew))
+// A change to the log is no step of Undo.
+pub fn change_log(make_change: pure fn(edit CallLog)) {
+  @saved.change(it => make_change(edit it.log))
 }
 
 pub fn choose_issue(chosen: Issue) { @saved.choose_issue(chosen) }
 
-pub fn back_up() -> Backup {
-  _ = catch_up()
-  (issue, bundle_size) = (delivery.issue, delivery.bundle_size)
-  Backup { plan: @plan, log: @log, next_id: @saved.value.next_id, issue, bundle_size }
-}
-
-pub fn restore(backup: Backup) {
+// It can't be undone.
+pub fn replace(other: Book) {
   now = Clock.now()
   @saved.change(it => {
+    it.set_plan(other.plan, History(), now)
+    it.log = other.log
+
     // Another tab's history may still have stops, so their ids aren't given out again.
-    it = Book { ..it, log: backup.log, next_id: max(it.next_id, backup.next_id) }
-    it.set_plan(backup.plan, History(), now)
+    it.next_id = max(it.next_id, other.next_id)
   })
 
-  forget_history()
-  if backup.issue is some(issue) { choose_issue(issue) }
-  if backup.bundle_size is some(size) { delivery.choose_bundle_size(size) }
-}
-
-pub fn start_over() {
-  sample = Book(island.orrasay())
-  restore(Backup { plan: sample.plan, log: sample.log, next_id: sample.next_id })
+  @steps.forget()
+  start_revision()
 }
 
 // A tab that's asleep can miss another's saves. Returns whether this one was showing an old plan.
-fn catch_up() -> Bool {
+pub fn catch_up() -> Bool {
   shown = @plan
   @saved.read_again()
   @plan != shown
@@ -159,7 +124,7 @@ fn catch_up() -> Bool {
 
 // Undo and Redo note nobody, since they may pass back through details that she has corrected.
 fn save(take changed: Plan, notes_people: Bool = false) {
-  (before, recent, now) = (@plan, @history.nearest(saved_steps), Clock.now())
+  (before, recent, now) = (@plan, @steps.recent(), Clock.now())
   @saved.change(it => {
     it.set_plan(changed, recent, now)
     if notes_people {
@@ -168,9 +133,8 @@ fn save(take changed: Plan, notes_people: Bool = false) {
     }
   })
 
-  mark_history()
-  @present = changed
-  @revision += 1
+  @steps.mark()
+  start_revision()
   @breakage = Breakage {
     issue: first_newly_broken(before, changed, delivery.issue),
     revision: @revision,
@@ -180,18 +144,11 @@ fn save(take changed: Plan, notes_people: Bool = false) {
 // Another tab may only have ticked off a call, which Undo leaves alone.
 fn notice_change() {
   if @plan == @present { return }
-  forget_history()
-
-  // A change from before the page opened isn't another tab's, but one that a crash had taken.
-  if @saved.value.changed_at < @opened_at {
-    @history = @saved.value.recent
-    mark_history()
-  }
+  @steps.follow_outside_change()
+  start_revision()
 }
 
-// Once the plan has been replaced, as by another tab, Undo would erase the new one.
-fn forget_history() {
-  @history = History()
+fn start_revision() {
   @present = @plan
   @revision += 1
 }

@@ -41,14 +41,14 @@ live is_tick_current = @ticked?.revision == book.revision and @ticked?.issue == 
 pub live last_ticked: Ticked? = if @is_tick_current { @ticked } else { none }
 
 pub fn tick_off(call: Call) {
-  (id, issue) = (call.id, delivery.issue)
+  (id, shown, issue) = (call.id, book.map, delivery.issue)
   knew = book.log.told(id, issue)
   @ticked = Ticked { id, name: call.message.to.name, issue, knew, revision: book.revision }
-  book.record_call(id)
+  book.change_log(it => it.tell(id, shown, issue))
 }
 
 pub fn put_back() {
   mistake = @last_ticked else return
-  book.take_back_call(mistake.id, mistake.knew)
+  book.change_log(it => it.record(mistake.id, mistake.issue, mistake.knew))
   @ticked = none
 }

@@ -1,13 +1,11 @@
 import icons { Icon }
-import widgets/dialog
 import widgets/menus
-import ../island
 import ../rules/counts { totals }
 import ../rules/issue { Issue, cover_date, issue_after, last_issue }
 import ../rules/load { BundleSize }
+import ../state/backups
 import ../state/book { choose_issue }
 import ../state/delivery { choose_bundle_size }
-import ../state/files
 import ../state/screen
 
 const bundle_sizes: List<BundleSize> = [10, 12, 20, 25, 50]
@@ -79,11 +77,11 @@ view Settings() {
     }
     <hr/>
     <menus.MenuItem on.click={screen.print()}>"Print the map"</menus.MenuItem>
-    <menus.MenuItem on.click={files.save_file()}>"Save to a file"</menus.MenuItem>
+    <menus.MenuItem on.click={backups.save_file()}>"Save to a file"</menus.MenuItem>
     <menus.MenuItem on.click={Window.click_match("#file-to-open", 0)}>
       "Open a file…"
     </menus.MenuItem>
-    <menus.MenuItem on.click={start_over()}>"Start over…"</menus.MenuItem>
+    <menus.MenuItem on.click={backups.start_over()}>"Start over…"</menus.MenuItem>
   </menus.Menu>
 }
 
@@ -92,7 +90,7 @@ view FileChooser() {
   var times_used = 0
 
   fn choose(chosen: [File]) {
-    for file in chosen { files.open_file(file) }
+    for file in chosen { backups.open_file(file) }
     @times_used += 1
   }
 
@@ -104,15 +102,4 @@ view FileChooser() {
     key={@times_used}
     on.change={choose(event.files)}
   />
-}
-
-action start_over() {
-  skip if running
-
-  detail = "Your carriers, subscribers and calls are replaced. This can't be undone."
-  title = "Start over with the sample island?"
-  if await dialog.confirm(title, detail: detail, accept: "Start over", is_destructive: true) {
-    book.start_over()
-    choose_issue(island.current_issue)
-  }
 }
