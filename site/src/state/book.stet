@@ -3,7 +3,7 @@ import ../rules/call_log { CallLog }
 import ../rules/chain { StopId }
 import ../rules/history { History }
 import ../rules/issue { Issue }
-import ../rules/issue_map { first_newly_broken, map_of }
+import ../rules/issue_map { map_of }
 import ../rules/plan { Plan, Refusal }
 import ../saved_book { Book }
 import ./delivery
@@ -35,30 +35,18 @@ pub fn is_unusual(id: StopId) -> Bool {
 // It goes up whenever the plan may have changed.
 pub var revision = 0
 
+// The plan before the latest revision, if that was a change that this tab made.
+pub var former_plan: Plan? = none
+
 // The plan that this tab last knew of.
 var present = @plan
-
-data Breakage { issue: Issue?, revision: Int }
-
-var breakage: Breakage? = none
-
-// The first issue in which the latest change broke a one-off, from the one that was chosen then.
-pub live broken_issue: Issue? = if @breakage?.revision == @revision {
-  @breakage?.issue
-} else {
-  none
-}
 
 // Makes a change as one step of Undo. If any part of it is refused, none of it is made.
 pub fn change<E>(make_change: fn(edit Plan) fails E | Refusal) fails E | Refusal {
   if catch_up() { fail Refusal.out_of_date }
   var changed = @plan
   make_change(edit changed)
-  if changed == @plan {
-    @revision += 1
-    return
-  }
-
+  if changed == @plan { return start_revision() }
   @steps.record(@plan, changed)
   save(changed, notes_people: true)
 }
@@ -134,11 +122,7 @@ fn save(take changed: Plan, notes_people: Bool = false) {
   })
 
   @steps.mark()
-  start_revision()
-  @breakage = Breakage {
-    issue: first_newly_broken(before, changed, delivery.issue),
-    revision: @revision,
-  }
+  start_revision(former_plan: before)
 }
 
 // Another tab may only have ticked off a call, which Undo leaves alone.
@@ -148,7 +132,8 @@ fn notice_change() {
   start_revision()
 }
 
-fn start_revision() {
+fn start_revision(take former_plan: Plan? = none) {
+  @former_plan = former_plan
   @present = @plan
   @revision += 1
 }

@@ -6,6 +6,7 @@ import ../rules/issue { Issue }
 import ../rules/stop { Stop }
 import ./book
 import ./delivery
+import ./lapsing { lapsing }
 
 pub data Message { to: Stop, heading: Text, lines: List<Line> }
 
@@ -31,24 +32,26 @@ fn call_to(id: StopId) -> Call {
 }
 
 // The last call that was ticked off, with what that stop had been told of the issue before it.
-pub data Ticked { id: StopId, name: Text, issue: Issue, knew: Briefing?, revision: Int }
+pub data Ticked { id: StopId, name: Text, issue: Issue, knew: Briefing? }
 
-var ticked: Ticked? = none
-
-live is_tick_current = @ticked?.revision == book.revision and @ticked?.issue == delivery.issue
+live ticked = lapsing<Ticked>()
 
 // A slip of the thumb can be put right in its own issue, until the plan changes.
-pub live last_ticked: Ticked? = if @is_tick_current { @ticked } else { none }
+pub live last_ticked: Ticked? = if @ticked.value?.issue == delivery.issue {
+  @ticked.value
+} else {
+  none
+}
 
 pub fn tick_off(call: Call) {
   (id, shown, issue) = (call.id, book.map, delivery.issue)
   knew = book.log.told(id, issue)
-  @ticked = Ticked { id, name: call.message.to.name, issue, knew, revision: book.revision }
+  @ticked.set(Ticked { id, name: call.message.to.name, issue, knew })
   book.change_log(it => it.tell(id, shown, issue))
 }
 
 pub fn put_back() {
   mistake = @last_ticked else return
   book.change_log(it => it.record(mistake.id, mistake.issue, mistake.knew))
-  @ticked = none
+  @ticked.set(none)
 }

@@ -7,6 +7,7 @@ import ../rules/plan { Refusal }
 import ../wording { explain_bad_link, explain_refusal, issues, name_of }
 import ./book
 import ./delivery
+import ./lapsing { lapsing }
 import ./news { Made }
 import ./panel
 
@@ -22,34 +23,26 @@ pub fn Question.subject(self) -> StopId {
   }
 }
 
-// A question lapses if the plan changes before it's answered, as it may by Undo or in another tab.
-data Asked { question: Question, revision: Int, follows_add: Bool, possible_move: Link? = none }
+data Asked { question: Question, follows_add: Bool, possible_move: Link? = none }
 
-var asked: Asked? = none
-
-live standing: Question? = if @asked?.revision == book.revision { @asked?.question } else { none }
+live asked = lapsing<Asked>()
 
 // An absence starts in the chosen issue, so its question isn't put in another.
-pub live question: Question? = match @standing {
+pub live question: Question? = match @asked.value?.question {
   some(:cover_while_away(_, span)) if span.first != delivery.issue => none
-  else => @standing
+  else => @asked.value?.question
 }
 
 // Asking the same question again takes it back.
 pub fn ask(next: Question, follows_add: Bool = false) {
-  @asked = if @question == next {
-    none
-  } else {
-    Asked { question: next, revision: book.revision, follows_add }
-  }
-
+  @asked.set(if @question == next { none } else { Asked { question: next, follows_add } })
   news.clear()
   panel.close()
   Window.focus(if next is :supplier_of(id) { "label-{id}" } else { "stop-{next.subject()}" })
 }
 
 pub fn cancel() {
-  @asked = none
+  @asked.set(none)
   news.clear()
 }
 
@@ -71,7 +64,7 @@ pub fn answer(id: StopId) {
 }
 
 // A link that was just refused as a second supplier, which she may have meant as a move.
-pub live possible_move: Link? = if @question is none { none } else { @asked?.possible_move }
+pub live possible_move: Link? = if @question is none { none } else { @asked.value?.possible_move }
 
 pub fn make_move(link: Link) { settle(() => relink(link.from, link.to)) }
 
@@ -88,7 +81,7 @@ fn settle(work: fn() fails BadLink | Refusal) {
     return
   }
 
-  @asked = none
+  @asked.set(none)
 }
 
 fn as_move(bad: BadLink) -> Link? {
@@ -97,7 +90,7 @@ fn as_move(bad: BadLink) -> Link? {
 
 fn refuse(reason: Str, move: Link?) {
   news.refuse(reason)
-  if edit @asked is some(open) { open.possible_move = move }
+  @asked.set(@asked.value.map(open => Asked { ..open, possible_move: move }))
 }
 
 fn carry_out(open: Question, id: StopId) {
@@ -118,7 +111,7 @@ fn add_link(link: Link) {
 
 fn relink(from: StopId?, to: StopId) {
   move = Move { from, to, issue: delivery.issue }
-  scope = if @asked?.follows_add == true {
+  scope = if @asked.value?.follows_add == true {
     Scope.every_issue
   } else {
     likely_scope(book.plan, move.issue)

@@ -2,10 +2,12 @@
 // may well be looking at the ferry when it appears.
 import ../rules/counts { totals }
 import ../rules/issue { Issue }
+import ../rules/issue_map { first_newly_broken }
 import ../rules/moves { Move, Scope }
 import ../wording { copies }
 import ./book
 import ./delivery
+import ./lapsing { lapsing }
 
 // The link or cut that she has just made, which can still be given the other scope.
 pub data Made { move: Move, scope: Scope }
@@ -13,22 +15,20 @@ pub data Made { move: Move, scope: Scope }
 // `only_in` is the issue that a one-off was made in, since it strands nothing in another.
 pub data News {
   text: Text,
-  is_refusal: Bool,
-  revision: Int,
+  is_refusal: Bool = false,
   is_loss: Bool = false,
   only_in: Issue? = none,
   made: Made? = none,
+  broken_issue: Issue? = none,
 }
 
-var last: News? = none
+live last = lapsing<News>()
 
-live fresh: News? = if @last?.revision == book.revision { @last } else { none }
-
-pub live latest: News? = @fresh.map(it => with_warning(with_count(it)))
+pub live latest: News? = @last.value.map(it => with_warning(with_count(it)))
 
 // A move was judged on one issue's map, so it can be switched only there.
-pub live switchable: Made? = if @fresh?.made?.move.issue == delivery.issue {
-  @fresh?.made
+pub live switchable: Made? = if @last.value?.made?.move.issue == delivery.issue {
+  @last.value?.made
 } else {
   none
 }
@@ -42,23 +42,27 @@ fn with_count(news: News) -> News {
 }
 
 fn with_warning(news: News) -> News {
-  issue = book.broken_issue else return news
-  if news.is_refusal { return news }
+  issue = news.broken_issue else return news
   News { ..news, text: "{news.text} That breaks a one-off in No. {issue}." }
 }
 
+// The first issue, from the chosen one on, in which the change that she has just made broke a
+// one-off.
+fn find_broken_issue() -> Issue? {
+  first_newly_broken(try book.former_plan, book.plan, delivery.issue)
+}
+
+// This and `report_loss` are for the change that she has just made.
 pub fn report(text: Str, made: Made? = none) {
-  @last = News { text, is_refusal: false, revision: book.revision, made }
+  @last.set(News { text, made, broken_issue: find_broken_issue() })
 }
 
 // It's followed by how many copies are stranded, if any are, and they're brought into view.
 pub fn report_loss(text: Str, only_in: Issue? = none, made: Made? = none) {
-  @last = News { text, is_refusal: false, revision: book.revision, is_loss: true, only_in, made }
+  @last.set(News { text, is_loss: true, only_in, made, broken_issue: find_broken_issue() })
   if totals(book.map, delivery.issue).stranded > 0 { Window.scroll("html", 0, 0) }
 }
 
-pub fn refuse(text: Str) {
-  @last = News { text, is_refusal: true, revision: book.revision }
-}
+pub fn refuse(text: Str) { @last.set(News { text, is_refusal: true }) }
 
-pub fn clear() { @last = none }
+pub fn clear() { @last.set(none) }
