@@ -10,6 +10,9 @@ pub data Move { from: StopId?, to: StopId, issue: Issue }
 
 pub type Scope = one_issue | every_issue
 
+// A link suits its issue's map, and is refused for every issue because the usual map would loop.
+pub data UsualLoop { link: Link, issue: Issue }
+
 // In an issue that's already unusual, she's most likely still working around that.
 pub fn likely_scope(plan: Plan, issue: Issue) -> Scope {
   if plan.one_offs_in(issue).is_empty() { :every_issue } else { :one_issue }
@@ -53,6 +56,10 @@ pub fn moved(plan: Plan, move: Move, scope: Scope) -> Plan {
 
   var changed = copy plan
   if scope == :every_issue {
+    if from is some(id) and plan.chain.passes_through(id, to) {
+      fail UsualLoop { link: Link { from: id, to }, issue }
+    }
+
     make(edit changed, move)
     changed.end_one_off_links(to, issue)
   } else if not is_already_so {

@@ -4,7 +4,7 @@ import ../rules/counts { totals }
 import ../rules/issue { Issue }
 import ../rules/issue_map { first_newly_broken }
 import ../rules/moves { Move, Scope }
-import ../wording { copies }
+import ../wording { warn_of_break, warn_of_stranding }
 import ./book
 import ./delivery
 import ./lapsing { lapsing }
@@ -38,12 +38,12 @@ fn with_count(news: News) -> News {
   if not news.is_loss or (news.only_in is some(issue) and issue != delivery.issue) { return news }
   stranded = totals(book.map, delivery.issue).stranded
   if stranded == 0 { return news }
-  News { ..news, text: "{news.text} That leaves {copies(stranded)} stranded." }
+  News { ..news, text: "{news.text} {warn_of_stranding(stranded)}" }
 }
 
 fn with_warning(news: News) -> News {
   issue = news.broken_issue else return news
-  News { ..news, text: "{news.text} That breaks a one-off in No. {issue}." }
+  News { ..news, text: "{news.text} {warn_of_break(issue)}" }
 }
 
 // The first issue, from the chosen one on, in which the change that she has just made broke a

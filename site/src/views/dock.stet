@@ -29,12 +29,12 @@ pub view Dock() {
           <button on.click={linking.cut(id)}><Icon name={icons.scissors}/>"Nobody"</button>
         }
         if question is :cover_while_away(id, span) {
-          <button on.click={editing.leave_uncovered(id, span)}>
+          <button on.click={editing.send_away(id, span, none)}>
             <Icon name={icons.scissors}/>"Nobody"
           </button>
         }
         if linking.possible_move is some(link) {
-          <button class="primary" on.click={linking.make_move(link)}>"Move it instead"</button>
+          <button class="primary" on.click={linking.move_instead(link)}>"Move it instead"</button>
         }
         <button on.click={perform(:cancel)}><Icon name={icons.x}/>"Cancel"</button>
       } else {
@@ -66,7 +66,7 @@ view OtherScope(made: Made) {
 
   <button
     class="other-scope"
-    on.click={linking.switch_scope(made.move, if is_usual { :one_issue } else { :every_issue })}
+    on.click={editing.switch_scope(made.move, if is_usual { :one_issue } else { :every_issue })}
   >
     if is_usual { "No. {made.move.issue} only" } else { "Every issue" }
   </button>

@@ -5,6 +5,7 @@ import ../rules/stop { Kind, Stop }
 import ../state/book
 import ../state/dialogs
 import ../state/editing
+import ../state/linking
 import ./kind_icon { KindIcon }
 
 // Edits the stop that has this id, or else adds one.
@@ -22,7 +23,7 @@ pub view StopForm(id: StopId?) {
     stop = Stop { ..@draft, name: @name, person: tidy(@draft.person), phone: tidy(@draft.phone) }
 
     dialogs.close()
-    edited = id else return editing.add(stop)
+    edited = id else return linking.add_and_ask(stop)
     editing.amend_stop(edited, @original, stop, not @is_person_changed or @is_same_person == true)
   }
 

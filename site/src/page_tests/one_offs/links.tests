@@ -43,7 +43,9 @@ test "Every issue is refused if the usual map would have a loop" {
   expect label(tab, kirk_porch).starts_with("Quay Press to Kirk porch: 5 bundles + 13 loose ")
   expect label(tab, post_van).starts_with("Kirk porch to Post van: 2 bundles + 11 loose ")
   before = labels(tab)
+  tap_stop(tab, post_van)
   tab.click("Every issue")
+  expect tab.is_visible(css(".details"))
   expect refusals(tab) == [
     "That would be a loop: Kirk porch gets its copies through Post van. That's on the usual map, so the link stays for No. 49 only.",
   ]
