@@ -1,11 +1,11 @@
 import widgets/dialog
 import widgets/shortcuts
 import ./state/commands { commands, perform }
-import ./views/diagram { Diagram }
 import ./views/dock { Dock }
 import ./views/masthead { Masthead }
 import ./views/one_off_list { OneOffList }
 import ./views/open_dialog { OpenDialog }
+import ./views/paper { Printout, ScreenMap }
 import ./views/repeat_button { RepeatButton }
 import ./views/side_panel { Panel }
 
@@ -18,7 +18,7 @@ view Page() {
     on.keydown={if @listener.press(event, commands) is some(chosen) { perform(chosen) }}
   >
     <Masthead/>
-    <main><RepeatButton/><OneOffList/><Diagram/></main>
+    <main><RepeatButton/><OneOffList/><ScreenMap/><Printout/></main>
     <Dock/>
     <Panel/>
     <OpenDialog/>

@@ -1,11 +1,13 @@
 // What's printed in place of a map that's too long for one sheet.
 import ../rules/chain { StopId }
-import ../rules/counts { is_idle, is_stranded, load_of }
+import ../rules/counts { is_stranded }
+import ../rules/duties { Handover }
 import ../rules/plan { printer }
 import ../state/book
 import ../state/calls
 import ../state/delivery
 import ../wording { name_of, slips }
+import ./supply { supply_of }
 
 pub view HandoverList(ids: [StopId]) {
   <ul>
@@ -15,8 +17,6 @@ pub view HandoverList(ids: [StopId]) {
 
 view Entry(id: StopId) {
   stop = book.map.stops.get(id) else return
-  load = load_of(book.map, id, delivery.issue)
-  packing = load.packing(delivery.bundle_size)
 
   <li class.source={id == printer}>
     <p>
@@ -24,25 +24,29 @@ view Entry(id: StopId) {
       if stop.person.is_empty() { {stop.kind.label} } else { {stop.person} }
       if calls.is_due(id) { " " <strong>"Call"</strong> }
     </p>
-    if book.map.supplier(id) is some(from) {
-      <p>
-        "from {name_of(book.map, from)} "
-        if is_stranded(book.map, id) { <strong class="dry">"Stranded"</strong> }
-        if book.is_unusual(id) { " " <strong class="unusual">"Unusual"</strong> }
-      </p>
-      <p>
-        <b>"{packing.bundles.with_noun("bundle", "bundles")} + {packing.loose} loose "</b>
-        {slips(load.slips)}
-      </p>
-    } else if is_idle(book.map, id) {
-      <p>
-        <b>
-          if book.is_away(id) { "Away" } else { "Spare" }
-        </b>
-      </p>
-    } else if id != printer {
-      <p>"from nobody"</p>
-      <p><strong class="dry">"{load.copies} stranded"</strong></p>
+    match supply_of(id) {
+      :source => {}
+      :linked(handover) => <Pickup handover={handover}/>
+      :stranded(copies) => {
+        <p>"from nobody"</p>
+        <p><strong class="dry">"{copies} stranded"</strong></p>
+      }
+      :spare => <p><b>"Spare"</b></p>
+      :away => <p><b>"Away"</b></p>
     }
   </li>
+}
+
+view Pickup(handover: Handover) {
+  packing = handover.load.packing(delivery.bundle_size)
+
+  <p>
+    "from {name_of(book.map, handover.from.id)} "
+    if is_stranded(book.map, handover.to.id) { <strong class="dry">"Stranded"</strong> }
+    if book.is_unusual(handover.to.id) { " " <strong class="unusual">"Unusual"</strong> }
+  </p>
+  <p>
+    <b>"{packing.bundles.with_noun("bundle", "bundles")} + {packing.loose} loose "</b>
+    {slips(handover.load.slips)}
+  </p>
 }

@@ -1,13 +1,24 @@
-// The count that's written on an arrow.
+// What's written before a stop: the count on its arrow, or why it has no arrow.
 import ../rules/chain { StopId }
-import ../rules/counts { is_idle, is_stranded, load_of }
+import ../rules/counts { is_stranded }
 import ../rules/duties { Handover }
 import ../state/book
 import ../state/delivery
 import ../state/linking
 import ../wording { name_of, slips }
+import ./supply { supply_of }
 
-pub view Label(handover: Handover) {
+pub view Label(id: StopId) {
+  match supply_of(id) {
+    :source => {}
+    :linked(handover) => <Count handover={handover}/>
+    :stranded(copies) => <LooseEnd id={id} stranded={copies}/>
+    :spare => <LooseEnd id={id} stranded={none}/>
+    :away => <AwayMark id={id}/>
+  }
+}
+
+view Count(handover: Handover) {
   id = handover.to.id
   packing = handover.load.packing(delivery.bundle_size)
 
@@ -38,31 +49,30 @@ fn is_known_at_both_ends(handover: Handover) -> Bool {
   supplier.duties.drops.has(handover) and receiver.duties.pickup == handover
 }
 
-// It stands in for the label of a stop that nobody supplies, and is tapped in the same way.
-pub view LooseEnd(id: StopId) {
-  is_spare = is_idle(book.map, id)
-
+// It stands in for the count of a stop that nobody supplies, and is tapped in the same way.
+// `stranded` is how many copies it needs, and is none for a spare carrier.
+view LooseEnd(id: StopId, stranded: Size?) {
   <button
     id="label-{id}"
     class="plain label"
-    class.loose-end={not is_spare}
-    class.idle={is_spare}
+    class.loose-end={stranded is not none}
+    class.idle={stranded is none}
     aria-pressed={linking.question == :supplier_of(id)}
     on.click={linking.ask(:supplier_of(id))}
   >
     <span class="sr-only">"{name_of(book.map, id)}: "</span>
-    if is_spare {
-      <b>"Spare "</b>
-    } else {
-      <b>"{load_of(book.map, id, delivery.issue).copies}"</b>
+    if stranded is some(copies) {
+      <b>"{copies}"</b>
       <span>" stranded "</span>
+    } else {
+      <b>"Spare "</b>
     }
     <small>"Tap to link"</small>
   </button>
 }
 
 // It isn't a button, since someone who's away can't be linked.
-pub view AwayMark(id: StopId) {
+view AwayMark(id: StopId) {
   <div id="label-{id}" class="label idle">
     <span class="sr-only">"{name_of(book.map, id)}: "</span>
     <b>"Away"</b>

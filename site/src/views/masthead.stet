@@ -6,7 +6,7 @@ import ../rules/load { BundleSize }
 import ../state/backups
 import ../state/book { choose_issue }
 import ../state/delivery { choose_bundle_size }
-import ../state/screen
+import ../state/printing
 
 const bundle_sizes: List<BundleSize> = [10, 12, 20, 25, 50]
 
@@ -76,7 +76,7 @@ view Settings() {
       </menus.RadioItem>
     }
     <hr/>
-    <menus.MenuItem on.click={screen.print()}>"Print the map"</menus.MenuItem>
+    <menus.MenuItem on.click={printing.print()}>"Print the map"</menus.MenuItem>
     <menus.MenuItem on.click={backups.save_file()}>"Save to a file"</menus.MenuItem>
     <menus.MenuItem on.click={Window.click_match("#file-to-open", 0)}>
       "Open a file…"

@@ -2,7 +2,7 @@
 import icons { Icon }
 import ../rules/away { Span }
 import ../rules/chain { StopId }
-import ../rules/counts { is_idle, load_of }
+import ../rules/counts { load_of }
 import ../rules/duties { Duties, duties_of }
 import ../rules/issue { Issue, cover_date, issue_after, issues_a_year }
 import ../rules/load { Load }
@@ -14,6 +14,7 @@ import ../state/editing
 import ../state/linking
 import ../wording { copies, name_of, spoken }
 import ./kind_icon { KindIcon }
+import ./supply { supply_of }
 
 pub view StopDetails(id: StopId) {
   stop = book.map.stops.get(id) else return
@@ -24,12 +25,12 @@ pub view StopDetails(id: StopId) {
       <h2 id="panel-title" tabindex="-1">{stop.name}</h2>
       <a href={Href.tel(stop.phone)}>{stop.contact()}</a>
     </header>
-    if book.is_away(id) {
-      <p class="idle">"Away for No. {delivery.issue}, with nothing to collect or hand on."</p>
-    } else if is_idle(book.map, id) {
-      <p class="idle">"Spare, with nothing to collect or hand on."</p>
-    } else {
-      <Handovers id={id}/>
+    match supply_of(id) {
+      :away => <p class="idle">
+        "Away for No. {delivery.issue}, with nothing to collect or hand on."
+      </p>
+      :spare => <p class="idle">"Spare, with nothing to collect or hand on."</p>
+      :source | :linked(_) | :stranded(_) => <Handovers id={id}/>
     }
     <Actions id={id} role={stop.kind.role}/>
   </section>
