@@ -5,6 +5,7 @@ import { test } from "node:test"
 import { setTimeout as sleep } from "node:timers/promises"
 import { withTab } from "./support/chromium.mjs"
 import { sightOf } from "./support/screens.mjs"
+import { until } from "./support/waiting.mjs"
 
 await withTab(async tab => {
   await test("the map, the calls, the choices and Undo outlast a killed browser", async () => {
@@ -20,7 +21,7 @@ await withTab(async tab => {
     await tab.visit("/", ".shape")
 
     // What the crash took comes back a moment after the page opens.
-    for (let tries = 0; tries < 100 && await sightOf(tab) !== before; tries++) await sleep(100)
+    await until(async () => await sightOf(tab) === before, { seconds: 10 })
     assert.equal(await sightOf(tab), before)
     assert.doesNotMatch(before, /Kirk porch to High Crofts/)
     await tab.press("Undo")

@@ -13,10 +13,7 @@ await withTab(async tab => {
         await tab.open({ width, scheme: "dark" })
         await tab.setDarkening(false)
         await tab.press(...buttons)
-
-        // A caret blinks, so it could differ between the two pictures.
-        await tab.run(() => document.activeElement.style.caretColor = "transparent")
-        await tab.settle()
+        await tab.hideCaret()
         const whenLight = await tab.screenshot()
         await tab.setDarkening(true)
         assert.ok(await tab.screenshot() === whenLight, "The browser has darkened the page.")

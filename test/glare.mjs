@@ -3,6 +3,7 @@
 import assert from "node:assert/strict"
 import { test } from "node:test"
 import { withTab } from "./support/chromium.mjs"
+import { buoy, ink } from "./support/colors.mjs"
 import { height, testEveryScreen } from "./support/glare.mjs"
 import { faultsIn, measureText } from "./support/legibility.mjs"
 
@@ -44,7 +45,6 @@ await withTab(async tab => {
         const { stroke, strokeWidth } = getComputedStyle(it)
         return { stroke, thickness: parseFloat(strokeWidth) * it.getScreenCTM().a }
       }))
-      const [ink, buoy] = ["rgb(10, 28, 46)", "rgb(156, 21, 0)"]
       assert.deepEqual(new Set(arrows.map(it => it.stroke)), new Set([ink, buoy]))
       assert.deepEqual(arrows.filter(it => it.thickness < 3), [])
     })

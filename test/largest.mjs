@@ -4,19 +4,15 @@ import assert from "node:assert/strict"
 import { existsSync } from "node:fs"
 import { join } from "node:path"
 import { test } from "node:test"
-import { setTimeout as sleep } from "node:timers/promises"
 import { largestBook } from "./support/books.mjs"
 import { withTab } from "./support/chromium.mjs"
 import { callsIn, sightOf } from "./support/screens.mjs"
+import { until } from "./support/waiting.mjs"
 
 // In characters. This is half of what Chromium allows.
 const room = 2_500_000
 
 const storedIn = tab => tab.run(() => Object.values(localStorage).join("").length)
-
-async function until(condition) {
-  for (let tries = 0; tries < 300 && !await condition(); tries++) await sleep(100)
-}
 
 await withTab(async tab => {
   await tab.open({ width: 1440, saved: { book: largestBook() } })

@@ -3,7 +3,8 @@
 import assert from "node:assert/strict"
 import { test } from "node:test"
 import { withTab } from "./support/chromium.mjs"
-import { entriesOf, ink, missingFrom, papers, print, squeezed, white } from "./support/paper.mjs"
+import { ink, white } from "./support/colors.mjs"
+import { entriesOf, missingFrom, papers, print, squeezed } from "./support/paper.mjs"
 import { screens } from "./support/screens.mjs"
 
 await withTab(async tab => {

@@ -6,6 +6,7 @@ import { mkdir, mkdtemp, readFile, rm, writeFile } from "node:fs/promises"
 import { createServer } from "node:http"
 import { tmpdir } from "node:os"
 import { extname, join } from "node:path"
+import { until } from "./waiting.mjs"
 
 const timeLimit = 10 * 60 * 1000
 const types = { ".html": "text/html", ".js": "text/javascript", ".svg": "image/svg+xml" }
@@ -153,9 +154,7 @@ class Tab {
 
   async visit(path, awaited) {
     await this.send("Page.navigate", { url: this.origin + path })
-    while (!await this.run(selector => document.querySelector(selector) !== null, awaited)) {
-      await new Promise(resolve => setTimeout(resolve, 20))
-    }
+    await until(() => this.run(selector => document.querySelector(selector) !== null, awaited))
   }
 
   // Presses each button in turn. One is named by its "#id", its label or its whole text.
@@ -205,6 +204,12 @@ class Tab {
       for (const animation of document.getAnimations()) animation.finish()
       await frame()
     })
+  }
+
+  // A caret blinks, so it could differ between two pictures.
+  async hideCaret() {
+    await this.run(() => document.activeElement.style.caretColor = "transparent")
+    await this.settle()
   }
 
   // A PNG of the window, in base64.

@@ -1,5 +1,6 @@
 import assert from "node:assert/strict"
 import { test } from "node:test"
+import { white } from "./colors.mjs"
 import { faultsIn, measureText } from "./legibility.mjs"
 import { screens } from "./screens.mjs"
 
@@ -15,15 +16,13 @@ export async function testEveryScreen(tab, width) {
       assert.deepEqual(faultsIn(pieces), [])
       assert.deepEqual(pieces.filter(it => it.isCutOff || it.spills).map(it => it.text), [])
 
-      // A caret blinks, so it could differ between the two pictures.
-      await tab.run(() => document.activeElement.style.caretColor = "transparent")
-      await tab.settle()
+      await tab.hideCaret()
       const whenDark = await tab.screenshot()
       await tab.setScheme("light")
       await tab.settle()
       assert.ok(await tab.screenshot() === whenDark, "A dark device changes the picture.")
       const ground = await tab.run(() => getComputedStyle(document.body).backgroundColor)
-      assert.equal(ground, "rgb(255, 255, 255)")
+      assert.equal(ground, white)
 
       await tab.hover("button, a, input, select, tr")
       assert.deepEqual(faultsIn(await measureText(tab)), [])

@@ -1,13 +1,12 @@
 // Prints the page to a PDF, and reads back what's on the paper.
 import assert from "node:assert/strict"
+import { ink, white } from "./colors.mjs"
 import { sheetsOf } from "./pdf.mjs"
 
 // These are in points.
 export const papers = { "A4": [595, 842], "US Letter": [612, 792], "sideways A4": [842, 595] }
 const margin = 28
 const leastSize = 6
-
-export const [ink, white] = ["rgb(10, 28, 46)", "rgb(255, 255, 255)"]
 
 export const squeezed = text => text.replace(/\s/g, "")
 

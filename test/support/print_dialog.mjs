@@ -1,8 +1,8 @@
 // Chromium's real print dialog, which it doesn't have with --headless.
 import { readFile, readdir, rm } from "node:fs/promises"
 import { join } from "node:path"
-import { setTimeout as sleep } from "node:timers/promises"
 import { papers, readBack } from "./paper.mjs"
+import { until } from "./waiting.mjs"
 
 // These open a window with no display.
 const flags = [
@@ -28,18 +28,9 @@ export const dialogThatPrints = { flags: [...flags, "--kiosk-printing"], prefere
 
 export const dialogThatWaits = { flags, preferences }
 
-async function eventually(find) {
-  for (let tries = 0; tries < 600; tries++) {
-    const found = await find()
-    if (found) return found
-    await sleep(100)
-  }
-  throw new Error("The print dialog has done nothing for a minute.")
-}
-
 export async function printByButton(tab) {
   await tab.press("Settings", "Print the map")
-  const pdf = await eventually(async () => {
+  const pdf = await until(async () => {
     const name = (await readdir(tab.profile)).find(it => it.endsWith(".pdf"))
     const bytes = name && await readFile(join(tab.profile, name))
     if (!bytes?.includes("%%EOF")) return null
@@ -61,11 +52,11 @@ export async function cancelPrinting(tab) {
   const press = tab.press("Settings", "Print the map")
   const findDialog = async () => (await tab.sendToBrowser("Target.getTargets")).targetInfos
     .find(it => it.url.startsWith("chrome://print"))
-  const { targetId } = await eventually(findDialog)
+  const { targetId } = await until(findDialog)
   const { sessionId } = await tab.sendToBrowser("Target.attachToTarget", { targetId, flatten: true })
 
   // The dialog may not be drawn yet, and doesn't always answer once it has begun to close.
-  await eventually(async () => {
+  await until(async () => {
     tab.sendToBrowser("Runtime.evaluate", { expression: `(${pressCancel})()` }, sessionId).catch(() => {})
     return !await findDialog()
   })
