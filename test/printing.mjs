@@ -1,23 +1,16 @@
 #!/usr/bin/env node
-// Prints the sample island from every screen, and reads back what's on the paper.
+// Prints the sample island from every screen by the browser's own Print, and reads back what's on the
+// paper. print_button.mjs tests the page's button.
 import assert from "node:assert/strict"
 import { test } from "node:test"
 import { withTab } from "./support/chromium.mjs"
 import { ink, white } from "./support/colors.mjs"
-import { entriesOf, missingFrom, papers, print, squeezed } from "./support/paper.mjs"
+import {
+  entriesOf, handoversOf, missingFrom, papers, partedIn, print, squeezed,
+} from "./support/paper.mjs"
 import { screens } from "./support/screens.mjs"
 
 await withTab(async tab => {
-  await test("the menu asks the browser to print", async () => {
-    await tab.open({ width: 1440 })
-    await tab.run(() => {
-      window.printouts = 0
-      window.print = () => window.printouts++
-    })
-    await tab.press("Settings", "Print the map")
-    assert.equal(await tab.run(() => window.printouts), 1)
-  })
-
   for (const width of [390, 1440, 1920]) {
     for (const [name, paper] of Object.entries(papers)) {
       await test(`from ${width} pixels, the whole island is on one sheet of ${name}`, async () => {
@@ -40,6 +33,17 @@ await withTab(async tab => {
         assert.ok(await tab.screenshot() === before, "Printing has changed the screen.")
       })
     }
+  }
+
+  for (const [name, paper] of Object.entries(papers)) {
+    await test(`at size 24, every total and count is whole on ${name}`, async () => {
+      await tab.open({ width: 390, typeSize: 24 })
+      await tab.press("#label-2", "Nobody")
+      const [totals, handovers] = [(await entriesOf(tab)).slice(0, 4), await handoversOf(tab)]
+      const { texts } = await print(tab, paper)
+      assert.deepEqual(missingFrom(texts[0], totals), [])
+      assert.deepEqual(partedIn(texts, handovers), [])
+    })
   }
 
   await test("the button that repeats one-offs isn't printed", async () => {

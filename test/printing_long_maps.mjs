@@ -1,5 +1,6 @@
 #!/usr/bin/env node
-// Prints maps on both sides of the length at which they turn into a list.
+// Prints maps on both sides of the length at which they turn into a list. This is apart from
+// printing.mjs only so that each of the two runs in under a minute.
 import assert from "node:assert/strict"
 import { test } from "node:test"
 import { bookOf } from "./support/books.mjs"

@@ -1,4 +1,5 @@
 // Chromium's real print dialog, which it doesn't have with --headless.
+import assert from "node:assert/strict"
 import { readFile, readdir, rm } from "node:fs/promises"
 import { join } from "node:path"
 import { papers, readBack } from "./paper.mjs"
@@ -29,15 +30,17 @@ export const dialogThatPrints = { flags: [...flags, "--kiosk-printing"], prefere
 export const dialogThatWaits = { flags, preferences }
 
 export async function printByButton(tab) {
+  const findPdf = async () => (await readdir(tab.profile)).find(it => it.endsWith(".pdf"))
   await tab.press("Settings", "Print the map")
   const pdf = await until(async () => {
-    const name = (await readdir(tab.profile)).find(it => it.endsWith(".pdf"))
+    const name = await findPdf()
     const bytes = name && await readFile(join(tab.profile, name))
     if (!bytes?.includes("%%EOF")) return null
     await rm(join(tab.profile, name))
     return bytes
   })
   await tab.settle()
+  assert.equal(await findPdf(), undefined, "One press has printed twice.")
   return readBack(pdf, papers["US Letter"])
 }
 

@@ -1,10 +1,11 @@
 #!/usr/bin/env node
-// However the printing is started or ended, the paper is the same, and the screen is left as it was.
+// Presses "Print the map", and prints or cancels in the browser's real dialog. The paper is what the
+// browser's own Print gives, which printing.mjs tests, and the screen is left as it was.
 import assert from "node:assert/strict"
 import { test } from "node:test"
 import { bookOf } from "./support/books.mjs"
 import { withTab } from "./support/chromium.mjs"
-import { papers, print } from "./support/paper.mjs"
+import { handoversOf, papers, partedIn, print } from "./support/paper.mjs"
 import {
   cancelPrinting, dialogThatPrints, dialogThatWaits, openScrolled, printByButton,
 } from "./support/print_dialog.mjs"
@@ -22,7 +23,23 @@ const maps = {
   "a long map": [{ width: 390, saved: { book: longBook } }, []],
 }
 
+const drawnIn = tab => tab.run(() => [...document.querySelectorAll(".spot")]
+  .map(it => JSON.stringify(it.getBoundingClientRect())))
+
 await withTab(async tab => {
+  for (const [width, rounds, form] of [[390, 5, "map"], [1440, 11, "list"]]) {
+    await test(`${rounds} more rounds print from ${width} pixels as a ${form}`, async () => {
+      await tab.open({ width })
+      for (let i = 0; i < rounds; i++) await tab.press("Add", "Round", "Add to the map", "#stop-1")
+      const [handovers, before] = [await handoversOf(tab), await drawnIn(tab)]
+      const { sheets, texts, text } = await printByButton(tab)
+      assert.deepEqual(partedIn(texts, handovers), [])
+      assert.equal(text.includes("fromPostvan"), form === "list")
+      if (form === "map") assert.equal(sheets, 1)
+      assert.deepEqual(await drawnIn(tab), before)
+    })
+  }
+
   for (const [name, [options, buttons]] of Object.entries(maps)) {
     await test(`the button prints ${name} as the browser does, and leaves the screen alone`, async () => {
       const before = await openScrolled(tab, options, buttons)
