@@ -1,164 +1,150 @@
 # Magazine Handoff Map
 
-A diagram of who hands copies of *The Orrasay Tern* to whom, for the circulation manager on the quay. Every arrow says what to hand over, in sealed bundles, loose copies and renewal slips. When the chain changes, the page lists who needs a phone call and what to tell them.
+Copies of *The Orrasay Tern* reach their readers through a chain of vans, ferries, porches and volunteers. This page draws that chain for the circulation manager on the quay. Every arrow says what to hand over, in sealed bundles, loose copies and renewal slips. When she changes the chain, the page lists who needs a phone call and what to tell them.
 
-It has no server, and keeps its data in the browser. It's written in Stet, whose pages are experimental. It has been tried only in Chromium.
+It has no server, and keeps its data in the browser. It's written in Stet, whose pages are experimental, and has been tried only in Chromium.
 
-**The narrowest window that's supported is 260 pixels, and the largest type is the browser's font size 24.** Larger type needs a wider window in proportion, so size 24 needs 390 pixels. In a window that narrow, the map scrolls sideways to show the ends of the shapes.
+## Try it
 
-    stet run --watch      # serves it on port 8080, and needs Node 22.15 or later
-    stet test             # runs the tests, a few of which need Chromium
-    stet test --scripts   # also measures the built page, on the screen, on paper and after a crash
-    stet prove            # proves the claims
-    stet release          # writes the site to site/dist
+Run `stet run --watch`, which needs Node 22.15 or later, and open http://127.0.0.1:8080. The page starts with a sample island, in issue No. 49, with bundles of 20. Suppose that High Crofts is to get its copies from the ferry.
 
-## What the owner has decided
+1. Tap the count on the arrow to High Crofts, which says "1 bundle + 17 loose". The bar at the bottom asks "Who hands to High Crofts? Tap the new supplier."
+2. Tap Noon ferry. The bar says "Noon ferry now hands to High Crofts, for every issue."
 
-1. **Calls are for one issue.** *Told* records only the chosen issue. A stop expects the duties and counts that it was last told for that issue; failing that, for the nearest earlier issue that it was told of; failing that, the starting map's in No. 49. It needs a call just when its duties differ from those, and the yellow marks and each "was" follow suit. A new bundle size makes no calls. In an older save, what each stop knew counts as told for the issue that was chosen.
-2. **Undo outlasts a reload,** for the nearest ten steps of Undo and ten of Redo. Another tab's change to the map ends them. Undo doesn't unsay a call.
-3. **She can save a file,** of the map, its one-offs, the subscriptions and what everyone was told, and open it in any browser. Opening asks first, replaces them all, and ends Undo. It also restores the chosen issue and the bundle size, unless the file is an older one. A file that's damaged or breaks a rule is refused, and changes nothing.
-4. **A lapsed reader's year starts at the chosen issue,** and earlier issues keep their counts. A reader whose last issue is the one just before the chosen issue, or later, is extended from there. A subscription can be deleted, as one step of Undo.
-5. **When who to ring changes, the form asks whether it's the same person,** even if the name was blank. If so, no call is added or lost. A replaced person with no name is stood down if they have a number. A new place name or phone number makes no calls.
-6. **Long names may be cut.**
-7. **A map that's too long for one sheet prints as a list of handovers,** so each count is whole, and on the same sheet as its stop.
-8. **It's planned for up to 50 stops and 2,000 readers.** At that size, three years of monthly calls, with five one-offs a month, still save.
-9. **The page chooses where a cover collects,** and the bar names their supplier whenever it's a new one.
-10. **A carrier who's been told that they aren't needed gets no second call on being removed.**
-11. **The link that follows *Add* may offer *No. 49 only*,** as any other link does.
-12. **Every text begins with the issue and the stop that it's about,** as in "No. 49, Post van (The Tern)."
+That arrow moves and turns yellow, and so do the three whose counts have changed.
 
-### One-offs
+| Arrow | Before | After |
+|-|-|-|
+| Quay Press to Post van | 5 bundles + 13 loose, 5 slips | 3 bundles + 16 loose, 3 slips |
+| Post van to Kirk porch | 3 bundles + 2 loose, 3 slips | 1 bundle + 5 loose, 1 slip |
+| Quay Press to Noon ferry | 2 bundles + 1 loose, 1 slip | 3 bundles + 18 loose, 3 slips |
 
-Besides the *usual map*, each issue may have *one-offs*, which are absences and links. **An issue's map is the usual map with its one-offs applied, oldest first.** Counts, stranded marks, calls and printouts follow the chosen issue's map.
+There are now "5 calls to make", to Quay Press, Post van, Kirk porch, High Crofts and Noon ferry. On a narrow screen, press *5 calls* to see them. The card for High Crofts says "Collect from Noon ferry (Dougie), not Kirk porch (Ishbel)". Press *Ring* or *Text*, and then *Told*, which leaves 4 calls.
 
-1. **Away** runs from the chosen issue to a last one, for twelve issues at most. Each gets an absence, which acts there as *Find cover* or *Remove* does. It's wholly refused if the carrier or the cover is already away in one, and the first such issue is named.
-2. **An away carrier** stays in sight, marked "Away", without arrows or red. They can be edited or removed, but not linked or chosen as cover. A carrier with no links who isn't away is marked "Spare", and can be linked or cover.
-3. **A link or a cut** is judged on the chosen issue's map. It's a one-off if that issue already has one, and otherwise changes the usual map, as the link that follows *Add* always does. The bar says which, and offers the other within the same step of Undo. *Every issue* also ends that stop's one-off links in the chosen issue, and is refused if the usual map would have a loop.
-4. **Each arrow that isn't on the usual map says so,** on paper too, in a tab that has clear room around it. The chosen issue's one-offs are listed in words, each with a *Cancel* for that issue alone.
-5. **Find cover and Remove are for good.** They act on the usual map, and end that carrier's own absences and one-off supply. *Find cover* also takes over their place as cover or supplier in other one-offs.
-6. **A one-off is broken** while its cover or supplier is gone, is the stop itself, is away by an earlier one-off, or would make a looped link. It then counts as *Nobody*, and is listed as broken. That never blocks a change, but the bar names the first issue, from the chosen one on, where the change broke one.
-7. **An away or spare carrier has no duties,** and their call says that they aren't needed for that issue.
-8. **Each action is one step of Undo,** however many issues it spans. One-offs outlast a reload.
-9. ***Same as No. 49* repeats the one-offs of the issue just before,** in their order, after any that the chosen issue has. It's offered whenever that issue has some, and isn't printed. Each keeps its cover or supplier, or *Nobody*, and is then an ordinary one-off. The bar says how many were repeated, and how many copies are stranded. Nobody counts as told. It never changes the usual map or another issue, and an issue that had no one-offs ends up with exactly the links of the one before.
-10. **A press leaves out each stop that the issue has already dealt with,** and the bar says how many one-offs that was. That's a stop that's already away, or whose newest one-off is the same in both issues, unless that link is broken here and not in the issue before. So a second press changes nothing.
-11. **A press is wholly refused if a repeat would be broken, and isn't broken in the issue before.** Nothing changes, and it's no step of Undo. The bar names the first such one-off, and says why. An issue that had no one-offs is never refused.
+Tap a shape for its details and the other things that you can do with it. Escape takes back a first tap, and Ctrl+Z is Undo. You choose the issue at the top, and the settings there have the bundle size, printing, files and starting over.
 
-## Using it
+## Rules and limits
 
-- **Relink with two taps:** the count on an arrow, and then the new supplier. The bar then offers *No. 49 only* or *Every issue*.
-- **When someone is away,** tap their shape, choose the last issue and press *Away*. Then tap their cover, or *Nobody*. The issue's one-offs are listed above the map, and arrows that differ from the usual map say "Unusual".
-- **When it lasts another month,** choose the next issue and press *Same as No. 49*, above the map.
-- **When someone drops out for good,** *Find cover* gives all their handovers to one other stop. *Remove* leaves their copies in the red band, marked as stranded, to link one by one.
-- **Add** a carrier or a round, and then tap its supplier.
-- **Make the calls.** Changed counts turn yellow, and the people affected are flagged. Ring or text each from the list, and press *Told*.
-- **Choose an issue** at the top, and every count follows. Tap a round to add, renew, move or delete its subscribers.
-- **Undo** is also Ctrl+Z, and Escape takes back a first tap. The settings have the bundle size, printing, saving and opening a file, and starting over.
+### The map
 
-## The rules that it keeps
+Each shape is a *stop*, which is the printer, a *carrier* who passes copies on, or a *round* that delivers them to readers. An arrow is a *link*, and comes from a stop's *supplier*. Copies are *stranded* if no path leads to their round from the printer, and are then shown in a red band. A carrier with no links is *spare*, but a round with none is stranded.
 
-A *stop* is the printer, a carrier or a round. A stop's *duties* are whether it's stranded, and each handover that it's in, with the count and the person at each end.
+- A link is refused if it would make a loop, give a stop two suppliers, or lead into the printer or out of a round. A refusal changes nothing. Choosing *Nobody* as a supplier cuts the link.
+- *Add* makes a carrier or a round, and the next tap is its supplier. No two stops can have the same name.
+- *Remove* takes a stop off for good, and strands whoever collected from it. It never removes a subscriber, so a round has to be empty first.
+- *Find cover* takes a carrier off for good, and gives all their handovers to a *cover*, which is the printer or another carrier.
+- A cover keeps their own supplier. But they collect where the leaving carrier did if they have no supplier, if they were downstream of that carrier, or if they're stranded and that carrier wasn't. Someone upstream of that carrier never moves. The bar names any new supplier.
 
-The rules below are proved of the code in site/src/rules. The proofs don't say that a tap calls the right rule, that the page draws its answer, or which reason a refusal gives.
+### Subscribers
 
-**Counts,** on the usual map and on every issue's:
+Tap a round to add, renew, move or delete its subscribers. A *term* is a run of issues that a reader has paid for. They get a copy of each, and a renewal slip with the last.
 
-- **Each paid copy is counted once.** It either leaves the printer or is stranded, and it's stranded just when no path leads to its round from the printer. No copy depends on an away or spare carrier.
-- **A count is what the readers downstream have paid for.** A reader gets a copy from the first issue to the last of each *term* that they've paid for, and a slip with the last. The total counts each slip once. A carrier hands on exactly what it gets.
-- **Bundles and loose copies add up to the count,** with less than a bundle loose. The bundles to open, with the copies that came loose, make up exactly the loose copies to hand on.
+- *Add a year* extends a term that lasts until the issue before the chosen one, or later. Otherwise it starts a new term at the chosen issue, and earlier issues keep their counts.
+- A reader has one row, which shows the chosen issue's term, and the form edits their latest term. Moving its first issue back to where an earlier term began replaces that term, and moving it into the middle of one is refused.
+- Deleting a reader, or moving them to another round, changes the counts and calls of past issues too. To end a subscription, change its last issue.
 
-**Changes to the map.** No map ever has a loop, or a stop with two suppliers. The rest of this group is proved of the one map that's changed. So a change for good, even *Find cover*, can still strand copies in an issue that has one-offs.
+### Changes for one issue
 
-- **A link is refused just when** it would make a loop or a second supplier, lead into the printer or out of a round, or name a stop that isn't there. A refused link changes nothing, and an accepted one changes no other link.
-- **Removing a carrier always works, and removes no subscriber,** no other stop and no link between other stops. Every subscriber is on a round that exists.
-- ***Find cover* strands nobody who was getting copies on the usual map.** The printer or any other carrier can cover, and takes on all the absent carrier's handovers. The subscribers and the other stops stay, and nobody else but the cover is moved.
-- **A cover has copies if the absent carrier had.** They leave their own supplier only if their copies came through the absent carrier, or if they were stranded and the move gets them copies. A carrier with no supplier collects where the absent one did, unless they were upstream of it.
-- **Adding or editing a stop or a subscription changes just that one,** and so does deleting a subscription. A subscription is accepted just when it's on a round.
-- ***Add a year* gives twelve more issues,** up to No. 9999. They start at the chosen issue or after the reader's last, whichever is later. No issue before the chosen one gains or loses a copy, and of those only the one just before can lose a slip.
+The *usual map* holds for every issue. An issue may also have *one-offs*, each of which is an absence or a link for that issue alone. An issue's map is the usual map with its one-offs applied, oldest first, and the counts, calls and printouts all follow it. The one-offs are listed above the map, each with a *Cancel*, and an arrow that isn't on the usual map says "Unusual".
 
-**One-offs.** What each does in its turn is proved. That an issue's map applies them all, oldest first, is only tested.
+**Absences.** Tap a carrier, choose the last issue, press *Away*, and tap their cover or *Nobody*.
 
-- **Making or cancelling a one-off never changes the usual map, or another issue's.** An issue with none has exactly the usual links. Every issue's map has all the stops and subscribers.
-- **Nothing passes through someone who's away.**
-- ***Away* adds one absence to each of its issues,** as the newest one-off. It's refused just when the carrier or the cover is already away in one, or is the wrong stop for that part. Whoever collected from the carrier goes to the cover, and nobody else but the cover is moved. Unless the absence is broken, a cover strands nobody who was getting copies.
-- **A one-off link or cut changes just that link, in that issue.** One for every issue changes just that usual link, and ends just that stop's one-off links in the chosen issue. A link is refused just when either end is away, or the issue's map refuses it, or it's for every issue and the usual map refuses it.
-- ***Same as No. 49* never changes the usual map or another issue.** An issue that had one-offs keeps them, and the repeats come after them. Only a stop that already has one-offs there can be left out. Which of those are left out, and the order of the repeats in such an issue, are only tested.
-- **A press breaks no one-off that wasn't broken already,** in that issue or the one before. That's checked on every press, which is refused just when a repeat would be broken and its original isn't. It goes by the list of broken one-offs, which is only tested. **A second press finds nothing to repeat.**
-- **An issue that had no one-offs is never refused, and ends up with exactly the links of the one before.**
-- **Removing a stop ends just its own one-offs.** *Find cover* also gives the cover its place in the others. No other edit of a stop or a subscription touches them.
-- **A one-off is broken, and counts as *Nobody*,** just when its cover or supplier is gone, is away by an earlier one-off, is the stop itself or a round, or would make a looped link. No one-off can stop an issue's map from being worked out, short of so many in one issue that the stack runs out.
+- Each issue from the chosen one to the last, twelve at most, gets an absence, which acts there as *Find cover* or *Remove* does. It's all refused if the carrier or the cover is already away in any of them, and the bar names the first.
+- An away carrier stays in sight with no arrows. They can be edited, removed or replaced for good, but can't be linked or chosen as a cover in that issue.
 
-**Calls,** in any issue. Away, spare and removed carriers all have the same duties, which is none. So a carrier who's been told that they aren't needed gets no further call until they are, even if the absence goes on or someone new takes over.
+**Links.** A link or a cut is judged on the chosen issue's map.
 
-- **A stop is listed just when its duties differ from those that it expects,** even if it's been removed. What it expects is set by "Calls are for one issue", above. So no stop that's off the list expects another person or count. No stop is listed twice. *Told* takes it off that issue's list, and records nothing for another stop or issue.
-- **At a listed stop, whoever has it now is rung, and so is whoever was told its duties,** unless that person has been replaced and has neither a name nor a number.
-- **Changing a name or a number never adds or loses a call,** so long as the same people have the same stops. That the form's *Same person* keeps them the same is only tested.
+- It's a one-off if that issue already has one. Otherwise it changes the usual map, as the link that follows *Add* always does. Choosing the supplier that a stop already has makes no one-off, and a stop's earlier one-off links stay listed.
+- The bar then offers the other choice, *No. 49 only* or *Every issue*, in that issue and until its message goes. You can switch back and forth within one step of Undo.
+- *Every issue* also ends that stop's one-off links in the chosen issue, and is refused if the usual map would have a loop. The bar says so if another one-off still overrides the link.
 
-**Undo** brings back the stops, links, one-offs and subscriptions from before the latest change, and an Undo and a Redo each reverse the other. Longer runs of them, and reloads, are only tested.
+**Changes for good.** *Remove* and *Find cover* act on the usual map, and end that stop's own one-offs. The cover also takes the carrier's place in other one-offs.
 
-These are only tested:
+- A one-off is *broken* while its cover or supplier is gone, is the stop itself, is away by an earlier one-off, or would make a looped link. It counts as *Nobody*, and stays listed with its reason until it's cancelled. Someone who's gone is listed as "a former carrier".
+- No change is refused for breaking a one-off that's already there. The bar names the first issue, from the chosen one on, in which it broke one, even after Undo, Redo or *Cancel*.
+- A change for good can strand copies in another issue without a word. *Find cover* can also strand some in the chosen issue, by ending the carrier's one-off link, and only the totals and the map show that.
 
-- **Undo restores every link.** In generated sessions of linking, switching a link's scope, removing, covering, being away, cancelling, repeating, adding, subscribing and reloading, each Undo and Redo has to bring back the same labels and saved plan. Another test goes back and forward all 200 steps, and a third goes ten each way after a reload.
-- **One-offs are applied oldest first,** and the right ones are listed as broken. Both are compared with a plain model, as is where an absent carrier's cover collects. The issue that the bar or a refusal names, which scope a link gets at first, and that someone who's away can't cover for good are tested by examples.
-- **A repeat is one step of Undo, and a refused press changes nothing.** Just which stops it leaves out, the order of the rest, and which one-off a refusal names are compared with a plain model. When the button is offered, what the bar says, and that nobody counts as told are tested by examples.
-- Saved data reads back the same, and outlasts a browser that's killed three seconds later (test/crashing.mjs). An older save's calls carry over.
-- **A file brings back exactly what was saved,** and one that's cut short or breaks a rule changes nothing.
-- **Three years of monthly calls save,** with five one-offs a month, at 50 stops and 2,000 readers. With the longest names, that takes about 2 MB of the browser's 5. test/largest.mjs measures one month, and slow/three_years.mjs, which is run by hand, makes all 36.
-- Two tabs stay in step, and one that has missed a save doesn't erase it. Starting over and opening a file ask first.
-- Someone who has left the map is rung by their latest name and number.
-- All that's drawn or worded: the labels, totals, stranded marks, calls, forms and layout.
-- **It reads in glare** (test/glare.mjs and glare_on_a_phone.mjs). On 22 screens, at a phone's width and a laptop's, the words have a contrast of at least 7 to 1 and are at least 13 pixels high, under the pointer too, and a device that's set to dark changes no pixel. The diagram's type is bold, its arrows are thick and its targets are large. A narrow screen gets a taller diagram, whose words shrink by an eighth at most. Icons aren't measured, and nobody has yet tried it in the sun.
-- **Automatic dark mode changes no pixel of those screens,** on a device that's set to dark. On a light one, the names, counts and arrows keep their contrast (test/darkening.mjs).
-- **Large type and narrow windows cut off no total, and nothing overlaps** (test/large_type.mjs and crowding.mjs). Those screens are measured at both limits, and the map at widths up from there, with totals of up to four figures. The sample island's counts are all in view. A much longer chain has to be scrolled sideways.
-- **An "Unusual" tab is joined to its own count,** and at least 10 pixels from any other count, shape or arrow (test/unusual_tabs.mjs, on four maps at four widths). The layout's room for it is also tested on generated maps.
-- **Long names and large counts stay inside their shapes** (test/fitting.mjs), up to the 24 letters that the form takes and 9,999 copies. A name may be shortened, and a count never is. That's measured only in the font of the machine that runs the tests.
-- **A printout has every stop, count and total,** says who's away or spare and which handovers are unusual, and has none of the buttons or dialogs around the map (test/printing.mjs and printing_long_maps.mjs). No count is split or parted from its stop, on A4 either way up or on US Letter.
-- ***Print the map* gives the same printout as the browser's own Print,** and the screen is as it was after printing or cancelling. That's tested through Chromium's real dialog, on US Letter (test/printing_by_button.mjs and printing_either_way.mjs).
+**Repeats.** *Same as No. 49* is offered in No. 50 whenever No. 49 has one-offs, and likewise in any issue.
 
-A saved map or a file is also checked at run time. It's rebuilt by the same edits that she makes, and isn't used if one is refused.
+- A press adds those one-offs in their order, after the issue's own, with the same covers and suppliers. They're then ordinary one-offs, and nobody counts as told of them. An issue that had none ends up with exactly the links of the one before.
+- It leaves out a stop that's already away, or whose newest one-off is the same in both issues and isn't broken only in this one. So a second press changes nothing, and is no step of Undo.
+- The bar says how many one-offs were repeated and left out, and how many copies are stranded.
+- The whole press is refused if a repeat would be broken and its original isn't. The bar names the first such one-off, and says why.
 
-## Where the brief was silent
+### Calls
 
-- A bundle is 20 copies, unless another size is chosen. The renewal slip goes in the last copy of each term.
-- A reader who renews after lapsing is still one row, which shows the term for the chosen issue. The form edits their latest term. Moving its first issue back to where an earlier term began replaces that one, and moving it into the middle of one is refused.
-- A cover keeps their own supplier. They collect where the absent carrier did if they have none, if they were downstream of that carrier, or if they're stranded and that carrier wasn't.
-- The bar offers a link's other scope only in the issue where it was made, until its message goes. She can switch back and forth. If a one-off still overrides a link that she has made usual, the bar says so.
-- Choosing the supplier that a stop already has in that issue makes no one-off. Otherwise a new one-off link is added after that stop's earlier ones, which stay listed.
-- *Same as No. 49* stays on offer after a press. A press that repeats nothing isn't a step of Undo. A broken link stays listed after a press has repeated it, until she cancels it.
-- An away carrier can be replaced by *Find cover*. The cover for good mustn't be away in the chosen issue, but may be in another.
-- Undo, Redo and *Cancel* also name the first issue where they break a one-off. A cover or supplier who's gone is listed as "a former carrier".
-- The list of one-offs isn't printed, so that the map keeps its sheet. A round with no supplier is stranded, and never spare.
-- A new person at a stop needs a call, and so do their neighbors in the chain. So does the person they replace, who is on the same card. A new person who has the name of one who had that stop before is taken to be them, back again.
-- *Put back* is offered only in the issue that the call was about.
-- In a call or a text, a removed stop has the name that it had when that person was last told. It's "the old" one if another stop has that name now.
-- Everyone downstream of a break needs a call, and once they've had it, another when the break is mended.
-- Undo doesn't unsay a call. Whoever was told of a change that's then undone is listed again.
-- Undo goes back 200 steps. A newly opened tab carries on from the saved steps, as after a reload.
-- A round can be removed only if it has no subscribers. Deleting a subscription takes it out of past issues too, so to end one, change its last issue.
-- A file is refused if a stop or a reader has no name, or two stops have the same one, or a one-off is about a stop that's missing, already away or of the wrong kind. It has no checksum, so an edited file opens if it keeps the rules.
-- A shape has two lines for its name and one for its person. Anything longer ends in an ellipsis, and is whole in the stop's details.
-- A printout is laid out the same way from any screen, and shrinks to fit one sheet. A map that's too tall for that in 6-point type prints as the list, which on upright A4 is past about 16 rounds. Each "Unusual" tab adds about a fifth of a round's height.
+A stop's *duties* are whether it's stranded, and each handover that it's in, with the count and the person at each end. A stop *expects* the duties that it was last told for the chosen issue, or else for the nearest earlier one, or else those of the starting map in No. 49.
 
-## Limits that stay as they are
+- A stop needs a call just when its duties differ from those that it expects, and a handover is yellow until both its ends expect it. So everyone downstream of a break needs a call, and another once it's mended. A new bundle size, place name or phone number makes no calls.
+- *Told* records only the chosen issue. *Put back* takes back the last *Told*, in that issue, until the map changes.
+- Away, spare and removed carriers have no duties, and nor has a round with no supplier. Once they've been told that they aren't needed, they get no call until they have duties again, even if they're removed or their person is replaced. So a carrier who's away for several issues hears only of the first.
+- When who to ring changes, even from blank, the form asks whether it's the same person. If it is, no call is added or lost. A new person needs a call, as do their neighbors in the chain and the person they replace, unless that person has neither a name nor a number. A new person with the name of someone who had that stop before is taken to be them.
+- Every text begins with its issue and its stop, as in "No. 49, Post van (The Tern)." A removed stop keeps the name that it had when that person was last told, and is "the old Post van" if another stop has that name now.
+- Someone who has left the map is rung by their latest name and number. That may be a wrong number that was saved and then undone.
 
-- If Chromium's automatic dark mode is forced on while the device is set to light, the page can't stay light. The map is then dark, but readable.
-- *Find cover* ends the leaving carrier's one-off link, which can strand copies in the chosen issue. The totals show that, but the bar doesn't say so.
-- A change for good can strand copies in another issue without a word. The bar warns only of a one-off that breaks, from the chosen issue on.
-- A carrier who's away for several issues is told only of the first, since a call names just its own issue.
-- At an away carrier, neither a new person nor the one they replace is rung until an issue in which that carrier has duties.
-- A wrong phone number that was saved and then undone can still be the one that's rung, once that person is off the map.
-- Moving a reader to another round moves them in past issues too, which changes those issues' counts and calls.
-- Undo doesn't say what it undid, even when that's in another issue.
-- A stranded round's keeper who's been told that no copies are coming gets no call when the round is removed.
+### Undo and saving
+
+- Each change to the map, the one-offs or the subscribers is one step of Undo, however many issues it spans. Undo goes back 200 steps, and doesn't say what it undid. It can't unsay a call, so whoever was told of the change is listed again.
+- Everything is saved in the browser at once. The nearest ten steps of Undo and ten of Redo outlast a reload, and a new tab carries on from them. Another tab's change to the map ends them.
+- In a save from before calls were kept by issue, what each stop knew counts as told for the issue that was chosen.
+- A saved file has the map, the one-offs, the subscribers and what everyone was told, and opens in any browser. Unless it's an older file, it also has the chosen issue and the bundle size.
+- Opening a file or starting over asks first, replaces everything and ends Undo. Starting over goes back to No. 49, and keeps the bundle size.
+- A file is refused if it's damaged or breaks a rule, as when a stop or a reader has no name, two stops share one, or a one-off is about a stop that's missing, already away or of the wrong kind. An edited file opens if it keeps the rules.
+- The page is planned for up to 50 stops and 2,000 readers. At that size, three years of monthly calls, with five one-offs a month, take about 2 MB of the browser's 5.
+
+### The screen and the printout
+
+- The page stays light on a device that's set to dark, so that it reads in glare. If Chromium's automatic dark mode is forced on while the device is set to light, the page can't stay light, and the map is dark but readable.
+- The narrowest window is 260 pixels, and the largest type is the browser's font size 24. Larger type needs a wider window in proportion, so size 24 needs 390 pixels. In a narrow window, or with a long chain, the map scrolls sideways.
+- A shape has two lines for its name and one for its person. Anything longer ends in an ellipsis, and is whole in the stop's details. A count is never cut, and an "Unusual" mark has clear room around it.
+- A printout has every stop, count, total and mark, but no buttons and no list of one-offs. It's the same from any screen, and shrinks to fit one sheet.
+- A map that would need type under 6 points prints as a list of handovers, with each count on the same sheet as its stop. On upright A4 that's past about 16 rounds, and each "Unusual" mark takes about a fifth of a round's room.
+
+## What is proved
+
+`stet prove` proves these things of the code in site/src/rules. It doesn't prove that a tap calls the right rule, that the page draws its answer, or which reason is given for a refusal or a broken one-off.
+
+- **Counts.** On every issue's map, each paid copy is counted once, and either leaves the printer or is stranded. A count is what the readers downstream have paid for, and each slip is counted once. A carrier hands on exactly what it gets, and no copy depends on one who's away or spare. Bundles and loose copies add up to the count, and the bundles to open make up the loose copies to hand on.
+- **Links.** No map has a loop, or a stop with two suppliers. A link is refused just when the rules above say so, and one that's accepted changes no other link on that map.
+- **Dropping out.** Removing a carrier always works, and removes no subscriber, other stop or link between other stops. On the map that it changes, a cover takes on all the handovers, moves nobody else, and strands nobody who was getting copies. A cover leaves their own supplier only if their path is broken or the move gets them copies.
+- **Edits.** Adding or editing a stop or a subscription, or deleting a subscription, changes just that one. Every subscriber is on a round. *Add a year* gives twelve more issues, up to No. 9999, and changes the copies of none before the chosen one.
+- **One-offs.** Making or cancelling one never changes the usual map or another issue's, and an issue with none has the usual links. What each does in its turn is proved, including when it's broken, and so is when *Away* is refused. Every issue's map has all the stops and subscribers, and nothing passes through someone who's away. *Remove*, *Find cover* and *Every issue* end just the one-offs that the rules say. No one-off can stop an issue's map from being worked out, short of so many that the stack runs out.
+- **Repeats.** A press changes neither the usual map nor another issue, keeps this issue's one-offs first, and leaves out only stops that have some. An issue that had none is never refused, and gets the links of the one before. A second press finds nothing to repeat. That a press breaks nothing new is checked on every press, and it's refused just when that check fails.
+- **Calls.** A stop is listed, once, just when its duties differ from those that it expects. *Told* takes it off that issue's list, and records nothing else. Whoever has a listed stop is rung, and so is whoever was told its duties, if they have a name or a number. No name or number adds or loses a call while the same people have the same stops.
+- **Undo** brings back the stops, links, one-offs and subscriptions from before the latest change, and an Undo and a Redo each reverse the other.
+
+## What is only tested
+
+Every other rule is only tested, by examples unless this list says more. A saved map or a file is also checked as it's read, by making the same edits that a person would.
+
+- **Plain models** check that one-offs are applied oldest first, where an away carrier's cover collects, and which one-offs are listed as broken and why. The check on a repeat relies on that list. Models also check which stops a repeat leaves out, the order of the rest, and the calls that the page shows.
+- **Generated sessions** check that no copy is lost on the screen, and that Undo and Redo pass through every map, across reloads too. Other tests have two tabs at work together, open older saves, and damage files.
+- **Scripts in Chromium** measure 22 screens at a phone's width and a laptop's. Words have a contrast of at least 7 to 1 and are at least 13 pixels high, and nothing overlaps at the limits of width and type. Scripts also read back printouts on A4 and US Letter, use the real print dialog, and kill the browser three seconds after a change.
+- **The planned size** is run for one month by test/largest.mjs, and for all 36 by slow/three_years.mjs, which you run by hand.
+
+Icons aren't measured, names are measured only in the test machine's font, and nobody has tried the page on a real phone or in the sun.
 
 ## The code
 
-In site/src, rules/ has the rules and their claims, state/ has the vars, and views/ has the markup and its styles. The layout, the wording, the sample island, the backup file and the page tests are beside them. The scripts in test/ drive Chromium from Node, since a page test can't ask about colors, type or sheets of paper.
+    stet test             # runs the tests, a few of which need Chromium
+    stet test --scripts   # also runs the scripts in test/
+    stet prove            # proves the claims
+    stet release          # writes the site to site/dist
 
-It uses Stet's look, icons, dialogs, menus, shortcuts and data table. These parts might have fitted, and were left:
+| Place | What's there |
+|-|-|
+| site/src/rules/ | These are the rules and their claims. Start with plan.stet, whose *plan* is the usual map, the subscribers and the one-offs. The longer proofs are in the files that end in `_proofs`. |
+| site/src/state/ | These are the vars. The *book* is the plan, the log of calls and the latest steps. book.stet changes it, storing.stet saves it, and undo.stet has the steps. linking.stet asks the two taps' question, editing.stet makes each change, and news.stet has what the bar then says. |
+| site/src/views/ | This is the markup, with its styles. paper.stet lays the map out for the screen and the printout, and diagram.stet draws it. |
+| site/src/ | The layout, the wording, the sample island, and the formats of a saved book and a file are here. |
+| site/src/page_tests/ | These tests open the page, and are filed by subject. They share what's in helpers/. Other tests are beside the code that they test. |
+| test/ | These scripts drive Chromium from Node, since a page test can't ask about colors, type or paper. |
+
+The page uses Stet's look, icons, dialogs, menus, shortcuts and data table. These parts might have fitted, and were left:
 
 - **undo** keeps a whole copy for each step, and can't save them.
 - **zoomable** fits a picture by shrinking it, which is hard to read in glare, and its double tap would compete with linking.
 - **tree_view** and **sortable** draw rows that are dragged, with no labeled arrows.
-- **toasts** go away while she's looking at the ferry, so messages stay in the bottom bar. **tooltips** need a pointer that hovers.
-- **panes** and **tabs:** there's one panel, of a fixed width, and the diagram chooses what it shows.
-- **combobox:** the lists of issues and rounds are short enough for a plain select, which needs no typing.
+- **toasts** go away while she's looking at the ferry, and **tooltips** need a pointer that hovers.
+- **panes** and **tabs** aren't needed for one panel of a fixed width.
+- **combobox** needs typing, and the lists of issues and rounds are short enough for a plain select.
