@@ -1,7 +1,9 @@
 // A carrier is away for some issues.
 import test_tabs { css, open_tab }
 import ../../rules/fixtures { van }
-import ../helpers/actions { act_on, cancel_oldest, click_all, send_away, tap_stop, tell_everyone }
+import ../helpers/actions {
+  act_on, cancel_oldest, choose_issue, click_all, send_away, tap_stop, tell_everyone,
+}
 import ../helpers/maps {
   high_crofts, island_newcomer, kirk_porch, noon_ferry, open_small_plan, pier_bike, post_van,
   shop_porch,
@@ -52,7 +54,7 @@ test "an absence of three issues is one step of Undo, and outlasts a reload" {
       tab.click("Next issue")
     }
 
-    tab.type("Issue", "No. 49 · January 2027")
+    choose_issue(tab, 49)
   }
 }
 

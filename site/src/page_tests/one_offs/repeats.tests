@@ -3,7 +3,7 @@ import test_tabs { BrowserTab, css, open_tab }
 import ../../rules/fixtures { ferry, glen, hill, porch, van }
 import ../../rules/plan { printer }
 import ../helpers/actions {
-  act_on, cancel_oldest, click_all, relink, send_away, tap_label, tell_everyone,
+  act_on, cancel_oldest, choose_issue, click_all, relink, send_away, tap_label, tell_everyone,
 }
 import ../helpers/maps {
   kirk_porch, noon_ferry, open_small_plan, post_van, shop_porch, the_light, west_sands,
@@ -25,7 +25,7 @@ test "only the next issue offers an absence again, and a repeat can be repeated"
 
   send_away(tab, post_van, shop_porch)
   expect offers(tab) == []
-  tab.type("Issue", "No. 51 · March 2027")
+  choose_issue(tab, 51)
   expect offers(tab) == []
   click_all(tab, ["Previous issue", "Same as No. 49"])
   expect bar(tab) == "Repeated 1 one-off from No. 49 in No. 50."

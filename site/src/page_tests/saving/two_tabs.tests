@@ -74,7 +74,7 @@ test "a form doesn't overwrite what another tab has changed" {
   second.type("To issue", "48")
   second.click("Save")
   first.click("Save")
-  expect refusals(first) == ["The map has changed since you began. Try again."]
+  expect refusals(first) == [too_late]
   expect tally(first) == Tally(69, 69, 0, 4)
 }
 
@@ -87,7 +87,7 @@ test "deleting a reader in two tabs doesn't delete the next one too" {
     for tab in [first, second] { tab.click(target) }
   }
 
-  expect refusals(second) == ["The map has changed since you began. Try again."]
+  expect refusals(second) == [too_late]
   expect tally(second) == Tally(69, 69, 0, 4)
 }
 
