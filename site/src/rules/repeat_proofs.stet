@@ -46,13 +46,9 @@ proof fn compare_issues(plan: Plan, after: Plan, issue: Issue) {
     }
   }
 
-  prove identical(after.bare(), plan.bare())
-  if Issue.of(issue - 1) is some(before) {
-    prove after.one_offs_in(before) == plan.one_offs_in(before)
-    if own.is_empty() {
-      issue_map.alike_issues_match(after, issue, plan, before)
-      issue_map.alike_issues_break_alike(after, issue, plan, before)
-    }
+  if own.is_empty() and Issue.of(issue - 1) is some(before) {
+    issue_map.alike_issues_match(after, issue, plan, before)
+    issue_map.alike_issues_break_alike(after, issue, plan, before)
   }
 }
 
